@@ -1,0 +1,2 @@
+# presize
+Learns how large each call site's buffers end up, and recommends starting sizes and growth steps that balance copying against unused space.
