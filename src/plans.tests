@@ -1,0 +1,37 @@
+test "a plan goes through its steps, and then doubles" {
+  plan = Plan { steps: [16, 112] }
+  expect plan.first() == 16
+  expect [0, 16, 17, 112, 113, 225].map(n => plan.capacity_for(n)) == [16, 16, 112, 112, 224, 448]
+}
+
+test "a plan that ends at zero still grows" {
+  expect plain_doubling(0).capacity_for(0) == 0
+  expect plain_doubling(0).capacity_for(3) == 4
+}
+
+test "growth stops at the largest Int" {
+  expect plain_doubling(8).capacity_for(1 << 62) == 1 << 62
+  expect plain_doubling(8).capacity_for((1 << 62) + 1) == Int.max_value()
+  expect plain_doubling(7).capacity_for(Int.max_value()) == Int.max_value()
+}
+
+test "a buffer copies each capacity that it outgrows" {
+  plan = Plan { steps: [16, 112] }
+  var buffer = Buffer { capacity: 16 }
+  buffer.fill_to(16, plan)
+  expect buffer == Buffer { capacity: 16, copied: 0 }
+  buffer.fill_to(113, plan)
+  expect buffer == Buffer { capacity: 224, copied: 16 + 112 }
+}
+
+test "a buffer of another size joins the plan at its next step" {
+  var buffer = Buffer { capacity: 50 }
+  buffer.fill_to(51, Plan { steps: [16, 112] })
+  expect buffer == Buffer { capacity: 112, copied: 50 }
+}
+
+test "a buffer can copy more elements than an Int can count" {
+  var buffer = Buffer { capacity: 7 << 59 }
+  buffer.fill_to(Int.max_value(), plain_doubling(7))
+  expect buffer == Buffer { capacity: Int.max_value(), copied: i128(21) * (1 << 59) }
+}
