@@ -1,0 +1,44 @@
+// A histogram of the lengths that buffers reached, in which old reports count for less.
+
+import ./size_classes { Length, class_of }
+
+// What a new report weighs. Halving rounds down, so a report on its own is gone after nine
+// half-lives.
+const report_weight = 256
+
+// The number of reports after which all weights are halved. Its limit keeps costs within an i128.
+pub type HalfLife = Int where 1 <= it <= 1_000_000_000
+
+// All the buckets together weigh less than two half-lives of new reports.
+pub type Weight = Int where 0 <= it <= 2 * 1_000_000_000 * report_weight
+
+pub data Bucket { class: Length, weight: Weight }
+
+// There's a bucket only for each class that has some weight, and they're in order of size.
+pub type Histogram { pub readonly buckets: List<Bucket> = [], reports_since_fading: Int = 0 }
+
+pub fn Histogram.new() -> Histogram { Histogram {} }
+
+pub fn Histogram.record(edit self, length: Length, half_life: HalfLife) {
+  if @reports_since_fading >= half_life {
+    fade(edit @buckets)
+    @reports_since_fading = 0
+  }
+
+  add_report(edit @buckets, class_of(length))
+  @reports_since_fading += 1
+}
+
+fn fade(edit buckets: List<Bucket>) {
+  for edit bucket in buckets { bucket.weight /= 2 }
+  buckets.retain(bucket => bucket.weight > 0)
+}
+
+fn add_report(edit buckets: List<Bucket>, class: Length) {
+  at = buckets.partition_point(bucket => bucket.class < class)
+  if at < buckets.size and buckets[at].class == class {
+    buckets[at].weight += report_weight
+  } else {
+    buckets.insert(at, Bucket { class, weight: report_weight })
+  }
+}
