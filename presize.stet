@@ -2,3 +2,56 @@
 // that balance copying against unused space.
 
 pub module
+
+import ./src/costs
+import ./src/histograms
+import ./src/sites { Site }
+import ./src/size_classes
+
+// A number of reports, from 1 to a billion.
+pub type HalfLife = histograms.HalfLife
+
+// The relative cost of one element, from 0 to a million.
+pub type Price = costs.Price
+
+// A number of elements, from 0 to the largest Int.
+pub type Length = size_classes.Length
+
+// What a copied element and a wasted one cost, as in `Costs { copied: 2, wasted: 1 }`.
+pub type Costs = costs.Costs
+
+// The costs, and some options that have defaults.
+pub type Settings = sites.Settings
+
+// A site that has no reports gets the advice of `blank`.
+pub type Predictor { sites: Map<Text, Site>, blank: Site }
+
+pub fn Predictor.new(settings: Settings) -> Predictor {
+  Predictor { sites: Map(), blank: Site.new(settings) }
+}
+
+// Reports the length that a site's buffer had when it was finished.
+pub fn Predictor.record(edit self, site: Str, length: Length) {
+  @sites.get_or_insert_by(site, () => @blank).record(length)
+}
+
+// Returns the capacity to give a new buffer. It's 0 if it's best to wait for the first element.
+pub fn Predictor.initial_capacity(self, site: Str) -> Length { @site(site).plan.first() }
+
+// Returns the capacity to grow to, when a buffer is too small to hold `needed` elements in all.
+pub fn Predictor.next_capacity(self, site: Str, needed: Length) -> Length {
+  claim result >= needed
+
+  @site(site).plan.capacity_for(needed)
+}
+
+// Returns the capacities that a buffer goes through, smallest first. After the last, it doubles.
+pub fn Predictor.steps(self, site: Str) -> List<Length> { @site(site).plan.steps }
+
+// Returns the sites that have reports, in order of name.
+pub fn Predictor.site_names(self) -> List<Text> { @sites.keys().sorted() }
+
+// Drops all that's known about a site.
+pub fn Predictor.forget(edit self, site: Str) { _ = @sites.swap_remove(site) }
+
+fn Predictor.site(self, name: Str) -> read Site { @sites.get(name) else @blank }

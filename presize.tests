@@ -1,0 +1,61 @@
+const even = Settings { costs: Costs { copied: 1, wasted: 1 } }
+
+fn Predictor.record_many(edit self, site: Str, length: Length, times: Int) {
+  for _ in 0..times { @record(site, length) }
+}
+
+test "a site with no reports doubles" {
+  predictor = Predictor.new(even)
+  expect predictor.initial_capacity("new") == 8
+  expect predictor.next_capacity("new", 9) == 16
+  expect predictor.next_capacity("new", 1000) == 1024
+  expect predictor.site_names() == []
+}
+
+test "doubling starts at a size class" {
+  expect Predictor.new(Settings { ..even, doubling_start: 100 }).steps("new") == [112]
+}
+
+test "one report is enough to change the advice" {
+  var predictor = Predictor.new(even)
+  predictor.record("row", 100)
+  expect predictor.initial_capacity("row") == 112
+  expect predictor.next_capacity("row", 113) == 224
+}
+
+test "a site with two sizes starts small, and then jumps" {
+  var predictor = Predictor.new(even)
+  predictor.record_many("reply", 100, 90)
+  predictor.record_many("reply", 5000, 10)
+  expect predictor.steps("reply") == [112, 5120]
+  expect predictor.next_capacity("reply", 113) == 5120
+  expect predictor.next_capacity("reply", 5121) == 10_240
+}
+
+test "the advice follows a site whose sizes change" {
+  (before, after) = each((5120, 112), (112, 5120))
+  var predictor = Predictor.new(even)
+  predictor.record_many("reply", before, 1000)
+  expect predictor.steps("reply") == [before]
+  predictor.record_many("reply", after, 18 * 256)
+  expect predictor.steps("reply") == [after]
+}
+
+test "the largest length can be reported and asked for" {
+  var predictor = Predictor.new(Settings { costs: Costs { copied: 1_000_000, wasted: 1_000_000 } })
+  predictor.record_many("huge", 1, 2)
+  expect predictor.next_capacity("huge", Int.max_value()) == Int.max_value()
+  predictor.record("huge", Int.max_value())
+  expect predictor.steps("huge") == [1, Int.max_value()]
+}
+
+test "each site learns by itself, and can be forgotten" {
+  var predictor = Predictor.new(Settings { ..even, half_life: 1 })
+  predictor.record("rows", 100)
+  predictor.record_many("pages", 5000, 100)
+  expect predictor.site_names() == ["pages", "rows"]
+  expect predictor.steps("rows") == [112]
+  predictor.forget("rows")
+  expect predictor.site_names() == ["pages"]
+  expect predictor.steps("rows") == [8] and predictor.steps("pages") == [5120]
+}
