@@ -45,6 +45,13 @@ pub fn Predictor.next_capacity(self, site: Str, needed: Length) -> Length {
   @site(site).plan.capacity_for(needed)
 }
 
+// Says whether to clear a used buffer and keep it for the site's next job. It's worth keeping if
+// it's within the retention limit, is at least as large as a new one's first allocation, and costs
+// no more to start from than plain doubling does.
+pub fn Predictor.should_keep(self, site: Str, capacity: Length) -> Bool {
+  @site(site).should_keep(capacity)
+}
+
 // Returns the capacities that a buffer goes through, smallest first. After the last, it doubles.
 pub fn Predictor.steps(self, site: Str) -> List<Length> { @site(site).plan.steps }
 

@@ -59,3 +59,45 @@ test "each site learns by itself, and can be forgotten" {
   expect predictor.site_names() == ["pages"]
   expect predictor.steps("rows") == [8] and predictor.steps("pages") == [5120]
 }
+
+test "a buffer is kept from the size of a new one, until it wastes more than doubling costs" {
+  var predictor = Predictor.new(even)
+  predictor.record("page", 1024)
+
+  // Doubling copies 8 + 16 + ... + 512 = 1016 elements.
+  kept = [0, 1023, 1024, 2040, 2041].filter(capacity => predictor.should_keep("page", capacity))
+  expect kept == [1024, 2040]
+}
+
+test "dearer copies make larger buffers worth keeping" {
+  var predictor = Predictor.new(Settings { costs: Costs { copied: 10, wasted: 1 } })
+  predictor.record("page", 1024)
+  expect predictor.should_keep("page", 11_184) and not predictor.should_keep("page", 11_185)
+}
+
+test "a buffer that grew for one large job isn't kept" {
+  var predictor = Predictor.new(even)
+  predictor.record_many("reply", 100, 99)
+  predictor.record("reply", 50_000)
+  expect not predictor.should_keep("reply", predictor.next_capacity("reply", 50_000))
+}
+
+test "a buffer above the retention limit isn't kept, even if it's the ideal size" {
+  limit = each(1023, 1024)
+  var predictor = Predictor.new(Settings { ..even, retention_limit: limit })
+  predictor.record("page", 1024)
+  expect predictor.should_keep("page", 1024) == (limit == 1024)
+}
+
+test "a site with no reports keeps anything from its starting size to the limit" {
+  predictor = Predictor.new(even)
+  kept = [7, 8, 65_536, 65_537].filter(capacity => predictor.should_keep("new", capacity))
+  expect kept == [8, 65_536]
+}
+
+test "a buffer with no capacity isn't kept, even where buffers stay empty" {
+  var predictor = Predictor.new(even)
+  predictor.record("errors", 0)
+  expect predictor.initial_capacity("errors") == 0
+  expect not predictor.should_keep("errors", 0)
+}

@@ -1,6 +1,6 @@
 // What's known about one call site, and the advice that follows from it.
 
-import ./costs { Costs }
+import ./costs { Costs, histogram_cost }
 import ./histograms { HalfLife, Histogram }
 import ./plans { Plan, plain_doubling }
 import ./search { cheapest_plan }
@@ -14,20 +14,39 @@ pub data Settings {
 
   // Where plain doubling starts, rounded up to a size class. A new site doubles from here.
   doubling_start: Length = 8,
+
+  // A buffer whose capacity is above this is never worth keeping.
+  retention_limit: Length = 65_536,
 }
 
-pub type Site { settings: Settings, histogram: Histogram, pub readonly plan: Plan }
+pub type Site {
+  pub readonly settings: Settings,
+  histogram: Histogram,
+  pub readonly plan: Plan,
+  doubling: Plan,
+}
 
 pub fn Site.new(settings: Settings) -> Site {
-  Site {
-    settings,
-    histogram: Histogram.new(),
-    plan: plain_doubling(class_of(settings.doubling_start)),
-  }
+  doubling = plain_doubling(class_of(settings.doubling_start))
+  Site { settings, histogram: Histogram.new(), plan: doubling, doubling }
 }
 
 // Each report makes a new plan, so that advice is cheap to ask for and never out of date.
 pub fn Site.record(edit self, length: Length) {
   @histogram.record(length, @settings.half_life)
   @plan = cheapest_plan(@histogram.buckets, @settings.costs)
+}
+
+pub fn Site.should_keep(self, capacity: Length) -> Bool {
+  claim if capacity > @settings.retention_limit { not result }
+
+  if capacity > @settings.retention_limit { return false }
+
+  // A buffer that's smaller than a new one's first allocation would only add a copy.
+  if capacity < @plan.capacity_for(1) { return false }
+  @cost_from(capacity, @plan) <= @cost_from(@doubling.first(), @doubling)
+}
+
+fn Site.cost_from(self, start: Length, plan: Plan) -> i128 {
+  histogram_cost(@histogram.buckets, start, plan, @settings.costs)
 }
