@@ -5,6 +5,7 @@ pub module
 
 import ./src/costs
 import ./src/histograms
+import ./src/savings
 import ./src/sites { Site }
 import ./src/size_classes
 
@@ -22,6 +23,12 @@ pub type Costs = costs.Costs
 
 // The costs, and some options that have defaults.
 pub type Settings = sites.Settings
+
+// How a site's advice compares with plain doubling.
+pub type Savings = savings.Savings
+
+// The elements that some buffers copied and wasted, and what that cost.
+pub type Usage = savings.Usage
 
 // A site that has no reports gets the advice of `blank`.
 pub type Predictor { sites: Map<Text, Site>, blank: Site }
@@ -51,6 +58,10 @@ pub fn Predictor.next_capacity(self, site: Str, needed: Length) -> Length {
 pub fn Predictor.should_keep(self, site: Str, capacity: Length) -> Bool {
   @site(site).should_keep(capacity)
 }
+
+// Compares the site's advice with plain doubling, as if each buffer were new and filled one element
+// at a time.
+pub fn Predictor.savings(self, site: Str) -> Savings { @site(site).savings() }
 
 // Returns the capacities that a buffer goes through, smallest first. After the last, it doubles.
 pub fn Predictor.steps(self, site: Str) -> List<Length> { @site(site).plan.steps }

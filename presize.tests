@@ -101,3 +101,34 @@ test "a buffer with no capacity isn't kept, even where buffers stay empty" {
   expect predictor.initial_capacity("errors") == 0
   expect not predictor.should_keep("errors", 0)
 }
+
+test "a site with no reports has saved nothing" {
+  report = Predictor.new(even).savings("new")
+  expect report.buffers == 0 and report.saved() == 0 and report.expected_per_buffer == 0.0
+  expect report.fraction() is none
+}
+
+test "savings count exact lengths, and the first buffer had to double" {
+  var predictor = Predictor.new(Settings { costs: Costs { copied: 2, wasted: 5 } })
+  predictor.record_many("row", 100, 3)
+  report = predictor.savings("row")
+  expect report.buffers == 3
+  expect report.doubling == Usage { copied: 3 * 120, wasted: 3 * 28, cost: 3 * 380 }
+  expect report.recommended == Usage { copied: 120, wasted: 28 + 2 * 12, cost: 380 + 2 * 60 }
+  expect report.saved() == 640 and report.fraction() == 640.0 / 1140.0
+  expect report.expected_per_buffer == 320.0
+}
+
+test "advice that turned out badly is reported as a loss" {
+  var predictor = Predictor.new(even)
+  predictor.record("row", 1024)
+  predictor.record("row", 8)
+  expect predictor.savings("row").saved() == -1016
+  expect predictor.savings("row").expected_per_buffer == 504.0
+}
+
+test "savings are exact beyond the range of an Int" {
+  var predictor = Predictor.new(Settings { costs: Costs { copied: 1_000_000, wasted: 1 } })
+  predictor.record_many("huge", Int.max_value(), 4)
+  expect predictor.savings("huge").saved() == (i128(Int.max_value()) - 7) * 3_000_000
+}

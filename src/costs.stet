@@ -11,7 +11,9 @@ pub type Price = Int where 0 <= it <= 1_000_000
 // capacity that's still unused when the buffer is finished.
 pub data Costs { copied: Price, wasted: Price }
 
-pub fn Costs.of(self, copied: i128, wasted: i128) -> i128 { copied * @copied + wasted * @wasted }
+internal fn Costs.of(self, copied: i128, wasted: i128) -> i128 {
+  copied * @copied + wasted * @wasted
+}
 
 // Returns the weighted cost of a histogram's buffers, if each starts with the given capacity and
 // grows by the plan. The buckets are in order, so one buffer can be filled to each of them in turn.

@@ -3,6 +3,7 @@
 import ./costs { Costs, histogram_cost }
 import ./histograms { HalfLife, Histogram }
 import ./plans { Plan, plain_doubling }
+import ./savings { Savings, Usage }
 import ./search { cheapest_plan }
 import ./size_classes { Length, class_of }
 
@@ -24,6 +25,9 @@ pub type Site {
   histogram: Histogram,
   pub readonly plan: Plan,
   doubling: Plan,
+  reports: Int = 0,
+  recommended_usage: Usage = Usage {},
+  doubling_usage: Usage = Usage {},
 }
 
 pub fn Site.new(settings: Settings) -> Site {
@@ -33,6 +37,10 @@ pub fn Site.new(settings: Settings) -> Site {
 
 // Each report makes a new plan, so that advice is cheap to ask for and never out of date.
 pub fn Site.record(edit self, length: Length) {
+  @reports += 1
+  @recommended_usage.add_buffer(length, @plan, @settings.costs)
+  @doubling_usage.add_buffer(length, @doubling, @settings.costs)
+
   @histogram.record(length, @settings.half_life)
   @plan = cheapest_plan(@histogram.buckets, @settings.costs)
 }
@@ -45,6 +53,20 @@ pub fn Site.should_keep(self, capacity: Length) -> Bool {
   // A buffer that's smaller than a new one's first allocation would only add a copy.
   if capacity < @plan.capacity_for(1) { return false }
   @cost_from(capacity, @plan) <= @cost_from(@doubling.first(), @doubling)
+}
+
+pub fn Site.savings(self) -> Savings {
+  weight = @histogram.buckets.sum(bucket => bucket.weight)
+  Savings {
+    buffers: @reports,
+    recommended: @recommended_usage,
+    doubling: @doubling_usage,
+    expected_per_buffer: if weight == 0 { 0.0 } else { F64(@histogram_saving()) / F64(weight) },
+  }
+}
+
+fn Site.histogram_saving(self) -> i128 {
+  @cost_from(@doubling.first(), @doubling) - @cost_from(@plan.first(), @plan)
 }
 
 fn Site.cost_from(self, start: Length, plan: Plan) -> i128 {
