@@ -1,0 +1,127 @@
+// Compares the package, as a user sees it, with a slow model that's written from README.md.
+
+import presize { Costs, Length, Predictor, Settings, Usage }
+import random
+
+// The model keeps every report, and works all else out when it's asked.
+data Model { settings: Settings, lengths: List<Int> = [] }
+
+fn size_class(length: Int) -> Int {
+  var spacing = 1
+  while length.ceil_div(spacing) > 8 { spacing *= 2 }
+  length.ceil_div(spacing).checked_mul(spacing) else Int.max_value()
+}
+
+fn Model.weights(self) -> Map<Int, Int> {
+  var weights = Map<Int, Int>()
+  for at, length in @lengths {
+    if at % @settings.half_life == 0 {
+      for class in weights.keys() { weights[class] = weights[class] / 2 }
+    }
+
+    weights.get_or_insert(size_class(length), 0) += 256
+  }
+
+  weights.retain((_, weight) => weight > 0)
+  weights
+}
+
+// Prices one buffer. `grow` is given the length that doesn't fit, and returns the new capacity.
+fn Model.usage(self, length: Int, start: Int, grow: fn(Int) -> Int) -> Usage {
+  var capacity = start, copied: i128 = 0
+  while capacity < length {
+    copied += capacity
+    capacity = grow(capacity + 1)
+  }
+
+  wasted: i128 = capacity - length
+  Usage { copied, wasted, cost: copied * @settings.costs.copied + wasted * @settings.costs.wasted }
+}
+
+fn Model.cost(self, start: Int, grow: fn(Int) -> Int) -> i128 {
+  var total: i128 = 0
+  for class, weight in @weights() { total += @usage(class, start, grow).cost * weight }
+  total
+}
+
+fn double(needed: Int) -> Int { max(1, (needed - 1).checked_mul(2) else Int.max_value()) }
+
+// Tries every next step from every point, with none of the real search's shortcuts.
+fn Model.least_cost(self) -> i128 {
+  weights = @weights()
+  classes = weights.keys().sorted()
+  var least = List.filled(classes.size + 1, i128(0))
+  for from in reverse 0..classes.size {
+    least[from] = i128.max_value()
+    for step in from..classes.size {
+      var cost = least[step + 1]
+      for class in classes[from..] {
+        cost += i128(weights[class])
+          * if class <= classes[step] {
+            i128(classes[step] - class) * @settings.costs.wasted
+          } else {
+            i128(classes[step]) * @settings.costs.copied
+          }
+      }
+
+      least[from] = min(least[from], cost)
+    }
+  }
+
+  least[0]
+}
+
+fn expect_agreement(settings: Settings, lengths: [Length], probes: [Length]) {
+  var predictor = Predictor.new(settings), model = Model { settings }
+  var recommended: i128 = 0, doubling: i128 = 0
+  start = size_class(settings.doubling_start)
+  for length in lengths {
+    initial = predictor.initial_capacity("site")
+    recommended += model.usage(length, initial, n => predictor.next_capacity("site", n)).cost
+    doubling += model.usage(length, start, double).cost
+    predictor.record("site", length)
+    predictor.record("another site", length / 3)
+    model.lengths.push(length)
+  }
+
+  cost = model.cost(predictor.initial_capacity("site"), n => predictor.next_capacity("site", n))
+  doubling_cost = model.cost(start, double)
+  expect cost == model.least_cost() and cost <= doubling_cost
+
+  report = predictor.savings("site")
+  expect report.buffers == lengths.size
+  expect report.recommended.cost == recommended and report.doubling.cost == doubling
+  if not lengths.is_empty() {
+    expect report.expected_per_buffer
+      == F64(doubling_cost - cost) / F64(model.weights().values().sum())
+  }
+
+  for probe in probes {
+    capacity = predictor.next_capacity("site", probe)
+    expect capacity >= probe and capacity == size_class(capacity)
+    expect capacity / 2 < probe
+      or model.weights().has(capacity)
+      or lengths.is_empty() and capacity == start
+
+    is_allowed = predictor.next_capacity("site", 1) <= probe <= settings.retention_limit
+    is_cheap = model.cost(probe, n => predictor.next_capacity("site", n)) <= doubling_cost
+    expect predictor.should_keep("site", probe) == (is_allowed and is_cheap)
+  }
+}
+
+test "any settings and lengths" (settings: Settings, lengths: [Length], probes: [Length]) {
+  expect_agreement(settings, lengths, probes)
+}
+
+test "long runs of lengths that are spread over many classes" {
+  var rng = random.new(each(0..40))
+  settings = Settings {
+    costs: Costs { copied: rng.below(20), wasted: rng.below(20) },
+    half_life: 1 + rng.below(30),
+    doubling_start: rng.below(40),
+    retention_limit: rng.below(5000),
+  }
+
+  lengths = List.filled_by(300, _ => Length(rng.below(2 << rng.below(13))))
+  expect_agreement(settings, lengths, lengths[..30])
+}
