@@ -1,0 +1,48 @@
+// A program that uses the package. It builds a thousand each of three kinds of message, in buffers
+// that follow the predictor's advice, and then prints what that saved.
+
+import presize { Costs, Predictor, Settings }
+import random
+
+// A List doesn't say how much room it has, so this keeps track of what was reserved.
+data Buffer { bytes: List<u8> = [], capacity: Int = 0 }
+
+fn Buffer.grow(edit self, capacity: Int) {
+  @bytes.reserve(capacity - @bytes.size)
+  @capacity = capacity
+}
+
+// Builds a message in `buffer`, and leaves it empty for the next one.
+fn build_message(edit predictor: Predictor, site: Str, edit buffer: Buffer, lines: Int) {
+  if buffer.capacity == 0 { buffer.grow(predictor.initial_capacity(site)) }
+  for number in 0..lines {
+    line = "line {number}\n"
+    needed = buffer.bytes.size + line.size
+    if needed > buffer.capacity { buffer.grow(predictor.next_capacity(site, needed)) }
+    buffer.bytes.extend(line)
+  }
+
+  predictor.record(site, buffer.bytes.size)
+  if predictor.should_keep(site, buffer.capacity) {
+    buffer.bytes.clear()
+  } else {
+    buffer = Buffer {}
+  }
+}
+
+fn main() {
+  var predictor = Predictor.new(Settings { costs: Costs { copied: 2, wasted: 1 } })
+  var rng = random.new(1), header = Buffer {}, reply = Buffer {}, export = Buffer {}
+  for _ in 0..1000 {
+    build_message(edit predictor, "header", edit header, 12)
+    build_message(edit predictor, "reply", edit reply, if rng.chance(0.05) { 900 } else { 20 })
+    build_message(edit predictor, "export", edit export, 1 + rng.below(8 << rng.below(8)))
+  }
+
+  for site in predictor.site_names() {
+    percent = 100.0 * (predictor.savings(site).fraction() else 0.0)
+    Console.print(
+      "{site}: steps {predictor.steps(site)}, {percent.to_fixed(0)}% cheaper than doubling"
+    )
+  }
+}
