@@ -6,6 +6,7 @@
 // get at least that far.
 
 import ./costs { Costs }
+import ./envelopes { Envelope, Line }
 import ./histograms { Bucket, Weight }
 import ./plans { Plan }
 import ./size_classes { Length }
@@ -26,31 +27,23 @@ pub fn cheapest_plan(buckets: [Bucket], costs: Costs) -> Plan {
 }
 
 // For each `from`, returns the bucket whose class is the best first step for `buckets[from..]`.
+//
+// The costs here charge for all of a buffer's final capacity, and not just for what's unused, which
+// adds the same amount to every plan. The cost of a first step is then a straight line in the load,
+// which is the weight of `buckets[from..]` times the price of waste, so an envelope finds the best.
 fn first_steps(buckets: [Bucket], costs: Costs) -> List<Int> {
-  var choices = List.filled(buckets.size, 0)
-
-  // Each total is the least cost of `buckets[from..]` if the first step is that bucket's class.
-  var totals = List.filled(buckets.size, i128(0))
-  var best = buckets.size - 1, least: i128 = 0, weight_above: Weight = 0
+  var choices = List.filled(buckets.size, 0), candidates = Envelope.new(buckets.size)
+  var least: i128 = 0, weight: Weight = 0
   for from, bucket in reverse buckets {
-    // A step at this bucket wastes nothing, and is copied by all the buffers above it.
-    least += i128(costs.copied * weight_above) * bucket.class
-    totals[from] = least
+    // The buffers that outgrow this step copy it, and don't end in it.
+    intercept = least + i128((costs.copied - costs.wasted) * weight) * bucket.class
+    candidates.add(Line { id: from, slope: bucket.class, intercept })
 
-    // This bucket wastes more under a larger step, so one that's above the last best can't win.
-    waste_price = costs.wasted * bucket.weight
-    last_candidate = best
-    best = from
-    for step in from + 1..last_candidate + 1 {
-      totals[step] += i128(waste_price) * (buckets[step].class - bucket.class)
-      if totals[step] <= least {
-        least = totals[step]
-        best = step
-      }
-    }
-
-    choices[from] = best
-    weight_above += bucket.weight
+    weight += bucket.weight
+    load = costs.wasted * weight
+    best = candidates.lowest_at(load)
+    least = best.intercept + i128(load) * best.slope
+    choices[from] = best.id
   }
 
   choices
