@@ -11,16 +11,37 @@ type Piece { line: Line, starts: i128 }
 
 // `current` is where the search for the next x resumes.
 pub type Envelope { pieces: List<Piece>, current: Size = 0, x: Length = 0 }
+  claim is_convex(@pieces)
+  claim @current == 0 or (@current < @pieces.size and @pieces[@current].starts <= @x)
 
 pub fn Envelope.new(room: Size) -> Envelope {
+  claim result.is_empty()
+
   var pieces = List<Piece>()
   pieces.reserve(room)
   Envelope { pieces }
 }
 
 pub fn Envelope.add(edit self, line: Line) {
+  claim not @is_empty()
+  claim every other: Line {
+    if @has(other) { other == line or (old self).has(other) }
+  }
+
+  claim every x: Length {
+    @height(x)
+      == if (old self).is_empty() { line.at(x) } else { min((old self).height(x), line.at(x)) }
+  }
+
   var starts: i128 = 0
   while @pieces.last() is some(last) {
+    invariant is_convex(@pieces)
+    invariant @current == 0 or (@current < @pieces.size and @pieces[@current].starts <= @x)
+    invariant @pieces.is_prefix_of(old @pieces) and @pieces.is_empty() == (old @pieces).is_empty()
+    invariant @pieces.is_empty() or every x: Length {
+      min(lowest(@pieces, x), line.at(x)) == min(lowest(old @pieces, x), line.at(x))
+    }
+
     starts = crossing(last.line, line)
     if @pieces.size == 1 or starts > last.starts { break }
 
@@ -35,9 +56,12 @@ pub fn Envelope.add(edit self, line: Line) {
 // Returns the line that's lowest at x. A tie goes to the one that was added first.
 pub fn Envelope.lowest_at(edit self, x: Length) -> Line {
   require @pieces.size > 0 and x >= @x
+  claim (old self).has(result) and result.at(x) == @height(x)
+  claim @pieces == old @pieces and @x == x
 
   @x = x
   while @current + 1 < @pieces.size and @pieces[@current + 1].starts <= x { @current += 1 }
+  proof lowest_is(@pieces, @current, x)
   @pieces[@current].line
 }
 
@@ -45,6 +69,52 @@ pub fn Envelope.lowest_at(edit self, x: Length) -> Line {
 // crossings by their cross products would overflow an i128.
 fn crossing(steeper: Line, flatter: Line) -> i128 {
   require flatter.slope < steeper.slope
+  claim crosses_at(steeper, flatter, result)
 
   (flatter.intercept - steeper.intercept).floor_div(steeper.slope - flatter.slope) + 1
+}
+
+pub spec fn Line.at(self, x: Int) -> Int { @intercept + @slope * x }
+
+pub spec fn Envelope.is_empty(self) -> Bool { @pieces.size == 0 }
+
+pub spec fn Envelope.has(self, line: Line) -> Bool {
+  any piece in @pieces { piece.line == line }
+}
+
+// The least value that any of the lines has at x.
+pub spec fn Envelope.height(self, x: Int) -> Int { lowest(@pieces, x) }
+
+spec fn lowest(pieces: [Piece], x: Int) -> Int {
+  claim every piece in pieces { result <= piece.line.at(x) }
+
+  last = pieces.last() else return 0
+  if pieces.size == 1 {
+    last.line.at(x)
+  } else {
+    min(lowest(pieces[..pieces.size - 1], x), last.line.at(x))
+  }
+}
+
+spec fn crosses_at(steeper: Line, flatter: Line, start: Int) -> Bool {
+  every x: Length { (flatter.at(x) < steeper.at(x)) == (x >= start) }
+}
+
+spec fn is_convex(pieces: [Piece]) -> Bool {
+  every i in 1..pieces.size {
+    crosses_at(pieces[i - 1].line, pieces[i].line, pieces[i].starts)
+      and every j in 1..i { pieces[j].starts < pieces[i].starts }
+  }
+}
+
+// The last piece that has started by x is the lowest there.
+proof fn lowest_is(pieces: [Piece], at: Int, x: Length) {
+  require is_convex(pieces), 0 <= at < pieces.size
+  require at == 0 or pieces[at].starts <= x
+  require at + 1 == pieces.size or pieces[at + 1].starts > x
+  claim lowest(pieces, x) == pieces[at].line.at(x)
+
+  if pieces.size > 1 {
+    lowest_is(pieces[..pieces.size - 1], min(at, pieces.size - 2), x)
+  }
 }
