@@ -1,6 +1,6 @@
 // What it costs to grow buffers by a plan.
 
-import ./histograms { Bucket }
+import ./histograms { Bucket, in_order }
 import ./plans { Buffer, Plan }
 import ./size_classes { Length }
 
@@ -18,11 +18,31 @@ internal fn Costs.of(self, copied: i128, wasted: i128) -> i128 {
 // Returns the weighted cost of a histogram's buffers, if each starts with the given capacity and
 // grows by the plan. The buckets are in order, so one buffer can be filled to each of them in turn.
 pub fn histogram_cost(buckets: [Bucket], start: Length, plan: Plan, costs: Costs) -> i128 {
+  proved require in_order(buckets)
+  claim result == total_cost(buckets, start, plan, costs)
+
   var buffer = Buffer { capacity: start }, total: i128 = 0
-  for bucket in buckets {
+  for at, bucket in buckets {
+    invariant total == total_cost(buckets[..at], start, plan, costs)
+    invariant buffer.continues(
+      Buffer { capacity: start },
+      plan,
+      if at == 0 { 0 } else { buckets[at - 1].class },
+    )
+
     buffer.fill_to(bucket.class, plan)
     total += costs.of(buffer.copied, buffer.capacity - bucket.class) * bucket.weight
   }
 
   total
+}
+
+// The cost of one buffer, which starts with a capacity and is filled to a length.
+pub spec fn buffer_cost(length: Length, start: Length, plan: Plan, costs: Costs) -> Int {
+  costs.copied * plan.copies(start, length)
+    + costs.wasted * (plan.final_capacity(start, length) - length)
+}
+
+pub spec fn total_cost(buckets: [Bucket], start: Length, plan: Plan, costs: Costs) -> Int {
+  buckets.sum(bucket => bucket.weight * buffer_cost(bucket.class, start, plan, costs))
 }

@@ -16,10 +16,19 @@ pub data Bucket { class: Length, weight: Weight }
 
 // There's a bucket only for each class that has some weight, and they're in order of size.
 pub type Histogram { pub readonly buckets: List<Bucket> = [], reports_since_fading: Int = 0 }
+  claim in_order(@buckets)
+
+pub spec fn in_order(buckets: [Bucket]) -> Bool {
+  every j in 0..buckets.size {
+    every i in 0..j { buckets[i].class < buckets[j].class }
+  }
+}
 
 pub fn Histogram.new() -> Histogram { Histogram {} }
 
 pub fn Histogram.record(edit self, length: Length, half_life: HalfLife) {
+  claim @buckets.any(bucket => bucket.class == class_of(length) and bucket.weight >= report_weight)
+
   if @reports_since_fading >= half_life {
     fade(edit @buckets)
     @reports_since_fading = 0

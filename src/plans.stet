@@ -13,6 +13,7 @@ pub fn Plan.first(self) -> Length { @steps[0] }
 pub fn Plan.capacity_for(self, needed: Length) -> Length {
   claim result >= needed
   claim @steps.has(result) or result < 2 * needed
+  claim result == @holding(needed)
   claim never panics
   claim terminates
 
@@ -21,7 +22,12 @@ pub fn Plan.capacity_for(self, needed: Length) -> Length {
   }
 
   var capacity = @steps[@steps.size - 1]
-  while capacity < needed { capacity = doubled(capacity) }
+  while capacity < needed {
+    invariant doubled_to(capacity, needed) == doubled_to(@steps[@steps.size - 1], needed)
+
+    capacity = doubled(capacity)
+  }
+
   capacity
 }
 
@@ -31,8 +37,55 @@ pub data Buffer { capacity: Length, copied: i128 = 0 }
 
 // Fills a buffer to a length. Each time it's full, all of it is copied to the plan's next capacity.
 pub fn Buffer.fill_to(edit self, length: Length, plan: Plan) {
+  claim @capacity >= length and @continues(old self, plan, length)
+
   while @capacity < length {
+    invariant @continues(old self, plan, length)
+
     @copied += @capacity
     @capacity = plan.capacity_for(@capacity + 1)
+  }
+}
+
+// What `capacity_for` returns.
+pub spec fn Plan.holding(self, needed: Length) -> Length {
+  claim result >= needed
+
+  @steps.first_where(step => step >= needed) else doubled_to(@steps[@steps.size - 1], needed)
+}
+
+spec fn doubled_to(capacity: Length, needed: Length) -> Length {
+  claim result >= needed
+  decreases max(needed - capacity, 0)
+
+  if capacity >= needed {
+    capacity
+  } else {
+    doubled_to(min(max(2 * capacity, 1), Int.max_value()), needed)
+  }
+}
+
+// The capacity that a buffer ends with, if it has `capacity` now and is filled to `length`.
+pub spec fn Plan.final_capacity(self, capacity: Length, length: Length) -> Int {
+  decreases max(length - capacity, 0)
+
+  if capacity >= length { capacity } else { @final_capacity(@holding(capacity + 1), length) }
+}
+
+// The number of elements that it copies on the way.
+pub spec fn Plan.copies(self, capacity: Length, length: Length) -> Int {
+  decreases max(length - capacity, 0)
+
+  if capacity >= length { 0 } else { capacity + @copies(@holding(capacity + 1), length) }
+}
+
+// Whether a buffer is one that `earlier` turns into, on its way to `length` or beyond.
+pub spec fn Buffer.continues(self, earlier: Buffer, plan: Plan, length: Length) -> Bool {
+  every goal: Length {
+    if goal >= length {
+      plan.final_capacity(@capacity, goal) == plan.final_capacity(earlier.capacity, goal)
+        and @copied + plan.copies(@capacity, goal)
+          == earlier.copied + plan.copies(earlier.capacity, goal)
+    }
   }
 }
