@@ -24,7 +24,11 @@ pub spec fn in_order(buckets: [Bucket]) -> Bool {
   }
 }
 
-pub fn Histogram.new() -> Histogram { Histogram {} }
+pub fn Histogram.new() -> Histogram {
+  claim result.buckets.is_empty()
+
+  Histogram {}
+}
 
 pub fn Histogram.record(edit self, length: Length, half_life: HalfLife) {
   claim @buckets.any(bucket => bucket.class == class_of(length) and bucket.weight >= report_weight)

@@ -5,9 +5,11 @@
 // buckets, from the largest down. For each one, it picks the best first step for the buffers that
 // get at least that far.
 
-import ./costs { Costs }
+part proofs/search
+
+import ./costs { Costs, total_cost }
 import ./envelopes { Envelope, Line }
-import ./histograms { Bucket, Weight }
+import ./histograms { Bucket, Weight, in_order }
 import ./plans { Plan }
 import ./size_classes { Length }
 
@@ -15,15 +17,37 @@ import ./size_classes { Length }
 // often.
 pub fn cheapest_plan(buckets: [Bucket], costs: Costs) -> Plan {
   require buckets.size > 0
+  proved require in_order(buckets)
+  claim is_cheapest(result, buckets, costs)
+  claim every step in result.steps {
+    any bucket in buckets { bucket.class == step }
+  }
 
   choices = first_steps(buckets, costs)
   var steps = List<Length>(), at = 0
   while at < buckets.size {
+    invariant 0 <= at <= buckets.size
+    invariant steps + steps_from(buckets, choices, at) == steps_from(buckets, choices, 0)
+    invariant every step in steps {
+      any bucket in buckets { bucket.class == step }
+    }
+
     steps.push(buckets[choices[at]].class)
     at = choices[at] + 1
   }
 
-  Plan { steps }
+  plan = Plan { steps }
+  proof choices_are_cheapest(buckets, choices, plan, costs)
+  plan
+}
+
+// No other plan costs less on these buckets, whatever capacity its buffers start with.
+pub spec fn is_cheapest(plan: Plan, buckets: [Bucket], costs: Costs) -> Bool {
+  every other: Plan {
+    every start: Length {
+      total_cost(buckets, plan.steps[0], plan, costs) <= total_cost(buckets, start, other, costs)
+    }
+  }
 }
 
 // For each `from`, returns the bucket whose class is the best first step for `buckets[from..]`.
@@ -32,9 +56,24 @@ pub fn cheapest_plan(buckets: [Bucket], costs: Costs) -> Plan {
 // adds the same amount to every plan. The cost of a first step is then a straight line in the load,
 // which is the weight of `buckets[from..]` times the price of waste, so an envelope finds the best.
 fn first_steps(buckets: [Bucket], costs: Costs) -> List<Int> {
+  claim are_best(buckets, result, costs, 0)
+
   var choices = List.filled(buckets.size, 0), candidates = Envelope.new(buckets.size)
   var least: i128 = 0, weight: Weight = 0
   for from, bucket in reverse buckets {
+    invariant weight == weight_from(buckets, from) and least == least_cost(buckets, costs, from)
+    invariant are_best(buckets, choices, costs, from)
+    invariant candidates.is_empty() == (from == buckets.size)
+    invariant every line: Line {
+      if candidates.has(line) {
+        from <= line.id < buckets.size and is_step_line(line, buckets, costs)
+      }
+    }
+
+    invariant from == buckets.size or every x: Length {
+      candidates.height(x) == best_step_cost(buckets, costs, from, x)
+    }
+
     // The buffers that outgrow this step copy it, and don't end in it.
     intercept = least + i128((costs.copied - costs.wasted) * weight) * bucket.class
     candidates.add(Line { id: from, slope: bucket.class, intercept })
@@ -43,6 +82,9 @@ fn first_steps(buckets: [Bucket], costs: Costs) -> List<Int> {
     load = costs.wasted * weight
     best = candidates.lowest_at(load)
     least = best.intercept + i128(load) * best.slope
+    prove is_step_line(best, buckets, costs)
+    prove least == least_cost(buckets, costs, from)
+    prove is_best(buckets, costs, from, best.id)
     choices[from] = best.id
   }
 

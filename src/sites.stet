@@ -4,7 +4,7 @@ import ./costs { Costs, histogram_cost }
 import ./histograms { HalfLife, Histogram }
 import ./plans { Plan, plain_doubling }
 import ./savings { Savings, Usage }
-import ./search { cheapest_plan }
+import ./search { cheapest_plan, is_cheapest }
 import ./size_classes { Length, class_of }
 
 pub data Settings {
@@ -29,6 +29,7 @@ pub type Site {
   recommended_usage: Usage = Usage {},
   doubling_usage: Usage = Usage {},
 }
+  claim is_cheapest(@plan, @histogram.buckets, @settings.costs)
 
 pub fn Site.new(settings: Settings) -> Site {
   doubling = plain_doubling(class_of(settings.doubling_start))
@@ -66,6 +67,8 @@ pub fn Site.savings(self) -> Savings {
 }
 
 fn Site.histogram_saving(self) -> i128 {
+  claim result >= 0
+
   @cost_from(@doubling.first(), @doubling) - @cost_from(@plan.first(), @plan)
 }
 
