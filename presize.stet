@@ -32,22 +32,40 @@ pub type Usage = savings.Usage
 
 // A site that has no reports gets the advice of `blank`.
 pub type Predictor { sites: Map<Text, Site>, blank: Site }
+  claim every _, site in @sites { site.settings == @blank.settings }
 
 pub fn Predictor.new(settings: Settings) -> Predictor {
+  claim result.settings() == settings
+
   Predictor { sites: Map(), blank: Site.new(settings) }
 }
 
+pub fn Predictor.settings(self) -> Settings { @blank.settings }
+
 // Reports the length that a site's buffer had when it was finished.
 pub fn Predictor.record(edit self, site: Str, length: Length) {
+  claim @site(site).histogram.buckets.any(bucket => bucket.class == size_classes.class_of(length))
+  claim @differs_only_at(site, old self)
+
   @sites.get_or_insert_by(site, () => @blank).record(length)
 }
 
 // Returns the capacity to give a new buffer. It's 0 if it's best to wait for the first element.
-pub fn Predictor.initial_capacity(self, site: Str) -> Length { @site(site).plan.first() }
+pub fn Predictor.initial_capacity(self, site: Str) -> Length {
+  claim result == @site(site).plan.steps[0]
+  claim @site(site).is_known_size(result)
+  claim never panics
+
+  @site(site).plan.first()
+}
 
 // Returns the capacity to grow to, when a buffer is too small to hold `needed` elements in all.
 pub fn Predictor.next_capacity(self, site: Str, needed: Length) -> Length {
   claim result >= needed
+  claim result == @site(site).plan.holding(needed)
+  claim result < 2 * needed or @site(site).is_known_size(result)
+  claim never panics
+  claim terminates
 
   @site(site).plan.capacity_for(needed)
 }
@@ -56,6 +74,8 @@ pub fn Predictor.next_capacity(self, site: Str, needed: Length) -> Length {
 // it's within the retention limit, is at least as large as a new one's first allocation, and costs
 // no more to start from than plain doubling does.
 pub fn Predictor.should_keep(self, site: Str, capacity: Length) -> Bool {
+  claim if capacity > @settings().retention_limit { not result }
+
   @site(site).should_keep(capacity)
 }
 
@@ -70,6 +90,17 @@ pub fn Predictor.steps(self, site: Str) -> List<Length> { @site(site).plan.steps
 pub fn Predictor.site_names(self) -> List<Text> { @sites.keys().sorted() }
 
 // Drops all that's known about a site.
-pub fn Predictor.forget(edit self, site: Str) { _ = @sites.swap_remove(site) }
+pub fn Predictor.forget(edit self, site: Str) {
+  claim identical(@site(site), @blank)
+  claim @differs_only_at(site, old self)
+
+  _ = @sites.swap_remove(site)
+}
 
 fn Predictor.site(self, name: Str) -> read Site { @sites.get(name) else @blank }
+
+spec fn Predictor.differs_only_at(self, name: Str, earlier: Predictor) -> Bool {
+  identical(@blank, earlier.blank) and every other: Text {
+    other == name or identical(@site(other), earlier.site(other))
+  }
+}

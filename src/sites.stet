@@ -22,7 +22,7 @@ pub data Settings {
 
 pub type Site {
   pub readonly settings: Settings,
-  histogram: Histogram,
+  pub readonly histogram: Histogram,
   pub readonly plan: Plan,
   doubling: Plan,
   reports: Int = 0,
@@ -30,14 +30,25 @@ pub type Site {
   doubling_usage: Usage = Usage {},
 }
   claim is_cheapest(@plan, @histogram.buckets, @settings.costs)
+  claim every step in @plan.steps { @is_known_size(step) }
+
+// Whether a capacity is a class in the histogram or, while that's empty, where doubling starts.
+pub spec fn Site.is_known_size(self, capacity: Int) -> Bool {
+  if @histogram.buckets.is_empty() { return capacity == class_of(@settings.doubling_start) }
+  any bucket in @histogram.buckets { bucket.class == capacity }
+}
 
 pub fn Site.new(settings: Settings) -> Site {
+  claim result.settings == settings and result.histogram.buckets.is_empty()
+
   doubling = plain_doubling(class_of(settings.doubling_start))
   Site { settings, histogram: Histogram.new(), plan: doubling, doubling }
 }
 
 // Each report makes a new plan, so that advice is cheap to ask for and never out of date.
 pub fn Site.record(edit self, length: Length) {
+  claim @settings == old @settings
+
   @reports += 1
   @recommended_usage.add_buffer(length, @plan, @settings.costs)
   @doubling_usage.add_buffer(length, @doubling, @settings.costs)
