@@ -36,8 +36,6 @@ pub fn Envelope.add(edit self, line: Line) {
   var starts: i128 = 0
   while @pieces.last() is some(last) {
     invariant is_convex(@pieces)
-    invariant @current == 0 or (@current < @pieces.size and @pieces[@current].starts <= @x)
-    invariant @pieces.is_prefix_of(old @pieces) and @pieces.is_empty() == (old @pieces).is_empty()
     invariant @pieces.is_empty() or every x: Length {
       min(lowest(@pieces, x), line.at(x)) == min(lowest(old @pieces, x), line.at(x))
     }

@@ -22,12 +22,7 @@ pub fn Plan.capacity_for(self, needed: Length) -> Length {
   }
 
   var capacity = @steps[@steps.size - 1]
-  while capacity < needed {
-    invariant doubled_to(capacity, needed) == doubled_to(@steps[@steps.size - 1], needed)
-
-    capacity = doubled(capacity)
-  }
-
+  while capacity < needed { capacity = doubled(capacity) }
   capacity
 }
 
@@ -40,8 +35,6 @@ pub fn Buffer.fill_to(edit self, length: Length, plan: Plan) {
   claim @capacity >= length and @continues(old self, plan, length)
 
   while @capacity < length {
-    invariant @continues(old self, plan, length)
-
     @copied += @capacity
     @capacity = plan.capacity_for(@capacity + 1)
   }

@@ -26,11 +26,8 @@ pub fn cheapest_plan(buckets: [Bucket], costs: Costs) -> Plan {
   choices = first_steps(buckets, costs)
   var steps = List<Length>(), at = 0
   while at < buckets.size {
-    invariant 0 <= at <= buckets.size
+    // The plan follows the choices, which is what `choices_are_cheapest` needs.
     invariant steps + steps_from(buckets, choices, at) == steps_from(buckets, choices, 0)
-    invariant every step in steps {
-      any bucket in buckets { bucket.class == step }
-    }
 
     steps.push(buckets[choices[at]].class)
     at = choices[at] + 1
@@ -82,9 +79,7 @@ fn first_steps(buckets: [Bucket], costs: Costs) -> List<Int> {
     load = costs.wasted * weight
     best = candidates.lowest_at(load)
     least = best.intercept + i128(load) * best.slope
-    prove is_step_line(best, buckets, costs)
     prove least == least_cost(buckets, costs, from)
-    prove is_best(buckets, costs, from, best.id)
     choices[from] = best.id
   }
 

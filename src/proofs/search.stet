@@ -94,7 +94,6 @@ proof fn used_space_is_constant(
 
   if from < buckets.size {
     used_space_is_constant(buckets, plan, costs, from + 1, capacity)
-    prove buckets[from..] == [buckets[from]] + buckets[from + 1..]
   }
 }
 
@@ -174,11 +173,10 @@ proof fn no_plan_is_cheaper(
     no_plan_is_cheaper(buckets, plan, costs, above, plan.holding(capacity + 1))
   }
 
-  prove plan_cost(buckets, plan, costs, above, capacity)
-    >= least_cost(buckets, costs, above) + costs.copied * capacity * weight_above
   if above > from {
-    // Lowering the capacity to the largest class that it holds wastes less and copies less.
     class = buckets[above - 1].class
+
+    // Lowering the capacity to the largest class that it holds copies less, and wastes less.
     prove costs.copied * class * weight_above <= costs.copied * capacity * weight_above
     prove costs.wasted * class * (weight - weight_above)
       <= costs.wasted * capacity * (weight - weight_above)
@@ -207,10 +205,6 @@ proof fn choices_cost_the_least(
   above = choices[from] + 1
   some_fit(buckets, plan, costs, from, above, class)
   if above < buckets.size {
-    prove is_best(buckets, costs, above, choices[above])
-    prove plan.steps[passed.size + 1] == buckets[choices[above]].class
-    prove every i in 0..passed.size + 1 { plan.steps[i] <= class }
-    prove plan.holding(class + 1) == buckets[choices[above]].class
     the_rest_grow(buckets, plan, costs, above, class)
     choices_cost_the_least(buckets, choices, plan, costs, passed + [class], above)
   }
@@ -220,8 +214,6 @@ proof fn choices_are_cheapest(buckets: [Bucket], choices: [Int], plan: Plan, cos
   require in_order(buckets), are_best(buckets, choices, costs, 0), buckets.size > 0
   require plan.steps == steps_from(buckets, choices, 0)
   claim is_cheapest(plan, buckets, costs)
-
-  prove is_best(buckets, costs, 0, choices[0])
 
   choices_cost_the_least(buckets, choices, plan, costs, [], 0)
   used_space_is_constant(buckets, plan, costs, 0, plan.steps[0])
