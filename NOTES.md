@@ -11,3 +11,11 @@
 4. I'm never told to allocate more than twice what I asked for, unless the site has had a buffer of that size class, or it's the starting size that I chose.
 5. What I report for one site never changes the advice for another.
 6. Old reports fade, so the advice follows a site whose sizes change.
+
+## Other rules
+- If several sequences are equally cheap, the one whose first step is largest is recommended, and so on for each later step.
+- Either price, or both, can be 0.
+- Asking about a site doesn't create it. Only `record` does.
+- A site with no reports keeps any buffer from its starting size up to the retention limit.
+- A buffer with a capacity of 0 is never worth keeping.
+- `forget` drops a site's savings along with its histogram.

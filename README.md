@@ -1,9 +1,60 @@
 # presize
 Learns how large each call site's buffers end up, and recommends starting sizes and growth steps that balance copying against unused space.
 
+Add it to your project with `stet add PATH/TO/THIS/FOLDER me/presize`. Then:
+
+```stet
+import me/presize { Costs, Predictor, Settings }
+
+fn main() {
+  // Copying an element costs twice as much as leaving room for one unused.
+  var predictor = Predictor.new(Settings { costs: Costs { copied: 2, wasted: 1 } })
+  for n in 0..100 { predictor.record("reply", if n % 10 == 9 { 5000 } else { 100 }) }
+
+  Console.print("start at {predictor.initial_capacity("reply")}")  // 112
+  Console.print("grow to {predictor.next_capacity("reply", 113)}")  // 5120
+  Console.print("keep it: {predictor.should_keep("reply", 5120)}")  // false
+  Console.print("saved {predictor.savings("reply").saved()}")
+}
+```
+
+The package only gives advice, so it suits any kind of buffer. demo/main.stet follows the advice with real ones.
+
+| Call | What it does |
+|-|-|
+| `record(site, length)` | Reports the length that a finished buffer reached. |
+| `initial_capacity(site)` | The capacity for a new buffer. It can be 0, if some of the site's buffers stay empty. |
+| `next_capacity(site, needed)` | The capacity to grow to, when a buffer can't hold `needed` elements in all. |
+| `should_keep(site, capacity)` | Whether to clear a used buffer and keep it for the site's next job. |
+| `savings(site)` | What the advice and plain doubling have each copied, wasted and cost so far, with `saved()` and `fraction()`. Its `expected_per_buffer` is what today's advice saves on the histogram. |
+| `steps(site)` | The recommended sequence of capacities. |
+| `site_names()`, `forget(site)` | Lists the sites, or drops one. A site is kept until it's dropped, so name sites in your code, and not from input. |
+
+| Setting | Default | What it is |
+|-|-|-|
+| `costs` | | The relative prices of a `copied` element and a `wasted` one, each from 0 to a million. |
+| `half_life` | 256 | The number of reports after which older ones count half as much, from 1 to a billion. |
+| `doubling_start` | 8 | Where plain doubling starts, rounded up to a size class. A site with no reports doubles from here. |
+| `retention_limit` | 65,536 | The largest capacity that can be worth keeping. |
+
+Lengths and capacities count elements, from 0 to the largest Int. A number outside its range panics, so test one from outside first, as in `presize.Length.of(n)`. A Predictor is a plain value, so give each task its own, or put it in a shared type.
+
 ## How it decides
 - **Cost.** A buffer is filled one element at a time. Each time it outgrows a capacity, that many elements are copied. The capacity that's unused at the end is wasted. An allocation itself costs nothing.
 - **Size classes.** Each length up to 8 is a class, and then there are four to each doubling: 10, 12, 14, 16, 20, 24 and so on, up to the largest Int. The histogram counts a length as the smallest class that holds it, which is at most a quarter larger.
 - **Fading.** A report weighs 256. After every `half_life` reports at a site, its weights are halved and rounded down, so a report on its own is gone after nine half-lives. Time plays no part.
 - **Steps.** Each report makes the site's sequence the cheapest one for its histogram. Beyond the last step it doubles. The sequence skips sizes that no buffer ended at, so after one huge buffer, anything that outgrows the usual sizes jumps to the huge one until that report fades.
 - **Keeping.** A used buffer is worth keeping if it's within `retention_limit`, it's at least as large as a new buffer's first allocation, and starting from it costs no more on the histogram than plain doubling does.
+- **Savings.** Each report is priced by its exact length, as a new buffer that followed the advice given before that report. So `saved()` can be negative if a site's sizes change, while `expected_per_buffer` never is.
+
+## Speed
+`initial_capacity` and `next_capacity` take about 5 to 20 ns. `record` plans again each time, in time that's linear in the site's size classes: about 0.15 µs if its lengths are within a factor of 2, 0.8 µs within a factor of 1000, and 6 µs if they cover every Int. `should_keep` takes up to about two thirds of that. At a very busy site, report a random sample of the buffers. bench/main.stet measures these.
+
+## What's proved
+- `next_capacity` holds the length requested, for every length up to the largest Int. It always ends, and never overflows or panics.
+- On a site's current histogram, no sequence of capacities costs less than the recommended one. That includes doubling through the same size classes.
+- `should_keep` is false for any capacity above the retention limit.
+- A recommended capacity is less than twice the length requested, or is a size class in the site's histogram, or is the starting size of a site whose histogram is empty.
+- After a report, the site's histogram has that length's class. Reporting or forgetting one site leaves all the others as they were.
+
+Only tested, against examples and a slow model (tests/model.tests): the exact size classes, the weights and their fading, which buffers within the limit are kept, and the figures in `savings`. Costs are exact 128-bit integers that are checked for overflow at run time. That a histogram's cost always fits is only tested, at the highest weights, prices and lengths.
