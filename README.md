@@ -54,6 +54,7 @@ Lengths and capacities count elements, from 0 to the largest Int. A number outsi
 - `next_capacity` holds the length requested, for every length up to the largest Int. It always ends, and never overflows or panics.
 - On a site's current histogram, no sequence of capacities costs less than the recommended one. That includes doubling through the same size classes.
 - `should_keep` is false for any capacity above the retention limit.
+- `record` and `should_keep` always end.
 - A recommended capacity is less than twice the length requested, or is a size class in the site's histogram, or is the starting size of a site whose histogram is empty.
 - After a report, the site's histogram has that length's class. Reporting or forgetting one site leaves all the others as they were.
 

@@ -46,6 +46,7 @@ pub fn Predictor.settings(self) -> Settings { @blank.settings }
 pub fn Predictor.record(edit self, site: Str, length: Length) {
   claim @site(site).histogram.buckets.any(bucket => bucket.class == size_classes.class_of(length))
   claim @differs_only_at(site, old self)
+  claim terminates
 
   @sites.get_or_insert_by(site, () => @blank).record(length)
 }
@@ -75,6 +76,7 @@ pub fn Predictor.next_capacity(self, site: Str, needed: Length) -> Length {
 // no more to start from than plain doubling does.
 pub fn Predictor.should_keep(self, site: Str, capacity: Length) -> Bool {
   claim if capacity > @settings().retention_limit { not result }
+  claim terminates
 
   @site(site).should_keep(capacity)
 }
