@@ -8,6 +8,7 @@ import ./src/histograms
 import ./src/savings
 import ./src/sites { Site }
 import ./src/size_classes
+import ./src/tracked_sites { TrackedSite }
 
 // A number of reports, from 1 to a billion.
 pub type HalfLife = histograms.HalfLife
@@ -31,8 +32,10 @@ pub type Savings = savings.Savings
 pub type Usage = savings.Usage
 
 // A site that has no reports gets the advice of `blank`.
-pub type Predictor { sites: Map<Text, Site>, blank: Site }
-  claim every _, site in @sites { site.settings == @blank.settings }
+pub type Predictor { sites: Map<Text, TrackedSite>, blank: Site }
+  claim every _, site in @sites {
+    if site is :plain(plain) { plain.settings == @blank.settings }
+  }
 
 pub fn Predictor.new(settings: Settings) -> Predictor {
   claim result.settings() == settings
@@ -44,31 +47,34 @@ pub fn Predictor.settings(self) -> Settings { @blank.settings }
 
 // Reports the length that a site's buffer had when it was finished.
 pub fn Predictor.record(edit self, site: Str, length: Length) {
-  claim @site(site).histogram.buckets.any(bucket => bucket.class == size_classes.class_of(length))
-  claim @differs_only_at(site, old self)
+  tested claim @site(site).histogram.buckets
+    .any(bucket => bucket.class == size_classes.class_of(length))
+  tested claim @differs_only_at(site, old self)
   claim terminates
 
-  @sites.get_or_insert_by(site, () => @blank).record(length)
+  @sites.get_or_insert_by(site, () => TrackedSite.of(@blank)).record(length, @blank.settings)
 }
 
 // Returns the capacity to give a new buffer. It's 0 if it's best to wait for the first element.
 pub fn Predictor.initial_capacity(self, site: Str) -> Length {
-  claim result == @site(site).plan.steps[0]
-  claim @site(site).is_known_size(result)
+  tested claim result == @site(site).plan.steps[0]
+  tested claim @site(site).is_known_size(result)
   claim never panics
 
-  @site(site).plan.first()
+  tracked = @sites.get(site) else return @blank.plan.first()
+  tracked.initial_capacity()
 }
 
 // Returns the capacity to grow to, when a buffer is too small to hold `needed` elements in all.
 pub fn Predictor.next_capacity(self, site: Str, needed: Length) -> Length {
   claim result >= needed
-  claim result == @site(site).plan.holding(needed)
-  claim result < 2 * needed or @site(site).is_known_size(result)
+  tested claim result == @site(site).plan.holding(needed)
+  tested claim result < 2 * needed or @site(site).is_known_size(result)
   claim never panics
   claim terminates
 
-  @site(site).plan.capacity_for(needed)
+  tracked = @sites.get(site) else return @blank.plan.capacity_for(needed)
+  tracked.next_capacity(needed)
 }
 
 // Says whether to clear a used buffer and keep it for the site's next job. It's worth keeping if
@@ -78,28 +84,39 @@ pub fn Predictor.should_keep(self, site: Str, capacity: Length) -> Bool {
   claim if capacity > @settings().retention_limit { not result }
   claim terminates
 
-  @site(site).should_keep(capacity)
+  tracked = @sites.get(site) else return @blank.should_keep(capacity)
+  tracked.should_keep(capacity, @blank.settings)
 }
 
 // Compares the site's advice with plain doubling, as if each buffer were new and filled one element
 // at a time.
-pub fn Predictor.savings(self, site: Str) -> Savings { @site(site).savings() }
+pub fn Predictor.savings(self, site: Str) -> Savings {
+  tracked = @sites.get(site) else return @blank.savings()
+  tracked.savings(@blank.settings)
+}
 
 // Returns the capacities that a buffer goes through, smallest first. After the last, it doubles.
-pub fn Predictor.steps(self, site: Str) -> List<Length> { @site(site).plan.steps }
+pub fn Predictor.steps(self, site: Str) -> List<Length> {
+  tracked = @sites.get(site) else return @blank.plan.steps
+  tracked.steps()
+}
 
 // Returns the sites that have reports, in order of name.
 pub fn Predictor.site_names(self) -> List<Text> { @sites.keys().sorted() }
 
 // Drops all that's known about a site.
 pub fn Predictor.forget(edit self, site: Str) {
-  claim identical(@site(site), @blank)
-  claim @differs_only_at(site, old self)
+  tested claim identical(@site(site), @blank)
+  tested claim @differs_only_at(site, old self)
 
   _ = @sites.swap_remove(site)
 }
 
-fn Predictor.site(self, name: Str) -> read Site { @sites.get(name) else @blank }
+// Returns a site in the plain form, which is what the claims are about.
+fn Predictor.site(self, name: Str) -> Site {
+  tracked = @sites.get(name) else return @blank
+  tracked.plain_form(@blank.settings)
+}
 
 spec fn Predictor.differs_only_at(self, name: Str, earlier: Predictor) -> Bool {
   identical(@blank, earlier.blank) and every other: Text {

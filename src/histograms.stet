@@ -4,7 +4,7 @@ import ./size_classes { Length, class_of }
 
 // What a new report weighs. Halving rounds down, so a report on its own is gone after nine
 // half-lives.
-const report_weight = 256
+pub const report_weight = 256
 
 // The number of reports after which all weights are halved. Its limit keeps costs within an i128.
 pub type HalfLife = Int where 1 <= it <= 1_000_000_000
@@ -15,7 +15,10 @@ pub type Weight = Int where 0 <= it <= 2 * 1_000_000_000 * report_weight
 pub data Bucket { class: Length, weight: Weight }
 
 // There's a bucket only for each class that has some weight, and they're in order of size.
-pub type Histogram { pub readonly buckets: List<Bucket> = [], reports_since_fading: Int = 0 }
+pub type Histogram {
+  pub readonly buckets: List<Bucket> = [],
+  pub readonly reports_since_fading: Int = 0,
+}
   claim in_order(@buckets)
 
 pub spec fn in_order(buckets: [Bucket]) -> Bool {
@@ -30,6 +33,15 @@ pub fn Histogram.new() -> Histogram {
   Histogram {}
 }
 
+pub fn Histogram.of(buckets: [Bucket], reports_since_fading: Int) -> Histogram {
+  var histogram = Histogram { reports_since_fading }
+  for bucket in buckets {
+    add_weight(edit histogram.buckets, bucket.class, bucket.weight)
+  }
+
+  histogram
+}
+
 pub fn Histogram.record(edit self, length: Length, half_life: HalfLife) {
   claim @buckets.any(bucket => bucket.class == class_of(length) and bucket.weight >= report_weight)
 
@@ -38,7 +50,7 @@ pub fn Histogram.record(edit self, length: Length, half_life: HalfLife) {
     @reports_since_fading = 0
   }
 
-  add_report(edit @buckets, class_of(length))
+  add_weight(edit @buckets, class_of(length), report_weight)
   @reports_since_fading += 1
 }
 
@@ -47,11 +59,11 @@ fn fade(edit buckets: List<Bucket>) {
   buckets.retain(bucket => bucket.weight > 0)
 }
 
-fn add_report(edit buckets: List<Bucket>, class: Length) {
+fn add_weight(edit buckets: List<Bucket>, class: Length, weight: Weight) {
   at = buckets.partition_point(bucket => bucket.class < class)
   if at < buckets.size and buckets[at].class == class {
-    buckets[at].weight += report_weight
+    buckets[at].weight += weight
   } else {
-    buckets.insert(at, Bucket { class, weight: report_weight })
+    buckets.insert(at, Bucket { class, weight })
   }
 }

@@ -24,10 +24,10 @@ pub type Site {
   pub readonly settings: Settings,
   pub readonly histogram: Histogram,
   pub readonly plan: Plan,
-  doubling: Plan,
-  reports: Int = 0,
-  recommended_usage: Usage = Usage {},
-  doubling_usage: Usage = Usage {},
+  pub readonly doubling: Plan,
+  pub readonly reports: Int = 0,
+  pub readonly recommended_usage: Usage = Usage {},
+  pub readonly doubling_usage: Usage = Usage {},
 }
   claim is_cheapest(@plan, @histogram.buckets, @settings.costs)
   claim every step in @plan.steps { @is_known_size(step) }
@@ -43,6 +43,22 @@ pub fn Site.new(settings: Settings) -> Site {
 
   doubling = plain_doubling(class_of(settings.doubling_start))
   Site { settings, histogram: Histogram.new(), plan: doubling, doubling }
+}
+
+// Returns the site that has this histogram, and these savings so far.
+pub fn Site.of(settings: Settings, take histogram: Histogram, savings: Savings) -> Site {
+  require histogram.buckets.size > 0
+  claim result.settings == settings
+
+  Site {
+    settings,
+    plan: cheapest_plan(histogram.buckets, settings.costs),
+    histogram,
+    doubling: plain_doubling(class_of(settings.doubling_start)),
+    reports: savings.buffers,
+    recommended_usage: savings.recommended,
+    doubling_usage: savings.doubling,
+  }
 }
 
 // Each report makes a new plan, so that advice is cheap to ask for and never out of date.

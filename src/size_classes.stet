@@ -18,6 +18,13 @@ pub fn class_of(length: Length) -> Length {
   if last_in_class == Int.max_value() { last_in_class } else { last_in_class + 1 }
 }
 
+// Returns how many size classes are too small for a length.
+pub fn class_number(length: Length) -> Int {
+  if length <= 8 { return length }
+  shift = (length - 1).bit_width() - 3
+  4 * shift + ((length - 1) >> shift) + 1
+}
+
 // Returns the capacity that plain doubling goes to next. Twice a size class is a size class.
 pub fn doubled(capacity: Length) -> Length {
   claim result == min(max(2 * capacity, 1), Int.max_value())

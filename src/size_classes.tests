@@ -17,6 +17,7 @@ test "each class takes the lengths above the class before it" {
   for at in 1..classes.size {
     expect class_of(classes[at - 1] + 1) == classes[at]
     expect class_of(classes[at]) == classes[at]
+    expect class_number(classes[at - 1] + 1) == at and class_number(classes[at]) == at
   }
 }
 

@@ -1,0 +1,105 @@
+// Compares the quick form with the plain one, after every report.
+
+import random { Rng }
+import ./costs { Costs }
+
+// Returns the number of reports after which the site was in the quick form.
+fn expect_same_answers(settings: Settings, lengths: [Length], probes: [Length]) -> Int {
+  var plain = Site.new(settings), tracked = TrackedSite.of(plain), quick_count = 0
+  for at, length in lengths {
+    plain.record(length)
+    tracked.record(length, settings)
+    quick_count += Int(tracked is :quick(_))
+    expect tracked.steps() == plain.plan.steps
+    expect tracked.initial_capacity() == plain.plan.first()
+    expect tracked.savings(settings) == plain.savings()
+
+    probe = probes.get(at % max(probes.size, 1)) else 0
+    for size in [length, plain.plan.capacity_for(length), probe] {
+      expect tracked.next_capacity(size) == plain.plan.capacity_for(size)
+      expect tracked.should_keep(size, settings) == plain.should_keep(size)
+    }
+  }
+
+  expect tracked.plain_form(settings) == plain
+  quick_count
+}
+
+fn log_normal(edit rng: Rng, count: Size, middle: F64, spread: F64) -> List<Length> {
+  List.filled_by(count, _ => {
+    Length((middle * (spread * rng.normal()).exp()).to_int_clamped(0, Int.max_value()))
+  })
+}
+
+test "any settings and lengths" (settings: Settings, lengths: [Length], probes: [Length]) {
+  _ = expect_same_answers(settings, lengths, probes)
+}
+
+test "small numbers, which often tie" (choices: [u8; 4], lengths: [u8], probes: [u8]) {
+  settings = Settings {
+    costs: Costs { copied: choices[0] % 4, wasted: choices[1] % 4 },
+    half_life: 1 + choices[2] % 40,
+    doubling_start: choices[3] % 12,
+  }
+
+  small = lengths.map(n => Length(n % 24))
+  expect expect_same_answers(settings, small, probes.map(n => Length(n % 50))) == lengths.size
+}
+
+test "a serializer's lengths, which shift tenfold and back" {
+  var rng = random.new(1)
+  spread = each(0.01, 0.3, 0.6, 1.2, 1.8)
+  lengths = [2000.0, 20_000.0, 2000.0].flat_map(middle => log_normal(edit rng, 900, middle, spread))
+  settings = Settings { costs: Costs { copied: 2, wasted: 1 } }
+  probes = log_normal(edit rng, 500, 8000.0, spread + 0.5)
+  expect expect_same_answers(settings, lengths, probes) == lengths.size
+}
+
+test "generated runs of a few clusters, at any prices" (seed: u64) {
+  var rng = random.new(seed), lengths = List<Length>()
+  settings = Settings {
+    costs: Costs { copied: rng.below(2 << rng.below(12)), wasted: rng.below(2 << rng.below(8)) },
+    half_life: 1 + rng.below(2 << rng.below(9)),
+    doubling_start: rng.below(2 << rng.below(12)),
+    retention_limit: Int.max_value(),
+  }
+
+  for _ in 0..1 + rng.below(4) {
+    lengths += log_normal(edit rng, rng.below(150), 2.0.pow(24.0 * rng.float()), 3.0 * rng.float())
+    if rng.chance(0.5) { rng.shuffle(edit lengths) }
+  }
+
+  _ = expect_same_answers(settings, lengths, lengths.reversed())
+}
+
+test "every class that the quick form holds" {
+  var lengths: List<Length> = [0]
+  while lengths[lengths.size - 1] < 1 << 31 {
+    lengths.push(size_classes.class_of(lengths[lengths.size - 1] + 1))
+  }
+
+  costs = Costs { copied: each(0, 1, 5), wasted: each(0, 1, 5) }
+  settings = Settings { costs, doubling_start: 0, retention_limit: Int.max_value() }
+  all = lengths + lengths.reversed()
+  expect expect_same_answers(settings, all, [Int.max_value(), 1 << 31, 1 << 32]) == all.size
+}
+
+test "a site is plain until a huge length has faded" {
+  settings = Settings { costs: Costs { copied: 2, wasted: 1 }, half_life: 2 }
+  var lengths = List.filled(30, Length(100))
+  lengths[4] = each((1 << 31) + 1, Int.max_value())
+  expect expect_same_answers(settings, lengths, [5000]) == 30 - 9 * 2
+}
+
+test "a site turns plain before its weight makes a score overflow" {
+  var rng = random.new(1)
+  (copied, wasted) = each((1_000_000, 0), (0, 1_000_000), (500_000, 500_000), (999_999, 1))
+  settings = Settings {
+    costs: Costs { copied, wasted },
+    half_life: each(100, 1_000_000_000),
+    retention_limit: Int.max_value(),
+  }
+
+  lengths = [Length(1 << 18)] + List.filled_by(400, _ => Length(rng.below(1 << 18)))
+  expect 100 < expect_same_answers(settings, lengths, lengths) < 400
+}
