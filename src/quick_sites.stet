@@ -46,6 +46,12 @@ pub type QuickSite {
   // Where the plan's first step is.
   first: u8 = 0,
 
+  // The rungs below the floor can't be steps, so only their weights are kept up to date.
+  floor: u8 = 0,
+
+  // For each of them, this is at least the weight up to it, times the floor's class over its own.
+  crowding: Int = 0,
+
   // For each class's number, how many rungs are below that class.
   ranks: [u8; class_count] = [0; class_count],
 
@@ -134,7 +140,12 @@ pub fn QuickSite.record(edit self, length: Length, settings: Settings) -> Bool {
   @rungs[at].weight += report_weight
   @weight += report_weight
   @doubling_cost += report_weight * @doubling_cost_of(length, settings.costs)
-  @plan_below(at, settings.costs)
+  if at < @floor {
+    @crowding += (report_weight * Int(@rungs[@floor].class)).ceil_div(@rungs[at].class)
+  }
+
+  cost = @plan_below(max(at, @floor), settings.costs)
+  if not @floor_holds(@floor, @crowding, cost, settings.costs) { @plan_all(settings.costs) }
   true
 }
 
@@ -212,17 +223,52 @@ fn QuickSite.plan_afresh(edit self, costs: Costs) {
   @weight = @rungs.sum(rung => rung.weight)
   @doubling_cost = @rungs.sum(rung => rung.weight * @doubling_cost_of(rung.class, costs))
   @review_at = min(@fade_at, @reports + spare_reports(@weight, @largest(), costs))
-
-  last = @rungs.size - 1
-  @rungs[last] = Rung { ..@rungs[last], weight_above: 0, next: u8(last), intercept: tag_of(last) }
-  @plan_below(last, costs)
+  @plan_all(costs)
 }
 
-// Plans again for the rungs below `changed`, which are the ones that its weight affects.
-inline fn QuickSite.plan_below(edit self, changed: Int, costs: Costs) {
+// Plans for every rung, and then raises the floor as far as is likely to last.
+fn QuickSite.plan_all(edit self, costs: Costs) {
+  (@floor, @crowding) = (0, 0)
+  last = @rungs.size - 1
+  @rungs[last] = Rung { ..@rungs[last], weight_above: 0, next: u8(last), intercept: tag_of(last) }
+  cost = @plan_below(last, costs)
+
+  // A step of 0 costs nothing to outgrow, so it's never ruled out.
+  if @rungs[0].class == 0 { return }
+
+  var below = 0, densest = (0, 1)
+  for floor in 1..@first + 1 {
+    rung = @rungs[floor - 1]
+    below += rung.weight
+    if below * densest.1 > densest.0 * rung.class { densest = (below, Int(rung.class)) }
+    crowding = (densest.0 * @rungs[floor].class).ceil_div(densest.1)
+    if not @floor_holds(floor, crowding + crowding / 8, cost, costs) { break }
+    (@floor, @crowding) = (u8(floor), crowding)
+  }
+}
+
+// Whether it's certain that no plan gains by starting below `floor`, given the cost of the best one
+// that doesn't.
+//
+// Say that a plan starts at a lower class. Dropping that step saves what the buffers paid for it.
+// Those that ended there now join the rest of the plan, which costs more. But a best cost is
+// concave in the weight, so each unit of theirs adds no more than the average for all that the
+// floor holds.
+inline fn QuickSite.floor_holds(self, floor: Int, crowding: Int, cost: Int, costs: Costs) -> Bool {
+  rung = @rungs[floor]
+  held = @weight - rung.weight_above
+  onward =
+    rung.intercept.floor_div(tags) - (costs.copied - costs.wasted) * rung.weight_above * rung.class
+  price = costs.copied * @weight - max(costs.copied - costs.wasted, 0) * (held - rung.weight)
+  i128(crowding) * (cost - onward) <= i128(held * rung.class) * price
+}
+
+// Plans again for the rungs below `changed`, which are the ones that its weight affects, and
+// returns the plan's cost.
+inline fn QuickSite.plan_below(edit self, changed: Int, costs: Costs) -> Int {
   // The more buffers a step is for, the lower it is, so each one limits the search for the next.
   var next = Int(@rungs[changed].next), weight = @rungs[changed].weight_above
-  for at in reverse 0..changed {
+  for at in reverse @floor..changed {
     weight += @rungs[at + 1].weight
     score = best_score(@rungs[at + 1..next + 1], tags * costs.wasted * weight)
     next = step_of(score)
@@ -235,7 +281,9 @@ inline fn QuickSite.plan_below(edit self, changed: Int, costs: Costs) {
     rung.next = u8(next)
   }
 
-  @first = u8(step_of(best_score(@rungs[..next + 1], tags * costs.wasted * @weight)))
+  score = best_score(@rungs[@floor..next + 1], tags * costs.wasted * @weight)
+  @first = u8(step_of(score))
+  score.floor_div(tags)
 }
 
 inline fn best_score(candidates: [Rung], load: Int) -> Int {

@@ -103,3 +103,14 @@ test "a site turns plain before its weight makes a score overflow" {
   lengths = [Length(1 << 18)] + List.filled_by(400, _ => Length(rng.below(1 << 18)))
   expect 100 < expect_same_answers(settings, lengths, lengths) < 400
 }
+
+test "a class that was too rare to start at takes over, a report at a time" {
+  small = each(1, 7, 100, 700)
+  settings = Settings {
+    costs: Costs { copied: each(1, 2, 9), wasted: each(1, 4) },
+    half_life: 1000,
+  }
+
+  lengths = [Length(small)] + List.filled(40, Length(1000)) + List.filled(900, Length(small))
+  expect expect_same_answers(settings, lengths, [small, 1000]) == lengths.size
+}
