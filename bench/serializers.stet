@@ -64,7 +64,8 @@ fn main() {
   var rng = random.new(1)
   var serializers = List.filled_by(site_count, number => Serializer(number, edit rng))
   var predictor = Predictor.new(Settings { costs: Costs { copied: 2, wasted: 1 } })
-  var jobs = List<Job>(), checksum = 0, saved: i128 = 0, expected = 0.0, elapsed = 0s
+  var jobs = List<Job>(), checksum = 0, saved: i128 = 0, expected = 0.0
+  var times = List<Duration>()
   for _ in 0..batches {
     // Making up the lengths isn't timed.
     jobs.clear()
@@ -82,9 +83,16 @@ fn main() {
       expected += savings.expected_per_buffer
     }
 
-    elapsed += Clock.monotonic() - start
+    times.push(Clock.monotonic() - start)
   }
 
   Console.print("advice {checksum}, saved {saved}, expected {expected}")
-  Log.line("{elapsed.ms()} ms, or {elapsed.micros() * 1000 / (batches * batch_size)} ns a buffer")
+
+  // The fastest batch is the steadier figure, on a machine that has other work.
+  total = times.sum(time => time.micros())
+  fastest = times.min() else 0s
+  Log.line("{total / 1000} ms, or {total * 1000 / (batches * batch_size)} ns a buffer")
+  Log.line(
+    "fastest batch: {(F64(fastest.micros()) * 1000.0 / F64(batch_size)).to_fixed(1)} ns a buffer"
+  )
 }
