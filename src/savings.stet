@@ -15,18 +15,12 @@ internal fn Usage.add_buffer(edit self, length: Length, plan: Plan, costs: Costs
   @cost += costs.of(buffer.copied, buffer.capacity - length)
 }
 
-// The same for a few small buffers, whose figures fit in an Int.
-pub data Tally { copied: Int = 0, wasted: Int = 0 }
-
-pub fn Tally.add(edit self, other: Tally) {
-  @copied += other.copied
-  @wasted += other.wasted
-}
-
-internal fn Usage.add(edit self, tally: Tally, costs: Costs) {
-  @copied += tally.copied
-  @wasted += tally.wasted
-  @cost += costs.of(tally.copied, tally.wasted)
+internal fn Usage.plus(self, copied: Int, wasted: Int, costs: Costs) -> Usage {
+  Usage {
+    copied: @copied + copied,
+    wasted: @wasted + wasted,
+    cost: @cost + costs.of(copied, wasted),
+  }
 }
 
 pub data Savings {

@@ -36,14 +36,14 @@ fn TrackedSite.record_plainly(edit self, length: Length, settings: Settings) {
 
 pub inline fn TrackedSite.initial_capacity(self) -> Length {
   match self {
-    :quick(site) => site.initial_capacity()
+    :quick(site) => site.ladder.first_step
     :plain(site) => site.plan.first()
   }
 }
 
 pub inline fn TrackedSite.next_capacity(self, needed: Length) -> Length {
   match self {
-    :quick(site) => site.next_capacity(needed)
+    :quick(site) => site.ladder.capacity_for(needed)
     :plain(site) => site.plan.capacity_for(needed)
   }
 }
@@ -64,7 +64,7 @@ pub fn TrackedSite.savings(self, settings: Settings) -> Savings {
 
 pub fn TrackedSite.steps(self) -> List<Length> {
   match self {
-    :quick(site) => site.steps()
+    :quick(site) => site.ladder.steps()
     :plain(site) => site.plan.steps
   }
 }
