@@ -5,6 +5,7 @@ pub module
 
 import ./src/costs
 import ./src/histograms
+import ./src/name_tables { NameTable }
 import ./src/savings
 import ./src/sites { Site }
 import ./src/size_classes
@@ -32,15 +33,15 @@ pub type Savings = savings.Savings
 pub type Usage = savings.Usage
 
 // A site that has no reports gets the advice of `blank`.
-pub type Predictor { sites: Map<Text, TrackedSite>, blank: Site }
-  claim every _, site in @sites {
+pub type Predictor { sites: NameTable<TrackedSite>, blank: Site }
+  claim every _, site in @sites.entries {
     if site is :plain(plain) { plain.settings == @blank.settings }
   }
 
 pub fn Predictor.new(settings: Settings) -> Predictor {
   claim result.settings() == settings
 
-  Predictor { sites: Map(), blank: Site.new(settings) }
+  Predictor { sites: NameTable.new(), blank: Site.new(settings) }
 }
 
 pub fn Predictor.settings(self) -> Settings { @blank.settings }
@@ -84,7 +85,7 @@ pub fn Predictor.should_keep(self, site: Str, capacity: Length) -> Bool {
   claim if capacity > @settings().retention_limit { not result }
   claim terminates
 
-  tracked = @sites.get(site) else return @blank.should_keep(capacity)
+  tracked = @sites.get_latest(site) else return @blank.should_keep(capacity)
   tracked.should_keep(capacity, @blank.settings)
 }
 
@@ -102,14 +103,14 @@ pub fn Predictor.steps(self, site: Str) -> List<Length> {
 }
 
 // Returns the sites that have reports, in order of name.
-pub fn Predictor.site_names(self) -> List<Text> { @sites.keys().sorted() }
+pub fn Predictor.site_names(self) -> List<Text> { @sites.entries.keys().sorted() }
 
 // Drops all that's known about a site.
 pub fn Predictor.forget(edit self, site: Str) {
   tested claim identical(@site(site), @blank)
   tested claim @differs_only_at(site, old self)
 
-  _ = @sites.swap_remove(site)
+  @sites.remove(site)
 }
 
 // Returns a site in the plain form, which is what the claims are about.

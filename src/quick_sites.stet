@@ -131,6 +131,7 @@ pub inline fn QuickSite.should_keep(self, capacity: Length, settings: Settings) 
 }
 
 fn QuickSite.is_cheap_start(self, capacity: Length, costs: Costs) -> Bool {
+  hint.no_inline()
   capacity >= @ladder.capacity_for(1)
     and @ladder.cost_from(capacity, costs) <= @cost_by_doubling(costs)
 }

@@ -1,0 +1,98 @@
+// A map from names to values, which is quick to ask about a name that was used before.
+//
+// The Map has the contents. Beside it are guesses at where a name is: one for each fingerprint, and
+// the entry that was edited last. A guess is only trusted if that entry has the name, so one that's
+// stale or shared just costs an ordinary lookup.
+
+import hint
+
+// Few names share a guess, until there are too many for the guesses to stay in a processor's cache.
+const guesses_per_name = 16
+const most_guesses = 1 << 16
+
+pub type NameTable<Value: Owned> {
+  pub readonly entries: Map<Text, Value>,
+
+  // The size is a power of two.
+  guesses: List<u16>,
+  latest: Size = 0,
+} where guesses.size > 0
+
+pub fn NameTable.new() -> NameTable<Value> { NameTable { entries: Map(), guesses: [0] } }
+
+pub inline fn NameTable.get(self, name: Str) -> read Value? {
+  @entries.value_at(@guess(name) else try @search(name))
+}
+
+// The same, but quicker if the name is the one that was edited last.
+pub inline fn NameTable.get_latest(self, name: Str) -> read Value? {
+  is_latest = is_handy(name) and @is_at(@latest, name)
+  @entries.value_at(if is_latest { @latest } else { try @search(name) })
+}
+
+// Returns a name's value, which `make` provides if the name is new.
+pub inline fn NameTable.get_or_insert_by(edit self, name: Str, make: fn() -> Value) -> edit Value {
+  @latest = @guess(name) else @remember(name, make)
+  @entries.value_at(@latest)
+}
+
+pub fn NameTable.remove(edit self, name: Str) { _ = @entries.swap_remove(name) }
+
+inline fn NameTable.guess(self, name: Str) -> Size? {
+  if not is_handy(name) { return none }
+  at = @guesses[@slot(name)]
+  if @is_at(at, name) { at } else { none }
+}
+
+fn NameTable.search(self, name: Str) -> Size? {
+  hint.no_inline()
+  @guess(name) else @entries.position(name)
+}
+
+fn NameTable.remember(edit self, name: Str, make: fn() -> Value) -> Size {
+  hint.no_inline()
+  at = @entries.position(name) else @entries.position_or_insert(name, make())
+  if not is_handy(name) { return at }
+
+  if @guesses.size < min(@entries.size * guesses_per_name, most_guesses) {
+    @guesses = List.filled(max(2 * @guesses.size, guesses_per_name), 0)
+  }
+
+  if u16.of(at) is some(guess) { @guesses[@slot(name)] = guess }
+  at
+}
+
+// Whether five words can cover a name. Any other is left to the Map.
+inline fn is_handy(name: [u8]) -> Bool { 8 <= name.size <= 5 * 8 }
+
+// The words are spread evenly, and may overlap, so that there's no branch on the name's size.
+inline fn words(name: [u8]) -> [u64; 5] {
+  require is_handy(name)
+
+  last = name.size - 8
+  [
+    name.load_le64(0),
+    name.load_le64(last >> 2),
+    name.load_le64(last >> 1),
+    name.load_le64((3 * last) >> 2),
+    name.load_le64(last),
+  ]
+}
+
+inline fn NameTable.slot(self, name: Str) -> Int {
+  require is_handy(name)
+
+  [a, b, c, d, e] = words(name)
+  mixed = a +% b.rotate_left(13) +% c.rotate_left(26) +% d.rotate_left(39) +% e.rotate_left(52)
+  Int((mixed *% 0x9e37_79b9_7f4a_7c15) >> 48) & (@guesses.size - 1)
+}
+
+inline fn NameTable.is_at(self, at: Size, name: Str) -> Bool {
+  require is_handy(name)
+
+  if at >= @entries.size or @entries.key_at(at).size != name.size { return false }
+  (these, those) = (words(name), words(@entries.key_at(at).bytes[..name.size]))
+  var difference: u64 = 0
+  for k in 0..5 { difference |= these[k] ^ those[k] }
+  difference == 0
+}
