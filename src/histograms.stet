@@ -59,7 +59,7 @@ fn fade(edit buckets: List<Bucket>) {
   buckets.retain(bucket => bucket.weight > 0)
 }
 
-fn add_weight(edit buckets: List<Bucket>, class: Length, weight: Weight) {
+pub fn add_weight(edit buckets: List<Bucket>, class: Length, weight: Weight) {
   at = buckets.partition_point(bucket => bucket.class < class)
   if at < buckets.size and buckets[at].class == class {
     buckets[at].weight += weight

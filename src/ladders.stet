@@ -7,45 +7,22 @@
 // Most reports fit in the plan's first step, and can only make a lower first step more attractive.
 // The ladder knows how many of those it can take before that happens, and just counts them.
 
+import arrays
 import hint
+import ./blocks { Block, cost_limit, lanes, plan_blocks, whole }
 import ./costs { Costs }
-import ./histograms { Bucket, report_weight }
+import ./histograms { Bucket, add_weight, report_weight }
 import ./size_classes { Length, class_number, class_of, doubled }
 
 // The longest buffer that a ladder can count, and the number of size classes up to that.
 pub const longest = 1 << 31
 const class_count = 121
 
-// A score is a cost times this, plus a tag that says which step it's the cost of. So one `min`
-// picks the cheapest step, and of those the largest.
-const tags = 128
-
-// The most that a ladder's weight, its largest capacity and the sum of its prices can multiply to.
-// That leaves room for a tag, and for a score that adds up several such products.
-const cost_limit = Int.max_value() / tags / 8
-
-// One of the histogram's buckets, with the best way on for the buffers that outgrow it.
-data Rung {
-  class: u32,
-  weight: Int,
-
-  // What a report here adds to the ladder's margin.
-  credit: Int = 0,
-
-  // The rest is exact from the plan's first step up. Below that it may have missed some reports, so
-  // a score may be too low.
-  weight_above: Int = 0,
-
-  // Where the next step is, if this is a step. For the last rung, that's the rung itself.
-  next: u8 = 0,
-
-  // This plus `class * load` is the score of making this the next step, for some buffers whose
-  // weight times the price of waste is `load`.
-  intercept: Int = 0,
-}
-
 pub type Ladder {
-  rungs: List<Rung>,
+  // There's a rung for each bucket, and then weightless copies of the last one fill its block. The
+  // solution is exact from the first step up. Below that it may have missed some reports, so a cost
+  // may be too low.
+  blocks: List<Block> = [],
   pub readonly weight: Int = 0,
 
   // The plan's first step, and where it is.
@@ -56,48 +33,86 @@ pub type Ladder {
   // between it and the floor a better one.
   steady_until: Int = 0,
 
-  // The rungs below the floor aren't planned for. They can't be steps as long as the margin isn't
-  // negative, and the floor's slope is within its limit. `place_floor` says why.
+  // The blocks below the floor aren't planned for. They can't have steps as long as the margin
+  // isn't negative, and the floor's slope is within its limit. `place_floor` says why.
   floor: u8 = 0,
   margin: Int = 0,
   slope_limit: Int = 0,
 
-  // For each class's number, how many rungs are below that class.
+  // For each class's number, how many buckets are below that class.
   ranks: [u8; class_count + 1] = [0; class_count + 1],
 }
 
-// Returns how much a ladder can weigh before its scores might overflow.
+// Returns how much a ladder can weigh before its costs might not be exact.
 pub fn weight_limit(largest: Length, costs: Costs) -> Int {
   if largest > longest { return 0 }
   cost_limit / (max(largest, 1) * max(costs.copied + costs.wasted, 1))
 }
 
 pub fn Ladder.of(buckets: [Bucket], costs: Costs) -> Ladder {
-  var ladder = Ladder {
-    rungs: buckets.map(bucket => Rung { class: u32(bucket.class), weight: bucket.weight }),
-  }
-
-  ladder.rank()
+  var ladder = Ladder {}
+  ladder.lay_out(buckets)
   ladder.plan_afresh(0, costs)
   ladder
 }
 
+fn Ladder.lay_out(edit self, buckets: [Bucket]) {
+  @blocks = List.filled_by(buckets.size.ceil_div(lanes), at => {
+    var classes = [u32(0); lanes], weights = [0.0; lanes]
+    for k in 0..lanes {
+      bucket = buckets.get(at * lanes + k) else Bucket { ..buckets[buckets.size - 1], weight: 0 }
+      (classes[k], weights[k]) = (u32(bucket.class), F64(bucket.weight))
+    }
+
+    Block { classes, weights, slopes: arrays.map(classes, class => F64(class)) }
+  })
+
+  var from = 0
+  for at, bucket in buckets {
+    to = class_number(bucket.class) + 1
+    for number in from..to { @ranks[number] = u8(at) }
+    from = to
+  }
+
+  @ranks[from..].fill(u8(buckets.size))
+}
+
 pub fn Ladder.buckets(self) -> List<Bucket> {
-  @rungs.map(rung => Bucket { class: rung.class, weight: rung.weight })
+  var buckets = List<Bucket>()
+  buckets.reserve(@blocks.size * lanes + 1)
+  for block in @blocks {
+    for k in 0..lanes {
+      weight = whole(block.weights[k])
+      if weight > 0 { buckets.push(Bucket { class: block.classes[k], weight }) }
+    }
+  }
+
+  buckets
 }
 
 // Adds up `each_cost` of each rung's class, by weight.
-pub fn Ladder.total(self, each_cost: fn(Length) -> Int) -> Int {
-  @rungs.sum(rung => rung.weight * each_cost(rung.class))
+pub fn Ladder.total(self, each_cost: fn(u32) -> Int) -> Int {
+  var total = 0
+  for block in @blocks {
+    for k in 0..lanes {
+      total += whole(block.weights[k]) * each_cost(block.classes[k])
+    }
+  }
+
+  total
 }
 
-pub fn Ladder.largest(self) -> Length { @rungs[@rungs.size - 1].class }
+pub fn Ladder.largest(self) -> Length { @blocks[@blocks.size - 1].classes[lanes - 1] }
+
+inline fn Ladder.class(self, at: u8) -> u32 { @blocks[at / lanes].classes[at % lanes] }
+
+inline fn Ladder.next(self, at: u8) -> u8 { @blocks[at / lanes].next[at % lanes] }
 
 pub fn Ladder.steps(self) -> List<Length> {
   var at = @first, steps: List<Length> = [@first_step]
-  while @rungs[at].next > at {
-    at = @rungs[at].next
-    steps.push(@rungs[at].class)
+  while @next(at) > at {
+    at = @next(at)
+    steps.push(@class(at))
   }
 
   steps
@@ -108,8 +123,8 @@ pub inline fn Ladder.climb(self, needed: Length) -> (Length, Int) {
   var at = @first, capacity: Length = @first_step, copied = 0
   while capacity < needed {
     copied += capacity
-    next = @rungs[at].next
-    capacity = if next > at { @rungs[next].class } else { doubled(capacity) }
+    next = @next(at)
+    capacity = if next > at { @class(next) } else { doubled(capacity) }
     at = next
   }
 
@@ -119,8 +134,8 @@ pub inline fn Ladder.climb(self, needed: Length) -> (Length, Int) {
 pub inline fn Ladder.capacity_for(self, needed: Length) -> Length {
   var at = @first, capacity: Length = @first_step
   while capacity < needed {
-    next = @rungs[at].next
-    capacity = if next > at { @rungs[next].class } else { doubled(capacity) }
+    next = @next(at)
+    capacity = if next > at { @class(next) } else { doubled(capacity) }
     at = next
   }
 
@@ -130,20 +145,20 @@ pub inline fn Ladder.capacity_for(self, needed: Length) -> Length {
 // The histogram's cost if its buffers start with `capacity`, which is at least the first step.
 pub inline fn Ladder.cost_from(self, capacity: Length, costs: Costs) -> i128 {
   var at = @first
-  while @rungs[at].class < capacity and @rungs[at].next > at { at = @rungs[at].next }
-  step = @rungs[at]
-  if step.class == capacity { return step.cost(@weight, costs) }
-  if step.class < capacity { return i128(capacity) * costs.wasted * @weight }
+  while @class(at) < capacity and @next(at) > at { at = @next(at) }
+  if @class(at) == capacity { return @cost_at(at, @weight, costs) }
+  if @class(at) < capacity { return i128(capacity) * costs.wasted * @weight }
 
   // The buffers that outgrow the capacity join the plan at this step.
-  outgrown = @rungs[@ranks[class_number(capacity + 1)] - 1].weight_above
+  above = @ranks[class_number(capacity + 1)]
+  outgrown = @blocks[above / lanes].weight_from(above % lanes)
   capacity * (costs.wasted * (@weight - outgrown) + costs.copied * outgrown)
-    + step.cost(outgrown, costs)
+    + @cost_at(at, outgrown, costs)
 }
 
-// The cost of the buffers that start at this rung, given their weight.
-fn Rung.cost(self, weight: Int, costs: Costs) -> Int {
-  @intercept.floor_div(tags) + costs.wasted * weight * @class
+// The cost of the buffers that start at a rung, given their weight.
+inline fn Ladder.cost_at(self, at: u8, weight: Int, costs: Costs) -> Int {
+  whole(@blocks[at / lanes].intercepts[at % lanes]) + costs.wasted * weight * @class(at)
 }
 
 // Returns the rung that counts a length, if it has one.
@@ -156,113 +171,74 @@ pub inline fn Ladder.find(self, length: Length) -> u8? {
 
 // Adds a report to a rung.
 pub inline fn Ladder.add(edit self, at: u8, costs: Costs) {
-  edit rung = @rungs[at]
-  rung.weight += report_weight
+  edit block = @blocks[at / lanes]
+  block.weights[at % lanes] += F64(report_weight)
   @weight += report_weight
-  @margin += rung.credit
-  if at > @first or @weight > @steady_until or @margin < 0 { @plan_again(max(at, @first), costs) }
+  @margin += block.credits[at % lanes]
+  if at > @first or @weight > @steady_until or @margin < 0 {
+    @plan_again(max(at, @first) / lanes, costs)
+  }
 }
 
 // Adds a report that may be the first of its class, after halving the weights if they're due to.
 pub fn Ladder.fade_and_add(edit self, is_fading: Bool, length: Length, costs: Costs) {
-  (floor_class, size) = (@rungs[@floor].class, @rungs.size)
-  if is_fading {
-    for edit rung in @rungs { rung.weight /= 2 }
-    @rungs.retain(rung => rung.weight > 0)
-    if @rungs.size < size { @rank() }
-  }
-
-  if @find(length) is some(at) {
-    @rungs[at].weight += report_weight
+  var floor = Int(@floor)
+  has_lost_bucket = is_fading and @fade()
+  if not has_lost_bucket and @find(length) is some(at) {
+    @blocks[at / lanes].weights[at % lanes] += F64(report_weight)
   } else {
-    @rungs.insert(@ranks[class_number(length)], Rung {
-      class: u32(class_of(length)),
-      weight: report_weight,
-    })
-
-    @rank()
+    floor_class = @blocks[@floor].classes[0]
+    var buckets = @buckets()
+    add_weight(edit buckets, class_of(length), report_weight)
+    @lay_out(buckets)
+    floor = min(Int(@ranks[class_number(floor_class)]) / lanes, @blocks.size - 1)
   }
 
-  @plan_afresh(min(Int(@ranks[class_number(floor_class)]), @rungs.size - 1), costs)
+  @plan_afresh(floor, costs)
 }
 
-fn Ladder.rank(edit self) {
-  var from = 0
-  for at, rung in @rungs {
-    to = class_number(rung.class) + 1
-    for number in from..to { @ranks[number] = u8(at) }
-    from = to
+// Halves the weights, and returns whether that left a bucket with none.
+fn Ladder.fade(edit self) -> Bool {
+  var lost = 0
+  for edit block in @blocks {
+    for edit weight in block.weights {
+      lost += Int(weight == 1.0)
+      weight = F64(whole(weight) / 2)
+    }
   }
 
-  @ranks[from..].fill(u8(@rungs.size))
+  lost > 0
 }
 
-// Plans from the last rung down. `floor` is a guess at where the floor will be.
+// Plans from the last block down. `floor` is a guess at where the floor will be.
 fn Ladder.plan_afresh(edit self, floor: Int, costs: Costs) {
-  @weight = @rungs.sum(rung => rung.weight)
+  @weight = @total(_ => 1)
   @floor = u8(floor)
-  last = @rungs.size - 1
-  @rungs[last] = Rung { ..@rungs[last], weight_above: 0, next: u8(last), intercept: tag_of(last) }
-  @plan_below(last, costs)
+  @plan_from(@blocks.size - 1, costs)
   @place_floor(costs)
 }
 
-fn Ladder.plan_again(edit self, exact: Int, costs: Costs) {
+fn Ladder.plan_again(edit self, top: Int, costs: Costs) {
   hint.no_inline()
-  @plan_below(exact, costs)
+  @plan_from(top, costs)
   (added, held) = @slope(@floor, costs)
   if @margin < 0 or added > @slope_limit * held { @place_floor(costs) }
 }
 
-// Plans for the rungs from the floor up to `exact`, which is the lowest that's up to date.
-fn Ladder.plan_below(edit self, exact: Int, costs: Costs) {
-  // The more buffers a step is for, the lower it is, so each one limits the search for the next.
-  var next = Int(@rungs[exact].next), weight = @rungs[exact].weight_above
-  for at in reverse @floor..exact {
-    weight += @rungs[at + 1].weight
-    score = best_score(@rungs[at + 1..next + 1], tags * costs.wasted * weight)
-    next = step_of(score)
-
-    // The buffers that outgrow this rung copy it, and don't end in it.
-    edit rung = @rungs[at]
-    copying = tags * (costs.copied - costs.wasted) * weight * rung.class
-    rung.intercept = score - tag_of(next) + copying + tag_of(at)
-    rung.weight_above = weight
-    rung.next = u8(next)
-  }
-
-  load = tags * costs.wasted * @weight
-  best = best_score(@rungs[@floor..next + 1], load)
-  @first = u8(step_of(best))
-  @first_step = @rungs[@first].class
-
-  // A lower rung gains on the first step by at most the difference in their classes, for each unit
-  // of load that the first step holds.
-  var spare = cost_limit
-  for rung in @rungs[@floor..@first] {
-    gain = tags * costs.wasted * (@first_step - rung.class)
-    spare = min(spare, (rung.intercept + rung.class * load - best) / max(gain, 1))
-  }
-
-  @steady_until = @weight + spare
+simd fn Ladder.plan_from(edit self, top: Int, costs: Costs) {
+  choice = plan_blocks(edit @blocks, @floor, top, @weight, costs)
+  @first = choice.first
+  @first_step = @class(choice.first)
+  @steady_until = @weight + choice.spare_weight
 }
 
-inline fn best_score(candidates: [Rung], load: Int) -> Int {
-  var best = Int.max_value()
-  for rung in candidates { best = min(best, rung.intercept + rung.class * load) }
-  best
-}
-
-fn tag_of(step: Int) -> Int { tags - 1 - step }
-
-fn step_of(score: Int) -> Int { tags - 1 - score.floor_mod(tags) }
-
-// Returns what the buffers that a rung holds add to the cost of those that it doesn't, and their
-// weight. The rung's slope is the one over the other.
-inline fn Ladder.slope(self, at: Int, costs: Costs) -> (Int, Int) {
-  rung = @rungs[at]
-  onward = rung.cost(rung.weight_above, costs) - costs.copied * rung.weight_above * rung.class
-  (@rungs[@first].cost(@weight, costs) - onward, @weight - rung.weight_above)
+// Returns what the buffers that a block's first rung holds add to the cost of those that it
+// doesn't, and their weight. The block's slope is the one over the other.
+inline fn Ladder.slope(self, block: u8, costs: Costs) -> (Int, Int) {
+  at = block * lanes
+  above = @blocks[block].weight_from(1)
+  onward = @cost_at(at, above, costs) - costs.copied * above * @class(at)
+  (@cost_at(@first, @weight, costs) - onward, @weight - above)
 }
 
 // Puts the floor as high as is likely to last.
@@ -279,30 +255,30 @@ fn Ladder.place_floor(edit self, costs: Costs) {
   hint.no_inline()
   var found = @best_floor(costs)
   while found is none {
-    exact = Int(@floor)
-    @floor = u8(max(exact - 3, 0))
-    @plan_below(exact, costs)
+    @floor -= 1
+    @plan_from(@floor + 1, costs)
     found = @best_floor(costs)
   }
 
   (@floor, @slope_limit) = found else panic("the loop found one")
   var held = 0, most = 0
-  for at, edit rung in @rungs {
-    rung.credit = report_weight * costs.copied
+  for at, edit block in @blocks {
+    block.credits = [report_weight * costs.copied; lanes]
     if at >= @floor { continue }
-
-    // This is what one report here adds to the left side, for this rung and at most for the others.
-    burden = (report_weight * @slope_limit).ceil_div(rung.class)
-      + report_weight * (costs.copied - costs.wasted)
-    rung.credit -= burden
-    held += rung.weight
-    most = max(most, held * burden)
+    for k in 0..lanes {
+      // One report here adds this to the left side for this rung, and no more for those above it.
+      burden = (report_weight * @slope_limit).ceil_div(block.classes[k])
+        + report_weight * (costs.copied - costs.wasted)
+      block.credits[k] -= burden
+      held += whole(block.weights[k])
+      most = max(most, held * burden)
+    }
   }
 
   @margin = costs.copied * @weight - most.ceil_div(report_weight)
 }
 
-// Returns the highest floor that has some room to spare, of the rungs that are planned for, and a
+// Returns the highest floor that has some room to spare, of the blocks that are planned for, and a
 // limit for its slope. The limit shares that room between the slope and the margin.
 fn Ladder.best_floor(self, costs: Costs) -> (u8, Int)? {
   // No slope comes near this, so it leaves room for any.
@@ -310,19 +286,21 @@ fn Ladder.best_floor(self, costs: Costs) -> (u8, Int)? {
   var found: (u8, Int)? = if @floor == 0 { (0, steepest) } else { none }
 
   // A step of 0 costs nothing to outgrow, so it's never ruled out.
-  if @rungs[0].class == 0 { return found }
+  if @class(0) == 0 { return found }
 
-  for below, rung in @rungs[..@first] {
-    held += rung.weight
-    allowed =
-      rung.class * costs.copied * @weight / held - rung.class * (costs.copied - costs.wasted)
-    steepest = min(steepest, allowed)
-    if below + 1 < @floor { continue }
+  for below, block in @blocks[..@first / lanes] {
+    for k, class in block.classes {
+      held += whole(block.weights[k])
+      steepest =
+        min(steepest, class * costs.copied * @weight / held - class * (costs.copied - costs.wasted))
+    }
 
-    (added, weight) = @slope(below + 1, costs)
+    floor = u8(below + 1)
+    if floor < @floor { continue }
+    (added, weight) = @slope(floor, costs)
     slope = added.ceil_div(weight)
-    if slope + slope / 8 > steepest { break }
-    found = (u8(below + 1), slope + (steepest - slope) / 2)
+    if slope + slope / 16 > steepest { break }
+    found = (floor, slope + (steepest - slope) / 2)
   }
 
   found

@@ -91,7 +91,7 @@ test "a site is plain until a huge length has faded" {
   expect expect_same_answers(settings, lengths, [5000]) == 30 - 9 * 2
 }
 
-test "a site turns plain before its weight makes a score overflow" {
+test "a site turns plain before its weight makes a cost inexact" {
   var rng = random.new(1)
   (copied, wasted) = each((1_000_000, 0), (0, 1_000_000), (500_000, 500_000), (999_999, 1))
   settings = Settings {
@@ -100,7 +100,7 @@ test "a site turns plain before its weight makes a score overflow" {
     retention_limit: Int.max_value(),
   }
 
-  lengths = [Length(1 << 18)] + List.filled_by(400, _ => Length(rng.below(1 << 18)))
+  lengths = [Length(1 << 16)] + List.filled_by(400, _ => Length(rng.below(1 << 16)))
   expect 100 < expect_same_answers(settings, lengths, lengths) < 400
 }
 
