@@ -34,8 +34,8 @@ pub type Usage = savings.Usage
 
 // A site that has no reports gets the advice of `blank`.
 pub type Predictor { sites: NameTable<TrackedSite>, blank: Site }
-  claim every _, site in @sites.entries {
-    if site is :plain(plain) { plain.settings == @blank.settings }
+  claim every _, entry in @sites.entries {
+    if entry.value is :plain(plain) { plain.settings == @blank.settings }
   }
 
 pub fn Predictor.new(settings: Settings) -> Predictor {

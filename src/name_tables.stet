@@ -10,30 +10,37 @@ import hint
 const guesses_per_name = 16
 const most_guesses = 1 << 16
 
+// An entry has its name's words too, so that checking a guess doesn't wait to load the name.
+pub data Entry<Value: Owned> { words: [u64; 5], value: Value }
+
 pub type NameTable<Value: Owned> {
-  pub readonly entries: Map<Text, Value>,
+  pub readonly entries: Map<Text, Entry<Value>>,
 
   // The size is a power of two.
   guesses: List<u16>,
   latest: Size = 0,
 } where guesses.size > 0
 
+fn Entry.new(name: Str, take value: Value) -> Entry<Value> {
+  Entry { words: if is_handy(name) { words(name) } else { [0; 5] }, value }
+}
+
 pub fn NameTable.new() -> NameTable<Value> { NameTable { entries: Map(), guesses: [0] } }
 
 pub inline fn NameTable.get(self, name: Str) -> read Value? {
-  @entries.value_at(@guess(name) else try @search(name))
+  @entries.value_at(@guess(name) else try @search(name)).value
 }
 
 // The same, but quicker if the name is the one that was edited last.
 pub inline fn NameTable.get_latest(self, name: Str) -> read Value? {
   is_latest = is_handy(name) and @is_at(@latest, name)
-  @entries.value_at(if is_latest { @latest } else { try @search(name) })
+  @entries.value_at(if is_latest { @latest } else { try @search(name) }).value
 }
 
 // Returns a name's value, which `make` provides if the name is new.
 pub inline fn NameTable.get_or_insert_by(edit self, name: Str, make: fn() -> Value) -> edit Value {
   @latest = @guess(name) else @remember(name, make)
-  @entries.value_at(@latest)
+  @entries.value_at(@latest).value
 }
 
 pub fn NameTable.remove(edit self, name: Str) { _ = @entries.swap_remove(name) }
@@ -51,7 +58,7 @@ fn NameTable.search(self, name: Str) -> Size? {
 
 fn NameTable.remember(edit self, name: Str, make: fn() -> Value) -> Size {
   hint.no_inline()
-  at = @entries.position(name) else @entries.position_or_insert(name, make())
+  at = @entries.position(name) else @entries.position_or_insert(name, Entry(name, make()))
   if not is_handy(name) { return at }
 
   if @guesses.size < min(@entries.size * guesses_per_name, most_guesses) {
@@ -91,7 +98,7 @@ inline fn NameTable.is_at(self, at: Size, name: Str) -> Bool {
   require is_handy(name)
 
   if at >= @entries.size or @entries.key_at(at).size != name.size { return false }
-  (these, those) = (words(name), words(@entries.key_at(at).bytes[..name.size]))
+  (these, those) = (words(name), @entries.value_at(at).words)
   var difference: u64 = 0
   for k in 0..5 { difference |= these[k] ^ those[k] }
   difference == 0

@@ -11,7 +11,8 @@ test "it agrees with a Map" (names: [Text], steps: [(u8, Bool)]) {
       model.get_or_insert(name, 10) += 1
     }
 
-    expect table.entries == model and names.all(other => table.get(other) == model.get(other))
+    expect table.entries.keys() == model.keys()
+    expect names.all(other => table.get(other) == model.get(other))
     expect names.all(other => table.get_latest(other) == model.get(other))
   }
 }
