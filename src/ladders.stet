@@ -14,9 +14,8 @@ import ./costs { Costs }
 import ./histograms { Bucket, add_weight, report_weight }
 import ./size_classes { Length, class_number, class_of, doubled }
 
-// The longest buffer that a ladder can count, and the number of size classes up to that.
+// The longest buffer that a ladder can count.
 pub const longest = 1 << 31
-const class_count = 121
 
 pub type Ladder {
   // There's a rung for each bucket, and then weightless copies of the last one fill its block. The
@@ -39,8 +38,10 @@ pub type Ladder {
   margin: Int = 0,
   slope_limit: Int = 0,
 
-  // For each class's number, how many buckets are below that class.
-  ranks: [u8; class_count + 1] = [0; class_count + 1],
+  // A bit for each class's number, which is set if it has a bucket, and how many come before each
+  // word.
+  has_bucket: [u64; 2] = [0; 2],
+  buckets_before: [u8; 2] = [0; 2],
 }
 
 // Returns how much a ladder can weigh before its costs might not be exact.
@@ -67,14 +68,20 @@ fn Ladder.lay_out(edit self, buckets: [Bucket]) {
     Block { classes, weights, slopes: arrays.map(classes, class => F64(class)) }
   })
 
-  var from = 0
-  for at, bucket in buckets {
-    to = class_number(bucket.class) + 1
-    for number in from..to { @ranks[number] = u8(at) }
-    from = to
+  @has_bucket = [0; 2]
+  for bucket in buckets {
+    number = class_number(bucket.class)
+    @has_bucket[number >> 6] |= u64(1) << (number & 63)
   }
 
-  @ranks[from..].fill(u8(buckets.size))
+  @buckets_before[1] = u8(@has_bucket[0].count_ones())
+}
+
+// Returns how many buckets are too small for a length.
+inline fn Ladder.rank(self, length: Length) -> u8 {
+  number = class_number(length)
+  smaller = @has_bucket[number >> 6] & ((u64(1) << (number & 63)) - 1)
+  u8(@buckets_before[number >> 6] + smaller.count_ones())
 }
 
 pub fn Ladder.buckets(self) -> List<Bucket> {
@@ -150,7 +157,7 @@ pub inline fn Ladder.cost_from(self, capacity: Length, costs: Costs) -> i128 {
   if @class(at) < capacity { return i128(capacity) * costs.wasted * @weight }
 
   // The buffers that outgrow the capacity join the plan at this step.
-  above = @ranks[class_number(capacity + 1)]
+  above = @rank(capacity + 1)
   outgrown = @blocks[above / lanes].weight_from(above % lanes)
   capacity * (costs.wasted * (@weight - outgrown) + costs.copied * outgrown)
     + @cost_at(at, outgrown, costs)
@@ -166,7 +173,7 @@ pub inline fn Ladder.find(self, length: Length) -> u8? {
   require length <= longest
 
   number = class_number(length)
-  if @ranks[number] < @ranks[number + 1] { @ranks[number] } else { none }
+  if (@has_bucket[number >> 6] & (u64(1) << (number & 63))) != 0 { @rank(length) } else { none }
 }
 
 // Adds a report to a rung.
@@ -191,7 +198,7 @@ pub fn Ladder.fade_and_add(edit self, is_fading: Bool, length: Length, costs: Co
     var buckets = @buckets()
     add_weight(edit buckets, class_of(length), report_weight)
     @lay_out(buckets)
-    floor = min(Int(@ranks[class_number(floor_class)]) / lanes, @blocks.size - 1)
+    floor = min(Int(@rank(floor_class)) / lanes, @blocks.size - 1)
   }
 
   @plan_afresh(floor, costs)
