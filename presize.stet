@@ -3,6 +3,7 @@
 
 pub module
 
+import hint
 import ./src/costs
 import ./src/histograms
 import ./src/name_tables { NameTable }
@@ -53,7 +54,16 @@ pub fn Predictor.record(edit self, site: Str, length: Length) {
   tested claim @differs_only_at(site, old self)
   claim terminates
 
-  @sites.get_or_insert_by(site, () => TrackedSite.of(@blank)).record(length, @blank.settings)
+  if edit @sites.get_to_edit(site) is some(tracked) {
+    tracked.record(length, @blank.settings)
+  } else {
+    @add_site(site, length)
+  }
+}
+
+fn Predictor.add_site(edit self, site: Str, length: Length) {
+  hint.no_inline()
+  @sites.add(site, TrackedSite.new(length, @blank.settings))
 }
 
 // Returns the capacity to give a new buffer. It's 0 if it's best to wait for the first element.

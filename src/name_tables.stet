@@ -21,10 +21,6 @@ pub type NameTable<Value: Owned> {
   latest: Size = 0,
 } where guesses.size > 0
 
-fn Entry.new(name: Str, take value: Value) -> Entry<Value> {
-  Entry { words: if is_handy(name) { words(name) } else { [0; 5] }, value }
-}
-
 pub fn NameTable.new() -> NameTable<Value> { NameTable { entries: Map(), guesses: [0] } }
 
 pub inline fn NameTable.get(self, name: Str) -> read Value? {
@@ -37,10 +33,17 @@ pub inline fn NameTable.get_latest(self, name: Str) -> read Value? {
   @entries.value_at(if is_latest { @latest } else { try @search(name) }).value
 }
 
-// Returns a name's value, which `make` provides if the name is new.
-pub inline fn NameTable.get_or_insert_by(edit self, name: Str, make: fn() -> Value) -> edit Value {
-  @latest = @guess(name) else @remember(name, make)
+// The same, for a name that's about to be edited, which is when the guesses are improved.
+pub inline fn NameTable.get_to_edit(edit self, name: Str) -> edit Value? {
+  @latest = @guess(name) else try @search_and_remember(name)
   @entries.value_at(@latest).value
+}
+
+// Adds a name that isn't in the table.
+pub fn NameTable.add(edit self, name: Str, take value: Value) {
+  entry = Entry { words: if is_handy(name) { words(name) } else { [0; 5] }, value }
+  @latest = @entries.position_or_insert(name, entry)
+  @remember(name, @latest)
 }
 
 pub fn NameTable.remove(edit self, name: Str) { _ = @entries.swap_remove(name) }
@@ -56,17 +59,20 @@ fn NameTable.search(self, name: Str) -> Size? {
   @guess(name) else @entries.position(name)
 }
 
-fn NameTable.remember(edit self, name: Str, make: fn() -> Value) -> Size {
+fn NameTable.search_and_remember(edit self, name: Str) -> Size? {
   hint.no_inline()
-  at = @entries.position(name) else @entries.position_or_insert(name, Entry(name, make()))
-  if not is_handy(name) { return at }
+  at = try @entries.position(name)
+  @remember(name, at)
+  at
+}
 
+fn NameTable.remember(edit self, name: Str, at: Size) {
+  if not is_handy(name) { return }
   if @guesses.size < min(@entries.size * guesses_per_name, most_guesses) {
     @guesses = List.filled(max(2 * @guesses.size, guesses_per_name), 0)
   }
 
   if u16.of(at) is some(guess) { @guesses[@slot(name)] = guess }
-  at
 }
 
 // Whether five words can cover a name. Any other is left to the Map.

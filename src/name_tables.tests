@@ -1,3 +1,11 @@
+fn increase(edit table: NameTable<Int>, name: Str, amount: Int) {
+  if edit table.get_to_edit(name) is some(value) {
+    value += amount
+  } else {
+    table.add(name, amount)
+  }
+}
+
 test "it agrees with a Map" (names: [Text], steps: [(u8, Bool)]) {
   if names.is_empty() { return }
   var table = NameTable<Int>.new(), model = Map<Text, Int>()
@@ -7,8 +15,8 @@ test "it agrees with a Map" (names: [Text], steps: [(u8, Bool)]) {
       table.remove(name)
       _ = model.swap_remove(name)
     } else {
-      table.get_or_insert_by(name, () => 10) += 1
-      model.get_or_insert(name, 10) += 1
+      increase(edit table, name, 1)
+      model.increment(name)
     }
 
     expect table.entries.keys() == model.keys()
@@ -21,7 +29,7 @@ test "a name isn't taken for one that differs in any one byte, or only in size" 
   for size in 0..50 {
     name = "a".repeat(size)
     var table = NameTable<Int>.new()
-    table.get_or_insert_by(name, () => 1) += 1
+    increase(edit table, name, 2)
     expect table.get(name) == 2 and table.get_latest(name) == 2
 
     // With one entry, every guess is that entry.
@@ -32,7 +40,7 @@ test "a name isn't taken for one that differs in any one byte, or only in size" 
 
 test "a removal moves another name away from its guess" {
   var table = NameTable<Int>.new()
-  for n in 0..3 { table.get_or_insert_by("serializer {n}", () => 0) += n }
+  for n in 0..3 { increase(edit table, "serializer {n}", n) }
   table.remove("serializer 0")
   expect table.get_latest("serializer 2") == 2
   expect table.get("serializer 0") is none and table.get("serializer 2") == 2
@@ -40,6 +48,6 @@ test "a removal moves another name away from its guess" {
 
 test "there can be more names than a guess can count" {
   var table = NameTable<Int>.new()
-  for n in 0..66_000 { table.get_or_insert_by("serializer {n}", () => 0) += n }
+  for n in 0..66_000 { increase(edit table, "serializer {n}", n) }
   for n in 65_000..66_000 { expect table.get("serializer {n}") == n }
 }

@@ -3,7 +3,7 @@
 
 import hint
 import ./costs { Costs }
-import ./histograms { Histogram, report_weight }
+import ./histograms { Bucket, Histogram, report_weight }
 import ./ladders { Ladder, longest, weight_limit }
 import ./savings { Savings, Usage }
 import ./sites { Settings, Site }
@@ -37,11 +37,32 @@ pub type QuickSite {
   doubling: Usage,
 }
 
+// Returns a site that has had one report, or none if its numbers would be too large.
+pub fn QuickSite.new(length: Length, settings: Settings) -> QuickSite? {
+  (class, start) = (class_of(length), class_of(settings.doubling_start))
+  if report_weight > weight_limit(max(class, start), settings.costs) { return none }
+
+  // The advice for a site with no reports is to double.
+  (capacity, copied) = by_doubling(u32(start), length)
+  usage = Usage {}.plus(copied, capacity - length, settings.costs)
+  var quick = QuickSite {
+    doubling_start: u32(start),
+    ladder: Ladder.of([Bucket { class, weight: report_weight }], settings.costs),
+    reports_since_fading: 1,
+    reports: 1,
+    recommended: usage,
+    doubling: usage,
+  }
+
+  quick.finish_review(settings)
+  quick
+}
+
 // Returns none if the site has no reports, or its numbers are too large.
 pub fn QuickSite.of(site: Site) -> QuickSite? {
   (buckets, costs) = (site.histogram.buckets, site.settings.costs)
-  largest = max((try buckets.last()).class, site.doubling.first())
-  if buckets.sum(bucket => bucket.weight) > weight_limit(largest, costs) { return none }
+  limit = weight_limit(max((try buckets.last()).class, site.doubling.first()), costs)
+  if limit == 0 or buckets.sum(bucket => bucket.weight) > limit { return none }
 
   var quick = QuickSite {
     doubling_start: u32(site.doubling.first()),

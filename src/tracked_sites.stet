@@ -1,5 +1,6 @@
 // A site that has reports. It's in the quick form whenever its numbers are small enough.
 
+import hint
 import ./quick_sites { QuickSite }
 import ./savings { Savings }
 import ./sites { Settings, Site }
@@ -7,8 +8,12 @@ import ./size_classes { Length }
 
 pub type TrackedSite = quick(QuickSite) | plain(Box<Site>)
 
-pub fn TrackedSite.of(take site: Site) -> TrackedSite {
-  if QuickSite.of(site) is some(quick) { :quick(quick) } else { :plain(Box.of(site)) }
+// Returns a site that has had one report.
+pub fn TrackedSite.new(length: Length, settings: Settings) -> TrackedSite {
+  if QuickSite.new(length, settings) is some(quick) { return :quick(quick) }
+  var site = Site.new(settings)
+  site.record(length)
+  :plain(Box.of(site))
 }
 
 pub fn TrackedSite.plain_form(self, settings: Settings) -> Site {
@@ -27,6 +32,7 @@ pub inline fn TrackedSite.record(edit self, length: Length, settings: Settings) 
 }
 
 fn TrackedSite.record_plainly(edit self, length: Length, settings: Settings) {
+  hint.no_inline()
   if self is :quick(site) { self = :plain(Box.of(site.plain(settings))) }
   if edit self is :plain(site) {
     site.value.record(length)

@@ -5,10 +5,11 @@ import ./costs { Costs }
 
 // Returns the number of reports after which the site was in the quick form.
 fn expect_same_answers(settings: Settings, lengths: [Length], probes: [Length]) -> Int {
-  var plain = Site.new(settings), tracked = TrackedSite.of(plain), quick_count = 0
+  first = lengths.first() else return 0
+  var plain = Site.new(settings), tracked = TrackedSite.new(first, settings), quick_count = 0
   for at, length in lengths {
     plain.record(length)
-    tracked.record(length, settings)
+    if at > 0 { tracked.record(length, settings) }
     quick_count += Int(tracked is :quick(_))
     expect tracked.steps() == plain.plan.steps
     expect tracked.initial_capacity() == plain.plan.first()
