@@ -25,7 +25,7 @@ pub data Block {
   next: [u8; lanes] = [0; lanes],
 
   // What a report at each rung adds to the ladder's margin.
-  credits: [Int; lanes] = [0; lanes],
+  credits: [i32; lanes] = [0; lanes],
   weights: Row,
 
   // The weight of all the later blocks.

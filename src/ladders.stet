@@ -270,13 +270,13 @@ fn Ladder.place_floor(edit self, costs: Costs) {
   (@floor, @slope_limit) = found else panic("the loop found one")
   var held = 0, most = 0
   for at, edit block in @blocks {
-    block.credits = [report_weight * costs.copied; lanes]
+    block.credits = [i32(report_weight * costs.copied); lanes]
     if at >= @floor { continue }
     for k in 0..lanes {
       // One report here adds this to the left side for this rung, and no more for those above it.
       burden = (report_weight * @slope_limit).ceil_div(block.classes[k])
         + report_weight * (costs.copied - costs.wasted)
-      block.credits[k] -= burden
+      block.credits[k] -= i32(burden)
       held += whole(block.weights[k])
       most = max(most, held * burden)
     }
@@ -294,6 +294,9 @@ fn Ladder.best_floor(self, costs: Costs) -> (u8, Int)? {
 
   // A step of 0 costs nothing to outgrow, so it's never ruled out.
   if @class(0) == 0 { return found }
+
+  // A steeper slope than this would give the smallest class a credit that doesn't fit in an i32.
+  steepest = min(steepest, Int(@class(0)) << 22)
 
   for below, block in @blocks[..@first / lanes] {
     for k, class in block.classes {

@@ -5,7 +5,7 @@ import hint
 import ./costs { Costs }
 import ./histograms { Bucket, Histogram, report_weight }
 import ./ladders { Ladder, longest, weight_limit }
-import ./savings { Savings, Usage }
+import ./savings { Elements, Savings }
 import ./sites { Settings, Site }
 import ./size_classes { Length, class_of }
 
@@ -33,8 +33,8 @@ pub type QuickSite {
   doubling_cost: Int = 0,
   reports_since_fading: Int,
   reports: Int,
-  recommended: Usage,
-  doubling: Usage,
+  recommended: Elements,
+  doubling: Elements,
 }
 
 // Returns a site that has had one report, or none if its numbers would be too large.
@@ -44,7 +44,7 @@ pub fn QuickSite.new(length: Length, settings: Settings) -> QuickSite? {
 
   // The advice for a site with no reports is to double.
   (capacity, copied) = by_doubling(u32(start), length)
-  usage = Usage {}.plus(copied, capacity - length, settings.costs)
+  usage = Elements {}.plus(copied, capacity - length)
   var quick = QuickSite {
     doubling_start: u32(start),
     ladder: Ladder.of([Bucket { class, weight: report_weight }], settings.costs),
@@ -69,8 +69,8 @@ pub fn QuickSite.of(site: Site) -> QuickSite? {
     ladder: Ladder.of(buckets, costs),
     reports_since_fading: site.histogram.reports_since_fading,
     reports: site.reports,
-    recommended: site.recommended_usage,
-    doubling: site.doubling_usage,
+    recommended: site.recommended_usage.elements(),
+    doubling: site.doubling_usage.elements(),
   }
 
   quick.finish_review(site.settings)
@@ -99,7 +99,7 @@ fn QuickSite.review(edit self, length: Length, settings: Settings) -> Bool {
   @charge(length)
   @reports_since_fading = if is_fading { 1 } else { @reports_since_fading + @recent.buffers }
   @reports += @recent.buffers
-  (@recommended, @doubling) = @usage(settings.costs)
+  (@recommended, @doubling) = @usage()
   @recent = Tally {}
 
   @ladder.fade_and_add(is_fading, length, settings.costs)
@@ -163,20 +163,20 @@ inline fn QuickSite.cost_by_doubling(self, costs: Costs) -> Int {
 }
 
 pub fn QuickSite.savings(self, costs: Costs) -> Savings {
-  (recommended, doubling) = @usage(costs)
+  (recommended, doubling) = @usage()
   saving = @cost_by_doubling(costs) - @ladder.cost_from(@ladder.first_step, costs)
   Savings {
     buffers: @reports + @recent.buffers,
-    recommended,
-    doubling,
+    recommended: recommended.priced(costs),
+    doubling: doubling.priced(costs),
     expected_per_buffer: F64(saving) / F64(@ladder.weight),
   }
 }
 
 // Returns the usage of every report, by the advice and by doubling.
-fn QuickSite.usage(self, costs: Costs) -> (Usage, Usage) {
+fn QuickSite.usage(self) -> (Elements, Elements) {
   (
-    @recommended.plus(@recent.copied, @recent.capacity - @recent.length, costs),
-    @doubling.plus(@recent.doubling_copied, @recent.doubling_capacity - @recent.length, costs),
+    @recommended.plus(@recent.copied, @recent.capacity - @recent.length),
+    @doubling.plus(@recent.doubling_copied, @recent.doubling_capacity - @recent.length),
   )
 }

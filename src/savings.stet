@@ -15,13 +15,18 @@ internal fn Usage.add_buffer(edit self, length: Length, plan: Plan, costs: Costs
   @cost += costs.of(buffer.copied, buffer.capacity - length)
 }
 
-internal fn Usage.plus(self, copied: Int, wasted: Int, costs: Costs) -> Usage {
-  Usage {
-    copied: @copied + copied,
-    wasted: @wasted + wasted,
-    cost: @cost + costs.of(copied, wasted),
-  }
+// A Usage that hasn't been priced.
+pub data Elements { copied: i128 = 0, wasted: i128 = 0 }
+
+pub fn Elements.plus(self, copied: Int, wasted: Int) -> Elements {
+  Elements { copied: @copied + copied, wasted: @wasted + wasted }
 }
+
+pub fn Elements.priced(self, costs: Costs) -> Usage {
+  Usage { copied: @copied, wasted: @wasted, cost: costs.of(@copied, @wasted) }
+}
+
+internal fn Usage.elements(self) -> Elements { Elements { copied: @copied, wasted: @wasted } }
 
 pub data Savings {
   // These cover every report, by its exact length, and don't fade. Each buffer is charged for the

@@ -115,3 +115,11 @@ test "a class that was too rare to start at takes over, a report at a time" {
   lengths = [Length(small)] + List.filled(40, Length(1000)) + List.filled(900, Length(small))
   expect expect_same_answers(settings, lengths, [small, 1000]) == lengths.size
 }
+
+test "a few tiny buffers among very large ones" {
+  costs = Costs { copied: each(3, 1000), wasted: 1 }
+  settings = Settings { costs, half_life: 1000, retention_limit: Int.max_value() }
+  tiny: List<Length> = [1, 2, 3, 4]
+  lengths = tiny + List.filled(1000, Length(1 << 23)) + tiny
+  expect expect_same_answers(settings, lengths, tiny) == lengths.size
+}
