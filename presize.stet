@@ -6,6 +6,7 @@ pub module
 import hint
 import ./src/costs
 import ./src/histograms
+import ./src/ladders
 import ./src/name_tables { NameTable }
 import ./src/savings
 import ./src/sites { Site }
@@ -81,7 +82,8 @@ pub fn Predictor.next_capacity(self, site: Str, needed: Length) -> Length {
   claim result >= needed
   tested claim result == @site(site).plan.holding(needed)
   tested claim result < 2 * needed or @site(site).is_known_size(result)
-  claim never panics
+  claim never panics except [ladders.Ladder.class, ladders.Ladder.next]
+  tested claim never panics
   claim terminates
 
   tracked = @sites.get(site) else return @blank.plan.capacity_for(needed)

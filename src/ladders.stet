@@ -129,10 +129,12 @@ pub fn Ladder.steps(self) -> List<Length> {
 pub inline fn Ladder.climb(self, needed: Length) -> (Length, Int) {
   var at = @first, capacity: Length = @first_step, copied = 0
   while capacity < needed {
+    decreases (255 - Int(at), max(needed - capacity, 0))
+
     copied += capacity
     next = @next(at)
     capacity = if next > at { @class(next) } else { doubled(capacity) }
-    at = next
+    at = max(at, next)
   }
 
   (capacity, copied)
@@ -141,9 +143,11 @@ pub inline fn Ladder.climb(self, needed: Length) -> (Length, Int) {
 pub inline fn Ladder.capacity_for(self, needed: Length) -> Length {
   var at = @first, capacity: Length = @first_step
   while capacity < needed {
+    decreases (255 - Int(at), max(needed - capacity, 0))
+
     next = @next(at)
     capacity = if next > at { @class(next) } else { doubled(capacity) }
-    at = next
+    at = max(at, next)
   }
 
   capacity
@@ -152,7 +156,12 @@ pub inline fn Ladder.capacity_for(self, needed: Length) -> Length {
 // The histogram's cost if its buffers start with `capacity`, which is at least the first step.
 pub inline fn Ladder.cost_from(self, capacity: Length, costs: Costs) -> i128 {
   var at = @first
-  while @class(at) < capacity and @next(at) > at { at = @next(at) }
+  while @class(at) < capacity and @next(at) > at {
+    decreases 255 - Int(at)
+
+    at = @next(at)
+  }
+
   if @class(at) == capacity { return @cost_at(at, @weight, costs) }
   if @class(at) < capacity { return i128(capacity) * costs.wasted * @weight }
 
@@ -260,14 +269,7 @@ inline fn Ladder.slope(self, block: u8, costs: Costs) -> (Int, Int) {
 // The margin is the least by which that's true of any of those rungs.
 fn Ladder.place_floor(edit self, costs: Costs) {
   hint.no_inline()
-  var found = @best_floor(costs)
-  while found is none {
-    @floor -= 1
-    @plan_from(@floor + 1, costs)
-    found = @best_floor(costs)
-  }
-
-  (@floor, @slope_limit) = found else panic("the loop found one")
+  (@floor, @slope_limit) = @lower_floor_until_found(costs)
   var held = 0, most = 0
   for at, edit block in @blocks {
     block.credits = [i32(report_weight * costs.copied); lanes]
@@ -283,6 +285,17 @@ fn Ladder.place_floor(edit self, costs: Costs) {
   }
 
   @margin = costs.copied * @weight - most.ceil_div(report_weight)
+}
+
+// Plans for more and more blocks, until one of them can be the floor. The first block always can.
+fn Ladder.lower_floor_until_found(edit self, costs: Costs) -> (u8, Int) {
+  loop {
+    decreases @floor
+
+    if @best_floor(costs) is some(found) { return found }
+    @floor -= 1
+    @plan_from(@floor + 1, costs)
+  }
 }
 
 // Returns the highest floor that has some room to spare, of the blocks that are planned for, and a
