@@ -3,7 +3,6 @@
 
 pub module
 
-import hint
 import ./src/costs
 import ./src/histograms
 import ./src/ladders
@@ -63,7 +62,6 @@ pub fn Predictor.record(edit self, site: Str, length: Length) {
 }
 
 fn Predictor.add_site(edit self, site: Str, length: Length) {
-  hint.no_inline()
   @sites.add(site, TrackedSite.new(length, @blank.settings))
 }
 

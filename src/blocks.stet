@@ -5,7 +5,6 @@
 // weight times the price of waste. Costs are F64s for speed, but they're whole numbers below 2^53,
 // so nothing is rounded.
 
-import hint
 import ./costs { Costs }
 
 pub const lanes = 4
@@ -60,12 +59,8 @@ pub inline fn plan_blocks(
     weight_above = plan_block(edit blocks, at, furthest, weight_above, costs)
 
     // The earlier limit nearly always still holds, and using it saves waiting for the new one.
-    if blocks[at].next[0] / lanes > earlier {
-      hint.cold_path()
-      furthest = blocks[at].next[0] / lanes
-    } else {
-      furthest = min(furthest, earlier)
-    }
+    furthest = min(furthest, earlier)
+    while furthest < blocks[at].next[0] / lanes { furthest += 1 }
   }
 
   choose_first(blocks, floor, furthest, weight, costs)

@@ -7,8 +7,6 @@
 // Most reports fit in the plan's first step, and can only make a lower first step more attractive.
 // The ladder knows how many of those it can take before that happens, and just counts them.
 
-import arrays
-import hint
 import ./blocks { Block, cost_limit, lanes, plan_blocks, whole }
 import ./costs { Costs }
 import ./histograms { Bucket, add_weight, report_weight }
@@ -59,13 +57,15 @@ pub fn Ladder.of(buckets: [Bucket], costs: Costs) -> Ladder {
 
 fn Ladder.lay_out(edit self, buckets: [Bucket]) {
   @blocks = List.filled_by(buckets.size.ceil_div(lanes), at => {
-    var classes = [u32(0); lanes], weights = [0.0; lanes]
+    var classes = [u32(0); lanes], weights = [0.0; lanes], slopes = [0.0; lanes]
     for k in 0..lanes {
       bucket = buckets.get(at * lanes + k) else Bucket { ..buckets[buckets.size - 1], weight: 0 }
-      (classes[k], weights[k]) = (u32(bucket.class), F64(bucket.weight))
+      classes[k] = u32(bucket.class)
+      weights[k] = F64(bucket.weight)
+      slopes[k] = F64(bucket.class)
     }
 
-    Block { classes, weights, slopes: arrays.map(classes, class => F64(class)) }
+    Block { classes, weights, slopes }
   })
 
   @has_bucket = [0; 2]
@@ -235,7 +235,6 @@ fn Ladder.plan_afresh(edit self, floor: Int, costs: Costs) {
 }
 
 fn Ladder.plan_again(edit self, top: Int, costs: Costs) {
-  hint.no_inline()
   @plan_from(top, costs)
   (added, held) = @slope(@floor, costs)
   if @margin < 0 or added > @slope_limit * held { @place_floor(costs) }
@@ -268,7 +267,6 @@ inline fn Ladder.slope(self, block: u8, costs: Costs) -> (Int, Int) {
 //
 // The margin is the least by which that's true of any of those rungs.
 fn Ladder.place_floor(edit self, costs: Costs) {
-  hint.no_inline()
   (@floor, @slope_limit) = @lower_floor_until_found(costs)
   var held = 0, most = 0
   for at, edit block in @blocks {

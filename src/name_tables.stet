@@ -4,8 +4,6 @@
 // the entry that was edited last. A guess is only trusted if that entry has the name, so one that's
 // stale or shared just costs an ordinary lookup.
 
-import hint
-
 // Few names share a guess, until there are too many for the guesses to stay in a processor's cache.
 const guesses_per_name = 16
 const most_guesses = 1 << 16
@@ -54,13 +52,9 @@ inline fn NameTable.guess(self, name: Str) -> Size? {
   if @is_at(at, name) { at } else { none }
 }
 
-fn NameTable.search(self, name: Str) -> Size? {
-  hint.no_inline()
-  @guess(name) else @entries.position(name)
-}
+fn NameTable.search(self, name: Str) -> Size? { @guess(name) else @entries.position(name) }
 
 fn NameTable.search_and_remember(edit self, name: Str) -> Size? {
-  hint.no_inline()
   at = try @entries.position(name)
   @remember(name, at)
   at

@@ -1,7 +1,6 @@
 // A site in a form that's quick to update. It gives exactly the answers of a plain Site, for as
 // long as its numbers are small enough for a Ladder.
 
-import hint
 import ./costs { Costs }
 import ./histograms { Bucket, Histogram, report_weight }
 import ./ladders { Ladder, longest, weight_limit }
@@ -92,7 +91,6 @@ pub inline fn QuickSite.record(edit self, length: Length, settings: Settings) ->
 }
 
 fn QuickSite.review(edit self, length: Length, settings: Settings) -> Bool {
-  hint.no_inline()
   if @spare_reports(class_of(length), settings.costs) < 1 { return false }
 
   is_fading = @reports_since_fading + @recent.buffers >= settings.half_life
@@ -152,7 +150,6 @@ pub inline fn QuickSite.should_keep(self, capacity: Length, settings: Settings) 
 }
 
 fn QuickSite.is_cheap_start(self, capacity: Length, costs: Costs) -> Bool {
-  hint.no_inline()
   capacity >= @ladder.capacity_for(1)
     and @ladder.cost_from(capacity, costs) <= @cost_by_doubling(costs)
 }

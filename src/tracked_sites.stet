@@ -1,6 +1,5 @@
 // A site that has reports. It's in the quick form whenever its numbers are small enough.
 
-import hint
 import ./quick_sites { QuickSite }
 import ./savings { Savings }
 import ./sites { Settings, Site }
@@ -32,7 +31,6 @@ pub inline fn TrackedSite.record(edit self, length: Length, settings: Settings) 
 }
 
 fn TrackedSite.record_plainly(edit self, length: Length, settings: Settings) {
-  hint.no_inline()
   if self is :quick(site) { self = :plain(Box.of(site.plain(settings))) }
   if edit self is :plain(site) {
     site.value.record(length)
