@@ -31,10 +31,10 @@ pub type Ladder {
   steady_until: Int = 0,
 
   // The blocks below the floor aren't planned for. They can't have steps as long as the margin
-  // isn't negative, and the floor's slope is within its limit. `place_floor` says why.
+  // isn't negative, and the floor's rate is within its limit. `place_floor` says why.
   floor: u8 = 0,
   margin: Int = 0,
-  slope_limit: Int = 0,
+  rate_limit: Int = 0,
 
   // A bit for each class's number, which is set if it has a bucket, and how many come before each
   // word.
@@ -236,8 +236,8 @@ fn Ladder.plan_afresh(edit self, floor: Int, costs: Costs) {
 
 fn Ladder.plan_again(edit self, top: Int, costs: Costs) {
   @plan_from(top, costs)
-  (added, held) = @slope(@floor, costs)
-  if @margin < 0 or added > @slope_limit * held { @place_floor(costs) }
+  (added, held) = @rate(@floor, costs)
+  if @margin < 0 or added > @rate_limit * held { @place_floor(costs) }
 }
 
 simd fn Ladder.plan_from(edit self, top: Int, costs: Costs) {
@@ -248,8 +248,8 @@ simd fn Ladder.plan_from(edit self, top: Int, costs: Costs) {
 }
 
 // Returns what the buffers that a block's first rung holds add to the cost of those that it
-// doesn't, and their weight. The block's slope is the one over the other.
-inline fn Ladder.slope(self, block: u8, costs: Costs) -> (Int, Int) {
+// doesn't, and their weight. The block's rate is the one over the other.
+inline fn Ladder.rate(self, block: u8, costs: Costs) -> (Int, Int) {
   at = block * lanes
   above = @blocks[block].weight_from(1)
   onward = @cost_at(at, above, costs) - costs.copied * above * @class(at)
@@ -260,21 +260,21 @@ inline fn Ladder.slope(self, block: u8, costs: Costs) -> (Int, Int) {
 //
 // Say that a plan starts at a rung below the floor, which holds a weight `held`. Dropping that step
 // saves what all the buffers paid for it. But those that ended there now join the rest of the plan.
-// A least cost is concave in the weight, so that adds at most `held` times the floor's slope. The
+// A least cost is concave in the weight, so that adds at most `held` times the floor's rate. The
 // step is useless if the saving is at least as large, which comes to
 //
-//   held * (slope / class + copied - wasted) <= copied * weight
+//   held * (rate / class + copied - wasted) <= copied * weight
 //
 // The margin is the least by which that's true of any of those rungs.
 fn Ladder.place_floor(edit self, costs: Costs) {
-  (@floor, @slope_limit) = @lower_floor_until_found(costs)
+  (@floor, @rate_limit) = @lower_floor_until_found(costs)
   var held = 0, most = 0
   for at, edit block in @blocks {
     block.credits = [i32(report_weight * costs.copied); lanes]
     if at >= @floor { continue }
     for k in 0..lanes {
       // One report here adds this to the left side for this rung, and no more for those above it.
-      burden = (report_weight * @slope_limit).ceil_div(block.classes[k])
+      burden = (report_weight * @rate_limit).ceil_div(block.classes[k])
         + report_weight * (costs.copied - costs.wasted)
       block.credits[k] -= i32(burden)
       held += whole(block.weights[k])
@@ -297,31 +297,31 @@ fn Ladder.lower_floor_until_found(edit self, costs: Costs) -> (u8, Int) {
 }
 
 // Returns the highest floor that has some room to spare, of the blocks that are planned for, and a
-// limit for its slope. The limit shares that room between the slope and the margin.
+// limit for its rate. The limit shares that room between the rate and the margin.
 fn Ladder.best_floor(self, costs: Costs) -> (u8, Int)? {
-  // No slope comes near this, so it leaves room for any.
-  var steepest = 2 * costs.wasted * @largest(), held = 0
-  var found: (u8, Int)? = if @floor == 0 { (0, steepest) } else { none }
+  // No rate comes near this, so it leaves room for any.
+  var highest = 2 * costs.wasted * @largest(), held = 0
+  var found: (u8, Int)? = if @floor == 0 { (0, highest) } else { none }
 
   // A step of 0 costs nothing to outgrow, so it's never ruled out.
   if @class(0) == 0 { return found }
 
-  // A steeper slope than this would give the smallest class a credit that doesn't fit in an i32.
-  steepest = min(steepest, Int(@class(0)) << 22)
+  // A higher rate than this would give the smallest class a credit that doesn't fit in an i32.
+  highest = min(highest, Int(@class(0)) << 22)
 
   for below, block in @blocks[..@first / lanes] {
     for k, class in block.classes {
       held += whole(block.weights[k])
-      steepest =
-        min(steepest, class * costs.copied * @weight / held - class * (costs.copied - costs.wasted))
+      highest =
+        min(highest, class * costs.copied * @weight / held - class * (costs.copied - costs.wasted))
     }
 
     floor = u8(below + 1)
     if floor < @floor { continue }
-    (added, weight) = @slope(floor, costs)
-    slope = added.ceil_div(weight)
-    if slope + slope / 16 > steepest { break }
-    found = (floor, slope + (steepest - slope) / 2)
+    (added, weight) = @rate(floor, costs)
+    rate = added.ceil_div(weight)
+    if rate + rate / 16 > highest { break }
+    found = (floor, rate + (highest - rate) / 2)
   }
 
   found

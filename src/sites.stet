@@ -1,4 +1,7 @@
 // What's known about one call site, and the advice that follows from it.
+//
+// This is the plain form, which defines the answers. It serves a site whose numbers are too large
+// for quick_sites.stet, and the tests compare that with it.
 
 import ./costs { Costs, histogram_cost }
 import ./histograms { HalfLife, Histogram }
