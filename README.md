@@ -48,14 +48,30 @@ Lengths and capacities count elements, from 0 to the largest Int. A number outsi
 - **Savings.** Each report is priced by its exact length, as a new buffer that followed the advice given before that report. So `saved()` can be negative if a site's sizes change, while `expected_per_buffer` never is.
 
 ## Speed
-`initial_capacity` and `next_capacity` take about 5 to 20 ns. `record` plans again each time, in time that's linear in the site's size classes: about 0.15 µs if its lengths are within a factor of 2, 0.8 µs within a factor of 1000, and 6 µs if they cover every Int. `should_keep` takes up to about two thirds of that. At a very busy site, report a random sample of the buffers. bench/main.stet measures these.
+At a busy service with 200 sites, all the calls for one buffer take about 60 ns together (bench/serializers.stet). A site takes about 500 bytes, and 36 more for each size class after its fourth.
+
+| Call | Time |
+|-|-|
+| `initial_capacity`, `next_capacity` | 5 to 25 ns |
+| `should_keep` | 5 to 45 ns |
+| `record`, if the buffer fitted in its initial capacity | Usually about 15 ns |
+| `record`, if it had to grow | About 0.1 to 0.5 µs, depending on how widely the site's lengths are spread |
+
+The advice is always up to date. A site keeps its search between reports, and only redoes the part that a report could change. Names of 8 to 40 bytes are the quickest to look up.
+
+That quick form is used while a site's lengths are at most 2^31, and its largest length, its total weight and the sum of the prices multiply to at most 2^51. With the default half-life, lengths up to 16 million fit if the prices add up to 1,000. Any other site takes a plain form until its numbers fit again. It gives the same answers, but plans from scratch in each `record`, which takes up to 6 µs, and `should_keep` takes up to 3 µs. bench/main.stet and bench/unusual.stet measure these.
 
 ## What's proved
-- `next_capacity` holds the length requested, for every length up to the largest Int. It always ends, and never overflows or panics.
-- On a site's current histogram, no sequence of capacities costs less than the recommended one. That includes doubling through the same size classes.
+- `next_capacity` holds the length requested, for every length up to the largest Int, and never overflows.
 - `should_keep` is false for any capacity above the retention limit.
-- `record` and `should_keep` always end.
-- A recommended capacity is less than twice the length requested, or is a size class in the site's histogram, or is the starting size of a site whose histogram is empty.
-- After a report, the site's histogram has that length's class. Reporting or forgetting one site leaves all the others as they were.
+- `next_capacity`, `record` and `should_keep` always end, and `initial_capacity` never panics.
+- In a site's plain form, no sequence of capacities costs less on the current histogram than the recommended one. That includes doubling through the same size classes.
 
-Only tested, against examples and a slow model (tests/model.tests): the exact size classes, the weights and their fading, which buffers within the limit are kept, and the figures in `savings`. Costs are exact 128-bit integers that are checked for overflow at run time. That a histogram's cost always fits is only tested, at the highest weights, prices and lengths.
+**That the quick form gives the plain form's answers is only tested,** and most sites are in the quick form. The two are compared after every report of generated runs (src/tracked_sites.tests), and by a checksum of 20 million buffers (test/serializers.sh).
+
+These are also only tested, by `tested claim` lines in presize.stet:
+- A recommended capacity is less than twice the length requested, or is a size class in the site's histogram, or is the starting size of a site whose histogram is empty.
+- After a report, the site's histogram has that length's class. A forgotten site is as new. Reporting or forgetting one site leaves all the others as they were.
+- `next_capacity` never panics. All but two of its indexes are proved to be in range.
+
+So are these, against examples and a slow model (tests/model.tests): the exact size classes, the weights and their fading, which buffers within the limit are kept, and the figures in `savings`. The plain form's costs are exact 128-bit integers that are checked for overflow at run time. That they always fit is only tested, at the highest weights, prices and lengths.
