@@ -35,6 +35,7 @@ pub fn Envelope.add(edit self, line: Line) {
 
   var starts: i128 = 0
   while @pieces.last() is some(last) {
+    // Dropping a piece never changes what is lowest, once the new line is counted.
     invariant is_convex(@pieces)
     invariant @pieces.is_empty() or every x: Length {
       min(lowest(@pieces, x), line.at(x)) == min(lowest(old @pieces, x), line.at(x))
