@@ -7,7 +7,7 @@
 // Most reports fit in the plan's first step, and can only make a lower first step more attractive.
 // The ladder knows how many of those it can take before that happens, and just counts them.
 
-import ./blocks { Block, cost_limit, lanes, plan_blocks, whole }
+import ./blocks { Block, cost_limit, lanes, plan_blocks }
 import ./costs { Costs }
 import ./histograms { Bucket, add_weight, report_weight }
 import ./size_classes { Length, class_number, class_of, doubled }
@@ -57,15 +57,14 @@ pub fn Ladder.of(buckets: [Bucket], costs: Costs) -> Ladder {
 
 fn Ladder.lay_out(edit self, buckets: [Bucket]) {
   @blocks = List.filled_by(buckets.size.ceil_div(lanes), at => {
-    var classes = [u32(0); lanes], weights = [0.0; lanes], slopes = [0.0; lanes]
+    var classes = [u32(0); lanes], weights = [0; lanes]
     for k in 0..lanes {
       bucket = buckets.get(at * lanes + k) else Bucket { ..buckets[buckets.size - 1], weight: 0 }
       classes[k] = u32(bucket.class)
-      weights[k] = F64(bucket.weight)
-      slopes[k] = F64(bucket.class)
+      weights[k] = bucket.weight
     }
 
-    Block { classes, weights, slopes }
+    Block { classes, weights }
   })
 
   @has_bucket = [0; 2]
@@ -89,7 +88,7 @@ pub fn Ladder.buckets(self) -> List<Bucket> {
   buckets.reserve(@blocks.size * lanes + 1)
   for block in @blocks {
     for k in 0..lanes {
-      weight = whole(block.weights[k])
+      weight = block.weights[k]
       if weight > 0 { buckets.push(Bucket { class: block.classes[k], weight }) }
     }
   }
@@ -101,9 +100,7 @@ pub fn Ladder.buckets(self) -> List<Bucket> {
 pub fn Ladder.total(self, each_cost: fn(u32) -> Int) -> Int {
   var total = 0
   for block in @blocks {
-    for k in 0..lanes {
-      total += whole(block.weights[k]) * each_cost(block.classes[k])
-    }
+    for k in 0..lanes { total += block.weights[k] * each_cost(block.classes[k]) }
   }
 
   total
@@ -174,7 +171,7 @@ pub inline fn Ladder.cost_from(self, capacity: Length, costs: Costs) -> i128 {
 
 // The cost of the buffers that start at a rung, given their weight.
 inline fn Ladder.cost_at(self, at: u8, weight: Int, costs: Costs) -> Int {
-  whole(@blocks[at / lanes].intercepts[at % lanes]) + costs.wasted * weight * @class(at)
+  (@blocks[at / lanes].intercepts[at % lanes] >> 8) + costs.wasted * weight * @class(at)
 }
 
 // Returns the rung that counts a length, if it has one.
@@ -188,7 +185,7 @@ pub inline fn Ladder.find(self, length: Length) -> u8? {
 // Adds a report to a rung.
 pub inline fn Ladder.add(edit self, at: u8, costs: Costs) {
   edit block = @blocks[at / lanes]
-  block.weights[at % lanes] += F64(report_weight)
+  block.weights[at % lanes] += report_weight
   @weight += report_weight
   @margin += block.credits[at % lanes]
   if at > @first or @weight > @steady_until or @margin < 0 {
@@ -201,7 +198,7 @@ pub fn Ladder.fade_and_add(edit self, is_fading: Bool, length: Length, costs: Co
   var floor = Int(@floor)
   has_lost_bucket = is_fading and @fade()
   if not has_lost_bucket and @find(length) is some(at) {
-    @blocks[at / lanes].weights[at % lanes] += F64(report_weight)
+    @blocks[at / lanes].weights[at % lanes] += report_weight
   } else {
     floor_class = @blocks[@floor].classes[0]
     var buckets = @buckets()
@@ -218,8 +215,8 @@ fn Ladder.fade(edit self) -> Bool {
   var lost = 0
   for edit block in @blocks {
     for edit weight in block.weights {
-      lost += Int(weight == 1.0)
-      weight = F64(whole(weight) / 2)
+      lost += Int(weight == 1)
+      weight >>= 1
     }
   }
 
@@ -277,7 +274,7 @@ fn Ladder.place_floor(edit self, costs: Costs) {
       burden = (report_weight * @rate_limit).ceil_div(block.classes[k])
         + report_weight * (costs.copied - costs.wasted)
       block.credits[k] -= i32(burden)
-      held += whole(block.weights[k])
+      held += block.weights[k]
       most = max(most, held * burden)
     }
   }
@@ -311,7 +308,7 @@ fn Ladder.best_floor(self, costs: Costs) -> (u8, Int)? {
 
   for below, block in @blocks[..@first / lanes] {
     for k, class in block.classes {
-      held += whole(block.weights[k])
+      held += block.weights[k]
       highest =
         min(highest, class * costs.copied * @weight / held - class * (costs.copied - costs.wasted))
     }
