@@ -1,6 +1,6 @@
 // A histogram of the lengths that buffers reached, in which old reports count for less.
 
-import ./size_classes { Length, class_of }
+import ./size_classes { Length, class_of, is_class }
 
 // What a new report weighs. Halving rounds down, so a report on its own is gone after nine
 // half-lives.
@@ -10,7 +10,9 @@ pub const report_weight = 256
 pub type HalfLife = Int where 1 <= it <= 1_000_000_000
 
 // All the buckets together weigh less than two half-lives of new reports.
-pub type Weight = Int where 0 <= it <= 2 * 1_000_000_000 * report_weight
+pub const most_weight = 2 * 1_000_000_000 * report_weight
+
+pub type Weight = Int where 0 <= it <= most_weight
 
 pub data Bucket { class: Length, weight: Weight }
 
@@ -19,7 +21,7 @@ pub type Histogram {
   pub readonly buckets: List<Bucket> = [],
   pub readonly reports_since_fading: Int = 0,
 }
-  claim in_order(@buckets)
+  claim are_buckets(@buckets)
 
 pub spec fn in_order(buckets: [Bucket]) -> Bool {
   every j in 0..buckets.size {
@@ -28,42 +30,137 @@ pub spec fn in_order(buckets: [Bucket]) -> Bool {
 }
 
 pub fn Histogram.new() -> Histogram {
-  claim result.buckets.is_empty()
+  claim result.counts() == no_counts()
 
   Histogram {}
 }
 
-pub fn Histogram.of(buckets: [Bucket], reports_since_fading: Int) -> Histogram {
-  var histogram = Histogram { reports_since_fading }
-  for bucket in buckets {
-    add_weight(edit histogram.buckets, bucket.class, bucket.weight)
-  }
+pub fn Histogram.of(take buckets: List<Bucket>, reports_since_fading: Int) -> Histogram {
+  proved require are_buckets(buckets)
+  claim result.counts() == Counts { buckets, reports_since_fading }
 
-  histogram
+  Histogram { buckets, reports_since_fading }
 }
 
 pub fn Histogram.record(edit self, length: Length, half_life: HalfLife) {
+  proved require @counts().fit(half_life)
+  claim @counts().follow((old self).counts(), length, half_life) and @counts().fit(half_life)
   claim @buckets.any(bucket => bucket.class == class_of(length) and bucket.weight >= report_weight)
+  claim never panics
 
   if @reports_since_fading >= half_life {
     fade(edit @buckets)
     @reports_since_fading = 0
   }
 
-  add_weight(edit @buckets, class_of(length), report_weight)
+  add_report(edit @buckets, class_of(length))
   @reports_since_fading += 1
 }
 
 fn fade(edit buckets: List<Bucket>) {
+  proved require are_buckets(buckets)
+  claim are_faded(buckets, old buckets)
+
   for edit bucket in buckets { bucket.weight /= 2 }
+  prove buckets == halved(old buckets)
   buckets.retain(bucket => bucket.weight > 0)
+  proof fading_halves(old buckets)
 }
 
-pub fn add_weight(edit buckets: List<Bucket>, class: Length, weight: Weight) {
+pub fn add_report(edit buckets: List<Bucket>, class: Length) {
+  proved require are_buckets(buckets), is_class(class)
+  proved require total_weight(buckets) + report_weight <= most_weight
+  claim have_one_more(buckets, old buckets, class)
+  claim buckets.any(bucket => bucket.class == class and bucket.weight >= report_weight)
+  claim never panics
+
   at = buckets.partition_point(bucket => bucket.class < class)
   if at < buckets.size and buckets[at].class == class {
-    buckets[at].weight += weight
+    buckets[at].weight += report_weight
   } else {
-    buckets.insert(at, Bucket { class, weight })
+    buckets.insert(at, Bucket { class, weight: report_weight })
+  }
+}
+
+// A histogram as claims see it, whichever form its site is in.
+pub spec data Counts { buckets: List<Bucket>, reports_since_fading: Int }
+
+pub spec fn no_counts() -> Counts { Counts { buckets: [], reports_since_fading: 0 } }
+
+pub spec fn Histogram.counts(self) -> Counts {
+  Counts { buckets: @buckets, reports_since_fading: @reports_since_fading }
+}
+
+// Whether these are the earlier counts and one more report. If a half-life of reports has gone by,
+// all the weights are halved first.
+pub spec fn Counts.follow(self, earlier: Counts, length: Length, half_life: HalfLife) -> Bool {
+  is_fading = earlier.reports_since_fading == half_life
+  @reports_since_fading == (if is_fading { 0 } else { earlier.reports_since_fading }) + 1
+    and every class: Length {
+      before = weight_of(earlier.buckets, class)
+      weight_of(@buckets, class)
+        == (if is_fading { before / 2 } else { before })
+          + (if class == class_of(length) { report_weight } else { 0 })
+    }
+}
+
+// Whether the reports from before the last fading weigh no more than one half-life of new ones.
+pub spec fn Counts.fit(self, half_life: HalfLife) -> Bool {
+  0 <= @reports_since_fading <= half_life
+    and total_weight(@buckets) <= (half_life + @reports_since_fading) * report_weight
+}
+
+pub spec fn are_buckets(buckets: [Bucket]) -> Bool {
+  in_order(buckets) and every bucket in buckets { is_class(bucket.class) and bucket.weight > 0 }
+}
+
+pub spec fn total_weight(buckets: [Bucket]) -> Int { buckets.sum(bucket => bucket.weight) }
+
+pub spec fn weight_of(buckets: [Bucket], class: Int) -> Int {
+  buckets.sum(bucket => if bucket.class == class { bucket.weight } else { 0 })
+}
+
+pub spec fn have_one_more(buckets: [Bucket], earlier: [Bucket], added: Length) -> Bool {
+  are_buckets(buckets)
+    and total_weight(buckets) == total_weight(earlier) + report_weight
+    and every class: Length {
+      weight_of(buckets, class)
+        == weight_of(earlier, class) + if class == added { report_weight } else { 0 }
+    }
+}
+
+pub spec fn are_faded(buckets: [Bucket], earlier: [Bucket]) -> Bool {
+  are_buckets(buckets)
+    and 2 * total_weight(buckets) <= total_weight(earlier)
+    and every class: Length { weight_of(buckets, class) == weight_of(earlier, class) / 2 }
+}
+
+pub spec fn halved(buckets: [Bucket]) -> [Bucket] {
+  buckets.map(bucket => Bucket { ..bucket, weight: bucket.weight / 2 })
+}
+
+pub spec fn with_weight(buckets: [Bucket]) -> [Bucket] {
+  buckets.filter(bucket => bucket.weight > 0)
+}
+
+pub proof fn fading_halves(buckets: [Bucket]) {
+  require are_buckets(buckets)
+  claim are_faded(with_weight(halved(buckets)), buckets)
+
+  prove every class: Length {
+    weight_of(halved(buckets), class) == weight_of(buckets, class) / 2
+  } by {
+    class_is_halved(buckets, class)
+  }
+}
+
+proof fn class_is_halved(buckets: [Bucket], class: Int) {
+  require in_order(buckets)
+  claim weight_of(halved(buckets), class) == weight_of(buckets, class) / 2
+
+  if buckets.last() is some(last) {
+    rest = buckets[..buckets.size - 1]
+    class_is_halved(rest, class)
+    prove if last.class == class { weight_of(rest, class) == 0 }
   }
 }

@@ -9,7 +9,7 @@
 
 import ./blocks { Block, cost_limit, lanes, plan_blocks }
 import ./costs { Costs }
-import ./histograms { Bucket, add_weight, report_weight }
+import ./histograms { Bucket, add_report, report_weight }
 import ./size_classes { Length, class_number, class_of, doubled }
 
 // The longest buffer that a ladder can count.
@@ -202,7 +202,7 @@ pub fn Ladder.fade_and_add(edit self, is_fading: Bool, length: Length, costs: Co
   } else {
     floor_class = @blocks[@floor].classes[0]
     var buckets = @buckets()
-    add_weight(edit buckets, class_of(length), report_weight)
+    add_report(edit buckets, class_of(length))
     @lay_out(buckets)
     floor = min(Int(@rank(floor_class)) / lanes, @blocks.size - 1)
   }

@@ -34,6 +34,7 @@ pub type Site {
 }
   claim is_cheapest(@plan, @histogram.buckets, @settings.costs)
   claim every step in @plan.steps { @is_known_size(step) }
+  claim @histogram.counts().fit(@settings.half_life)
 
 // Whether a capacity is a class in the histogram or, while that's empty, where doubling starts.
 pub spec fn Site.is_known_size(self, capacity: Int) -> Bool {
@@ -51,6 +52,7 @@ pub fn Site.new(settings: Settings) -> Site {
 // Returns the site that has this histogram, and these savings so far.
 pub fn Site.of(settings: Settings, take histogram: Histogram, savings: Savings) -> Site {
   require histogram.buckets.size > 0
+  proved require histogram.counts().fit(settings.half_life)
   claim result.settings == settings
 
   Site {
@@ -67,6 +69,7 @@ pub fn Site.of(settings: Settings, take histogram: Histogram, savings: Savings) 
 // Each report makes a new plan, so that advice is cheap to ask for and never out of date.
 pub fn Site.record(edit self, length: Length) {
   claim @settings == old @settings
+  claim @histogram.counts().follow((old @histogram).counts(), length, @settings.half_life)
 
   @reports += 1
   @recommended_usage.add_buffer(length, @plan, @settings.costs)
