@@ -8,7 +8,7 @@ import ./src/histograms
 import ./src/ladders
 import ./src/name_tables { NameTable }
 import ./src/savings
-import ./src/sites { Site }
+import ./src/sites { Site, is_known_size }
 import ./src/size_classes
 import ./src/tracked_sites { TrackedSite }
 
@@ -68,7 +68,7 @@ fn Predictor.add_site(edit self, site: Str, length: Length) {
 // Returns the capacity to give a new buffer. It's 0 if it's best to wait for the first element.
 pub fn Predictor.initial_capacity(self, site: Str) -> Length {
   tested claim result == @site(site).plan.steps[0]
-  tested claim @site(site).is_known_size(result)
+  tested claim is_known_size(result, @site(site).histogram.buckets, @settings())
   claim never panics
 
   tracked = @sites.get(site) else return @blank.plan.first()
@@ -79,7 +79,8 @@ pub fn Predictor.initial_capacity(self, site: Str) -> Length {
 pub fn Predictor.next_capacity(self, site: Str, needed: Length) -> Length {
   claim result >= needed
   tested claim result == @site(site).plan.holding(needed)
-  tested claim result < 2 * needed or @site(site).is_known_size(result)
+  tested claim result < 2 * needed
+    or is_known_size(result, @site(site).histogram.buckets, @settings())
   claim never panics except [ladders.Ladder.class, ladders.Ladder.next]
   tested claim never panics
   claim terminates

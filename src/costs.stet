@@ -1,6 +1,6 @@
 // What it costs to grow buffers by a plan.
 
-import ./histograms { Bucket, in_order }
+import ./histograms { Bucket, in_order, most_weight, total_weight }
 import ./plans { Buffer, Plan }
 import ./size_classes { Length }
 
@@ -12,18 +12,25 @@ pub type Price = Int where 0 <= it <= 1_000_000
 pub data Costs { copied: Price, wasted: Price }
 
 internal fn Costs.of(self, copied: i128, wasted: i128) -> i128 {
+  proved require 0 <= copied <= 1 << 105, 0 <= wasted <= 1 << 105
+  claim result == copied * @copied + wasted * @wasted
+  claim never panics
+
   copied * @copied + wasted * @wasted
 }
 
 // Returns the weighted cost of a histogram's buffers, if each starts with the given capacity and
 // grows by the plan. The buckets are in order, so one buffer can be filled to each of them in turn.
 pub fn histogram_cost(buckets: [Bucket], start: Length, plan: Plan, costs: Costs) -> i128 {
-  proved require in_order(buckets)
+  proved require in_order(buckets), total_weight(buckets) <= most_weight, plan.is_of_classes()
   claim result == total_cost(buckets, start, plan, costs)
+  claim result >= 0
+  claim never panics
 
   var buffer = Buffer { capacity: start }, total: i128 = 0
   for at, bucket in buckets {
     invariant total == total_cost(buckets[..at], start, plan, costs)
+    invariant buffer.has_copied_little() and 0 <= total <= total_weight(buckets[..at]) * (1 << 87)
     invariant buffer.continues(
       Buffer { capacity: start },
       plan,
@@ -31,7 +38,13 @@ pub fn histogram_cost(buckets: [Bucket], start: Length, plan: Plan, costs: Costs
     )
 
     buffer.fill_to(bucket.class, plan)
-    total += costs.of(buffer.copied, buffer.capacity - bucket.class) * bucket.weight
+    prove 0 <= buffer.copied <= 9 * Int.max_value()
+    cost = costs.of(buffer.copied, buffer.capacity - bucket.class)
+    prove cost == buffer_cost(bucket.class, start, plan, costs)
+    prove 0 <= cost <= 1 << 87
+    prove total_weight(buckets[..at]) + bucket.weight <= total_weight(buckets)
+    total += cost * bucket.weight
+    prove buckets[..at + 1] == buckets[..at] + [bucket]
   }
 
   total

@@ -4,18 +4,21 @@
 
 import ./size_classes { Length }
 
-pub data Line { id: Int, slope: Length, intercept: i128 }
+// The limit leaves room to subtract one from another.
+pub type Intercept = i128 where -(1 << 125) <= it <= 1 << 125
+
+pub data Line { id: Int, slope: Length, intercept: Intercept }
 
 // `starts` is the least x at which the line is below that of the piece before it.
 type Piece { line: Line, starts: i128 }
 
 // `current` is where the search for the next x resumes.
-pub type Envelope { pieces: List<Piece>, current: Size = 0, x: Length = 0 }
+pub type Envelope { pieces: List<Piece>, current: Size = 0, pub readonly x: Length = 0 }
   claim is_convex(@pieces)
   claim @current == 0 or (@current < @pieces.size and @pieces[@current].starts <= @x)
 
 pub fn Envelope.new(room: Size) -> Envelope {
-  claim result.is_empty()
+  claim result.is_empty() and result.x == 0
 
   var pieces = List<Piece>()
   pieces.reserve(room)
@@ -23,22 +26,24 @@ pub fn Envelope.new(room: Size) -> Envelope {
 }
 
 pub fn Envelope.add(edit self, line: Line) {
-  claim not @is_empty()
+  proved require @is_steeper_than(line)
+  claim not @is_empty() and @x == old @x
   claim every other: Line {
     if @has(other) { other == line or (old self).has(other) }
   }
 
   claim every x: Length {
-    @height(x)
-      == if (old self).is_empty() { line.at(x) } else { min((old self).height(x), line.at(x)) }
+    @lowest(x) == if (old self).is_empty() { line } else { lower((old self).lowest(x), line, x) }
   }
+
+  claim never panics
 
   var starts: i128 = 0
   while @pieces.last() is some(last) {
     // Dropping a piece never changes what is lowest, once the new line is counted.
     invariant is_convex(@pieces)
     invariant @pieces.is_empty() or every x: Length {
-      min(lowest(@pieces, x), line.at(x)) == min(lowest(old @pieces, x), line.at(x))
+      lower(lowest(@pieces, x), line, x) == lower(lowest(old @pieces, x), line, x)
     }
 
     starts = crossing(last.line, line)
@@ -55,7 +60,7 @@ pub fn Envelope.add(edit self, line: Line) {
 // Returns the line that's lowest at x. A tie goes to the one that was added first.
 pub fn Envelope.lowest_at(edit self, x: Length) -> Line {
   require @pieces.size > 0 and x >= @x
-  claim (old self).has(result) and result.at(x) == @height(x)
+  claim (old self).has(result) and result == @lowest(x)
   claim @pieces == old @pieces and @x == x
 
   @x = x
@@ -81,17 +86,25 @@ pub spec fn Envelope.has(self, line: Line) -> Bool {
   any piece in @pieces { piece.line == line }
 }
 
-// The least value that any of the lines has at x.
-pub spec fn Envelope.height(self, x: Int) -> Int { lowest(@pieces, x) }
+pub spec fn Envelope.is_steeper_than(self, line: Line) -> Bool {
+  every piece in @pieces { piece.line.slope > line.slope }
+}
 
-spec fn lowest(pieces: [Piece], x: Int) -> Int {
-  claim every piece in pieces { result <= piece.line.at(x) }
+// The first of the lines that are lowest at x.
+pub spec fn Envelope.lowest(self, x: Int) -> Line { lowest(@pieces, x) }
 
-  last = pieces.last() else return 0
+pub spec fn lower(earlier: Line, later: Line, x: Int) -> Line {
+  if later.at(x) < earlier.at(x) { later } else { earlier }
+}
+
+spec fn lowest(pieces: [Piece], x: Int) -> Line {
+  claim every piece in pieces { result.at(x) <= piece.line.at(x) }
+
+  last = pieces.last() else return Line { id: 0, slope: 0, intercept: 0 }
   if pieces.size == 1 {
-    last.line.at(x)
+    last.line
   } else {
-    min(lowest(pieces[..pieces.size - 1], x), last.line.at(x))
+    lower(lowest(pieces[..pieces.size - 1], x), last.line, x)
   }
 }
 
@@ -111,7 +124,7 @@ proof fn lowest_is(pieces: [Piece], at: Int, x: Length) {
   require is_convex(pieces), 0 <= at < pieces.size
   require at == 0 or pieces[at].starts <= x
   require at + 1 == pieces.size or pieces[at + 1].starts > x
-  claim lowest(pieces, x) == pieces[at].line.at(x)
+  claim lowest(pieces, x) == pieces[at].line
 
   if pieces.size > 1 {
     lowest_is(pieces[..pieces.size - 1], min(at, pieces.size - 2), x)

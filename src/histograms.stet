@@ -114,6 +114,10 @@ pub spec fn are_buckets(buckets: [Bucket]) -> Bool {
   in_order(buckets) and every bucket in buckets { is_class(bucket.class) and bucket.weight > 0 }
 }
 
+pub spec fn has_class(buckets: [Bucket], class: Int) -> Bool {
+  any bucket in buckets { bucket.class == class }
+}
+
 pub spec fn total_weight(buckets: [Bucket]) -> Int { buckets.sum(bucket => bucket.weight) }
 
 pub spec fn weight_of(buckets: [Bucket], class: Int) -> Int {

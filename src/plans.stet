@@ -1,6 +1,6 @@
 // A plan is the sequence of capacities that a buffer grows through.
 
-import ./size_classes { Length, doubled }
+import ./size_classes { Length, classes_are_spread, doubled, is_class }
 
 // The sequence is these steps, smallest first, and then doubling from the last of them.
 pub data Plan { steps: List<Length> } where steps.size > 0
@@ -14,6 +14,7 @@ pub fn Plan.capacity_for(self, needed: Length) -> Length {
   claim result >= needed
   claim @steps.has(result) or result < 2 * needed
   claim result == @holding(needed)
+  claim if @is_of_classes() { is_class(result) }
   claim never panics
   claim terminates
 
@@ -22,8 +23,17 @@ pub fn Plan.capacity_for(self, needed: Length) -> Length {
   }
 
   var capacity = @steps[@steps.size - 1]
-  while capacity < needed { capacity = doubled(capacity) }
+  while capacity < needed {
+    invariant if @is_of_classes() { is_class(capacity) }
+
+    capacity = doubled(capacity)
+  }
+
   capacity
+}
+
+pub spec fn Plan.is_of_classes(self) -> Bool {
+  every step in @steps { is_class(step) }
 }
 
 // A buffer that's filled one element at a time, and all that it has copied so far. That's an i128,
@@ -32,12 +42,24 @@ pub data Buffer { capacity: Length, copied: i128 = 0 }
 
 // Fills a buffer to a length. Each time it's full, all of it is copied to the plan's next capacity.
 pub fn Buffer.fill_to(edit self, length: Length, plan: Plan) {
+  proved require plan.is_of_classes(), @has_copied_little()
   claim @capacity >= length and @continues(old self, plan, length)
+  claim @has_copied_little()
+  claim never panics
 
   while @capacity < length {
+    invariant @has_copied_little()
+
+    spec outgrown = @capacity
     @copied += @capacity
     @capacity = plan.capacity_for(@capacity + 1)
+    proof if is_class(outgrown) { classes_are_spread(outgrown, @capacity) }
   }
+}
+
+// A buffer may start with any capacity, but the classes below its own add up to at most 8 times it.
+pub spec fn Buffer.has_copied_little(self) -> Bool {
+  @copied == 0 or is_class(@capacity) and 0 <= @copied <= Int.max_value() + 8 * @capacity
 }
 
 // What `capacity_for` returns.

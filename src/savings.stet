@@ -7,12 +7,21 @@ import ./size_classes { Length }
 // The elements that some buffers copied and wasted, and what that cost.
 pub data Usage { copied: i128 = 0, wasted: i128 = 0, cost: i128 = 0 }
 
-internal fn Usage.add_buffer(edit self, length: Length, plan: Plan, costs: Costs) {
+// Returns the usage of one new buffer that follows a plan.
+internal fn Usage.of(length: Length, plan: Plan, costs: Costs) -> Usage {
+  proved require plan.is_of_classes()
+  claim never panics
+
   var buffer = Buffer { capacity: plan.first() }
   buffer.fill_to(length, plan)
-  @copied += buffer.copied
-  @wasted += buffer.capacity - length
-  @cost += costs.of(buffer.copied, buffer.capacity - length)
+  Elements { copied: buffer.copied, wasted: buffer.capacity - length }.priced(costs)
+}
+
+// Panics if a total doesn't fit, which takes a trillion buffers of the largest length.
+internal fn Usage.add(edit self, other: Usage) {
+  @copied += other.copied
+  @wasted += other.wasted
+  @cost += other.cost
 }
 
 // A Usage that hasn't been priced.
@@ -23,6 +32,8 @@ pub fn Elements.plus(self, copied: Int, wasted: Int) -> Elements {
 }
 
 pub fn Elements.priced(self, costs: Costs) -> Usage {
+  proved require 0 <= @copied <= 1 << 105, 0 <= @wasted <= 1 << 105
+
   Usage { copied: @copied, wasted: @wasted, cost: costs.of(@copied, @wasted) }
 }
 

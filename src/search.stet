@@ -9,33 +9,44 @@ part proofs/search
 
 import ./costs { Costs, total_cost }
 import ./envelopes { Envelope, Line }
-import ./histograms { Bucket, Weight, in_order }
+import ./histograms { Bucket, Weight, has_class, in_order, most_weight, total_weight }
 import ./plans { Plan }
+import ./proofs/recurrence {
+  best_step, best_step_wins, choice, least_cost, least_cost_is_bounded, step_cost, step_intercept,
+  steps_from, weight_from, weight_is_total,
+}
 import ./size_classes { Length }
 
 // Of equally cheap plans, this returns the one whose steps come latest, which allocates least
 // often.
 pub fn cheapest_plan(buckets: [Bucket], costs: Costs) -> Plan {
   require buckets.size > 0
-  proved require in_order(buckets)
-  claim is_cheapest(result, buckets, costs)
-  claim every step in result.steps {
-    any bucket in buckets { bucket.class == step }
-  }
+  proved require in_order(buckets), total_weight(buckets) <= most_weight
+  claim result.steps == steps_from(buckets, costs, 0)
+  claim never panics
 
   choices = first_steps(buckets, costs)
   var steps = List<Length>(), at = 0
   while at < buckets.size {
-    // The plan follows the choices, which is what `choices_are_cheapest` needs.
-    invariant steps + steps_from(buckets, choices, at) == steps_from(buckets, choices, 0)
+    invariant 0 <= steps.size <= at
+    invariant steps + steps_from(buckets, costs, at) == steps_from(buckets, costs, 0)
 
     steps.push(buckets[choices[at]].class)
     at = choices[at] + 1
   }
 
-  plan = Plan { steps }
-  proof choices_are_cheapest(buckets, choices, plan, costs)
-  plan
+  Plan { steps }
+}
+
+// The recurrence's steps keep the rules, however they're found.
+pub proof fn steps_are_best(plan: Plan, buckets: [Bucket], costs: Costs) {
+  require in_order(buckets), buckets.size > 0, plan.steps == steps_from(buckets, costs, 0)
+  claim is_cheapest(plan, buckets, costs) and wins_ties(plan, buckets, costs)
+  claim every step in plan.steps { has_class(buckets, step) }
+
+  choices_are_cheapest(buckets, plan, costs)
+  choices_win_ties(buckets, plan, costs)
+  choices_are_classes(buckets, costs, 0)
 }
 
 // No other plan costs less on these buckets, whatever capacity its buffers start with.
@@ -47,13 +58,35 @@ pub spec fn is_cheapest(plan: Plan, buckets: [Bucket], costs: Costs) -> Bool {
   }
 }
 
+// A plan that starts the same way, and then goes to a larger class of the histogram, costs more.
+pub spec fn wins_ties(plan: Plan, buckets: [Bucket], costs: Costs) -> Bool {
+  every other: Plan {
+    every turn in 0..min(plan.steps.size, other.steps.size) {
+      if turns_larger(other, plan, turn, buckets) {
+        total_cost(buckets, plan.steps[0], plan, costs)
+          < total_cost(buckets, other.steps[0], other, costs)
+      }
+    }
+  }
+}
+
+spec fn turns_larger(other: Plan, plan: Plan, turn: Int, buckets: [Bucket]) -> Bool {
+  require 0 <= turn < min(plan.steps.size, other.steps.size)
+
+  other.steps[..turn] == plan.steps[..turn]
+    and other.steps[turn] > plan.steps[turn]
+    and has_class(buckets, other.steps[turn])
+}
+
 // For each `from`, returns the bucket whose class is the best first step for `buckets[from..]`.
 //
 // The costs here charge for all of a buffer's final capacity, and not just for what's unused, which
 // adds the same amount to every plan. The cost of a first step is then a straight line in the load,
 // which is the weight of `buckets[from..]` times the price of waste, so an envelope finds the best.
 fn first_steps(buckets: [Bucket], costs: Costs) -> List<Int> {
+  proved require in_order(buckets), total_weight(buckets) <= most_weight
   claim are_best(buckets, result, costs, 0)
+  claim never panics
 
   var choices = List.filled(buckets.size, 0), candidates = Envelope.new(buckets.size)
   var least: i128 = 0, weight: Weight = 0
@@ -61,6 +94,8 @@ fn first_steps(buckets: [Bucket], costs: Costs) -> List<Int> {
     invariant weight == weight_from(buckets, from) and least == least_cost(buckets, costs, from)
     invariant are_best(buckets, choices, costs, from)
     invariant candidates.is_empty() == (from == buckets.size)
+    invariant candidates.x <= costs.wasted * weight
+    invariant 0 <= least <= 1 << 123
     invariant every line: Line {
       if candidates.has(line) {
         from <= line.id < buckets.size and is_step_line(line, buckets, costs)
@@ -68,16 +103,20 @@ fn first_steps(buckets: [Bucket], costs: Costs) -> List<Int> {
     }
 
     invariant from == buckets.size or every x: Length {
-      candidates.height(x) == best_step_cost(buckets, costs, from, x)
+      candidates.lowest(x).id == best_step(buckets, costs, from, x)
+        and is_step_line(candidates.lowest(x), buckets, costs)
     }
 
     // The buffers that outgrow this step copy it, and don't end in it.
     intercept = least + i128((costs.copied - costs.wasted) * weight) * bucket.class
     candidates.add(Line { id: from, slope: bucket.class, intercept })
 
+    proof weight_is_total(buckets, from)
     weight += bucket.weight
     load = costs.wasted * weight
     best = candidates.lowest_at(load)
+    proof best_step_wins(buckets, costs, from, from, load)
+    proof least_cost_is_bounded(buckets, costs, from)
     least = best.intercept + i128(load) * best.slope
     prove least == least_cost(buckets, costs, from)
     choices[from] = best.id

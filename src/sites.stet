@@ -4,10 +4,11 @@
 // for quick_sites.stet, and the tests compare that with it.
 
 import ./costs { Costs, histogram_cost }
-import ./histograms { HalfLife, Histogram }
+import ./histograms { Bucket, HalfLife, Histogram, are_buckets, has_class, no_counts }
 import ./plans { Plan, plain_doubling }
+import ./proofs/recurrence { steps_from }
 import ./savings { Savings, Usage }
-import ./search { cheapest_plan, is_cheapest }
+import ./search { cheapest_plan, is_cheapest, steps_are_best, wins_ties }
 import ./size_classes { Length, class_of }
 
 pub data Settings {
@@ -32,18 +33,43 @@ pub type Site {
   pub readonly recommended_usage: Usage = Usage {},
   pub readonly doubling_usage: Usage = Usage {},
 }
-  claim is_cheapest(@plan, @histogram.buckets, @settings.costs)
-  claim every step in @plan.steps { @is_known_size(step) }
+  claim @plan.steps == steps_for(@histogram.buckets, @settings)
+  claim is_cheapest(@plan, @histogram.buckets, @settings.costs) and @plan.is_of_classes()
+  claim @doubling.steps == [class_of(@settings.doubling_start)]
   claim @histogram.counts().fit(@settings.half_life)
 
+// The steps that a site has, in either form. While its histogram is empty, it doubles.
+pub spec fn steps_for(buckets: [Bucket], settings: Settings) -> [Length] {
+  claim result.size > 0
+
+  if buckets.is_empty() {
+    [class_of(settings.doubling_start)]
+  } else {
+    steps_from(buckets, settings.costs, 0)
+  }
+}
+
 // Whether a capacity is a class in the histogram or, while that's empty, where doubling starts.
-pub spec fn Site.is_known_size(self, capacity: Int) -> Bool {
-  if @histogram.buckets.is_empty() { return capacity == class_of(@settings.doubling_start) }
-  any bucket in @histogram.buckets { bucket.class == capacity }
+pub spec fn is_known_size(capacity: Int, buckets: [Bucket], settings: Settings) -> Bool {
+  if buckets.is_empty() {
+    capacity == class_of(settings.doubling_start)
+  } else {
+    has_class(buckets, capacity)
+  }
+}
+
+// What follows from having those steps.
+pub proof fn plan_keeps_the_rules(plan: Plan, buckets: [Bucket], settings: Settings) {
+  require are_buckets(buckets), plan.steps == steps_for(buckets, settings)
+  claim is_cheapest(plan, buckets, settings.costs) and wins_ties(plan, buckets, settings.costs)
+  claim every step in plan.steps { is_known_size(step, buckets, settings) }
+  claim plan.is_of_classes()
+
+  if buckets.size > 0 { steps_are_best(plan, buckets, settings.costs) }
 }
 
 pub fn Site.new(settings: Settings) -> Site {
-  claim result.settings == settings and result.histogram.buckets.is_empty()
+  claim result.settings == settings and result.histogram.counts() == no_counts()
 
   doubling = plain_doubling(class_of(settings.doubling_start))
   Site { settings, histogram: Histogram.new(), plan: doubling, doubling }
@@ -53,11 +79,14 @@ pub fn Site.new(settings: Settings) -> Site {
 pub fn Site.of(settings: Settings, take histogram: Histogram, savings: Savings) -> Site {
   require histogram.buckets.size > 0
   proved require histogram.counts().fit(settings.half_life)
-  claim result.settings == settings
+  claim result.settings == settings and result.histogram.counts() == histogram.counts()
+  claim never panics
 
+  plan = cheapest_plan(histogram.buckets, settings.costs)
+  proof plan_keeps_the_rules(plan, histogram.buckets, settings)
   Site {
     settings,
-    plan: cheapest_plan(histogram.buckets, settings.costs),
+    plan,
     histogram,
     doubling: plain_doubling(class_of(settings.doubling_start)),
     reports: savings.buffers,
@@ -70,17 +99,23 @@ pub fn Site.of(settings: Settings, take histogram: Histogram, savings: Savings) 
 pub fn Site.record(edit self, length: Length) {
   claim @settings == old @settings
   claim @histogram.counts().follow((old @histogram).counts(), length, @settings.half_life)
+  claim never panics except [one_more, Usage.add]
 
-  @reports += 1
-  @recommended_usage.add_buffer(length, @plan, @settings.costs)
-  @doubling_usage.add_buffer(length, @doubling, @settings.costs)
+  @reports = one_more(@reports)
+  @recommended_usage.add(Usage.of(length, @plan, @settings.costs))
+  @doubling_usage.add(Usage.of(length, @doubling, @settings.costs))
 
   @histogram.record(length, @settings.half_life)
   @plan = cheapest_plan(@histogram.buckets, @settings.costs)
+  proof plan_keeps_the_rules(@plan, @histogram.buckets, @settings)
 }
+
+// Panics at a site's 2^63rd report.
+pub fn one_more(reports: Int) -> Int { reports + 1 }
 
 pub fn Site.should_keep(self, capacity: Length) -> Bool {
   claim if capacity > @settings.retention_limit { not result }
+  claim never panics
 
   if capacity > @settings.retention_limit { return false }
 
@@ -90,6 +125,8 @@ pub fn Site.should_keep(self, capacity: Length) -> Bool {
 }
 
 pub fn Site.savings(self) -> Savings {
+  claim never panics
+
   weight = @histogram.buckets.sum(bucket => bucket.weight)
   Savings {
     buffers: @reports,
@@ -106,5 +143,7 @@ fn Site.histogram_saving(self) -> i128 {
 }
 
 fn Site.cost_from(self, start: Length, plan: Plan) -> i128 {
+  proved require plan.is_of_classes()
+
   histogram_cost(@histogram.buckets, start, plan, @settings.costs)
 }

@@ -1,44 +1,8 @@
-// Why the search's plan is the cheapest. `least_cost` is the recurrence that the search solves. No
-// plan costs less than it (`no_plan_is_cheaper`), and the search's plan costs exactly that
-// (`choices_cost_the_least`). The costs here charge for all of a buffer's final capacity.
+// Why the search's plan is the cheapest. No plan costs less than the recurrence's `least_cost`
+// (`no_plan_is_cheaper`), and its steps cost exactly that (`choices_cost_the_least`). The costs
+// here charge for all of a buffer's final capacity.
 
 part of search
-
-spec fn weight_from(buckets: [Bucket], from: Int) -> Int {
-  claim result >= 0
-  decreases max(buckets.size - from, 0)
-
-  if 0 <= from < buckets.size { buckets[from].weight + weight_from(buckets, from + 1) } else { 0 }
-}
-
-// The least cost of `buckets[from..]`.
-spec fn least_cost(buckets: [Bucket], costs: Costs, from: Int) -> Int {
-  decreases (max(buckets.size - from, 0), 2)
-
-  if from < 0 or from >= buckets.size { return 0 }
-  best_step_cost(buckets, costs, from, costs.wasted * weight_from(buckets, from))
-}
-
-// The least that any first step from `step` up costs, at a given load.
-spec fn best_step_cost(buckets: [Bucket], costs: Costs, step: Int, load: Int) -> Int {
-  decreases (max(buckets.size - step, 0), 1)
-
-  if step < 0 or step >= buckets.size { return 0 }
-  cost = step_intercept(buckets, costs, step) + buckets[step].class * load
-  if step + 1 == buckets.size {
-    cost
-  } else {
-    min(cost, best_step_cost(buckets, costs, step + 1, load))
-  }
-}
-
-spec fn step_intercept(buckets: [Bucket], costs: Costs, step: Int) -> Int {
-  decreases (max(buckets.size - step, 0), 0)
-
-  if step < 0 or step >= buckets.size { return 0 }
-  least_cost(buckets, costs, step + 1)
-    + (costs.copied - costs.wasted) * weight_from(buckets, step + 1) * buckets[step].class
-}
 
 spec fn is_step_line(line: Line, buckets: [Bucket], costs: Costs) -> Bool {
   0 <= line.id < buckets.size
@@ -46,25 +10,10 @@ spec fn is_step_line(line: Line, buckets: [Bucket], costs: Costs) -> Bool {
     and line.intercept == step_intercept(buckets, costs, line.id)
 }
 
-spec fn is_best(buckets: [Bucket], costs: Costs, from: Int, step: Int) -> Bool {
-  0 <= from <= step < buckets.size
-    and least_cost(buckets, costs, from)
-      == step_intercept(buckets, costs, step)
-        + buckets[step].class * (costs.wasted * weight_from(buckets, from))
-}
-
 spec fn are_best(buckets: [Bucket], choices: [Int], costs: Costs, first: Int) -> Bool {
   choices.size == buckets.size
     and first >= 0
-    and every from in first..buckets.size { is_best(buckets, costs, from, choices[from]) }
-}
-
-// The steps that the choices lead through.
-spec fn steps_from(buckets: [Bucket], choices: [Int], from: Int) -> [Length] {
-  decreases max(buckets.size - from, 0)
-
-  if not (0 <= from < choices.size and from <= choices[from] < buckets.size) { return [] }
-  [buckets[choices[from]].class] + steps_from(buckets, choices, choices[from] + 1)
+    and every from in first..buckets.size { choices[from] == choice(buckets, costs, from) }
 }
 
 // What a plan costs for `buckets[from..]`, if the buffers start with `capacity`.
@@ -128,15 +77,6 @@ proof fn the_rest_grow(buckets: [Bucket], plan: Plan, costs: Costs, from: Int, c
   if from < buckets.size { the_rest_grow(buckets, plan, costs, from + 1, capacity) }
 }
 
-proof fn best_step_is_least(buckets: [Bucket], costs: Costs, from: Int, step: Int, load: Int) {
-  require 0 <= from <= step < buckets.size
-  claim best_step_cost(buckets, costs, from, load)
-    <= step_intercept(buckets, costs, step) + buckets[step].class * load
-  decreases step - from
-
-  if from < step { best_step_is_least(buckets, costs, from + 1, step, load) }
-}
-
 // The first bucket from `from` on that doesn't fit in a capacity.
 spec fn first_above(buckets: [Bucket], from: Int, capacity: Int) -> Int {
   require 0 <= from <= buckets.size
@@ -180,42 +120,94 @@ proof fn no_plan_is_cheaper(
     prove costs.copied * class * weight_above <= costs.copied * capacity * weight_above
     prove costs.wasted * class * (weight - weight_above)
       <= costs.wasted * capacity * (weight - weight_above)
-    best_step_is_least(buckets, costs, from, above - 1, costs.wasted * weight)
+    best_step_wins(buckets, costs, from, above - 1, costs.wasted * weight)
   }
 }
 
 proof fn choices_cost_the_least(
   buckets: [Bucket],
-  choices: [Int],
   plan: Plan,
   costs: Costs,
   passed: [Length],
   from: Int,
 ) {
-  require in_order(buckets), are_best(buckets, choices, costs, 0), 0 <= from < buckets.size
-  require plan.steps == passed + steps_from(buckets, choices, from)
+  require in_order(buckets), 0 <= from < buckets.size
+  require plan.steps == passed + steps_from(buckets, costs, from)
   require every step in passed { step < buckets[from].class }
-  claim plan_cost(buckets, plan, costs, from, buckets[choices[from]].class)
+  claim plan_cost(buckets, plan, costs, from, buckets[choice(buckets, costs, from)].class)
     == least_cost(buckets, costs, from)
   decreases buckets.size - from
 
-  prove is_best(buckets, costs, from, choices[from])
-
-  class = buckets[choices[from]].class
-  above = choices[from] + 1
-  some_fit(buckets, plan, costs, from, above, class)
-  if above < buckets.size {
-    the_rest_grow(buckets, plan, costs, above, class)
-    choices_cost_the_least(buckets, choices, plan, costs, passed + [class], above)
+  step = choice(buckets, costs, from)
+  class = buckets[step].class
+  best_step_wins(buckets, costs, from, step, costs.wasted * weight_from(buckets, from))
+  some_fit(buckets, plan, costs, from, step + 1, class)
+  if step + 1 < buckets.size {
+    the_rest_grow(buckets, plan, costs, step + 1, class)
+    choices_cost_the_least(buckets, plan, costs, passed + [class], step + 1)
   }
 }
 
-proof fn choices_are_cheapest(buckets: [Bucket], choices: [Int], plan: Plan, costs: Costs) {
-  require in_order(buckets), are_best(buckets, choices, costs, 0), buckets.size > 0
-  require plan.steps == steps_from(buckets, choices, 0)
+// What a plan costs once its buffers are at its step `at`, if that's the class of bucket `step`.
+proof fn step_is_taken(buckets: [Bucket], plan: Plan, costs: Costs, at: Int, from: Int, step: Int) {
+  require in_order(buckets), 0 <= from <= step < buckets.size, 0 <= at < plan.steps.size
+  require plan.steps[at] == buckets[step].class
+
+  class = buckets[step].class
+  onward = if step + 1 < buckets.size {
+    plan_cost(buckets, plan, costs, step + 1, plan.holding(class + 1))
+  } else {
+    0
+  }
+
+  claim plan_cost(buckets, plan, costs, from, class) - onward
+    == step_cost(buckets, costs, step, costs.wasted * weight_from(buckets, from))
+      - least_cost(buckets, costs, step + 1)
+
+  some_fit(buckets, plan, costs, from, step + 1, class)
+  if step + 1 < buckets.size { the_rest_grow(buckets, plan, costs, step + 1, class) }
+}
+
+// A plan makes the same choices from its step `at` until its step `turn`, which is a larger class.
+proof fn larger_step_is_dearer(
+  buckets: [Bucket],
+  plan: Plan,
+  costs: Costs,
+  from: Int,
+  at: Int,
+  turn: Int,
+  larger: Int,
+) {
+  require in_order(buckets), 0 <= from < buckets.size, 0 <= larger < buckets.size
+  require 0 <= at <= turn < plan.steps.size, turn - at < steps_from(buckets, costs, from).size
+  require every i in 0..at { plan.steps[i] < buckets[from].class }
+  require every i in at..turn { plan.steps[i] == steps_from(buckets, costs, from)[i - at] }
+  require plan.steps[turn] == buckets[larger].class
+  require plan.steps[turn] > steps_from(buckets, costs, from)[turn - at]
+  claim plan.steps[at] >= buckets[from].class
+  claim plan_cost(buckets, plan, costs, from, plan.steps[at]) > least_cost(buckets, costs, from)
+  decreases turn - at
+
+  best = choice(buckets, costs, from)
+  prove steps_from(buckets, costs, from)
+    == [buckets[best].class] + steps_from(buckets, costs, best + 1)
+  step = if at == turn { larger } else { best }
+  prove plan.steps[at] == buckets[step].class and step >= best
+  best_step_wins(buckets, costs, from, step, costs.wasted * weight_from(buckets, from))
+  step_is_taken(buckets, plan, costs, at, from, step)
+  if at < turn {
+    larger_step_is_dearer(buckets, plan, costs, step + 1, at + 1, turn, larger)
+    prove plan.holding(buckets[step].class + 1) == plan.steps[at + 1]
+  } else if step + 1 < buckets.size {
+    no_plan_is_cheaper(buckets, plan, costs, step + 1, plan.holding(buckets[step].class + 1))
+  }
+}
+
+proof fn choices_are_cheapest(buckets: [Bucket], plan: Plan, costs: Costs) {
+  require in_order(buckets), buckets.size > 0, plan.steps == steps_from(buckets, costs, 0)
   claim is_cheapest(plan, buckets, costs)
 
-  choices_cost_the_least(buckets, choices, plan, costs, [], 0)
+  choices_cost_the_least(buckets, plan, costs, [], 0)
   used_space_is_constant(buckets, plan, costs, 0, plan.steps[0])
   prove every other: Plan {
     every start: Length {
@@ -224,5 +216,37 @@ proof fn choices_are_cheapest(buckets: [Bucket], choices: [Int], plan: Plan, cos
   } by {
     no_plan_is_cheaper(buckets, other, costs, 0, start)
     used_space_is_constant(buckets, other, costs, 0, start)
+  }
+}
+
+proof fn choices_win_ties(buckets: [Bucket], plan: Plan, costs: Costs) {
+  require in_order(buckets), buckets.size > 0, plan.steps == steps_from(buckets, costs, 0)
+  claim wins_ties(plan, buckets, costs)
+
+  choices_cost_the_least(buckets, plan, costs, [], 0)
+  used_space_is_constant(buckets, plan, costs, 0, plan.steps[0])
+  prove every other: Plan {
+    every turn in 0..min(plan.steps.size, other.steps.size) {
+      if turns_larger(other, plan, turn, buckets) {
+        total_cost(buckets, plan.steps[0], plan, costs)
+          < total_cost(buckets, other.steps[0], other, costs)
+      }
+    }
+  } by {
+    if buckets.find_where(bucket => bucket.class == other.steps[turn]) is some(larger) {
+      larger_step_is_dearer(buckets, other, costs, 0, 0, turn, larger)
+    }
+
+    used_space_is_constant(buckets, other, costs, 0, other.steps[0])
+  }
+}
+
+proof fn choices_are_classes(buckets: [Bucket], costs: Costs, from: Int) {
+  require 0 <= from
+  claim every step in steps_from(buckets, costs, from) { has_class(buckets, step) }
+  decreases max(buckets.size - from, 0)
+
+  if from < buckets.size {
+    choices_are_classes(buckets, costs, choice(buckets, costs, from) + 1)
   }
 }
