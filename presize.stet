@@ -62,6 +62,8 @@ pub fn Predictor.record(edit self, site: Str, length: Length) {
 }
 
 fn Predictor.add_site(edit self, site: Str, length: Length) {
+  proved require @sites.value(site) is none
+
   @sites.add(site, TrackedSite.new(length, @blank.settings))
 }
 

@@ -18,15 +18,37 @@ pub type NameTable<Value: Owned> {
   guesses: List<u16>,
   latest: Size = 0,
 } where guesses.size > 0
+  claim every name, entry in @entries {
+    if is_handy(name) { entry.words == words(name) }
+  }
 
-pub fn NameTable.new() -> NameTable<Value> { NameTable { entries: Map(), guesses: [0] } }
+// What the Map has for a name.
+pub spec fn NameTable.value(self, name: Str) -> Value? { @entries.get(name)?.value }
+
+pub spec fn NameTable.differs_only_at(self, name: Str, earlier: NameTable<Value>) -> Bool {
+  every other: Text {
+    other == name or identical(@value(other), earlier.value(other))
+  }
+}
+
+pub fn NameTable.new() -> NameTable<Value> {
+  claim result.entries.is_empty()
+
+  NameTable { entries: Map(), guesses: [0] }
+}
 
 pub inline fn NameTable.get(self, name: Str) -> read Value? {
+  claim identical(result, @value(name))
+  claim never panics
+
   @entries.value_at(@guess(name) else try @search(name)).value
 }
 
 // The same, but quicker if the name is the one that was edited last.
 pub inline fn NameTable.get_latest(self, name: Str) -> read Value? {
+  claim identical(result, @value(name))
+  claim never panics
+
   is_latest = is_handy(name) and @is_at(@latest, name)
   @entries.value_at(if is_latest { @latest } else { try @search(name) }).value
 }
@@ -39,28 +61,46 @@ pub inline fn NameTable.get_to_edit(edit self, name: Str) -> edit Value? {
 
 // Adds a name that isn't in the table.
 pub fn NameTable.add(edit self, name: Str, take value: Value) {
+  proved require @value(name) is none
+  claim identical(@value(name), some(value)) and @differs_only_at(name, old self)
+
   entry = Entry { words: if is_handy(name) { words(name) } else { [0; 5] }, value }
   @latest = @entries.position_or_insert(name, entry)
   @remember(name, @latest)
 }
 
-pub fn NameTable.remove(edit self, name: Str) { _ = @entries.swap_remove(name) }
+pub fn NameTable.remove(edit self, name: Str) {
+  claim @value(name) is none and @differs_only_at(name, old self)
+
+  _ = @entries.swap_remove(name)
+}
 
 inline fn NameTable.guess(self, name: Str) -> Size? {
+  claim result is none or result == @entries.position(name)
+
   if not is_handy(name) { return none }
   at = @guesses[@slot(name)]
   if @is_at(at, name) { at } else { none }
 }
 
-fn NameTable.search(self, name: Str) -> Size? { @guess(name) else @entries.position(name) }
+fn NameTable.search(self, name: Str) -> Size? {
+  claim result == @entries.position(name)
+
+  @guess(name) else @entries.position(name)
+}
 
 fn NameTable.search_and_remember(edit self, name: Str) -> Size? {
+  claim result == @entries.position(name) and identical(@entries, old @entries)
+
   at = try @entries.position(name)
   @remember(name, at)
   at
 }
 
 fn NameTable.remember(edit self, name: Str, at: Size) {
+  claim identical(@entries, old @entries)
+  claim never panics
+
   if not is_handy(name) { return }
   if @guesses.size < min(@entries.size * guesses_per_name, most_guesses) {
     @guesses = List.filled(max(2 * @guesses.size, guesses_per_name), 0)
@@ -96,10 +136,31 @@ inline fn NameTable.slot(self, name: Str) -> Int {
 
 inline fn NameTable.is_at(self, at: Size, name: Str) -> Bool {
   require is_handy(name)
+  claim if result { at < @entries.size and @entries.key_at(at) == name }
 
   if at >= @entries.size or @entries.key_at(at).size != name.size { return false }
   (these, those) = (words(name), @entries.value_at(at).words)
   var difference: u64 = 0
-  for k in 0..5 { difference |= these[k] ^ those[k] }
+  for k in 0..5 {
+    invariant difference != 0 or every done in 0..k { these[done] == those[done] }
+
+    difference |= these[k] ^ those[k]
+  }
+
+  proof if difference == 0 { words_cover(name, @entries.key_at(at)) }
   difference == 0
+}
+
+// Between them, the words have every byte of a name.
+proof fn words_cover(name: [u8], other: [u8]) {
+  require is_handy(name), other.size == name.size, words(name) == words(other)
+  claim name == other
+
+  last = name.size - 8
+  loads_same(name, 0, other, 0)
+  loads_same(name, last >> 2, other, last >> 2)
+  loads_same(name, last >> 1, other, last >> 1)
+  loads_same(name, (3 * last) >> 2, other, (3 * last) >> 2)
+  loads_same(name, last, other, last)
+  prove every i in 0..name.size { name[i] == other[i] }
 }
