@@ -30,6 +30,7 @@ pub fn class_of(length: Length) -> Length {
 pub fn class_number(length: Length) -> Int {
   claim result >= 0
   claim if length <= 1 << 31 { result <= 120 }
+  claim never panics
 
   if length <= 8 { return length }
   shift = (length - 1).bit_width() - 3
