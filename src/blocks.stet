@@ -6,13 +6,15 @@
 // A rung competes to be a step by a bid, which is its cost with its position in the lowest byte.
 // That counts down, so the least bid names the cheapest rung, and a tie goes to the larger step.
 
+part proofs/blocks
+
 import ./costs { Costs }
+import ./proofs/rungs {
+  Rungs, choice_is_a_rung, choice_wins, choices_rise, cost_is_small, cost_limit, intercept_is,
+  rung_is_small, rungs_are_few, rungs_rise, weight_favors_lower, weights_add_up,
+}
 
 pub const lanes = 4
-
-// The most that a ladder's weight, its largest capacity and the sum of its prices can multiply to.
-// No cost is more than that product.
-pub const cost_limit = 1 << 51
 
 // What a cost of 1 adds to a bid.
 const bid_unit = 256
@@ -42,6 +44,46 @@ pub data Block {
 // The best first step, and how much more weight it can hold before a lower rung might be better.
 pub data Choice { first: u8, spare_weight: Int }
 
+// Whether the blocks have these rungs' classes and weights.
+pub spec fn are_laid_out(blocks: [Block], rungs: Rungs) -> Bool {
+  blocks.size * lanes == rungs.count()
+    and every at in 0..blocks.size { blocks[at].holds(at, rungs) }
+}
+
+pub spec fn Block.holds(self, at: Int, rungs: Rungs) -> Bool {
+  every k in 0..lanes {
+    @classes[k] == rungs.class(at * lanes + k) and @weights[k] == rungs.weight(at * lanes + k)
+  }
+}
+
+// Whether the blocks have the recurrence's solution for each rung from `from` up.
+pub spec fn are_solved(blocks: [Block], rungs: Rungs, from: Int) -> Bool {
+  every at in 0..blocks.size { at < from / lanes or blocks[at].is_solved(at, rungs, from) }
+}
+
+pub spec fn Block.is_solved(self, at: Int, rungs: Rungs, from: Int) -> Bool {
+  @weight_above == rungs.weight_from(at * lanes + lanes) and every k in 0..lanes {
+    rung = at * lanes + k
+    if rung >= from {
+      @next[k] == rungs.choice(rung + 1) and @intercepts[k] == bid_of(rungs.intercept(rung), rung)
+    }
+  }
+}
+
+pub spec fn have_credits_of(blocks: [Block], earlier: [Block]) -> Bool {
+  blocks.size == earlier.size
+    and every at in 0..blocks.size { blocks[at].credits == earlier[at].credits }
+}
+
+// Whether a step beats the other rungs from `floor` up, and would until the weight was `until`.
+pub spec fn is_steady(rungs: Rungs, floor: Int, first: Int, until: Int) -> Bool {
+  opaque
+
+  0 <= floor <= first < rungs.count()
+    and (every other in floor..rungs.count() { rungs.beats(first, other, rungs.total()) })
+    and every other in floor..first { rungs.beats(first, other, until) }
+}
+
 // Plans for the blocks from `floor` to `top`, given that those above them are up to date.
 pub inline fn plan_blocks(
   edit blocks: [Block],
@@ -49,106 +91,333 @@ pub inline fn plan_blocks(
   top: Int,
   weight: Int,
   costs: Costs,
+  rungs: ProofOnly<Rungs>,
 ) -> Choice {
+  proved require rungs.fit(), are_laid_out(blocks, rungs), costs == rungs.costs
+  proved require 0 <= floor <= top < blocks.size, weight == rungs.total()
+  proved require are_solved(blocks, rungs, top * lanes + lanes)
+  proved require blocks[top].weight_above == rungs.weight_from(top * lanes + lanes)
+  claim are_laid_out(blocks, rungs) and have_credits_of(blocks, old blocks)
+  claim are_solved(blocks, rungs, floor * lanes)
+  claim is_steady(rungs, floor * lanes, result.first, weight + result.spare_weight)
+  claim floor * lanes <= result.first < rungs.count() and 0 <= result.spare_weight <= cost_limit
+  claim never panics
+
+  proof rungs_are_few(rungs)
+  proof choice_is_a_rung(rungs, top * lanes + lanes + 1)
+
   // The more buffers a step is for, the lower it is, so each block's steps limit those of the next.
   var furthest = if top + 1 < blocks.size { Int(blocks[top + 1].next[0] / lanes) } else { top }
   var weight_above = blocks[top].weight_above
   for at in reverse floor..top + 1 {
+    invariant are_laid_out(blocks, rungs) and have_credits_of(blocks, old blocks)
+    invariant are_solved(blocks, rungs, at * lanes)
+    invariant weight_above == rungs.weight_from(at * lanes)
+    invariant rungs.choice(at * lanes + 1) / lanes <= furthest < blocks.size
+
     earlier = blocks[at].next[0] / lanes
-    weight_above = plan_block(edit blocks, at, furthest, weight_above, costs)
+    above = blocks[at].weights_above(weight_above, proof_only(at), rungs)
+    best = bids_from_above(blocks, at, furthest, above, costs, rungs)
+    weight_above = blocks[at].solve(at, above, best, costs, rungs)
+    proof choice_is_a_rung(rungs, at * lanes + 1)
 
     // The earlier limit nearly always still holds, and using it saves waiting for the new one.
     furthest = min(furthest, earlier)
-    while furthest < blocks[at].next[0] / lanes { furthest += 1 }
+    while furthest < blocks[at].next[0] / lanes {
+      invariant furthest < blocks.size
+
+      furthest += 1
+    }
   }
 
-  choose_first(blocks, floor, furthest, weight, costs)
+  proof choice_is_a_rung(rungs, floor * lanes + 1)
+  best = first_bid(blocks, floor, furthest, weight, costs, rungs)
+  Choice {
+    first: position(best),
+    spare_weight: spare_weight(blocks, floor, best, weight, costs, rungs),
+  }
 }
 
-// Finds the next step for each rung of a block, and returns the weight from that block up.
-inline fn plan_block(
-  edit blocks: [Block],
+// Returns the weight that's above each of a block's rungs.
+inline fn Block.weights_above(
+  self,
+  weight_above: Int,
+  at: ProofOnly<Int>,
+  rungs: ProofOnly<Rungs>,
+) -> Row {
+  proved require rungs.fit(), at >= 0, @holds(at, rungs)
+  proved require weight_above == rungs.weight_from(at * lanes + lanes)
+  claim are_above(result, at, rungs)
+
+  proof block_adds_up(rungs, at)
+  var above = [weight_above; lanes]
+  above[2] = above[3] +% @weights[3]
+  above[1] = above[2] +% @weights[2]
+  above[0] = above[1] +% @weights[1]
+  above
+}
+
+// Returns the least bid of the later blocks, for the buffers that outgrow each of a block's rungs.
+inline fn bids_from_above(
+  blocks: [Block],
   at: Int,
   furthest: Int,
-  weight_above: Int,
+  above: Row,
   costs: Costs,
-) -> Int {
-  (weights, classes) = (blocks[at].weights, blocks[at].classes)
-  var above = [weight_above; lanes]
-  above[2] = above[3] +% weights[3]
-  above[1] = above[2] +% weights[2]
-  above[0] = above[1] +% weights[1]
+  rungs: ProofOnly<Rungs>,
+) -> Row {
+  proved require rungs.fit(), are_laid_out(blocks, rungs), costs == rungs.costs
+  proved require 0 <= at < blocks.size, are_above(above, at, rungs)
+  proved require are_solved(blocks, rungs, at * lanes + lanes)
+  proved require rungs.choice(at * lanes + lanes + 1) / lanes <= furthest < blocks.size
+  claim every k in 0..lanes {
+    is_best_so_far(result[k], rungs, at * lanes + k + 1, at * lanes + lanes)
+  }
+
+  claim never panics
+
+  proof rungs_are_few(rungs)
+  proof choice_is_a_rung(rungs, at * lanes + lanes + 1)
+  prove every k in 0..lanes {
+    is_unanswered(rungs, at * lanes + k + 1, furthest * lanes + lanes)
+  } by {
+    nothing_is_further(rungs, at * lanes + k + 1, at * lanes + lanes + 1)
+  }
 
   var best = [no_bid; lanes]
   if at + 1 == blocks.size { best[3] = last_byte - (at * lanes + 3) }
   for other in reverse at + 1..furthest + 1 {
+    invariant every k in 0..lanes {
+      is_best_so_far(best[k], rungs, at * lanes + k + 1, other * lanes)
+    }
+
     for k in 0..lanes {
-      best[k] = min(best[k], blocks[other].least_bid(load_of(above[k], costs)))
+      invariant every j in 0..lanes {
+        is_best_so_far(
+          best[j],
+          rungs,
+          at * lanes + j + 1,
+          other * lanes + if j < k { 0 } else { lanes },
+        )
+      }
+
+      proof rungs_rise(rungs, at * lanes + k + 1, at * lanes + k + 1)
+      bid = blocks[other].least_bid(above[k], costs, proof_only(other), rungs)
+      proof block_offers(rungs, at * lanes + k + 1, other, best[k], bid)
+      best[k] = min(best[k], bid)
     }
   }
 
-  // Each of this block's rungs is then finished in turn, and bids for the ones below it.
-  edit block = blocks[at]
-  block.weight_above = weight_above
-  for done in 0..lanes {
-    step = lanes - 1 - done
-    block.next[step] = position(best[step])
-    block.intercepts[step] =
-      intercept(best[step], at *% lanes +% step, classes[step], above[step], costs)
-    for k in 0..step {
-      best[k] = min(best[k], block.bid(step, load_of(above[k], costs)))
-    }
-  }
-
-  above[0] +% weights[0]
+  best
 }
 
-inline fn choose_first(
+// Finishes each of a block's rungs in turn, which then bids for the ones below it. Returns the
+// weight from that block up.
+inline fn Block.solve(
+  edit self,
+  at: Int,
+  above: Row,
+  from_above: Row,
+  costs: Costs,
+  rungs: ProofOnly<Rungs>,
+) -> Int {
+  proved require rungs.fit(), costs == rungs.costs, 0 <= at * lanes < rungs.count()
+  proved require @holds(at, rungs), are_above(above, at, rungs)
+  proved require every k in 0..lanes {
+    is_best_so_far(from_above[k], rungs, at * lanes + k + 1, at * lanes + lanes)
+  }
+
+  claim @holds(at, rungs) and @is_solved(at, rungs, at * lanes) and @credits == old @credits
+  claim result == rungs.weight_from(at * lanes)
+  claim never panics
+
+  proof rungs_are_few(rungs)
+  var best = from_above
+  @weight_above = above[3]
+  for done in 0..lanes {
+    invariant @is_solved(at, rungs, at * lanes + lanes - done)
+    invariant every k in 0..lanes - done {
+      is_best_so_far(best[k], rungs, at * lanes + k + 1, at * lanes + lanes - done)
+    }
+
+    step = lanes - 1 - done
+    rung = at *% lanes +% step
+    proof least_bid_is_found(rungs, rung + 1, best[step])
+    @next[step] = position(best[step])
+    @intercepts[step] = intercept(best[step], rung, @classes[step], above[step], costs, rungs)
+    for k in 0..step {
+      invariant every j in 0..step {
+        is_best_so_far(best[j], rungs, at * lanes + j + 1, rung + Int(j >= k))
+      }
+
+      proof rungs_rise(rungs, at * lanes + k + 1, at * lanes + k + 1)
+      bid = @bid(step, above[k], costs, proof_only(rung), rungs)
+      proof rung_offers(rungs, at * lanes + k + 1, rung, best[k])
+      best[k] = min(best[k], bid)
+    }
+  }
+
+  proof block_adds_up(rungs, at)
+  above[0] +% @weights[0]
+}
+
+// Returns the least bid for all of the buffers, of the rungs from the floor up.
+inline fn first_bid(
   blocks: [Block],
   floor: Int,
   furthest: Int,
   weight: Int,
   costs: Costs,
-) -> Choice {
+  rungs: ProofOnly<Rungs>,
+) -> Int {
+  proved require rungs.fit(), are_laid_out(blocks, rungs), costs == rungs.costs
+  proved require are_solved(blocks, rungs, floor * lanes), weight == rungs.total()
+  proved require 0 <= floor <= rungs.choice(floor * lanes + 1) / lanes <= furthest < blocks.size
+  claim is_least_bid(result, rungs, floor * lanes, rungs.count(), weight)
+  claim never panics
+
   var best = no_bid
   for at in reverse floor..furthest + 1 {
-    best = min(best, blocks[at].least_bid(load_of(weight, costs)))
+    invariant if at > furthest {
+      best == no_bid
+    } else {
+      is_least_bid(best, rungs, at * lanes, furthest * lanes + lanes, weight)
+    }
+
+    best = min(best, blocks[at].least_bid(weight, costs, proof_only(at), rungs))
   }
 
-  // For each unit of weight that the first step holds, a lower rung gains on it by at most the
-  // price of wasting the difference in their classes.
-  first = position(best)
-  first_class = blocks[first / lanes].classes[first % lanes]
-  var spare_weight = cost_limit
-  for at in floor * lanes..first {
-    block = blocks[at / lanes]
-    lead = (block.bid(at % lanes, load_of(weight, costs)) -% best) >> 8
-    gain = costs.wasted * (Int(first_class) - block.classes[at % lanes])
-    if gain > 0 { spare_weight = min(spare_weight, lead / gain) }
-  }
-
-  Choice { first, spare_weight }
+  proof no_first_is_further(rungs, floor * lanes, furthest * lanes + lanes, best)
+  best
 }
 
-// What some buffers bid for each element of their capacity.
-inline fn load_of(weight: Int, costs: Costs) -> Int { (bid_unit * costs.wasted) *% weight }
+// For each unit of weight that the first step holds, a lower rung gains on it by at most the price
+// of wasting the difference in their classes. Returns how much it takes for one to catch up.
+inline fn spare_weight(
+  blocks: [Block],
+  floor: Int,
+  best: Int,
+  weight: Int,
+  costs: Costs,
+  rungs: ProofOnly<Rungs>,
+) -> Int {
+  proved require rungs.fit(), are_laid_out(blocks, rungs), costs == rungs.costs
+  proved require floor >= 0, are_solved(blocks, rungs, floor * lanes), weight == rungs.total()
+  proved require is_least_bid(best, rungs, floor * lanes, rungs.count(), weight)
+  claim 0 <= result <= cost_limit
+  claim is_steady(rungs, floor * lanes, position_of(best), weight + result)
+  claim never panics
 
-inline fn position(bid: Int) -> u8 { ~u8.wrap(bid) }
+  proof rungs_are_few(rungs)
+  first = position(best)
+  first_class = blocks[first / lanes].classes[first % lanes]
+  var spare = cost_limit
+  for at in floor * lanes..first {
+    invariant 0 <= spare <= cost_limit
+    invariant every other in floor * lanes..at { rungs.beats(first, other, weight + spare) }
+
+    block = blocks[at / lanes]
+    bid = block.bid(at % lanes, weight, costs, proof_only(at), rungs)
+    proof cost_is_small(rungs, first, weight)
+    lead = (bid -% best) >> 8
+    prove lead == rungs.cost(at, weight) - rungs.cost(first, weight) and lead >= 0
+    gain = costs.wasted * (Int(first_class) - block.classes[at % lanes])
+    spec earlier = spare
+    if gain > 0 { spare = min(spare, lead / gain) }
+    proof lead_lasts(rungs, at, first, weight, spare)
+    prove every other in floor * lanes..at { rungs.beats(first, other, weight + spare) } by {
+      weight_favors_lower(rungs, other, first, weight + spare, weight + earlier)
+    }
+  }
+
+  prove every other in floor * lanes..rungs.count() { rungs.beats(first, other, weight) }
+  spare
+}
+
+inline fn position(bid: Int) -> u8 {
+  claim if bid >= 0 { result == position_of(bid) }
+
+  ~u8.wrap(bid)
+}
 
 // Returns a rung's intercept, given the least bid for the buffers that outgrow it, and their
 // weight. Those copy it, and don't end in it.
-inline fn intercept(onward: Int, at: Int, class: u32, above: Int, costs: Costs) -> Int {
-  copying = (bid_unit * (costs.copied - costs.wasted)) *% above *% Int(class)
+inline fn intercept(
+  onward: Int,
+  at: Int,
+  class: u32,
+  above: Int,
+  costs: Costs,
+  rungs: ProofOnly<Rungs>,
+) -> Int {
+  proved require rungs.fit(), costs == rungs.costs, 0 <= at < rungs.count()
+  proved require class == rungs.class(at), above == rungs.weight_from(at + 1)
+  proved require onward == bid_of(rungs.least(at + 1), rungs.choice(at + 1))
+  claim result == bid_of(rungs.intercept(at), at)
+
+  proof {
+    rungs_are_few(rungs)
+    rungs_rise(rungs, at + 1, at + 1)
+    rung_is_small(rungs, at, above)
+    intercept_is(rungs, at)
+    choice_is_a_rung(rungs, at + 1)
+  }
+
+  price = (bid_unit * (costs.copied - costs.wasted)) *% above
+  prove price == bid_unit * (costs.copied - costs.wasted) * above
+  copying = price *% Int(class)
+  prove copying == bid_unit * ((costs.copied - costs.wasted) * above * class)
+  prove onward | last_byte == onward - onward % bid_unit + last_byte
   (onward | last_byte) +% (copying -% at)
 }
 
-inline fn Block.bid(self, lane: Int, load: Int) -> Int {
-  @intercepts[lane] +% Int(@classes[lane]) *% load
+// What one of a block's rungs bids for some buffers, given their weight.
+inline fn Block.bid(
+  self,
+  lane: Int,
+  weight: Int,
+  costs: Costs,
+  at: ProofOnly<Int>,
+  rungs: ProofOnly<Rungs>,
+) -> Int {
+  proved require rungs.fit(), costs == rungs.costs, 0 <= weight <= rungs.total()
+  proved require 0 <= lane < lanes, 0 <= at < rungs.count(), @classes[lane] == rungs.class(at)
+  proved require @intercepts[lane] == bid_of(rungs.intercept(at), at)
+  claim result == bid_of(rungs.cost(at, weight), at) and 0 <= result < no_bid
+
+  proof {
+    rungs_are_few(rungs)
+    rung_is_small(rungs, at, weight)
+    cost_is_small(rungs, at, weight)
+  }
+
+  load = (bid_unit * costs.wasted) *% weight
+  prove load == bid_unit * (costs.wasted * weight)
+  holding = Int(@classes[lane]) *% load
+  prove holding == bid_unit * (rungs.class(at) * (costs.wasted * weight))
+  @intercepts[lane] +% holding
 }
 
 // The rungs are compared in pairs, which can go on at once.
-inline fn Block.least_bid(self, load: Int) -> Int {
-  min(min(@bid(0, load), @bid(1, load)), min(@bid(2, load), @bid(3, load)))
+inline fn Block.least_bid(
+  self,
+  weight: Int,
+  costs: Costs,
+  at: ProofOnly<Int>,
+  rungs: ProofOnly<Rungs>,
+) -> Int {
+  proved require rungs.fit(), costs == rungs.costs, 0 <= weight <= rungs.total()
+  proved require 0 <= at * lanes < rungs.count(),
+    @holds(at, rungs),
+    @is_solved(at, rungs, at * lanes)
+  claim is_least_bid(result, rungs, at * lanes, at * lanes + lanes, weight) and result < no_bid
+
+  proof rungs_are_few(rungs)
+  a = @bid(0, weight, costs, proof_only(at * lanes), rungs)
+  b = @bid(1, weight, costs, proof_only(at * lanes + 1), rungs)
+  c = @bid(2, weight, costs, proof_only(at * lanes + 2), rungs)
+  d = @bid(3, weight, costs, proof_only(at * lanes + 3), rungs)
+  min(min(a, b), min(c, d))
 }
 
 // The weight of one of a block's rungs, and of all the rungs above it.

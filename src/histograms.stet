@@ -57,6 +57,22 @@ pub fn Histogram.record(edit self, length: Length, half_life: HalfLife) {
   @reports_since_fading += 1
 }
 
+pub fn Histogram.weight(self) -> Int {
+  proved require total_weight(@buckets) <= most_weight
+  claim result == total_weight(@buckets)
+  claim never panics
+
+  var weight = 0
+  for at, bucket in @buckets {
+    invariant weight == total_weight(@buckets[..at])
+
+    prove total_weight(@buckets[..at]) + bucket.weight <= total_weight(@buckets)
+    weight += bucket.weight
+  }
+
+  weight
+}
+
 fn fade(edit buckets: List<Bucket>) {
   proved require are_buckets(buckets)
   claim are_faded(buckets, old buckets)

@@ -7,15 +7,16 @@
 // Most reports fit in the plan's first step, and can only make a lower first step more attractive.
 // The ladder knows how many of those it can take before that happens, and just counts them.
 
-import ./blocks { Block, cost_limit, lanes, plan_blocks }
+import ./blocks { Block, are_laid_out, are_solved, lanes, plan_blocks }
 import ./costs { Costs }
 import ./histograms { Bucket, add_report, report_weight }
+import ./proofs/rungs { Rungs, cost_limit, longest }
 import ./size_classes { Length, class_number, class_of, doubled }
 
-// The longest buffer that a ladder can count.
-pub const longest = 1 << 31
-
 pub type Ladder {
+  // The histogram and the prices that the ladder stands for.
+  pub readonly rungs: ProofOnly<Rungs>,
+
   // There's a rung for each bucket, and then weightless copies of the last one fill its block. The
   // solution is exact from the first step up. Below that it may have missed some reports, so a cost
   // may be too low.
@@ -49,7 +50,7 @@ pub fn weight_limit(largest: Length, costs: Costs) -> Int {
 }
 
 pub fn Ladder.of(buckets: [Bucket], costs: Costs) -> Ladder {
-  var ladder = Ladder {}
+  var ladder = Ladder { rungs: proof_only(Rungs { buckets, costs }) }
   ladder.lay_out(buckets)
   ladder.plan_afresh(0, costs)
   ladder
@@ -238,7 +239,12 @@ fn Ladder.plan_again(edit self, top: Int, costs: Costs) {
 }
 
 simd fn Ladder.plan_from(edit self, top: Int, costs: Costs) {
-  choice = plan_blocks(edit @blocks, @floor, top, @weight, costs)
+  proved require @rungs.fit(), are_laid_out(@blocks, @rungs), costs == @rungs.costs
+  proved require @floor <= top < @blocks.size, @weight == @rungs.total()
+  proved require are_solved(@blocks, @rungs, top * lanes + lanes)
+  proved require @blocks[top].weight_above == @rungs.weight_from(top * lanes + lanes)
+
+  choice = plan_blocks(edit @blocks, @floor, top, @weight, costs, @rungs)
   @first = choice.first
   @first_step = @class(choice.first)
   @steady_until = @weight + choice.spare_weight

@@ -3,7 +3,8 @@
 
 import ./costs { Costs }
 import ./histograms { Bucket, Histogram, report_weight }
-import ./ladders { Ladder, longest, weight_limit }
+import ./ladders { Ladder, weight_limit }
+import ./proofs/rungs { longest }
 import ./savings { Elements, Savings }
 import ./sites { Settings, Site }
 import ./size_classes { Length, class_of }

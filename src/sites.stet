@@ -127,7 +127,7 @@ pub fn Site.should_keep(self, capacity: Length) -> Bool {
 pub fn Site.savings(self) -> Savings {
   claim never panics
 
-  weight = @histogram.buckets.sum(bucket => bucket.weight)
+  weight = @histogram.weight()
   Savings {
     buffers: @reports,
     recommended: @recommended_usage,
