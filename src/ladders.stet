@@ -8,10 +8,11 @@
 // The ladder knows how many of those it can take before that happens, and just counts them.
 
 import ./blocks { Block, are_laid_out, are_solved, lanes, plan_blocks }
+import ./class_sets { ClassSet }
 import ./costs { Costs }
 import ./histograms { Bucket, add_report, report_weight }
 import ./proofs/rungs { Rungs, cost_limit, longest }
-import ./size_classes { Length, class_number, class_of, doubled }
+import ./size_classes { Length, class_of, doubled }
 
 pub type Ladder {
   // The histogram and the prices that the ladder stands for.
@@ -37,10 +38,7 @@ pub type Ladder {
   margin: Int = 0,
   rate_limit: Int = 0,
 
-  // A bit for each class's number, which is set if it has a bucket, and how many come before each
-  // word.
-  has_bucket: [u64; 2] = [0; 2],
-  buckets_before: [u8; 2] = [0; 2],
+  classes: ClassSet = ClassSet.new(),
 }
 
 // Returns how much a ladder can weigh before its costs might not be exact.
@@ -68,20 +66,7 @@ fn Ladder.lay_out(edit self, buckets: [Bucket]) {
     Block { classes, weights }
   })
 
-  @has_bucket = [0; 2]
-  for bucket in buckets {
-    number = class_number(bucket.class)
-    @has_bucket[number >> 6] |= u64(1) << (number & 63)
-  }
-
-  @buckets_before[1] = u8(@has_bucket[0].count_ones())
-}
-
-// Returns how many buckets are too small for a length.
-inline fn Ladder.rank(self, length: Length) -> u8 {
-  number = class_number(length)
-  smaller = @has_bucket[number >> 6] & ((u64(1) << (number & 63)) - 1)
-  u8(@buckets_before[number >> 6] + smaller.count_ones())
+  @classes = ClassSet.of(buckets)
 }
 
 pub fn Ladder.buckets(self) -> List<Bucket> {
@@ -164,7 +149,7 @@ pub inline fn Ladder.cost_from(self, capacity: Length, costs: Costs) -> i128 {
   if @class(at) < capacity { return i128(capacity) * costs.wasted * @weight }
 
   // The buffers that outgrow the capacity join the plan at this step.
-  above = @rank(capacity + 1)
+  above = @classes.rank(capacity + 1)
   outgrown = @blocks[above / lanes].weight_from(above % lanes)
   capacity * (costs.wasted * (@weight - outgrown) + costs.copied * outgrown)
     + @cost_at(at, outgrown, costs)
@@ -179,8 +164,7 @@ inline fn Ladder.cost_at(self, at: u8, weight: Int, costs: Costs) -> Int {
 pub inline fn Ladder.find(self, length: Length) -> u8? {
   require length <= longest
 
-  number = class_number(length)
-  if (@has_bucket[number >> 6] & (u64(1) << (number & 63))) != 0 { @rank(length) } else { none }
+  if @classes.has_class_of(length) { @classes.rank(length) } else { none }
 }
 
 // Adds a report to a rung.
@@ -205,7 +189,7 @@ pub fn Ladder.fade_and_add(edit self, is_fading: Bool, length: Length, costs: Co
     var buckets = @buckets()
     add_report(edit buckets, class_of(length))
     @lay_out(buckets)
-    floor = min(Int(@rank(floor_class)) / lanes, @blocks.size - 1)
+    floor = min(Int(@classes.rank(floor_class)) / lanes, @blocks.size - 1)
   }
 
   @plan_afresh(floor, costs)
