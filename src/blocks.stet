@@ -421,8 +421,19 @@ inline fn Block.least_bid(
 }
 
 // The weight of one of a block's rungs, and of all the rungs above it.
-pub fn Block.weight_from(self, lane: Int) -> Int {
+pub fn Block.weight_from(self, lane: Int, at: ProofOnly<Int>, rungs: ProofOnly<Rungs>) -> Int {
+  proved require rungs.fit(), at >= 0, @holds(at, rungs), 0 <= lane < lanes
+  proved require @weight_above == rungs.weight_from(at * lanes + lanes)
+  claim result == rungs.weight_from(at * lanes + lane)
+  claim never panics
+
+  proof block_adds_up(rungs, at)
   var weight = @weight_above
-  for k in lane..lanes { weight += @weights[k] }
+  for k in reverse lane..lanes {
+    invariant weight == rungs.weight_from(at * lanes + k)
+
+    weight += @weights[k]
+  }
+
   weight
 }

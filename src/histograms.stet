@@ -88,6 +88,10 @@ pub fn add_report(edit buckets: List<Bucket>, class: Length) {
   proved require total_weight(buckets) + report_weight <= most_weight
   claim have_one_more(buckets, old buckets, class)
   claim buckets.any(bucket => bucket.class == class and bucket.weight >= report_weight)
+  claim every bucket in buckets {
+    bucket.class == class or has_class(old buckets, bucket.class)
+  }
+
   claim never panics
 
   at = buckets.partition_point(bucket => bucket.class < class)

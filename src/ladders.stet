@@ -7,12 +7,32 @@
 // Most reports fit in the plan's first step, and can only make a lower first step more attractive.
 // The ladder knows how many of those it can take before that happens, and just counts them.
 
-import ./blocks { Block, are_laid_out, are_solved, lanes, plan_blocks }
-import ./class_sets { ClassSet }
+part proofs/ladders
+
+import ./blocks {
+  Block, Row, are_laid_out, are_solved, block_adds_up, have_credits_of, is_steady, lanes,
+  plan_blocks,
+}
+import ./class_sets { ClassSet, classes_of }
 import ./costs { Costs }
-import ./histograms { Bucket, add_report, report_weight }
-import ./proofs/rungs { Rungs, cost_limit, longest }
-import ./size_classes { Length, class_of, doubled }
+import ./histograms {
+  Bucket, add_report, are_buckets, are_faded, fading_halves, halved, has_class, have_one_more,
+  most_weight, report_weight, total_weight, with_weight,
+}
+import ./proofs/floors {
+  floor_is_safe, held_by, is_margin, is_rate, margin_leaves_slack, rate_covers_first, rate_is_found,
+  slack, some_is_held,
+}
+import ./proofs/recurrence
+import ./proofs/reports {
+  first_stays, have_report_at, is_credit, margin_gains, rate_stays, report_fits, report_is_counted,
+  solution_gains, weight_gains, with_report,
+}
+import ./proofs/rungs {
+  Rungs, cost_is_small, cost_limit, intercept_is, is_small, longest, products_are_small,
+  rung_is_small, rungs_are_few, rungs_rise, weights_add_up,
+}
+import ./size_classes { Length, class_is_smallest, class_of, doubled }
 
 pub type Ladder {
   // The histogram and the prices that the ladder stands for.
@@ -33,7 +53,7 @@ pub type Ladder {
   steady_until: Int = 0,
 
   // The blocks below the floor aren't planned for. They can't have steps as long as the margin
-  // isn't negative, and the floor's rate is within its limit. `place_floor` says why.
+  // isn't negative, and the floor's rate is within its limit. proofs/floors.stet says why.
   floor: u8 = 0,
   margin: Int = 0,
   rate_limit: Int = 0,
@@ -41,13 +61,33 @@ pub type Ladder {
   classes: ClassSet = ClassSet.new(),
 }
 
-// Returns how much a ladder can weigh before its costs might not be exact.
+// What's true between calls. The ladder stands for its rungs, and has the recurrence's solution
+// from their best first step up.
+pub spec fn Ladder.is_valid(self) -> Bool {
+  @is_solved_from(@first)
+    and @first == @rungs.choice(0)
+    and @is_steady()
+    and @has_floor()
+    and @has_rate()
+    and @margin >= -(1 << 60)
+}
+
+// Returns how much a ladder can weigh before its costs might not fit in a bid.
 pub fn weight_limit(largest: Length, costs: Costs) -> Int {
+  claim 0 <= result <= cost_limit
+  claim result == 0 or is_small(result, largest, costs)
+  claim not is_small(result + 1, largest, costs)
+  claim never panics
+
   if largest > longest { return 0 }
   cost_limit / (max(largest, 1) * max(costs.copied + costs.wasted, 1))
 }
 
 pub fn Ladder.of(buckets: [Bucket], costs: Costs) -> Ladder {
+  proved require Rungs { buckets, costs }.fit()
+  claim result.is_valid() and result.rungs == Rungs { buckets, costs }
+  claim never panics
+
   var ladder = Ladder { rungs: proof_only(Rungs { buckets, costs }) }
   ladder.lay_out(buckets)
   ladder.plan_afresh(0, costs)
@@ -55,25 +95,54 @@ pub fn Ladder.of(buckets: [Bucket], costs: Costs) -> Ladder {
 }
 
 fn Ladder.lay_out(edit self, buckets: [Bucket]) {
-  @blocks = List.filled_by(buckets.size.ceil_div(lanes), at => {
-    var classes = [u32(0); lanes], weights = [0; lanes]
-    for k in 0..lanes {
-      bucket = buckets.get(at * lanes + k) else Bucket { ..buckets[buckets.size - 1], weight: 0 }
-      classes[k] = u32(bucket.class)
-      weights[k] = bucket.weight
-    }
+  proved require @rungs.fit(), buckets == @rungs.buckets
+  claim @is_laid_out() and @is_topped()
+  claim never panics
 
-    Block { classes, weights }
-  })
-
+  proof rungs_are_few(@rungs)
+  proof buckets_are_rungs(@rungs)
+  @blocks = List.filled_by(buckets.size.ceil_div(lanes), at => block_of(buckets, at, @rungs))
   @classes = ClassSet.of(buckets)
 }
 
+inline fn block_of(buckets: [Bucket], at: Int, rungs: ProofOnly<Rungs>) -> Block {
+  proved require rungs.fit(), buckets == rungs.buckets, 0 <= at * lanes < buckets.size
+  claim result.holds(at, rungs) and result.weight_above == 0
+  claim never panics
+
+  proof rungs_are_few(rungs)
+  proof buckets_are_rungs(rungs)
+  var classes = [u32(0); lanes], weights = [0; lanes]
+  for k in 0..lanes {
+    invariant every j in 0..k {
+      classes[j] == rungs.class(at * lanes + j) and weights[j] == rungs.weight(at * lanes + j)
+    }
+
+    bucket = buckets.get(at * lanes + k) else Bucket { ..buckets[buckets.size - 1], weight: 0 }
+    proof rung_is_bucket(rungs, at * lanes + k)
+    classes[k] = u32(bucket.class)
+    weights[k] = bucket.weight
+  }
+
+  Block { classes, weights }
+}
+
+// Returns the buckets that have some weight.
 pub fn Ladder.buckets(self) -> List<Bucket> {
+  proved require @is_laid_out(), @blocks.size <= 31
+  claim result == with_weight(@rungs.buckets)
+  claim never panics
+
   var buckets = List<Bucket>()
   buckets.reserve(@blocks.size * lanes + 1)
-  for block in @blocks {
+  for at, block in @blocks {
+    invariant buckets == weighty_before(@rungs, at * lanes) and buckets.size <= at * lanes
+
     for k in 0..lanes {
+      invariant buckets == weighty_before(@rungs, at * lanes + k) and buckets.size <= at * lanes + k
+
+      proof rung_is_bucket(@rungs, at * lanes + k)
+      proof one_more_is_weighed(@rungs, at * lanes + k)
       weight = block.weights[k]
       if weight > 0 { buckets.push(Bucket { class: block.classes[k], weight }) }
     }
@@ -92,7 +161,13 @@ pub fn Ladder.total(self, each_cost: fn(u32) -> Int) -> Int {
   total
 }
 
-pub fn Ladder.largest(self) -> Length { @blocks[@blocks.size - 1].classes[lanes - 1] }
+pub fn Ladder.largest(self) -> Length {
+  proved require @is_laid_out()
+  claim result == @rungs.largest()
+  claim never panics
+
+  @blocks[@blocks.size - 1].classes[lanes - 1]
+}
 
 inline fn Ladder.class(self, at: u8) -> u32 { @blocks[at / lanes].classes[at % lanes] }
 
@@ -150,59 +225,178 @@ pub inline fn Ladder.cost_from(self, capacity: Length, costs: Costs) -> i128 {
 
   // The buffers that outgrow the capacity join the plan at this step.
   above = @classes.rank(capacity + 1)
-  outgrown = @blocks[above / lanes].weight_from(above % lanes)
+  outgrown =
+    @blocks[above / lanes].weight_from(above % lanes, proof_only(Int(above) / lanes), @rungs)
   capacity * (costs.wasted * (@weight - outgrown) + costs.copied * outgrown)
     + @cost_at(at, outgrown, costs)
 }
 
 // The cost of the buffers that start at a rung, given their weight.
 inline fn Ladder.cost_at(self, at: u8, weight: Int, costs: Costs) -> Int {
-  (@blocks[at / lanes].intercepts[at % lanes] >> 8) + costs.wasted * weight * @class(at)
+  proved require @is_solved_from(at), costs == @rungs.costs, 0 <= weight <= @weight
+  claim result == @rungs.cost(at, weight) and 0 <= result <= 3 * cost_limit
+  claim never panics
+
+  proof {
+    rungs_are_few(@rungs)
+    rung_is_small(@rungs, at, weight)
+    cost_is_small(@rungs, at, weight)
+  }
+
+  intercept = @blocks[at / lanes].intercepts[at % lanes] >> 8
+  prove intercept == @rungs.intercept(at) and @class(at) == @rungs.class(at)
+  intercept + costs.wasted * weight * @class(at)
 }
 
 // Returns the rung that counts a length, if it has one.
 pub inline fn Ladder.find(self, length: Length) -> u8? {
   require length <= longest
+  proved require @rungs.fit(), @is_laid_out()
+  claim if result is some(at) {
+    at < @rungs.buckets.size and @rungs.buckets[at].class == class_of(length)
+  }
 
+  claim if result is not none { class_of(length) <= @rungs.largest() }
+  claim never panics
+
+  proof rank_is_position(@rungs, length)
+  proof buckets_are_rungs(@rungs)
   if @classes.has_class_of(length) { @classes.rank(length) } else { none }
 }
 
 // Adds a report to a rung.
 pub inline fn Ladder.add(edit self, at: u8, costs: Costs) {
-  edit block = @blocks[at / lanes]
-  block.weights[at % lanes] += report_weight
+  proved require @is_valid(), costs == @rungs.costs, at < @rungs.buckets.size
+  proved require is_small(@weight + report_weight, @rungs.largest(), costs)
+  proved require @weight + report_weight <= most_weight
+  claim @is_valid() and @rungs.costs == costs
+  claim have_one_more(@rungs.buckets, old @rungs.buckets, (old @rungs).buckets[at].class)
+  claim @weight == old @weight + report_weight and @rungs.largest() == (old @rungs).largest()
+  claim never panics
+
+  spec earlier = self
+  proof rungs_are_few(@rungs)
+  credit = @blocks[at / lanes].credits[at % lanes]
+  @count(at)
   @weight += report_weight
-  @margin += block.credits[at % lanes]
+  @margin += credit
+  proof report_is_noted(self, earlier, at)
   if at > @first or @weight > @steady_until or @margin < 0 {
     @plan_again(max(at, @first) / lanes, costs)
+  } else {
+    proof plan_still_stands(self, earlier, at)
   }
+}
+
+// Adds a report to a rung's weight, and to nothing else.
+inline fn Ladder.count(edit self, at: u8) {
+  proved require @rungs.fit(), @is_laid_out(), at < @rungs.buckets.size
+  proved require is_small(@rungs.total() + report_weight, @rungs.largest(), @rungs.costs)
+  proved require @rungs.total() + report_weight <= most_weight
+  claim @is_laid_out() and have_report_at(@rungs, old @rungs, at)
+  claim differ_only_in_weights(@blocks, old @blocks)
+  claim have_one_more(@rungs.buckets, old @rungs.buckets, (old @rungs).buckets[at].class)
+  claim @rungs.total() == (old @rungs).total() + report_weight
+  claim never panics
+
+  proof {
+    rungs_are_few(@rungs)
+    buckets_are_rungs(@rungs)
+    rung_is_bucket(@rungs, at)
+    weights_add_up(@rungs, at)
+    rungs_rise(@rungs, at, at)
+    report_is_counted(@rungs.buckets, at)
+  }
+
+  @blocks[at / lanes].weights[at % lanes] += report_weight
+  @rungs = proof_only(Rungs { ..@rungs, buckets: with_report(@rungs.buckets, at) })
+  proof report_fits(@rungs, old @rungs, at)
 }
 
 // Adds a report that may be the first of its class, after halving the weights if they're due to.
 pub fn Ladder.fade_and_add(edit self, is_fading: Bool, length: Length, costs: Costs) {
+  spec largest = max((old @rungs).largest(), class_of(length))
+  spec kept = if is_fading { with_weight(halved(old @rungs.buckets)) } else { old @rungs.buckets }
+
+  proved require @is_valid(), costs == @rungs.costs
+  proved require is_small(@weight + report_weight, largest, costs)
+  proved require total_weight(kept) + report_weight <= most_weight
+  claim @is_valid() and @rungs.costs == costs
+  claim have_one_more(@rungs.buckets, kept, class_of(length))
+  claim @weight <= old @weight + report_weight and @rungs.largest() <= largest
+  claim never panics
+
+  proof {
+    rungs_are_few(@rungs)
+    buckets_are_rungs(@rungs)
+    fading_halves(@rungs.buckets)
+    weights_add_up(@rungs, @rungs.count())
+  }
+
+  prove @is_topped()
   var floor = Int(@floor)
   has_lost_bucket = is_fading and @fade()
+  prove with_weight(@rungs.buckets) == kept and (has_lost_bucket or @rungs.buckets == kept)
+  prove are_buckets(kept) and total_weight(kept) <= old @weight and none_above(kept, largest)
+  proof if not has_lost_bucket { buckets_fit(@rungs, old @weight + report_weight, largest) }
   if not has_lost_bucket and @find(length) is some(at) {
-    @blocks[at / lanes].weights[at % lanes] += report_weight
+    proof rungs_are_few(@rungs)
+    proof less_is_small(
+      old @weight + report_weight,
+      largest,
+      costs,
+      @rungs.total() + report_weight,
+      @rungs.largest(),
+    )
+    @count(at)
   } else {
     floor_class = @blocks[@floor].classes[0]
+    proof rung_is_small(old @rungs, @floor * lanes, 0)
+    prove floor_class == (old @rungs).class(@floor * lanes)
     var buckets = @buckets()
     add_report(edit buckets, class_of(length))
+    @rungs = proof_only(Rungs { buckets, costs })
+    proof buckets_fit(@rungs, old @weight + report_weight, largest)
     @lay_out(buckets)
     floor = min(Int(@classes.rank(floor_class)) / lanes, @blocks.size - 1)
   }
 
+  proof rungs_are_few(@rungs)
   @plan_afresh(floor, costs)
 }
 
 // Halves the weights, and returns whether that left a bucket with none.
 fn Ladder.fade(edit self) -> Bool {
-  var lost = 0
-  for edit block in @blocks {
-    for edit weight in block.weights {
-      lost += Int(weight == 1)
-      weight >>= 1
+  proved require @rungs.fit(), @is_laid_out()
+  claim @rungs == Rungs { ..old @rungs, buckets: halved(old @rungs.buckets) }
+  claim @is_laid_out() and differ_only_in_weights(@blocks, old @blocks)
+  claim result or with_weight(@rungs.buckets) == @rungs.buckets
+  claim never panics
+
+  proof rungs_are_few(@rungs)
+  var has_lost = false
+  for at in 0..@blocks.size {
+    invariant differ_only_in_weights(@blocks, old @blocks)
+    invariant every i in at..@blocks.size { @blocks[i].weights == (old @blocks)[i].weights }
+    invariant every i in 0..at {
+      is_halved(@blocks[i].weights, (old @blocks)[i].weights, has_lost)
     }
+
+    has_lost |= halve(edit @blocks[at].weights)
+  }
+
+  @rungs = proof_only(Rungs { ..@rungs, buckets: halved(@rungs.buckets) })
+  proof blocks_are_halved(@blocks, old @blocks, @rungs, old @rungs, has_lost)
+  has_lost
+}
+
+inline fn halve(edit weights: Row) -> Bool {
+  claim is_halved(weights, old weights, result)
+
+  var lost = 0
+  for k in 0..lanes {
+    lost += Int(weights[k] == 1)
+    weights[k] >>= 1
   }
 
   lost > 0
@@ -210,24 +404,61 @@ fn Ladder.fade(edit self) -> Bool {
 
 // Plans from the last block down. `floor` is a guess at where the floor will be.
 fn Ladder.plan_afresh(edit self, floor: Int, costs: Costs) {
-  @weight = @total(_ => 1)
+  proved require @rungs.fit(), @is_laid_out(), @is_topped(), costs == @rungs.costs
+  proved require 0 <= floor < @blocks.size
+  claim @is_valid()
+  claim never panics
+
+  proof rungs_are_few(@rungs)
+  proof weights_add_up(@rungs, @rungs.count())
+  @weight = @weigh()
   @floor = u8(floor)
   @plan_from(@blocks.size - 1, costs)
   @place_floor(costs)
 }
 
+fn Ladder.weigh(self) -> Int {
+  proved require @rungs.fit(), @is_laid_out()
+  claim result == @rungs.total()
+  claim never panics
+
+  proof weights_add_up(@rungs, @rungs.count())
+  var weight = 0
+  for at, block in @blocks {
+    invariant weight == @rungs.total() - @rungs.weight_from(at * lanes)
+
+    proof block_adds_up(@rungs, at)
+    weight += block.weights[0] + block.weights[1] + block.weights[2] + block.weights[3]
+  }
+
+  weight
+}
+
 fn Ladder.plan_again(edit self, top: Int, costs: Costs) {
+  proved require @can_plan_from(top), @has_floor(), costs == @rungs.costs
+  claim @is_valid()
+  claim never panics
+
   @plan_from(top, costs)
   (added, held) = @rate(@floor, costs)
-  if @margin < 0 or added > @rate_limit * held { @place_floor(costs) }
+  proof limit_is_small(@rungs, @rate_limit, held)
+  if @margin < 0 or added > @rate_limit * held {
+    @place_floor(costs)
+  } else {
+    proof {
+      rate_is_found(@rate_limit, @rungs, @floor * lanes, @first)
+      margin_leaves_slack(@margin, @rungs, @floor * lanes, @rate_limit)
+      first_is_best(@rungs, @floor * lanes, @first, @steady_until, @rate_limit)
+    }
+  }
 }
 
 simd fn Ladder.plan_from(edit self, top: Int, costs: Costs) {
-  proved require @rungs.fit(), are_laid_out(@blocks, @rungs), costs == @rungs.costs
-  proved require @floor <= top < @blocks.size, @weight == @rungs.total()
-  proved require are_solved(@blocks, @rungs, top * lanes + lanes)
-  proved require @blocks[top].weight_above == @rungs.weight_from(top * lanes + lanes)
+  proved require @can_plan_from(top), costs == @rungs.costs
+  claim @is_planned() and have_credits_of(@blocks, old @blocks)
+  claim never panics
 
+  proof rungs_are_few(@rungs)
   choice = plan_blocks(edit @blocks, @floor, top, @weight, costs, @rungs)
   @first = choice.first
   @first_step = @class(choice.first)
@@ -237,44 +468,120 @@ simd fn Ladder.plan_from(edit self, top: Int, costs: Costs) {
 // Returns what the buffers that a block's first rung holds add to the cost of those that it
 // doesn't, and their weight. The block's rate is the one over the other.
 inline fn Ladder.rate(self, block: u8, costs: Costs) -> (Int, Int) {
+  proved require @is_planned(), @floor <= block <= @first / lanes, costs == @rungs.costs
+  claim result.0 == @rungs.cost(@first, @weight) - @rungs.least(block * lanes + 1)
+  claim result.1 == held_by(@rungs, block * lanes) and 0 < result.1 <= @weight
+  claim -cost_limit <= result.0 <= 3 * cost_limit
+  claim never panics
+
   at = block * lanes
-  above = @blocks[block].weight_from(1)
+  above = @blocks[block].weight_from(1, proof_only(Int(block)), @rungs)
+  proof {
+    some_is_held(@rungs, at)
+    intercept_is(@rungs, at)
+    rung_is_small(@rungs, at, above)
+  }
+
+  prove @class(at) == @rungs.class(at)
   onward = @cost_at(at, above, costs) - costs.copied * above * @class(at)
   (@cost_at(@first, @weight, costs) - onward, @weight - above)
 }
 
-// Puts the floor as high as is likely to last.
-//
-// Say that a plan starts at a rung below the floor, which holds a weight `held`. Dropping that step
-// saves what all the buffers paid for it. But those that ended there now join the rest of the plan.
-// A least cost is concave in the weight, so that adds at most `held` times the floor's rate. The
-// step is useless if the saving is at least as large, which comes to
-//
-//   held * (rate / class + copied - wasted) <= copied * weight
-//
-// The margin is the least by which that's true of any of those rungs.
+// Puts the floor as high as is likely to last. The margin is then the least slack of any rung below
+// it, for each element of that rung's class.
 fn Ladder.place_floor(edit self, costs: Costs) {
-  (@floor, @rate_limit) = @lower_floor_until_found(costs)
+  proved require @is_planned(), costs == @rungs.costs
+  claim @is_valid()
+  claim never panics
+
+  (floor, rate_limit) = @lower_floor_until_found(costs)
+  proof floor_can_rise(@rungs, @floor * lanes, floor * lanes, @first, @steady_until)
+  proof first_is_best(@rungs, floor * lanes, @first, @steady_until, rate_limit)
+  proof floor_is_rated(@rungs, floor * lanes, @first, rate_limit)
+  (@floor, @rate_limit) = (floor, rate_limit)
+  @margin = give_credits(edit @blocks, floor, rate_limit, @weight, costs, @rungs)
+}
+
+// Works out each rung's credit, and returns the margin.
+inline fn give_credits(
+  edit blocks: [Block],
+  floor: Int,
+  rate: Int,
+  weight: Int,
+  costs: Costs,
+  rungs: ProofOnly<Rungs>,
+) -> Int {
+  proved require rungs.fit(), are_laid_out(blocks, rungs), costs == rungs.costs
+  proved require weight == rungs.total(),
+    0 <= floor < blocks.size,
+    can_rate(rate, rungs, floor * lanes)
+  claim differ_only_in_credits(blocks, old blocks)
+    and have_credits(blocks, rungs, floor * lanes, rate)
+  claim is_margin(result, rungs, floor * lanes, rate)
+    and -(1 << 60) <= result <= costs.copied * weight
+  claim never panics
+
+  proof rung_is_small(rungs, 0, weight)
   var held = 0, most = 0
-  for at, edit block in @blocks {
-    block.credits = [i32(report_weight * costs.copied); lanes]
-    if at >= @floor { continue }
-    for k in 0..lanes {
-      // One report here adds this to the left side for this rung, and no more for those above it.
-      burden = (report_weight * @rate_limit).ceil_div(block.classes[k])
-        + report_weight * (costs.copied - costs.wasted)
-      block.credits[k] -= i32(burden)
-      held += block.weights[k]
-      most = max(most, held * burden)
+  for at in 0..blocks.size {
+    invariant differ_only_in_credits(blocks, old blocks)
+    invariant every i in 0..at {
+      has_credits(blocks[i].credits, i, rungs, floor * lanes, rate)
     }
+
+    invariant held == weight - rungs.weight_from(min(at, floor) * lanes)
+    invariant is_heaviest(most, rungs, min(at, floor) * lanes, rate)
+
+    (classes, weights) = (blocks[at].classes, blocks[at].weights)
+    var credits = [i32(report_weight * costs.copied); lanes]
+    if at < floor {
+      for k in 0..lanes {
+        invariant every j in 0..k {
+          is_credit(credits[j], rungs, at * lanes + j, floor * lanes, rate)
+        }
+
+        invariant held == weight - rungs.weight_from(at * lanes + k)
+        invariant is_heaviest(most, rungs, at * lanes + k, rate)
+
+        spec rung = at * lanes + k
+        prove classes[k] == rungs.class(rung) and weights[k] == rungs.weight(rung)
+        proof rungs_rise(rungs, 0, rung)
+        proof weights_add_up(rungs, rung)
+        burden = burden_of(classes[k], rate, costs)
+        proof burden_is_borne(most, burden, rungs, rung, rate)
+        credits[k] = i32(report_weight * costs.copied - burden)
+        held += weights[k]
+        most = max(most, held * burden)
+      }
+    }
+
+    blocks[at].credits = credits
   }
 
-  @margin = costs.copied * @weight - most.ceil_div(report_weight)
+  costs.copied * weight - most.ceil_div(report_weight)
+}
+
+// Returns what a report takes from the margin of a rung that holds it. That's no more for the rungs
+// above it.
+inline fn burden_of(class: u32, rate: Int, costs: Costs) -> Int {
+  proved require class > 0, costs.wasted * class <= rate <= class << 22
+  claim is_burden(result, class, rate, costs)
+  claim never panics
+
+  share = (report_weight * rate).ceil_div(class)
+  prove report_weight * rate <= class * share < report_weight * rate + class
+  prove report_weight * costs.wasted <= share and share <= 1 << 30 and share <= report_weight * rate
+  share + report_weight * (costs.copied - costs.wasted)
 }
 
 // Plans for more and more blocks, until one of them can be the floor. The first block always can.
 fn Ladder.lower_floor_until_found(edit self, costs: Costs) -> (u8, Int) {
+  proved require @is_planned(), costs == @rungs.costs
+  claim @is_planned() and @can_be_floor(result.0, result.1)
+  claim never panics
+
   loop {
+    invariant @is_planned()
     decreases @floor
 
     if @best_floor(costs) is some(found) { return found }
@@ -286,6 +593,12 @@ fn Ladder.lower_floor_until_found(edit self, costs: Costs) -> (u8, Int) {
 // Returns the highest floor that has some room to spare, of the blocks that are planned for, and a
 // limit for its rate. The limit shares that room between the rate and the margin.
 fn Ladder.best_floor(self, costs: Costs) -> (u8, Int)? {
+  proved require @is_planned(), costs == @rungs.costs
+  claim if result is some((floor, limit)) { @can_be_floor(floor, limit) } else { @floor > 0 }
+  claim never panics
+
+  proof rungs_are_few(@rungs)
+
   // No rate comes near this, so it leaves room for any.
   var highest = 2 * costs.wasted * @largest(), held = 0
   var found: (u8, Int)? = if @floor == 0 { (0, highest) } else { none }
@@ -296,20 +609,63 @@ fn Ladder.best_floor(self, costs: Costs) -> (u8, Int)? {
   // A higher rate than this would give the smallest class a credit that doesn't fit in an i32.
   highest = min(highest, Int(@class(0)) << 22)
 
+  spec cap = highest
   for below, block in @blocks[..@first / lanes] {
-    for k, class in block.classes {
+    invariant if found is some((floor, limit)) { @can_be_floor(floor, limit) } else { @floor > 0 }
+    invariant held == @weight - @rungs.weight_from(below * lanes)
+    invariant -(1 << 52) <= highest <= cap and is_margin(0, @rungs, below * lanes, highest)
+
+    for k in 0..lanes {
+      invariant held == @weight - @rungs.weight_from(below * lanes + k)
+      invariant -(1 << 52) <= highest <= cap and is_margin(0, @rungs, below * lanes + k, highest)
+
+      spec rung = below * lanes + k
+      proof weights_add_up(@rungs, rung)
       held += block.weights[k]
-      highest =
-        min(highest, class * costs.copied * @weight / held - class * (costs.copied - costs.wasted))
+      own = highest_rate(block.classes[k], held, @weight, costs, proof_only(rung), @rungs)
+      proof slack_reaches_further(@rungs, rung, highest, own)
+      highest = min(highest, own)
     }
 
     floor = u8(below + 1)
     if floor < @floor { continue }
     (added, weight) = @rate(floor, costs)
     rate = added.ceil_div(weight)
+    proof {
+      rate_is_found(rate, @rungs, floor * lanes, @first)
+      rate_covers_first(rate, @rungs, floor * lanes, @first)
+    }
+
+    prove rate <= 3 * cost_limit
     if rate + rate / 16 > highest { break }
-    found = (floor, rate + (highest - rate) / 2)
+    limit = rate + (highest - rate) / 2
+    prove added <= rate * weight <= limit * weight
+    proof rate_is_found(limit, @rungs, floor * lanes, @first)
+    proof lower_rate_has_slack(@rungs, floor * lanes, highest, limit)
+    found = (floor, limit)
   }
 
   found
+}
+
+// Returns the highest rate at which a rung isn't short of slack.
+inline fn highest_rate(
+  class: u32,
+  held: Int,
+  weight: Int,
+  costs: Costs,
+  at: ProofOnly<Int>,
+  rungs: ProofOnly<Rungs>,
+) -> Int {
+  proved require rungs.fit(), costs == rungs.costs, weight == rungs.total(), 0 <= at < rungs.count()
+  proved require class == rungs.class(at), held == held_by(rungs, at)
+  claim slack(rungs, at, result) >= 0 and result >= -(1 << 52)
+  claim never panics
+
+  proof some_is_held(rungs, at)
+  proof rung_is_small(rungs, at, weight)
+  copying = costs.copied * weight * class
+  share = copying / held
+  prove 0 <= share <= cost_limit and share * held <= copying
+  share - Int(class) * (costs.copied - costs.wasted)
 }
