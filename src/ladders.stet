@@ -19,6 +19,7 @@ import ./histograms {
   Bucket, add_report, are_buckets, are_faded, fading_halves, halved, has_class, have_one_more,
   most_weight, report_weight, total_weight, with_weight,
 }
+import ./plans { holding, step_is_outgrown }
 import ./proofs/floors {
   floor_is_safe, held_by, is_margin, is_rate, margin_leaves_slack, rate_covers_first, rate_is_found,
   slack, some_is_held,
@@ -29,10 +30,10 @@ import ./proofs/reports {
   solution_gains, weight_gains, with_report,
 }
 import ./proofs/rungs {
-  Rungs, cost_is_small, cost_limit, intercept_is, is_small, longest, products_are_small,
-  rung_is_small, rungs_are_few, rungs_rise, weights_add_up,
+  Rungs, choice_is_a_rung, cost_is_small, steps_are_the_same, cost_limit, intercept_is, is_small,
+  longest, products_are_small, rung_is_small, rungs_are_few, rungs_rise, weights_add_up,
 }
-import ./size_classes { Length, class_is_smallest, class_of, doubled }
+import ./size_classes { Length, class_is_smallest, class_of, classes_are_spread, doubled, is_class }
 
 pub type Ladder {
   // The histogram and the prices that the ladder stands for.
@@ -129,7 +130,7 @@ inline fn block_of(buckets: [Bucket], at: Int, rungs: ProofOnly<Rungs>) -> Block
 
 // Returns the buckets that have some weight.
 pub fn Ladder.buckets(self) -> List<Bucket> {
-  proved require @is_laid_out(), @blocks.size <= 31
+  proved require @is_laid_out(), @rungs.buckets.size <= 121
   claim result == with_weight(@rungs.buckets)
   claim never panics
 
@@ -151,16 +152,6 @@ pub fn Ladder.buckets(self) -> List<Bucket> {
   buckets
 }
 
-// Adds up `each_cost` of each rung's class, by weight.
-pub fn Ladder.total(self, each_cost: fn(u32) -> Int) -> Int {
-  var total = 0
-  for block in @blocks {
-    for k in 0..lanes { total += block.weights[k] * each_cost(block.classes[k]) }
-  }
-
-  total
-}
-
 pub fn Ladder.largest(self) -> Length {
   proved require @is_laid_out()
   claim result == @rungs.largest()
@@ -169,13 +160,37 @@ pub fn Ladder.largest(self) -> Length {
   @blocks[@blocks.size - 1].classes[lanes - 1]
 }
 
-inline fn Ladder.class(self, at: u8) -> u32 { @blocks[at / lanes].classes[at % lanes] }
+inline fn Ladder.class(self, at: u8) -> u32 {
+  proved require @is_laid_out(), at < @rungs.count()
+  claim result == @rungs.class(at)
+  claim never panics
 
-inline fn Ladder.next(self, at: u8) -> u8 { @blocks[at / lanes].next[at % lanes] }
+  @blocks[at / lanes].classes[at % lanes]
+}
+
+// Returns the step that comes after one, or that one if it's the last.
+inline fn Ladder.next(self, at: u8) -> u8 {
+  proved require @is_solved_from(@first), @is_step(at)
+  claim result == @rungs.choice(at + 1) and result >= at and @is_step(result)
+  claim if result > at { @rungs.class(result) > @rungs.class(at) } else { at + 1 == @rungs.count() }
+  claim never panics
+
+  proof choice_is_a_rung(@rungs, at + 1)
+  proof rungs_rise(@rungs, at, @rungs.choice(at + 1))
+  @blocks[at / lanes].next[at % lanes]
+}
 
 pub fn Ladder.steps(self) -> List<Length> {
+  proved require @is_valid()
+  claim result == @rungs.steps()
+  claim never panics
+
+  proof plan_starts_at_first(self)
   var at = @first, steps: List<Length> = [@first_step]
   while @next(at) > at {
+    invariant @is_step(at) and steps.size <= at + 1
+    invariant steps + @rungs.steps_at(at)[1..] == @rungs.steps()
+
     at = @next(at)
     steps.push(@class(at))
   }
@@ -185,13 +200,25 @@ pub fn Ladder.steps(self) -> List<Length> {
 
 // Returns the plan's first capacity that holds `needed` elements, and the sum of those before it.
 pub inline fn Ladder.climb(self, needed: Length) -> (Length, Int) {
+  proved require @is_valid(), needed <= longest
+  claim needed <= result.0 <= max(@rungs.largest(), 2 * needed) and 0 <= result.1 <= 8 * result.0
+  claim never panics
+
+  proof plan_starts_at_first(self)
+  proof rungs_rise(@rungs, @first, @first)
   var at = @first, capacity: Length = @first_step, copied = 0
   while capacity < needed {
+    invariant @is_step(at) and (capacity == @rungs.class(at) or at + 1 == @rungs.count())
+    invariant is_class(capacity) and capacity <= max(@rungs.largest(), 2 * needed)
+    invariant 0 <= copied <= 8 * capacity
     decreases (255 - Int(at), max(needed - capacity, 0))
 
+    spec outgrown = capacity
     copied += capacity
     next = @next(at)
+    proof rungs_rise(@rungs, next, next)
     capacity = if next > at { @class(next) } else { doubled(capacity) }
+    proof classes_are_spread(outgrown, capacity)
     at = max(at, next)
   }
 
@@ -199,11 +226,21 @@ pub inline fn Ladder.climb(self, needed: Length) -> (Length, Int) {
 }
 
 pub inline fn Ladder.capacity_for(self, needed: Length) -> Length {
+  proved require @is_valid()
+  claim result == holding(@rungs.steps(), needed)
+  claim never panics
+
+  proof plan_starts_at_first(self)
   var at = @first, capacity: Length = @first_step
   while capacity < needed {
+    invariant @is_step(at) and (capacity == @rungs.class(at) or at + 1 == @rungs.count())
+    invariant holding([capacity] + @rungs.steps_at(at)[1..], needed)
+      == holding(@rungs.steps(), needed)
     decreases (255 - Int(at), max(needed - capacity, 0))
 
     next = @next(at)
+    proof step_is_outgrown(capacity, @rungs.steps_at(at)[1..], needed)
+    prove @rungs.steps_at(at)[1..] == if next > at { @rungs.steps_at(next) } else { [] }
     capacity = if next > at { @class(next) } else { doubled(capacity) }
     at = max(at, next)
   }
@@ -213,22 +250,83 @@ pub inline fn Ladder.capacity_for(self, needed: Length) -> Length {
 
 // The histogram's cost if its buffers start with `capacity`, which is at least the first step.
 pub inline fn Ladder.cost_from(self, capacity: Length, costs: Costs) -> i128 {
+  proved require @is_valid(), costs == @rungs.costs, capacity >= @first_step
+  claim 0 <= result <= 1 << 115
+  claim never panics
+
+  proof plan_starts_at_first(self)
   var at = @first
   while @class(at) < capacity and @next(at) > at {
+    invariant @is_step(at)
     decreases 255 - Int(at)
 
     at = @next(at)
   }
 
+  proof rung_is_small(@rungs, at, @weight)
   if @class(at) == capacity { return @cost_at(at, @weight, costs) }
-  if @class(at) < capacity { return i128(capacity) * costs.wasted * @weight }
+  if @class(at) < capacity { return i128(capacity) * (costs.wasted * @weight) }
 
   // The buffers that outgrow the capacity join the plan at this step.
   above = @classes.rank(capacity + 1)
+  proof rank_is_between(@rungs, capacity + 1, @first, at)
   outgrown =
     @blocks[above / lanes].weight_from(above % lanes, proof_only(Int(above) / lanes), @rungs)
-  capacity * (costs.wasted * (@weight - outgrown) + costs.copied * outgrown)
+  proof {
+    rungs_rise(@rungs, above, above)
+    rung_is_small(@rungs, at, outgrown)
+    rung_is_small(@rungs, at, @weight - outgrown)
+  }
+
+  i128(capacity) * (costs.wasted * (@weight - outgrown) + costs.copied * outgrown)
     + @cost_at(at, outgrown, costs)
+}
+
+// The histogram's cost by plain doubling.
+pub fn Ladder.cost_by_doubling(self, start: u32, costs: Costs) -> Int {
+  spec largest = max(@rungs.largest(), start)
+
+  proved require @is_valid(), is_small(@weight, largest, costs)
+  claim 0 <= result <= 2 * cost_limit
+  claim never panics
+
+  spec dearest = 2 * (max(largest, 1) * max(costs.copied + costs.wasted, 1))
+  var total = 0
+  for at, block in @blocks {
+    invariant 0 <= total <= (@weight - @rungs.weight_from(at * lanes)) * dearest
+
+    for k in 0..lanes {
+      invariant 0 <= total <= (@weight - @rungs.weight_from(at * lanes + k)) * dearest
+
+      spec rung = at * lanes + k
+      proof rungs_rise(@rungs, rung, rung)
+      proof weights_add_up(@rungs, rung)
+      prove block.classes[k] == @rungs.class(rung) and block.weights[k] == @rungs.weight(rung)
+      (capacity, copied) = by_doubling(start, block.classes[k])
+      cost = costs.copied * copied + costs.wasted * capacity
+      prove 0 <= cost <= (costs.copied + costs.wasted) * (2 * largest) <= dearest
+      prove 0 <= block.weights[k] * cost <= block.weights[k] * dearest
+      prove @rungs.weight_from(rung + 1) * dearest >= 0
+      total += block.weights[k] * cost
+    }
+  }
+
+  prove @rungs.weight_from(@rungs.count()) * dearest >= 0
+  total
+}
+
+// Returns the capacity that holds `length`, doubling from `start`, and the sum of those before it.
+pub inline fn by_doubling(start: u32, length: Length) -> (Int, Int) {
+  require length <= longest
+  claim length <= result.0 <= max(start, 2 * length) and 0 <= result.1 <= result.0
+  claim never panics
+
+  if length <= start { return (start, 0) }
+  from = max(Int(start), 1)
+  close = from << (length.bit_width() - from.bit_width())
+  prove from <= close <= 2 * length and length <= 2 * close
+  capacity = if close < length { 2 * close } else { close }
+  (capacity, capacity - from)
 }
 
 // The cost of the buffers that start at a rung, given their weight.

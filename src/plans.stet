@@ -63,10 +63,18 @@ pub spec fn Buffer.has_copied_little(self) -> Bool {
 }
 
 // What `capacity_for` returns.
-pub spec fn Plan.holding(self, needed: Length) -> Length {
+pub spec fn Plan.holding(self, needed: Length) -> Length { holding(@steps, needed) }
+
+pub spec fn holding(steps: [Length], needed: Length) -> Length {
   claim result >= needed
 
-  @steps.first_where(step => step >= needed) else doubled_to(@steps[@steps.size - 1], needed)
+  steps.first_where(step => step >= needed) else doubled_to(steps.last() else 0, needed)
+}
+
+pub proof fn step_is_outgrown(step: Length, rest: [Length], needed: Length) {
+  require step < needed
+  claim holding([step] + rest, needed)
+    == holding(if rest.is_empty() { [doubled(step)] } else { rest }, needed)
 }
 
 spec fn doubled_to(capacity: Length, needed: Length) -> Length {

@@ -3,7 +3,7 @@
 
 import ./costs { Costs }
 import ./histograms { Bucket, Histogram, report_weight }
-import ./ladders { Ladder, weight_limit }
+import ./ladders { Ladder, by_doubling, weight_limit }
 import ./proofs/rungs { longest }
 import ./savings { Elements, Savings }
 import ./sites { Settings, Site }
@@ -108,10 +108,7 @@ fn QuickSite.review(edit self, length: Length, settings: Settings) -> Bool {
 
 fn QuickSite.finish_review(edit self, settings: Settings) {
   @review_after = min(settings.half_life - @reports_since_fading, @spare_reports(0, settings.costs))
-  @doubling_cost = @ladder.total(class => {
-    (capacity, copied) = by_doubling(@doubling_start, class)
-    settings.costs.copied * copied + settings.costs.wasted * capacity
-  })
+  @doubling_cost = @ladder.cost_by_doubling(@doubling_start, settings.costs)
 }
 
 // Returns how many more reports the ladder can take, if one of them is of this class.
@@ -130,17 +127,6 @@ inline fn QuickSite.charge(edit self, length: Length) {
   @recent.capacity += capacity
   @recent.doubling_copied += doubling_copied
   @recent.doubling_capacity += doubling_capacity
-}
-
-// Returns the capacity that holds `length`, doubling from `start`, and the sum of those before it.
-inline fn by_doubling(start: u32, length: Length) -> (Int, Int) {
-  require length <= longest
-
-  if length <= start { return (start, 0) }
-  from = max(Int(start), 1)
-  close = from << (length.bit_width() - from.bit_width())
-  capacity = if close < length { 2 * close } else { close }
-  (capacity, capacity - from)
 }
 
 pub inline fn QuickSite.should_keep(self, capacity: Length, settings: Settings) -> Bool {

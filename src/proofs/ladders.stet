@@ -383,3 +383,46 @@ proof fn slack_reaches_further(rungs: Rungs, at: Int, rate: Int, own: Int) {
   some_is_held(rungs, at)
   prove held_by(rungs, at) * min(rate, own) <= held_by(rungs, at) * own
 }
+
+// Whether the plan could have a step at a rung. Of the last bucket's rungs, it only uses the last.
+spec fn Ladder.is_step(self, at: Int) -> Bool {
+  @first <= at < @rungs.count() and (at + 1 < @rungs.buckets.size or at + 1 == @rungs.count())
+}
+
+proof fn plan_starts_at_first(ladder: Ladder) {
+  require ladder.is_valid()
+  claim ladder.is_step(ladder.first) and ladder.rungs.steps_at(ladder.first) == ladder.rungs.steps()
+  claim ladder.rungs.count() <= 124 and ladder.rungs.largest() <= longest
+
+  rungs_are_few(ladder.rungs)
+  choice_is_a_rung(ladder.rungs, 0)
+  steps_are_the_same(ladder.rungs, 0)
+}
+
+// What a valid ladder's readers can rely on.
+pub proof fn ladder_is_sound(ladder: Ladder) {
+  require ladder.is_valid()
+
+  rungs = ladder.rungs
+  claim rungs.fit() and ladder.is_laid_out() and rungs.largest() <= longest
+  claim 0 < rungs.buckets.size <= 121 and are_buckets(rungs.buckets)
+  claim with_weight(rungs.buckets) == rungs.buckets
+  claim ladder.weight == total_weight(rungs.buckets) and 0 < ladder.weight <= cost_limit
+  claim rungs.steps().size > 0 and ladder.first_step == rungs.steps()[0]
+
+  rungs_are_few(rungs)
+  buckets_are_rungs(rungs)
+  plan_starts_at_first(ladder)
+}
+
+proof fn rank_is_between(rungs: Rungs, length: Length, low: Int, high: Int) {
+  require rungs.fit(), low >= 0, high >= 0, rungs.class(low) < length <= rungs.class(high)
+
+  rank = classes_of(rungs.buckets).count(class => class < length)
+  claim low < rank < rungs.buckets.size
+
+  rungs_are_few(rungs)
+  rank_is_position(rungs, length)
+  rung_is_bucket(rungs, low)
+  rung_is_bucket(rungs, high)
+}

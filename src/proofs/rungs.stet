@@ -88,6 +88,8 @@ pub spec fn Rungs.beats(self, step: Int, other: Int, weight: Int) -> Bool {
   @cost(step, weight) + Int(step < other) <= @cost(other, weight)
 }
 
+pub spec fn Rungs.steps(self) -> [Length] { recurrence.steps_from(@buckets, @costs, 0) }
+
 // The steps that start at a rung.
 pub spec fn Rungs.steps_at(self, at: Int) -> [Length] {
   claim result.size > 0 and result[0] == @class(at)
