@@ -167,6 +167,18 @@ pub spec fn with_weight(buckets: [Bucket]) -> [Bucket] {
   buckets.filter(bucket => bucket.weight > 0)
 }
 
+pub proof fn report_has_a_bucket(
+  counts: Counts,
+  earlier: Counts,
+  length: Length,
+  half_life: HalfLife,
+) {
+  require counts.follow(earlier, length, half_life)
+  claim has_class(counts.buckets, class_of(length))
+
+  prove weight_of(counts.buckets, class_of(length)) >= report_weight
+}
+
 pub proof fn fading_halves(buckets: [Bucket]) {
   require are_buckets(buckets)
   claim are_faded(with_weight(halved(buckets)), buckets)

@@ -67,6 +67,7 @@ pub spec fn Plan.holding(self, needed: Length) -> Length { holding(@steps, neede
 
 pub spec fn holding(steps: [Length], needed: Length) -> Length {
   claim result >= needed
+  claim steps.is_empty() or steps.has(result) or result < 2 * needed
 
   steps.first_where(step => step >= needed) else doubled_to(steps.last() else 0, needed)
 }
@@ -79,6 +80,7 @@ pub proof fn step_is_outgrown(step: Length, rest: [Length], needed: Length) {
 
 spec fn doubled_to(capacity: Length, needed: Length) -> Length {
   claim result >= needed
+  claim capacity >= needed or result < 2 * needed
   decreases max(needed - capacity, 0)
 
   if capacity >= needed {

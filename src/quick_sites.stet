@@ -1,13 +1,22 @@
 // A site in a form that's quick to update. It gives exactly the answers of a plain Site, for as
 // long as its numbers are small enough for a Ladder.
 
+part proofs/quick_sites
+
 import ./costs { Costs }
-import ./histograms { Bucket, Histogram, report_weight }
-import ./ladders { Ladder, by_doubling, weight_limit }
-import ./proofs/rungs { longest }
+import ./histograms {
+  Bucket, Counts, Histogram, are_buckets, fading_halves, no_counts, report_weight, total_weight,
+}
+import ./ladders { Ladder, buckets_fit, by_doubling, ladder_is_sound, less_is_small, weight_limit }
+import ./proofs/rungs { Rungs, cost_limit, is_small, longest, products_are_small }
 import ./savings { Elements, Savings }
 import ./sites { Settings, Site }
 import ./size_classes { Length, class_of }
+
+// A site whose lifetime totals are beyond these is left to the plain form, so they can't overflow
+// here.
+const most_reports = 1 << 61
+const most_elements: i128 = 1 << 100
 
 // Some buffers' totals. They're small enough for Ints, as long as the ladder's costs are.
 data Tally {
@@ -37,62 +46,150 @@ pub type QuickSite {
   doubling: Elements,
 }
 
+pub spec fn QuickSite.counts(self) -> Counts {
+  Counts {
+    buckets: @ladder.rungs.buckets,
+    reports_since_fading: @reports_since_fading + @recent.buffers,
+  }
+}
+
 // Returns a site that has had one report, or none if its numbers would be too large.
 pub fn QuickSite.new(length: Length, settings: Settings) -> QuickSite? {
+  claim if result is some(quick) {
+    quick.is_valid(settings) and quick.counts().follow(no_counts(), length, settings.half_life)
+  }
+
+  claim never panics
+
   (class, start) = (class_of(length), class_of(settings.doubling_start))
   if report_weight > weight_limit(max(class, start), settings.costs) { return none }
+  buckets = [Bucket { class, weight: report_weight }]
+  proof buckets_are_light(buckets, max(class, start), settings.costs)
 
   // The advice for a site with no reports is to double.
   (capacity, copied) = by_doubling(u32(start), length)
   usage = Elements {}.plus(copied, capacity - length)
   var quick = QuickSite {
     doubling_start: u32(start),
-    ladder: Ladder.of([Bucket { class, weight: report_weight }], settings.costs),
+    ladder: Ladder.of(buckets, settings.costs),
     reports_since_fading: 1,
     reports: 1,
     recommended: usage,
     doubling: usage,
   }
 
+  proof ladder_is_sound(quick.ladder)
+  proof less_is_small(
+    report_weight,
+    max(class, start),
+    settings.costs,
+    report_weight,
+    quick.largest(),
+  )
   quick.finish_review(settings)
   quick
 }
 
 // Returns none if the site has no reports, or its numbers are too large.
 pub fn QuickSite.of(site: Site) -> QuickSite? {
-  (buckets, costs) = (site.histogram.buckets, site.settings.costs)
-  limit = weight_limit(max((try buckets.last()).class, site.doubling.first()), costs)
-  if limit == 0 or buckets.sum(bucket => bucket.weight) > limit { return none }
+  claim if result is some(quick) {
+    quick.is_valid(site.settings) and quick.counts() == site.histogram.counts()
+  }
 
+  claim never panics
+
+  (buckets, costs) = (site.histogram.buckets, site.settings.costs)
+  (recommended, doubling) = (site.recommended_usage.elements(), site.doubling_usage.elements())
+  largest = max((try buckets.last()).class, site.doubling.first())
+  if site.histogram.weight() > weight_limit(largest, costs) { return none }
+  if not has_room(site.reports, recommended, doubling) { return none }
+
+  proof buckets_are_light(buckets, largest, costs)
   var quick = QuickSite {
     doubling_start: u32(site.doubling.first()),
     ladder: Ladder.of(buckets, costs),
     reports_since_fading: site.histogram.reports_since_fading,
     reports: site.reports,
-    recommended: site.recommended_usage.elements(),
-    doubling: site.doubling_usage.elements(),
+    recommended,
+    doubling,
   }
 
+  proof ladder_is_sound(quick.ladder)
+  proof less_is_small(quick.ladder.weight, largest, costs, quick.ladder.weight, quick.largest())
   quick.finish_review(site.settings)
   quick
 }
 
+fn has_room(reports: Int, recommended: Elements, doubling: Elements) -> Bool {
+  0 <= reports <= most_reports
+    and recommended.are_within(most_elements)
+    and doubling.are_within(most_elements)
+}
+
 pub fn QuickSite.plain(self, settings: Settings) -> Site {
+  proved require @is_valid(settings)
+  claim result.settings == settings and result.histogram.counts() == @counts()
+  claim never panics
+
+  proof ladder_is_sound(@ladder)
   histogram = Histogram.of(@ladder.buckets(), @reports_since_fading + @recent.buffers)
-  Site.of(settings, histogram, @savings(settings.costs))
+  Site.of(settings, histogram, @savings(settings))
 }
 
 // Returns false, and changes nothing, if the report would make the site's numbers too large.
 pub inline fn QuickSite.record(edit self, length: Length, settings: Settings) -> Bool {
+  proved require @is_valid(settings)
+  claim @is_valid(settings)
+  claim if result {
+    @counts().follow((old self).counts(), length, settings.half_life)
+  } else {
+    identical(self, old self)
+  }
+
+  claim never panics
+
+  proof site_is_sound(self, settings)
   if length > longest or @recent.buffers >= @review_after { return @review(length, settings) }
   at = @ladder.find(length) else return @review(length, settings)
   @charge(length)
+  proof less_is_small(
+    (old self).final_weight(),
+    @largest(),
+    settings.costs,
+    @ladder.weight + report_weight,
+    @ladder.rungs.largest(),
+  )
+
   @ladder.add(at, settings.costs)
+  proof ladder_is_sound(@ladder)
   true
 }
 
 fn QuickSite.review(edit self, length: Length, settings: Settings) -> Bool {
-  if @spare_reports(class_of(length), settings.costs) < 1 { return false }
+  proved require @is_valid(settings)
+  claim @is_valid(settings)
+  claim if result {
+    @counts().follow((old self).counts(), length, settings.half_life)
+  } else {
+    identical(self, old self)
+  }
+
+  claim never panics
+
+  proof site_is_sound(self, settings)
+  if not has_room(@reports, @recommended, @doubling) { return false }
+  spare = @spare_reports(class_of(length), settings.costs)
+  if spare < 1 { return false }
+
+  spec weight = @ladder.weight + spare * report_weight
+  spec largest = max(@largest(), class_of(length))
+  proof less_is_small(
+    weight,
+    largest,
+    settings.costs,
+    @ladder.weight + report_weight,
+    max(@ladder.rungs.largest(), class_of(length)),
+  )
 
   is_fading = @reports_since_fading + @recent.buffers >= settings.half_life
   @charge(length)
@@ -101,24 +198,66 @@ fn QuickSite.review(edit self, length: Length, settings: Settings) -> Bool {
   (@recommended, @doubling) = @usage()
   @recent = Tally {}
 
+  proof fading_halves(@ladder.rungs.buckets)
   @ladder.fade_and_add(is_fading, length, settings.costs)
+  proof ladder_is_sound(@ladder)
+  proof less_is_small(weight, largest, settings.costs, @ladder.weight, @largest())
+  prove @counts().follow((old self).counts(), length, settings.half_life)
   @finish_review(settings)
   true
 }
 
 fn QuickSite.finish_review(edit self, settings: Settings) {
+  proved require @has_settings(settings), @has_totals(), @recent == Tally {}
+  proved require is_small(@ladder.weight, @largest(), settings.costs)
+  claim @is_valid(settings)
+  claim never panics
+
+  proof ladder_is_sound(@ladder)
   @review_after = min(settings.half_life - @reports_since_fading, @spare_reports(0, settings.costs))
+  proof less_is_small(
+    @ladder.weight + @spare_reports(0, settings.costs) * report_weight,
+    @largest(),
+    settings.costs,
+    @final_weight(),
+    @largest(),
+  )
+
   @doubling_cost = @ladder.cost_by_doubling(@doubling_start, settings.costs)
 }
 
 // Returns how many more reports the ladder can take, if one of them is of this class.
 fn QuickSite.spare_reports(self, class: Length, costs: Costs) -> Int {
-  largest = max(max(@ladder.largest(), class), @doubling_start)
-  (weight_limit(largest, costs) - @ladder.weight) / report_weight
+  spec size = max(@largest(), class)
+
+  proved require @ladder.is_valid()
+  claim if result > 0 or is_small(@ladder.weight, size, costs) {
+    result >= 0 and is_small(@ladder.weight + result * report_weight, size, costs)
+  }
+
+  claim never panics
+
+  proof ladder_is_sound(@ladder)
+  limit = weight_limit(max(max(@ladder.largest(), class), @doubling_start), costs)
+  spare = (limit - @ladder.weight) / report_weight
+  proof if limit >= @ladder.weight {
+    less_is_small(limit, size, costs, @ladder.weight + spare * report_weight, size)
+  } else if is_small(@ladder.weight, size, costs) {
+    less_is_small(@ladder.weight, size, costs, limit + 1, size)
+  }
+
+  spare
 }
 
 // Counts a buffer, with what it would have copied and ended with by today's plan and by doubling.
 inline fn QuickSite.charge(edit self, length: Length) {
+  proved require @ladder.is_valid(), length <= longest, @recent.is_within(1 << 45)
+  claim @recent.is_within(1 << 46) and @recent.buffers == old @recent.buffers + 1
+  claim @recent.capacity <= old @recent.capacity + 2 * max(@largest(), length)
+  claim @recent.doubling_capacity <= old @recent.doubling_capacity + 2 * max(@largest(), length)
+  claim never panics
+
+  proof ladder_is_sound(@ladder)
   (capacity, copied) = @ladder.climb(length)
   (doubling_capacity, doubling_copied) = by_doubling(@doubling_start, length)
   @recent.buffers += 1
@@ -130,29 +269,47 @@ inline fn QuickSite.charge(edit self, length: Length) {
 }
 
 pub inline fn QuickSite.should_keep(self, capacity: Length, settings: Settings) -> Bool {
+  proved require @is_valid(settings)
+  claim if capacity > settings.retention_limit { not result }
+  claim never panics
+
   if capacity > settings.retention_limit or capacity < max(@ladder.first_step, 1) { return false }
 
   // Starting from the first step is following the plan, which is never dearer than doubling.
-  capacity == @ladder.first_step or @is_cheap_start(capacity, settings.costs)
+  capacity == @ladder.first_step or @is_cheap_start(capacity, settings)
 }
 
-fn QuickSite.is_cheap_start(self, capacity: Length, costs: Costs) -> Bool {
+fn QuickSite.is_cheap_start(self, capacity: Length, settings: Settings) -> Bool {
+  proved require @is_valid(settings), capacity >= @ladder.first_step
+  claim never panics
+
+  proof site_is_sound(self, settings)
   capacity >= @ladder.capacity_for(1)
-    and @ladder.cost_from(capacity, costs) <= @cost_by_doubling(costs)
+    and @ladder.cost_from(capacity, settings.costs) <= @cost_by_doubling(settings)
 }
 
-inline fn QuickSite.cost_by_doubling(self, costs: Costs) -> Int {
+inline fn QuickSite.cost_by_doubling(self, settings: Settings) -> Int {
+  proved require @is_valid(settings)
+  claim result >= 0
+  claim never panics
+
+  proof site_is_sound(self, settings)
+  costs = settings.costs
   recent_cost = costs.copied * @recent.doubling_copied + costs.wasted * @recent.doubling_capacity
   @doubling_cost + report_weight * recent_cost
 }
 
-pub fn QuickSite.savings(self, costs: Costs) -> Savings {
+pub fn QuickSite.savings(self, settings: Settings) -> Savings {
+  proved require @is_valid(settings)
+  claim never panics
+
+  proof site_is_sound(self, settings)
   (recommended, doubling) = @usage()
-  saving = @cost_by_doubling(costs) - @ladder.cost_from(@ladder.first_step, costs)
+  saving = @cost_by_doubling(settings) - @ladder.cost_from(@ladder.first_step, settings.costs)
   Savings {
     buffers: @reports + @recent.buffers,
-    recommended: recommended.priced(costs),
-    doubling: doubling.priced(costs),
+    recommended: recommended.priced(settings.costs),
+    doubling: doubling.priced(settings.costs),
     expected_per_buffer: F64(saving) / F64(@ladder.weight),
   }
 }

@@ -31,6 +31,10 @@ pub fn Elements.plus(self, copied: Int, wasted: Int) -> Elements {
   Elements { copied: @copied + copied, wasted: @wasted + wasted }
 }
 
+pub fn Elements.are_within(self, most: i128) -> Bool {
+  0 <= @copied <= most and 0 <= @wasted <= most
+}
+
 pub fn Elements.priced(self, costs: Costs) -> Usage {
   proved require 0 <= @copied <= 1 << 105, 0 <= @wasted <= 1 << 105
 

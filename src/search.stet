@@ -42,11 +42,9 @@ pub fn cheapest_plan(buckets: [Bucket], costs: Costs) -> Plan {
 pub proof fn steps_are_best(plan: Plan, buckets: [Bucket], costs: Costs) {
   require in_order(buckets), buckets.size > 0, plan.steps == steps_from(buckets, costs, 0)
   claim is_cheapest(plan, buckets, costs) and wins_ties(plan, buckets, costs)
-  claim every step in plan.steps { has_class(buckets, step) }
 
   choices_are_cheapest(buckets, plan, costs)
   choices_win_ties(buckets, plan, costs)
-  choices_are_classes(buckets, costs, 0)
 }
 
 // No other plan costs less on these buckets, whatever capacity its buffers start with.

@@ -8,7 +8,7 @@ import ./histograms { Bucket, HalfLife, Histogram, are_buckets, has_class, no_co
 import ./plans { Plan, plain_doubling }
 import ./proofs/recurrence { steps_from }
 import ./savings { Savings, Usage }
-import ./search { cheapest_plan, is_cheapest, steps_are_best, wins_ties }
+import ./search { cheapest_plan, choices_are_classes, is_cheapest, steps_are_best, wins_ties }
 import ./size_classes { Length, class_of }
 
 pub data Settings {
@@ -58,13 +58,19 @@ pub spec fn is_known_size(capacity: Int, buckets: [Bucket], settings: Settings) 
   }
 }
 
+pub proof fn steps_are_known(buckets: [Bucket], settings: Settings) {
+  claim every step in steps_for(buckets, settings) { is_known_size(step, buckets, settings) }
+
+  choices_are_classes(buckets, settings.costs, 0)
+}
+
 // What follows from having those steps.
 pub proof fn plan_keeps_the_rules(plan: Plan, buckets: [Bucket], settings: Settings) {
   require are_buckets(buckets), plan.steps == steps_for(buckets, settings)
   claim is_cheapest(plan, buckets, settings.costs) and wins_ties(plan, buckets, settings.costs)
-  claim every step in plan.steps { is_known_size(step, buckets, settings) }
   claim plan.is_of_classes()
 
+  steps_are_known(buckets, settings)
   if buckets.size > 0 { steps_are_best(plan, buckets, settings.costs) }
 }
 

@@ -1,28 +1,53 @@
 // A site that has reports. It's in the quick form whenever its numbers are small enough.
 
+import ./histograms { Counts, are_buckets, no_counts }
+import ./ladders { ladder_is_sound }
+import ./plans { holding }
 import ./quick_sites { QuickSite }
-import ./savings { Savings }
-import ./sites { Settings, Site }
+import ./savings { Savings, Usage }
+import ./sites { Settings, Site, one_more, steps_for }
 import ./size_classes { Length }
 
 pub type TrackedSite = quick(QuickSite) | plain(Box<Site>)
 
+pub spec fn TrackedSite.is_valid(self, settings: Settings) -> Bool {
+  match self {
+    :quick(site) => site.is_valid(settings)
+    :plain(site) => site.settings == settings
+  }
+}
+
+pub spec fn TrackedSite.counts(self) -> Counts {
+  match self {
+    :quick(site) => site.counts()
+    :plain(site) => site.histogram.counts()
+  }
+}
+
+pub proof fn site_has_buckets(site: TrackedSite, settings: Settings) {
+  require site.is_valid(settings)
+  claim are_buckets(site.counts().buckets)
+
+  if site is :quick(quick) { ladder_is_sound(quick.ladder) }
+}
+
 // Returns a site that has had one report.
 pub fn TrackedSite.new(length: Length, settings: Settings) -> TrackedSite {
+  claim result.is_valid(settings)
+    and result.counts().follow(no_counts(), length, settings.half_life)
+  claim never panics except [one_more, Usage.add]
+
   if QuickSite.new(length, settings) is some(quick) { return :quick(quick) }
   var site = Site.new(settings)
   site.record(length)
   :plain(Box.of(site))
 }
 
-pub fn TrackedSite.plain_form(self, settings: Settings) -> Site {
-  match self {
-    :quick(site) => site.plain(settings)
-    :plain(site) => site.value
-  }
-}
-
 pub inline fn TrackedSite.record(edit self, length: Length, settings: Settings) {
+  proved require @is_valid(settings)
+  claim @is_valid(settings) and @counts().follow((old self).counts(), length, settings.half_life)
+  claim never panics except [one_more, Usage.add]
+
   if edit self is :quick(site) {
     if site.record(length, settings) { return }
   }
@@ -31,6 +56,10 @@ pub inline fn TrackedSite.record(edit self, length: Length, settings: Settings) 
 }
 
 fn TrackedSite.record_plainly(edit self, length: Length, settings: Settings) {
+  proved require @is_valid(settings)
+  claim @is_valid(settings) and @counts().follow((old self).counts(), length, settings.half_life)
+  claim never panics except [one_more, Usage.add]
+
   if self is :quick(site) { self = :plain(Box.of(site.plain(settings))) }
   if edit self is :plain(site) {
     site.value.record(length)
@@ -38,14 +67,26 @@ fn TrackedSite.record_plainly(edit self, length: Length, settings: Settings) {
   }
 }
 
-pub inline fn TrackedSite.initial_capacity(self) -> Length {
+pub inline fn TrackedSite.initial_capacity(self, settings: ProofOnly<Settings>) -> Length {
+  proved require @is_valid(settings)
+  claim result == steps_for(@counts().buckets, settings)[0]
+
+  proof if self is :quick(site) { ladder_is_sound(site.ladder) }
   match self {
     :quick(site) => site.ladder.first_step
     :plain(site) => site.plan.first()
   }
 }
 
-pub inline fn TrackedSite.next_capacity(self, needed: Length) -> Length {
+pub inline fn TrackedSite.next_capacity(
+  self,
+  needed: Length,
+  settings: ProofOnly<Settings>,
+) -> Length {
+  proved require @is_valid(settings)
+  claim result == holding(steps_for(@counts().buckets, settings), needed)
+  claim never panics
+
   match self {
     :quick(site) => site.ladder.capacity_for(needed)
     :plain(site) => site.plan.capacity_for(needed)
@@ -53,6 +94,10 @@ pub inline fn TrackedSite.next_capacity(self, needed: Length) -> Length {
 }
 
 pub inline fn TrackedSite.should_keep(self, capacity: Length, settings: Settings) -> Bool {
+  proved require @is_valid(settings)
+  claim if capacity > settings.retention_limit { not result }
+  claim never panics
+
   match self {
     :quick(site) => site.should_keep(capacity, settings)
     :plain(site) => site.should_keep(capacity)
@@ -60,13 +105,20 @@ pub inline fn TrackedSite.should_keep(self, capacity: Length, settings: Settings
 }
 
 pub fn TrackedSite.savings(self, settings: Settings) -> Savings {
+  proved require @is_valid(settings)
+  claim never panics
+
   match self {
-    :quick(site) => site.savings(settings.costs)
+    :quick(site) => site.savings(settings)
     :plain(site) => site.savings()
   }
 }
 
-pub fn TrackedSite.steps(self) -> List<Length> {
+pub fn TrackedSite.steps(self, settings: ProofOnly<Settings>) -> List<Length> {
+  proved require @is_valid(settings)
+  claim result == steps_for(@counts().buckets, settings)
+  claim never panics
+
   match self {
     :quick(site) => site.ladder.steps()
     :plain(site) => site.plan.steps

@@ -3,6 +3,13 @@
 import random { Rng }
 import ./costs { Costs }
 
+fn TrackedSite.plain_form(self, settings: Settings) -> Site {
+  match self {
+    :quick(site) => site.plain(settings)
+    :plain(site) => site.value
+  }
+}
+
 // Returns the number of reports after which the site was in the quick form.
 fn expect_same_answers(settings: Settings, lengths: [Length], probes: [Length]) -> Int {
   first = lengths.first() else return 0
@@ -11,13 +18,13 @@ fn expect_same_answers(settings: Settings, lengths: [Length], probes: [Length]) 
     plain.record(length)
     if at > 0 { tracked.record(length, settings) }
     quick_count += Int(tracked is :quick(_))
-    expect tracked.steps() == plain.plan.steps
-    expect tracked.initial_capacity() == plain.plan.first()
+    expect tracked.steps(proof_only(settings)) == plain.plan.steps
+    expect tracked.initial_capacity(proof_only(settings)) == plain.plan.first()
     expect tracked.savings(settings) == plain.savings()
 
     probe = probes.get(at % max(probes.size, 1)) else 0
     for size in [length, plain.plan.capacity_for(length), probe] {
-      expect tracked.next_capacity(size) == plain.plan.capacity_for(size)
+      expect tracked.next_capacity(size, proof_only(settings)) == plain.plan.capacity_for(size)
       expect tracked.should_keep(size, settings) == plain.should_keep(size)
     }
   }

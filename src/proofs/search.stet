@@ -241,7 +241,7 @@ proof fn choices_win_ties(buckets: [Bucket], plan: Plan, costs: Costs) {
   }
 }
 
-proof fn choices_are_classes(buckets: [Bucket], costs: Costs, from: Int) {
+pub proof fn choices_are_classes(buckets: [Bucket], costs: Costs, from: Int) {
   require 0 <= from
   claim every step in steps_from(buckets, costs, from) { has_class(buckets, step) }
   decreases max(buckets.size - from, 0)

@@ -1,0 +1,75 @@
+// What's true of a quick site between calls, and why its numbers fit in Ints.
+
+part of quick_sites
+
+pub spec fn QuickSite.is_valid(self, settings: Settings) -> Bool {
+  @has_settings(settings)
+    and @has_totals()
+    and 0 <= @doubling_cost <= 2 * cost_limit
+    and @recent.buffers <= @review_after <= settings.half_life - @reports_since_fading
+    and is_small(@final_weight(), @largest(), settings.costs)
+    and @recent.buffers * report_weight <= @ladder.weight
+    and @recent.is_within(@recent.buffers * 2 * max(@largest(), 1))
+}
+
+spec fn QuickSite.has_settings(self, settings: Settings) -> Bool {
+  @ladder.is_valid()
+    and @ladder.rungs.costs == settings.costs
+    and @doubling_start == class_of(settings.doubling_start)
+    and @reports_since_fading >= 0
+    and @counts().fit(settings.half_life)
+}
+
+// A review only goes ahead if the totals have room, and adds far less than that again.
+spec fn QuickSite.has_totals(self) -> Bool {
+  0 <= @reports <= 2 * most_reports
+    and @recommended.are_within(2 * most_elements)
+    and @doubling.are_within(2 * most_elements)
+}
+
+// The largest capacity that the ladder has, or that doubling starts with.
+spec fn QuickSite.largest(self) -> Int { max(@ladder.rungs.largest(), @doubling_start) }
+
+// What the ladder will weigh when its next review is due.
+spec fn QuickSite.final_weight(self) -> Int {
+  @ladder.weight + (@review_after - @recent.buffers) * report_weight
+}
+
+spec fn Tally.is_within(self, most: Int) -> Bool {
+  0 <= @buffers <= most
+    and 0 <= @length <= @capacity <= most
+    and @length <= @doubling_capacity <= most
+    and 0 <= @copied <= 8 * @capacity
+    and 0 <= @doubling_copied <= @doubling_capacity
+}
+
+proof fn site_is_sound(site: QuickSite, settings: Settings) {
+  require site.is_valid(settings)
+
+  (costs, recent, ladder) = (settings.costs, site.recent, site.ladder)
+  claim ladder.rungs.fit() and ladder.is_laid_out() and are_buckets(ladder.rungs.buckets)
+  claim ladder.weight == total_weight(ladder.rungs.buckets)
+  claim recent.is_within(1 << 45)
+  claim 0 <= costs.copied * recent.doubling_copied <= 1 << 45
+  claim 0 <= costs.wasted * recent.doubling_capacity <= 1 << 45
+
+  (weight, largest) = (recent.buffers * report_weight, max(site.largest(), 1))
+  ladder_is_sound(ladder)
+  products_are_small(site.final_weight(), site.largest(), costs, weight, largest)
+  prove costs.copied * recent.doubling_copied <= costs.copied * (recent.buffers * 2 * largest)
+  prove costs.wasted * recent.doubling_capacity <= costs.wasted * (recent.buffers * 2 * largest)
+}
+
+// Buckets that are within the limit for their largest class fit in a ladder.
+proof fn buckets_are_light(buckets: [Bucket], largest: Length, costs: Costs) {
+  require are_buckets(buckets), buckets.size > 0, buckets[buckets.size - 1].class <= largest
+  require total_weight(buckets) <= weight_limit(largest, costs)
+
+  rungs = Rungs { buckets, costs }
+  claim rungs.fit() and rungs.largest() <= largest
+  claim is_small(total_weight(buckets), largest, costs)
+
+  prove total_weight(buckets) >= buckets[0].weight > 0
+  less_is_small(weight_limit(largest, costs), largest, costs, total_weight(buckets), largest)
+  buckets_fit(rungs, total_weight(buckets), largest)
+}
