@@ -3,12 +3,15 @@
 
 pub module
 
-import ./src/costs
+part proofs/presize
+
+import ./src/costs { buffer_cost, total_cost }
 import ./src/histograms { Counts, has_class, no_counts }
 import ./src/name_tables { NameTable }
-import ./src/plans { Plan, holding }
+import ./src/plans { Plan, doubling_goes_on, holding }
 import ./src/savings
-import ./src/sites { Site, is_known_size, steps_are_known, steps_for }
+import ./src/search { is_cheapest, wins_ties }
+import ./src/sites { Site, is_known_size, plan_keeps_the_rules, steps_are_known, steps_for }
 import ./src/size_classes
 import ./src/tracked_sites { TrackedSite, site_has_buckets }
 
@@ -36,7 +39,7 @@ pub type Usage = savings.Usage
 // A site that has no reports gets the advice of `blank`.
 pub type Predictor { sites: NameTable<TrackedSite>, blank: Site }
   claim every _, entry in @sites.entries { entry.value.is_valid(@blank.settings) }
-  claim @blank.histogram.counts() == no_counts()
+  claim @blank.histogram.counts() == no_counts() and @blank == Site.new(@blank.settings)
 
 pub fn Predictor.new(settings: Settings) -> Predictor {
   claim result.settings() == settings
@@ -53,6 +56,7 @@ pub fn Predictor.record(edit self, site: Str, length: Length) {
   claim @counts(site).follow((old self).counts(site), length, @settings().half_life)
   claim has_class(@counts(site).buckets, size_classes.class_of(length))
   claim @differs_only_at(site, old self)
+  claim every other: Text { other == site or @answers_as(old self, other) }
 
   // Those only panic if one of the site's lifetime totals overflows.
   claim never panics except [sites.one_more, savings.Usage.add]
@@ -64,6 +68,7 @@ pub fn Predictor.record(edit self, site: Str, length: Length) {
     @add_site(site, length)
   }
 
+  proof others_answer_the_same(self, old self, site)
   proof histograms.report_has_a_bucket(
     @counts(site),
     (old self).counts(site),
@@ -128,12 +133,32 @@ pub fn Predictor.savings(self, site: Str) -> Savings {
 
 // Returns the capacities that a buffer goes through, smallest first. After the last, it doubles.
 pub fn Predictor.steps(self, site: Str) -> List<Length> {
+  spec buckets = @counts(site).buckets
+  spec prices = @settings().costs
+
+  // On the site's histogram no sequence costs less, and a tie goes to the larger step.
+  claim is_cheapest(Plan { steps: result }, buckets, prices)
+  claim wins_ties(Plan { steps: result }, buckets, prices)
+
+  // So buffers that follow the advice never cost more than by doubling, wherever that starts.
+  claim every start: Length {
+    buckets.sum(
+      bucket => bucket.weight * @cost_by_advice(site, @initial_capacity(site), bucket.class)
+    ) <= buckets.sum(bucket => bucket.weight * cost_by_doubling(prices, start, bucket.class))
+  }
+
   claim result == @sequence(site)
   claim never panics
   claim terminates
 
-  tracked = @sites.get(site) else return @blank.plan.steps
-  tracked.steps(proof_only(@blank.settings))
+  steps = if @sites.get(site) is some(tracked) {
+    tracked.steps(proof_only(@blank.settings))
+  } else {
+    @blank.plan.steps
+  }
+
+  proof advice_is_best(self, site, Plan { steps })
+  steps
 }
 
 // Returns the sites that have reports, in order of name.
@@ -141,11 +166,14 @@ pub fn Predictor.site_names(self) -> List<Text> { @sites.entries.keys().sorted()
 
 // Drops all that's known about a site.
 pub fn Predictor.forget(edit self, site: Str) {
-  claim @sites.value(site) is none and @counts(site) == no_counts()
+  claim @counts(site) == no_counts() and @answers_as(Predictor.new(@settings()), site)
   claim @differs_only_at(site, old self)
+  claim every other: Text { other == site or @answers_as(old self, other) }
   claim never panics
 
   @sites.remove(site)
+  proof same_entry_same_answers(self, Predictor.new(@settings()), site)
+  proof others_answer_the_same(self, old self, site)
 }
 
 // A site's histogram. `new`, `record` and `forget` say exactly what's in it.
@@ -162,16 +190,32 @@ spec fn Predictor.differs_only_at(self, name: Str, earlier: Predictor) -> Bool {
   identical(@blank, earlier.blank) and @sites.differs_only_at(name, earlier.sites)
 }
 
-proof fn sequence_keeps_the_rules(predictor: Predictor, name: Str) {
-  buckets = predictor.counts(name).buckets
-  claim histograms.are_buckets(buckets)
-  claim every step in predictor.sequence(name) {
-    is_known_size(step, buckets, predictor.settings())
-  }
+// Whether every call gives the same answers for a site as another predictor's does.
+spec fn Predictor.answers_as(self, other: Predictor, site: Str) -> Bool {
+  @counts(site) == other.counts(site)
+    and @steps(site) == other.steps(site)
+    and @initial_capacity(site) == other.initial_capacity(site)
+    and identical(@savings(site), other.savings(site))
+    and every size: Length {
+      @next_capacity(site, size) == other.next_capacity(site, size)
+        and @should_keep(site, size) == other.should_keep(site, size)
+    }
+}
 
-  if predictor.sites.value(name) is some(tracked) {
-    site_has_buckets(tracked, predictor.settings())
-  }
+// What it costs to fill a buffer to a length, if it asks `next_capacity` whenever it's full.
+spec fn Predictor.cost_by_advice(self, site: Str, capacity: Length, length: Length) -> Int {
+  decreases max(length - capacity, 0)
 
-  steps_are_known(buckets, predictor.settings())
+  prices = @settings().costs
+  if capacity >= length { return prices.wasted * (capacity - length) }
+  prices.copied * capacity + @cost_by_advice(site, @next_capacity(site, capacity + 1), length)
+}
+
+// The same, if it doubles.
+spec fn cost_by_doubling(prices: Costs, capacity: Length, length: Length) -> Int {
+  decreases max(length - capacity, 0)
+
+  if capacity >= length { return prices.wasted * (capacity - length) }
+  prices.copied * capacity
+    + cost_by_doubling(prices, min(max(2 * capacity, 1), Int.max_value()), length)
 }

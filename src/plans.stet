@@ -78,6 +78,18 @@ pub proof fn step_is_outgrown(step: Length, rest: [Length], needed: Length) {
     == holding(if rest.is_empty() { [doubled(step)] } else { rest }, needed)
 }
 
+// Whether a buffer that has this capacity only doubles from then on.
+pub spec fn Plan.doubles_from(self, capacity: Length) -> Bool {
+  every needed: Length {
+    needed <= capacity or @holding(needed) == doubled_to(capacity, needed)
+  }
+}
+
+pub proof fn doubling_goes_on(plan: Plan, capacity: Length) {
+  require plan.doubles_from(capacity), capacity < Int.max_value()
+  claim plan.holding(capacity + 1) == doubled(capacity) and plan.doubles_from(doubled(capacity))
+}
+
 spec fn doubled_to(capacity: Length, needed: Length) -> Length {
   claim result >= needed
   claim capacity >= needed or result < 2 * needed

@@ -1,0 +1,92 @@
+// Why the calls keep the package's rules, given what's proved of a site.
+
+part of presize
+
+proof fn sequence_keeps_the_rules(predictor: Predictor, name: Str) {
+  buckets = predictor.counts(name).buckets
+  claim histograms.are_buckets(buckets)
+  claim every step in predictor.sequence(name) {
+    is_known_size(step, buckets, predictor.settings())
+  }
+
+  if predictor.sites.value(name) is some(tracked) {
+    site_has_buckets(tracked, predictor.settings())
+  }
+
+  steps_are_known(buckets, predictor.settings())
+}
+
+proof fn advice_is_best(predictor: Predictor, site: Str, plan: Plan) {
+  require plan.steps == predictor.sequence(site)
+
+  (buckets, prices) = (predictor.counts(site).buckets, predictor.settings().costs)
+  first = predictor.initial_capacity(site)
+  claim is_cheapest(plan, buckets, prices) and wins_ties(plan, buckets, prices)
+  claim every start: Length {
+    buckets.sum(bucket => bucket.weight * predictor.cost_by_advice(site, first, bucket.class))
+      <= buckets.sum(bucket => bucket.weight * cost_by_doubling(prices, start, bucket.class))
+  }
+
+  sequence_keeps_the_rules(predictor, site)
+  plan_keeps_the_rules(plan, buckets, predictor.settings())
+  prove every start: Length {
+    buckets.sum(bucket => bucket.weight * predictor.cost_by_advice(site, first, bucket.class))
+      <= buckets.sum(bucket => bucket.weight * cost_by_doubling(prices, start, bucket.class))
+  } by {
+    doubling = Plan { steps: [start] }
+    prove total_cost(buckets, first, plan, prices) <= total_cost(buckets, start, doubling, prices)
+    prove every bucket in buckets {
+      predictor.cost_by_advice(site, first, bucket.class)
+          == buffer_cost(bucket.class, first, plan, prices)
+        and cost_by_doubling(prices, start, bucket.class)
+          == buffer_cost(bucket.class, start, doubling, prices)
+    } by {
+      advice_follows_plan(predictor, site, plan, first, bucket.class)
+      doubling_follows_plan(prices, doubling, start, bucket.class)
+    }
+  }
+}
+
+proof fn advice_follows_plan(
+  predictor: Predictor,
+  site: Str,
+  plan: Plan,
+  capacity: Length,
+  length: Length,
+) {
+  require plan.steps == predictor.sequence(site)
+  claim predictor.cost_by_advice(site, capacity, length)
+    == buffer_cost(length, capacity, plan, predictor.settings().costs)
+  decreases max(length - capacity, 0)
+
+  if capacity < length {
+    prove predictor.next_capacity(site, capacity + 1) == plan.holding(capacity + 1)
+    advice_follows_plan(predictor, site, plan, plan.holding(capacity + 1), length)
+  }
+}
+
+proof fn doubling_follows_plan(prices: Costs, plan: Plan, capacity: Length, length: Length) {
+  require plan.doubles_from(capacity)
+  claim cost_by_doubling(prices, capacity, length) == buffer_cost(length, capacity, plan, prices)
+  decreases max(length - capacity, 0)
+
+  if capacity < length {
+    doubling_goes_on(plan, capacity)
+    doubling_follows_plan(prices, plan, plan.holding(capacity + 1), length)
+  }
+}
+
+proof fn others_answer_the_same(predictor: Predictor, earlier: Predictor, site: Str) {
+  require predictor.differs_only_at(site, earlier)
+  claim every other: Text { other == site or predictor.answers_as(earlier, other) }
+
+  prove every other: Text { other == site or predictor.answers_as(earlier, other) } by {
+    same_entry_same_answers(predictor, earlier, other)
+  }
+}
+
+proof fn same_entry_same_answers(predictor: Predictor, other: Predictor, site: Str) {
+  require identical(predictor.blank, other.blank)
+  require identical(predictor.sites.value(site), other.sites.value(site))
+  claim predictor.answers_as(other, site)
+}
