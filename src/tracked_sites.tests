@@ -99,7 +99,7 @@ test "a site is plain until a huge length has faded" {
   expect expect_same_answers(settings, lengths, [5000]) == 30 - 9 * 2
 }
 
-test "a site turns plain before its weight makes a cost inexact" {
+test "a site turns plain before its weight makes a cost too large" {
   var rng = random.new(1)
   (copied, wasted) = each((1_000_000, 0), (0, 1_000_000), (500_000, 500_000), (999_999, 1))
   settings = Settings {
@@ -129,4 +129,29 @@ test "a few tiny buffers among very large ones" {
   tiny: List<Length> = [1, 2, 3, 4]
   lengths = tiny + List.filled(1000, Length(1 << 23)) + tiny
   expect expect_same_answers(settings, lengths, tiny) == lengths.size
+}
+
+test "a site stays plain if its totals are too large for the quick form" {
+  settings = Settings { costs: Costs { copied: 1_000_000, wasted: 1_000_000 } }
+  (reports, elements) = each((1 << 61, i128(0)), (1, i128(1) << 100))
+  var plain = Site.new(settings)
+  plain.record(100)
+  usage = Usage { copied: elements, wasted: elements, cost: 2_000_000 * elements }
+  totals = Savings {
+    buffers: reports,
+    recommended: usage,
+    doubling: usage,
+    expected_per_buffer: 0.0,
+  }
+
+  plain = Site.of(settings, plain.histogram, totals)
+
+  // Each of these lengths is in a new class, and so brings a review.
+  var tracked = TrackedSite.quick(QuickSite.of(plain) else panic("it has room"))
+  for length in [Length(200), 300, 400] {
+    expect (tracked is :quick(_)) == (length < 400)
+    tracked.record(length, settings)
+    plain.record(length)
+    expect tracked.plain_form(settings) == plain
+  }
 }

@@ -46,15 +46,18 @@ fn Model.cost(self, start: Int, grow: fn(Int) -> Int) -> i128 {
 
 fn double(needed: Int) -> Int { max(1, (needed - 1).checked_mul(2) else Int.max_value()) }
 
-// Tries every next step from every point, with none of the real search's shortcuts.
-fn Model.least_cost(self) -> i128 {
+data Sequence { cost: i128 = 0, steps: List<Length> = [] }
+
+// Tries every next step from every point, with none of the real search's shortcuts. A tie goes to
+// the larger step.
+fn Model.cheapest(self) -> Sequence {
   weights = @weights()
   classes = weights.keys().sorted()
-  var least = List.filled(classes.size + 1, i128(0))
+  var best = List.filled(classes.size + 1, Sequence {})
   for from in reverse 0..classes.size {
-    least[from] = i128.max_value()
+    best[from].cost = i128.max_value()
     for step in from..classes.size {
-      var cost = least[step + 1]
+      var cost = best[step + 1].cost
       for class in classes[from..] {
         cost += i128(weights[class])
           * if class <= classes[step] {
@@ -64,11 +67,13 @@ fn Model.least_cost(self) -> i128 {
           }
       }
 
-      least[from] = min(least[from], cost)
+      if cost <= best[from].cost {
+        best[from] = Sequence { cost, steps: [Length(classes[step])] + best[step + 1].steps }
+      }
     }
   }
 
-  least[0]
+  best[0]
 }
 
 fn expect_agreement(settings: Settings, lengths: [Length], probes: [Length]) {
@@ -86,7 +91,10 @@ fn expect_agreement(settings: Settings, lengths: [Length], probes: [Length]) {
 
   cost = model.cost(predictor.initial_capacity("site"), n => predictor.next_capacity("site", n))
   doubling_cost = model.cost(start, double)
-  expect cost == model.least_cost() and cost <= doubling_cost
+  cheapest = model.cheapest()
+  expect cost == cheapest.cost and cost <= doubling_cost
+  expect predictor.steps("site")
+    == if lengths.is_empty() { [Length(start)] } else { cheapest.steps }
 
   report = predictor.savings("site")
   expect report.buffers == lengths.size
@@ -111,6 +119,15 @@ fn expect_agreement(settings: Settings, lengths: [Length], probes: [Length]) {
 
 test "any settings and lengths" (settings: Settings, lengths: [Length], probes: [Length]) {
   expect_agreement(settings, lengths, probes)
+}
+
+test "every small histogram, where many sequences tie" {
+  costs = Costs { copied: each(0..3), wasted: each(0..3) }
+
+  // One huge report puts the site in its plain form.
+  var lengths: List<Length> = each([], [1 << 40])
+  for class in [0, 1, 2, 4, 6] { lengths += List.filled(each(0..3), Length(class)) }
+  expect_agreement(Settings { costs }, lengths, [])
 }
 
 test "long runs of lengths that are spread over many classes" {
