@@ -59,3 +59,8 @@ pub spec fn buffer_cost(length: Length, start: Length, plan: Plan, costs: Costs)
 pub spec fn total_cost(buckets: [Bucket], start: Length, plan: Plan, costs: Costs) -> Int {
   buckets.sum(bucket => bucket.weight * buffer_cost(bucket.class, start, plan, costs))
 }
+
+// What charging for all of each buffer's final capacity adds to that, whatever the plan is.
+pub spec fn used_cost(buckets: [Bucket], costs: Costs) -> Int {
+  buckets.sum(bucket => costs.wasted * bucket.weight * bucket.class)
+}

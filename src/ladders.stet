@@ -15,6 +15,7 @@ import ./blocks {
 }
 import ./class_sets { ClassSet, classes_of }
 import ./costs { Costs }
+import ./doubling { by_doubling, doubling_cost, total_by_doubling }
 import ./histograms {
   Bucket, add_report, are_buckets, are_faded, fading_halves, halved, has_class, have_one_more,
   most_weight, report_weight, total_weight, with_weight,
@@ -26,8 +27,8 @@ import ./proofs/floors {
 }
 import ./proofs/recurrence
 import ./proofs/reports {
-  first_stays, have_report_at, is_credit, margin_gains, rate_stays, report_fits, report_is_counted,
-  solution_gains, weight_gains, with_report,
+  first_stays, has_gained, have_report_at, is_credit, margin_gains, rate_stays, report_fits,
+  report_is_counted, solution_gains, weight_gains, with_report,
 }
 import ./proofs/rungs {
   Rungs, choice_is_a_rung, cost_is_small, steps_are_the_same, cost_limit, intercept_is, is_small,
@@ -287,15 +288,18 @@ pub fn Ladder.cost_by_doubling(self, start: u32, costs: Costs) -> Int {
   spec largest = max(@rungs.largest(), start)
 
   proved require @is_valid(), is_small(@weight, largest, costs)
+  claim result == total_by_doubling(@rungs.buckets, start, costs)
   claim 0 <= result <= 2 * cost_limit
   claim never panics
 
   spec dearest = 2 * (max(largest, 1) * max(costs.copied + costs.wasted, 1))
   var total = 0
   for at, block in @blocks {
+    invariant total == total_by_doubling(buckets_before(@rungs, at * lanes), start, costs)
     invariant 0 <= total <= (@weight - @rungs.weight_from(at * lanes)) * dearest
 
     for k in 0..lanes {
+      invariant total == total_by_doubling(buckets_before(@rungs, at * lanes + k), start, costs)
       invariant 0 <= total <= (@weight - @rungs.weight_from(at * lanes + k)) * dearest
 
       spec rung = at * lanes + k
@@ -307,26 +311,14 @@ pub fn Ladder.cost_by_doubling(self, start: u32, costs: Costs) -> Int {
       prove 0 <= cost <= (costs.copied + costs.wasted) * (2 * largest) <= dearest
       prove 0 <= block.weights[k] * cost <= block.weights[k] * dearest
       prove @rungs.weight_from(rung + 1) * dearest >= 0
+      prove cost == doubling_cost(@rungs.class(rung), start, costs)
+      proof one_more_doubles(@rungs, rung, start, costs)
       total += block.weights[k] * cost
     }
   }
 
   prove @rungs.weight_from(@rungs.count()) * dearest >= 0
   total
-}
-
-// Returns the capacity that holds `length`, doubling from `start`, and the sum of those before it.
-pub inline fn by_doubling(start: u32, length: Length) -> (Int, Int) {
-  require length <= longest
-  claim length <= result.0 <= max(start, 2 * length) and 0 <= result.1 <= result.0
-  claim never panics
-
-  if length <= start { return (start, 0) }
-  from = max(Int(start), 1)
-  close = from << (length.bit_width() - from.bit_width())
-  prove from <= close <= 2 * length and length <= 2 * close
-  capacity = if close < length { 2 * close } else { close }
-  (capacity, capacity - from)
 }
 
 // The cost of the buffers that start at a rung, given their weight.
@@ -369,6 +361,7 @@ pub inline fn Ladder.add(edit self, at: u8, costs: Costs) {
   proved require @weight + report_weight <= most_weight
   claim @is_valid() and @rungs.costs == costs
   claim have_one_more(@rungs.buckets, old @rungs.buckets, (old @rungs).buckets[at].class)
+  claim has_gained(@rungs.buckets, old @rungs.buckets, at)
   claim @weight == old @weight + report_weight and @rungs.largest() == (old @rungs).largest()
   claim never panics
 
@@ -394,6 +387,7 @@ inline fn Ladder.count(edit self, at: u8) {
   claim @is_laid_out() and have_report_at(@rungs, old @rungs, at)
   claim differ_only_in_weights(@blocks, old @blocks)
   claim have_one_more(@rungs.buckets, old @rungs.buckets, (old @rungs).buckets[at].class)
+  claim has_gained(@rungs.buckets, old @rungs.buckets, at)
   claim @rungs.total() == (old @rungs).total() + report_weight
   claim never panics
 

@@ -90,7 +90,7 @@ pub proof fn doubling_goes_on(plan: Plan, capacity: Length) {
   claim plan.holding(capacity + 1) == doubled(capacity) and plan.doubles_from(doubled(capacity))
 }
 
-spec fn doubled_to(capacity: Length, needed: Length) -> Length {
+pub spec fn doubled_to(capacity: Length, needed: Length) -> Length {
   claim result >= needed
   claim capacity >= needed or result < 2 * needed
   decreases max(needed - capacity, 0)

@@ -4,14 +4,16 @@
 part proofs/quick_sites
 
 import ./costs { Costs }
+import ./doubling { by_doubling, class_doubles_the_same, doubling_cost, total_by_doubling }
 import ./histograms {
   Bucket, Counts, Histogram, are_buckets, fading_halves, no_counts, report_weight, total_weight,
 }
-import ./ladders { Ladder, buckets_fit, by_doubling, ladder_is_sound, less_is_small, weight_limit }
+import ./ladders { Ladder, buckets_fit, ladder_is_sound, less_is_small, weight_limit }
+import ./proofs/reports { has_gained }
 import ./proofs/rungs { Rungs, cost_limit, is_small, longest, products_are_small }
 import ./savings { Elements, Savings }
 import ./sites { Settings, Site }
-import ./size_classes { Length, class_of }
+import ./size_classes { Length, class_of, is_class }
 
 // A site whose lifetime totals are beyond these is left to the plain form, so they can't overflow
 // here.
@@ -162,6 +164,14 @@ pub inline fn QuickSite.record(edit self, length: Length, settings: Settings) ->
 
   @ladder.add(at, settings.costs)
   proof ladder_is_sound(@ladder)
+  proof report_doubles(
+    @counts().buckets,
+    (old self).counts().buckets,
+    at,
+    length,
+    @doubling_start,
+    settings.costs,
+  )
   true
 }
 
@@ -251,8 +261,12 @@ fn QuickSite.spare_reports(self, class: Length, costs: Costs) -> Int {
 
 // Counts a buffer, with what it would have copied and ended with by today's plan and by doubling.
 inline fn QuickSite.charge(edit self, length: Length) {
+  spec costs = (old @ladder).rungs.costs
+
   proved require @ladder.is_valid(), length <= longest, @recent.is_within(1 << 45)
   claim @recent.is_within(1 << 46) and @recent.buffers == old @recent.buffers + 1
+  claim @recent.cost_by_doubling(costs)
+    == (old @recent).cost_by_doubling(costs) + doubling_cost(length, @doubling_start, costs)
   claim @recent.capacity <= old @recent.capacity + 2 * max(@largest(), length)
   claim @recent.doubling_capacity <= old @recent.doubling_capacity + 2 * max(@largest(), length)
   claim never panics
@@ -290,6 +304,7 @@ fn QuickSite.is_cheap_start(self, capacity: Length, settings: Settings) -> Bool 
 
 inline fn QuickSite.cost_by_doubling(self, settings: Settings) -> Int {
   proved require @is_valid(settings)
+  claim result == total_by_doubling(@counts().buckets, @doubling_start, settings.costs)
   claim result >= 0
   claim never panics
 

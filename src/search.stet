@@ -7,7 +7,7 @@
 
 part proofs/search
 
-import ./costs { Costs, total_cost }
+import ./costs { Costs, total_cost, used_cost }
 import ./envelopes { Envelope, Line }
 import ./histograms { Bucket, Weight, has_class, in_order, most_weight, total_weight }
 import ./plans { Plan }

@@ -112,8 +112,24 @@ pub spec fn none_above(buckets: [Bucket], largest: Int) -> Bool {
   every bucket in buckets { bucket.class <= largest }
 }
 
+spec fn buckets_before(rungs: Rungs, end: Int) -> [Bucket] {
+  rungs.buckets[..max(min(end, rungs.buckets.size), 0)]
+}
+
 spec fn weighty_before(rungs: Rungs, end: Int) -> [Bucket] {
-  with_weight(rungs.buckets[..max(min(end, rungs.buckets.size), 0)])
+  with_weight(buckets_before(rungs, end))
+}
+
+proof fn one_more_doubles(rungs: Rungs, at: Int, start: Length, costs: Costs) {
+  require at >= 0, rungs.buckets.size > 0
+  claim total_by_doubling(buckets_before(rungs, at + 1), start, costs)
+    == total_by_doubling(buckets_before(rungs, at), start, costs)
+      + rungs.weight(at) * doubling_cost(rungs.class(at), start, costs)
+
+  rung_is_bucket(rungs, at)
+  prove if at < rungs.buckets.size {
+    rungs.buckets[..at + 1] == rungs.buckets[..at] + [rungs.buckets[at]]
+  }
 }
 
 proof fn one_more_is_weighed(rungs: Rungs, at: Int) {
@@ -406,6 +422,7 @@ pub proof fn ladder_is_sound(ladder: Ladder) {
   rungs = ladder.rungs
   claim rungs.fit() and ladder.is_laid_out() and rungs.largest() <= longest
   claim 0 < rungs.buckets.size <= 121 and are_buckets(rungs.buckets)
+  claim none_above(rungs.buckets, rungs.largest())
   claim with_weight(rungs.buckets) == rungs.buckets
   claim ladder.weight == total_weight(rungs.buckets) and 0 < ladder.weight <= cost_limit
   claim rungs.steps().size > 0 and ladder.first_step == rungs.steps()[0]

@@ -6,6 +6,8 @@ pub spec fn QuickSite.is_valid(self, settings: Settings) -> Bool {
   @has_settings(settings)
     and @has_totals()
     and 0 <= @doubling_cost <= 2 * cost_limit
+    and @doubling_cost + report_weight * @recent.cost_by_doubling(settings.costs)
+      == total_by_doubling(@ladder.rungs.buckets, @doubling_start, settings.costs)
     and @recent.buffers <= @review_after <= settings.half_life - @reports_since_fading
     and is_small(@final_weight(), @largest(), settings.costs)
     and @recent.buffers * report_weight <= @ladder.weight
@@ -41,6 +43,27 @@ spec fn Tally.is_within(self, most: Int) -> Bool {
     and @length <= @doubling_capacity <= most
     and 0 <= @copied <= 8 * @capacity
     and 0 <= @doubling_copied <= @doubling_capacity
+}
+
+spec fn Tally.cost_by_doubling(self, costs: Costs) -> Int {
+  costs.copied * @doubling_copied + costs.wasted * @doubling_capacity
+}
+
+proof fn report_doubles(
+  buckets: [Bucket],
+  earlier: [Bucket],
+  at: Int,
+  length: Length,
+  start: Length,
+  costs: Costs,
+) {
+  require has_gained(buckets, earlier, at), earlier[at].class == class_of(length), is_class(start)
+  claim total_by_doubling(buckets, start, costs)
+    == total_by_doubling(earlier, start, costs)
+      + report_weight * doubling_cost(length, start, costs)
+
+  class_doubles_the_same(start, length)
+  prove doubling_cost(length, start, costs) == doubling_cost(earlier[at].class, start, costs)
 }
 
 proof fn site_is_sound(site: QuickSite, settings: Settings) {

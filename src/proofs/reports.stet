@@ -16,6 +16,12 @@ pub spec fn with_report(buckets: [Bucket], at: Int) -> [Bucket] {
   buckets.with_item_at(at, Bucket { ..buckets[at], weight: buckets[at].weight + report_weight })
 }
 
+pub spec fn has_gained(buckets: [Bucket], earlier: [Bucket], at: Int) -> Bool {
+  0 <= at < earlier.size
+    and earlier[at].weight + report_weight <= most_weight
+    and buckets == with_report(earlier, at)
+}
+
 // Whether the rungs are the earlier ones, with one more report at one of them.
 pub spec fn have_report_at(rungs: Rungs, earlier: Rungs, at: Int) -> Bool {
   rungs.fit()

@@ -37,8 +37,7 @@ proof fn used_space_is_constant(
 ) {
   require 0 <= from <= buckets.size
   claim plan_cost(buckets, plan, costs, from, capacity)
-    == total_cost(buckets[from..], capacity, plan, costs)
-      + buckets[from..].sum(bucket => costs.wasted * bucket.weight * bucket.class)
+    == total_cost(buckets[from..], capacity, plan, costs) + used_cost(buckets[from..], costs)
   decreases buckets.size - from
 
   if from < buckets.size {

@@ -1,0 +1,91 @@
+// Plain doubling in a closed form, for lengths that a ladder can count. As in the search, a cost
+// here charges for all of a buffer's final capacity.
+
+import ./costs { Costs, buffer_cost, total_cost, used_cost }
+import ./histograms { Bucket }
+import ./plans { Plan, doubled_to, doubling_goes_on }
+import ./proofs/rungs { longest }
+import ./size_classes { Length, class_is_smallest, class_of, doubled, is_class }
+
+// Returns the capacity that holds `length`, doubling from `start`, and the sum of those before it.
+pub inline fn by_doubling(start: u32, length: Length) -> (Int, Int) {
+  require length <= longest
+  claim result.0 == doubled_to(start, length) and result.1 == copies(start, length)
+  claim length <= result.0 <= max(start, 2 * length) and 0 <= result.1 <= result.0
+  claim never panics
+
+  if length <= start { return (start, 0) }
+  from = max(Int(start), 1)
+  shift = length.bit_width() - from.bit_width()
+  close = from << shift
+  prove from <= close < 2 * length and length <= 2 * close
+  proof doubling_reaches(from, shift, length)
+  capacity = if close < length { 2 * close } else { close }
+  (capacity, capacity - from)
+}
+
+spec fn copies(start: Length, length: Length) -> Int {
+  if length <= start { 0 } else { doubled_to(start, length) - max(start, 1) }
+}
+
+pub spec fn doubling_cost(length: Length, start: Length, costs: Costs) -> Int {
+  costs.copied * copies(start, length) + costs.wasted * doubled_to(start, length)
+}
+
+pub spec fn total_by_doubling(buckets: [Bucket], start: Length, costs: Costs) -> Int {
+  buckets.sum(bucket => bucket.weight * doubling_cost(bucket.class, start, costs))
+}
+
+proof fn doubling_reaches(from: Length, shift: Int, length: Length) {
+  require from > 0, 0 <= shift < 64, length <= longest, from << shift < 2 * length
+  claim doubled_to(from, length) == doubled_to(from << shift, length)
+
+  if shift > 0 {
+    prove from << shift == 2 * (from << (shift - 1))
+    doubling_reaches(from, shift - 1, length)
+  }
+}
+
+// Doubling stays on the size classes, so it treats a length as its class.
+pub proof fn class_doubles_the_same(start: Length, length: Length) {
+  require is_class(start)
+  claim doubled_to(start, length) == doubled_to(start, class_of(length))
+  claim (length <= start) == (class_of(length) <= start)
+  decreases max(length - start, 0)
+
+  if length <= start {
+    class_is_smallest(length, start)
+  } else {
+    class_doubles_the_same(doubled(start), length)
+  }
+}
+
+// It's what the plain form works out, a capacity at a time.
+pub proof fn doubling_is_plain(buckets: [Bucket], start: Length, costs: Costs) {
+  require every bucket in buckets { bucket.class <= longest }
+
+  plan = Plan { steps: [start] }
+  claim total_by_doubling(buckets, start, costs)
+    == total_cost(buckets, start, plan, costs) + used_cost(buckets, costs)
+
+  if buckets.last() is some(last) {
+    rest = buckets[..buckets.size - 1]
+    doubling_is_plain(rest, start, costs)
+    buffer_doubles(plan, start, last.class)
+    prove doubling_cost(last.class, start, costs)
+      == buffer_cost(last.class, start, plan, costs) + costs.wasted * last.class
+    prove buckets == rest + [last]
+  }
+}
+
+proof fn buffer_doubles(plan: Plan, capacity: Length, length: Length) {
+  require plan.doubles_from(capacity), length <= longest
+  claim plan.final_capacity(capacity, length) == doubled_to(capacity, length)
+  claim plan.copies(capacity, length) == copies(capacity, length)
+  decreases max(length - capacity, 0)
+
+  if capacity < length {
+    doubling_goes_on(plan, capacity)
+    buffer_doubles(plan, doubled(capacity), length)
+  }
+}
