@@ -11,7 +11,9 @@ import ./src/name_tables { NameTable }
 import ./src/plans { Plan, doubling_goes_on, holding }
 import ./src/savings
 import ./src/search { is_cheapest, wins_ties }
-import ./src/sites { Site, is_known_size, plan_keeps_the_rules, steps_are_known, steps_for }
+import ./src/sites {
+  Site, is_known_size, is_right_to_keep, plan_keeps_the_rules, steps_are_known, steps_for,
+}
 import ./src/size_classes
 import ./src/tracked_sites { TrackedSite, site_has_buckets }
 
@@ -114,9 +116,11 @@ pub fn Predictor.next_capacity(self, site: Str, needed: Length) -> Length {
 // no more to start from than plain doubling does.
 pub fn Predictor.should_keep(self, site: Str, capacity: Length) -> Bool {
   claim if capacity > @settings().retention_limit { not result }
+  claim result == @is_worth_keeping(site, capacity)
   claim never panics
   claim terminates
 
+  proof keeping_is_by_cost(self, site, capacity)
   tracked = @sites.get_latest(site) else return @blank.should_keep(capacity)
   tracked.should_keep(capacity, @blank.settings)
 }
@@ -142,9 +146,7 @@ pub fn Predictor.steps(self, site: Str) -> List<Length> {
 
   // So buffers that follow the advice never cost more than by doubling, wherever that starts.
   claim every start: Length {
-    buckets.sum(
-      bucket => bucket.weight * @cost_by_advice(site, @initial_capacity(site), bucket.class)
-    ) <= buckets.sum(bucket => bucket.weight * cost_by_doubling(prices, start, bucket.class))
+    @cost_by_advice(site, @initial_capacity(site)) <= @cost_by_doubling(site, start)
   }
 
   claim result == @sequence(site)
@@ -202,20 +204,36 @@ spec fn Predictor.answers_as(self, other: Predictor, site: Str) -> Bool {
     }
 }
 
+spec fn Predictor.is_worth_keeping(self, site: Str, capacity: Length) -> Bool {
+  start = size_classes.class_of(@settings().doubling_start)
+  @next_capacity(site, 1) <= capacity <= @settings().retention_limit
+    and @cost_by_advice(site, capacity) <= @cost_by_doubling(site, start)
+}
+
+// What a site's histogram costs, if its buffers start with a capacity and follow the advice.
+spec fn Predictor.cost_by_advice(self, site: Str, start: Length) -> Int {
+  @counts(site).buckets.sum(bucket => bucket.weight * @fill_by_advice(site, start, bucket.class))
+}
+
+// The same, if they double.
+spec fn Predictor.cost_by_doubling(self, site: Str, start: Length) -> Int {
+  prices = @settings().costs
+  @counts(site).buckets.sum(bucket => bucket.weight * fill_by_doubling(prices, start, bucket.class))
+}
+
 // What it costs to fill a buffer to a length, if it asks `next_capacity` whenever it's full.
-spec fn Predictor.cost_by_advice(self, site: Str, capacity: Length, length: Length) -> Int {
+spec fn Predictor.fill_by_advice(self, site: Str, capacity: Length, length: Length) -> Int {
   decreases max(length - capacity, 0)
 
   prices = @settings().costs
   if capacity >= length { return prices.wasted * (capacity - length) }
-  prices.copied * capacity + @cost_by_advice(site, @next_capacity(site, capacity + 1), length)
+  prices.copied * capacity + @fill_by_advice(site, @next_capacity(site, capacity + 1), length)
 }
 
-// The same, if it doubles.
-spec fn cost_by_doubling(prices: Costs, capacity: Length, length: Length) -> Int {
+spec fn fill_by_doubling(prices: Costs, capacity: Length, length: Length) -> Int {
   decreases max(length - capacity, 0)
 
   if capacity >= length { return prices.wasted * (capacity - length) }
   prices.copied * capacity
-    + cost_by_doubling(prices, min(max(2 * capacity, 1), Int.max_value()), length)
+    + fill_by_doubling(prices, min(max(2 * capacity, 1), Int.max_value()), length)
 }

@@ -23,27 +23,59 @@ proof fn advice_is_best(predictor: Predictor, site: Str, plan: Plan) {
   first = predictor.initial_capacity(site)
   claim is_cheapest(plan, buckets, prices) and wins_ties(plan, buckets, prices)
   claim every start: Length {
-    buckets.sum(bucket => bucket.weight * predictor.cost_by_advice(site, first, bucket.class))
-      <= buckets.sum(bucket => bucket.weight * cost_by_doubling(prices, start, bucket.class))
+    predictor.cost_by_advice(site, first) <= predictor.cost_by_doubling(site, start)
   }
 
   sequence_keeps_the_rules(predictor, site)
   plan_keeps_the_rules(plan, buckets, predictor.settings())
   prove every start: Length {
-    buckets.sum(bucket => bucket.weight * predictor.cost_by_advice(site, first, bucket.class))
-      <= buckets.sum(bucket => bucket.weight * cost_by_doubling(prices, start, bucket.class))
+    predictor.cost_by_advice(site, first) <= predictor.cost_by_doubling(site, start)
   } by {
-    doubling = Plan { steps: [start] }
-    prove total_cost(buckets, first, plan, prices) <= total_cost(buckets, start, doubling, prices)
-    prove every bucket in buckets {
-      predictor.cost_by_advice(site, first, bucket.class)
-          == buffer_cost(bucket.class, first, plan, prices)
-        and cost_by_doubling(prices, start, bucket.class)
-          == buffer_cost(bucket.class, start, doubling, prices)
-    } by {
-      advice_follows_plan(predictor, site, plan, first, bucket.class)
-      doubling_follows_plan(prices, doubling, start, bucket.class)
-    }
+    costs_are_of_plans(predictor, site, plan, first, start)
+  }
+}
+
+proof fn keeping_is_by_cost(predictor: Predictor, site: Str, capacity: Length) {
+  (buckets, settings) = (predictor.counts(site).buckets, predictor.settings())
+  claim not is_right_to_keep(
+    not predictor.is_worth_keeping(site, capacity),
+    capacity,
+    buckets,
+    settings,
+  )
+
+  plan = Plan { steps: predictor.steps(site) }
+  costs_are_of_plans(
+    predictor,
+    site,
+    plan,
+    capacity,
+    size_classes.class_of(settings.doubling_start),
+  )
+}
+
+proof fn costs_are_of_plans(
+  predictor: Predictor,
+  site: Str,
+  plan: Plan,
+  first: Length,
+  start: Length,
+) {
+  require plan.steps == predictor.sequence(site)
+
+  (buckets, prices) = (predictor.counts(site).buckets, predictor.settings().costs)
+  doubling = Plan { steps: [start] }
+  claim predictor.cost_by_advice(site, first) == total_cost(buckets, first, plan, prices)
+  claim predictor.cost_by_doubling(site, start) == total_cost(buckets, start, doubling, prices)
+
+  prove every bucket in buckets {
+    predictor.fill_by_advice(site, first, bucket.class)
+        == buffer_cost(bucket.class, first, plan, prices)
+      and fill_by_doubling(prices, start, bucket.class)
+        == buffer_cost(bucket.class, start, doubling, prices)
+  } by {
+    advice_follows_plan(predictor, site, plan, first, bucket.class)
+    doubling_follows_plan(prices, doubling, start, bucket.class)
   }
 }
 
@@ -55,7 +87,7 @@ proof fn advice_follows_plan(
   length: Length,
 ) {
   require plan.steps == predictor.sequence(site)
-  claim predictor.cost_by_advice(site, capacity, length)
+  claim predictor.fill_by_advice(site, capacity, length)
     == buffer_cost(length, capacity, plan, predictor.settings().costs)
   decreases max(length - capacity, 0)
 
@@ -67,7 +99,7 @@ proof fn advice_follows_plan(
 
 proof fn doubling_follows_plan(prices: Costs, plan: Plan, capacity: Length, length: Length) {
   require plan.doubles_from(capacity)
-  claim cost_by_doubling(prices, capacity, length) == buffer_cost(length, capacity, plan, prices)
+  claim fill_by_doubling(prices, capacity, length) == buffer_cost(length, capacity, plan, prices)
   decreases max(length - capacity, 0)
 
   if capacity < length {

@@ -14,13 +14,13 @@ import ./blocks {
   plan_blocks,
 }
 import ./class_sets { ClassSet, classes_of }
-import ./costs { Costs }
+import ./costs { Costs, total_cost, used_cost }
 import ./doubling { by_doubling, doubling_cost, total_by_doubling }
 import ./histograms {
   Bucket, add_report, are_buckets, are_faded, fading_halves, halved, has_class, have_one_more,
   most_weight, report_weight, total_weight, with_weight,
 }
-import ./plans { holding, step_is_outgrown }
+import ./plans { Plan, holding, step_is_outgrown }
 import ./proofs/floors {
   floor_is_safe, held_by, is_margin, is_rate, margin_leaves_slack, rate_covers_first, rate_is_found,
   slack, some_is_held,
@@ -34,6 +34,7 @@ import ./proofs/rungs {
   Rungs, choice_is_a_rung, cost_is_small, steps_are_the_same, cost_limit, intercept_is, is_small,
   longest, products_are_small, rung_is_small, rungs_are_few, rungs_rise, weights_add_up,
 }
+import ./proofs/starts { cost_of_start, joining_step, start_costs_that }
 import ./size_classes { Length, class_is_smallest, class_of, classes_are_spread, doubled, is_class }
 
 pub type Ladder {
@@ -252,18 +253,20 @@ pub inline fn Ladder.capacity_for(self, needed: Length) -> Length {
 // The histogram's cost if its buffers start with `capacity`, which is at least the first step.
 pub inline fn Ladder.cost_from(self, capacity: Length, costs: Costs) -> i128 {
   proved require @is_valid(), costs == @rungs.costs, capacity >= @first_step
-  claim 0 <= result <= 1 << 115
+  claim result == cost_from(@rungs, capacity) and 0 <= result <= 1 << 115
   claim never panics
 
   proof plan_starts_at_first(self)
   var at = @first
   while @class(at) < capacity and @next(at) > at {
     invariant @is_step(at)
+    invariant joining_step(@rungs, at, capacity) == joining_step(@rungs, @first, capacity)
     decreases 255 - Int(at)
 
     at = @next(at)
   }
 
+  prove at == joining_step(@rungs, @first, capacity)
   proof rung_is_small(@rungs, at, @weight)
   if @class(at) == capacity { return @cost_at(at, @weight, costs) }
   if @class(at) < capacity { return i128(capacity) * (costs.wasted * @weight) }

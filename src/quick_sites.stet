@@ -3,16 +3,21 @@
 
 part proofs/quick_sites
 
-import ./costs { Costs }
-import ./doubling { by_doubling, class_doubles_the_same, doubling_cost, total_by_doubling }
+import ./costs { Costs, total_cost }
+import ./doubling {
+  by_doubling, class_doubles_the_same, doubling_cost, doubling_is_plain, total_by_doubling,
+}
 import ./histograms {
   Bucket, Counts, Histogram, are_buckets, fading_halves, no_counts, report_weight, total_weight,
 }
-import ./ladders { Ladder, buckets_fit, ladder_is_sound, less_is_small, weight_limit }
+import ./ladders {
+  Ladder, buckets_fit, cost_from, cost_from_is_plain, ladder_is_sound, less_is_small, weight_limit,
+}
+import ./plans { Plan, holding }
 import ./proofs/reports { has_gained }
 import ./proofs/rungs { Rungs, cost_limit, is_small, longest, products_are_small }
 import ./savings { Elements, Savings }
-import ./sites { Settings, Site }
+import ./sites { Settings, Site, is_right_to_keep, plan_keeps_the_rules, steps_for }
 import ./size_classes { Length, class_of, is_class }
 
 // A site whose lifetime totals are beyond these is left to the plain form, so they can't overflow
@@ -285,8 +290,10 @@ inline fn QuickSite.charge(edit self, length: Length) {
 pub inline fn QuickSite.should_keep(self, capacity: Length, settings: Settings) -> Bool {
   proved require @is_valid(settings)
   claim if capacity > settings.retention_limit { not result }
+  claim is_right_to_keep(result, capacity, @counts().buckets, settings)
   claim never panics
 
+  proof keeping_is_plain(self, capacity, settings)
   if capacity > settings.retention_limit or capacity < max(@ladder.first_step, 1) { return false }
 
   // Starting from the first step is following the plan, which is never dearer than doubling.
@@ -295,6 +302,7 @@ pub inline fn QuickSite.should_keep(self, capacity: Length, settings: Settings) 
 
 fn QuickSite.is_cheap_start(self, capacity: Length, settings: Settings) -> Bool {
   proved require @is_valid(settings), capacity >= @ladder.first_step
+  claim result == @starts_cheaply(capacity, settings)
   claim never panics
 
   proof site_is_sound(self, settings)

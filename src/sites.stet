@@ -3,7 +3,7 @@
 // This is the plain form, which defines the answers. It serves a site whose numbers are too large
 // for quick_sites.stet, and the tests compare that with it.
 
-import ./costs { Costs, histogram_cost }
+import ./costs { Costs, histogram_cost, total_cost }
 import ./histograms { Bucket, HalfLife, Histogram, are_buckets, has_class, no_counts }
 import ./plans { Plan, plain_doubling }
 import ./proofs/recurrence { steps_from }
@@ -55,6 +55,24 @@ pub spec fn is_known_size(capacity: Int, buckets: [Bucket], settings: Settings) 
     capacity == class_of(settings.doubling_start)
   } else {
     has_class(buckets, capacity)
+  }
+}
+
+// Whether an answer about keeping a buffer is the right one for a histogram.
+pub spec fn is_right_to_keep(
+  answer: Bool,
+  capacity: Length,
+  buckets: [Bucket],
+  settings: Settings,
+) -> Bool {
+  (costs, start) = (settings.costs, class_of(settings.doubling_start))
+  every plan: Plan {
+    if plan.steps == steps_for(buckets, settings) {
+      answer
+        == (plan.holding(1) <= capacity <= settings.retention_limit
+          and total_cost(buckets, capacity, plan, costs)
+            <= total_cost(buckets, start, Plan { steps: [start] }, costs))
+    }
   }
 }
 
@@ -121,6 +139,7 @@ pub fn one_more(reports: Int) -> Int { reports + 1 }
 
 pub fn Site.should_keep(self, capacity: Length) -> Bool {
   claim if capacity > @settings.retention_limit { not result }
+  claim is_right_to_keep(result, capacity, @histogram.buckets, @settings)
   claim never panics
 
   if capacity > @settings.retention_limit { return false }

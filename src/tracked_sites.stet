@@ -5,7 +5,7 @@ import ./ladders { ladder_is_sound }
 import ./plans { holding }
 import ./quick_sites { QuickSite }
 import ./savings { Savings, Usage }
-import ./sites { Settings, Site, one_more, steps_for }
+import ./sites { Settings, Site, is_right_to_keep, one_more, steps_for }
 import ./size_classes { Length }
 
 pub type TrackedSite = quick(QuickSite) | plain(Box<Site>)
@@ -96,6 +96,7 @@ pub inline fn TrackedSite.next_capacity(
 pub inline fn TrackedSite.should_keep(self, capacity: Length, settings: Settings) -> Bool {
   proved require @is_valid(settings)
   claim if capacity > settings.retention_limit { not result }
+  claim is_right_to_keep(result, capacity, @counts().buckets, settings)
   claim never panics
 
   match self {

@@ -191,7 +191,7 @@ proof fn rank_is_position(rungs: Rungs, length: Length) {
   if rank < buckets.size { class_is_smallest(length, buckets[rank].class) }
 }
 
-proof fn smaller_come_first(buckets: [Bucket], length: Length) {
+proof fn smaller_come_first(buckets: [Bucket], length: Int) {
   require are_buckets(buckets)
 
   rank = classes_of(buckets).count(class => class < length)
@@ -442,4 +442,21 @@ proof fn rank_is_between(rungs: Rungs, length: Length, low: Int, high: Int) {
   rank_is_position(rungs, length)
   rung_is_bucket(rungs, low)
   rung_is_bucket(rungs, high)
+}
+
+pub spec fn cost_from(rungs: Rungs, capacity: Length) -> Int {
+  cost_of_start(rungs, capacity, classes_of(rungs.buckets).count(class => class < capacity + 1))
+}
+
+// That's what the plain form works out, a buffer at a time.
+pub proof fn cost_from_is_plain(rungs: Rungs, plan: Plan, capacity: Length) {
+  (buckets, costs) = (rungs.buckets, rungs.costs)
+
+  require rungs.fit(), plan.steps == rungs.steps()
+
+  claim cost_from(rungs, capacity)
+    == total_cost(buckets, capacity, plan, costs) + used_cost(buckets, costs)
+
+  smaller_come_first(buckets, capacity + 1)
+  start_costs_that(rungs, plan, capacity, classes_of(buckets).count(class => class < capacity + 1))
 }

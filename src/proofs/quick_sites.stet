@@ -96,3 +96,37 @@ proof fn buckets_are_light(buckets: [Bucket], largest: Length, costs: Costs) {
   less_is_small(weight_limit(largest, costs), largest, costs, total_weight(buckets), largest)
   buckets_fit(rungs, total_weight(buckets), largest)
 }
+
+spec fn QuickSite.starts_cheaply(self, capacity: Length, settings: Settings) -> Bool {
+  capacity >= holding(@ladder.rungs.steps(), 1)
+    and cost_from(@ladder.rungs, capacity)
+      <= total_by_doubling(@counts().buckets, @doubling_start, settings.costs)
+}
+
+// The shortcuts that `should_keep` takes give the plain form's answer.
+proof fn keeping_is_plain(site: QuickSite, capacity: Length, settings: Settings) {
+  require site.is_valid(settings)
+
+  (buckets, costs, first) = (site.counts().buckets, settings.costs, site.ladder.first_step)
+  is_allowed = max(first, 1) <= capacity <= settings.retention_limit
+  answer = is_allowed and (capacity == first or site.starts_cheaply(capacity, settings))
+  claim is_right_to_keep(answer, capacity, buckets, settings)
+
+  start = class_of(settings.doubling_start)
+  doubling = Plan { steps: [start] }
+  ladder_is_sound(site.ladder)
+  doubling_is_plain(buckets, start, costs)
+  prove every plan: Plan {
+    if plan.steps == steps_for(buckets, settings) {
+      answer
+        == (plan.holding(1) <= capacity <= settings.retention_limit
+          and total_cost(buckets, capacity, plan, costs)
+            <= total_cost(buckets, start, doubling, costs))
+    }
+  } by {
+    cost_from_is_plain(site.ladder.rungs, plan, capacity)
+    plan_keeps_the_rules(plan, buckets, settings)
+    prove total_cost(buckets, first, plan, costs) <= total_cost(buckets, start, doubling, costs)
+    prove if first > 0 { plan.holding(1) == first }
+  }
+}

@@ -17,7 +17,13 @@ spec fn are_best(buckets: [Bucket], choices: [Int], costs: Costs, first: Int) ->
 }
 
 // What a plan costs for `buckets[from..]`, if the buffers start with `capacity`.
-spec fn plan_cost(buckets: [Bucket], plan: Plan, costs: Costs, from: Int, capacity: Length) -> Int {
+pub spec fn plan_cost(
+  buckets: [Bucket],
+  plan: Plan,
+  costs: Costs,
+  from: Int,
+  capacity: Length,
+) -> Int {
   decreases max(buckets.size - from, 0)
 
   if from < 0 or from >= buckets.size { return 0 }
@@ -28,7 +34,7 @@ spec fn plan_cost(buckets: [Bucket], plan: Plan, costs: Costs, from: Int, capaci
   ) + plan_cost(buckets, plan, costs, from + 1, capacity)
 }
 
-proof fn used_space_is_constant(
+pub proof fn used_space_is_constant(
   buckets: [Bucket],
   plan: Plan,
   costs: Costs,
@@ -46,7 +52,7 @@ proof fn used_space_is_constant(
 }
 
 // The buffers that fit in a capacity pay for that capacity.
-proof fn some_fit(
+pub proof fn some_fit(
   buckets: [Bucket],
   plan: Plan,
   costs: Costs,
@@ -65,7 +71,13 @@ proof fn some_fit(
 }
 
 // The others copy it, and go on to the plan's next capacity.
-proof fn the_rest_grow(buckets: [Bucket], plan: Plan, costs: Costs, from: Int, capacity: Length) {
+pub proof fn the_rest_grow(
+  buckets: [Bucket],
+  plan: Plan,
+  costs: Costs,
+  from: Int,
+  capacity: Length,
+) {
   require 0 <= from <= buckets.size, capacity < Int.max_value()
   require every i in from..buckets.size { buckets[i].class > capacity }
   claim plan_cost(buckets, plan, costs, from, capacity)
@@ -123,7 +135,7 @@ proof fn no_plan_is_cheaper(
   }
 }
 
-proof fn choices_cost_the_least(
+pub proof fn choices_cost_the_least(
   buckets: [Bucket],
   plan: Plan,
   costs: Costs,
