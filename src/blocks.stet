@@ -211,8 +211,8 @@ inline fn bids_from_above(
   best
 }
 
-// Finishes each of a block's rungs in turn, which then bids for the ones below it. Returns the
-// weight from that block up.
+// Finishes each of a block's rungs in turn, once the ones above it have bid too. Returns the weight
+// from that block up.
 inline fn Block.solve(
   edit self,
   at: Int,
@@ -232,29 +232,25 @@ inline fn Block.solve(
   claim never panics
 
   proof rungs_are_few(rungs)
-  var best = from_above
   @weight_above = above[3]
   for done in 0..lanes {
     invariant @is_solved(at, rungs, at * lanes + lanes - done)
-    invariant every k in 0..lanes - done {
-      is_best_so_far(best[k], rungs, at * lanes + k + 1, at * lanes + lanes - done)
-    }
 
     step = lanes - 1 - done
     rung = at *% lanes +% step
-    proof least_bid_is_found(rungs, rung + 1, best[step])
-    @next[step] = position(best[step])
-    @intercepts[step] = intercept(best[step], rung, @classes[step], above[step], costs, rungs)
-    for k in 0..step {
-      invariant every j in 0..step {
-        is_best_so_far(best[j], rungs, at * lanes + j + 1, rung + Int(j >= k))
-      }
+    proof rungs_rise(rungs, rung + 1, rung + 1)
+    var best = from_above[step]
+    for heard in 0..done {
+      invariant is_best_so_far(best, rungs, rung + 1, at * lanes + lanes - heard)
 
-      proof rungs_rise(rungs, at * lanes + k + 1, at * lanes + k + 1)
-      bid = @bid(step, above[k], costs, proof_only(rung), rungs)
-      proof rung_offers(rungs, at * lanes + k + 1, rung, best[k])
-      best[k] = min(best[k], bid)
+      lane = lanes - 1 - heard
+      proof rung_offers(rungs, rung + 1, at * lanes + lane, best)
+      best = min(best, @bid(lane, above[step], costs, proof_only(at * lanes + lane), rungs))
     }
+
+    proof least_bid_is_found(rungs, rung + 1, best)
+    @next[step] = position(best)
+    @intercepts[step] = intercept(best, rung, @classes[step], above[step], costs, rungs)
   }
 
   proof block_adds_up(rungs, at)
