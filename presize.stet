@@ -8,14 +8,14 @@ part proofs/presize
 import ./src/costs { buffer_cost, total_cost }
 import ./src/histograms { Counts, has_class, no_counts }
 import ./src/name_tables { NameTable }
-import ./src/plans { Plan, doubling_goes_on, holding }
+import ./src/plans { Plan, holding }
 import ./src/savings
 import ./src/search { is_cheapest, wins_ties }
 import ./src/sites {
   Site, is_known_size, is_right_to_keep, plan_keeps_the_rules, steps_are_known, steps_for,
 }
 import ./src/size_classes
-import ./src/tracked_sites { TrackedSite, site_has_buckets }
+import ./src/tracked_sites { TrackedSite }
 
 // A number of reports, from 1 to a billion.
 pub type HalfLife = histograms.HalfLife
@@ -93,7 +93,6 @@ pub fn Predictor.initial_capacity(self, site: Str) -> Length {
   claim is_known_size(result, @counts(site).buckets, @settings())
   claim never panics
 
-  proof sequence_keeps_the_rules(self, site)
   tracked = @sites.get(site) else return @blank.plan.first()
   tracked.initial_capacity(proof_only(@blank.settings))
 }
@@ -175,7 +174,6 @@ pub fn Predictor.forget(edit self, site: Str) {
 
   @sites.remove(site)
   proof same_entry_same_answers(self, Predictor.new(@settings()), site)
-  proof others_answer_the_same(self, old self, site)
 }
 
 // A site's histogram. `new`, `record` and `forget` say exactly what's in it.

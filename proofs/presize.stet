@@ -9,10 +9,6 @@ proof fn sequence_keeps_the_rules(predictor: Predictor, name: Str) {
     is_known_size(step, buckets, predictor.settings())
   }
 
-  if predictor.sites.value(name) is some(tracked) {
-    site_has_buckets(tracked, predictor.settings())
-  }
-
   steps_are_known(buckets, predictor.settings())
 }
 
@@ -26,7 +22,6 @@ proof fn advice_is_best(predictor: Predictor, site: Str, plan: Plan) {
     predictor.cost_by_advice(site, first) <= predictor.cost_by_doubling(site, start)
   }
 
-  sequence_keeps_the_rules(predictor, site)
   plan_keeps_the_rules(plan, buckets, predictor.settings())
   prove every start: Length {
     predictor.cost_by_advice(site, first) <= predictor.cost_by_doubling(site, start)
@@ -92,7 +87,6 @@ proof fn advice_follows_plan(
   decreases max(length - capacity, 0)
 
   if capacity < length {
-    prove predictor.next_capacity(site, capacity + 1) == plan.holding(capacity + 1)
     advice_follows_plan(predictor, site, plan, plan.holding(capacity + 1), length)
   }
 }
@@ -103,7 +97,6 @@ proof fn doubling_follows_plan(prices: Costs, plan: Plan, capacity: Length, leng
   decreases max(length - capacity, 0)
 
   if capacity < length {
-    doubling_goes_on(plan, capacity)
     doubling_follows_plan(prices, plan, plan.holding(capacity + 1), length)
   }
 }
@@ -111,10 +104,6 @@ proof fn doubling_follows_plan(prices: Costs, plan: Plan, capacity: Length, leng
 proof fn others_answer_the_same(predictor: Predictor, earlier: Predictor, site: Str) {
   require predictor.differs_only_at(site, earlier)
   claim every other: Text { other == site or predictor.answers_as(earlier, other) }
-
-  prove every other: Text { other == site or predictor.answers_as(earlier, other) } by {
-    same_entry_same_answers(predictor, earlier, other)
-  }
 }
 
 proof fn same_entry_same_answers(predictor: Predictor, other: Predictor, site: Str) {

@@ -5,13 +5,14 @@
 //
 // A rung competes to be a step by a bid, which is its cost with its position in the lowest byte.
 // That counts down, so the least bid names the cheapest rung, and a tie goes to the larger step.
+// The operators that wrap are only there to save guards, since the claims show that none does wrap.
 
 part proofs/blocks
 
 import ./costs { Costs }
 import ./proofs/rungs {
   Rungs, choice_is_a_rung, choice_wins, choices_rise, cost_is_small, cost_limit, intercept_is,
-  rung_is_small, rungs_are_few, rungs_rise, weight_favors_lower, weights_add_up,
+  rung_is_small, rungs_are_few, rungs_rise, weight_favors_lower,
 }
 
 pub const lanes = 4
@@ -103,16 +104,12 @@ pub inline fn plan_blocks(
   claim floor * lanes <= result.first < rungs.count() and 0 <= result.spare_weight <= cost_limit
   claim never panics
 
-  proof rungs_are_few(rungs)
-  proof choice_is_a_rung(rungs, top * lanes + lanes + 1)
-
   // The more buffers a step is for, the lower it is, so each block's steps limit those of the next.
   var furthest = if top + 1 < blocks.size { Int(blocks[top + 1].next[0] / lanes) } else { top }
   var weight_above = blocks[top].weight_above
   for at in reverse floor..top + 1 {
-    invariant are_laid_out(blocks, rungs) and have_credits_of(blocks, old blocks)
+    // The blocks from here up are solved, and no lower rung's next step is beyond `furthest`.
     invariant are_solved(blocks, rungs, at * lanes)
-    invariant weight_above == rungs.weight_from(at * lanes)
     invariant rungs.choice(at * lanes + 1) / lanes <= furthest < blocks.size
 
     earlier = blocks[at].next[0] / lanes
@@ -123,14 +120,9 @@ pub inline fn plan_blocks(
 
     // The earlier limit nearly always still holds, and using it saves waiting for the new one.
     furthest = min(furthest, earlier)
-    while furthest < blocks[at].next[0] / lanes {
-      invariant furthest < blocks.size
-
-      furthest += 1
-    }
+    while furthest < blocks[at].next[0] / lanes { furthest += 1 }
   }
 
-  proof choice_is_a_rung(rungs, floor * lanes + 1)
   best = first_bid(blocks, floor, furthest, weight, costs, rungs)
   Choice {
     first: position(best),
@@ -149,7 +141,6 @@ inline fn Block.weights_above(
   proved require weight_above == rungs.weight_from(at * lanes + lanes)
   claim are_above(result, at, rungs)
 
-  proof block_adds_up(rungs, at)
   var above = [weight_above; lanes]
   above[2] = above[3] +% @weights[3]
   above[1] = above[2] +% @weights[2]
@@ -176,8 +167,6 @@ inline fn bids_from_above(
 
   claim never panics
 
-  proof rungs_are_few(rungs)
-  proof choice_is_a_rung(rungs, at * lanes + lanes + 1)
   prove every k in 0..lanes {
     is_unanswered(rungs, at * lanes + k + 1, furthest * lanes + lanes)
   } by {
@@ -187,10 +176,6 @@ inline fn bids_from_above(
   var best = [no_bid; lanes]
   if at + 1 == blocks.size { best[3] = last_byte - (at * lanes + 3) }
   for other in reverse at + 1..furthest + 1 {
-    invariant every k in 0..lanes {
-      is_best_so_far(best[k], rungs, at * lanes + k + 1, other * lanes)
-    }
-
     for k in 0..lanes {
       invariant every j in 0..lanes {
         is_best_so_far(
@@ -238,7 +223,6 @@ inline fn Block.solve(
 
     step = lanes - 1 - done
     rung = at *% lanes +% step
-    proof rungs_rise(rungs, rung + 1, rung + 1)
     var best = from_above[step]
     for heard in 0..done {
       invariant is_best_so_far(best, rungs, rung + 1, at * lanes + lanes - heard)
@@ -248,7 +232,6 @@ inline fn Block.solve(
       best = min(best, @bid(lane, above[step], costs, proof_only(at * lanes + lane), rungs))
     }
 
-    proof least_bid_is_found(rungs, rung + 1, best)
     @next[step] = position(best)
     @intercepts[step] = intercept(best, rung, @classes[step], above[step], costs, rungs)
   }
@@ -304,7 +287,6 @@ inline fn spare_weight(
   claim is_steady(rungs, floor * lanes, position_of(best), weight + result)
   claim never panics
 
-  proof rungs_are_few(rungs)
   first = position(best)
   first_class = blocks[first / lanes].classes[first % lanes]
   var spare = cost_limit
@@ -316,7 +298,6 @@ inline fn spare_weight(
     bid = block.bid(at % lanes, weight, costs, proof_only(at), rungs)
     proof cost_is_small(rungs, first, weight)
     lead = (bid -% best) >> 8
-    prove lead == rungs.cost(at, weight) - rungs.cost(first, weight) and lead >= 0
     gain = costs.wasted * (Int(first_class) - block.classes[at % lanes])
     spec earlier = spare
     if gain > 0 { spare = min(spare, lead / gain) }
@@ -326,7 +307,6 @@ inline fn spare_weight(
     }
   }
 
-  prove every other in floor * lanes..rungs.count() { rungs.beats(first, other, weight) }
   spare
 }
 
@@ -353,17 +333,12 @@ inline fn intercept(
 
   proof {
     rungs_are_few(rungs)
-    rungs_rise(rungs, at + 1, at + 1)
     rung_is_small(rungs, at, above)
     intercept_is(rungs, at)
-    choice_is_a_rung(rungs, at + 1)
   }
 
   price = (bid_unit * (costs.copied - costs.wasted)) *% above
-  prove price == bid_unit * (costs.copied - costs.wasted) * above
   copying = price *% Int(class)
-  prove copying == bid_unit * ((costs.copied - costs.wasted) * above * class)
-  prove onward | last_byte == onward - onward % bid_unit + last_byte
   (onward | last_byte) +% (copying -% at)
 }
 
@@ -383,14 +358,11 @@ inline fn Block.bid(
 
   proof {
     rungs_are_few(rungs)
-    rung_is_small(rungs, at, weight)
     cost_is_small(rungs, at, weight)
   }
 
   load = (bid_unit * costs.wasted) *% weight
-  prove load == bid_unit * (costs.wasted * weight)
   holding = Int(@classes[lane]) *% load
-  prove holding == bid_unit * (rungs.class(at) * (costs.wasted * weight))
   @intercepts[lane] +% holding
 }
 

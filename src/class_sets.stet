@@ -56,7 +56,6 @@ pub inline fn ClassSet.rank(self, length: Length) -> u8 {
 
   number = class_number(length)
   smaller = @words[number >> 6] & ((u64(1) << (number & 63)) - 1)
-  prove @before[number >> 6] + smaller.count_ones() == bits_below(@words, number)
   u8(@before[number >> 6] + smaller.count_ones())
 }
 
@@ -121,11 +120,8 @@ proof fn bit_is_added(word: u64, added: Int, asked: Int) {
   claim new.count_ones() == word.count_ones() + 1
   claim (new & below).count_ones() == (word & below).count_ones() + Int(added < asked)
 
-  prove (new & bit(asked) != 0) == (word & bit(asked) != 0 or asked == added) by bits
   prove new & below
     == if added < asked { (word & below) | bit(added) } else { word & below } by bits
-  prove (word & below) & bit(added) == 0 by bits
-  one_more_bit(word, added)
   one_more_bit(word & below, added)
 }
 

@@ -29,7 +29,6 @@ pub fn histogram_cost(buckets: [Bucket], start: Length, plan: Plan, costs: Costs
 
   var buffer = Buffer { capacity: start }, total: i128 = 0
   for at, bucket in buckets {
-    invariant total == total_cost(buckets[..at], start, plan, costs)
     invariant buffer.has_copied_little() and 0 <= total <= total_weight(buckets[..at]) * (1 << 87)
     invariant buffer.continues(
       Buffer { capacity: start },
@@ -38,13 +37,10 @@ pub fn histogram_cost(buckets: [Bucket], start: Length, plan: Plan, costs: Costs
     )
 
     buffer.fill_to(bucket.class, plan)
-    prove 0 <= buffer.copied <= 9 * Int.max_value()
     cost = costs.of(buffer.copied, buffer.capacity - bucket.class)
     prove cost == buffer_cost(bucket.class, start, plan, costs)
     prove 0 <= cost <= 1 << 87
-    prove total_weight(buckets[..at]) + bucket.weight <= total_weight(buckets)
     total += cost * bucket.weight
-    prove buckets[..at + 1] == buckets[..at] + [bucket]
   }
 
   total

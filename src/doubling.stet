@@ -1,9 +1,9 @@
 // Plain doubling in a closed form, for lengths that a ladder can count. As in the search, a cost
 // here charges for all of a buffer's final capacity.
 
-import ./costs { Costs, buffer_cost, total_cost, used_cost }
+import ./costs { Costs, total_cost, used_cost }
 import ./histograms { Bucket }
-import ./plans { Plan, doubled_to, doubling_goes_on }
+import ./plans { Plan, doubled_to }
 import ./proofs/rungs { longest }
 import ./size_classes { Length, class_is_smallest, class_of, doubled, is_class }
 
@@ -40,10 +40,7 @@ proof fn doubling_reaches(from: Length, shift: Int, length: Length) {
   require from > 0, 0 <= shift < 64, length <= longest, from << shift < 2 * length
   claim doubled_to(from, length) == doubled_to(from << shift, length)
 
-  if shift > 0 {
-    prove from << shift == 2 * (from << (shift - 1))
-    doubling_reaches(from, shift - 1, length)
-  }
+  if shift > 0 { doubling_reaches(from, shift - 1, length) }
 }
 
 // Doubling stays on the size classes, so it treats a length as its class.
@@ -72,9 +69,6 @@ pub proof fn doubling_is_plain(buckets: [Bucket], start: Length, costs: Costs) {
     rest = buckets[..buckets.size - 1]
     doubling_is_plain(rest, start, costs)
     buffer_doubles(plan, start, last.class)
-    prove doubling_cost(last.class, start, costs)
-      == buffer_cost(last.class, start, plan, costs) + costs.wasted * last.class
-    prove buckets == rest + [last]
   }
 }
 
@@ -84,8 +78,5 @@ proof fn buffer_doubles(plan: Plan, capacity: Length, length: Length) {
   claim plan.copies(capacity, length) == copies(capacity, length)
   decreases max(length - capacity, 0)
 
-  if capacity < length {
-    doubling_goes_on(plan, capacity)
-    buffer_doubles(plan, doubled(capacity), length)
-  }
+  if capacity < length { buffer_doubles(plan, doubled(capacity), length) }
 }

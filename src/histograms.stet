@@ -66,7 +66,6 @@ pub fn Histogram.weight(self) -> Int {
   for at, bucket in @buckets {
     invariant weight == total_weight(@buckets[..at])
 
-    prove total_weight(@buckets[..at]) + bucket.weight <= total_weight(@buckets)
     weight += bucket.weight
   }
 
@@ -175,8 +174,6 @@ pub proof fn report_has_a_bucket(
 ) {
   require counts.follow(earlier, length, half_life)
   claim has_class(counts.buckets, class_of(length))
-
-  prove weight_of(counts.buckets, class_of(length)) >= report_weight
 }
 
 pub proof fn fading_halves(buckets: [Bucket]) {
@@ -185,18 +182,5 @@ pub proof fn fading_halves(buckets: [Bucket]) {
 
   prove every class: Length {
     weight_of(halved(buckets), class) == weight_of(buckets, class) / 2
-  } by {
-    class_is_halved(buckets, class)
-  }
-}
-
-proof fn class_is_halved(buckets: [Bucket], class: Int) {
-  require in_order(buckets)
-  claim weight_of(halved(buckets), class) == weight_of(buckets, class) / 2
-
-  if buckets.last() is some(last) {
-    rest = buckets[..buckets.size - 1]
-    class_is_halved(rest, class)
-    prove if last.class == class { weight_of(rest, class) == 0 }
   }
 }

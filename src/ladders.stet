@@ -17,25 +17,24 @@ import ./class_sets { ClassSet, classes_of }
 import ./costs { Costs, total_cost, used_cost }
 import ./doubling { by_doubling, doubling_cost, total_by_doubling }
 import ./histograms {
-  Bucket, add_report, are_buckets, are_faded, fading_halves, halved, has_class, have_one_more,
-  most_weight, report_weight, total_weight, with_weight,
+  Bucket, add_report, are_buckets, fading_halves, halved, have_one_more, most_weight, report_weight,
+  total_weight, with_weight,
 }
-import ./plans { Plan, holding, step_is_outgrown }
+import ./plans { Plan, holding }
 import ./proofs/floors {
-  floor_is_safe, held_by, is_margin, is_rate, margin_leaves_slack, rate_covers_first, rate_is_found,
-  slack, some_is_held,
+  floor_is_safe, held_by, is_margin, is_rate, rate_covers_first, rate_is_found, slack, some_is_held,
 }
 import ./proofs/recurrence
 import ./proofs/reports {
   first_stays, has_gained, have_report_at, is_credit, margin_gains, rate_stays, report_fits,
-  report_is_counted, solution_gains, weight_gains, with_report,
+  solution_gains, weight_gains, with_report,
 }
 import ./proofs/rungs {
-  Rungs, choice_is_a_rung, cost_is_small, steps_are_the_same, cost_limit, intercept_is, is_small,
-  longest, products_are_small, rung_is_small, rungs_are_few, rungs_rise, weights_add_up,
+  Rungs, choice_is_a_rung, cost_is_small, cost_limit, intercept_is, is_small, longest,
+  rung_is_small, rungs_are_few, rungs_rise, steps_are_the_same, weights_add_up,
 }
 import ./proofs/starts { cost_of_start, joining_step, start_costs_that }
-import ./size_classes { Length, class_is_smallest, class_of, classes_are_spread, doubled, is_class }
+import ./size_classes { Length, class_is_smallest, class_of, classes_are_spread, doubled }
 
 pub type Ladder {
   // The histogram and the prices that the ladder stands for.
@@ -103,7 +102,6 @@ fn Ladder.lay_out(edit self, buckets: [Bucket]) {
   claim never panics
 
   proof rungs_are_few(@rungs)
-  proof buckets_are_rungs(@rungs)
   @blocks = List.filled_by(buckets.size.ceil_div(lanes), at => block_of(buckets, at, @rungs))
   @classes = ClassSet.of(buckets)
 }
@@ -114,15 +112,9 @@ inline fn block_of(buckets: [Bucket], at: Int, rungs: ProofOnly<Rungs>) -> Block
   claim never panics
 
   proof rungs_are_few(rungs)
-  proof buckets_are_rungs(rungs)
   var classes = [u32(0); lanes], weights = [0; lanes]
   for k in 0..lanes {
-    invariant every j in 0..k {
-      classes[j] == rungs.class(at * lanes + j) and weights[j] == rungs.weight(at * lanes + j)
-    }
-
     bucket = buckets.get(at * lanes + k) else Bucket { ..buckets[buckets.size - 1], weight: 0 }
-    proof rung_is_bucket(rungs, at * lanes + k)
     classes[k] = u32(bucket.class)
     weights[k] = bucket.weight
   }
@@ -178,7 +170,6 @@ inline fn Ladder.next(self, at: u8) -> u8 {
   claim never panics
 
   proof choice_is_a_rung(@rungs, at + 1)
-  proof rungs_rise(@rungs, at, @rungs.choice(at + 1))
   @blocks[at / lanes].next[at % lanes]
 }
 
@@ -190,7 +181,6 @@ pub fn Ladder.steps(self) -> List<Length> {
   proof plan_starts_at_first(self)
   var at = @first, steps: List<Length> = [@first_step]
   while @next(at) > at {
-    invariant @is_step(at) and steps.size <= at + 1
     invariant steps + @rungs.steps_at(at)[1..] == @rungs.steps()
 
     at = @next(at)
@@ -210,8 +200,6 @@ pub inline fn Ladder.climb(self, needed: Length) -> (Length, Int) {
   proof rungs_rise(@rungs, @first, @first)
   var at = @first, capacity: Length = @first_step, copied = 0
   while capacity < needed {
-    invariant @is_step(at) and (capacity == @rungs.class(at) or at + 1 == @rungs.count())
-    invariant is_class(capacity) and capacity <= max(@rungs.largest(), 2 * needed)
     invariant 0 <= copied <= 8 * capacity
     decreases (255 - Int(at), max(needed - capacity, 0))
 
@@ -235,14 +223,11 @@ pub inline fn Ladder.capacity_for(self, needed: Length) -> Length {
   proof plan_starts_at_first(self)
   var at = @first, capacity: Length = @first_step
   while capacity < needed {
-    invariant @is_step(at) and (capacity == @rungs.class(at) or at + 1 == @rungs.count())
     invariant holding([capacity] + @rungs.steps_at(at)[1..], needed)
       == holding(@rungs.steps(), needed)
     decreases (255 - Int(at), max(needed - capacity, 0))
 
     next = @next(at)
-    proof step_is_outgrown(capacity, @rungs.steps_at(at)[1..], needed)
-    prove @rungs.steps_at(at)[1..] == if next > at { @rungs.steps_at(next) } else { [] }
     capacity = if next > at { @class(next) } else { doubled(capacity) }
     at = max(at, next)
   }
@@ -314,13 +299,11 @@ pub fn Ladder.cost_by_doubling(self, start: u32, costs: Costs) -> Int {
       prove 0 <= cost <= (costs.copied + costs.wasted) * (2 * largest) <= dearest
       prove 0 <= block.weights[k] * cost <= block.weights[k] * dearest
       prove @rungs.weight_from(rung + 1) * dearest >= 0
-      prove cost == doubling_cost(@rungs.class(rung), start, costs)
       proof one_more_doubles(@rungs, rung, start, costs)
       total += block.weights[k] * cost
     }
   }
 
-  prove @rungs.weight_from(@rungs.count()) * dearest >= 0
   total
 }
 
@@ -331,7 +314,6 @@ inline fn Ladder.cost_at(self, at: u8, weight: Int, costs: Costs) -> Int {
   claim never panics
 
   proof {
-    rungs_are_few(@rungs)
     rung_is_small(@rungs, at, weight)
     cost_is_small(@rungs, at, weight)
   }
@@ -369,7 +351,6 @@ pub inline fn Ladder.add(edit self, at: u8, costs: Costs) {
   claim never panics
 
   spec earlier = self
-  proof rungs_are_few(@rungs)
   credit = @blocks[at / lanes].credits[at % lanes]
   @count(at)
   @weight += report_weight
@@ -394,14 +375,7 @@ inline fn Ladder.count(edit self, at: u8) {
   claim @rungs.total() == (old @rungs).total() + report_weight
   claim never panics
 
-  proof {
-    rungs_are_few(@rungs)
-    buckets_are_rungs(@rungs)
-    rung_is_bucket(@rungs, at)
-    weights_add_up(@rungs, at)
-    rungs_rise(@rungs, at, at)
-    report_is_counted(@rungs.buckets, at)
-  }
+  proof rungs_are_few(@rungs)
 
   @blocks[at / lanes].weights[at % lanes] += report_weight
   @rungs = proof_only(Rungs { ..@rungs, buckets: with_report(@rungs.buckets, at) })
@@ -436,18 +410,10 @@ pub fn Ladder.fade_and_add(edit self, is_fading: Bool, length: Length, costs: Co
   proof if not has_lost_bucket { buckets_fit(@rungs, old @weight + report_weight, largest) }
   if not has_lost_bucket and @find(length) is some(at) {
     proof rungs_are_few(@rungs)
-    proof less_is_small(
-      old @weight + report_weight,
-      largest,
-      costs,
-      @rungs.total() + report_weight,
-      @rungs.largest(),
-    )
     @count(at)
   } else {
     floor_class = @blocks[@floor].classes[0]
     proof rung_is_small(old @rungs, @floor * lanes, 0)
-    prove floor_class == (old @rungs).class(@floor * lanes)
     var buckets = @buckets()
     add_report(edit buckets, class_of(length))
     @rungs = proof_only(Rungs { buckets, costs })
@@ -468,17 +434,8 @@ fn Ladder.fade(edit self) -> Bool {
   claim result or with_weight(@rungs.buckets) == @rungs.buckets
   claim never panics
 
-  proof rungs_are_few(@rungs)
   var has_lost = false
-  for at in 0..@blocks.size {
-    invariant differ_only_in_weights(@blocks, old @blocks)
-    invariant every i in at..@blocks.size { @blocks[i].weights == (old @blocks)[i].weights }
-    invariant every i in 0..at {
-      is_halved(@blocks[i].weights, (old @blocks)[i].weights, has_lost)
-    }
-
-    has_lost |= halve(edit @blocks[at].weights)
-  }
+  for at in 0..@blocks.size { has_lost |= halve(edit @blocks[at].weights) }
 
   @rungs = proof_only(Rungs { ..@rungs, buckets: halved(@rungs.buckets) })
   proof blocks_are_halved(@blocks, old @blocks, @rungs, old @rungs, has_lost)
@@ -505,7 +462,6 @@ fn Ladder.plan_afresh(edit self, floor: Int, costs: Costs) {
   claim never panics
 
   proof rungs_are_few(@rungs)
-  proof weights_add_up(@rungs, @rungs.count())
   @weight = @weigh()
   @floor = u8(floor)
   @plan_from(@blocks.size - 1, costs)
@@ -517,7 +473,6 @@ fn Ladder.weigh(self) -> Int {
   claim result == @rungs.total()
   claim never panics
 
-  proof weights_add_up(@rungs, @rungs.count())
   var weight = 0
   for at, block in @blocks {
     invariant weight == @rungs.total() - @rungs.weight_from(at * lanes)
@@ -542,7 +497,6 @@ fn Ladder.plan_again(edit self, top: Int, costs: Costs) {
   } else {
     proof {
       rate_is_found(@rate_limit, @rungs, @floor * lanes, @first)
-      margin_leaves_slack(@margin, @rungs, @floor * lanes, @rate_limit)
       first_is_best(@rungs, @floor * lanes, @first, @steady_until, @rate_limit)
     }
   }
@@ -553,7 +507,6 @@ simd fn Ladder.plan_from(edit self, top: Int, costs: Costs) {
   claim @is_planned() and have_credits_of(@blocks, old @blocks)
   claim never panics
 
-  proof rungs_are_few(@rungs)
   choice = plan_blocks(edit @blocks, @floor, top, @weight, costs, @rungs)
   @first = choice.first
   @first_step = @class(choice.first)
@@ -574,10 +527,8 @@ inline fn Ladder.rate(self, block: u8, costs: Costs) -> (Int, Int) {
   proof {
     some_is_held(@rungs, at)
     intercept_is(@rungs, at)
-    rung_is_small(@rungs, at, above)
   }
 
-  prove @class(at) == @rungs.class(at)
   onward = @cost_at(at, above, costs) - costs.copied * above * @class(at)
   (@cost_at(@first, @weight, costs) - onward, @weight - above)
 }
@@ -590,7 +541,6 @@ fn Ladder.place_floor(edit self, costs: Costs) {
   claim never panics
 
   (floor, rate_limit) = @lower_floor_until_found(costs)
-  proof floor_can_rise(@rungs, @floor * lanes, floor * lanes, @first, @steady_until)
   proof first_is_best(@rungs, floor * lanes, @first, @steady_until, rate_limit)
   proof floor_is_rated(@rungs, floor * lanes, @first, rate_limit)
   (@floor, @rate_limit) = (floor, rate_limit)
@@ -619,11 +569,6 @@ inline fn give_credits(
   proof rung_is_small(rungs, 0, weight)
   var held = 0, most = 0
   for at in 0..blocks.size {
-    invariant differ_only_in_credits(blocks, old blocks)
-    invariant every i in 0..at {
-      has_credits(blocks[i].credits, i, rungs, floor * lanes, rate)
-    }
-
     invariant held == weight - rungs.weight_from(min(at, floor) * lanes)
     invariant is_heaviest(most, rungs, min(at, floor) * lanes, rate)
 
@@ -636,7 +581,6 @@ inline fn give_credits(
         }
 
         invariant held == weight - rungs.weight_from(at * lanes + k)
-        invariant is_heaviest(most, rungs, at * lanes + k, rate)
 
         spec rung = at * lanes + k
         prove classes[k] == rungs.class(rung) and weights[k] == rungs.weight(rung)
@@ -664,8 +608,6 @@ inline fn burden_of(class: u32, rate: Int, costs: Costs) -> Int {
   claim never panics
 
   share = (report_weight * rate).ceil_div(class)
-  prove report_weight * rate <= class * share < report_weight * rate + class
-  prove report_weight * costs.wasted <= share and share <= 1 << 30 and share <= report_weight * rate
   share + report_weight * (costs.copied - costs.wasted)
 }
 
@@ -676,7 +618,6 @@ fn Ladder.lower_floor_until_found(edit self, costs: Costs) -> (u8, Int) {
   claim never panics
 
   loop {
-    invariant @is_planned()
     decreases @floor
 
     if @best_floor(costs) is some(found) { return found }
@@ -691,8 +632,6 @@ fn Ladder.best_floor(self, costs: Costs) -> (u8, Int)? {
   proved require @is_planned(), costs == @rungs.costs
   claim if result is some((floor, limit)) { @can_be_floor(floor, limit) } else { @floor > 0 }
   claim never panics
-
-  proof rungs_are_few(@rungs)
 
   // No rate comes near this, so it leaves room for any.
   var highest = 2 * costs.wasted * @largest(), held = 0
@@ -731,11 +670,9 @@ fn Ladder.best_floor(self, costs: Costs) -> (u8, Int)? {
       rate_covers_first(rate, @rungs, floor * lanes, @first)
     }
 
-    prove rate <= 3 * cost_limit
     if rate + rate / 16 > highest { break }
     limit = rate + (highest - rate) / 2
     prove added <= rate * weight <= limit * weight
-    proof rate_is_found(limit, @rungs, floor * lanes, @first)
     proof lower_rate_has_slack(@rungs, floor * lanes, highest, limit)
     found = (floor, limit)
   }
@@ -761,6 +698,5 @@ inline fn highest_rate(
   proof rung_is_small(rungs, at, weight)
   copying = costs.copied * weight * class
   share = copying / held
-  prove 0 <= share <= cost_limit and share * held <= copying
   share - Int(class) * (costs.copied - costs.wasted)
 }

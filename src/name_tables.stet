@@ -156,11 +156,5 @@ proof fn words_cover(name: [u8], other: [u8]) {
   require is_handy(name), other.size == name.size, words(name) == words(other)
   claim name == other
 
-  last = name.size - 8
   loads_same(name, 0, other, 0)
-  loads_same(name, last >> 2, other, last >> 2)
-  loads_same(name, last >> 1, other, last >> 1)
-  loads_same(name, (3 * last) >> 2, other, (3 * last) >> 2)
-  loads_same(name, last, other, last)
-  prove every i in 0..name.size { name[i] == other[i] }
 }

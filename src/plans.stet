@@ -23,11 +23,7 @@ pub fn Plan.capacity_for(self, needed: Length) -> Length {
   }
 
   var capacity = @steps[@steps.size - 1]
-  while capacity < needed {
-    invariant if @is_of_classes() { is_class(capacity) }
-
-    capacity = doubled(capacity)
-  }
+  while capacity < needed { capacity = doubled(capacity) }
 
   capacity
 }

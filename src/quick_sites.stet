@@ -11,7 +11,7 @@ import ./histograms {
   Bucket, Counts, Histogram, are_buckets, fading_halves, no_counts, report_weight, total_weight,
 }
 import ./ladders {
-  Ladder, buckets_fit, cost_from, cost_from_is_plain, ladder_is_sound, less_is_small, weight_limit,
+  Ladder, cost_from, cost_from_is_plain, ladder_is_sound, less_is_small, weight_limit,
 }
 import ./plans { Plan, holding }
 import ./proofs/reports { has_gained }
@@ -86,13 +86,6 @@ pub fn QuickSite.new(length: Length, settings: Settings) -> QuickSite? {
   }
 
   proof ladder_is_sound(quick.ladder)
-  proof less_is_small(
-    report_weight,
-    max(class, start),
-    settings.costs,
-    report_weight,
-    quick.largest(),
-  )
   quick.finish_review(settings)
   quick
 }
@@ -122,7 +115,6 @@ pub fn QuickSite.of(site: Site) -> QuickSite? {
   }
 
   proof ladder_is_sound(quick.ladder)
-  proof less_is_small(quick.ladder.weight, largest, costs, quick.ladder.weight, quick.largest())
   quick.finish_review(site.settings)
   quick
 }
@@ -168,7 +160,6 @@ pub inline fn QuickSite.record(edit self, length: Length, settings: Settings) ->
   )
 
   @ladder.add(at, settings.costs)
-  proof ladder_is_sound(@ladder)
   proof report_doubles(
     @counts().buckets,
     (old self).counts().buckets,
@@ -191,7 +182,6 @@ fn QuickSite.review(edit self, length: Length, settings: Settings) -> Bool {
 
   claim never panics
 
-  proof site_is_sound(self, settings)
   if not has_room(@reports, @recommended, @doubling) { return false }
   spare = @spare_reports(class_of(length), settings.costs)
   if spare < 1 { return false }
@@ -215,9 +205,6 @@ fn QuickSite.review(edit self, length: Length, settings: Settings) -> Bool {
 
   proof fading_halves(@ladder.rungs.buckets)
   @ladder.fade_and_add(is_fading, length, settings.costs)
-  proof ladder_is_sound(@ladder)
-  proof less_is_small(weight, largest, settings.costs, @ladder.weight, @largest())
-  prove @counts().follow((old self).counts(), length, settings.half_life)
   @finish_review(settings)
   true
 }
@@ -228,7 +215,6 @@ fn QuickSite.finish_review(edit self, settings: Settings) {
   claim @is_valid(settings)
   claim never panics
 
-  proof ladder_is_sound(@ladder)
   @review_after = min(settings.half_life - @reports_since_fading, @spare_reports(0, settings.costs))
   proof less_is_small(
     @ladder.weight + @spare_reports(0, settings.costs) * report_weight,
@@ -252,14 +238,8 @@ fn QuickSite.spare_reports(self, class: Length, costs: Costs) -> Int {
 
   claim never panics
 
-  proof ladder_is_sound(@ladder)
   limit = weight_limit(max(max(@ladder.largest(), class), @doubling_start), costs)
   spare = (limit - @ladder.weight) / report_weight
-  proof if limit >= @ladder.weight {
-    less_is_small(limit, size, costs, @ladder.weight + spare * report_weight, size)
-  } else if is_small(@ladder.weight, size, costs) {
-    less_is_small(@ladder.weight, size, costs, limit + 1, size)
-  }
 
   spare
 }
@@ -276,7 +256,6 @@ inline fn QuickSite.charge(edit self, length: Length) {
   claim @recent.doubling_capacity <= old @recent.doubling_capacity + 2 * max(@largest(), length)
   claim never panics
 
-  proof ladder_is_sound(@ladder)
   (capacity, copied) = @ladder.climb(length)
   (doubling_capacity, doubling_copied) = by_doubling(@doubling_start, length)
   @recent.buffers += 1
@@ -305,7 +284,6 @@ fn QuickSite.is_cheap_start(self, capacity: Length, settings: Settings) -> Bool 
   claim result == @starts_cheaply(capacity, settings)
   claim never panics
 
-  proof site_is_sound(self, settings)
   capacity >= @ladder.capacity_for(1)
     and @ladder.cost_from(capacity, settings.costs) <= @cost_by_doubling(settings)
 }
@@ -326,7 +304,6 @@ pub fn QuickSite.savings(self, settings: Settings) -> Savings {
   proved require @is_valid(settings)
   claim never panics
 
-  proof site_is_sound(self, settings)
   (recommended, doubling) = @usage()
   saving = @cost_by_doubling(settings) - @ladder.cost_from(@ladder.first_step, settings.costs)
   Savings {

@@ -28,9 +28,6 @@ pub fn cheapest_plan(buckets: [Bucket], costs: Costs) -> Plan {
   choices = first_steps(buckets, costs)
   var steps = List<Length>(), at = 0
   while at < buckets.size {
-    invariant 0 <= steps.size <= at
-    invariant steps + steps_from(buckets, costs, at) == steps_from(buckets, costs, 0)
-
     steps.push(buckets[choices[at]].class)
     at = choices[at] + 1
   }

@@ -65,7 +65,6 @@ pub proof fn numbers_are_in_order(length: Length, class: Length) {
 
   number_is_of_class(length)
   if class < length {
-    class_ends_its_number(class)
     numbers_rise(class + 1, length)
   } else {
     class_is_smallest(length, class)

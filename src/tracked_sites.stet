@@ -27,8 +27,6 @@ pub spec fn TrackedSite.counts(self) -> Counts {
 pub proof fn site_has_buckets(site: TrackedSite, settings: Settings) {
   require site.is_valid(settings)
   claim are_buckets(site.counts().buckets)
-
-  if site is :quick(quick) { ladder_is_sound(quick.ladder) }
 }
 
 // Returns a site that has had one report.

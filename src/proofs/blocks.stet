@@ -44,11 +44,8 @@ proof fn nothing_is_further(rungs: Rungs, from: Int, later: Int) {
   require rungs.fit(), 0 < from <= rungs.count(), from <= later
   claim is_unanswered(rungs, from, rungs.choice(later) + 1)
 
-  rungs_are_few(rungs)
   choices_rise(rungs, from, later)
-  choice_is_a_rung(rungs, from)
   intercept_is(rungs, from - 1)
-  weights_add_up(rungs, from)
 }
 
 proof fn rung_offers(rungs: Rungs, from: Int, rung: Int, best: Int) {
@@ -69,17 +66,7 @@ proof fn block_offers(rungs: Rungs, from: Int, at: Int, best: Int, bid: Int) {
   require is_least_bid(bid, rungs, at * lanes, at * lanes + lanes, rungs.weight_from(from))
   claim is_best_so_far(min(best, bid), rungs, from, at * lanes)
 
-  rungs_are_few(rungs)
   choice_wins(rungs, from, position_of(bid))
-}
-
-proof fn least_bid_is_found(rungs: Rungs, from: Int, best: Int) {
-  require rungs.fit(), 0 < from <= rungs.count(), is_best_so_far(best, rungs, from, from)
-  claim best == winning_bid(rungs, from) and best >= 0 and position_of(best) == rungs.choice(from)
-
-  rungs_are_few(rungs)
-  choice_is_a_rung(rungs, from)
-  intercept_is(rungs, from - 1)
 }
 
 // The rungs that are beyond the choice for some of the buffers can't win for all of them.
@@ -90,8 +77,6 @@ proof fn no_first_is_further(rungs: Rungs, floor: Int, end: Int, best: Int) {
 
   step = rungs.choice(floor + 1)
   rungs_are_few(rungs)
-  rungs_rise(rungs, floor + 1, floor + 1)
-  prove best <= bid_of(rungs.cost(step, rungs.total()), step)
   prove every other in end..rungs.count() {
     best <= bid_of(rungs.cost(other, rungs.total()), other)
   } by {
@@ -107,8 +92,6 @@ proof fn lead_lasts(rungs: Rungs, lower: Int, first: Int, weight: Int, spare: In
   require lower < first, lead >= 0, spare >= 0, gain <= 0 or spare <= lead / gain
 
   claim rungs.beats(first, lower, weight + spare)
-
-  prove spare * gain <= lead by { cases gain > 0 }
 }
 
 pub proof fn block_adds_up(rungs: Rungs, at: Int) {
@@ -119,11 +102,4 @@ pub proof fn block_adds_up(rungs: Rungs, at: Int) {
   }
 
   claim rungs.weight_from(at * lanes) <= rungs.total() <= cost_limit
-
-  rungs_are_few(rungs)
-  rungs_rise(rungs, at * lanes, at * lanes)
-  weights_add_up(rungs, at * lanes)
-  weights_add_up(rungs, at * lanes + 1)
-  weights_add_up(rungs, at * lanes + 2)
-  weights_add_up(rungs, at * lanes + 3)
 }

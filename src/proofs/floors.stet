@@ -5,9 +5,7 @@
 // A least cost is concave in the weight, so that adds at most `held` times the floor's rate. The
 // step is useless if the saving is at least as large, and the difference is the rung's `slack`.
 
-import ./rungs {
-  Rungs, choice_is_a_rung, choice_wins, intercept_is, rungs_are_few, rungs_rise, weights_add_up,
-}
+import ./rungs { Rungs, choice_wins, intercept_is, rungs_are_few, rungs_rise }
 
 // The weight of a rung and all those below it.
 pub spec fn held_by(rungs: Rungs, at: Int) -> Int { rungs.total() - rungs.weight_from(at + 1) }
@@ -57,8 +55,8 @@ proof fn onward_is_least(rungs: Rungs, floor: Int, other: Int) {
   if other > floor {
     choice_wins(rungs, floor + 1, other)
   } else {
+    // Starting at the floor, which holds none of these buffers, only adds a copy.
     intercept_is(rungs, floor)
-    prove rungs.costs.copied * above * rungs.class(floor) >= 0
   }
 }
 
@@ -67,11 +65,7 @@ pub proof fn rate_covers_first(rate: Int, rungs: Rungs, floor: Int, first: Int) 
   require rungs.fit(), 0 <= floor <= first < rungs.count(), is_rate(rate, rungs, floor, first)
   claim rate >= rungs.costs.wasted * rungs.class(first) >= 0
 
-  held = held_by(rungs, floor)
   some_is_held(rungs, floor)
-  prove rungs.cost(first, rungs.total())
-    <= rungs.cost(first, rungs.weight_from(floor + 1)) + rate * held
-  prove (rungs.costs.wasted * rungs.class(first)) * held <= rate * held
 }
 
 pub proof fn some_is_held(rungs: Rungs, at: Int) {
@@ -79,8 +73,6 @@ pub proof fn some_is_held(rungs: Rungs, at: Int) {
   claim 0 < held_by(rungs, at) <= rungs.total()
 
   rungs_are_few(rungs)
-  weights_add_up(rungs, 0)
-  rungs_rise(rungs, 1, at + 1)
 }
 
 // The best step from the floor up is the best of all, if no rung below the floor is short of slack.
@@ -92,7 +84,6 @@ pub proof fn floor_is_safe(rungs: Rungs, floor: Int, first: Int, rate: Int) {
 
   nothing_is_better_from(rungs, floor, first, rate, 0)
   choice_wins(rungs, 0, first)
-  prove rungs.beats(first, rungs.choice(0), rungs.total())
 }
 
 proof fn nothing_is_better_from(rungs: Rungs, floor: Int, first: Int, rate: Int, at: Int) {
@@ -106,11 +97,9 @@ proof fn nothing_is_better_from(rungs: Rungs, floor: Int, first: Int, rate: Int,
     nothing_is_better_from(rungs, floor, first, rate, at + 1)
     next = rungs.choice(at + 1)
     choice_wins(rungs, at + 1, at + 1)
-    prove rungs.beats(first, next, rungs.total())
     joining_adds_little(rungs, floor, first, rate, at, next)
     intercept_is(rungs, at)
     prove slack(rungs, at, rate) >= 0
-    prove rungs.beats(first, at, rungs.total())
   }
 }
 
@@ -125,15 +114,16 @@ proof fn joining_adds_little(rungs: Rungs, floor: Int, first: Int, rate: Int, at
   if next < first {
     rate_covers_first(rate, rungs, floor, first)
     rungs_rise(rungs, next, first)
-    prove rungs.costs.wasted * rungs.class(next) <= rungs.costs.wasted * rungs.class(first)
   }
 
   if excess <= 0 {
     prove excess * held_by(rungs, at) <= 0
   } else {
-    rungs_rise(rungs, at + 1, floor + 1)
     prove rungs.cost(first, rungs.total())
       <= rungs.cost(next, rungs.weight_from(floor + 1)) + rate * held_by(rungs, floor)
+
+    // That's true of all that the floor holds, and a lower rung holds less.
+    rungs_rise(rungs, at + 1, floor + 1)
     prove excess * held_by(rungs, at) <= excess * held_by(rungs, floor)
   }
 }
@@ -141,8 +131,4 @@ proof fn joining_adds_little(rungs: Rungs, floor: Int, first: Int, rate: Int, at
 pub proof fn margin_leaves_slack(margin: Int, rungs: Rungs, floor: Int, rate: Int) {
   require margin >= 0, is_margin(margin, rungs, floor, rate)
   claim is_margin(0, rungs, floor, rate)
-
-  prove every at in 0..floor { slack(rungs, at, rate) >= 0 } by {
-    prove 0 <= rungs.class(at) * margin <= slack(rungs, at, rate)
-  }
 }

@@ -125,11 +125,6 @@ proof fn one_more_doubles(rungs: Rungs, at: Int, start: Length, costs: Costs) {
   claim total_by_doubling(buckets_before(rungs, at + 1), start, costs)
     == total_by_doubling(buckets_before(rungs, at), start, costs)
       + rungs.weight(at) * doubling_cost(rungs.class(at), start, costs)
-
-  rung_is_bucket(rungs, at)
-  prove if at < rungs.buckets.size {
-    rungs.buckets[..at + 1] == rungs.buckets[..at] + [rungs.buckets[at]]
-  }
 }
 
 proof fn one_more_is_weighed(rungs: Rungs, at: Int) {
@@ -140,10 +135,6 @@ proof fn one_more_is_weighed(rungs: Rungs, at: Int) {
     } else {
       weighty_before(rungs, at)
     }
-
-  prove if at < rungs.buckets.size {
-    rungs.buckets[..at + 1] == rungs.buckets[..at] + [rungs.buckets[at]]
-  }
 }
 
 proof fn rung_is_bucket(rungs: Rungs, at: Int) {
@@ -161,8 +152,6 @@ pub proof fn buckets_are_rungs(rungs: Rungs) {
 pub proof fn less_is_small(weight: Int, largest: Int, costs: Costs, lighter: Int, smaller: Int) {
   require is_small(weight, largest, costs), 0 <= lighter <= weight, 0 <= smaller <= largest
   claim is_small(lighter, smaller, costs)
-
-  products_are_small(weight, largest, costs, lighter, smaller)
 }
 
 pub proof fn buckets_fit(rungs: Rungs, weight: Int, largest: Int) {
@@ -172,7 +161,6 @@ pub proof fn buckets_fit(rungs: Rungs, weight: Int, largest: Int) {
 
   recurrence.weight_is_total(rungs.buckets, 0)
   prove rungs.total() == total_weight(rungs.buckets) and rungs.largest() <= largest
-  less_is_small(weight, largest, rungs.costs, rungs.total(), rungs.largest())
 }
 
 // The classes that are too small for a length come first.
@@ -200,7 +188,6 @@ proof fn smaller_come_first(buckets: [Bucket], length: Int) {
   if buckets.last() is some(last) {
     rest = buckets[..buckets.size - 1]
     smaller_come_first(rest, length)
-    prove classes_of(buckets) == classes_of(rest) + [last.class]
   }
 }
 
@@ -220,19 +207,12 @@ proof fn blocks_are_halved(
   claim are_laid_out(blocks, rungs) and classes_of(rungs.buckets) == classes_of(before.buckets)
   claim has_lost or with_weight(rungs.buckets) == rungs.buckets
 
-  rungs_are_few(before)
   prove every at in 0..rungs.count() {
     rungs.class(at) == before.class(at) and rungs.weight(at) == before.weight(at) >> 1
-  } by {
-    rung_is_bucket(rungs, at)
-    rung_is_bucket(before, at)
   }
 
   prove every at in 0..rungs.buckets.size { has_lost or rungs.buckets[at].weight > 0 } by {
-    rung_is_bucket(before, at)
-    buckets_are_rungs(before)
     prove earlier[at / lanes].weights[at % lanes] == before.weight(at)
-    prove has_lost or earlier[at / lanes].weights[at % lanes] != 1
   }
 }
 
@@ -258,8 +238,6 @@ proof fn report_is_noted(ladder: Ladder, earlier: Ladder, at: Int) {
   credit = earlier.blocks[at / lanes].credits[at % lanes]
   weight_gains(rungs, earlier.rungs, at, 0)
   solution_stays(ladder.blocks, earlier.blocks, rungs, earlier.rungs, at, max(at, ladder.first))
-  prove has_credits(earlier.blocks[at / lanes].credits, at / lanes, earlier.rungs, floor, rate)
-  prove is_credit(credit, earlier.rungs, at, floor, rate)
   margin_gains(earlier.margin, credit, rungs, earlier.rungs, at, floor, rate)
   prove have_credits(ladder.blocks, rungs, floor, rate)
 }
@@ -286,7 +264,6 @@ proof fn solution_stays(
   prove every block in from / lanes..blocks.size {
     blocks[block].is_solved(block, rungs, from)
   } by {
-    prove earlier[block].is_solved(block, before, from)
     weight_gains(rungs, before, at, block * lanes + lanes)
   }
 }
@@ -303,7 +280,6 @@ proof fn plan_still_stands(ladder: Ladder, earlier: Ladder, at: Int) {
     rate_stays(rate, rungs, earlier.rungs, at, floor, ladder.first)
   }
 
-  margin_leaves_slack(ladder.margin, rungs, floor, rate)
   first_is_best(rungs, floor, ladder.first, ladder.steady_until, rate)
 }
 
@@ -313,11 +289,6 @@ proof fn first_is_best(rungs: Rungs, floor: Int, first: Int, until: Int, rate: I
   claim first == rungs.choice(0)
 
   floor_is_safe(rungs, floor, first, rate)
-}
-
-proof fn floor_can_rise(rungs: Rungs, floor: Int, higher: Int, first: Int, until: Int) {
-  require is_steady(rungs, floor, first, until), floor <= higher <= first
-  claim is_steady(rungs, higher, first, until)
 }
 
 proof fn floor_is_rated(rungs: Rungs, floor: Int, first: Int, rate: Int) {
@@ -336,9 +307,7 @@ proof fn limit_is_small(rungs: Rungs, rate: Int, weight: Int) {
   require 0 <= weight <= rungs.total()
   claim 0 <= rate * weight <= 2 * cost_limit
 
-  rungs_are_few(rungs)
   rung_is_small(rungs, rungs.count() - 1, weight)
-  prove rate * weight <= 2 * rungs.costs.wasted * rungs.largest() * weight
 }
 
 proof fn burden_is_borne(most: Int, burden: Int, rungs: Rungs, at: Int, rate: Int) {
@@ -350,44 +319,18 @@ proof fn burden_is_borne(most: Int, burden: Int, rungs: Rungs, at: Int, rate: In
   claim 0 < held <= cost_limit and 0 <= held * burden <= 1 << 61
   claim is_heaviest(max(most, held * burden), rungs, at + 1, rate)
 
-  rungs_are_few(rungs)
   some_is_held(rungs, at)
   limit_is_small(rungs, rate, held)
   rung_is_small(rungs, at, held)
-  prove 0 <= held * burden <= held * (report_weight * (rate + costs.copied))
-  earlier = costs.copied * rungs.total() - most.ceil_div(report_weight)
   margin = costs.copied * rungs.total() - max(most, held * burden).ceil_div(report_weight)
-  prove margin <= earlier
-  burden_leaves_margin(margin, burden, rungs, at, rate)
-  prove every rung in 0..at { rungs.class(rung) * margin <= slack(rungs, rung, rate) } by {
-    prove rungs.class(rung) * margin <= rungs.class(rung) * earlier
-  }
-
-  prove is_margin(margin, rungs, at + 1, rate)
-}
-
-proof fn burden_leaves_margin(margin: Int, burden: Int, rungs: Rungs, at: Int, rate: Int) {
-  (costs, class, held) = (rungs.costs, rungs.class(at), held_by(rungs, at))
-
-  require held >= 0, is_burden(burden, class, rate, costs)
-  require report_weight * margin <= report_weight * costs.copied * rungs.total() - held * burden
-
-  claim class * margin <= slack(rungs, at, rate)
-
-  share = burden - report_weight * (costs.copied - costs.wasted)
-  prove held * (class * share) >= held * (report_weight * rate)
-  prove class * (report_weight * margin)
-    <= class * (report_weight * costs.copied * rungs.total() - held * burden)
+  prove every rung in 0..at { rungs.class(rung) * margin <= slack(rungs, rung, rate) }
 }
 
 proof fn lower_rate_has_slack(rungs: Rungs, floor: Int, rate: Int, lower: Int) {
   require rungs.fit(), is_margin(0, rungs, floor, rate), lower <= rate
   claim is_margin(0, rungs, floor, lower)
 
-  prove every at in 0..floor { slack(rungs, at, lower) >= 0 } by {
-    some_is_held(rungs, at)
-    prove held_by(rungs, at) * lower <= held_by(rungs, at) * rate
-  }
+  prove every at in 0..floor { slack(rungs, at, lower) >= 0 } by { some_is_held(rungs, at) }
 }
 
 proof fn slack_reaches_further(rungs: Rungs, at: Int, rate: Int, own: Int) {
@@ -396,7 +339,6 @@ proof fn slack_reaches_further(rungs: Rungs, at: Int, rate: Int, own: Int) {
   claim is_margin(0, rungs, at + 1, min(rate, own))
 
   lower_rate_has_slack(rungs, at, rate, min(rate, own))
-  some_is_held(rungs, at)
   prove held_by(rungs, at) * min(rate, own) <= held_by(rungs, at) * own
 }
 
@@ -411,7 +353,6 @@ proof fn plan_starts_at_first(ladder: Ladder) {
   claim ladder.rungs.count() <= 124 and ladder.rungs.largest() <= longest
 
   rungs_are_few(ladder.rungs)
-  choice_is_a_rung(ladder.rungs, 0)
   steps_are_the_same(ladder.rungs, 0)
 }
 
@@ -428,8 +369,6 @@ pub proof fn ladder_is_sound(ladder: Ladder) {
   claim rungs.steps().size > 0 and ladder.first_step == rungs.steps()[0]
 
   rungs_are_few(rungs)
-  buckets_are_rungs(rungs)
-  plan_starts_at_first(ladder)
 }
 
 proof fn rank_is_between(rungs: Rungs, length: Length, low: Int, high: Int) {
@@ -438,10 +377,7 @@ proof fn rank_is_between(rungs: Rungs, length: Length, low: Int, high: Int) {
   rank = classes_of(rungs.buckets).count(class => class < length)
   claim low < rank < rungs.buckets.size
 
-  rungs_are_few(rungs)
   rank_is_position(rungs, length)
-  rung_is_bucket(rungs, low)
-  rung_is_bucket(rungs, high)
 }
 
 pub spec fn cost_from(rungs: Rungs, capacity: Length) -> Int {

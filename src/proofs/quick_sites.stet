@@ -63,7 +63,6 @@ proof fn report_doubles(
       + report_weight * doubling_cost(length, start, costs)
 
   class_doubles_the_same(start, length)
-  prove doubling_cost(length, start, costs) == doubling_cost(earlier[at].class, start, costs)
 }
 
 proof fn site_is_sound(site: QuickSite, settings: Settings) {
@@ -77,10 +76,7 @@ proof fn site_is_sound(site: QuickSite, settings: Settings) {
   claim 0 <= costs.wasted * recent.doubling_capacity <= 1 << 45
 
   (weight, largest) = (recent.buffers * report_weight, max(site.largest(), 1))
-  ladder_is_sound(ladder)
   products_are_small(site.final_weight(), site.largest(), costs, weight, largest)
-  prove costs.copied * recent.doubling_copied <= costs.copied * (recent.buffers * 2 * largest)
-  prove costs.wasted * recent.doubling_capacity <= costs.wasted * (recent.buffers * 2 * largest)
 }
 
 // Buckets that are within the limit for their largest class fit in a ladder.
@@ -92,9 +88,7 @@ proof fn buckets_are_light(buckets: [Bucket], largest: Length, costs: Costs) {
   claim rungs.fit() and rungs.largest() <= largest
   claim is_small(total_weight(buckets), largest, costs)
 
-  prove total_weight(buckets) >= buckets[0].weight > 0
   less_is_small(weight_limit(largest, costs), largest, costs, total_weight(buckets), largest)
-  buckets_fit(rungs, total_weight(buckets), largest)
 }
 
 spec fn QuickSite.starts_cheaply(self, capacity: Length, settings: Settings) -> Bool {
@@ -126,7 +120,5 @@ proof fn keeping_is_plain(site: QuickSite, capacity: Length, settings: Settings)
   } by {
     cost_from_is_plain(site.ladder.rungs, plan, capacity)
     plan_keeps_the_rules(plan, buckets, settings)
-    prove total_cost(buckets, first, plan, costs) <= total_cost(buckets, start, doubling, costs)
-    prove if first > 0 { plan.holding(1) == first }
   }
 }

@@ -127,7 +127,5 @@ pub proof fn least_cost_is_bounded(buckets: [Bucket], costs: Costs, from: Int) {
     prove class * (costs.wasted * above) <= buckets[step + 1].class * (costs.wasted * above)
   }
 
-  prove costs.copied * above * class >= 0
   prove step_intercept(buckets, costs, step) >= 0
-  prove buckets[from].class * load <= class * load
 }

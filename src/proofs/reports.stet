@@ -6,8 +6,7 @@ import ../histograms { Bucket, are_buckets, have_one_more, most_weight, report_w
 import ./floors { held_by, is_margin, is_rate, rate_covers_first, slack }
 import ./recurrence
 import ./rungs {
-  Rungs, choice_is_a_rung, choice_wins, intercept_is, is_small, rungs_are_few, rungs_rise,
-  weight_favors_lower, weights_add_up,
+  Rungs, choice_wins, intercept_is, is_small, rungs_rise, weight_favors_lower, weights_add_up,
 }
 
 pub spec fn with_report(buckets: [Bucket], at: Int) -> [Bucket] {
@@ -49,10 +48,8 @@ pub proof fn report_fits(rungs: Rungs, earlier: Rungs, at: Int) {
   require is_small(earlier.total() + report_weight, earlier.largest(), earlier.costs)
   claim have_report_at(rungs, earlier, at) and rungs.total() == earlier.total() + report_weight
 
-  report_is_counted(earlier.buckets, at)
   recurrence.weight_is_total(earlier.buckets, 0)
   recurrence.weight_is_total(rungs.buckets, 0)
-  rungs_are_few(earlier)
   prove every i in 0..rungs.count() { rungs.class(i) == earlier.class(i) }
   prove rungs.total() == earlier.total() + report_weight
 }
@@ -64,7 +61,6 @@ pub proof fn weight_gains(rungs: Rungs, earlier: Rungs, at: Int, from: Int) {
   decreases max(rungs.buckets.size - from, 0)
 
   weights_add_up(rungs, from)
-  weights_add_up(earlier, from)
   if from < rungs.buckets.size { weight_gains(rungs, earlier, at, from + 1) }
 }
 
@@ -80,25 +76,17 @@ pub proof fn solution_gains(rungs: Rungs, earlier: Rungs, at: Int, rung: Int) {
   decreases rungs.count() - rung
 
   (costs, from) = (rungs.costs, rung + 1)
-  rungs_are_few(rungs)
   intercept_is(rungs, rung)
   intercept_is(earlier, rung)
   weight_gains(rungs, earlier, at, from)
   if from < rungs.count() {
     (step, earlier_step) = (rungs.choice(from), earlier.choice(from))
-    choice_wins(rungs, from, from)
     choice_wins(earlier, from, step)
     choice_wins(rungs, from, earlier_step)
     solution_gains(rungs, earlier, at, step)
     solution_gains(rungs, earlier, at, earlier_step)
     rungs_rise(rungs, rung, step)
     prove costs.wasted * rungs.class(rung) <= costs.wasted * rungs.class(step)
-    prove costs.copied * rungs.class(rung) >= 0
-  } else {
-    weights_add_up(rungs, from)
-    weights_add_up(earlier, from)
-    choice_is_a_rung(rungs, from)
-    choice_is_a_rung(earlier, from)
   }
 }
 
@@ -114,8 +102,6 @@ pub proof fn first_stays(
   require at <= first, rungs.total() <= until
   claim is_steady(rungs, floor, first, until)
 
-  prove 0 <= floor <= first < rungs.count()
-
   weight_gains(rungs, earlier, at, 0)
   solution_gains(rungs, earlier, at, first)
   prove every other in floor..first { rungs.beats(first, other, until) } by {
@@ -125,10 +111,8 @@ pub proof fn first_stays(
 
   prove every other in floor..rungs.count() { rungs.beats(first, other, rungs.total()) } by {
     if other < first {
-      prove rungs.beats(first, other, until)
       weight_favors_lower(rungs, other, first, rungs.total(), until)
     } else {
-      prove earlier.beats(first, other, earlier.total())
       solution_gains(rungs, earlier, at, other)
       weight_favors_lower(earlier, first, other, earlier.total(), rungs.total())
     }
@@ -140,9 +124,7 @@ pub proof fn rate_stays(rate: Int, rungs: Rungs, earlier: Rungs, at: Int, floor:
   require at <= first, 0 <= floor <= first < rungs.count()
   claim is_rate(rate, rungs, floor, first)
 
-  rungs_are_few(rungs)
   rate_covers_first(rate, earlier, floor, first)
-  weight_gains(rungs, earlier, at, 0)
   weight_gains(rungs, earlier, at, floor + 1)
   solution_gains(rungs, earlier, at, first)
   prove every other in first..rungs.count() {
@@ -154,7 +136,6 @@ pub proof fn rate_stays(rate: Int, rungs: Rungs, earlier: Rungs, at: Int, floor:
     solution_gains(rungs, earlier, at, other)
     rungs_rise(rungs, first, other)
     prove rungs.costs.wasted * rungs.class(first) <= rungs.costs.wasted * rungs.class(other)
-    cases at <= floor
   }
 }
 
@@ -178,14 +159,12 @@ pub proof fn margin_gains(
   require is_margin(margin, earlier, floor, rate), is_credit(credit, earlier, at, floor, rate)
   claim is_margin(margin + credit, rungs, floor, rate)
 
-  rungs_are_few(rungs)
   weight_gains(rungs, earlier, at, 0)
   share = report_weight * rungs.costs.wasted - credit
   prove every rung in 0..floor {
     rungs.class(rung) * (margin + credit) <= slack(rungs, rung, rate)
   } by {
     prove earlier.class(rung) * margin <= slack(earlier, rung, rate)
-    weight_gains(rungs, earlier, at, rung + 1)
     if at <= rung {
       rungs_rise(rungs, at, rung)
       prove rungs.class(at) * share <= rungs.class(rung) * share

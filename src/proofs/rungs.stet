@@ -106,8 +106,6 @@ pub proof fn rungs_are_few(rungs: Rungs) {
   claim rungs.total() == total_weight(rungs.buckets)
 
   numbers_count_buckets(rungs.buckets, rungs.buckets.size - 1)
-  recurrence.weight_is_total(rungs.buckets, 0)
-  products_are_small(rungs.total(), rungs.largest(), rungs.costs, rungs.total(), 1)
 }
 
 proof fn numbers_count_buckets(buckets: [Bucket], at: Int) {
@@ -127,11 +125,7 @@ pub proof fn products_are_small(total: Int, largest: Int, costs: Costs, weight: 
   claim costs.copied * weight * class + costs.wasted * weight * class <= cost_limit
   claim is_small(weight, min(class, largest), costs)
 
-  prices = max(costs.copied + costs.wasted, 1)
   prove 0 <= weight * class <= total * max(largest, 1)
-  prove weight * class * prices <= total * max(largest, 1) * prices
-  prove weight * max(min(class, largest), 1) <= total * max(largest, 1)
-  prove weight * max(min(class, largest), 1) * prices <= total * max(largest, 1) * prices
 }
 
 // The same for a rung's class, and for a class of 1.
@@ -144,9 +138,7 @@ pub proof fn rung_is_small(rungs: Rungs, at: Int, weight: Int) {
   claim 0 <= costs.copied * weight * class <= cost_limit
   claim 0 <= costs.wasted * weight * class <= cost_limit
 
-  rungs_rise(rungs, at, rungs.count() - 1)
   products_are_small(rungs.total(), rungs.largest(), costs, weight, class)
-  products_are_small(rungs.total(), rungs.largest(), costs, weight, 1)
 }
 
 pub proof fn rungs_rise(rungs: Rungs, low: Int, high: Int) {
@@ -154,9 +146,6 @@ pub proof fn rungs_rise(rungs: Rungs, low: Int, high: Int) {
   claim rungs.class(low) <= rungs.class(high) <= rungs.largest() and is_class(rungs.class(low))
   claim if low < high and low + 1 < rungs.buckets.size { rungs.class(low) < rungs.class(high) }
   claim rungs.weight_from(high) <= rungs.weight_from(low) <= rungs.total()
-
-  recurrence.weight_falls(rungs.buckets, low, high)
-  recurrence.weight_falls(rungs.buckets, 0, low)
 }
 
 pub proof fn weights_add_up(rungs: Rungs, at: Int) {
@@ -174,15 +163,10 @@ pub proof fn intercept_is(rungs: Rungs, at: Int) {
     == rungs.least(at + 1) + (costs.copied - costs.wasted) * above * rungs.class(at)
   claim 0 <= rungs.least(at + 1) <= cost_limit and 0 <= rungs.intercept(at) <= 2 * cost_limit
 
-  rungs_rise(rungs, at + 1, at + 1)
   rung_is_small(rungs, at, above)
   if at + 1 < rungs.buckets.size {
     recurrence.least_cost_is_bounded(rungs.buckets, costs, at + 1)
     rung_is_small(rungs, rungs.count() - 1, above)
-    rungs_rise(rungs, at, at + 1)
-    prove rungs.class(at) * (costs.wasted * above) <= rungs.class(at + 1) * (costs.wasted * above)
-  } else {
-    weights_add_up(rungs, at + 1)
   }
 }
 
@@ -212,10 +196,7 @@ pub proof fn choice_wins(rungs: Rungs, from: Int, other: Int) {
   cost_is_of_bucket(rungs, step, weight)
   cost_is_of_bucket(rungs, other, weight)
   if from <= last {
-    prove min(step, last) == recurrence.choice(buckets, costs, from)
     recurrence.best_step_wins(buckets, costs, from, min(other, last), costs.wasted * weight)
-  } else {
-    weights_add_up(rungs, from)
   }
 }
 
@@ -233,10 +214,6 @@ pub proof fn weight_favors_lower(rungs: Rungs, low: Int, high: Int, light: Int, 
   require rungs.fit(), 0 <= low <= high, light <= heavy
   claim rungs.cost(high, light) - rungs.cost(low, light)
     <= rungs.cost(high, heavy) - rungs.cost(low, heavy)
-
-  rungs_rise(rungs, low, high)
-  prove rungs.costs.wasted * (heavy - light) >= 0
-  prove (rungs.class(high) - rungs.class(low)) * (rungs.costs.wasted * (heavy - light)) >= 0
 }
 
 // The more buffers a step is for, the lower it is.
@@ -245,10 +222,7 @@ pub proof fn choices_rise(rungs: Rungs, low: Int, high: Int) {
   claim rungs.choice(low) <= rungs.choice(high)
 
   (first, later) = (rungs.choice(low), rungs.choice(high))
-  choice_is_a_rung(rungs, low)
-  choice_is_a_rung(rungs, high)
   if later < first {
-    rungs_rise(rungs, low, high)
     choice_wins(rungs, low, later)
     choice_wins(rungs, high, first)
     weight_favors_lower(rungs, later, first, rungs.weight_from(high), rungs.weight_from(low))
@@ -263,6 +237,5 @@ pub proof fn steps_are_the_same(rungs: Rungs, from: Int) {
   decreases rungs.buckets.size - from
 
   step = recurrence.choice(rungs.buckets, rungs.costs, from)
-  choice_is_a_rung(rungs, rungs.choice(from) + 1)
   if step + 1 < rungs.buckets.size { steps_are_the_same(rungs, step + 1) }
 }

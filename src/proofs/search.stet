@@ -200,15 +200,11 @@ proof fn larger_step_is_dearer(
   decreases turn - at
 
   best = choice(buckets, costs, from)
-  prove steps_from(buckets, costs, from)
-    == [buckets[best].class] + steps_from(buckets, costs, best + 1)
   step = if at == turn { larger } else { best }
-  prove plan.steps[at] == buckets[step].class and step >= best
   best_step_wins(buckets, costs, from, step, costs.wasted * weight_from(buckets, from))
   step_is_taken(buckets, plan, costs, at, from, step)
   if at < turn {
     larger_step_is_dearer(buckets, plan, costs, step + 1, at + 1, turn, larger)
-    prove plan.holding(buckets[step].class + 1) == plan.steps[at + 1]
   } else if step + 1 < buckets.size {
     no_plan_is_cheaper(buckets, plan, costs, step + 1, plan.holding(buckets[step].class + 1))
   }
@@ -247,8 +243,6 @@ proof fn choices_win_ties(buckets: [Bucket], plan: Plan, costs: Costs) {
     if buckets.find_where(bucket => bucket.class == other.steps[turn]) is some(larger) {
       larger_step_is_dearer(buckets, other, costs, 0, 0, turn, larger)
     }
-
-    used_space_is_constant(buckets, other, costs, 0, other.steps[0])
   }
 }
 

@@ -8,7 +8,7 @@ import ../search {
 }
 import ../size_classes { Length }
 import ./recurrence { choice, steps_from }
-import ./rungs { Rungs, choice_is_a_rung, choice_wins, rungs_are_few }
+import ./rungs { Rungs, choice_wins }
 
 // The first step from `at` on that holds a capacity, or else the last step.
 pub spec fn joining_step(rungs: Rungs, at: Int, capacity: Int) -> Int {
@@ -41,10 +41,8 @@ pub proof fn start_costs_that(rungs: Rungs, plan: Plan, capacity: Length, above:
 
   at = joining_step(rungs, rungs.choice(0), capacity)
   (class, end) = (rungs.class(at), min(at + 1, buckets.size))
-  rungs_are_few(rungs)
   plan_is_joined(rungs, plan, [], 0, capacity)
   used_space_is_constant(buckets, plan, costs, 0, capacity)
-  prove class == buckets[end - 1].class
   if class == capacity {
     some_fit(buckets, plan, costs, 0, end, class)
   } else if class < capacity {
@@ -74,14 +72,9 @@ proof fn plan_is_joined(rungs: Rungs, plan: Plan, passed: [Length], from: Int, c
   decreases buckets.size - from
 
   (step, rung) = (choice(buckets, costs, from), rungs.choice(from))
-  prove step == min(rung, buckets.size - 1) and rungs.class(rung) == buckets[step].class
-  prove plan.steps == passed + [buckets[step].class] + steps_from(buckets, costs, step + 1)
-  choice_is_a_rung(rungs, from)
-  choice_is_a_rung(rungs, rung + 1)
   if buckets[step].class < capacity and step + 1 < buckets.size {
     plan_is_joined(rungs, plan, passed + [buckets[step].class], step + 1, capacity)
   } else {
-    prove at == rung
     choice_wins(rungs, from, from)
     choices_cost_the_least(buckets, plan, costs, passed, from)
     some_fit(buckets, plan, costs, from, step + 1, class)
