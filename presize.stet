@@ -6,7 +6,7 @@ pub module
 part proofs/presize
 
 import ./src/costs { buffer_cost, total_cost }
-import ./src/histograms { Counts, has_class, no_counts }
+import ./src/histograms { Counts, are_buckets, has_class, no_counts }
 import ./src/name_tables { NameTable }
 import ./src/plans { Plan, holding }
 import ./src/savings
@@ -55,7 +55,9 @@ pub fn Predictor.settings(self) -> Settings { @blank.settings }
 
 // Reports the length that a site's buffer had when it was finished.
 pub fn Predictor.record(edit self, site: Str, length: Length) {
+  // Each weight is what the reports and the fading make it, and a class with none has no bucket.
   claim @counts(site).follow((old self).counts(site), length, @settings().half_life)
+  claim are_buckets(@counts(site).buckets)
   claim has_class(@counts(site).buckets, size_classes.class_of(length))
   claim @differs_only_at(site, old self)
   claim every other: Text { other == site or @answers_as(old self, other) }
@@ -70,6 +72,7 @@ pub fn Predictor.record(edit self, site: Str, length: Length) {
     @add_site(site, length)
   }
 
+  proof sequence_keeps_the_rules(self, site)
   proof others_answer_the_same(self, old self, site)
   proof histograms.report_has_a_bucket(
     @counts(site),

@@ -4,7 +4,7 @@ part of presize
 
 proof fn sequence_keeps_the_rules(predictor: Predictor, name: Str) {
   buckets = predictor.counts(name).buckets
-  claim histograms.are_buckets(buckets)
+  claim are_buckets(buckets)
   claim every step in predictor.sequence(name) {
     is_known_size(step, buckets, predictor.settings())
   }
