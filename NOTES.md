@@ -13,7 +13,7 @@
 6. Old reports fade, so the advice follows a site whose sizes change.
 
 ## Other rules
-- If several sequences are equally cheap, the one whose first step is largest is recommended, and so on for each later step.
+- If several sequences of the histogram's size classes are equally cheap, the one whose first step is largest is recommended, and so on for each later step.
 - Either price, or both, can be 0.
 - Asking about a site doesn't create it. Only `record` does.
 - A site with no reports keeps any buffer from its starting size up to the retention limit.

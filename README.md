@@ -48,7 +48,7 @@ Lengths and capacities count elements, from 0 to the largest Int. A number outsi
 - **Savings.** Each report is priced by its exact length, as a new buffer that followed the advice given before that report. So `saved()` can be negative if a site's sizes change, while `expected_per_buffer` never is.
 
 ## Speed
-At a busy service with 200 sites, all the calls for one buffer take about 60 ns together (bench/serializers.stet). A site takes about 500 bytes, and 36 more for each size class after its fourth.
+At a busy service with 200 sites, all the calls for one buffer take about 60 ns together (bench/serializers.stet). A site takes about 500 bytes, and 28 more for each size class after its fourth.
 
 | Call | Time |
 |-|-|
@@ -57,21 +57,30 @@ At a busy service with 200 sites, all the calls for one buffer take about 60 ns 
 | `record`, if the buffer fitted in its initial capacity | Usually about 15 ns |
 | `record`, if it had to grow | About 0.1 to 0.5 µs, depending on how widely the site's lengths are spread |
 
-The advice is always up to date. A site keeps its search between reports, and only redoes the part that a report could change. Names of 8 to 40 bytes are the quickest to look up.
+The advice is always up to date. A site keeps its search between reports, and only redoes the part that a report could change. Names of 8 to 40 bytes are the quickest to look up. Without AVX-512, `record` takes up to about half as long again at a site whose lengths are spread very widely.
 
 That quick form is used while a site's lengths are at most 2^31, and its largest length, its total weight and the sum of the prices multiply to at most 2^51. With the default half-life, lengths up to 16 million fit if the prices add up to 1,000. Any other site takes a plain form until its numbers fit again. It gives the same answers, but plans from scratch in each `record`, which takes up to 6 µs, and `should_keep` takes up to 3 µs. bench/main.stet and bench/unusual.stet measure these.
 
 ## What's proved
-- `next_capacity` holds the length requested, for every length up to the largest Int, and never overflows.
-- `should_keep` is false for any capacity above the retention limit.
-- `next_capacity`, `record` and `should_keep` always end, and `initial_capacity` never panics.
-- In a site's plain form, no sequence of capacities costs less on the current histogram than the recommended one. That includes doubling through the same size classes.
+These are claims on the public calls in presize.stet. They hold for any settings, names and lengths, whichever form a site is in.
 
-**That the quick form gives the plain form's answers is only tested,** and most sites are in the quick form. The two are compared after every report of generated runs (src/tracked_sites.tests), and by a checksum of 20 million buffers (test/serializers.sh).
+- **Growth.** `next_capacity` holds the length requested, up to the largest Int, and never overflows.
+- **The histogram.** A site's histogram is exactly what was reported to it. It starts empty, each report adds one report's weight to the smallest size class that holds its length, and the weights are halved after every half-life.
+- **Cost.** On that histogram, buffers that follow `initial_capacity` and `next_capacity` never cost more than by doubling, wherever the doubling starts. They go through the sequence that `steps` returns, and no sequence of capacities is cheaper.
+- **Ties.** Any sequence that starts the same way, and then goes to a larger class of the histogram, costs more.
+- **Size.** A recommended capacity is less than twice the length requested, or is a size class in the site's histogram, or is the starting size of a site whose histogram is empty.
+- **Keeping.** `should_keep` is false for any capacity above the retention limit. Within the limit, it's true for exactly the buffers that "Keeping" above describes.
+- **Sites.** Reporting or forgetting one site changes no other site's advice or savings. A forgotten site gives the same advice and savings as it would in a new predictor.
+- **Panics.** `initial_capacity`, `next_capacity`, `should_keep`, `savings`, `steps` and `forget` never panic. `record` only panics if a site's count of reports overflows an Int, or one of its lifetime totals overflows an i128.
+- **Ending.** `record`, `next_capacity`, `should_keep`, `savings` and `steps` always end.
 
-These are also only tested, by `tested claim` lines in presize.stet:
-- A recommended capacity is less than twice the length requested, or is a size class in the site's histogram, or is the starting size of a site whose histogram is empty.
-- After a report, the site's histogram has that length's class. A forgotten site is as new. Reporting or forgetting one site leaves all the others as they were.
-- `next_capacity` never panics. All but two of its indexes are proved to be in range.
+Where the proofs stop:
+- Costs are those of the histogram, which counts a length as its class. They say nothing about exact lengths, or about buffers that haven't been reported yet.
+- Arguments and settings are checked against their ranges at run time, and so are the lifetime totals. By a calculation that isn't proved, overflowing one takes over a trillion reports, even at the largest lengths and prices.
+- They assume that memory doesn't run out, and say nothing about speed.
 
-So are these, against examples and a slow model (tests/model.tests): the exact size classes, the weights and their fading, which buffers within the limit are kept, and the figures in `savings`. The plain form's costs are exact 128-bit integers that are checked for overflow at run time. That they always fit is only tested, at the highest weights, prices and lengths.
+These are only tested:
+- **The figures in `savings`.** They're compared with a slow model (tests/model.tests), between the two forms after every report of generated runs (src/tracked_sites.tests), and with a checksum of 20 million buffers (test/serializers.sh).
+- `site_names`, and that a site is in the quick form whenever its numbers fit.
+
+The proofs' lemmas are in src/proofs and proofs/presize.stet. To read a file without them, run `stet doc FILE --code`.
