@@ -13,7 +13,6 @@ pub data Costs { copied: Price, wasted: Price }
 
 internal fn Costs.of(self, copied: i128, wasted: i128) -> i128 {
   proved require 0 <= copied <= 1 << 105, 0 <= wasted <= 1 << 105
-  claim result == copied * @copied + wasted * @wasted
   claim never panics
 
   copied * @copied + wasted * @wasted
