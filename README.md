@@ -59,7 +59,9 @@ At a busy service with 200 sites, all the calls for one buffer take about 60 ns 
 
 The advice is always up to date. A site keeps its search between reports, and only redoes the part that a report could change. Names of 8 to 40 bytes are the quickest to look up. Without AVX-512, `record` takes up to about half as long again at a site whose lengths are spread very widely.
 
-That quick form is used while a site's lengths are at most 2^31, and its largest length, its total weight and the sum of the prices multiply to at most 2^51. With the default half-life, lengths up to 16 million fit if the prices add up to 1,000. Any other site takes a plain form until its numbers fit again. It gives the same answers, but plans from scratch in each `record`, which takes up to 6 µs, and `should_keep` takes up to 3 µs. bench/main.stet and bench/unusual.stet measure these.
+That quick form is used while a site's lengths and `doubling_start` are at most 2^31, and the largest of those, its total weight and the sum of the prices multiply to at most 2^51. With the default half-life, lengths up to 16 million fit if the prices add up to 1,000. Any other site takes a plain form until its numbers fit again. It gives the same answers, but plans from scratch in each `record`, which takes up to about 7 µs, and `should_keep` takes up to about 4 µs.
+
+Those times are for sequences of up to about 20 steps. If waste is far dearer than copying, nearly every size class can be a step. Then `next_capacity` and `should_keep` take up to about 0.3 µs in the quick form, and `record` and `should_keep` up to about 20 µs in the plain form. bench/main.stet and bench/unusual.stet measure both forms.
 
 ## What's proved
 These are claims on the public calls in presize.stet. They hold for any settings, names and lengths, whichever form a site is in.

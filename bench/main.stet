@@ -39,5 +39,8 @@ fn main() {
   for doublings in [1, 10, 20, 62] {
     for copied in [1, 10, 1_000_000] { time_site(doublings, Costs { copied, wasted: 1 }) }
     time_site(doublings, Costs { copied: 1, wasted: 0 })
+
+    // Free copies make every class a step, which gives the longest plans.
+    time_site(doublings, Costs { copied: 0, wasted: 1 })
   }
 }
