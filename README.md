@@ -26,7 +26,7 @@ The package only gives advice, so it suits any kind of buffer. demo/main.stet fo
 | `initial_capacity(site)` | The capacity for a new buffer. It can be 0, if some of the site's buffers stay empty. |
 | `next_capacity(site, needed)` | The capacity to grow to, when a buffer can't hold `needed` elements in all. |
 | `should_keep(site, capacity)` | Whether to clear a used buffer and keep it for the site's next job. |
-| `savings(site)` | What the advice and plain doubling have each copied, wasted and cost so far, with `saved()` and `fraction()`. Its `expected_per_buffer` is what today's advice saves on the histogram. |
+| `savings(site)` | An estimate of what the advice and plain doubling have each copied, wasted and cost so far, with `saved()` and `fraction()`. Its `expected_per_buffer` is what today's advice saves on the histogram. |
 | `steps(site)` | The recommended sequence of capacities. |
 | `site_names()`, `forget(site)` | Lists the sites, or drops one. A site is kept until it's dropped, so name sites in your code, and not from input. |
 
@@ -40,12 +40,12 @@ The package only gives advice, so it suits any kind of buffer. demo/main.stet fo
 Lengths and capacities count elements, from 0 to the largest Int. A number outside its range panics, so test one from outside first, as in `presize.Length.of(n)`. A Predictor is a plain value, so give each task its own, or put it in a shared type.
 
 ## How it decides
-- **Cost.** A buffer is filled one element at a time. Each time it outgrows a capacity, that many elements are copied. The capacity that's unused at the end is wasted. An allocation itself costs nothing.
+- **Cost.** A buffer is filled one element at a time. Each time it outgrows a capacity, that many elements are copied. The capacity that's unused at the end is wasted. An allocation itself costs nothing. A buffer that's written in large pieces skips some of those copies, and doubling can then be much cheaper than the advice.
 - **Size classes.** Each length up to 8 is a class, and then there are four to each doubling: 10, 12, 14, 16, 20, 24 and so on, up to the largest Int. The histogram counts a length as the smallest class that holds it, which is at most a quarter larger.
-- **Fading.** A report weighs 256. After every `half_life` reports at a site, its weights are halved and rounded down, so a report on its own is gone after nine half-lives. Time plays no part.
+- **Fading.** A report weighs 256. After every `half_life` reports at a site, the next one first halves the weights, rounding down. So a report on its own is gone within nine half-lives. Time plays no part.
 - **Steps.** Each report makes the site's sequence the cheapest one for its histogram. Beyond the last step it doubles. The sequence skips sizes that no buffer ended at, so after one huge buffer, anything that outgrows the usual sizes jumps to the huge one until that report fades.
 - **Keeping.** A used buffer is worth keeping if it's within `retention_limit`, it's at least as large as a new buffer's first allocation, and starting from it costs no more on the histogram than plain doubling does.
-- **Savings.** Each report is priced by its exact length, as a new buffer that followed the advice given before that report. So `saved()` can be negative if a site's sizes change, while `expected_per_buffer` never is.
+- **Savings.** Each report is priced by its exact length, as a new buffer that was filled one element at a time, by the advice given before that report. So the figures don't show what kept buffers or large writes really cost. `saved()` can be negative, if a site's sizes change or a few are far larger than the rest, while `expected_per_buffer` never is.
 
 ## Speed
 At a busy service with 200 sites, all the calls for one buffer take about 60 ns together (bench/serializers.stet). A site takes about 500 bytes, and 28 more for each size class after its fourth.
@@ -67,9 +67,9 @@ Those times are for sequences of up to about 20 steps. If waste is far dearer th
 These are claims on the public calls in presize.stet. They hold for any settings, names and lengths, whichever form a site is in.
 
 - **Growth.** `next_capacity` holds the length requested, up to the largest Int, and never overflows.
-- **The histogram.** A site's histogram is exactly what was reported to it. It starts empty, each report adds one report's weight to the smallest size class that holds its length, and the weights are halved after every half-life.
-- **Cost.** On that histogram, buffers that follow `initial_capacity` and `next_capacity` never cost more than by doubling, wherever the doubling starts. They go through the sequence that `steps` returns, and no sequence of capacities is cheaper.
-- **Ties.** Any sequence that starts the same way, and then goes to a larger class of the histogram, costs more.
+- **The histogram.** A site's histogram is exactly what was reported to it. It starts empty, each report adds the same weight to the smallest size class that holds its length, and the weights are halved once in every half-life.
+- **Cost.** `initial_capacity` and `next_capacity` follow the sequence that `steps` returns. For the histogram's buffers taken together, no sequence is cheaper, so it never costs more than doubling from any start.
+- **Ties.** If several sequences of the histogram's classes are equally cheap, the advice takes the larger step where they first differ.
 - **Size.** A recommended capacity is less than twice the length requested, or is a size class in the site's histogram, or is the starting size of a site whose histogram is empty.
 - **Keeping.** `should_keep` is false for any capacity above the retention limit. Within the limit, it's true for exactly the buffers that "Keeping" above describes.
 - **Sites.** Reporting or forgetting one site changes no other site's advice or savings. A forgotten site gives the same advice and savings as it would in a new predictor.
@@ -77,7 +77,8 @@ These are claims on the public calls in presize.stet. They hold for any settings
 - **Ending.** `record`, `next_capacity`, `should_keep`, `savings` and `steps` always end.
 
 Where the proofs stop:
-- Costs are those of the histogram, which counts a length as its class. They say nothing about exact lengths, or about buffers that haven't been reported yet.
+- Costs are for buffers that are filled one element at a time. Buffers that are written in large pieces can cost more than by doubling.
+- Costs are those of the histogram, which counts a length as its class. A single buffer can cost more than by doubling, and so can a site's future buffers, above all just after a huge one.
 - Arguments and settings are checked against their ranges at run time, and so are the lifetime totals. By a calculation that isn't proved, overflowing one takes over a trillion reports, even at the largest lengths and prices.
 - They assume that memory doesn't run out, and say nothing about speed.
 

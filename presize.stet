@@ -146,7 +146,8 @@ pub fn Predictor.steps(self, site: Str) -> List<Length> {
   claim is_cheapest(Plan { steps: result }, buckets, prices)
   claim wins_ties(Plan { steps: result }, buckets, prices)
 
-  // So buffers that follow the advice never cost more than by doubling, wherever that starts.
+  // So buffers that follow the advice, and are filled one element at a time, never cost more than
+  // by doubling, wherever that starts.
   claim every start: Length {
     @cost_by_advice(site, @initial_capacity(site)) <= @cost_by_doubling(site, start)
   }
