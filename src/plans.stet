@@ -9,6 +9,18 @@ pub fn plain_doubling(start: Length) -> Plan { Plan { steps: [start] } }
 
 pub fn Plan.first(self) -> Length { @steps[0] }
 
+// How many times larger a step can be than the one before it. Doubling keeps to any such limit.
+pub type GrowthLimit = Int where it >= 2
+
+// Whether one step can come after another. A buffer's first allocation isn't limited.
+pub inline fn may_follow(step: Length, next: Length, limit: GrowthLimit) -> Bool {
+  step == 0 or next <= i128(limit) * step
+}
+
+pub fn Plan.keeps_to(self, limit: GrowthLimit) -> Bool {
+  every at in 1..@steps.size { may_follow(@steps[at - 1], @steps[at], limit) }
+}
+
 // Returns the first capacity in the sequence that holds `needed` elements.
 pub fn Plan.capacity_for(self, needed: Length) -> Length {
   claim result >= needed

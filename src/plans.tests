@@ -35,3 +35,11 @@ test "a buffer can copy more elements than an Int can count" {
   buffer.fill_to(Int.max_value(), plain_doubling(7))
   expect buffer == Buffer { capacity: Int.max_value(), copied: i128(21) * (1 << 59) }
 }
+
+test "a step can be the limit times the one before, and anything can come after 0" {
+  expect Plan { steps: [0, 128, 1024] }.keeps_to(8)
+  expect not Plan { steps: [0, 128, 1024] }.keeps_to(7)
+  expect not Plan { steps: [1, 3, 4] }.keeps_to(2)
+  expect Plan { steps: [1, Int.max_value()] }.keeps_to(Int.max_value())
+  expect Plan { steps: [1 << 62, Int.max_value()] }.keeps_to(Int.max_value())
+}

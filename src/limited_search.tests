@@ -1,0 +1,92 @@
+import ./costs { histogram_cost }
+import ./plans { plain_doubling }
+import ./search { cheapest_plan }
+
+const usual = Costs { copied: 2, wasted: 1 }
+
+fn steps_for(pairs: [(Int, Int)], limit: Int) -> List<Int> {
+  buckets = pairs.map(((class, weight)) => Bucket { class, weight })
+  cheapest_plan_within(buckets, usual, limit).steps.map(step => Int(step))
+}
+
+test "one size of buffer gets one step" { expect steps_for([(112, 5)], 2) == [112] }
+
+test "a jump that's too large is broken up, by the smallest steps that reach" {
+  expect steps_for([(112, 99), (1024, 1)], 4) == [112, 256, 1024]
+}
+
+test "a first allocation isn't limited" { expect steps_for([(0, 99), (1024, 1)], 2) == [0, 1024] }
+
+const small_classes: List<Length> = [0, 1, 2, 3, 4, 5, 6, 7, 8, 10, 12]
+
+// The cost as the README gives it. The last of the capacities has to hold every bucket.
+fn plain_cost(buckets: [Bucket], capacities: [Length], costs: Costs) -> Int {
+  buckets.sum(bucket => {
+    copied = capacities.filter(capacity => capacity < bucket.class).sum(capacity => Int(capacity))
+    last = capacities.first_where(capacity => capacity >= bucket.class) else panic("too small")
+    bucket.weight * (costs.copied * copied + costs.wasted * (last - bucket.class))
+  })
+}
+
+type Small = Int where 0 <= it <= 9
+
+// Where a class is that has some buffers, and how many it has.
+type Choice { at: Small, weight: Small }
+
+test "it's the best of all sequences" (choices: [Choice; 3], prices: [Small; 2], extra: Small) {
+  (costs, limit) = (Costs { copied: prices[0] % 4, wasted: prices[1] }, 2 + extra % 3)
+  all = List.filled_by(small_classes.size, at => Bucket {
+    class: small_classes[at],
+    weight: choices.sum(choice => if choice.at == at { Int(choice.weight) } else { 0 })
+      + Int(at == small_classes.size - 1),
+  })
+
+  buckets = all.filter(bucket => bucket.weight > 0)
+  var best: List<Length> = [12]
+  for mask in 0..1 << 10 {
+    var steps = List<Length>()
+    for at, class in small_classes {
+      if class == 12 or (mask >> at) % 2 == 1 { steps.push(class) }
+    }
+
+    if any at in 1..steps.size { 0 < limit * steps[at - 1] < steps[at] } { continue }
+    (cost, least) = (plain_cost(buckets, steps, costs), plain_cost(buckets, best, costs))
+    if cost < least or cost == least and steps > best { best = steps }
+  }
+
+  expect cheapest_plan_within(buckets, costs, limit).steps == best
+}
+
+test "it agrees with the search without a limit, wherever that keeps to it" (
+  reports: [(u16, Small)],
+  prices: [Small; 2],
+  extra: u8,
+) {
+  var histogram = histograms.Histogram.new()
+  histogram.record(100, 4)
+  for (length, shift) in reports { histogram.record(length >> shift, 4) }
+  costs = Costs { copied: prices[0], wasted: prices[1] }
+  unlimited = cheapest_plan(histogram.buckets, costs)
+  for limit in [2 + Int(extra), Int.max_value()] {
+    plan = cheapest_plan_within(histogram.buckets, costs, limit)
+    expect plan.keeps_to(limit) and (plan == unlimited) == unlimited.keeps_to(limit)
+  }
+}
+
+test "the heaviest histogram at the highest prices doesn't overflow" {
+  // Nearly all the weight that there can be is in one bucket, and the others have a little.
+  classes: List<Length> = [1, 1 << 30, 7 << 60, Int.max_value()]
+  heavy = each(0..4)
+  buckets = List.filled_by(4, at => Bucket {
+    class: classes[at],
+    weight: if at == heavy { 512_000_000_000 - 3 } else { 1 },
+  })
+
+  costs = Costs { copied: each(0, 1, 1_000_000), wasted: each(0, 1, 1_000_000) }
+  limit = each(2, 64, 1 << 32)
+  plan = cheapest_plan_within(buckets, costs, limit)
+  cost = histogram_cost(buckets, plan.first(), plan, costs)
+  expect plan.keeps_to(limit) and plan.steps.last() == Int.max_value()
+  expect cost <= histogram_cost(buckets, 1, plain_doubling(1), costs)
+  expect cost <= histogram_cost(buckets, Int.max_value(), plan, costs)
+}
