@@ -20,6 +20,9 @@ import ./src/tracked_sites { TrackedSite }
 // A number of reports, from 1 to a billion.
 pub type HalfLife = histograms.HalfLife
 
+// How many times larger a step can be than the one before it, from 2 to the largest Int.
+pub type GrowthLimit = plans.GrowthLimit
+
 // The relative cost of one element, from 0 to a million.
 pub type Price = costs.Price
 

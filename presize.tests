@@ -1,3 +1,6 @@
+import sim
+import tasks
+
 const even = Settings { costs: Costs { copied: 1, wasted: 1 } }
 
 fn Predictor.record_many(edit self, site: Str, length: Length, times: Int) {
@@ -42,11 +45,118 @@ test "the advice follows a site whose sizes change" {
 }
 
 test "the largest length can be reported and asked for" {
-  var predictor = Predictor.new(Settings { costs: Costs { copied: 1_000_000, wasted: 1_000_000 } })
+  costs = Costs { copied: 1_000_000, wasted: 1_000_000 }
+  var predictor = Predictor.new(Settings { costs, growth_limit: Int.max_value() })
   predictor.record_many("huge", 1, 2)
   expect predictor.next_capacity("huge", Int.max_value()) == Int.max_value()
   predictor.record("huge", Int.max_value())
   expect predictor.steps("huge") == [1, Int.max_value()]
+}
+
+const usual = Settings { costs: Costs { copied: 2, wasted: 1 } }
+
+fn with_limit(growth_limit: GrowthLimit) -> Predictor {
+  Predictor.new(Settings { ..usual, growth_limit })
+}
+
+// Returns the steps after nine reports of one length, and one of another.
+fn steps_after(take predictor: Predictor, common: Length, rare: Length) -> List<Length> {
+  predictor.record_many("site", common, 9)
+  predictor.record("site", rare)
+  predictor.steps("site")
+}
+
+test "one huge buffer doesn't make an ordinary one huge" {
+  var predictor = Predictor.new(usual)
+  predictor.record_many("export", 100, 1000)
+  predictor.record("export", 1_000_000_000)
+  expect predictor.steps("export") == [112, 4096, 262_144, 16_777_216, 1_073_741_824]
+  expect predictor.next_capacity("export", 113) == 4096
+  expect predictor.next_capacity("export", 5000) == 262_144
+  for length in 100..1100 { predictor.record("export", length) }
+  expect predictor.savings("export").recommended.cost == 4_637_662_180
+  expect predictor.savings("export").doubling.cost == 2_223_414_276
+}
+
+test "a growth limit of the largest Int allows any jump" {
+  var predictor = with_limit(Int.max_value())
+  predictor.record_many("export", 100, 1000)
+  predictor.record("export", 1_000_000_000)
+  expect predictor.steps("export") == [112, 1_073_741_824]
+  for length in 100..1100 { predictor.record("export", length) }
+  expect predictor.savings("export").recommended.cost == 19_669_990_372
+}
+
+fn after_readme_example(take predictor: Predictor) -> Predictor {
+  for n in 0..100 {
+    predictor.record("reply", if n % 10 == 9 { 5000 } else { 100 })
+  }
+
+  predictor
+}
+
+test "a tighter growth limit takes more steps, and saves less" {
+  loose = after_readme_example(Predictor.new(usual))
+  expect loose.steps("reply") == [112, 5120] and loose.savings("reply").saved() == 199_008
+
+  tight = after_readme_example(with_limit(8))
+  expect tight.steps("reply") == [112, 640, 5120] and tight.savings("reply").saved() == 187_488
+  expect tight.savings("reply").expected_per_buffer == 2024.0
+  expect tight.should_keep("reply", 640) and not tight.should_keep("reply", 5120)
+
+  tightest = after_readme_example(with_limit(2))
+  expect tightest.steps("reply") == [112, 160, 320, 640, 1280, 2560, 5120]
+  expect tightest.savings("reply").saved() == 109_728
+}
+
+test "a step can be exactly the growth limit times the one before" {
+  expect steps_after(with_limit(8), 128, 1024) == [128, 1024]
+  expect steps_after(with_limit(7), 128, 1024) == [128, 160, 1024]
+}
+
+test "the initial capacity can be a class that no buffer ended in" {
+  var predictor = with_limit(8)
+  predictor.record("site", 112)
+  predictor.record("site", 1024)
+  expect predictor.steps("site") == [128, 1024] and predictor.initial_capacity("site") == 128
+}
+
+test "the steps on the way are as small as they can be, unless copies are free" {
+  (copied, wasted) = each((2, 1), (0, 1), (0, 0))
+  expected: List<Length> = match (copied, wasted) {
+    (2, 1) => [112, 256, 16_384, 1_048_576]
+    (0, 1) => [112, 7168, 458_752, 1_048_576]
+    else => [1_048_576]
+  }
+
+  predictor = Predictor.new(Settings { costs: Costs { copied, wasted } })
+  expect steps_after(predictor, 100, 1_000_000) == expected
+}
+
+test "a first allocation isn't limited, even after a step of 0" {
+  var predictor = with_limit(2)
+  predictor.record_many("errors", 0, 9)
+  predictor.record("errors", 1000)
+  expect predictor.steps("errors") == [0, 1024] and predictor.next_capacity("errors", 1) == 1024
+}
+
+test "limited steps go all the way to the largest Int" {
+  var predictor = Predictor.new(usual)
+  predictor.record_many("huge", 100, 9)
+  predictor.record("huge", Int.max_value())
+  powers = List.filled_by(9, n => Length(1 << (9 + 6 * n)))
+  expect predictor.steps("huge") == [Length(112)] + powers + [Length(Int.max_value())]
+  expect predictor.next_capacity("huge", (1 << 57) + 1) == Int.max_value()
+  expect steps_after(with_limit(1 << 62), 100, Int.max_value()) == [112, Int.max_value()]
+}
+
+test "a growth limit below 2 is refused" {
+  limit = each(1, 0, -1)
+  expect GrowthLimit.of(limit) is none
+  sim.allow_panics(1)
+  expect tasks.isolated(() => Settings { ..usual, growth_limit: limit }) fails tasks.StopReport {
+    ..,
+  }
 }
 
 test "each site learns by itself, and can be forgotten" {
@@ -120,11 +230,13 @@ test "savings count exact lengths, and the first buffer had to double" {
 }
 
 test "advice that turned out badly is reported as a loss" {
-  var predictor = Predictor.new(even)
+  // With a limit of 64, buffers have to start at 16 to reach 1,024 in one step.
+  (growth_limit, expected) = each((128, 504.0), (64, 496.0))
+  var predictor = Predictor.new(Settings { ..even, growth_limit })
   predictor.record("row", 1024)
   predictor.record("row", 8)
   expect predictor.savings("row").saved() == -1016
-  expect predictor.savings("row").expected_per_buffer == 504.0
+  expect predictor.savings("row").expected_per_buffer == expected
 }
 
 test "savings are exact beyond the range of an Int" {

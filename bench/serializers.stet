@@ -1,5 +1,6 @@
 // Times a busy service, whose serializers build 20 million buffers at 200 sites. It prints a
 // checksum of all the advice, so that two builds can be compared, and logs the time that it took.
+// An argument sets the growth limit.
 
 import presize { Costs, Length, Predictor, Settings }
 import random { Rng }
@@ -61,9 +62,14 @@ fn build(edit predictor: Predictor, site: Str, length: Length) -> Int {
 }
 
 fn main() {
+  var settings = Settings { costs: Costs { copied: 2, wasted: 1 } }
+  if Env.args() is [limit] {
+    settings.growth_limit = limit.to_int() else panic("not a number")
+  }
+
   var rng = random.new(1)
   var serializers = List.filled_by(site_count, number => Serializer(number, edit rng))
-  var predictor = Predictor.new(Settings { costs: Costs { copied: 2, wasted: 1 } })
+  var predictor = Predictor.new(settings)
   var jobs = List<Job>(), checksum = 0, saved: i128 = 0, expected = 0.0
   var times = List<Duration>()
   for _ in 0..batches {

@@ -20,7 +20,7 @@ import ./histograms {
   Bucket, add_report, are_buckets, fading_halves, halved, have_one_more, most_weight, report_weight,
   total_weight, with_weight,
 }
-import ./plans { Plan, holding }
+import ./plans { GrowthLimit, Plan, holding, may_follow }
 import ./proofs/floors {
   floor_is_safe, held_by, is_margin, is_rate, rate_covers_first, rate_is_found, slack, some_is_held,
 }
@@ -190,6 +190,29 @@ pub fn Ladder.steps(self) -> List<Length> {
   steps
 }
 
+// Whether the plan keeps to a growth limit, which the ladder doesn't plan for.
+pub inline fn Ladder.keeps_to(self, limit: GrowthLimit) -> Bool {
+  proved require @is_valid()
+
+  // Following a long plan is slow, so this first clears as many whole blocks as it can.
+  var cleared = @blocks.size
+  while cleared > @first / lanes and @is_clear(cleared - 1, limit) { cleared -= 1 }
+
+  var at = @first
+  while at < cleared * lanes and @next(at) > at {
+    if not may_follow(@class(at), @class(@next(at)), limit) { return false }
+    at = @next(at)
+  }
+
+  true
+}
+
+// Whether a block's furthest next step is in reach of its smallest class, and so of all of them.
+inline fn Ladder.is_clear(self, at: Int, limit: GrowthLimit) -> Bool {
+  block = @blocks[at]
+  @class(block.next[lanes - 1]) <= i128(limit) * block.classes[0]
+}
+
 // Returns the plan's first capacity that holds `needed` elements, and the sum of those before it.
 pub inline fn Ladder.climb(self, needed: Length) -> (Length, Int) {
   proved require @is_valid(), needed <= longest
@@ -339,8 +362,8 @@ pub inline fn Ladder.find(self, length: Length) -> u8? {
   if @classes.has_class_of(length) { @classes.rank(length) } else { none }
 }
 
-// Adds a report to a rung.
-pub inline fn Ladder.add(edit self, at: u8, costs: Costs) {
+// Adds a report to a rung, and returns whether that may have changed the plan.
+pub inline fn Ladder.add(edit self, at: u8, costs: Costs) -> Bool {
   proved require @is_valid(), costs == @rungs.costs, at < @rungs.buckets.size
   proved require is_small(@weight + report_weight, @rungs.largest(), costs)
   proved require @weight + report_weight <= most_weight
@@ -358,9 +381,11 @@ pub inline fn Ladder.add(edit self, at: u8, costs: Costs) {
   proof report_is_noted(self, earlier, at)
   if at > @first or @weight > @steady_until or @margin < 0 {
     @plan_again(max(at, @first) / lanes, costs)
-  } else {
-    proof plan_still_stands(self, earlier, at)
+    return true
   }
+
+  proof plan_still_stands(self, earlier, at)
+  false
 }
 
 // Adds a report to a rung's weight, and to nothing else.

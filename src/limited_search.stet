@@ -60,7 +60,9 @@ fn first_steps(
       while not may_follow(classes[from - 1], classes[furthest], limit) { furthest -= 1 }
     }
 
-    (choices[from], least) = best_step(classes, intercepts, from, furthest, costs.wasted * weight)
+    // The more buffers a step is for, the lower it is, so no lower class goes beyond this step.
+    (furthest, least) = best_step(classes, intercepts, from, furthest, costs.wasted * weight)
+    choices[from] = furthest
   }
 
   choices
@@ -78,7 +80,9 @@ fn best_step(
   var best = furthest, least = intercepts[furthest] + i128(load) * classes[furthest]
   for at in reverse from..furthest {
     cost = intercepts[at] + i128(load) * classes[at]
-    if cost < least { (best, least) = (at, cost) }
+
+    // Testing an i128's sign is much quicker than comparing two.
+    if cost - least < 0 { (best, least) = (at, cost) }
   }
 
   (best, least)

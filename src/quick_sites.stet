@@ -1,5 +1,6 @@
 // A site in a form that's quick to update. It gives exactly the answers of a plain Site, for as
-// long as its numbers are small enough for a Ladder.
+// long as its numbers are small enough for a Ladder, and the ladder's plan keeps to the growth
+// limit.
 
 part proofs/quick_sites
 
@@ -90,7 +91,7 @@ pub fn QuickSite.new(length: Length, settings: Settings) -> QuickSite? {
   quick
 }
 
-// Returns none if the site has no reports, or its numbers are too large.
+// Returns none if the site has no reports, its numbers are too large, or its plan is limited.
 pub fn QuickSite.of(site: Site) -> QuickSite? {
   claim if result is some(quick) {
     quick.is_valid(site.settings) and quick.counts() == site.histogram.counts()
@@ -98,6 +99,7 @@ pub fn QuickSite.of(site: Site) -> QuickSite? {
 
   claim never panics
 
+  if site.is_limited { return none }
   (buckets, costs) = (site.histogram.buckets, site.settings.costs)
   (recommended, doubling) = (site.recommended_usage.elements(), site.doubling_usage.elements())
   largest = max((try buckets.last()).class, site.doubling.first())
@@ -135,11 +137,14 @@ pub fn QuickSite.plain(self, settings: Settings) -> Site {
   Site.of(settings, histogram, @savings(settings))
 }
 
-// Returns false, and changes nothing, if the report would make the site's numbers too large.
-pub inline fn QuickSite.record(edit self, length: Length, settings: Settings) -> Bool {
+// A report that would make the site's numbers too large changes nothing. One that takes the plan
+// over the growth limit is counted, but the site can't give advice after that.
+pub type Outcome = recorded | too_large | over_limit
+
+pub inline fn QuickSite.record(edit self, length: Length, settings: Settings) -> Outcome {
   proved require @is_valid(settings)
   claim @is_valid(settings)
-  claim if result {
+  claim if result != :too_large {
     @counts().follow((old self).counts(), length, settings.half_life)
   } else {
     identical(self, old self)
@@ -159,7 +164,7 @@ pub inline fn QuickSite.record(edit self, length: Length, settings: Settings) ->
     @ladder.rungs.largest(),
   )
 
-  @ladder.add(at, settings.costs)
+  has_new_plan = @ladder.add(at, settings.costs)
   proof report_doubles(
     @counts().buckets,
     (old self).counts().buckets,
@@ -168,13 +173,19 @@ pub inline fn QuickSite.record(edit self, length: Length, settings: Settings) ->
     @doubling_start,
     settings.costs,
   )
-  true
+  if has_new_plan { @check_plan(settings) } else { :recorded }
 }
 
-fn QuickSite.review(edit self, length: Length, settings: Settings) -> Bool {
+fn QuickSite.check_plan(self, settings: Settings) -> Outcome {
+  proved require @ladder.is_valid()
+
+  if @ladder.keeps_to(settings.growth_limit) { :recorded } else { :over_limit }
+}
+
+fn QuickSite.review(edit self, length: Length, settings: Settings) -> Outcome {
   proved require @is_valid(settings)
   claim @is_valid(settings)
-  claim if result {
+  claim if result != :too_large {
     @counts().follow((old self).counts(), length, settings.half_life)
   } else {
     identical(self, old self)
@@ -182,9 +193,9 @@ fn QuickSite.review(edit self, length: Length, settings: Settings) -> Bool {
 
   claim never panics
 
-  if not has_room(@reports, @recommended, @doubling) { return false }
+  if not has_room(@reports, @recommended, @doubling) { return :too_large }
   spare = @spare_reports(class_of(length), settings.costs)
-  if spare < 1 { return false }
+  if spare < 1 { return :too_large }
 
   spec weight = @ladder.weight + spare * report_weight
   spec largest = max(@largest(), class_of(length))
@@ -206,7 +217,7 @@ fn QuickSite.review(edit self, length: Length, settings: Settings) -> Bool {
   proof fading_halves(@ladder.rungs.buckets)
   @ladder.fade_and_add(is_fading, length, settings.costs)
   @finish_review(settings)
-  true
+  @check_plan(settings)
 }
 
 fn QuickSite.finish_review(edit self, settings: Settings) {

@@ -1,11 +1,12 @@
 // What's known about one call site, and the advice that follows from it.
 //
 // This is the plain form, which defines the answers. It serves a site whose numbers are too large
-// for quick_sites.stet, and the tests compare that with it.
+// for quick_sites.stet, or whose plan the growth limit changes. The tests compare the two forms.
 
 import ./costs { Costs, histogram_cost, total_cost }
 import ./histograms { Bucket, HalfLife, Histogram, are_buckets, has_class, no_counts }
-import ./plans { Plan, plain_doubling }
+import ./limited_search { cheapest_plan_within }
+import ./plans { GrowthLimit, Plan, plain_doubling }
 import ./proofs/recurrence { steps_from }
 import ./savings { Savings, Usage }
 import ./search { cheapest_plan, choices_are_classes, is_cheapest, steps_are_best, wins_ties }
@@ -22,12 +23,18 @@ pub data Settings {
 
   // A buffer whose capacity is above this is never worth keeping.
   retention_limit: Length = 65_536,
+
+  // Each step is at most this many times the one before. A buffer's first allocation isn't limited.
+  growth_limit: GrowthLimit = 64,
 }
 
 pub type Site {
   pub readonly settings: Settings,
   pub readonly histogram: Histogram,
   pub readonly plan: Plan,
+
+  // Whether the plan would be another one if there were no growth limit.
+  pub readonly is_limited: Bool = false,
   pub readonly doubling: Plan,
   pub readonly reports: Int = 0,
   pub readonly recommended_usage: Usage = Usage {},
@@ -106,11 +113,12 @@ pub fn Site.of(settings: Settings, take histogram: Histogram, savings: Savings) 
   claim result.settings == settings and result.histogram.counts() == histogram.counts()
   claim never panics
 
-  plan = cheapest_plan(histogram.buckets, settings.costs)
+  (plan, is_limited) = plan_for(histogram.buckets, settings)
   proof plan_keeps_the_rules(plan, histogram.buckets, settings)
   Site {
     settings,
     plan,
+    is_limited,
     histogram,
     doubling: plain_doubling(class_of(settings.doubling_start)),
     reports: savings.buffers,
@@ -130,8 +138,17 @@ pub fn Site.record(edit self, length: Length) {
   @doubling_usage.add(Usage.of(length, @doubling, @settings.costs))
 
   @histogram.record(length, @settings.half_life)
-  @plan = cheapest_plan(@histogram.buckets, @settings.costs)
+  (@plan, @is_limited) = plan_for(@histogram.buckets, @settings)
   proof plan_keeps_the_rules(@plan, @histogram.buckets, @settings)
+}
+
+// Returns a histogram's plan, and whether the growth limit changed it.
+fn plan_for(buckets: [Bucket], settings: Settings) -> (Plan, Bool) {
+  require buckets.size > 0
+
+  plan = cheapest_plan(buckets, settings.costs)
+  if plan.keeps_to(settings.growth_limit) { return (plan, false) }
+  (cheapest_plan_within(buckets, settings.costs, settings.growth_limit), true)
 }
 
 // Panics at a site's 2^63rd report.

@@ -1,4 +1,5 @@
-// A site that has reports. It's in the quick form whenever its numbers are small enough.
+// A site that has reports. It's in the quick form whenever its numbers are small enough, and
+// the growth limit doesn't change its plan.
 
 import ./histograms { Counts, are_buckets, no_counts }
 import ./ladders { ladder_is_sound }
@@ -47,10 +48,18 @@ pub inline fn TrackedSite.record(edit self, length: Length, settings: Settings) 
   claim never panics except [one_more, Usage.add]
 
   if edit self is :quick(site) {
-    if site.record(length, settings) { return }
+    match site.record(length, settings) {
+      :recorded => return
+      :over_limit => return @make_plain(settings)
+      :too_large => @make_plain(settings)
+    }
   }
 
   @record_plainly(length, settings)
+}
+
+fn TrackedSite.make_plain(edit self, settings: Settings) {
+  if self is :quick(site) { self = :plain(Box.of(site.plain(settings))) }
 }
 
 fn TrackedSite.record_plainly(edit self, length: Length, settings: Settings) {
@@ -58,7 +67,6 @@ fn TrackedSite.record_plainly(edit self, length: Length, settings: Settings) {
   claim @is_valid(settings) and @counts().follow((old self).counts(), length, settings.half_life)
   claim never panics except [one_more, Usage.add]
 
-  if self is :quick(site) { self = :plain(Box.of(site.plain(settings))) }
   if edit self is :plain(site) {
     site.value.record(length)
     self = :quick(QuickSite.of(site.value) else return)

@@ -33,6 +33,20 @@ fn expect_same_answers(settings: Settings, lengths: [Length], probes: [Length]) 
   quick_count
 }
 
+// For numbers that fit in the quick form. Only the growth limit can then make a site plain.
+fn expect_quick_unless_limited(settings: Settings, lengths: [Length], probes: [Length]) {
+  unlimited = Settings { ..settings, growth_limit: Int.max_value() }
+  expect expect_same_answers(unlimited, lengths, probes) == lengths.size
+
+  var site = Site.new(unlimited), within_limit = 0
+  for length in lengths {
+    site.record(length)
+    within_limit += Int(site.plan.keeps_to(settings.growth_limit))
+  }
+
+  expect expect_same_answers(settings, lengths, probes) == within_limit
+}
+
 fn log_normal(edit rng: Rng, count: Size, middle: F64, spread: F64) -> List<Length> {
   List.filled_by(count, _ => {
     Length((middle * (spread * rng.normal()).exp()).to_int_clamped(0, Int.max_value()))
@@ -43,15 +57,16 @@ test "any settings and lengths" (settings: Settings, lengths: [Length], probes: 
   _ = expect_same_answers(settings, lengths, probes)
 }
 
-test "small numbers, which often tie" (choices: [u8; 4], lengths: [u8], probes: [u8]) {
+test "small numbers, which often tie" (choices: [u8; 5], lengths: [u8], probes: [u8]) {
   settings = Settings {
     costs: Costs { copied: choices[0] % 4, wasted: choices[1] % 4 },
     half_life: 1 + choices[2] % 40,
     doubling_start: choices[3] % 12,
+    growth_limit: 2 + choices[4] % 8,
   }
 
   small = lengths.map(n => Length(n % 24))
-  expect expect_same_answers(settings, small, probes.map(n => Length(n % 50))) == lengths.size
+  expect_quick_unless_limited(settings, small, probes.map(n => Length(n % 50)))
 }
 
 test "a serializer's lengths, which shift tenfold and back" {
@@ -60,7 +75,7 @@ test "a serializer's lengths, which shift tenfold and back" {
   lengths = [2000.0, 20_000.0, 2000.0].flat_map(middle => log_normal(edit rng, 900, middle, spread))
   settings = Settings { costs: Costs { copied: 2, wasted: 1 } }
   probes = log_normal(edit rng, 500, 8000.0, spread + 0.5)
-  expect expect_same_answers(settings, lengths, probes) == lengths.size
+  expect_quick_unless_limited(settings, lengths, probes)
 }
 
 test "generated runs of a few clusters, at any prices" (seed: u64) {
@@ -70,6 +85,7 @@ test "generated runs of a few clusters, at any prices" (seed: u64) {
     half_life: 1 + rng.below(2 << rng.below(9)),
     doubling_start: rng.below(2 << rng.below(12)),
     retention_limit: Int.max_value(),
+    growth_limit: 2 + rng.below(2 << rng.below(24)),
   }
 
   for _ in 0..1 + rng.below(4) {
@@ -89,13 +105,20 @@ test "every class that the quick form holds" {
   costs = Costs { copied: each(0, 1, 5), wasted: each(0, 1, 5) }
   settings = Settings { costs, doubling_start: 0, retention_limit: Int.max_value() }
   all = lengths + lengths.reversed()
-  expect expect_same_answers(settings, all, [Int.max_value(), 1 << 31, 1 << 32]) == all.size
+  expect_quick_unless_limited(settings, all, [Int.max_value(), 1 << 31, 1 << 32])
 }
 
 test "a site is plain until a huge length has faded" {
   settings = Settings { costs: Costs { copied: 2, wasted: 1 }, half_life: 2 }
   var lengths = List.filled(30, Length(100))
   lengths[4] = each((1 << 31) + 1, Int.max_value())
+  expect expect_same_answers(settings, lengths, [5000]) == 30 - 9 * 2
+}
+
+test "a site is plain for as long as the growth limit changes its plan" {
+  settings = Settings { costs: Costs { copied: 2, wasted: 1 }, half_life: 2 }
+  var lengths = List.filled(30, Length(100))
+  lengths[4] = 1_000_000
   expect expect_same_answers(settings, lengths, [5000]) == 30 - 9 * 2
 }
 
@@ -120,7 +143,7 @@ test "a class that was too rare to start at takes over, a report at a time" {
   }
 
   lengths = [Length(small)] + List.filled(40, Length(1000)) + List.filled(900, Length(small))
-  expect expect_same_answers(settings, lengths, [small, 1000]) == lengths.size
+  expect_quick_unless_limited(settings, lengths, [small, 1000])
 }
 
 test "a few tiny buffers among very large ones" {
@@ -128,7 +151,7 @@ test "a few tiny buffers among very large ones" {
   settings = Settings { costs, half_life: 1000, retention_limit: Int.max_value() }
   tiny: List<Length> = [1, 2, 3, 4]
   lengths = tiny + List.filled(1000, Length(1 << 23)) + tiny
-  expect expect_same_answers(settings, lengths, tiny) == lengths.size
+  expect_quick_unless_limited(settings, lengths, tiny)
 }
 
 test "a site stays plain if its totals are too large for the quick form" {

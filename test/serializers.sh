@@ -1,5 +1,5 @@
 #!/bin/sh
-# Runs all 20 million buffers of the benchmark through an optimized build. The expected line is what
+# Runs all 20 million buffers of the benchmark through an optimized build. The expected lines are what
 # the package printed when it planned every site from scratch after each report.
 set -eu
 
@@ -7,10 +7,20 @@ folder=$(mktemp -d)
 trap 'rm -rf "$folder"' EXIT
 
 stet build bench/serializers.stet -o "$folder/serializers"
-actual=$("$folder/serializers")
-expected="advice -5814539057622185721, saved 37284018392497, expected 604328653.3720219"
-if [ "$actual" != "$expected" ]; then
-  echo "expected: $expected"
-  echo "actual:   $actual"
-  exit 1
-fi
+
+check() {
+  expected=$1
+  shift
+  actual=$("$folder/serializers" "$@")
+  if [ "$actual" != "$expected" ]; then
+    echo "expected: $expected"
+    echo "actual:   $actual"
+    exit 1
+  fi
+}
+
+check "advice 9156777515632780814, saved 37284132227100, expected 604328502.7892442"
+
+# The largest growth limit gives the answers from before there was one.
+check "advice -5814539057622185721, saved 37284018392497, expected 604328653.3720219" \
+  9223372036854775807

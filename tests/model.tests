@@ -48,29 +48,44 @@ fn double(needed: Int) -> Int { max(1, (needed - 1).checked_mul(2) else Int.max_
 
 data Sequence { cost: i128 = 0, steps: List<Length> = [] }
 
-// Tries every next step from every point, with none of the real search's shortcuts. A tie goes to
-// the larger step.
-fn Model.cheapest(self) -> Sequence {
-  weights = @weights()
-  classes = weights.keys().sorted()
+fn classes_up_to(largest: Int) -> List<Int> {
+  var classes: List<Int> = [0]
+  while classes[classes.size - 1] < largest {
+    classes.push(size_class(classes[classes.size - 1] + 1))
+  }
+
+  classes
+}
+
+// A first allocation comes after nothing, or after 0.
+fn is_allowed_step(previous: Int, step: Int, limit: Int) -> Bool {
+  previous == 0 or step.ceil_div(previous) <= limit
+}
+
+// Tries each of `classes` as the next step from every point, with none of the real search's
+// shortcuts. A tie goes to the larger step.
+fn Model.cheapest(self, classes: [Int], limit: Int) -> Sequence {
+  weights = @weights().entry_list()
   var best = List.filled(classes.size + 1, Sequence {})
   for from in reverse 0..classes.size {
-    best[from].cost = i128.max_value()
+    waiting = weights.filter(entry => entry.key >= classes[from])
+    var least = i128.max_value(), choice = from
     for step in from..classes.size {
+      if from > 0 and not is_allowed_step(classes[from - 1], classes[step], limit) { break }
       var cost = best[step + 1].cost
-      for class in classes[from..] {
-        cost += i128(weights[class])
-          * if class <= classes[step] {
-            i128(classes[step] - class) * @settings.costs.wasted
+      for entry in waiting {
+        cost += i128(entry.value)
+          * if entry.key <= classes[step] {
+            i128(classes[step] - entry.key) * @settings.costs.wasted
           } else {
             i128(classes[step]) * @settings.costs.copied
           }
       }
 
-      if cost <= best[from].cost {
-        best[from] = Sequence { cost, steps: [Length(classes[step])] + best[step + 1].steps }
-      }
+      if cost <= least { (least, choice) = (cost, step) }
     }
+
+    best[from] = Sequence { cost: least, steps: [Length(classes[choice])] + best[choice + 1].steps }
   }
 
   best[0]
@@ -91,10 +106,17 @@ fn expect_agreement(settings: Settings, lengths: [Length], probes: [Length]) {
 
   cost = model.cost(predictor.initial_capacity("site"), n => predictor.next_capacity("site", n))
   doubling_cost = model.cost(start, double)
-  cheapest = model.cheapest()
+  (largest, limit) = (model.weights().keys().max() else 0, settings.growth_limit)
+  cheapest = model.cheapest(classes_up_to(largest), limit)
   expect cost == cheapest.cost and cost <= doubling_cost
   expect predictor.steps("site")
     == if lengths.is_empty() { [Length(start)] } else { cheapest.steps }
+
+  // The limit leaves the cheapest sequence of the histogram's own classes alone, if it can.
+  free = model.cheapest(model.weights().keys().sorted(), Int.max_value()).steps
+  if every at in 1..free.size { is_allowed_step(free[at - 1], free[at], limit) } {
+    expect lengths.is_empty() or predictor.steps("site") == free
+  }
 
   report = predictor.savings("site")
   expect report.buffers == lengths.size
@@ -107,9 +129,9 @@ fn expect_agreement(settings: Settings, lengths: [Length], probes: [Length]) {
   for probe in probes {
     capacity = predictor.next_capacity("site", probe)
     expect capacity >= probe and capacity == size_class(capacity)
-    expect capacity / 2 < probe
-      or model.weights().has(capacity)
-      or lengths.is_empty() and capacity == start
+    expect capacity / 2 < probe or capacity <= if lengths.is_empty() { start } else { largest }
+    expect capacity <= i128(limit) * probe or capacity == predictor.next_capacity("site", 1)
+    expect cost <= model.cost(probe, double)
 
     is_allowed = predictor.next_capacity("site", 1) <= probe <= settings.retention_limit
     is_cheap = model.cost(probe, n => predictor.next_capacity("site", n)) <= doubling_cost
@@ -127,7 +149,14 @@ test "every small histogram, where many sequences tie" {
   // One huge report puts the site in its plain form.
   var lengths: List<Length> = each([], [1 << 40])
   for class in [0, 1, 2, 4, 6] { lengths += List.filled(each(0..3), Length(class)) }
-  expect_agreement(Settings { costs }, lengths, [])
+  expect_agreement(Settings { costs, growth_limit: Int.max_value() }, lengths, [])
+}
+
+test "every small histogram, with a tight growth limit" {
+  costs = Costs { copied: each(0..3), wasted: each(0..3) }
+  var lengths = List<Length>()
+  for class in [0, 1, 3, 7, 20] { lengths += List.filled(each(0..3), Length(class)) }
+  expect_agreement(Settings { costs, growth_limit: each(2, 3) }, lengths, [3, 9])
 }
 
 test "long runs of lengths that are spread over many classes" {
@@ -137,6 +166,7 @@ test "long runs of lengths that are spread over many classes" {
     half_life: 1 + rng.below(30),
     doubling_start: rng.below(40),
     retention_limit: rng.below(5000),
+    growth_limit: 2 + rng.below(2 << rng.below(8)),
   }
 
   lengths = List.filled_by(300, _ => Length(rng.below(2 << rng.below(13))))
