@@ -8,13 +8,16 @@ part proofs/presize
 import ./src/costs { buffer_cost, total_cost }
 import ./src/histograms { Counts, are_buckets, has_class, no_counts }
 import ./src/name_tables { NameTable }
-import ./src/plans { Plan, holding }
+import ./src/limited_search { is_cheapest_within, wins_ties_within }
+import ./src/plans { Plan, growth_is_limited, holding, is_sequence }
+import ./src/proofs/recurrence { steps_from }
 import ./src/savings
 import ./src/search { is_cheapest, wins_ties }
 import ./src/sites {
-  Site, is_known_size, is_right_to_keep, plan_keeps_the_rules, steps_are_known, steps_for,
+  Site, breaks_limit, is_known_size, is_right_to_keep, plan_keeps_the_rules, steps_are_known,
+  steps_for,
 }
-import ./src/size_classes
+import ./src/size_classes { class_below, doubling_keeps_the_class, is_class, is_class_below }
 import ./src/tracked_sites { TrackedSite }
 
 // A number of reports, from 1 to a billion.
@@ -99,6 +102,7 @@ pub fn Predictor.initial_capacity(self, site: Str) -> Length {
   claim is_known_size(result, @counts(site).buckets, @settings())
   claim never panics
 
+  proof sequence_keeps_the_rules(self, site)
   tracked = @sites.get(site) else return @blank.plan.first()
   tracked.initial_capacity(proof_only(@blank.settings))
 }
@@ -108,10 +112,17 @@ pub fn Predictor.next_capacity(self, site: Str, needed: Length) -> Length {
   claim result >= needed
   claim result == holding(@sequence(site), needed)
   claim result < 2 * needed or is_known_size(result, @counts(site).buckets, @settings())
+
+  // Only a buffer's first allocation can be more than the growth limit times what it needs.
+  claim result <= @settings().growth_limit * needed or result == holding(@sequence(site), 1)
   claim never panics
   claim terminates
 
   proof sequence_keeps_the_rules(self, site)
+  proof if needed > 0 {
+    growth_is_limited(@sequence(site), @settings().growth_limit, needed)
+  }
+
   tracked = @sites.get(site) else return @blank.plan.capacity_for(needed)
   tracked.next_capacity(needed, proof_only(@blank.settings))
 }
@@ -144,12 +155,25 @@ pub fn Predictor.savings(self, site: Str) -> Savings {
 pub fn Predictor.steps(self, site: Str) -> List<Length> {
   spec buckets = @counts(site).buckets
   spec prices = @settings().costs
+  spec limit = @settings().growth_limit
 
-  // On the site's histogram no sequence costs less, and a tie goes to the larger step.
-  claim is_cheapest(Plan { steps: result }, buckets, prices)
-  claim wins_ties(Plan { steps: result }, buckets, prices)
+  // The steps are size classes that keep to the limit, and end at the histogram's largest.
+  claim is_sequence(result, limit)
+  claim buckets.is_empty() or result.last() == buckets.last()?.class
 
-  // So buffers that follow the advice, and are filled one element at a time, never cost more than
+  // On the site's histogram no such sequence costs less, and a tie goes to the larger step.
+  claim is_cheapest_within(Plan { steps: result }, buckets, prices, limit)
+  claim wins_ties_within(Plan { steps: result }, buckets, prices, limit)
+
+  // The steps that are best of all are the answer if they keep to the limit, as they do to the
+  // largest.
+  claim if limit == Int.max_value() or not breaks_limit(buckets, @settings()) {
+    (buckets.is_empty() or result == steps_from(buckets, prices, 0))
+      and is_cheapest(Plan { steps: result }, buckets, prices)
+      and wins_ties(Plan { steps: result }, buckets, prices)
+  }
+
+  // Buffers that follow the advice, and are filled one element at a time, never cost more than
   // by doubling, wherever that starts.
   claim every start: Length {
     @cost_by_advice(site, @initial_capacity(site)) <= @cost_by_doubling(site, start)
@@ -165,6 +189,7 @@ pub fn Predictor.steps(self, site: Str) -> List<Length> {
     @blank.plan.steps
   }
 
+  proof sequence_keeps_the_rules(self, site)
   proof advice_is_best(self, site, Plan { steps })
   steps
 }

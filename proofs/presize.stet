@@ -5,6 +5,8 @@ part of presize
 proof fn sequence_keeps_the_rules(predictor: Predictor, name: Str) {
   buckets = predictor.counts(name).buckets
   claim are_buckets(buckets)
+  claim is_sequence(predictor.sequence(name), predictor.settings().growth_limit)
+  claim buckets.is_empty() or predictor.sequence(name).last() == buckets.last()?.class
   claim every step in predictor.sequence(name) {
     is_known_size(step, buckets, predictor.settings())
   }
@@ -17,7 +19,15 @@ proof fn advice_is_best(predictor: Predictor, site: Str, plan: Plan) {
 
   (buckets, prices) = (predictor.counts(site).buckets, predictor.settings().costs)
   first = predictor.initial_capacity(site)
-  claim is_cheapest(plan, buckets, prices) and wins_ties(plan, buckets, prices)
+  limit = predictor.settings().growth_limit
+  claim is_cheapest_within(plan, buckets, prices, limit)
+  claim wins_ties_within(plan, buckets, prices, limit)
+  claim if breaks_limit(buckets, predictor.settings()) {
+    limit < Int.max_value()
+  } else {
+    is_cheapest(plan, buckets, prices) and wins_ties(plan, buckets, prices)
+  }
+
   claim every start: Length {
     predictor.cost_by_advice(site, first) <= predictor.cost_by_doubling(site, start)
   }
@@ -26,7 +36,36 @@ proof fn advice_is_best(predictor: Predictor, site: Str, plan: Plan) {
   prove every start: Length {
     predictor.cost_by_advice(site, first) <= predictor.cost_by_doubling(site, start)
   } by {
-    costs_are_of_plans(predictor, site, plan, first, start)
+    // Doubling keeps to any limit, but only stays on the size classes if it starts at one.
+    class = class_below(start)
+    prove is_sequence([class], limit)
+    costs_are_of_plans(predictor, site, plan, first, class)
+    prove every bucket in buckets {
+      bucket.weight * fill_by_doubling(prices, class, bucket.class)
+        <= bucket.weight * fill_by_doubling(prices, start, bucket.class)
+    } by {
+      class_doubles_for_less(prices, class, start, bucket.class)
+    }
+  }
+}
+
+// The class below a capacity holds the same classes as it does, however often both are doubled.
+proof fn class_doubles_for_less(prices: Costs, class: Length, capacity: Length, length: Length) {
+  require is_class_below(class, capacity), is_class(length)
+  claim fill_by_doubling(prices, class, length) <= fill_by_doubling(prices, capacity, length)
+  decreases max(length - capacity, 0)
+
+  if capacity < length {
+    doubling_keeps_the_class(class, capacity)
+    class_doubles_for_less(
+      prices,
+      size_classes.doubled(class),
+      size_classes.doubled(capacity),
+      length,
+    )
+    prove prices.copied * class <= prices.copied * capacity
+  } else {
+    prove prices.wasted * (class - length) <= prices.wasted * (capacity - length)
   }
 }
 

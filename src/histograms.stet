@@ -137,6 +137,11 @@ pub spec fn has_class(buckets: [Bucket], class: Int) -> Bool {
   any bucket in buckets { bucket.class == class }
 }
 
+// Whether a capacity is at most the largest bucket's class.
+pub spec fn is_in_range(capacity: Int, buckets: [Bucket]) -> Bool {
+  buckets.last() is some(largest) and capacity <= largest.class
+}
+
 pub spec fn total_weight(buckets: [Bucket]) -> Int { buckets.sum(bucket => bucket.weight) }
 
 pub spec fn weight_of(buckets: [Bucket], class: Int) -> Int {

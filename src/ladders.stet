@@ -20,17 +20,17 @@ import ./histograms {
   Bucket, add_report, are_buckets, fading_halves, halved, have_one_more, most_weight, report_weight,
   total_weight, with_weight,
 }
-import ./plans { GrowthLimit, Plan, holding, may_follow }
+import ./plans { GrowthLimit, Plan, holding, keep_to, may_follow }
 import ./proofs/floors {
   floor_is_safe, held_by, is_margin, is_rate, rate_covers_first, rate_is_found, slack, some_is_held,
 }
 import ./proofs/recurrence
 import ./proofs/reports {
   first_stays, has_gained, have_report_at, is_credit, margin_gains, rate_stays, report_fits,
-  solution_gains, weight_gains, with_report,
+  solution_gains, steps_stay, weight_gains, with_report,
 }
 import ./proofs/rungs {
-  Rungs, choice_is_a_rung, cost_is_small, cost_limit, intercept_is, is_small, longest,
+  Rungs, choice_is_a_rung, choices_rise, cost_is_small, cost_limit, intercept_is, is_small, longest,
   rung_is_small, rungs_are_few, rungs_rise, steps_are_the_same, weights_add_up,
 }
 import ./proofs/starts { cost_of_start, joining_step, start_costs_that }
@@ -193,22 +193,44 @@ pub fn Ladder.steps(self) -> List<Length> {
 // Whether the plan keeps to a growth limit, which the ladder doesn't plan for.
 pub inline fn Ladder.keeps_to(self, limit: GrowthLimit) -> Bool {
   proved require @is_valid()
+  claim if result { keep_to(@rungs.steps(), limit) }
+  claim never panics
+
+  proof plan_starts_at_first(self)
 
   // Following a long plan is slow, so this first clears as many whole blocks as it can.
   var cleared = @blocks.size
-  while cleared > @first / lanes and @is_clear(cleared - 1, limit) { cleared -= 1 }
+  while cleared > @first / lanes and @is_clear(cleared - 1, limit) {
+    invariant 0 <= cleared <= @blocks.size and are_clear(@rungs, cleared * lanes, limit)
+
+    cleared -= 1
+  }
 
   var at = @first
   while at < cleared * lanes and @next(at) > at {
+    invariant @is_step(at)
+    invariant if keep_to(@rungs.steps_at(at), limit) { keep_to(@rungs.steps(), limit) }
+    decreases 255 - Int(at)
+
     if not may_follow(@class(at), @class(@next(at)), limit) { return false }
     at = @next(at)
   }
 
+  proof if at >= cleared * lanes { clear_steps_keep_to(@rungs, cleared * lanes, at, limit) }
   true
 }
 
 // Whether a block's furthest next step is in reach of its smallest class, and so of all of them.
 inline fn Ladder.is_clear(self, at: Int, limit: GrowthLimit) -> Bool {
+  proved require @is_valid(), @first / lanes <= at < @blocks.size
+  claim if result {
+    every rung in at * lanes..at * lanes + lanes { is_clear(@rungs, rung, limit) }
+  }
+
+  claim never panics
+
+  proof choice_is_a_rung(@rungs, at * lanes + lanes)
+  proof block_is_clear(@rungs, at * lanes, limit)
   block = @blocks[at]
   @class(block.next[lanes - 1]) <= i128(limit) * block.classes[0]
 }
@@ -370,6 +392,7 @@ pub inline fn Ladder.add(edit self, at: u8, costs: Costs) -> Bool {
   claim @is_valid() and @rungs.costs == costs
   claim have_one_more(@rungs.buckets, old @rungs.buckets, (old @rungs).buckets[at].class)
   claim has_gained(@rungs.buckets, old @rungs.buckets, at)
+  claim result or @rungs.steps() == (old @rungs).steps()
   claim @weight == old @weight + report_weight and @rungs.largest() == (old @rungs).largest()
   claim never panics
 

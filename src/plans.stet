@@ -18,7 +18,25 @@ pub inline fn may_follow(step: Length, next: Length, limit: GrowthLimit) -> Bool
 }
 
 pub fn Plan.keeps_to(self, limit: GrowthLimit) -> Bool {
+  claim result == keep_to(@steps, limit)
+  claim never panics
+
   every at in 1..@steps.size { may_follow(@steps[at - 1], @steps[at], limit) }
+}
+
+pub spec fn keep_to(steps: [Length], limit: GrowthLimit) -> Bool {
+  every at in 1..steps.size { steps[at - 1] == 0 or steps[at] <= limit * steps[at - 1] }
+}
+
+pub spec fn are_rising_classes(steps: [Length]) -> Bool {
+  every j in 0..steps.size {
+    is_class(steps[j]) and every i in 0..j { steps[i] < steps[j] }
+  }
+}
+
+// Whether some steps are a sequence of size classes that keeps to a limit.
+pub spec fn is_sequence(steps: [Length], limit: GrowthLimit) -> Bool {
+  steps.size > 0 and are_rising_classes(steps) and keep_to(steps, limit)
 }
 
 // Returns the first capacity in the sequence that holds `needed` elements.
@@ -84,6 +102,36 @@ pub proof fn step_is_outgrown(step: Length, rest: [Length], needed: Length) {
   require step < needed
   claim holding([step] + rest, needed)
     == holding(if rest.is_empty() { [doubled(step)] } else { rest }, needed)
+}
+
+pub proof fn next_step_holds(steps: [Length], at: Int) {
+  require are_rising_classes(steps), 0 <= at < steps.size - 1
+  claim holding(steps, steps[at] + 1) == steps[at + 1]
+}
+
+// Apart from its first allocation, a buffer grows to at most the limit times what it has outgrown.
+pub proof fn growth_is_limited(steps: [Length], limit: GrowthLimit, needed: Length) {
+  require is_sequence(steps, limit), needed > 0
+
+  capacity = holding(steps, needed)
+  claim is_class(capacity)
+  claim capacity <= limit * (needed - 1) or capacity == holding(steps, 1)
+
+  if steps.find_where(step => step >= needed) is some(at) {
+    if at > 0 { prove limit * steps[at - 1] <= limit * (needed - 1) }
+  } else {
+    doubling_is_limited(steps[steps.size - 1], needed)
+    prove 2 * (needed - 1) <= limit * (needed - 1)
+  }
+}
+
+proof fn doubling_is_limited(capacity: Length, needed: Length) {
+  require is_class(capacity), capacity < needed
+  claim is_class(doubled_to(capacity, needed))
+  claim doubled_to(capacity, needed) <= max(2 * (needed - 1), 1)
+  decreases needed - capacity
+
+  if doubled(capacity) < needed { doubling_is_limited(doubled(capacity), needed) }
 }
 
 // Whether a buffer that has this capacity only doubles from then on.

@@ -18,7 +18,7 @@ import ./plans { Plan, holding }
 import ./proofs/reports { has_gained }
 import ./proofs/rungs { Rungs, cost_limit, is_small, longest, products_are_small }
 import ./savings { Elements, Savings }
-import ./sites { Settings, Site, is_right_to_keep, plan_keeps_the_rules, steps_for }
+import ./sites { Settings, Site, breaks_limit, is_right_to_keep, plan_keeps_the_rules, steps_for }
 import ./size_classes { Length, class_of, is_class }
 
 // A site whose lifetime totals are beyond these is left to the plain form, so they can't overflow
@@ -64,7 +64,7 @@ pub spec fn QuickSite.counts(self) -> Counts {
 // Returns a site that has had one report, or none if its numbers would be too large.
 pub fn QuickSite.new(length: Length, settings: Settings) -> QuickSite? {
   claim if result is some(quick) {
-    quick.is_valid(settings) and quick.counts().follow(no_counts(), length, settings.half_life)
+    quick.can_advise(settings) and quick.counts().follow(no_counts(), length, settings.half_life)
   }
 
   claim never panics
@@ -94,7 +94,7 @@ pub fn QuickSite.new(length: Length, settings: Settings) -> QuickSite? {
 // Returns none if the site has no reports, its numbers are too large, or its plan is limited.
 pub fn QuickSite.of(site: Site) -> QuickSite? {
   claim if result is some(quick) {
-    quick.is_valid(site.settings) and quick.counts() == site.histogram.counts()
+    quick.can_advise(site.settings) and quick.counts() == site.histogram.counts()
   }
 
   claim never panics
@@ -142,8 +142,8 @@ pub fn QuickSite.plain(self, settings: Settings) -> Site {
 pub type Outcome = recorded | too_large | over_limit
 
 pub inline fn QuickSite.record(edit self, length: Length, settings: Settings) -> Outcome {
-  proved require @is_valid(settings)
-  claim @is_valid(settings)
+  proved require @can_advise(settings)
+  claim @is_valid(settings) and (result != :recorded or @can_advise(settings))
   claim if result != :too_large {
     @counts().follow((old self).counts(), length, settings.half_life)
   } else {
@@ -177,14 +177,16 @@ pub inline fn QuickSite.record(edit self, length: Length, settings: Settings) ->
 }
 
 fn QuickSite.check_plan(self, settings: Settings) -> Outcome {
-  proved require @ladder.is_valid()
+  proved require @is_valid(settings)
+  claim result == :over_limit or result == :recorded and @can_advise(settings)
+  claim never panics
 
   if @ladder.keeps_to(settings.growth_limit) { :recorded } else { :over_limit }
 }
 
 fn QuickSite.review(edit self, length: Length, settings: Settings) -> Outcome {
   proved require @is_valid(settings)
-  claim @is_valid(settings)
+  claim @is_valid(settings) and (result != :recorded or @can_advise(settings))
   claim if result != :too_large {
     @counts().follow((old self).counts(), length, settings.half_life)
   } else {
@@ -278,7 +280,7 @@ inline fn QuickSite.charge(edit self, length: Length) {
 }
 
 pub inline fn QuickSite.should_keep(self, capacity: Length, settings: Settings) -> Bool {
-  proved require @is_valid(settings)
+  proved require @can_advise(settings)
   claim if capacity > settings.retention_limit { not result }
   claim is_right_to_keep(result, capacity, @counts().buckets, settings)
   claim never panics

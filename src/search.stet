@@ -9,11 +9,13 @@ part proofs/search
 
 import ./costs { Costs, total_cost, used_cost }
 import ./envelopes { Envelope, Line }
-import ./histograms { Bucket, Weight, has_class, in_order, most_weight, total_weight }
-import ./plans { Plan }
+import ./histograms {
+  Bucket, Weight, are_buckets, in_order, is_in_range, most_weight, total_weight,
+}
+import ./plans { Plan, are_rising_classes }
 import ./proofs/recurrence {
   best_step, best_step_wins, choice, least_cost, least_cost_is_bounded, step_cost, step_intercept,
-  steps_from, weight_from, weight_is_total,
+  steps_from, weight_falls, weight_from, weight_is_total,
 }
 import ./size_classes { Length }
 
@@ -37,7 +39,7 @@ pub fn cheapest_plan(buckets: [Bucket], costs: Costs) -> Plan {
 
 // The recurrence's steps keep the rules, however they're found.
 pub proof fn steps_are_best(plan: Plan, buckets: [Bucket], costs: Costs) {
-  require in_order(buckets), buckets.size > 0, plan.steps == steps_from(buckets, costs, 0)
+  require are_buckets(buckets), buckets.size > 0, plan.steps == steps_from(buckets, costs, 0)
   claim is_cheapest(plan, buckets, costs) and wins_ties(plan, buckets, costs)
 
   choices_are_cheapest(buckets, plan, costs)
@@ -53,7 +55,8 @@ pub spec fn is_cheapest(plan: Plan, buckets: [Bucket], costs: Costs) -> Bool {
   }
 }
 
-// A plan that starts the same way, and then goes to a larger class of the histogram, costs more.
+// A plan that starts the same way, and then takes a larger step up to the largest class, costs
+// more.
 pub spec fn wins_ties(plan: Plan, buckets: [Bucket], costs: Costs) -> Bool {
   every other: Plan {
     every turn in 0..min(plan.steps.size, other.steps.size) {
@@ -65,12 +68,12 @@ pub spec fn wins_ties(plan: Plan, buckets: [Bucket], costs: Costs) -> Bool {
   }
 }
 
-spec fn turns_larger(other: Plan, plan: Plan, turn: Int, buckets: [Bucket]) -> Bool {
+pub spec fn turns_larger(other: Plan, plan: Plan, turn: Int, buckets: [Bucket]) -> Bool {
   require 0 <= turn < min(plan.steps.size, other.steps.size)
 
   other.steps[..turn] == plan.steps[..turn]
     and other.steps[turn] > plan.steps[turn]
-    and has_class(buckets, other.steps[turn])
+    and is_in_range(other.steps[turn], buckets)
 }
 
 // For each `from`, returns the bucket whose class is the best first step for `buckets[from..]`.

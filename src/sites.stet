@@ -4,13 +4,18 @@
 // for quick_sites.stet, or whose plan the growth limit changes. The tests compare the two forms.
 
 import ./costs { Costs, histogram_cost, total_cost }
-import ./histograms { Bucket, HalfLife, Histogram, are_buckets, has_class, no_counts }
-import ./limited_search { cheapest_plan_within }
-import ./plans { GrowthLimit, Plan, plain_doubling }
+import ./histograms {
+  Bucket, HalfLife, Histogram, are_buckets, is_in_range, most_weight, no_counts, total_weight,
+}
+import ./limited_search {
+  cheapest_plan_within, is_cheapest_within, limited_steps_are_best, wins_ties_within,
+}
+import ./plans { GrowthLimit, Plan, is_sequence, keep_to, plain_doubling }
+import ./proofs/limited_recurrence { Problem, first_wins, steps_are_a_sequence }
 import ./proofs/recurrence { steps_from }
 import ./savings { Savings, Usage }
 import ./search { cheapest_plan, choices_are_classes, is_cheapest, steps_are_best, wins_ties }
-import ./size_classes { Length, class_of }
+import ./size_classes { Length, class_of, is_class }
 
 pub data Settings {
   costs: Costs,
@@ -41,7 +46,9 @@ pub type Site {
   pub readonly doubling_usage: Usage = Usage {},
 }
   claim @plan.steps == steps_for(@histogram.buckets, @settings)
-  claim is_cheapest(@plan, @histogram.buckets, @settings.costs) and @plan.is_of_classes()
+  claim is_cheapest_within(@plan, @histogram.buckets, @settings.costs, @settings.growth_limit)
+  claim @plan.is_of_classes()
+  claim @is_limited == breaks_limit(@histogram.buckets, @settings)
   claim @doubling.steps == [class_of(@settings.doubling_start)]
   claim @histogram.counts().fit(@settings.half_life)
 
@@ -51,17 +58,25 @@ pub spec fn steps_for(buckets: [Bucket], settings: Settings) -> [Length] {
 
   if buckets.is_empty() {
     [class_of(settings.doubling_start)]
+  } else if breaks_limit(buckets, settings) {
+    Problem { buckets, costs: settings.costs, limit: settings.growth_limit }.steps()
   } else {
     steps_from(buckets, settings.costs, 0)
   }
 }
 
-// Whether a capacity is a class in the histogram or, while that's empty, where doubling starts.
-pub spec fn is_known_size(capacity: Int, buckets: [Bucket], settings: Settings) -> Bool {
+// Whether the steps that are cheapest of all break the growth limit.
+pub spec fn breaks_limit(buckets: [Bucket], settings: Settings) -> Bool {
+  not keep_to(steps_from(buckets, settings.costs, 0), settings.growth_limit)
+}
+
+// Whether a capacity is a class up to the histogram's largest or, while that's empty, where
+// doubling starts.
+pub spec fn is_known_size(capacity: Length, buckets: [Bucket], settings: Settings) -> Bool {
   if buckets.is_empty() {
     capacity == class_of(settings.doubling_start)
   } else {
-    has_class(buckets, capacity)
+    is_class(capacity) and is_in_range(capacity, buckets)
   }
 }
 
@@ -84,19 +99,38 @@ pub spec fn is_right_to_keep(
 }
 
 pub proof fn steps_are_known(buckets: [Bucket], settings: Settings) {
-  claim every step in steps_for(buckets, settings) { is_known_size(step, buckets, settings) }
+  require are_buckets(buckets)
 
-  choices_are_classes(buckets, settings.costs, 0)
+  (steps, limit) = (steps_for(buckets, settings), settings.growth_limit)
+  claim is_sequence(steps, limit) and (buckets.is_empty() or steps.last() == buckets.last()?.class)
+  claim every step in steps { is_known_size(step, buckets, settings) }
+
+  if breaks_limit(buckets, settings) {
+    problem = Problem { buckets, costs: settings.costs, limit }
+    first_wins(problem, problem.largest())
+    steps_are_a_sequence(problem, problem.first())
+  } else if buckets.size > 0 {
+    choices_are_classes(buckets, settings.costs, 0)
+  }
 }
 
 // What follows from having those steps.
 pub proof fn plan_keeps_the_rules(plan: Plan, buckets: [Bucket], settings: Settings) {
   require are_buckets(buckets), plan.steps == steps_for(buckets, settings)
-  claim is_cheapest(plan, buckets, settings.costs) and wins_ties(plan, buckets, settings.costs)
+
+  (costs, limit) = (settings.costs, settings.growth_limit)
+  claim is_cheapest_within(plan, buckets, costs, limit)
+    and wins_ties_within(plan, buckets, costs, limit)
+  claim breaks_limit(buckets, settings)
+    or is_cheapest(plan, buckets, costs) and wins_ties(plan, buckets, costs)
   claim plan.is_of_classes()
 
   steps_are_known(buckets, settings)
-  if buckets.size > 0 { steps_are_best(plan, buckets, settings.costs) }
+  if breaks_limit(buckets, settings) {
+    limited_steps_are_best(plan, Problem { buckets, costs, limit })
+  } else if buckets.size > 0 {
+    steps_are_best(plan, buckets, costs)
+  }
 }
 
 pub fn Site.new(settings: Settings) -> Site {
@@ -145,6 +179,10 @@ pub fn Site.record(edit self, length: Length) {
 // Returns a histogram's plan, and whether the growth limit changed it.
 fn plan_for(buckets: [Bucket], settings: Settings) -> (Plan, Bool) {
   require buckets.size > 0
+  proved require are_buckets(buckets), total_weight(buckets) <= most_weight
+  claim result.0.steps == steps_for(buckets, settings)
+    and result.1 == breaks_limit(buckets, settings)
+  claim never panics
 
   plan = cheapest_plan(buckets, settings.costs)
   if plan.keeps_to(settings.growth_limit) { return (plan, false) }
@@ -181,6 +219,7 @@ pub fn Site.savings(self) -> Savings {
 fn Site.histogram_saving(self) -> i128 {
   claim result >= 0
 
+  prove is_sequence(@doubling.steps, @settings.growth_limit)
   @cost_from(@doubling.first(), @doubling) - @cost_from(@plan.first(), @plan)
 }
 

@@ -45,6 +45,55 @@ pub fn doubled(capacity: Length) -> Length {
   if capacity > Int.max_value() / 2 { Int.max_value() } else { max(2 * capacity, 1) }
 }
 
+// The smallest class that's larger than a length.
+pub spec fn class_after(length: Length) -> Length {
+  opaque
+
+  claim is_class(result) and result <= max(2 * length, 1)
+  claim result > length or length == Int.max_value()
+  claim every class: Length {
+    if is_class(class) and class > length { class >= result }
+  }
+
+  if length == Int.max_value() { return length }
+  prove every class: Length {
+    if is_class(class) and class > length { class >= class_of(length + 1) }
+  } by {
+    class_is_smallest(length + 1, class)
+  }
+
+  class_of(length + 1)
+}
+
+// The largest class that's no larger than a length.
+pub spec fn class_below(length: Length) -> Length {
+  claim is_class_below(result, length)
+
+  if is_class(length) { length } else { class_below(length - 1) }
+}
+
+pub spec fn is_class_below(class: Length, length: Length) -> Bool {
+  is_class(class) and class <= length and every other: Length {
+    if is_class(other) and other <= length { other <= class }
+  }
+}
+
+pub proof fn doubling_keeps_the_class(class: Length, length: Length) {
+  require is_class_below(class, length)
+  claim is_class_below(doubled(class), doubled(length))
+
+  prove every other: Length {
+    if is_class(other) and other <= doubled(length) { other <= doubled(class) }
+  } by {
+    half_is_a_class(other)
+  }
+}
+
+proof fn half_is_a_class(class: Length) {
+  require is_class(class)
+  claim is_class(class - class / 2) by bits
+}
+
 // A length's class is the smallest that holds it.
 pub proof fn class_is_smallest(length: Length, class: Length) {
   require is_class(class), length <= class

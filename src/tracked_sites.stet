@@ -13,7 +13,7 @@ pub type TrackedSite = quick(QuickSite) | plain(Box<Site>)
 
 pub spec fn TrackedSite.is_valid(self, settings: Settings) -> Bool {
   match self {
-    :quick(site) => site.is_valid(settings)
+    :quick(site) => site.can_advise(settings)
     :plain(site) => site.settings == settings
   }
 }
@@ -59,11 +59,15 @@ pub inline fn TrackedSite.record(edit self, length: Length, settings: Settings) 
 }
 
 fn TrackedSite.make_plain(edit self, settings: Settings) {
+  proved require self is :quick(quick) and quick.is_valid(settings)
+  claim self is :plain(_) and @is_valid(settings) and @counts() == (old self).counts()
+  claim never panics
+
   if self is :quick(site) { self = :plain(Box.of(site.plain(settings))) }
 }
 
 fn TrackedSite.record_plainly(edit self, length: Length, settings: Settings) {
-  proved require @is_valid(settings)
+  proved require self is :plain(_), @is_valid(settings)
   claim @is_valid(settings) and @counts().follow((old self).counts(), length, settings.half_life)
   claim never panics except [one_more, Usage.add]
 

@@ -271,7 +271,7 @@ proof fn solution_stays(
 proof fn plan_still_stands(ladder: Ladder, earlier: Ladder, at: Int) {
   require has_counted(ladder, earlier, at)
   require at <= ladder.first, ladder.weight <= ladder.steady_until, ladder.margin >= 0
-  claim ladder.is_valid()
+  claim ladder.is_valid() and ladder.rungs.steps() == earlier.rungs.steps()
 
   (rungs, floor, rate) = (ladder.rungs, ladder.floor * lanes, ladder.rate_limit)
   report_is_noted(ladder, earlier, at)
@@ -281,6 +281,9 @@ proof fn plan_still_stands(ladder: Ladder, earlier: Ladder, at: Int) {
   }
 
   first_is_best(rungs, floor, ladder.first, ladder.steady_until, rate)
+  steps_stay(rungs, earlier.rungs, at, ladder.first)
+  steps_are_the_same(rungs, 0)
+  steps_are_the_same(earlier.rungs, 0)
 }
 
 proof fn first_is_best(rungs: Rungs, floor: Int, first: Int, until: Int, rate: Int) {
@@ -354,6 +357,40 @@ proof fn plan_starts_at_first(ladder: Ladder) {
 
   rungs_are_few(ladder.rungs)
   steps_are_the_same(ladder.rungs, 0)
+}
+
+// Whether the step after a rung would keep to a growth limit.
+spec fn is_clear(rungs: Rungs, at: Int, limit: GrowthLimit) -> Bool {
+  rungs.class(rungs.choice(at + 1)) <= limit * rungs.class(at)
+}
+
+spec fn are_clear(rungs: Rungs, from: Int, limit: GrowthLimit) -> Bool {
+  every at in from..rungs.count() { is_clear(rungs, at, limit) }
+}
+
+proof fn block_is_clear(rungs: Rungs, from: Int, limit: GrowthLimit) {
+  require rungs.fit(), from >= 0
+
+  furthest = rungs.choice(from + lanes)
+  claim every at in from..from + lanes {
+    if rungs.class(furthest) <= limit * rungs.class(from) { is_clear(rungs, at, limit) }
+  } by {
+    choice_is_a_rung(rungs, at + 1)
+    rungs_are_few(rungs)
+    choices_rise(rungs, at + 1, from + lanes)
+    rungs_rise(rungs, rungs.choice(at + 1), furthest)
+    rungs_rise(rungs, from, at)
+    prove limit * rungs.class(from) <= limit * rungs.class(at)
+  }
+}
+
+proof fn clear_steps_keep_to(rungs: Rungs, from: Int, at: Int, limit: GrowthLimit) {
+  require are_clear(rungs, from, limit), from <= at
+  claim keep_to(rungs.steps_at(at), limit)
+  decreases max(rungs.count() - at, 0)
+
+  next = rungs.choice(at + 1)
+  if at < next < rungs.count() { clear_steps_keep_to(rungs, from, next, limit) }
 }
 
 // What a valid ladder's readers can rely on.

@@ -14,6 +14,11 @@ pub spec fn QuickSite.is_valid(self, settings: Settings) -> Bool {
     and @recent.is_within(@recent.buffers * 2 * max(@largest(), 1))
 }
 
+// A ladder's plan is only the site's if it keeps to the growth limit.
+pub spec fn QuickSite.can_advise(self, settings: Settings) -> Bool {
+  @is_valid(settings) and not breaks_limit(@ladder.rungs.buckets, settings)
+}
+
 spec fn QuickSite.has_settings(self, settings: Settings) -> Bool {
   @ladder.is_valid()
     and @ladder.rungs.costs == settings.costs
@@ -99,7 +104,7 @@ spec fn QuickSite.starts_cheaply(self, capacity: Length, settings: Settings) -> 
 
 // The shortcuts that `should_keep` takes give the plain form's answer.
 proof fn keeping_is_plain(site: QuickSite, capacity: Length, settings: Settings) {
-  require site.is_valid(settings)
+  require site.can_advise(settings)
 
   (buckets, costs, first) = (site.counts().buckets, settings.costs, site.ladder.first_step)
   is_allowed = max(first, 1) <= capacity <= settings.retention_limit

@@ -90,6 +90,16 @@ pub proof fn solution_gains(rungs: Rungs, earlier: Rungs, at: Int, rung: Int) {
   }
 }
 
+pub proof fn steps_stay(rungs: Rungs, earlier: Rungs, at: Int, rung: Int) {
+  require have_report_at(rungs, earlier, at), at <= rung < rungs.count()
+  claim rungs.steps_at(rung) == earlier.steps_at(rung)
+  decreases rungs.count() - rung
+
+  solution_gains(rungs, earlier, at, rung)
+  next = rungs.choice(rung + 1)
+  if rung < next < rungs.count() { steps_stay(rungs, earlier, at, next) }
+}
+
 pub proof fn first_stays(
   rungs: Rungs,
   earlier: Rungs,

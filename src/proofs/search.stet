@@ -89,7 +89,7 @@ pub proof fn the_rest_grow(
 }
 
 // The first bucket from `from` on that doesn't fit in a capacity.
-spec fn first_above(buckets: [Bucket], from: Int, capacity: Int) -> Int {
+pub spec fn first_above(buckets: [Bucket], from: Int, capacity: Int) -> Int {
   require 0 <= from <= buckets.size
   claim from <= result <= buckets.size
   claim every i in from..result { buckets[i].class <= capacity }
@@ -179,7 +179,38 @@ proof fn step_is_taken(buckets: [Bucket], plan: Plan, costs: Costs, at: Int, fro
   if step + 1 < buckets.size { the_rest_grow(buckets, plan, costs, step + 1, class) }
 }
 
-// A plan makes the same choices from its step `at` until its step `turn`, which is a larger class.
+// A capacity that's above the best step costs more, whether or not any buffer ended at it.
+proof fn larger_capacity_is_dearer(
+  buckets: [Bucket],
+  plan: Plan,
+  costs: Costs,
+  from: Int,
+  capacity: Length,
+) {
+  require are_buckets(buckets), 0 <= from < buckets.size, is_in_range(capacity, buckets)
+  require capacity > buckets[choice(buckets, costs, from)].class
+  claim plan_cost(buckets, plan, costs, from, capacity) > least_cost(buckets, costs, from)
+
+  above = first_above(buckets, from, capacity)
+  (weight, weight_above) = (weight_from(buckets, from), weight_from(buckets, above))
+  class = buckets[above - 1].class
+  some_fit(buckets, plan, costs, from, above, capacity)
+  best_step_wins(buckets, costs, from, above - 1, costs.wasted * weight)
+  if above < buckets.size {
+    the_rest_grow(buckets, plan, costs, above, capacity)
+    no_plan_is_cheaper(buckets, plan, costs, above, plan.holding(capacity + 1))
+
+    // If both prices are 0, the best step is the last. Otherwise any spare capacity has a cost.
+    best_step_wins(buckets, costs, from, buckets.size - 1, costs.wasted * weight)
+    least_cost_is_bounded(buckets, costs, from)
+    weight_falls(buckets, from, above - 1)
+    prove 0 < weight_above < weight
+    rate = costs.copied * weight_above + costs.wasted * (weight - weight_above)
+    prove rate > 0 and class * rate + Int(class < capacity) <= capacity * rate
+  }
+}
+
+// A plan makes the same choices from its step `at` until its step `turn`, which is larger.
 proof fn larger_step_is_dearer(
   buckets: [Bucket],
   plan: Plan,
@@ -187,26 +218,24 @@ proof fn larger_step_is_dearer(
   from: Int,
   at: Int,
   turn: Int,
-  larger: Int,
 ) {
-  require in_order(buckets), 0 <= from < buckets.size, 0 <= larger < buckets.size
+  require are_buckets(buckets), 0 <= from < buckets.size
   require 0 <= at <= turn < plan.steps.size, turn - at < steps_from(buckets, costs, from).size
   require every i in 0..at { plan.steps[i] < buckets[from].class }
   require every i in at..turn { plan.steps[i] == steps_from(buckets, costs, from)[i - at] }
-  require plan.steps[turn] == buckets[larger].class
+  require is_in_range(plan.steps[turn], buckets)
   require plan.steps[turn] > steps_from(buckets, costs, from)[turn - at]
   claim plan.steps[at] >= buckets[from].class
   claim plan_cost(buckets, plan, costs, from, plan.steps[at]) > least_cost(buckets, costs, from)
   decreases turn - at
 
-  best = choice(buckets, costs, from)
-  step = if at == turn { larger } else { best }
-  best_step_wins(buckets, costs, from, step, costs.wasted * weight_from(buckets, from))
-  step_is_taken(buckets, plan, costs, at, from, step)
   if at < turn {
-    larger_step_is_dearer(buckets, plan, costs, step + 1, at + 1, turn, larger)
-  } else if step + 1 < buckets.size {
-    no_plan_is_cheaper(buckets, plan, costs, step + 1, plan.holding(buckets[step].class + 1))
+    step = choice(buckets, costs, from)
+    best_step_wins(buckets, costs, from, step, costs.wasted * weight_from(buckets, from))
+    step_is_taken(buckets, plan, costs, at, from, step)
+    larger_step_is_dearer(buckets, plan, costs, step + 1, at + 1, turn)
+  } else {
+    larger_capacity_is_dearer(buckets, plan, costs, from, plan.steps[turn])
   }
 }
 
@@ -227,7 +256,7 @@ proof fn choices_are_cheapest(buckets: [Bucket], plan: Plan, costs: Costs) {
 }
 
 proof fn choices_win_ties(buckets: [Bucket], plan: Plan, costs: Costs) {
-  require in_order(buckets), buckets.size > 0, plan.steps == steps_from(buckets, costs, 0)
+  require are_buckets(buckets), buckets.size > 0, plan.steps == steps_from(buckets, costs, 0)
   claim wins_ties(plan, buckets, costs)
 
   choices_cost_the_least(buckets, plan, costs, [], 0)
@@ -240,18 +269,20 @@ proof fn choices_win_ties(buckets: [Bucket], plan: Plan, costs: Costs) {
       }
     }
   } by {
-    if buckets.find_where(bucket => bucket.class == other.steps[turn]) is some(larger) {
-      larger_step_is_dearer(buckets, other, costs, 0, 0, turn, larger)
-    }
+    larger_step_is_dearer(buckets, other, costs, 0, 0, turn)
+    used_space_is_constant(buckets, other, costs, 0, other.steps[0])
   }
 }
 
 pub proof fn choices_are_classes(buckets: [Bucket], costs: Costs, from: Int) {
-  require 0 <= from
-  claim every step in steps_from(buckets, costs, from) { has_class(buckets, step) }
-  decreases max(buckets.size - from, 0)
+  require are_buckets(buckets), 0 <= from < buckets.size
 
-  if from < buckets.size {
-    choices_are_classes(buckets, costs, choice(buckets, costs, from) + 1)
-  }
+  steps = steps_from(buckets, costs, from)
+  claim are_rising_classes(steps) and steps.last() == buckets[buckets.size - 1].class
+  claim every step in steps { step >= buckets[from].class }
+
+  decreases buckets.size - from
+
+  next = choice(buckets, costs, from) + 1
+  if next < buckets.size { choices_are_classes(buckets, costs, next) }
 }
