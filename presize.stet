@@ -7,8 +7,8 @@ part proofs/presize
 
 import ./src/costs { buffer_cost, total_cost }
 import ./src/histograms { Counts, are_buckets, has_class, no_counts }
-import ./src/name_tables { NameTable }
 import ./src/limited_search { is_cheapest_within, wins_ties_within }
+import ./src/name_tables { NameTable }
 import ./src/plans { Plan, growth_is_limited, holding, is_sequence }
 import ./src/proofs/recurrence { steps_from }
 import ./src/savings
@@ -165,8 +165,8 @@ pub fn Predictor.steps(self, site: Str) -> List<Length> {
   claim is_cheapest_within(Plan { steps: result }, buckets, prices, limit)
   claim wins_ties_within(Plan { steps: result }, buckets, prices, limit)
 
-  // The steps that are best of all are the answer if they keep to the limit, as they do to the
-  // largest.
+  // If the steps that would be best with no limit keep to it, they're the answer. They always keep
+  // to a limit of the largest Int.
   claim if limit == Int.max_value() or not breaks_limit(buckets, @settings()) {
     (buckets.is_empty() or result == steps_from(buckets, prices, 0))
       and is_cheapest(Plan { steps: result }, buckets, prices)

@@ -63,9 +63,6 @@ proof fn class_doubles_for_less(prices: Costs, class: Length, capacity: Length, 
       size_classes.doubled(capacity),
       length,
     )
-    prove prices.copied * class <= prices.copied * capacity
-  } else {
-    prove prices.wasted * (class - length) <= prices.wasted * (capacity - length)
   }
 }
 

@@ -200,15 +200,10 @@ pub inline fn Ladder.keeps_to(self, limit: GrowthLimit) -> Bool {
 
   // Following a long plan is slow, so this first clears as many whole blocks as it can.
   var cleared = @blocks.size
-  while cleared > @first / lanes and @is_clear(cleared - 1, limit) {
-    invariant 0 <= cleared <= @blocks.size and are_clear(@rungs, cleared * lanes, limit)
-
-    cleared -= 1
-  }
+  while cleared > @first / lanes and @is_clear(cleared - 1, limit) { cleared -= 1 }
 
   var at = @first
   while at < cleared * lanes and @next(at) > at {
-    invariant @is_step(at)
     invariant if keep_to(@rungs.steps_at(at), limit) { keep_to(@rungs.steps(), limit) }
     decreases 255 - Int(at)
 

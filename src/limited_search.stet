@@ -1,6 +1,6 @@
 // Finds the cheapest plan that keeps to a growth limit.
 //
-// A class that no buffer ended in can now be worth making a step, since a larger one is in reach
+// A class that no buffer ended in can be worth making a step here, since a larger one is in reach
 // from there. So this dynamic program goes over every class from the largest bucket's down to the
 // smallest's, and tries each step that's in reach. That's much slower than search.stet, so it's
 // only for a histogram whose cheapest plan breaks the limit. As there, a cost here charges for all
@@ -36,7 +36,6 @@ pub fn cheapest_plan_within(buckets: [Bucket], costs: Costs, limit: GrowthLimit)
   choices = first_steps(classes, buckets, costs, limit)
   var steps = List<Length>(), at = 0
   while at < classes.size {
-    invariant 0 <= at <= classes.size and steps.size <= at
     invariant problem.steps()
       == if at < classes.size { steps + problem.steps_at(classes[choices[at]]) } else { steps }
 
@@ -86,7 +85,6 @@ fn classes_between(smallest: Length, largest: Length) -> List<Length> {
 
   var classes: List<Length> = [smallest], class = smallest
   while class < largest {
-    invariant are_consecutive(classes) and classes[0] == smallest
     invariant classes[classes.size - 1] == class <= largest
 
     prove class_of(class + 1) == class_after(class)
@@ -187,11 +185,6 @@ fn best_step(
 
   var best = furthest, least = intercepts[furthest] + i128(load) * classes[furthest]
   for at in reverse from..furthest {
-    invariant at <= best <= furthest and least == intercepts[best] + load * classes[best]
-    invariant every other in at..=furthest {
-      least + Int(best < other) <= intercepts[other] + load * classes[other]
-    }
-
     cost = intercepts[at] + i128(load) * classes[at]
 
     // Testing an i128's sign is much quicker than comparing two.

@@ -117,12 +117,8 @@ pub proof fn growth_is_limited(steps: [Length], limit: GrowthLimit, needed: Leng
   claim is_class(capacity)
   claim capacity <= limit * (needed - 1) or capacity == holding(steps, 1)
 
-  if steps.find_where(step => step >= needed) is some(at) {
-    if at > 0 { prove limit * steps[at - 1] <= limit * (needed - 1) }
-  } else {
-    doubling_is_limited(steps[steps.size - 1], needed)
-    prove 2 * (needed - 1) <= limit * (needed - 1)
-  }
+  last = steps[steps.size - 1]
+  if last < needed { doubling_is_limited(last, needed) }
 }
 
 proof fn doubling_is_limited(capacity: Length, needed: Length) {

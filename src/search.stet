@@ -15,7 +15,7 @@ import ./histograms {
 import ./plans { Plan, are_rising_classes }
 import ./proofs/recurrence {
   best_step, best_step_wins, choice, least_cost, least_cost_is_bounded, step_cost, step_intercept,
-  steps_from, weight_falls, weight_from, weight_is_total,
+  steps_from, weight_from, weight_is_total,
 }
 import ./size_classes { Length }
 

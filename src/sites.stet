@@ -219,7 +219,6 @@ pub fn Site.savings(self) -> Savings {
 fn Site.histogram_saving(self) -> i128 {
   claim result >= 0
 
-  prove is_sequence(@doubling.steps, @settings.growth_limit)
   @cost_from(@doubling.first(), @doubling) - @cost_from(@plan.first(), @plan)
 }
 

@@ -283,7 +283,6 @@ proof fn plan_still_stands(ladder: Ladder, earlier: Ladder, at: Int) {
   first_is_best(rungs, floor, ladder.first, ladder.steady_until, rate)
   steps_stay(rungs, earlier.rungs, at, ladder.first)
   steps_are_the_same(rungs, 0)
-  steps_are_the_same(earlier.rungs, 0)
 }
 
 proof fn first_is_best(rungs: Rungs, floor: Int, first: Int, until: Int, rate: Int) {
@@ -375,12 +374,8 @@ proof fn block_is_clear(rungs: Rungs, from: Int, limit: GrowthLimit) {
   claim every at in from..from + lanes {
     if rungs.class(furthest) <= limit * rungs.class(from) { is_clear(rungs, at, limit) }
   } by {
-    choice_is_a_rung(rungs, at + 1)
-    rungs_are_few(rungs)
     choices_rise(rungs, at + 1, from + lanes)
     rungs_rise(rungs, rungs.choice(at + 1), furthest)
-    rungs_rise(rungs, from, at)
-    prove limit * rungs.class(from) <= limit * rungs.class(at)
   }
 }
 

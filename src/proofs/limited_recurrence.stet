@@ -8,7 +8,7 @@ import ../histograms { Bucket, are_buckets, most_weight, total_weight }
 import ../plans { GrowthLimit, is_sequence }
 import ../search { first_above }
 import ../size_classes { Length, class_after, classes_are_spread, is_class }
-import ./recurrence { weight_falls, weight_from, weight_is_total }
+import ./recurrence { weight_from }
 
 pub spec data Problem { buckets: List<Bucket>, costs: Costs, limit: GrowthLimit }
 
@@ -137,7 +137,6 @@ pub proof fn next_wins(problem: Problem, step: Length, other: Length) {
     problem.beats(next, other, above)
   }
 
-  prove step == 0 or class_after(step) <= 2 * step <= problem.limit * step
   best_wins(problem, class_after(step), problem.reach(step), above, other)
 }
 
@@ -152,18 +151,12 @@ pub proof fn first_wins(problem: Problem, other: Length) {
   if other < problem.smallest() {
     next_wins(problem, other, other)
     first_wins(problem, problem.next(other))
-    prove problem.weight_above(other) == problem.total()
-    prove problem.costs.copied * problem.total() * other >= 0
   }
 }
 
 proof fn less_is_above(problem: Problem, low: Length, high: Length) {
   require problem.is_valid(), low <= high
   claim problem.weight_above(high) <= problem.weight_above(low) <= total_weight(problem.buckets)
-
-  buckets = problem.buckets
-  weight_is_total(buckets, first_above(buckets, 0, low))
-  weight_falls(buckets, first_above(buckets, 0, low), first_above(buckets, 0, high))
 }
 
 // The lower a step is, the lower the one after it, unless it's 0.
@@ -176,7 +169,6 @@ pub proof fn nexts_rise(problem: Problem, low: Length, high: Length) {
     next_wins(problem, low, lower)
     next_wins(problem, high, upper)
     less_is_above(problem, low, high)
-    prove problem.limit * low <= problem.limit * high
     prove (upper - lower) * (wasted * problem.weight_above(high))
       <= (upper - lower) * (wasted * problem.weight_above(low))
   }
@@ -207,6 +199,8 @@ pub proof fn onward_is_bounded(problem: Problem, step: Length) {
   (next, nearest) = (problem.next(step), class_after(step))
   next_wins(problem, step, nearest)
   classes_are_spread(step, nearest)
+
+  // The best step costs at least nothing, and at most what the nearest class does.
   step_adds_little(problem, step, next)
   step_adds_little(problem, step, nearest)
   if next < problem.largest() { onward_is_bounded(problem, next) }

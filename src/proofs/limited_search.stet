@@ -120,8 +120,6 @@ proof fn step_is_taken(problem: Problem, plan: Plan, from: Int, capacity: Length
   if capacity < problem.largest() {
     the_rest_grow(buckets, plan, costs, above, capacity)
     next_wins(problem, capacity, capacity)
-  } else {
-    prove above == buckets.size
   }
 }
 
@@ -144,8 +142,6 @@ proof fn no_sequence_is_cheaper(problem: Problem, plan: Plan, from: Int, capacit
     growth_is_limited(plan.steps, problem.limit, capacity + 1)
     next_wins(problem, capacity, min(next, largest))
     no_sequence_is_cheaper(problem, plan, first_above(buckets, 0, capacity), next)
-  } else {
-    prove largest * (problem.costs.wasted * weight) <= capacity * (problem.costs.wasted * weight)
   }
 }
 
@@ -160,10 +156,7 @@ proof fn steps_cost_that(problem: Problem, plan: Plan, at: Int) {
   decreases plan.steps.size - at
 
   step_is_taken(problem, plan, from, plan.steps[at])
-  if at + 1 < plan.steps.size {
-    next_step_holds(plan.steps, at)
-    steps_cost_that(problem, plan, at + 1)
-  }
+  if at + 1 < plan.steps.size { steps_cost_that(problem, plan, at + 1) }
 }
 
 // A plan takes the best steps from its step `at` until its step `turn`, which is larger.
@@ -223,6 +216,5 @@ pub proof fn limited_steps_are_best(plan: Plan, problem: Problem) {
     }
   } by {
     larger_step_is_dearer(problem, plan.steps, other, 0, turn)
-    used_space_is_constant(buckets, other, costs, 0, other.steps[0])
   }
 }

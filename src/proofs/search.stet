@@ -203,7 +203,6 @@ proof fn larger_capacity_is_dearer(
     // If both prices are 0, the best step is the last. Otherwise any spare capacity has a cost.
     best_step_wins(buckets, costs, from, buckets.size - 1, costs.wasted * weight)
     least_cost_is_bounded(buckets, costs, from)
-    weight_falls(buckets, from, above - 1)
     prove 0 < weight_above < weight
     rate = costs.copied * weight_above + costs.wasted * (weight - weight_above)
     prove rate > 0 and class * rate + Int(class < capacity) <= capacity * rate
