@@ -1,6 +1,7 @@
-// Times each call, on lengths that are spread over more and more size classes.
+// Times each call, on lengths that are spread over more and more size classes, and at sites
+// whose plans the growth limit changes.
 
-import presize { Costs, Length, Predictor, Settings }
+import presize { Costs, GrowthLimit, Length, Predictor, Settings }
 import random
 
 const calls = 200_000
@@ -15,14 +16,8 @@ fn time_calls(name: Str, lengths: [Length], call: fn(Length) -> Int) -> Text {
   "{name} {nanos} ns{if checksum == -1 { "!" } else { "" }}"
 }
 
-fn time_site(doublings: Int, costs: Costs) {
-  var rng = random.new(1)
-  var predictor = Predictor.new(Settings { costs, retention_limit: Int.max_value() })
-  lengths = List.filled_by(calls, _ => {
-    low = 1 << ((62 - doublings) / 8 + rng.below(doublings))
-    Length(low + rng.below(low))
-  })
-
+fn time_site(title: Str, settings: Settings, lengths: [Length]) {
+  var predictor = Predictor.new(Settings { ..settings, retention_limit: Int.max_value() })
   record = time_calls("record", lengths, length => {
     predictor.record("site", length)
     0
@@ -30,17 +25,44 @@ fn time_site(doublings: Int, costs: Costs) {
 
   next = time_calls("next_capacity", lengths, length => predictor.next_capacity("site", length))
   keep = time_calls("should_keep", lengths, length => Int(predictor.should_keep("site", length)))
-  Console.print(
-    "{doublings} doublings, costs {costs.copied}:{costs.wasted}: {record}, {next}, {keep}"
-  )
+  Console.print("{title}: {record}, {next}, {keep}")
+}
+
+fn time_spread(doublings: Int, costs: Costs, growth_limit: GrowthLimit) {
+  var rng = random.new(1)
+  lengths = List.filled_by(calls, _ => {
+    low = 1 << ((62 - doublings) / 8 + rng.below(doublings))
+    Length(low + rng.below(low))
+  })
+
+  title = "{doublings} doublings, costs {costs.copied}:{costs.wasted}, limit {growth_limit}"
+  time_site(title, Settings { costs, growth_limit }, lengths)
+}
+
+// One buffer in a hundred is so large that the growth limit always changes the plan.
+fn time_outlier(common: Length, rare: Length, growth_limit: GrowthLimit) {
+  lengths = List.filled_by(calls, n => if n % 100 == 99 { rare } else { common })
+  settings = Settings { costs: Costs { copied: 2, wasted: 1 }, growth_limit }
+  time_site("{common} and {rare}, limit {growth_limit}", settings, lengths)
 }
 
 fn main() {
-  for doublings in [1, 10, 20, 62] {
-    for copied in [1, 10, 1_000_000] { time_site(doublings, Costs { copied, wasted: 1 }) }
-    time_site(doublings, Costs { copied: 1, wasted: 0 })
+  for limit in [Int.max_value(), 64] {
+    for doublings in [1, 10, 20, 62] {
+      for copied in [1, 10, 1_000_000] {
+        time_spread(doublings, Costs { copied, wasted: 1 }, limit)
+      }
 
-    // Free copies make every class a step, which gives the longest plans.
-    time_site(doublings, Costs { copied: 0, wasted: 1 })
+      time_spread(doublings, Costs { copied: 1, wasted: 0 }, limit)
+
+      // Free copies make every class a step, which gives the longest plans.
+      time_spread(doublings, Costs { copied: 0, wasted: 1 }, limit)
+    }
   }
+
+  for limit in [2, 64] {
+    for rare in [10_000, 1_000_000, 1_000_000_000] { time_outlier(100, rare, limit) }
+  }
+
+  for limit in [2, 64, 1 << 32, 1 << 62] { time_outlier(1, Int.max_value(), limit) }
 }
