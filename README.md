@@ -18,7 +18,7 @@ fn main() {
 }
 ```
 
-The package only gives advice, so it suits any kind of buffer. demo/main.stet follows the advice with real ones.
+The package only gives advice, so it suits any kind of buffer. demo/main.stet follows the advice with real ones. If you know a buffer's final length beforehand, simply allocate that much.
 
 | Call | What it does |
 |-|-|
@@ -36,6 +36,7 @@ The package only gives advice, so it suits any kind of buffer. demo/main.stet fo
 | `half_life` | 256 | The number of reports after which older ones count half as much, from 1 to a billion. |
 | `doubling_start` | 8 | Where plain doubling starts, rounded up to a size class. A site with no reports doubles from here. |
 | `retention_limit` | 65,536 | The largest capacity that can be worth keeping. |
+| `growth_limit` | 64 | How many times larger a step can be than the one before it, from 2 to the largest Int. A buffer's first allocation isn't limited. |
 
 Lengths and capacities count elements, from 0 to the largest Int. A number outside its range panics, so test one from outside first, as in `presize.Length.of(n)`. A Predictor is a plain value, so give each task its own, or put it in a shared type.
 
@@ -43,7 +44,8 @@ Lengths and capacities count elements, from 0 to the largest Int. A number outsi
 - **Cost.** A buffer is filled one element at a time. Each time it outgrows a capacity, that many elements are copied. The capacity that's unused at the end is wasted. An allocation itself costs nothing. A buffer that's written in large pieces skips some of those copies, and doubling can then be much cheaper than the advice.
 - **Size classes.** Each length up to 8 is a class, and then there are four to each doubling: 10, 12, 14, 16, 20, 24 and so on, up to the largest Int. The histogram counts a length as the smallest class that holds it, which is at most a quarter larger.
 - **Fading.** A report weighs 256. After every `half_life` reports at a site, the next one first halves the weights, rounding down. So a report on its own is gone within nine half-lives. Time plays no part.
-- **Steps.** Each report makes the site's sequence the cheapest one for its histogram. Beyond the last step it doubles. The sequence skips sizes that no buffer ended at, so after one huge buffer, anything that outgrows the usual sizes jumps to the huge one until that report fades.
+- **Steps.** Each report makes the site's sequence the cheapest one for its histogram that keeps to `growth_limit` and ends at the histogram's largest class. Any size class can be a step, the first included, even if no buffer ended in it. Beyond the last step it doubles.
+- **The limit.** Each step is at most `growth_limit` times the one before. So after a thousand buffers of 100 elements and one of a billion, at the prices above, a buffer that needs 113 grows to 4,096. A first allocation isn't limited: that's the first step, or the second if the first is 0. It can be as large as the histogram's largest class, as when a site's only report was huge, its other buffers all stayed empty, or waste is free.
 - **Keeping.** A used buffer is worth keeping if it's within `retention_limit`, it's at least as large as a new buffer's first allocation, and starting from it costs no more on the histogram than plain doubling does.
 - **Savings.** Each report is priced by its exact length, as a new buffer that was filled one element at a time, by the advice given before that report. So the figures don't show what kept buffers or large writes really cost. `saved()` can be negative, if a site's sizes change or a few are far larger than the rest, while `expected_per_buffer` never is.
 
@@ -63,14 +65,26 @@ That quick form is used while a site's lengths and `doubling_start` are at most 
 
 Those times are for sequences of up to about 20 steps. If waste is far dearer than copying, nearly every size class can be a step. Then `next_capacity` and `should_keep` take up to about 0.3 µs in the quick form, and `record` and `should_keep` up to about 20 µs in the plain form. bench/main.stet and bench/unusual.stet measure both forms.
 
+All of that is for sites that the growth limit doesn't touch. While a site's cheapest sequence would break the limit, it takes the plain form, and every `record` also searches all the size classes from its smallest to its largest. `initial_capacity` and `next_capacity` are as quick as ever, and `should_keep` is as in the plain form.
+
+| A site that the limit touches | `record` |
+|-|-|
+| Lengths from 100 to 10,000 | About 1 µs |
+| From 100 to a million | About 2.5 µs |
+| From 100 to a billion | About 4 to 6 µs |
+| From 1 to the largest Int | About 12 to 20 µs |
+| The same, with a limit of 2^32 to 2^62 in place of 64 | About 40 to 90 µs |
+
 ## What's proved
 These are claims on the public calls in presize.stet. They hold for any settings, names and lengths, whichever form a site is in.
 
 - **Growth.** `next_capacity` holds the length requested, up to the largest Int, and never overflows.
+- **The limit.** The steps are rising size classes that keep to `growth_limit`, and end at the histogram's largest class. `next_capacity` is at most `growth_limit` times the length requested, unless it's the site's first allocation.
 - **The histogram.** A site's histogram is exactly what was reported to it. It starts empty, each report adds the same weight to the smallest size class that holds its length, and the weights are halved once in every half-life.
-- **Cost.** `initial_capacity` and `next_capacity` follow the sequence that `steps` returns. For the histogram's buffers taken together, no sequence is cheaper, so it never costs more than doubling from any start.
-- **Ties.** If several sequences of the histogram's classes are equally cheap, the advice takes the larger step where they first differ.
-- **Size.** A recommended capacity is less than twice the length requested, or is a size class in the site's histogram, or is the starting size of a site whose histogram is empty.
+- **Cost.** `initial_capacity` and `next_capacity` follow the sequence that `steps` returns. For the histogram's buffers taken together, no sequence of size classes that keeps to the limit is cheaper. At any limit, it never costs more than doubling from any start.
+- **Ties.** If several such sequences end at the largest class and are equally cheap, the advice takes the larger step where they first differ.
+- **No needless limit.** If the sequence that would be best with no limit keeps to it, that's the one recommended, and no sequence of any capacities is cheaper. That's always so at a limit of the largest Int.
+- **Size.** A recommended capacity is less than twice the length requested, or is a size class up to the largest in the site's histogram, or is the starting size of a site whose histogram is empty.
 - **Keeping.** `should_keep` is false for any capacity above the retention limit. Within the limit, it's true for exactly the buffers that "Keeping" above describes.
 - **Sites.** Reporting or forgetting one site changes no other site's advice or savings. A forgotten site gives the same advice and savings as it would in a new predictor.
 - **Panics.** `initial_capacity`, `next_capacity`, `should_keep`, `savings`, `steps` and `forget` never panic. `record` only panics if a site's count of reports overflows an Int, or one of its lifetime totals overflows an i128.
@@ -84,6 +98,6 @@ Where the proofs stop:
 
 These are only tested:
 - **The figures in `savings`.** They're compared with a slow model (tests/model.tests), between the two forms after every report of generated runs (src/tracked_sites.tests), and with a checksum of 20 million buffers (test/serializers.sh).
-- `site_names`, and that a site is in the quick form whenever its numbers fit.
+- `site_names`, and that a site is in the quick form whenever its numbers fit and the limit doesn't touch it.
 
 The proofs' lemmas are in src/proofs and proofs/presize.stet. To read a file without them, run `stet doc FILE --code`.

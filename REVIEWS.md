@@ -4,7 +4,7 @@
 No bug was found in the package's answers. Three of its choices can hurt a user, and README.md said too much in a few places.
 
 ### For the owner to decide
-Each of these follows the spec, so the code is unchanged. NOTES.md has the questions. Prices are 2 for a copy and 1 for waste, with the default settings.
+Each of these followed the spec, so the review left the code unchanged. The owner has since settled them: `growth_limit` was added for the first, and the other two stay as they are. Prices are 2 for a copy and 1 for waste, with the default settings.
 
 1. **One huge buffer makes later ones huge.** Report 1,000 buffers of 100 elements, one of a billion, and then the lengths 100 to 1,099 in turn. Each buffer that's the first of its size class is told to grow to 1,073,741,824 elements, and the site costs 8.8 times what doubling does. Without the huge report it costs 78% less than doubling. A steady load can lose too: 200,000 lengths with a very heavy tail (Pareto, shape 0.8) cost 28% more than doubling. `savings` does show these losses.
 2. **A buffer that's written in large pieces can cost more than by doubling, while `savings` shows a gain.** Write 1,000 buffers in one piece each, alternately 1,024 and 2,048 long. Following the advice costs 513,040. Doubling from 8, straight to the capacity that holds the piece, costs 16,000. `savings` says that 83% was saved, since it charges doubling for every capacity on the way.
