@@ -41,7 +41,7 @@ pub type Settings = sites.Settings
 // How a site's advice compares with plain doubling.
 pub type Savings = savings.Savings
 
-// The elements that some buffers copied and wasted, and what that cost.
+// The elements that some buffers copied and wasted, their allocations, and what all that cost.
 pub type Usage = savings.Usage
 
 // A site that has no reports gets the advice of `blank`.

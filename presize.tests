@@ -223,10 +223,19 @@ test "savings count exact lengths, and the first buffer had to double" {
   predictor.record_many("row", 100, 3)
   report = predictor.savings("row")
   expect report.buffers == 3
-  expect report.doubling == Usage { copied: 3 * 120, wasted: 3 * 28, cost: 3 * 380 }
-  expect report.recommended == Usage { copied: 120, wasted: 28 + 2 * 12, cost: 380 + 2 * 60 }
+  expect report.doubling
+    == Usage { copied: 3 * 120, wasted: 3 * 28, cost: 3 * 380, allocations: 3 * 5 }
+  expect report.recommended
+    == Usage { copied: 120, wasted: 28 + 2 * 12, cost: 380 + 2 * 60, allocations: 5 + 2 }
   expect report.saved() == 640 and report.fraction() == 640.0 / 1140.0
   expect report.expected_per_buffer == 320.0
+}
+
+test "allocations are counted even when they're free" {
+  predictor = after_readme_example(Predictor.new(usual))
+  report = predictor.savings("reply")
+  expect report.recommended.allocations == 119 and report.doubling.allocations == 560
+  expect report.saved() == 199_008
 }
 
 test "advice that turned out badly is reported as a loss" {

@@ -7,21 +7,26 @@ import ./plans { Plan, doubled_to }
 import ./proofs/rungs { longest }
 import ./size_classes { Length, class_is_smallest, class_of, doubled, is_class }
 
-// Returns the capacity that holds `length`, doubling from `start`, and the sum of those before it.
-pub inline fn by_doubling(start: u32, length: Length) -> (Int, Int) {
+// The most allocations that it takes to reach such a length.
+pub const most_doublings = 33
+
+// Returns the capacity that holds `length`, doubling from `start`, the sum of those before it, and
+// the number of allocations that a new buffer makes to get there.
+pub inline fn by_doubling(start: u32, length: Length) -> (Int, Int, Int) {
   require length <= longest
   claim result.0 == doubled_to(start, length) and result.1 == copies(start, length)
   claim length <= result.0 <= max(start, 2 * length) and 0 <= result.1 <= result.0
+  claim 0 <= result.2 <= most_doublings
   claim never panics
 
-  if length <= start { return (start, 0) }
+  if length <= start { return (start, 0, Int(start > 0)) }
   from = max(Int(start), 1)
   shift = length.bit_width() - from.bit_width()
   close = from << shift
   prove from <= close < 2 * length and length <= 2 * close
   proof doubling_reaches(from, shift, length)
   capacity = if close < length { 2 * close } else { close }
-  (capacity, capacity - from)
+  (capacity, capacity - from, 1 + shift + Int(close < length))
 }
 
 spec fn copies(start: Length, length: Length) -> Int {

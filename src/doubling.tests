@@ -3,7 +3,8 @@ import ./plans { Buffer, plain_doubling }
 test "it ends where a buffer that doubles does" {
   start = each(0, 1, 3, 8, 112, 1 << 31)
   length = each(0, 1, 2, 7, 8, 9, 224, 225, (1 << 31) - 1, 1 << 31)
-  var buffer = Buffer { capacity: start }
+  var buffer = Buffer.new(start)
   buffer.fill_to(length, plain_doubling(start))
-  expect by_doubling(u32(start), length) == (buffer.capacity, Int(buffer.copied))
+  expect by_doubling(u32(start), length)
+    == (buffer.capacity, Int(buffer.copied), buffer.allocations)
 }

@@ -230,21 +230,24 @@ inline fn Ladder.is_clear(self, at: Int, limit: GrowthLimit) -> Bool {
   @class(block.next[lanes - 1]) <= i128(limit) * block.classes[0]
 }
 
-// Returns the plan's first capacity that holds `needed` elements, and the sum of those before it.
-pub inline fn Ladder.climb(self, needed: Length) -> (Length, Int) {
+// Returns the plan's first capacity that holds `needed` elements, the sum of those before it, and
+// the number of allocations that a new buffer makes to get there.
+pub inline fn Ladder.climb(self, needed: Length) -> (Length, Int, Int) {
   proved require @is_valid(), needed <= longest
   claim needed <= result.0 <= max(@rungs.largest(), 2 * needed) and 0 <= result.1 <= 8 * result.0
+  claim 0 <= result.2 <= result.0
   claim never panics
 
   proof plan_starts_at_first(self)
   proof rungs_rise(@rungs, @first, @first)
-  var at = @first, capacity: Length = @first_step, copied = 0
+  var at = @first, capacity: Length = @first_step, copied = 0, allocations = Int(@first_step > 0)
   while capacity < needed {
-    invariant 0 <= copied <= 8 * capacity
+    invariant 0 <= copied <= 8 * capacity and 0 <= allocations <= capacity
     decreases (255 - Int(at), max(needed - capacity, 0))
 
     spec outgrown = capacity
     copied += capacity
+    allocations += 1
     next = @next(at)
     proof rungs_rise(@rungs, next, next)
     capacity = if next > at { @class(next) } else { doubled(capacity) }
@@ -252,7 +255,7 @@ pub inline fn Ladder.climb(self, needed: Length) -> (Length, Int) {
     at = max(at, next)
   }
 
-  (capacity, copied)
+  (capacity, copied, allocations)
 }
 
 pub inline fn Ladder.capacity_for(self, needed: Length) -> Length {
@@ -334,7 +337,7 @@ pub fn Ladder.cost_by_doubling(self, start: u32, costs: Costs) -> Int {
       proof rungs_rise(@rungs, rung, rung)
       proof weights_add_up(@rungs, rung)
       prove block.classes[k] == @rungs.class(rung) and block.weights[k] == @rungs.weight(rung)
-      (capacity, copied) = by_doubling(start, block.classes[k])
+      (capacity, copied, _) = by_doubling(start, block.classes[k])
       cost = costs.copied * copied + costs.wasted * capacity
       prove 0 <= cost <= (costs.copied + costs.wasted) * (2 * largest) <= dearest
       prove 0 <= block.weights[k] * cost <= block.weights[k] * dearest

@@ -64,7 +64,12 @@ pub spec fn Plan.is_of_classes(self) -> Bool {
 
 // A buffer that's filled one element at a time, and all that it has copied so far. That's an i128,
 // since the capacities that lead up to the largest Int add up to more than it.
-pub data Buffer { capacity: Length, copied: i128 = 0 }
+pub data Buffer { capacity: Length, copied: i128 = 0, allocations: Int = 0 }
+
+// A new buffer has to allocate its capacity, unless that's 0.
+pub fn Buffer.new(capacity: Length) -> Buffer {
+  Buffer { capacity, allocations: Int(capacity > 0) }
+}
 
 // Fills a buffer to a length. Each time it's full, all of it is copied to the plan's next capacity.
 pub fn Buffer.fill_to(edit self, length: Length, plan: Plan) {
@@ -78,6 +83,7 @@ pub fn Buffer.fill_to(edit self, length: Length, plan: Plan) {
 
     spec outgrown = @capacity
     @copied += @capacity
+    @allocations += 1
     @capacity = plan.capacity_for(@capacity + 1)
     proof if is_class(outgrown) { classes_are_spread(outgrown, @capacity) }
   }

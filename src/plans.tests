@@ -21,19 +21,24 @@ test "a buffer copies each capacity that it outgrows" {
   buffer.fill_to(16, plan)
   expect buffer == Buffer { capacity: 16, copied: 0 }
   buffer.fill_to(113, plan)
-  expect buffer == Buffer { capacity: 224, copied: 16 + 112 }
+  expect buffer == Buffer { capacity: 224, copied: 16 + 112, allocations: 2 }
+}
+
+test "a new buffer has made one allocation, unless it has no capacity" {
+  expect Buffer.new(16).allocations == 1 and Buffer.new(0).allocations == 0
 }
 
 test "a buffer of another size joins the plan at its next step" {
   var buffer = Buffer { capacity: 50 }
   buffer.fill_to(51, Plan { steps: [16, 112] })
-  expect buffer == Buffer { capacity: 112, copied: 50 }
+  expect buffer == Buffer { capacity: 112, copied: 50, allocations: 1 }
 }
 
 test "a buffer can copy more elements than an Int can count" {
   var buffer = Buffer { capacity: 7 << 59 }
   buffer.fill_to(Int.max_value(), plain_doubling(7))
-  expect buffer == Buffer { capacity: Int.max_value(), copied: i128(21) * (1 << 59) }
+  expect buffer
+    == Buffer { capacity: Int.max_value(), copied: i128(21) * (1 << 59), allocations: 2 }
 }
 
 test "a step can be the limit times the one before, and anything can come after 0" {

@@ -7,6 +7,7 @@ part proofs/quick_sites
 import ./costs { Costs, total_cost }
 import ./doubling {
   by_doubling, class_doubles_the_same, doubling_cost, doubling_is_plain, total_by_doubling,
+  most_doublings,
 }
 import ./histograms {
   Bucket, Counts, Histogram, are_buckets, fading_halves, no_counts, report_weight, total_weight,
@@ -25,6 +26,7 @@ import ./size_classes { Length, class_of, is_class }
 // here.
 const most_reports = 1 << 61
 const most_elements: i128 = 1 << 100
+const most_allocations = 1 << 61
 
 // Some buffers' totals. They're small enough for Ints, as long as the ladder's costs are.
 data Tally {
@@ -32,8 +34,10 @@ data Tally {
   length: Int = 0,
   copied: Int = 0,
   capacity: Int = 0,
+  allocations: Int = 0,
   doubling_copied: Int = 0,
   doubling_capacity: Int = 0,
+  doubling_allocations: Int = 0,
 }
 
 // A site is reviewed when it gets a new class, when its weights fade, and before they get too
@@ -75,8 +79,8 @@ pub fn QuickSite.new(length: Length, settings: Settings) -> QuickSite? {
   proof buckets_are_light(buckets, max(class, start), settings.costs)
 
   // The advice for a site with no reports is to double.
-  (capacity, copied) = by_doubling(u32(start), length)
-  usage = Elements {}.plus(copied, capacity - length)
+  (capacity, copied, allocations) = by_doubling(u32(start), length)
+  usage = Elements {}.plus(copied, capacity - length, allocations)
   var quick = QuickSite {
     doubling_start: u32(start),
     ladder: Ladder.of(buckets, settings.costs),
@@ -123,8 +127,8 @@ pub fn QuickSite.of(site: Site) -> QuickSite? {
 
 fn has_room(reports: Int, recommended: Elements, doubling: Elements) -> Bool {
   0 <= reports <= most_reports
-    and recommended.are_within(most_elements)
-    and doubling.are_within(most_elements)
+    and recommended.are_within(most_elements, most_allocations)
+    and doubling.are_within(most_elements, most_allocations)
 }
 
 pub fn QuickSite.plain(self, settings: Settings) -> Site {
@@ -269,14 +273,16 @@ inline fn QuickSite.charge(edit self, length: Length) {
   claim @recent.doubling_capacity <= old @recent.doubling_capacity + 2 * max(@largest(), length)
   claim never panics
 
-  (capacity, copied) = @ladder.climb(length)
-  (doubling_capacity, doubling_copied) = by_doubling(@doubling_start, length)
+  (capacity, copied, allocations) = @ladder.climb(length)
+  (doubling_capacity, doubling_copied, doubling_allocations) = by_doubling(@doubling_start, length)
   @recent.buffers += 1
   @recent.length += length
   @recent.copied += copied
   @recent.capacity += capacity
+  @recent.allocations += allocations
   @recent.doubling_copied += doubling_copied
   @recent.doubling_capacity += doubling_capacity
+  @recent.doubling_allocations += doubling_allocations
 }
 
 pub inline fn QuickSite.should_keep(self, capacity: Length, settings: Settings) -> Bool {
@@ -330,7 +336,11 @@ pub fn QuickSite.savings(self, settings: Settings) -> Savings {
 // Returns the usage of every report, by the advice and by doubling.
 fn QuickSite.usage(self) -> (Elements, Elements) {
   (
-    @recommended.plus(@recent.copied, @recent.capacity - @recent.length),
-    @doubling.plus(@recent.doubling_copied, @recent.doubling_capacity - @recent.length),
+    @recommended.plus(@recent.copied, @recent.capacity - @recent.length, @recent.allocations),
+    @doubling.plus(
+      @recent.doubling_copied,
+      @recent.doubling_capacity - @recent.length,
+      @recent.doubling_allocations,
+    ),
   )
 }

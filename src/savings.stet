@@ -4,17 +4,18 @@ import ./costs { Costs }
 import ./plans { Buffer, Plan }
 import ./size_classes { Length }
 
-// The elements that some buffers copied and wasted, and what that cost.
-pub data Usage { copied: i128 = 0, wasted: i128 = 0, cost: i128 = 0 }
+// The elements that some buffers copied and wasted, their allocations, and what all that cost.
+pub data Usage { copied: i128 = 0, wasted: i128 = 0, cost: i128 = 0, allocations: Int = 0 }
 
 // Returns the usage of one new buffer that follows a plan.
 internal fn Usage.of(length: Length, plan: Plan, costs: Costs) -> Usage {
   proved require plan.is_of_classes()
   claim never panics
 
-  var buffer = Buffer { capacity: plan.first() }
+  var buffer = Buffer.new(plan.first())
   buffer.fill_to(length, plan)
-  Elements { copied: buffer.copied, wasted: buffer.capacity - length }.priced(costs)
+  wasted = buffer.capacity - length
+  Elements { copied: buffer.copied, wasted, allocations: buffer.allocations }.priced(costs)
 }
 
 // Panics if a total doesn't fit, which takes a trillion buffers of the largest length.
@@ -22,26 +23,38 @@ internal fn Usage.add(edit self, other: Usage) {
   @copied += other.copied
   @wasted += other.wasted
   @cost += other.cost
+  @allocations += other.allocations
 }
 
 // A Usage that hasn't been priced.
-pub data Elements { copied: i128 = 0, wasted: i128 = 0 }
+pub data Elements { copied: i128 = 0, wasted: i128 = 0, allocations: Int = 0 }
 
-pub fn Elements.plus(self, copied: Int, wasted: Int) -> Elements {
-  Elements { copied: @copied + copied, wasted: @wasted + wasted }
+pub fn Elements.plus(self, copied: Int, wasted: Int, allocations: Int) -> Elements {
+  Elements {
+    copied: @copied + copied,
+    wasted: @wasted + wasted,
+    allocations: @allocations + allocations,
+  }
 }
 
-pub fn Elements.are_within(self, most: i128) -> Bool {
-  0 <= @copied <= most and 0 <= @wasted <= most
+pub fn Elements.are_within(self, most: i128, most_allocations: Int) -> Bool {
+  0 <= @copied <= most and 0 <= @wasted <= most and 0 <= @allocations <= most_allocations
 }
 
 pub fn Elements.priced(self, costs: Costs) -> Usage {
   proved require 0 <= @copied <= 1 << 105, 0 <= @wasted <= 1 << 105
 
-  Usage { copied: @copied, wasted: @wasted, cost: costs.of(@copied, @wasted) }
+  Usage {
+    copied: @copied,
+    wasted: @wasted,
+    cost: costs.of(@copied, @wasted),
+    allocations: @allocations,
+  }
 }
 
-internal fn Usage.elements(self) -> Elements { Elements { copied: @copied, wasted: @wasted } }
+internal fn Usage.elements(self) -> Elements {
+  Elements { copied: @copied, wasted: @wasted, allocations: @allocations }
+}
 
 pub data Savings {
   // These cover every report, by its exact length, and don't fade. Each buffer is charged for the

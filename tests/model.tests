@@ -28,14 +28,25 @@ fn Model.weights(self) -> Map<Int, Int> {
 
 // Prices one buffer. `grow` is given the length that doesn't fit, and returns the new capacity.
 fn Model.usage(self, length: Int, start: Int, grow: fn(Int) -> Int) -> Usage {
-  var capacity = start, copied: i128 = 0
+  var capacity = start, copied: i128 = 0, allocations = if start == 0 { 0 } else { 1 }
   while capacity < length {
     copied += capacity
+    allocations += 1
     capacity = grow(capacity + 1)
   }
 
   wasted: i128 = capacity - length
-  Usage { copied, wasted, cost: copied * @settings.costs.copied + wasted * @settings.costs.wasted }
+  costs = @settings.costs
+  Usage { copied, wasted, allocations, cost: copied * costs.copied + wasted * costs.wasted }
+}
+
+fn sum(a: Usage, b: Usage) -> Usage {
+  Usage {
+    copied: a.copied + b.copied,
+    wasted: a.wasted + b.wasted,
+    allocations: a.allocations + b.allocations,
+    cost: a.cost + b.cost,
+  }
 }
 
 fn Model.cost(self, start: Int, grow: fn(Int) -> Int) -> i128 {
@@ -93,12 +104,13 @@ fn Model.cheapest(self, classes: [Int], limit: Int) -> Sequence {
 
 fn expect_agreement(settings: Settings, lengths: [Length], probes: [Length]) {
   var predictor = Predictor.new(settings), model = Model { settings }
-  var recommended: i128 = 0, doubling: i128 = 0
+  var recommended = Usage {}, doubling = Usage {}
   start = size_class(settings.doubling_start)
   for length in lengths {
     initial = predictor.initial_capacity("site")
-    recommended += model.usage(length, initial, n => predictor.next_capacity("site", n)).cost
-    doubling += model.usage(length, start, double).cost
+    recommended =
+      sum(recommended, model.usage(length, initial, n => predictor.next_capacity("site", n)))
+    doubling = sum(doubling, model.usage(length, start, double))
     predictor.record("site", length)
     predictor.record("another site", length / 3)
     model.lengths.push(length)
@@ -120,7 +132,7 @@ fn expect_agreement(settings: Settings, lengths: [Length], probes: [Length]) {
 
   report = predictor.savings("site")
   expect report.buffers == lengths.size
-  expect report.recommended.cost == recommended and report.doubling.cost == doubling
+  expect report.recommended == recommended and report.doubling == doubling
   if not lengths.is_empty() {
     expect report.expected_per_buffer
       == F64(doubling_cost - cost) / F64(model.weights().values().sum())

@@ -30,8 +30,8 @@ spec fn QuickSite.has_settings(self, settings: Settings) -> Bool {
 // A review only goes ahead if the totals have room, and adds far less than that again.
 spec fn QuickSite.has_totals(self) -> Bool {
   0 <= @reports <= 2 * most_reports
-    and @recommended.are_within(2 * most_elements)
-    and @doubling.are_within(2 * most_elements)
+    and @recommended.are_within(2 * most_elements, 2 * most_allocations)
+    and @doubling.are_within(2 * most_elements, 2 * most_allocations)
 }
 
 // The largest capacity that the ladder has, or that doubling starts with.
@@ -48,6 +48,8 @@ spec fn Tally.is_within(self, most: Int) -> Bool {
     and @length <= @doubling_capacity <= most
     and 0 <= @copied <= 8 * @capacity
     and 0 <= @doubling_copied <= @doubling_capacity
+    and 0 <= @allocations <= @capacity
+    and 0 <= @doubling_allocations <= most_doublings * @buffers
 }
 
 spec fn Tally.cost_by_doubling(self, costs: Costs) -> Int {
