@@ -29,10 +29,14 @@ pub type GrowthLimit = plans.GrowthLimit
 // The relative cost of one element, from 0 to a million.
 pub type Price = costs.Price
 
+// The relative cost of one allocation, from 0 to a billion.
+pub type AllocationPrice = costs.AllocationPrice
+
 // A number of elements, from 0 to the largest Int.
 pub type Length = size_classes.Length
 
-// What a copied element and a wasted one cost, as in `Costs { copied: 2, wasted: 1 }`.
+// What a copied element, a wasted one and an allocation cost, as in
+// `Costs { copied: 2, wasted: 1, allocation: 500 }`. An allocation is free if it's left out.
 pub type Costs = costs.Costs
 
 // The costs, and some options that have defaults.

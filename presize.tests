@@ -159,6 +159,69 @@ test "a growth limit below 2 is refused" {
   }
 }
 
+fn with_price(allocation: AllocationPrice, settings: Settings = usual) -> Predictor {
+  Predictor.new(Settings { ..settings, costs: Costs { ..settings.costs, allocation } })
+}
+
+test "each side's cost includes its allocations" {
+  predictor = after_readme_example(with_price(500))
+  report = predictor.savings("reply")
+  expect predictor.steps("reply") == [112, 5120]
+  expect report.recommended.allocations == 119 and report.recommended.cost == 80_212
+  expect report.doubling.allocations == 560 and report.doubling.cost == 499_720
+  expect report.expected_per_buffer == 4402.0
+}
+
+test "a step is dropped once its allocations cost as much as it saves" {
+  expect steps_after(with_price(735), 64, 160) == [64, 160]
+  expect steps_after(with_price(736), 64, 160) == [160]
+}
+
+fn after_an_empty_buffer(take predictor: Predictor) -> Predictor {
+  predictor.record("errors", 0)
+  predictor.record_many("errors", 100, 3)
+  predictor
+}
+
+test "a first step of 0 isn't an allocation" {
+  predictor = after_an_empty_buffer(with_price(500))
+  report = predictor.savings("errors")
+  expect predictor.steps("errors") == [0, 112]
+  expect report.recommended.allocations == 11 and report.doubling.allocations == 16
+}
+
+test "an empty buffer is spared its allocation, even if waste is free" {
+  free_waste = Settings { costs: Costs { copied: 2, wasted: 0 } }
+  expect after_an_empty_buffer(with_price(1, free_waste)).steps("errors") == [0, 112]
+  expect after_an_empty_buffer(with_price(0, free_waste)).steps("errors") == [112]
+}
+
+test "dearer allocations make for fewer steps, within the growth limit" {
+  tight = Settings { ..usual, growth_limit: 8 }
+  expect steps_after(with_price(500), 100, 1_000_000) == [112, 256, 16_384, 1_048_576]
+  expect steps_after(with_price(1_000_000), 100, 1_000_000) == [16_384, 1_048_576]
+  expect steps_after(with_price(1_000_000, tight), 100, 1_000_000) == [131_072, 1_048_576]
+  expect steps_after(with_price(1_000_000_000), 100, 1_000_000) == [1_048_576]
+}
+
+test "an allocation's price is refused below 0 and above a billion" {
+  price = each(-1, 1_000_000_001)
+  expect AllocationPrice.of(price) is none
+  sim.allow_panics(1)
+  expect tasks.isolated(() => Costs { ..usual.costs, allocation: price }) fails tasks.StopReport {
+    ..,
+  }
+}
+
+test "the largest length can be reported at the highest prices" {
+  dear = Settings { costs: Costs { copied: 1_000_000, wasted: 1_000_000 } }
+  var predictor = with_price(1_000_000_000, dear)
+  predictor.record("huge", Int.max_value())
+  report = predictor.savings("huge")
+  expect report.recommended == report.doubling and report.doubling.allocations == 61
+  expect report.doubling.cost == 9_223_372_036_854_836_800_000_000
+}
+
 test "each site learns by itself, and can be forgotten" {
   var predictor = Predictor.new(Settings { ..even, half_life: 1 })
   predictor.record("rows", 100)

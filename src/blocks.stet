@@ -123,6 +123,12 @@ pub inline fn plan_blocks(
     while furthest < blocks[at].next[0] / lanes { furthest += 1 }
   }
 
+  // The bids leave out the price of starting. A ladder whose only class is 0 has nothing to choose.
+  lowest = blocks[floor].classes
+  if costs.favor_waiting(lowest[0]) and lowest[1] > 0 {
+    return Choice { first: 0, spare_weight: cost_limit }
+  }
+
   best = first_bid(blocks, floor, furthest, weight, costs, rungs)
   Choice {
     first: position(best),
@@ -317,7 +323,7 @@ inline fn position(bid: Int) -> u8 {
 }
 
 // Returns a rung's intercept, given the least bid for the buffers that outgrow it, and their
-// weight. Those copy it, and don't end in it.
+// weight. Those copy it, allocate again, and don't end in it.
 inline fn intercept(
   onward: Int,
   at: Int,
@@ -337,9 +343,9 @@ inline fn intercept(
     intercept_is(rungs, at)
   }
 
-  price = (bid_unit * (costs.copied - costs.wasted)) *% above
-  copying = price *% Int(class)
-  (onward | last_byte) +% (copying -% at)
+  price = (bid_unit * (costs.copied - costs.wasted)) *% Int(class) +% bid_unit * costs.allocation
+  growing = price *% above
+  (onward | last_byte) +% (growing -% at)
 }
 
 // What one of a block's rungs bids for some buffers, given their weight.

@@ -7,18 +7,34 @@ import ./size_classes { Length }
 // The cost of one element. Only ratios matter, and the limit keeps a histogram's cost in an i128.
 pub type Price = Int where 0 <= it <= 1_000_000
 
-// The relative costs of copying an element when a buffer grows, and of an element's worth of
-// capacity that's still unused when the buffer is finished.
-pub data Costs { copied: Price, wasted: Price }
+// The cost of one allocation, in the same units.
+pub type AllocationPrice = Int where 0 <= it <= 1_000_000_000
 
-internal fn Costs.of(self, copied: i128, wasted: i128) -> i128 {
+// The relative costs of copying an element when a buffer grows, of an element's worth of capacity
+// that's still unused when the buffer is finished, and of an allocation.
+pub data Costs { copied: Price, wasted: Price, allocation: AllocationPrice = 0 }
+
+internal fn Costs.of(self, copied: i128, wasted: i128, allocations: Int) -> i128 {
   proved require 0 <= copied <= 1 << 105, 0 <= wasted <= 1 << 105
   claim never panics
 
-  copied * @copied + wasted * @wasted
+  copied * @copied + wasted * @wasted + i128(allocations) * @allocation
 }
 
-// Returns the weighted cost of a histogram's buffers, if each starts with the given capacity and
+// What a new buffer pays for its initial capacity.
+internal fn Costs.to_start(self, capacity: Length) -> Int {
+  if capacity > 0 { @allocation } else { 0 }
+}
+
+// Whether it's best to wait for a buffer's first element, given a histogram's smallest class. A
+// first step of 0 then spares the empty buffers an allocation, and only puts off that of the
+// others. The searches leave out the price of starting, since it's the same for any other first
+// step.
+internal fn Costs.favor_waiting(self, smallest: Length) -> Bool {
+  smallest == 0 and @allocation > 0
+}
+
+// Returns the weighted cost of a histogram's buffers, if each already has the given capacity and
 // grows by the plan. The buckets are in order, so one buffer can be filled to each of them in turn.
 pub fn histogram_cost(buckets: [Bucket], start: Length, plan: Plan, costs: Costs) -> i128 {
   proved require in_order(buckets), total_weight(buckets) <= most_weight, plan.is_of_classes()
@@ -36,7 +52,7 @@ pub fn histogram_cost(buckets: [Bucket], start: Length, plan: Plan, costs: Costs
     )
 
     buffer.fill_to(bucket.class, plan)
-    cost = costs.of(buffer.copied, buffer.capacity - bucket.class)
+    cost = costs.of(buffer.copied, buffer.capacity - bucket.class, buffer.allocations)
     prove cost == buffer_cost(bucket.class, start, plan, costs)
     prove 0 <= cost <= 1 << 87
     total += cost * bucket.weight
@@ -45,17 +61,23 @@ pub fn histogram_cost(buckets: [Bucket], start: Length, plan: Plan, costs: Costs
   total
 }
 
-// The cost of one buffer, which starts with a capacity and is filled to a length.
+// The cost of one buffer, which already has a capacity and is filled to a length.
 pub spec fn buffer_cost(length: Length, start: Length, plan: Plan, costs: Costs) -> Int {
   costs.copied * plan.copies(start, length)
     + costs.wasted * (plan.final_capacity(start, length) - length)
+    + costs.allocation * plan.growths(start, length)
 }
 
 pub spec fn total_cost(buckets: [Bucket], start: Length, plan: Plan, costs: Costs) -> Int {
   buckets.sum(bucket => bucket.weight * buffer_cost(bucket.class, start, plan, costs))
 }
 
-// What charging for all of each buffer's final capacity adds to that, whatever the plan is.
+// The same for new buffers, which have to allocate that capacity.
+pub spec fn total_cost_if_new(buckets: [Bucket], start: Length, plan: Plan, costs: Costs) -> Int {
+  total_cost(buckets, start, plan, costs) + costs.to_start(start) * total_weight(buckets)
+}
+
+// What charging for all of each buffer's final capacity adds to those, whatever the plan is.
 pub spec fn used_cost(buckets: [Bucket], costs: Costs) -> Int {
   buckets.sum(bucket => costs.wasted * bucket.weight * bucket.class)
 }

@@ -16,7 +16,7 @@ pub inline fn by_doubling(start: u32, length: Length) -> (Int, Int, Int) {
   require length <= longest
   claim result.0 == doubled_to(start, length) and result.1 == copies(start, length)
   claim length <= result.0 <= max(start, 2 * length) and 0 <= result.1 <= result.0
-  claim 0 <= result.2 <= most_doublings
+  claim result.2 == Int(start > 0) + doublings(start, length) and 0 <= result.2 <= most_doublings
   claim never panics
 
   if length <= start { return (start, 0, Int(start > 0)) }
@@ -33,8 +33,17 @@ spec fn copies(start: Length, length: Length) -> Int {
   if length <= start { 0 } else { doubled_to(start, length) - max(start, 1) }
 }
 
+spec fn doublings(start: Length, length: Length) -> Int {
+  decreases max(length - start, 0)
+
+  if length <= start { 0 } else { 1 + doublings(doubled(start), length) }
+}
+
+// The cost of a new buffer.
 pub spec fn doubling_cost(length: Length, start: Length, costs: Costs) -> Int {
-  costs.copied * copies(start, length) + costs.wasted * doubled_to(start, length)
+  costs.copied * copies(start, length)
+    + costs.wasted * doubled_to(start, length)
+    + costs.allocation * (Int(start > 0) + doublings(start, length))
 }
 
 pub spec fn total_by_doubling(buckets: [Bucket], start: Length, costs: Costs) -> Int {

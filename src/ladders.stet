@@ -15,7 +15,7 @@ import ./blocks {
 }
 import ./class_sets { ClassSet, classes_of }
 import ./costs { Costs, total_cost, used_cost }
-import ./doubling { by_doubling, doubling_cost, total_by_doubling }
+import ./doubling { by_doubling, doubling_cost, most_doublings, total_by_doubling }
 import ./histograms {
   Bucket, add_report, are_buckets, fading_halves, halved, have_one_more, most_weight, report_weight,
   total_weight, with_weight,
@@ -82,7 +82,7 @@ pub fn weight_limit(largest: Length, costs: Costs) -> Int {
   claim never panics
 
   if largest > longest { return 0 }
-  cost_limit / (max(largest, 1) * max(costs.copied + costs.wasted, 1))
+  cost_limit / (max(largest, 1) * max(costs.copied + costs.wasted, 1) + costs.allocation)
 }
 
 pub fn Ladder.of(buckets: [Bucket], costs: Costs) -> Ladder {
@@ -278,7 +278,7 @@ pub inline fn Ladder.capacity_for(self, needed: Length) -> Length {
   capacity
 }
 
-// The histogram's cost if its buffers start with `capacity`, which is at least the first step.
+// The histogram's cost if its buffers already have `capacity`, which is at least the first step.
 pub inline fn Ladder.cost_from(self, capacity: Length, costs: Costs) -> i128 {
   proved require @is_valid(), costs == @rungs.costs, capacity >= @first_step
   claim result == cost_from(@rungs, capacity) and 0 <= result <= 1 << 115
@@ -311,19 +311,31 @@ pub inline fn Ladder.cost_from(self, capacity: Length, costs: Costs) -> i128 {
   }
 
   i128(capacity) * (costs.wasted * (@weight - outgrown) + costs.copied * outgrown)
+    + costs.allocation * outgrown
     + @cost_at(at, outgrown, costs)
 }
 
-// The histogram's cost by plain doubling.
+// The histogram's cost by the plan, in new buffers.
+pub inline fn Ladder.cost_if_new(self, costs: Costs) -> Int {
+  proved require @is_valid(), costs == @rungs.costs
+  claim result == cost_from(@rungs, @first_step) + costs.to_start(@first_step) * @weight
+  claim 0 <= result <= 4 * cost_limit
+  claim never panics
+
+  @cost_at(@first, @weight, costs) + costs.to_start(@first_step) * @weight
+}
+
+// The histogram's cost by plain doubling, in new buffers.
 pub fn Ladder.cost_by_doubling(self, start: u32, costs: Costs) -> Int {
   spec largest = max(@rungs.largest(), start)
 
   proved require @is_valid(), is_small(@weight, largest, costs)
   claim result == total_by_doubling(@rungs.buckets, start, costs)
-  claim 0 <= result <= 2 * cost_limit
+  claim 0 <= result <= most_doublings * cost_limit
   claim never panics
 
-  spec dearest = 2 * (max(largest, 1) * max(costs.copied + costs.wasted, 1))
+  spec dearest =
+    most_doublings * (max(largest, 1) * max(costs.copied + costs.wasted, 1) + costs.allocation)
   var total = 0
   for at, block in @blocks {
     invariant total == total_by_doubling(buckets_before(@rungs, at * lanes), start, costs)
@@ -337,9 +349,12 @@ pub fn Ladder.cost_by_doubling(self, start: u32, costs: Costs) -> Int {
       proof rungs_rise(@rungs, rung, rung)
       proof weights_add_up(@rungs, rung)
       prove block.classes[k] == @rungs.class(rung) and block.weights[k] == @rungs.weight(rung)
-      (capacity, copied, _) = by_doubling(start, block.classes[k])
-      cost = costs.copied * copied + costs.wasted * capacity
-      prove 0 <= cost <= (costs.copied + costs.wasted) * (2 * largest) <= dearest
+      (capacity, copied, allocations) = by_doubling(start, block.classes[k])
+      cost = costs.copied * copied + costs.wasted * capacity + costs.allocation * allocations
+      prove 0
+        <= cost
+        <= (costs.copied + costs.wasted) * (2 * largest) + costs.allocation * most_doublings
+        <= dearest
       prove 0 <= block.weights[k] * cost <= block.weights[k] * dearest
       prove @rungs.weight_from(rung + 1) * dearest >= 0
       proof one_more_doubles(@rungs, rung, start, costs)
@@ -538,7 +553,7 @@ fn Ladder.plan_again(edit self, top: Int, costs: Costs) {
   @plan_from(top, costs)
   (added, held) = @rate(@floor, costs)
   proof limit_is_small(@rungs, @rate_limit, held)
-  if @margin < 0 or added > @rate_limit * held {
+  if @margin < 0 or @floor > 0 and added > @rate_limit * held {
     @place_floor(costs)
   } else {
     proof {
@@ -575,7 +590,7 @@ inline fn Ladder.rate(self, block: u8, costs: Costs) -> (Int, Int) {
     intercept_is(@rungs, at)
   }
 
-  onward = @cost_at(at, above, costs) - costs.copied * above * @class(at)
+  onward = @cost_at(at, above, costs) - costs.copied * above * @class(at) - costs.allocation * above
   (@cost_at(@first, @weight, costs) - onward, @weight - above)
 }
 

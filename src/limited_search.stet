@@ -129,8 +129,9 @@ fn first_steps(
     prove 0 <= least <= 9 << 122
     prove -most_load <= (costs.copied - costs.wasted) * weight <= most_load
 
-    // The buffers that outgrow this step copy it, and don't end in it.
-    intercepts[from] = least + i128((costs.copied - costs.wasted) * weight) * class
+    // The buffers that outgrow this step copy it, allocate again, and don't end in it.
+    copying = i128((costs.copied - costs.wasted) * weight) * class
+    intercepts[from] = least + copying + i128(costs.allocation) * weight
     prove are_intercepts(intercepts, classes, problem, from)
     proof bucket_is_counted(classes, problem, from)
     if buckets[uncounted - 1].class == class {
@@ -142,8 +143,10 @@ fn first_steps(
     spec step = choice(classes, problem, from)
     proof choice_wins(classes, problem, from, class)
 
-    // A first allocation can be of any size.
-    if from == 0 or classes[from - 1] == 0 {
+    if costs.favor_waiting(class) {
+      furthest = from
+    } else if from == 0 or classes[from - 1] == 0 {
+      // A first allocation can be of any size.
       furthest = classes.size - 1
     } else {
       proof if class < problem.largest() { nexts_rise(problem, classes[from - 1], class) }

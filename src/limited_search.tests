@@ -24,7 +24,10 @@ fn plain_cost(buckets: [Bucket], capacities: [Length], costs: Costs) -> Int {
   buckets.sum(bucket => {
     copied = capacities.filter(capacity => capacity < bucket.class).sum(capacity => Int(capacity))
     last = capacities.first_where(capacity => capacity >= bucket.class) else panic("too small")
-    bucket.weight * (costs.copied * copied + costs.wasted * (last - bucket.class))
+    allocations = capacities.count(capacity => 0 < capacity <= last)
+    bucket.weight * (
+      costs.copied * copied + costs.wasted * (last - bucket.class) + costs.allocation * allocations
+    )
   })
 }
 
@@ -33,8 +36,9 @@ type Small = Int where 0 <= it <= 9
 // Where a class is that has some buffers, and how many it has.
 type Choice { at: Small, weight: Small }
 
-test "it's the best of all sequences" (choices: [Choice; 3], prices: [Small; 2], extra: Small) {
-  (costs, limit) = (Costs { copied: prices[0] % 4, wasted: prices[1] }, 2 + extra % 3)
+test "it's the best of all sequences" (choices: [Choice; 3], prices: [Small; 3], extra: Small) {
+  costs = Costs { copied: prices[0] % 4, wasted: prices[1], allocation: prices[2] }
+  limit = 2 + extra % 3
   all = List.filled_by(small_classes.size, at => Bucket {
     class: small_classes[at],
     weight: choices.sum(choice => if choice.at == at { Int(choice.weight) } else { 0 })
@@ -59,18 +63,23 @@ test "it's the best of all sequences" (choices: [Choice; 3], prices: [Small; 2],
 
 test "it agrees with the search without a limit, wherever that keeps to it" (
   reports: [(u16, Small)],
-  prices: [Small; 2],
+  prices: [Small; 3],
   extra: u8,
 ) {
   var histogram = histograms.Histogram.new()
   histogram.record(100, 4)
   for (length, shift) in reports { histogram.record(length >> shift, 4) }
-  costs = Costs { copied: prices[0], wasted: prices[1] }
+  costs = Costs { copied: prices[0], wasted: prices[1], allocation: prices[2] * prices[2] }
   unlimited = cheapest_plan(histogram.buckets, costs)
   for limit in [2 + Int(extra), Int.max_value()] {
     plan = cheapest_plan_within(histogram.buckets, costs, limit)
     expect plan.keeps_to(limit) and (plan == unlimited) == unlimited.keeps_to(limit)
   }
+}
+
+fn cost_if_new(buckets: [Bucket], start: Length, plan: Plan, costs: Costs) -> i128 {
+  weight = buckets.sum(bucket => Int(bucket.weight))
+  histogram_cost(buckets, start, plan, costs) + i128(costs.to_start(start)) * weight
 }
 
 test "the heaviest histogram at the highest prices doesn't overflow" {
@@ -82,11 +91,16 @@ test "the heaviest histogram at the highest prices doesn't overflow" {
     weight: if at == heavy { 512_000_000_000 - 3 } else { 1 },
   })
 
-  costs = Costs { copied: each(0, 1, 1_000_000), wasted: each(0, 1, 1_000_000) }
+  costs = Costs {
+    copied: each(0, 1, 1_000_000),
+    wasted: each(0, 1, 1_000_000),
+    allocation: each(0, 1_000_000_000),
+  }
+
   limit = each(2, 64, 1 << 32)
   plan = cheapest_plan_within(buckets, costs, limit)
-  cost = histogram_cost(buckets, plan.first(), plan, costs)
+  cost = cost_if_new(buckets, plan.first(), plan, costs)
   expect plan.keeps_to(limit) and plan.steps.last() == Int.max_value()
-  expect cost <= histogram_cost(buckets, 1, plain_doubling(1), costs)
-  expect cost <= histogram_cost(buckets, Int.max_value(), plan, costs)
+  expect cost <= cost_if_new(buckets, 1, plain_doubling(1), costs)
+  expect cost <= cost_if_new(buckets, Int.max_value(), plan, costs)
 }

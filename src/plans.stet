@@ -174,6 +174,13 @@ pub spec fn Plan.copies(self, capacity: Length, length: Length) -> Int {
   if capacity >= length { 0 } else { capacity + @copies(@holding(capacity + 1), length) }
 }
 
+// The number of times that it grows.
+pub spec fn Plan.growths(self, capacity: Length, length: Length) -> Int {
+  decreases max(length - capacity, 0)
+
+  if capacity >= length { 0 } else { 1 + @growths(@holding(capacity + 1), length) }
+}
+
 // Whether a buffer is one that `earlier` turns into, on its way to `length` or beyond.
 pub spec fn Buffer.continues(self, earlier: Buffer, plan: Plan, length: Length) -> Bool {
   every goal: Length {
@@ -181,6 +188,8 @@ pub spec fn Buffer.continues(self, earlier: Buffer, plan: Plan, length: Length) 
       plan.final_capacity(@capacity, goal) == plan.final_capacity(earlier.capacity, goal)
         and @copied + plan.copies(@capacity, goal)
           == earlier.copied + plan.copies(earlier.capacity, goal)
+        and @allocations + plan.growths(@capacity, goal)
+          == earlier.allocations + plan.growths(earlier.capacity, goal)
     }
   }
 }

@@ -315,7 +315,9 @@ inline fn QuickSite.cost_by_doubling(self, settings: Settings) -> Int {
 
   proof site_is_sound(self, settings)
   costs = settings.costs
-  recent_cost = costs.copied * @recent.doubling_copied + costs.wasted * @recent.doubling_capacity
+  recent_cost = costs.copied * @recent.doubling_copied
+    + costs.wasted * @recent.doubling_capacity
+    + costs.allocation * @recent.doubling_allocations
   @doubling_cost + report_weight * recent_cost
 }
 
@@ -324,7 +326,7 @@ pub fn QuickSite.savings(self, settings: Settings) -> Savings {
   claim never panics
 
   (recommended, doubling) = @usage()
-  saving = @cost_by_doubling(settings) - @ladder.cost_from(@ladder.first_step, settings.costs)
+  saving = @cost_by_doubling(settings) - @ladder.cost_if_new(settings.costs)
   Savings {
     buffers: @reports + @recent.buffers,
     recommended: recommended.priced(settings.costs),

@@ -47,7 +47,7 @@ pub fn Elements.priced(self, costs: Costs) -> Usage {
   Usage {
     copied: @copied,
     wasted: @wasted,
-    cost: costs.of(@copied, @wasted),
+    cost: costs.of(@copied, @wasted, @allocations),
     allocations: @allocations,
   }
 }
@@ -63,7 +63,8 @@ pub data Savings {
   recommended: Usage,
   doubling: Usage,
 
-  // The cost that today's advice saves on an average buffer in the histogram. It's never negative.
+  // The cost that today's advice saves on a new buffer, on average over the histogram. It's never
+  // negative.
   expected_per_buffer: F64,
 }
 

@@ -105,8 +105,9 @@ fn first_steps(buckets: [Bucket], costs: Costs) -> List<Int> {
         and is_step_line(candidates.lowest(x), buckets, costs)
     }
 
-    // The buffers that outgrow this step copy it, and don't end in it.
-    intercept = least + i128((costs.copied - costs.wasted) * weight) * bucket.class
+    // The buffers that outgrow this step copy it, allocate again, and don't end in it.
+    copying = i128((costs.copied - costs.wasted) * weight) * bucket.class
+    intercept = least + copying + i128(costs.allocation) * weight
     candidates.add(Line { id: from, slope: bucket.class, intercept })
 
     proof weight_is_total(buckets, from)
@@ -117,7 +118,7 @@ fn first_steps(buckets: [Bucket], costs: Costs) -> List<Int> {
     proof least_cost_is_bounded(buckets, costs, from)
     least = best.intercept + i128(load) * best.slope
     prove least == least_cost(buckets, costs, from)
-    choices[from] = best.id
+    choices[from] = if costs.favor_waiting(bucket.class) { from } else { best.id }
   }
 
   choices

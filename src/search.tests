@@ -38,14 +38,17 @@ fn plain_cost(buckets: [Bucket], capacities: [Int], costs: Costs) -> Int {
   buckets.sum(bucket => {
     copied = capacities.filter(capacity => capacity < bucket.class).sum()
     last = capacities.first_where(capacity => capacity >= bucket.class) else panic("too small")
-    bucket.weight * (costs.copied * copied + costs.wasted * (last - bucket.class))
+    allocations = capacities.count(capacity => 0 < capacity <= last)
+    bucket.weight * (
+      costs.copied * copied + costs.wasted * (last - bucket.class) + costs.allocation * allocations
+    )
   })
 }
 
 type Small = Int where 0 <= it <= 9
 
-test "no sequence of capacities is cheaper" (weights: [Small; 8], copied: Small, wasted: Small) {
-  costs = Costs { copied, wasted }
+test "no sequence of capacities is cheaper" (weights: [Small; 8], prices: [Small; 3]) {
+  costs = Costs { copied: prices[0], wasted: prices[1], allocation: prices[2] }
   all = List.filled_by(8, class => Bucket { class, weight: weights[class] })
   buckets = all.filter(bucket => bucket.weight > 0)
   top = buckets.last()?.class else return
@@ -56,6 +59,11 @@ test "no sequence of capacities is cheaper" (weights: [Small; 8], copied: Small,
   least = large_enough.map(sequence => plain_cost(buckets, sequence, costs)).min()
   steps = cheapest_plan(buckets, costs).steps.map(step => Int(step))
   expect plain_cost(buckets, steps, costs) == least
+}
+
+fn cost_if_new(buckets: [Bucket], start: Length, plan: Plan, costs: Costs) -> i128 {
+  weight = buckets.sum(bucket => Int(bucket.weight))
+  histogram_cost(buckets, start, plan, costs) + i128(costs.to_start(start)) * weight
 }
 
 test "the heaviest histogram at the highest prices doesn't overflow" {
@@ -71,10 +79,15 @@ test "the heaviest histogram at the highest prices doesn't overflow" {
     weight: if at == heavy { 512_000_000_000 - classes.size } else { 1 },
   })
 
-  costs = Costs { copied: each(0, 1, 1_000_000), wasted: each(0, 1, 1_000_000) }
+  costs = Costs {
+    copied: each(0, 1, 1_000_000),
+    wasted: each(0, 1, 1_000_000),
+    allocation: each(0, 1_000_000_000),
+  }
+
   plan = cheapest_plan(buckets, costs)
-  cost = histogram_cost(buckets, plan.first(), plan, costs)
-  expect cost <= histogram_cost(buckets, 1, plain_doubling(1), costs)
-  expect cost <= histogram_cost(buckets, 0, Plan { steps: classes }, costs)
-  expect cost <= histogram_cost(buckets, Int.max_value(), plan, costs)
+  cost = cost_if_new(buckets, plan.first(), plan, costs)
+  expect cost <= cost_if_new(buckets, 1, plain_doubling(1), costs)
+  expect cost <= cost_if_new(buckets, 0, Plan { steps: classes }, costs)
+  expect cost <= cost_if_new(buckets, Int.max_value(), plan, costs)
 }

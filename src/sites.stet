@@ -201,7 +201,7 @@ pub fn Site.should_keep(self, capacity: Length) -> Bool {
 
   // A buffer that's smaller than a new one's first allocation would only add a copy.
   if capacity < @plan.capacity_for(1) { return false }
-  @cost_from(capacity, @plan) <= @cost_from(@doubling.first(), @doubling)
+  @cost_from(capacity, @plan) <= @cost_if_new(@doubling)
 }
 
 pub fn Site.savings(self) -> Savings {
@@ -219,7 +219,14 @@ pub fn Site.savings(self) -> Savings {
 fn Site.histogram_saving(self) -> i128 {
   claim result >= 0
 
-  @cost_from(@doubling.first(), @doubling) - @cost_from(@plan.first(), @plan)
+  @cost_if_new(@doubling) - @cost_if_new(@plan)
+}
+
+fn Site.cost_if_new(self, plan: Plan) -> i128 {
+  proved require plan.is_of_classes()
+
+  @cost_from(plan.first(), plan)
+    + i128(@settings.costs.to_start(plan.first())) * @histogram.weight()
 }
 
 fn Site.cost_from(self, start: Length, plan: Plan) -> i128 {

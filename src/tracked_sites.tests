@@ -57,9 +57,13 @@ test "any settings and lengths" (settings: Settings, lengths: [Length], probes: 
   _ = expect_same_answers(settings, lengths, probes)
 }
 
-test "small numbers, which often tie" (choices: [u8; 5], lengths: [u8], probes: [u8]) {
+test "small numbers, which often tie" (choices: [u8; 6], lengths: [u8], probes: [u8]) {
   settings = Settings {
-    costs: Costs { copied: choices[0] % 4, wasted: choices[1] % 4 },
+    costs: Costs {
+      copied: choices[0] % 4,
+      wasted: choices[1] % 4,
+      allocation: choices[5] % 16 / 2,
+    },
     half_life: 1 + choices[2] % 40,
     doubling_start: choices[3] % 12,
     growth_limit: 2 + choices[4] % 8,
@@ -73,7 +77,7 @@ test "a serializer's lengths, which shift tenfold and back" {
   var rng = random.new(1)
   spread = each(0.01, 0.3, 0.6, 1.2, 1.8)
   lengths = [2000.0, 20_000.0, 2000.0].flat_map(middle => log_normal(edit rng, 900, middle, spread))
-  settings = Settings { costs: Costs { copied: 2, wasted: 1 } }
+  settings = Settings { costs: Costs { copied: 2, wasted: 1, allocation: each(0, 500) } }
   probes = log_normal(edit rng, 500, 8000.0, spread + 0.5)
   expect_quick_unless_limited(settings, lengths, probes)
 }
@@ -93,7 +97,10 @@ test "generated runs of a few clusters, at any prices" (seed: u64) {
     if rng.chance(0.5) { rng.shuffle(edit lengths) }
   }
 
-  _ = expect_same_answers(settings, lengths, lengths.reversed())
+  for allocation in [0, min(rng.below(2 << rng.below(30)), 1_000_000_000)] {
+    costs = Costs { ..settings.costs, allocation }
+    _ = expect_same_answers(Settings { ..settings, costs }, lengths, lengths.reversed())
+  }
 }
 
 test "every class that the quick form holds" {
@@ -102,7 +109,7 @@ test "every class that the quick form holds" {
     lengths.push(size_classes.class_of(lengths[lengths.size - 1] + 1))
   }
 
-  costs = Costs { copied: each(0, 1, 5), wasted: each(0, 1, 5) }
+  costs = Costs { copied: each(0, 1, 5), wasted: each(0, 1, 5), allocation: each(0, 500) }
   settings = Settings { costs, doubling_start: 0, retention_limit: Int.max_value() }
   all = lengths + lengths.reversed()
   expect_quick_unless_limited(settings, all, [Int.max_value(), 1 << 31, 1 << 32])
@@ -133,6 +140,13 @@ test "a site turns plain before its weight makes a cost too large" {
 
   lengths = [Length(1 << 16)] + List.filled_by(400, _ => Length(rng.below(1 << 16)))
   expect 100 < expect_same_answers(settings, lengths, lengths) < 400
+}
+
+test "a site turns plain before its allocations make a cost too large" {
+  costs = Costs { copied: 2, wasted: 1, allocation: 1_000_000_000 }
+  settings = Settings { costs, half_life: 1_000_000_000, doubling_start: 0 }
+  lengths = List.filled_by(9000, n => Length(n % 3 * 30_000))
+  expect 8700 < expect_same_answers(settings, lengths, [70_000]) < 8800
 }
 
 test "a class that was too rare to start at takes over, a report at a time" {

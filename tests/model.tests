@@ -26,9 +26,16 @@ fn Model.weights(self) -> Map<Int, Int> {
   weights
 }
 
+type Start = new(Int) | kept(Int)
+
 // Prices one buffer. `grow` is given the length that doesn't fit, and returns the new capacity.
-fn Model.usage(self, length: Int, start: Int, grow: fn(Int) -> Int) -> Usage {
-  var capacity = start, copied: i128 = 0, allocations = if start == 0 { 0 } else { 1 }
+fn Model.usage(self, length: Int, start: Start, grow: fn(Int) -> Int) -> Usage {
+  var capacity = match start {
+    :new(n) | :kept(n) => n
+  }
+
+  var copied: i128 = 0
+  var allocations = if start is :new(_) and capacity > 0 { 1 } else { 0 }
   while capacity < length {
     copied += capacity
     allocations += 1
@@ -37,7 +44,8 @@ fn Model.usage(self, length: Int, start: Int, grow: fn(Int) -> Int) -> Usage {
 
   wasted: i128 = capacity - length
   costs = @settings.costs
-  Usage { copied, wasted, allocations, cost: copied * costs.copied + wasted * costs.wasted }
+  cost = copied * costs.copied + wasted * costs.wasted + allocations * costs.allocation
+  Usage { copied, wasted, allocations, cost }
 }
 
 fn sum(a: Usage, b: Usage) -> Usage {
@@ -49,7 +57,7 @@ fn sum(a: Usage, b: Usage) -> Usage {
   }
 }
 
-fn Model.cost(self, start: Int, grow: fn(Int) -> Int) -> i128 {
+fn Model.cost(self, start: Start, grow: fn(Int) -> Int) -> i128 {
   var total: i128 = 0
   for class, weight in @weights() { total += @usage(class, start, grow).cost * weight }
   total
@@ -85,6 +93,7 @@ fn Model.cheapest(self, classes: [Int], limit: Int) -> Sequence {
       if from > 0 and not is_allowed_step(classes[from - 1], classes[step], limit) { break }
       var cost = best[step + 1].cost
       for entry in waiting {
+        if classes[step] > 0 { cost += i128(entry.value) * @settings.costs.allocation }
         cost += i128(entry.value)
           * if entry.key <= classes[step] {
             i128(classes[step] - entry.key) * @settings.costs.wasted
@@ -109,15 +118,16 @@ fn expect_agreement(settings: Settings, lengths: [Length], probes: [Length]) {
   for length in lengths {
     initial = predictor.initial_capacity("site")
     recommended =
-      sum(recommended, model.usage(length, initial, n => predictor.next_capacity("site", n)))
-    doubling = sum(doubling, model.usage(length, start, double))
+      sum(recommended, model.usage(length, :new(initial), n => predictor.next_capacity("site", n)))
+    doubling = sum(doubling, model.usage(length, :new(start), double))
     predictor.record("site", length)
     predictor.record("another site", length / 3)
     model.lengths.push(length)
   }
 
-  cost = model.cost(predictor.initial_capacity("site"), n => predictor.next_capacity("site", n))
-  doubling_cost = model.cost(start, double)
+  cost =
+    model.cost(:new(predictor.initial_capacity("site")), n => predictor.next_capacity("site", n))
+  doubling_cost = model.cost(:new(start), double)
   (largest, limit) = (model.weights().keys().max() else 0, settings.growth_limit)
   cheapest = model.cheapest(classes_up_to(largest), limit)
   expect cost == cheapest.cost and cost <= doubling_cost
@@ -143,10 +153,10 @@ fn expect_agreement(settings: Settings, lengths: [Length], probes: [Length]) {
     expect capacity >= probe and capacity == size_class(capacity)
     expect capacity / 2 < probe or capacity <= if lengths.is_empty() { start } else { largest }
     expect capacity <= i128(limit) * probe or capacity == predictor.next_capacity("site", 1)
-    expect cost <= model.cost(probe, double)
+    expect cost <= model.cost(:new(probe), double)
 
     is_allowed = predictor.next_capacity("site", 1) <= probe <= settings.retention_limit
-    is_cheap = model.cost(probe, n => predictor.next_capacity("site", n)) <= doubling_cost
+    is_cheap = model.cost(:kept(probe), n => predictor.next_capacity("site", n)) <= doubling_cost
     expect predictor.should_keep("site", probe) == (is_allowed and is_cheap)
   }
 }
@@ -156,7 +166,7 @@ test "any settings and lengths" (settings: Settings, lengths: [Length], probes: 
 }
 
 test "every small histogram, where many sequences tie" {
-  costs = Costs { copied: each(0..3), wasted: each(0..3) }
+  costs = Costs { copied: each(0..3), wasted: each(0..3), allocation: each(0, 2) }
 
   // One huge report puts the site in its plain form.
   var lengths: List<Length> = each([], [1 << 40])
@@ -165,7 +175,7 @@ test "every small histogram, where many sequences tie" {
 }
 
 test "every small histogram, with a tight growth limit" {
-  costs = Costs { copied: each(0..3), wasted: each(0..3) }
+  costs = Costs { copied: each(0..3), wasted: each(0..3), allocation: each(0, 3) }
   var lengths = List<Length>()
   for class in [0, 1, 3, 7, 20] { lengths += List.filled(each(0..3), Length(class)) }
   expect_agreement(Settings { costs, growth_limit: each(2, 3) }, lengths, [3, 9])
@@ -182,5 +192,8 @@ test "long runs of lengths that are spread over many classes" {
   }
 
   lengths = List.filled_by(300, _ => Length(rng.below(2 << rng.below(13))))
-  expect_agreement(settings, lengths, lengths[..30])
+  for allocation in [0, 1 + rng.below(2 << rng.below(16))] {
+    costs = Costs { ..settings.costs, allocation }
+    expect_agreement(Settings { ..settings, costs }, lengths, lengths[..30])
+  }
 }

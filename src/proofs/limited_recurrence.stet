@@ -47,7 +47,9 @@ pub spec fn Problem.intercept(self, step: Length) -> Int {
 
   if step >= @largest() { return 0 }
   above = @weight_above(step)
-  @least(class_after(step), @reach(step), above) + (@costs.copied - @costs.wasted) * above * step
+  @least(class_after(step), @reach(step), above)
+    + (@costs.copied - @costs.wasted) * above * step
+    + @costs.allocation * above
 }
 
 // The least that any class from `low` to `high` costs.
@@ -77,7 +79,7 @@ pub spec fn Problem.beats(self, step: Length, other: Length, weight: Int) -> Boo
 pub spec fn Problem.first(self) -> Length {
   opaque
 
-  @best(@smallest(), @largest(), @total())
+  if @costs.favor_waiting(@smallest()) { 0 } else { @best(@smallest(), @largest(), @total()) }
 }
 
 pub spec fn Problem.next(self, step: Length) -> Length {

@@ -5,7 +5,7 @@ part of quick_sites
 pub spec fn QuickSite.is_valid(self, settings: Settings) -> Bool {
   @has_settings(settings)
     and @has_totals()
-    and 0 <= @doubling_cost <= 2 * cost_limit
+    and 0 <= @doubling_cost <= most_doublings * cost_limit
     and @doubling_cost + report_weight * @recent.cost_by_doubling(settings.costs)
       == total_by_doubling(@ladder.rungs.buckets, @doubling_start, settings.costs)
     and @recent.buffers <= @review_after <= settings.half_life - @reports_since_fading
@@ -53,7 +53,9 @@ spec fn Tally.is_within(self, most: Int) -> Bool {
 }
 
 spec fn Tally.cost_by_doubling(self, costs: Costs) -> Int {
-  costs.copied * @doubling_copied + costs.wasted * @doubling_capacity
+  costs.copied * @doubling_copied
+    + costs.wasted * @doubling_capacity
+    + costs.allocation * @doubling_allocations
 }
 
 proof fn report_doubles(

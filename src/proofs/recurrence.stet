@@ -1,5 +1,6 @@
 // The recurrence that both forms of a site solve, and the steps that it leads to. The costs here
 // charge for all of a buffer's final capacity, and a load is a weight times the price of waste.
+// They include the allocation for growing out of a step, but not the one for starting at it.
 
 import ../costs { Costs }
 import ../histograms { Bucket, in_order, total_weight }
@@ -39,6 +40,7 @@ pub spec fn step_intercept(buckets: [Bucket], costs: Costs, step: Int) -> Int {
   if step < 0 or step >= buckets.size { return 0 }
   least_cost(buckets, costs, step + 1)
     + (costs.copied - costs.wasted) * weight_from(buckets, step + 1) * buckets[step].class
+    + costs.allocation * weight_from(buckets, step + 1)
 }
 
 pub spec fn step_cost(buckets: [Bucket], costs: Costs, step: Int, load: Int) -> Int {
@@ -63,6 +65,7 @@ pub spec fn best_step(buckets: [Bucket], costs: Costs, step: Int, load: Int) -> 
 pub spec fn choice(buckets: [Bucket], costs: Costs, from: Int) -> Int {
   require 0 <= from < buckets.size
 
+  if costs.favor_waiting(buckets[from].class) { return from }
   best_step(buckets, costs, from, costs.wasted * weight_from(buckets, from))
 }
 

@@ -12,13 +12,15 @@ import ./recurrence
 pub const longest = 1 << 31
 
 // The most that a ladder's weight, its largest capacity and the sum of its prices can multiply to.
+// An allocation's price only counts once, and not for each element.
 pub const cost_limit = 1 << 51
 
 pub spec data Rungs { buckets: List<Bucket>, costs: Costs }
 
 pub spec fn is_small(weight: Int, largest: Int, costs: Costs) -> Bool {
   largest <= longest
-    and weight * (max(largest, 1) * max(costs.copied + costs.wasted, 1)) <= cost_limit
+    and weight * (max(largest, 1) * max(costs.copied + costs.wasted, 1) + costs.allocation)
+      <= cost_limit
 }
 
 // Whether a ladder can hold them.
