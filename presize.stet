@@ -133,7 +133,8 @@ pub fn Predictor.next_capacity(self, site: Str, needed: Length) -> Length {
 
 // Says whether to clear a used buffer and keep it for the site's next job. It's worth keeping if
 // it's within the retention limit, is at least as large as a new one's first allocation, and costs
-// no more to start from than plain doubling does.
+// no more to start from than a new one does. If allocations have a price, that new buffer follows
+// the advice, and pays a quarter of the price for its first allocation. If they don't, it doubles.
 pub fn Predictor.should_keep(self, site: Str, capacity: Length) -> Bool {
   claim if capacity > @settings().retention_limit { not result }
   claim result == @is_worth_keeping(site, capacity)

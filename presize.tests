@@ -275,6 +275,42 @@ test "a buffer with no capacity isn't kept, even where buffers stay empty" {
   expect not predictor.should_keep("errors", 0)
 }
 
+// Returns the smallest and largest capacities that are worth keeping, if all between them are too.
+fn Predictor.kept_range(self, site: Str) -> (Int, Int)? {
+  kept = List.filled_by(70_000, n => n).filter(capacity => @should_keep(site, capacity))
+  (low, high) = (try kept.first(), try kept.last())
+  if kept.size == high - low + 1 { (low, high) } else { none }
+}
+
+test "with a price, a buffer is kept until it wastes more than a quarter of an allocation" {
+  (price, retention_limit, most) =
+    each((500, 65_536, 1149), (500, 1100, 1100), (1, 65_536, 1024), (0, 65_536, 3056))
+  var predictor = with_price(price, Settings { ..usual, retention_limit })
+  predictor.record_many("page", 1024, 10)
+  expect predictor.kept_range("page") == (1024, most)
+}
+
+test "a kept buffer pays for growing, as a new one does" {
+  expect after_readme_example(with_price(500)).kept_range("reply") == (112, 225)
+  expect after_readme_example(Predictor.new(usual)).kept_range("reply") == (112, 2068)
+}
+
+test "keeping spares an empty buffer nothing, if a new one would wait for its first element" {
+  expect after_an_empty_buffer(with_price(500)).kept_range("errors") == (112, 177)
+}
+
+test "a quarter of the price isn't rounded" {
+  // The site ends up with a weight of 511, and a capacity of 4 wastes 1 for each.
+  (price, is_kept) = each((3, false), (4, true), (7, true))
+  var predictor = with_price(price, Settings { ..usual, half_life: 1 })
+  predictor.record_many("row", 3, 20)
+  expect predictor.should_keep("row", 4) == is_kept and not predictor.should_keep("row", 5)
+}
+
+test "a site with no reports keeps the same at any price" {
+  expect with_price(each(0, 1, 500, 1_000_000_000)).kept_range("new") == (8, 65_536)
+}
+
 test "a site with no reports has saved nothing" {
   report = Predictor.new(even).savings("new")
   expect report.buffers == 0 and report.saved() == 0 and report.expected_per_buffer == 0.0

@@ -34,6 +34,17 @@ internal fn Costs.favor_waiting(self, smallest: Length) -> Bool {
   smallest == 0 and @allocation > 0
 }
 
+// Returns how much less than some new buffers' cost a kept one's has to be, given the weight of
+// those that allocate at all. Their first allocations count for a quarter of the price, since
+// they'd be kept in their turn. Costs are whole numbers, so rounding up makes the comparison exact.
+internal inline fn Costs.shared_part(self, weight: Int) -> i128 {
+  proved require weight >= 0
+  claim 0 <= 4 * result - 3 * @allocation * weight < 4
+  claim never panics
+
+  (i128(3 * @allocation) * weight + 3) >> 2
+}
+
 // Returns the weighted cost of a histogram's buffers, if each already has the given capacity and
 // grows by the plan. The buckets are in order, so one buffer can be filled to each of them in turn.
 pub fn histogram_cost(buckets: [Bucket], start: Length, plan: Plan, costs: Costs) -> i128 {

@@ -72,6 +72,13 @@ pub fn Histogram.weight(self) -> Int {
   weight
 }
 
+pub fn Histogram.weight_of_empties(self) -> Int {
+  claim result == weight_of(@buckets, 0)
+  claim never panics
+
+  if @buckets.first() is some(smallest) and smallest.class == 0 { smallest.weight } else { 0 }
+}
+
 fn fade(edit buckets: List<Bucket>) {
   proved require are_buckets(buckets)
   claim are_faded(buckets, old buckets)

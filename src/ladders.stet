@@ -18,7 +18,7 @@ import ./costs { Costs, total_cost, used_cost }
 import ./doubling { by_doubling, doubling_cost, most_doublings, total_by_doubling }
 import ./histograms {
   Bucket, add_report, are_buckets, fading_halves, halved, have_one_more, most_weight, report_weight,
-  total_weight, with_weight,
+  total_weight, weight_of, with_weight,
 }
 import ./plans { GrowthLimit, Plan, holding, keep_to, may_follow }
 import ./proofs/floors {
@@ -152,6 +152,14 @@ pub fn Ladder.largest(self) -> Length {
   claim never panics
 
   @blocks[@blocks.size - 1].classes[lanes - 1]
+}
+
+pub inline fn Ladder.weight_of_empties(self) -> Int {
+  proved require @is_valid()
+  claim result == weight_of(@rungs.buckets, 0)
+  claim never panics
+
+  if @class(0) == 0 { @blocks[0].weights[0] } else { 0 }
 }
 
 inline fn Ladder.class(self, at: u8) -> u32 {

@@ -294,7 +294,7 @@ pub inline fn QuickSite.should_keep(self, capacity: Length, settings: Settings) 
   proof keeping_is_plain(self, capacity, settings)
   if capacity > settings.retention_limit or capacity < max(@ladder.first_step, 1) { return false }
 
-  // Starting from the first step is following the plan, which is never dearer than doubling.
+  // Starting from the first step is following the plan, which is never dearer than replacing.
   capacity == @ladder.first_step or @is_cheap_start(capacity, settings)
 }
 
@@ -304,7 +304,17 @@ fn QuickSite.is_cheap_start(self, capacity: Length, settings: Settings) -> Bool 
   claim never panics
 
   capacity >= @ladder.capacity_for(1)
-    and @ladder.cost_from(capacity, settings.costs) <= @cost_by_doubling(settings)
+    and @ladder.cost_from(capacity, settings.costs) <= @cost_of_replacing(settings)
+}
+
+// Returns the most that a buffer can cost, and still be worth keeping.
+inline fn QuickSite.cost_of_replacing(self, settings: Settings) -> i128 {
+  proved require @is_valid(settings)
+
+  costs = settings.costs
+  if costs.allocation == 0 { return @cost_by_doubling(settings) }
+  unallocated = if @ladder.first_step == 0 { @ladder.weight_of_empties() } else { 0 }
+  @ladder.cost_if_new(costs) - costs.shared_part(@ladder.weight - unallocated)
 }
 
 inline fn QuickSite.cost_by_doubling(self, settings: Settings) -> Int {

@@ -201,7 +201,15 @@ pub fn Site.should_keep(self, capacity: Length) -> Bool {
 
   // A buffer that's smaller than a new one's first allocation would only add a copy.
   if capacity < @plan.capacity_for(1) { return false }
-  @cost_from(capacity, @plan) <= @cost_if_new(@doubling)
+  @cost_from(capacity, @plan) <= @cost_of_replacing()
+}
+
+// Returns the most that a buffer can cost, and still be worth keeping.
+fn Site.cost_of_replacing(self) -> i128 {
+  costs = @settings.costs
+  if costs.allocation == 0 { return @cost_if_new(@doubling) }
+  unallocated = if @plan.first() == 0 { @histogram.weight_of_empties() } else { 0 }
+  @cost_if_new(@plan) - costs.shared_part(@histogram.weight() - unallocated)
 }
 
 pub fn Site.savings(self) -> Savings {

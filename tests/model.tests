@@ -148,6 +148,13 @@ fn expect_agreement(settings: Settings, lengths: [Length], probes: [Length]) {
       == F64(doubling_cost - cost) / F64(model.weights().values().sum())
   }
 
+  // A new buffer's cost in quarters, with only one of those for its first allocation.
+  price = settings.costs.allocation
+  var quarters = 4 * cost
+  for class, weight in model.weights() {
+    if class > 0 or predictor.initial_capacity("site") > 0 { quarters -= 3 * price * weight }
+  }
+
   for probe in probes {
     capacity = predictor.next_capacity("site", probe)
     expect capacity >= probe and capacity == size_class(capacity)
@@ -156,8 +163,10 @@ fn expect_agreement(settings: Settings, lengths: [Length], probes: [Length]) {
     expect cost <= model.cost(:new(probe), double)
 
     is_allowed = predictor.next_capacity("site", 1) <= probe <= settings.retention_limit
-    is_cheap = model.cost(:kept(probe), n => predictor.next_capacity("site", n)) <= doubling_cost
+    kept_cost = model.cost(:kept(probe), n => predictor.next_capacity("site", n))
+    is_cheap = if price == 0 { kept_cost <= doubling_cost } else { 4 * kept_cost <= quarters }
     expect predictor.should_keep("site", probe) == (is_allowed and is_cheap)
+    expect price == 0 or kept_cost <= cost or not predictor.should_keep("site", probe)
   }
 }
 
