@@ -63,7 +63,7 @@ pub fn Predictor.new(settings: Settings) -> Predictor {
 
 pub fn Predictor.settings(self) -> Settings { @blank.settings }
 
-// Reports the length that a site's buffer had when it was finished.
+// Reports the length that a site's new buffer had when it was finished.
 pub fn Predictor.record(edit self, site: Str, length: Length) {
   // Each weight is what the reports and the fading make it, and a class with none has no bucket.
   claim @counts(site).follow((old self).counts(site), length, @settings().half_life)
@@ -76,10 +76,36 @@ pub fn Predictor.record(edit self, site: Str, length: Length) {
   claim never panics except [sites.one_more, savings.Usage.add]
   claim terminates
 
+  @report(site, length, none)
+}
+
+// Reports a job that used a kept buffer, which had a capacity of `started_with` before the job.
+// That only changes the savings, so all later advice is as it would be after `record`.
+pub fn Predictor.record_kept(edit self, site: Str, length: Length, started_with: Length) {
+  claim @counts(site).follow((old self).counts(site), length, @settings().half_life)
+  claim are_buckets(@counts(site).buckets)
+  claim has_class(@counts(site).buckets, size_classes.class_of(length))
+  claim @differs_only_at(site, old self)
+  claim every other: Text { other == site or @answers_as(old self, other) }
+  claim never panics except [sites.one_more, savings.Usage.add]
+  claim terminates
+
+  @report(site, length, started_with)
+}
+
+inline fn Predictor.report(edit self, site: Str, length: Length, kept: Length?) {
+  claim @counts(site).follow((old self).counts(site), length, @settings().half_life)
+  claim are_buckets(@counts(site).buckets)
+  claim has_class(@counts(site).buckets, size_classes.class_of(length))
+  claim @differs_only_at(site, old self)
+  claim every other: Text { other == site or @answers_as(old self, other) }
+  claim never panics except [sites.one_more, savings.Usage.add]
+  claim terminates
+
   if edit @sites.get_to_edit(site) is some(tracked) {
-    tracked.record(length, @blank.settings)
+    tracked.record(length, kept, @blank.settings)
   } else {
-    @add_site(site, length)
+    @add_site(site, length, kept)
   }
 
   proof sequence_keeps_the_rules(self, site)
@@ -92,12 +118,12 @@ pub fn Predictor.record(edit self, site: Str, length: Length) {
   )
 }
 
-fn Predictor.add_site(edit self, site: Str, length: Length) {
+fn Predictor.add_site(edit self, site: Str, length: Length, kept: Length?) {
   proved require @sites.value(site) is none
   claim @counts(site).follow(no_counts(), length, @settings().half_life)
   claim @differs_only_at(site, old self)
 
-  @sites.add(site, TrackedSite.new(length, @blank.settings))
+  @sites.add(site, TrackedSite.new(length, kept, @blank.settings))
 }
 
 // Returns the capacity to give a new buffer. It's 0 if it's best to wait for the first element.
@@ -146,8 +172,8 @@ pub fn Predictor.should_keep(self, site: Str, capacity: Length) -> Bool {
   tracked.should_keep(capacity, @blank.settings)
 }
 
-// Compares the site's advice with plain doubling, as if each buffer were new and filled one element
-// at a time.
+// Compares the site's advice with plain doubling, as if each buffer were filled one element at a
+// time. Doubling's buffers are all new, and so are the advice's unless they were reported as kept.
 pub fn Predictor.savings(self, site: Str) -> Savings {
   claim never panics
   claim terminates
@@ -213,7 +239,7 @@ pub fn Predictor.forget(edit self, site: Str) {
   proof same_entry_same_answers(self, Predictor.new(@settings()), site)
 }
 
-// A site's histogram. `new`, `record` and `forget` say exactly what's in it.
+// A site's histogram. `new`, `record`, `record_kept` and `forget` say exactly what's in it.
 spec fn Predictor.counts(self, name: Str) -> Counts {
   if @sites.value(name) is some(tracked) { tracked.counts() } else { no_counts() }
 }

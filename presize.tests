@@ -337,6 +337,53 @@ test "allocations are counted even when they're free" {
   expect report.saved() == 199_008
 }
 
+test "a kept buffer only allocates when it grows, and doubling's is always new" {
+  var predictor = with_price(500)
+  predictor.record("page", 1000)
+  for _ in 0..2 { predictor.record_kept("page", 1000, started_with: 1024) }
+  early = predictor.savings("page")
+  expect early.recommended.allocations == 8 and early.doubling.allocations == 24
+  expect early.saved() == 12_064
+
+  predictor.record_kept("page", 1500, started_with: 1024)
+  report = predictor.savings("page")
+  expect report.buffers == 4 and report.kept == 3
+  expect report.recommended == Usage { copied: 2040, wasted: 620, allocations: 9, cost: 9200 }
+  expect report.doubling == Usage { copied: 5088, wasted: 620, allocations: 33, cost: 27_296 }
+
+  for length in [Length(1000), 1000, 1000, 1500] { predictor.record("all new", length) }
+  expect predictor.steps("page") == [1536] and predictor.steps("all new") == [1536]
+}
+
+test "a site's first report can be of a kept buffer" {
+  var predictor = with_price(500)
+  predictor.record_kept("row", 100, started_with: 40)
+  report = predictor.savings("row")
+  expect predictor.site_names() == ["row"] and predictor.steps("row") == [112]
+  expect report.recommended == Usage { copied: 104, wasted: 28, allocations: 2, cost: 1236 }
+  expect report.saved() == 1532 and report.kept == 1
+}
+
+test "a kept buffer can have the largest capacity" {
+  var predictor = with_price(500)
+  predictor.record("row", 100)
+  for _ in 0..2 {
+    predictor.record_kept("row", 100, started_with: Int.max_value())
+  }
+
+  usage = predictor.savings("row").recommended
+  expect usage.wasted == 18_446_744_073_709_551_442 and usage.allocations == 5
+  expect predictor.steps("row") == [112]
+}
+
+test "a kept buffer with no capacity allocates nothing until its first element" {
+  var predictor = with_price(500)
+  predictor.record_kept("row", 0, started_with: 0)
+  expect predictor.savings("row").recommended == Usage {}
+  predictor.record_kept("row", 1, started_with: 0)
+  expect predictor.savings("row").recommended == Usage { allocations: 1, cost: 500 }
+}
+
 test "advice that turned out badly is reported as a loss" {
   // With a limit of 64, buffers have to start at 16 to reach 1,024 in one step.
   (growth_limit, expected) = each((128, 504.0), (64, 496.0))

@@ -238,9 +238,10 @@ inline fn Ladder.is_clear(self, at: Int, limit: GrowthLimit) -> Bool {
   @class(block.next[lanes - 1]) <= i128(limit) * block.classes[0]
 }
 
-// Returns the plan's first capacity that holds `needed` elements, the sum of those before it, and
-// the number of allocations that a new buffer makes to get there.
-pub inline fn Ladder.climb(self, needed: Length) -> (Length, Int, Int) {
+// Returns the plan's first capacity that holds `needed` elements. A buffer that has outgrown
+// `start` skips the steps up to that. This also returns the sum of those that it outgrows on the
+// way, and the number that it allocates.
+pub inline fn Ladder.climb(self, start: Length, needed: Length) -> (Length, Int, Int) {
   proved require @is_valid(), needed <= longest
   claim needed <= result.0 <= max(@rungs.largest(), 2 * needed) and 0 <= result.1 <= 8 * result.0
   claim 0 <= result.2 <= result.0
@@ -248,18 +249,21 @@ pub inline fn Ladder.climb(self, needed: Length) -> (Length, Int, Int) {
 
   proof plan_starts_at_first(self)
   proof rungs_rise(@rungs, @first, @first)
-  var at = @first, capacity: Length = @first_step, copied = 0, allocations = Int(@first_step > 0)
+  var at = @first
+  var capacity: Length = @first_step
+  var copied = 0
+  var allocations = Int(@first_step > start)
   while capacity < needed {
     invariant 0 <= copied <= 8 * capacity and 0 <= allocations <= capacity
     decreases (255 - Int(at), max(needed - capacity, 0))
 
     spec outgrown = capacity
-    copied += capacity
-    allocations += 1
+    if capacity > start { copied += capacity }
     next = @next(at)
     proof rungs_rise(@rungs, next, next)
     capacity = if next > at { @class(next) } else { doubled(capacity) }
     proof classes_are_spread(outgrown, capacity)
+    allocations += Int(capacity > start)
     at = max(at, next)
   }
 

@@ -28,12 +28,14 @@ const most_reports = 1 << 61
 const most_elements: i128 = 1 << 100
 const most_allocations = 1 << 61
 
-// Some buffers' totals. They're small enough for Ints, as long as the ladder's costs are.
+// Some buffers' totals. They're small enough for Ints, as long as the ladder's costs are, except
+// that a kept buffer can have any capacity.
 data Tally {
   buffers: Int = 0,
+  kept: Int = 0,
   length: Int = 0,
   copied: Int = 0,
-  capacity: Int = 0,
+  capacity: i128 = 0,
   allocations: Int = 0,
   doubling_copied: Int = 0,
   doubling_capacity: Int = 0,
@@ -54,6 +56,7 @@ pub type QuickSite {
   doubling_cost: Int = 0,
   reports_since_fading: Int,
   reports: Int,
+  kept_reports: Int = 0,
   recommended: Elements,
   doubling: Elements,
 }
@@ -65,7 +68,7 @@ pub spec fn QuickSite.counts(self) -> Counts {
   }
 }
 
-// Returns a site that has had one report, or none if its numbers would be too large.
+// Returns a site that has had one new buffer, or none if its numbers would be too large.
 pub fn QuickSite.new(length: Length, settings: Settings) -> QuickSite? {
   claim if result is some(quick) {
     quick.can_advise(settings) and quick.counts().follow(no_counts(), length, settings.half_life)
@@ -108,7 +111,7 @@ pub fn QuickSite.of(site: Site) -> QuickSite? {
   (recommended, doubling) = (site.recommended_usage.elements(), site.doubling_usage.elements())
   largest = max((try buckets.last()).class, site.doubling.first())
   if site.histogram.weight() > weight_limit(largest, costs) { return none }
-  if not has_room(site.reports, recommended, doubling) { return none }
+  if not has_room(site.reports, site.kept_reports, recommended, doubling) { return none }
 
   proof buckets_are_light(buckets, largest, costs)
   var quick = QuickSite {
@@ -116,6 +119,7 @@ pub fn QuickSite.of(site: Site) -> QuickSite? {
     ladder: Ladder.of(buckets, costs),
     reports_since_fading: site.histogram.reports_since_fading,
     reports: site.reports,
+    kept_reports: site.kept_reports,
     recommended,
     doubling,
   }
@@ -125,8 +129,8 @@ pub fn QuickSite.of(site: Site) -> QuickSite? {
   quick
 }
 
-fn has_room(reports: Int, recommended: Elements, doubling: Elements) -> Bool {
-  0 <= reports <= most_reports
+fn has_room(reports: Int, kept_reports: Int, recommended: Elements, doubling: Elements) -> Bool {
+  0 <= kept_reports <= reports <= most_reports
     and recommended.are_within(most_elements, most_allocations)
     and doubling.are_within(most_elements, most_allocations)
 }
@@ -145,7 +149,12 @@ pub fn QuickSite.plain(self, settings: Settings) -> Site {
 // over the growth limit is counted, but the site can't give advice after that.
 pub type Outcome = recorded | too_large | over_limit
 
-pub inline fn QuickSite.record(edit self, length: Length, settings: Settings) -> Outcome {
+pub inline fn QuickSite.record(
+  edit self,
+  length: Length,
+  kept: Length?,
+  settings: Settings,
+) -> Outcome {
   proved require @can_advise(settings)
   claim @is_valid(settings) and (result != :recorded or @can_advise(settings))
   claim if result != :too_large {
@@ -157,9 +166,9 @@ pub inline fn QuickSite.record(edit self, length: Length, settings: Settings) ->
   claim never panics
 
   proof site_is_sound(self, settings)
-  if length > longest or @recent.buffers >= @review_after { return @review(length, settings) }
-  at = @ladder.find(length) else return @review(length, settings)
-  @charge(length)
+  if length > longest or @recent.buffers >= @review_after { return @review(length, kept, settings) }
+  at = @ladder.find(length) else return @review(length, kept, settings)
+  @charge(length, kept)
   proof less_is_small(
     (old self).final_weight(),
     @largest(),
@@ -188,7 +197,7 @@ fn QuickSite.check_plan(self, settings: Settings) -> Outcome {
   if @ladder.keeps_to(settings.growth_limit) { :recorded } else { :over_limit }
 }
 
-fn QuickSite.review(edit self, length: Length, settings: Settings) -> Outcome {
+fn QuickSite.review(edit self, length: Length, kept: Length?, settings: Settings) -> Outcome {
   proved require @is_valid(settings)
   claim @is_valid(settings) and (result != :recorded or @can_advise(settings))
   claim if result != :too_large {
@@ -199,7 +208,7 @@ fn QuickSite.review(edit self, length: Length, settings: Settings) -> Outcome {
 
   claim never panics
 
-  if not has_room(@reports, @recommended, @doubling) { return :too_large }
+  if not has_room(@reports, @kept_reports, @recommended, @doubling) { return :too_large }
   spare = @spare_reports(class_of(length), settings.costs)
   if spare < 1 { return :too_large }
 
@@ -214,9 +223,10 @@ fn QuickSite.review(edit self, length: Length, settings: Settings) -> Outcome {
   )
 
   is_fading = @reports_since_fading + @recent.buffers >= settings.half_life
-  @charge(length)
+  @charge(length, kept)
   @reports_since_fading = if is_fading { 1 } else { @reports_since_fading + @recent.buffers }
   @reports += @recent.buffers
+  @kept_reports += @recent.kept
   (@recommended, @doubling) = @usage()
   @recent = Tally {}
 
@@ -262,7 +272,7 @@ fn QuickSite.spare_reports(self, class: Length, costs: Costs) -> Int {
 }
 
 // Counts a buffer, with what it would have copied and ended with by today's plan and by doubling.
-inline fn QuickSite.charge(edit self, length: Length) {
+inline fn QuickSite.charge(edit self, length: Length, kept: Length?) {
   spec costs = (old @ladder).rungs.costs
 
   proved require @ladder.is_valid(), length <= longest, @recent.is_within(1 << 45)
@@ -273,9 +283,10 @@ inline fn QuickSite.charge(edit self, length: Length) {
   claim @recent.doubling_capacity <= old @recent.doubling_capacity + 2 * max(@largest(), length)
   claim never panics
 
-  (capacity, copied, allocations) = @ladder.climb(length)
+  (capacity, copied, allocations) = @fill(length, kept)
   (doubling_capacity, doubling_copied, doubling_allocations) = by_doubling(@doubling_start, length)
   @recent.buffers += 1
+  @recent.kept += Int(kept is not none)
   @recent.length += length
   @recent.copied += copied
   @recent.capacity += capacity
@@ -283,6 +294,18 @@ inline fn QuickSite.charge(edit self, length: Length) {
   @recent.doubling_copied += doubling_copied
   @recent.doubling_capacity += doubling_capacity
   @recent.doubling_allocations += doubling_allocations
+}
+
+// Returns the capacity that a buffer ends with by today's plan, what it copies, and its
+// allocations.
+inline fn QuickSite.fill(self, length: Length, kept: Length?) -> (Length, Int, Int) {
+  proved require @ladder.is_valid(), length <= longest
+  claim never panics
+
+  start = kept else return @ladder.climb(0, length)
+  if length <= start { return (start, 0, 0) }
+  (capacity, copied, allocations) = @ladder.climb(start, length)
+  (capacity, start + copied, allocations)
 }
 
 pub inline fn QuickSite.should_keep(self, capacity: Length, settings: Settings) -> Bool {
@@ -339,6 +362,7 @@ pub fn QuickSite.savings(self, settings: Settings) -> Savings {
   saving = @cost_by_doubling(settings) - @ladder.cost_if_new(settings.costs)
   Savings {
     buffers: @reports + @recent.buffers,
+    kept: @kept_reports + @recent.kept,
     recommended: recommended.priced(settings.costs),
     doubling: doubling.priced(settings.costs),
     expected_per_buffer: F64(saving) / F64(@ladder.weight),

@@ -7,12 +7,13 @@ import ./size_classes { Length }
 // The elements that some buffers copied and wasted, their allocations, and what all that cost.
 pub data Usage { copied: i128 = 0, wasted: i128 = 0, cost: i128 = 0, allocations: Int = 0 }
 
-// Returns the usage of one new buffer that follows a plan.
-internal fn Usage.of(length: Length, plan: Plan, costs: Costs) -> Usage {
+// Returns the usage of one buffer that follows a plan. It's new, unless it was kept with a
+// capacity.
+internal fn Usage.of(length: Length, kept: Length?, plan: Plan, costs: Costs) -> Usage {
   proved require plan.is_of_classes()
   claim never panics
 
-  var buffer = Buffer.new(plan.first())
+  var buffer = if kept is some(capacity) { Buffer { capacity } } else { Buffer.new(plan.first()) }
   buffer.fill_to(length, plan)
   wasted = buffer.capacity - length
   Elements { copied: buffer.copied, wasted, allocations: buffer.allocations }.priced(costs)
@@ -29,7 +30,7 @@ internal fn Usage.add(edit self, other: Usage) {
 // A Usage that hasn't been priced.
 pub data Elements { copied: i128 = 0, wasted: i128 = 0, allocations: Int = 0 }
 
-pub fn Elements.plus(self, copied: Int, wasted: Int, allocations: Int) -> Elements {
+pub fn Elements.plus(self, copied: Int, wasted: i128, allocations: Int) -> Elements {
   Elements {
     copied: @copied + copied,
     wasted: @wasted + wasted,
@@ -66,6 +67,9 @@ pub data Savings {
   // The cost that today's advice saves on a new buffer, on average over the histogram. It's never
   // negative.
   expected_per_buffer: F64,
+
+  // How many of the buffers were reported as kept. Doubling is charged for new ones all the same.
+  kept: Int = 0,
 }
 
 // Returns the cost that's been saved so far. It's negative if the lengths have defied the advice.

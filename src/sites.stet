@@ -42,6 +42,7 @@ pub type Site {
   pub readonly is_limited: Bool = false,
   pub readonly doubling: Plan,
   pub readonly reports: Int = 0,
+  pub readonly kept_reports: Int = 0,
   pub readonly recommended_usage: Usage = Usage {},
   pub readonly doubling_usage: Usage = Usage {},
 }
@@ -156,20 +157,23 @@ pub fn Site.of(settings: Settings, take histogram: Histogram, savings: Savings) 
     histogram,
     doubling: plain_doubling(class_of(settings.doubling_start)),
     reports: savings.buffers,
+    kept_reports: savings.kept,
     recommended_usage: savings.recommended,
     doubling_usage: savings.doubling,
   }
 }
 
-// Each report makes a new plan, so that advice is cheap to ask for and never out of date.
-pub fn Site.record(edit self, length: Length) {
+// Each report makes a new plan, so that advice is cheap to ask for and never out of date. If
+// the buffer wasn't new, `kept` is the capacity that it started with.
+pub fn Site.record(edit self, length: Length, kept: Length? = none) {
   claim @settings == old @settings
   claim @histogram.counts().follow((old @histogram).counts(), length, @settings.half_life)
   claim never panics except [one_more, Usage.add]
 
   @reports = one_more(@reports)
-  @recommended_usage.add(Usage.of(length, @plan, @settings.costs))
-  @doubling_usage.add(Usage.of(length, @doubling, @settings.costs))
+  if kept is not none { @kept_reports = one_more(@kept_reports) }
+  @recommended_usage.add(Usage.of(length, kept, @plan, @settings.costs))
+  @doubling_usage.add(Usage.of(length, none, @doubling, @settings.costs))
 
   @histogram.record(length, @settings.half_life)
   (@plan, @is_limited) = plan_for(@histogram.buckets, @settings)
@@ -218,6 +222,7 @@ pub fn Site.savings(self) -> Savings {
   weight = @histogram.weight()
   Savings {
     buffers: @reports,
+    kept: @kept_reports,
     recommended: @recommended_usage,
     doubling: @doubling_usage,
     expected_per_buffer: if weight == 0 { 0.0 } else { F64(@histogram_saving()) / F64(weight) },

@@ -30,32 +30,33 @@ pub proof fn site_has_buckets(site: TrackedSite, settings: Settings) {
   claim are_buckets(site.counts().buckets)
 }
 
-// Returns a site that has had one report.
-pub fn TrackedSite.new(length: Length, settings: Settings) -> TrackedSite {
+// Returns a site that has had one report. If the buffer wasn't new, `kept` is the capacity that it
+// started with.
+pub fn TrackedSite.new(length: Length, kept: Length?, settings: Settings) -> TrackedSite {
   claim result.is_valid(settings)
     and result.counts().follow(no_counts(), length, settings.half_life)
   claim never panics except [one_more, Usage.add]
 
-  if QuickSite.new(length, settings) is some(quick) { return :quick(quick) }
-  var site = Site.new(settings)
-  site.record(length)
-  :plain(Box.of(site))
+  if kept is none and QuickSite.new(length, settings) is some(quick) { return :quick(quick) }
+  var site = TrackedSite.plain(Box.of(Site.new(settings)))
+  site.record_plainly(length, kept, settings)
+  site
 }
 
-pub inline fn TrackedSite.record(edit self, length: Length, settings: Settings) {
+pub inline fn TrackedSite.record(edit self, length: Length, kept: Length?, settings: Settings) {
   proved require @is_valid(settings)
   claim @is_valid(settings) and @counts().follow((old self).counts(), length, settings.half_life)
   claim never panics except [one_more, Usage.add]
 
   if edit self is :quick(site) {
-    match site.record(length, settings) {
+    match site.record(length, kept, settings) {
       :recorded => return
       :over_limit => return @make_plain(settings)
       :too_large => @make_plain(settings)
     }
   }
 
-  @record_plainly(length, settings)
+  @record_plainly(length, kept, settings)
 }
 
 fn TrackedSite.make_plain(edit self, settings: Settings) {
@@ -66,13 +67,13 @@ fn TrackedSite.make_plain(edit self, settings: Settings) {
   if self is :quick(site) { self = :plain(Box.of(site.plain(settings))) }
 }
 
-fn TrackedSite.record_plainly(edit self, length: Length, settings: Settings) {
+fn TrackedSite.record_plainly(edit self, length: Length, kept: Length?, settings: Settings) {
   proved require self is :plain(_), @is_valid(settings)
   claim @is_valid(settings) and @counts().follow((old self).counts(), length, settings.half_life)
   claim never panics except [one_more, Usage.add]
 
   if edit self is :plain(site) {
-    site.value.record(length)
+    site.value.record(length, kept)
     self = :quick(QuickSite.of(site.value) else return)
   }
 }

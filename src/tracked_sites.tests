@@ -10,13 +10,15 @@ fn TrackedSite.plain_form(self, settings: Settings) -> Site {
   }
 }
 
-// Returns the number of reports after which the site was in the quick form.
+// Returns the number of reports after which the site was in the quick form. Each probe is asked
+// about in turn, and about half of them are also the capacity of a kept buffer.
 fn expect_same_answers(settings: Settings, lengths: [Length], probes: [Length]) -> Int {
   first = lengths.first() else return 0
-  var plain = Site.new(settings), tracked = TrackedSite.new(first, settings), quick_count = 0
+  var rng = random.new(lengths.size), kept = if rng.chance(0.5) { probes.first() } else { none }
+  var plain = Site.new(settings), tracked = TrackedSite.new(first, kept, settings), quick_count = 0
   for at, length in lengths {
-    plain.record(length)
-    if at > 0 { tracked.record(length, settings) }
+    plain.record(length, kept)
+    if at > 0 { tracked.record(length, kept, settings) }
     quick_count += Int(tracked is :quick(_))
     expect tracked.steps(proof_only(settings)) == plain.plan.steps
     expect tracked.initial_capacity(proof_only(settings)) == plain.plan.first()
@@ -27,6 +29,8 @@ fn expect_same_answers(settings: Settings, lengths: [Length], probes: [Length]) 
       expect tracked.next_capacity(size, proof_only(settings)) == plain.plan.capacity_for(size)
       expect tracked.should_keep(size, settings) == plain.should_keep(size)
     }
+
+    kept = if rng.chance(0.5) { probe } else { none }
   }
 
   expect tracked.plain_form(settings) == plain
@@ -187,7 +191,7 @@ test "a site stays plain if its totals are too large for the quick form" {
   var tracked = TrackedSite.quick(QuickSite.of(plain) else panic("it has room"))
   for length in [Length(200), 300, 400] {
     expect (tracked is :quick(_)) == (length < 400)
-    tracked.record(length, settings)
+    tracked.record(length, none, settings)
     plain.record(length)
     expect tracked.plain_form(settings) == plain
   }

@@ -111,16 +111,28 @@ fn Model.cheapest(self, classes: [Int], limit: Int) -> Sequence {
   best[0]
 }
 
-fn expect_agreement(settings: Settings, lengths: [Length], probes: [Length]) {
+// `kept` has the capacity that each of the first few buffers started with, if it wasn't new.
+fn expect_agreement(settings: Settings, lengths: [Length], probes: [Length], kept: [Length?] = []) {
   var predictor = Predictor.new(settings), model = Model { settings }
   var recommended = Usage {}, doubling = Usage {}
   start = size_class(settings.doubling_start)
-  for length in lengths {
-    initial = predictor.initial_capacity("site")
+  for at, length in lengths {
+    started_with = kept.get(at) else none
+    initial: Start = if started_with is some(capacity) {
+      :kept(capacity)
+    } else {
+      :new(predictor.initial_capacity("site"))
+    }
+
     recommended =
-      sum(recommended, model.usage(length, :new(initial), n => predictor.next_capacity("site", n)))
+      sum(recommended, model.usage(length, initial, n => predictor.next_capacity("site", n)))
     doubling = sum(doubling, model.usage(length, :new(start), double))
-    predictor.record("site", length)
+    if started_with is some(capacity) {
+      predictor.record_kept("site", length, capacity)
+    } else {
+      predictor.record("site", length)
+    }
+
     predictor.record("another site", length / 3)
     model.lengths.push(length)
   }
@@ -142,6 +154,7 @@ fn expect_agreement(settings: Settings, lengths: [Length], probes: [Length]) {
 
   report = predictor.savings("site")
   expect report.buffers == lengths.size
+  expect report.kept == kept.first_items(lengths.size).count(capacity => capacity is not none)
   expect report.recommended == recommended and report.doubling == doubling
   if not lengths.is_empty() {
     expect report.expected_per_buffer
@@ -174,6 +187,10 @@ test "any settings and lengths" (settings: Settings, lengths: [Length], probes: 
   expect_agreement(settings, lengths, probes)
 }
 
+test "any kept buffers" (settings: Settings, jobs: [(Length, Length?)], probes: [Length]) {
+  expect_agreement(settings, jobs.map(job => job.0), probes, jobs.map(job => job.1))
+}
+
 test "every small histogram, where many sequences tie" {
   costs = Costs { copied: each(0..3), wasted: each(0..3), allocation: each(0, 2) }
 
@@ -201,8 +218,11 @@ test "long runs of lengths that are spread over many classes" {
   }
 
   lengths = List.filled_by(300, _ => Length(rng.below(2 << rng.below(13))))
+  kept: List<Length?> =
+    lengths.reversed().map(length => if length % 4 == 0 { none } else { some(length) })
   for allocation in [0, 1 + rng.below(2 << rng.below(16))] {
     costs = Costs { ..settings.costs, allocation }
     expect_agreement(Settings { ..settings, costs }, lengths, lengths[..30])
+    expect_agreement(Settings { ..settings, costs }, lengths, lengths[..30], kept)
   }
 }

@@ -29,7 +29,7 @@ spec fn QuickSite.has_settings(self, settings: Settings) -> Bool {
 
 // A review only goes ahead if the totals have room, and adds far less than that again.
 spec fn QuickSite.has_totals(self) -> Bool {
-  0 <= @reports <= 2 * most_reports
+  0 <= @kept_reports <= @reports <= 2 * most_reports
     and @recommended.are_within(2 * most_elements, 2 * most_allocations)
     and @doubling.are_within(2 * most_elements, 2 * most_allocations)
 }
