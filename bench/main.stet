@@ -23,9 +23,16 @@ fn time_site(title: Str, settings: Settings, lengths: [Length]) {
     0
   })
 
+  // Each buffer starts with the length that the one before it reached.
+  var spare: Length = 0
+  kept = time_calls("record_kept", lengths, length => {
+    predictor.record_kept("site", length, replace(edit spare, length))
+    0
+  })
+
   next = time_calls("next_capacity", lengths, length => predictor.next_capacity("site", length))
   keep = time_calls("should_keep", lengths, length => Int(predictor.should_keep("site", length)))
-  Console.print("{title}: {record}, {next}, {keep}")
+  Console.print("{title}: {record}, {kept}, {next}, {keep}")
 }
 
 fn time_spread(doublings: Int, costs: Costs, growth_limit: GrowthLimit) {
@@ -35,7 +42,8 @@ fn time_spread(doublings: Int, costs: Costs, growth_limit: GrowthLimit) {
     Length(low + rng.below(low))
   })
 
-  title = "{doublings} doublings, costs {costs.copied}:{costs.wasted}, limit {growth_limit}"
+  prices = "{costs.copied}:{costs.wasted}:{costs.allocation}"
+  title = "{doublings} doublings, costs {prices}, limit {growth_limit}"
   time_site(title, Settings { costs, growth_limit }, lengths)
 }
 
@@ -51,6 +59,10 @@ fn main() {
     for doublings in [1, 10, 20, 62] {
       for copied in [1, 10, 1_000_000] {
         time_spread(doublings, Costs { copied, wasted: 1 }, limit)
+      }
+
+      for allocation in [500, 1_000_000] {
+        time_spread(doublings, Costs { copied: 1, wasted: 1, allocation }, limit)
       }
 
       time_spread(doublings, Costs { copied: 1, wasted: 0 }, limit)

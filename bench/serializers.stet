@@ -1,6 +1,7 @@
 // Times a busy service, whose serializers build 20 million buffers at 200 sites. It prints a
 // checksum of all the advice, so that two builds can be compared, and logs the time that it took.
-// An argument sets the growth limit.
+// A first argument sets the growth limit, and a second the price of an allocation. If there's a
+// third, each serializer keeps its buffer whenever it's advised to.
 
 import presize { Costs, Length, Predictor, Settings }
 import random { Rng }
@@ -61,17 +62,42 @@ fn build(edit predictor: Predictor, site: Str, length: Length) -> Int {
   copied + capacity + Int(predictor.should_keep(site, capacity))
 }
 
+// The same, for a serializer that has a spare buffer, unless its capacity is 0.
+fn build_and_keep(edit predictor: Predictor, site: Str, length: Length, edit spare: Length) -> Int {
+  var capacity = if spare > 0 { spare } else { predictor.initial_capacity(site) }, copied = 0
+  while capacity < length {
+    copied += capacity
+    capacity = predictor.next_capacity(site, capacity + 1)
+  }
+
+  if spare > 0 {
+    predictor.record_kept(site, length, spare)
+  } else {
+    predictor.record(site, length)
+  }
+
+  spare = if predictor.should_keep(site, capacity) { capacity } else { 0 }
+  copied + capacity + spare
+}
+
 fn main() {
   var settings = Settings { costs: Costs { copied: 2, wasted: 1 } }
-  if Env.args() is [limit] {
+  args = Env.args()
+  if args.get(0) is some(limit) {
     settings.growth_limit = limit.to_int() else panic("not a number")
   }
+
+  if args.get(1) is some(price) {
+    settings.costs.allocation = price.to_int() else panic("not a number")
+  }
+
+  is_keeping = args.size > 2
 
   var rng = random.new(1)
   var serializers = List.filled_by(site_count, number => Serializer(number, edit rng))
   var predictor = Predictor.new(settings)
   var jobs = List<Job>(), checksum = 0, saved: i128 = 0, expected = 0.0
-  var times = List<Duration>()
+  var spares = List.filled(site_count, Length(0)), times = List<Duration>()
   for _ in 0..batches {
     // Making up the lengths isn't timed.
     jobs.clear()
@@ -79,8 +105,14 @@ fn main() {
 
     start = Clock.monotonic()
     for job in jobs {
-      checksum =
-        checksum *% 31 +% build(edit predictor, serializers[job.serializer].name, job.length)
+      site = serializers[job.serializer].name
+      advice = if is_keeping {
+        build_and_keep(edit predictor, site, job.length, edit spares[job.serializer])
+      } else {
+        build(edit predictor, site, job.length)
+      }
+
+      checksum = checksum *% 31 +% advice
     }
 
     for site in predictor.site_names() {
@@ -93,6 +125,9 @@ fn main() {
   }
 
   Console.print("advice {checksum}, saved {saved}, expected {expected}")
+  if is_keeping {
+    Console.print("kept {predictor.site_names().sum(site => predictor.savings(site).kept)}")
+  }
 
   // The fastest batch is the steadier figure, on a machine that has other work.
   total = times.sum(time => time.micros())

@@ -28,18 +28,20 @@ const most_reports = 1 << 61
 const most_elements: i128 = 1 << 100
 const most_allocations = 1 << 61
 
-// Some buffers' totals. They're small enough for Ints, as long as the ladder's costs are, except
-// that a kept buffer can have any capacity.
+// Some buffers' totals. They're small enough for Ints, as long as the ladder's costs are.
 data Tally {
   buffers: Int = 0,
-  kept: Int = 0,
   length: Int = 0,
   copied: Int = 0,
-  capacity: i128 = 0,
+  capacity: Int = 0,
   allocations: Int = 0,
   doubling_copied: Int = 0,
   doubling_capacity: Int = 0,
   doubling_allocations: Int = 0,
+
+  // A kept buffer can be of any size, so if it didn't grow, `capacity` only has the part it used.
+  kept: Int = 0,
+  kept_unused: i128 = 0,
 }
 
 // A site is reviewed when it gets a new class, when its weights fade, and before they get too
@@ -286,7 +288,6 @@ inline fn QuickSite.charge(edit self, length: Length, kept: Length?) {
   (capacity, copied, allocations) = @fill(length, kept)
   (doubling_capacity, doubling_copied, doubling_allocations) = by_doubling(@doubling_start, length)
   @recent.buffers += 1
-  @recent.kept += Int(kept is not none)
   @recent.length += length
   @recent.copied += copied
   @recent.capacity += capacity
@@ -294,16 +295,19 @@ inline fn QuickSite.charge(edit self, length: Length, kept: Length?) {
   @recent.doubling_copied += doubling_copied
   @recent.doubling_capacity += doubling_capacity
   @recent.doubling_allocations += doubling_allocations
+  if kept is some(start) {
+    @recent.kept += 1
+    @recent.kept_unused += max(start - length, 0)
+  }
 }
 
-// Returns the capacity that a buffer ends with by today's plan, what it copies, and its
-// allocations.
+// Returns a buffer's capacity, copies and allocations by today's plan, as a Tally counts them.
 inline fn QuickSite.fill(self, length: Length, kept: Length?) -> (Length, Int, Int) {
   proved require @ladder.is_valid(), length <= longest
   claim never panics
 
   start = kept else return @ladder.climb(0, length)
-  if length <= start { return (start, 0, 0) }
+  if length <= start { return (length, 0, 0) }
   (capacity, copied, allocations) = @ladder.climb(start, length)
   (capacity, start + copied, allocations)
 }
@@ -372,7 +376,11 @@ pub fn QuickSite.savings(self, settings: Settings) -> Savings {
 // Returns the usage of every report, by the advice and by doubling.
 fn QuickSite.usage(self) -> (Elements, Elements) {
   (
-    @recommended.plus(@recent.copied, @recent.capacity - @recent.length, @recent.allocations),
+    @recommended.plus(
+      @recent.copied,
+      @recent.kept_unused + (@recent.capacity - @recent.length),
+      @recent.allocations,
+    ),
     @doubling.plus(
       @recent.doubling_copied,
       @recent.doubling_capacity - @recent.length,

@@ -24,3 +24,10 @@ check "advice 9156777515632780814, saved 37284132227100, expected 604328502.7892
 # The largest growth limit gives the answers from before there was one.
 check "advice -5814539057622185721, saved 37284018392497, expected 604328653.3720219" \
   9223372036854775807
+
+# Allocations have a price, and then the serializers keep their buffers too, with and without one.
+check "advice 1413752568968188416, saved 44823199512728, expected 753119303.776165" 64 500
+check "advice -1834327386710405856, saved 45676482988752, expected 753119303.776165
+kept 17013711" 64 500 keep
+check "advice -6783254562718923198, saved 32404389612388, expected 604328502.7892442
+kept 18345517" 64 0 keep
