@@ -1,5 +1,5 @@
 // A program that uses the package. It builds a thousand each of three kinds of message, in buffers
-// that follow the predictor's advice, and then prints what that saved.
+// that are sized and kept by the predictor's advice, and then prints what that saved.
 
 import presize { Costs, Predictor, Settings }
 import random
@@ -14,7 +14,8 @@ fn Buffer.grow(edit self, capacity: Int) {
 
 // Builds a message in `buffer`, and leaves it empty for the next one.
 fn build_message(edit predictor: Predictor, site: Str, edit buffer: Buffer, lines: Int) {
-  if buffer.capacity == 0 { buffer.grow(predictor.initial_capacity(site)) }
+  kept_capacity = buffer.capacity
+  if kept_capacity == 0 { buffer.grow(predictor.initial_capacity(site)) }
   for number in 0..lines {
     line = "line {number}\n"
     needed = buffer.bytes.size + line.size
@@ -22,7 +23,12 @@ fn build_message(edit predictor: Predictor, site: Str, edit buffer: Buffer, line
     buffer.bytes.extend(line)
   }
 
-  predictor.record(site, buffer.bytes.size)
+  if kept_capacity == 0 {
+    predictor.record(site, buffer.bytes.size)
+  } else {
+    predictor.record_kept(site, buffer.bytes.size, started_with: kept_capacity)
+  }
+
   if predictor.should_keep(site, buffer.capacity) {
     buffer.bytes.clear()
   } else {
@@ -31,7 +37,7 @@ fn build_message(edit predictor: Predictor, site: Str, edit buffer: Buffer, line
 }
 
 fn main() {
-  var predictor = Predictor.new(Settings { costs: Costs { copied: 2, wasted: 1 } })
+  var predictor = Predictor.new(Settings { costs: Costs { copied: 2, wasted: 1, allocation: 500 } })
   var rng = random.new(1), header = Buffer {}, reply = Buffer {}, export = Buffer {}
   for _ in 0..1000 {
     build_message(edit predictor, "header", edit header, 12)
@@ -40,9 +46,15 @@ fn main() {
   }
 
   for site in predictor.site_names() {
-    percent = 100.0 * (predictor.savings(site).fraction() else 0.0)
+    savings = predictor.savings(site)
+    percent = 100.0 * (savings.fraction() else 0.0)
     Console.print(
       "{site}: steps {predictor.steps(site)}, {percent.to_fixed(0)}% cheaper than doubling"
+    )
+
+    (advised, doubled) = (savings.recommended.allocations, savings.doubling.allocations)
+    Console.print(
+      "  {savings.kept} of {savings.buffers} kept, {advised} allocations in place of {doubled}"
     )
   }
 }
