@@ -5,8 +5,8 @@ pub module
 
 part proofs/presize
 
-import ./src/costs { buffer_cost, total_cost }
-import ./src/histograms { Counts, are_buckets, has_class, no_counts }
+import ./src/costs { buffer_cost, total_cost, total_cost_if_new }
+import ./src/histograms { Counts, are_buckets, has_class, no_counts, total_weight, weight_of }
 import ./src/limited_search { is_cheapest_within, wins_ties_within }
 import ./src/name_tables { NameTable }
 import ./src/plans { Plan, growth_is_limited, holding, is_sequence }
@@ -14,8 +14,8 @@ import ./src/proofs/recurrence { steps_from }
 import ./src/savings
 import ./src/search { is_cheapest, wins_ties }
 import ./src/sites {
-  Site, breaks_limit, is_known_size, is_right_to_keep, plan_keeps_the_rules, steps_are_known,
-  steps_for,
+  Site, breaks_limit, is_cheap_to_keep, is_known_size, is_right_to_keep, plan_keeps_the_rules,
+  steps_are_known, steps_for,
 }
 import ./src/size_classes { class_below, doubling_keeps_the_class, is_class, is_class_below }
 import ./src/tracked_sites { TrackedSite }
@@ -90,7 +90,16 @@ pub fn Predictor.record_kept(edit self, site: Str, length: Length, started_with:
   claim never panics except [sites.one_more, savings.Usage.add]
   claim terminates
 
+  // A predictor that had `record` in place of this call has the same histogram and advice.
+  claim every other: Predictor {
+    if other.settings() == @settings()
+        and other.counts(site).follow((old self).counts(site), length, @settings().half_life) {
+      @advises_as(other, site)
+    }
+  }
+
   @report(site, length, started_with)
+  proof one_report_one_answer(self, (old self).counts(site), site, length)
 }
 
 inline fn Predictor.report(edit self, site: Str, length: Length, kept: Length?) {
@@ -164,6 +173,12 @@ pub fn Predictor.next_capacity(self, site: Str, needed: Length) -> Length {
 pub fn Predictor.should_keep(self, site: Str, capacity: Length) -> Bool {
   claim if capacity > @settings().retention_limit { not result }
   claim result == @is_worth_keeping(site, capacity)
+
+  // If allocations have a price, keeping never costs more on the histogram than a new buffer does.
+  claim if result and @settings().costs.allocation > 0 {
+    @cost_by_advice(site, capacity) <= @cost_if_new(site)
+  }
+
   claim never panics
   claim terminates
 
@@ -204,11 +219,9 @@ pub fn Predictor.steps(self, site: Str) -> List<Length> {
       and wins_ties(Plan { steps: result }, buckets, prices)
   }
 
-  // Buffers that follow the advice, and are filled one element at a time, never cost more than
+  // New buffers that follow the advice, and are filled one element at a time, never cost more than
   // by doubling, wherever that starts.
-  claim every start: Length {
-    @cost_by_advice(site, @initial_capacity(site)) <= @cost_by_doubling(site, start)
-  }
+  claim every start: Length { @cost_if_new(site) <= @cost_by_doubling(site, start) }
 
   claim result == @sequence(site)
   claim never panics
@@ -255,10 +268,14 @@ spec fn Predictor.differs_only_at(self, name: Str, earlier: Predictor) -> Bool {
 
 // Whether every call gives the same answers for a site as another predictor's does.
 spec fn Predictor.answers_as(self, other: Predictor, site: Str) -> Bool {
+  @advises_as(other, site) and identical(@savings(site), other.savings(site))
+}
+
+// The same, but for the savings.
+spec fn Predictor.advises_as(self, other: Predictor, site: Str) -> Bool {
   @counts(site) == other.counts(site)
     and @steps(site) == other.steps(site)
     and @initial_capacity(site) == other.initial_capacity(site)
-    and identical(@savings(site), other.savings(site))
     and every size: Length {
       @next_capacity(site, size) == other.next_capacity(site, size)
         and @should_keep(site, size) == other.should_keep(site, size)
@@ -266,20 +283,48 @@ spec fn Predictor.answers_as(self, other: Predictor, site: Str) -> Bool {
 }
 
 spec fn Predictor.is_worth_keeping(self, site: Str, capacity: Length) -> Bool {
-  start = size_classes.class_of(@settings().doubling_start)
-  @next_capacity(site, 1) <= capacity <= @settings().retention_limit
-    and @cost_by_advice(site, capacity) <= @cost_by_doubling(site, start)
+  (price, kept) = (@settings().costs.allocation, @cost_by_advice(site, capacity))
+  is_cheap = if price == 0 {
+    kept <= @cost_by_doubling(site, size_classes.class_of(@settings().doubling_start))
+  } else {
+    // A new buffer is let off three quarters of its first allocation.
+    4 * kept <= 4 * @cost_if_new(site) - 3 * price * @weight_that_allocates(site)
+  }
+
+  @next_capacity(site, 1) <= capacity <= @settings().retention_limit and is_cheap
 }
 
-// What a site's histogram costs, if its buffers start with a capacity and follow the advice.
+// The weight of the new buffers that make a first allocation.
+spec fn Predictor.weight_that_allocates(self, site: Str) -> Int {
+  buckets = @counts(site).buckets
+  total_weight(buckets) - if @initial_capacity(site) == 0 { weight_of(buckets, 0) } else { 0 }
+}
+
+// What a site's histogram costs, if its buffers are new and follow the advice.
+spec fn Predictor.cost_if_new(self, site: Str) -> Int {
+  first = @initial_capacity(site)
+  @cost_of_starting(site, first) + @cost_by_advice(site, first)
+}
+
+// The same, if they already have a capacity.
 spec fn Predictor.cost_by_advice(self, site: Str, start: Length) -> Int {
   @counts(site).buckets.sum(bucket => bucket.weight * @fill_by_advice(site, start, bucket.class))
 }
 
-// The same, if they double.
+// The same, if they're new and double.
 spec fn Predictor.cost_by_doubling(self, site: Str, start: Length) -> Int {
   prices = @settings().costs
-  @counts(site).buckets.sum(bucket => bucket.weight * fill_by_doubling(prices, start, bucket.class))
+  @cost_of_starting(site, start) + @counts(site).buckets
+    .sum(bucket => bucket.weight * fill_by_doubling(prices, start, bucket.class))
+}
+
+// What they pay for their initial capacity.
+spec fn Predictor.cost_of_starting(self, site: Str, start: Length) -> Int {
+  if start == 0 {
+    0
+  } else {
+    @settings().costs.allocation * total_weight(@counts(site).buckets)
+  }
 }
 
 // What it costs to fill a buffer to a length, if it asks `next_capacity` whenever it's full.
@@ -288,7 +333,9 @@ spec fn Predictor.fill_by_advice(self, site: Str, capacity: Length, length: Leng
 
   prices = @settings().costs
   if capacity >= length { return prices.wasted * (capacity - length) }
-  prices.copied * capacity + @fill_by_advice(site, @next_capacity(site, capacity + 1), length)
+  prices.copied * capacity
+    + prices.allocation
+    + @fill_by_advice(site, @next_capacity(site, capacity + 1), length)
 }
 
 spec fn fill_by_doubling(prices: Costs, capacity: Length, length: Length) -> Int {
@@ -296,5 +343,6 @@ spec fn fill_by_doubling(prices: Costs, capacity: Length, length: Length) -> Int
 
   if capacity >= length { return prices.wasted * (capacity - length) }
   prices.copied * capacity
+    + prices.allocation
     + fill_by_doubling(prices, min(max(2 * capacity, 1), Int.max_value()), length)
 }

@@ -29,17 +29,21 @@ proof fn advice_is_best(predictor: Predictor, site: Str, plan: Plan) {
   }
 
   claim every start: Length {
-    predictor.cost_by_advice(site, first) <= predictor.cost_by_doubling(site, start)
+    predictor.cost_if_new(site) <= predictor.cost_by_doubling(site, start)
   }
 
   plan_keeps_the_rules(plan, buckets, predictor.settings())
   prove every start: Length {
-    predictor.cost_by_advice(site, first) <= predictor.cost_by_doubling(site, start)
+    predictor.cost_if_new(site) <= predictor.cost_by_doubling(site, start)
   } by {
     // Doubling keeps to any limit, but only stays on the size classes if it starts at one.
     class = class_below(start)
     prove is_sequence([class], limit)
+    prove total_cost_if_new(buckets, first, plan, prices)
+      <= total_cost_if_new(buckets, class, Plan { steps: [class] }, prices)
     costs_are_of_plans(predictor, site, plan, first, class)
+    prove predictor.cost_if_new(site) <= predictor.cost_by_doubling(site, class)
+    prove is_class(1) and (class == 0) == (start == 0)
     prove every bucket in buckets {
       bucket.weight * fill_by_doubling(prices, class, bucket.class)
         <= bucket.weight * fill_by_doubling(prices, start, bucket.class)
@@ -75,14 +79,56 @@ proof fn keeping_is_by_cost(predictor: Predictor, site: Str, capacity: Length) {
     settings,
   )
 
+  claim predictor.weight_that_allocates(site) >= 0
+
+  sequence_keeps_the_rules(predictor, site)
+  histograms.empties_come_first(buckets)
+  keeping_is_by_plan(predictor, site, Plan { steps: predictor.steps(site) }, capacity)
+}
+
+proof fn keeping_is_by_plan(predictor: Predictor, site: Str, plan: Plan, capacity: Length) {
+  require plan.steps == predictor.sequence(site)
+
+  (buckets, settings) = (predictor.counts(site).buckets, predictor.settings())
+  claim predictor.is_worth_keeping(site, capacity)
+    == (plan.holding(1) <= capacity <= settings.retention_limit
+      and is_cheap_to_keep(capacity, buckets, plan, settings))
+
+  start = size_classes.class_of(settings.doubling_start)
+  costs_are_of_plans(predictor, site, plan, capacity, start)
+  costs_are_of_plans(predictor, site, plan, predictor.initial_capacity(site), start)
+}
+
+// A report leads to just one histogram, and the advice depends on nothing else.
+proof fn one_report_one_answer(predictor: Predictor, earlier: Counts, site: Str, length: Length) {
+  settings = predictor.settings()
+
+  require predictor.counts(site).follow(earlier, length, settings.half_life)
+
+  claim every other: Predictor {
+    if other.settings() == settings
+        and other.counts(site).follow(earlier, length, settings.half_life) {
+      predictor.advises_as(other, site)
+    }
+  } by {
+    sequence_keeps_the_rules(predictor, site)
+    sequence_keeps_the_rules(other, site)
+    histograms.same_weights_same_buckets(predictor.counts(site).buckets, other.counts(site).buckets)
+    same_counts_same_advice(predictor, other, site)
+  }
+}
+
+proof fn same_counts_same_advice(predictor: Predictor, other: Predictor, site: Str) {
+  require predictor.settings() == other.settings(), predictor.counts(site) == other.counts(site)
+  claim predictor.advises_as(other, site)
+
   plan = Plan { steps: predictor.steps(site) }
-  costs_are_of_plans(
-    predictor,
-    site,
-    plan,
-    capacity,
-    size_classes.class_of(settings.doubling_start),
-  )
+  prove every size: Length {
+    predictor.is_worth_keeping(site, size) == other.is_worth_keeping(site, size)
+  } by {
+    keeping_is_by_plan(predictor, site, plan, size)
+    keeping_is_by_plan(other, site, plan, size)
+  }
 }
 
 proof fn costs_are_of_plans(
@@ -97,7 +143,8 @@ proof fn costs_are_of_plans(
   (buckets, prices) = (predictor.counts(site).buckets, predictor.settings().costs)
   doubling = Plan { steps: [start] }
   claim predictor.cost_by_advice(site, first) == total_cost(buckets, first, plan, prices)
-  claim predictor.cost_by_doubling(site, start) == total_cost(buckets, start, doubling, prices)
+  claim predictor.cost_by_doubling(site, start)
+    == total_cost_if_new(buckets, start, doubling, prices)
 
   prove every bucket in buckets {
     predictor.fill_by_advice(site, first, bucket.class)

@@ -76,10 +76,12 @@ pub spec fn have_credits_of(blocks: [Block], earlier: [Block]) -> Bool {
     and every at in 0..blocks.size { blocks[at].credits == earlier[at].credits }
 }
 
-// Whether a step beats the other rungs from `floor` up, and would until the weight was `until`.
+// Whether a step beats the other rungs from `floor` up, and would until the weight was `until`. A
+// wait at 0 beats them at any weight.
 pub spec fn is_steady(rungs: Rungs, floor: Int, first: Int, until: Int) -> Bool {
   opaque
 
+  if floor == 0 and rungs.waits() { return first == 0 }
   0 <= floor <= first < rungs.count()
     and (every other in floor..rungs.count() { rungs.beats(first, other, rungs.total()) })
     and every other in floor..first { rungs.beats(first, other, until) }
@@ -125,6 +127,7 @@ pub inline fn plan_blocks(
 
   // The bids leave out the price of starting. A ladder whose only class is 0 has nothing to choose.
   lowest = blocks[floor].classes
+  proof rungs_rise(rungs, 0, floor * lanes)
   if costs.favor_waiting(lowest[0]) and lowest[1] > 0 {
     return Choice { first: 0, spare_weight: cost_limit }
   }
@@ -289,6 +292,7 @@ inline fn spare_weight(
   proved require rungs.fit(), are_laid_out(blocks, rungs), costs == rungs.costs
   proved require floor >= 0, are_solved(blocks, rungs, floor * lanes), weight == rungs.total()
   proved require is_least_bid(best, rungs, floor * lanes, rungs.count(), weight)
+  proved require floor > 0 or not rungs.waits()
   claim 0 <= result <= cost_limit
   claim is_steady(rungs, floor * lanes, position_of(best), weight + result)
   claim never panics

@@ -18,6 +18,7 @@ internal fn Costs.of(self, copied: i128, wasted: i128, allocations: Int) -> i128
   proved require 0 <= copied <= 1 << 105, 0 <= wasted <= 1 << 105
   claim never panics
 
+  prove 0 <= copied * @copied <= 1 << 125 and 0 <= wasted * @wasted <= 1 << 125
   copied * @copied + wasted * @wasted + i128(allocations) * @allocation
 }
 
@@ -50,12 +51,12 @@ internal inline fn Costs.shared_part(self, weight: Int) -> i128 {
 pub fn histogram_cost(buckets: [Bucket], start: Length, plan: Plan, costs: Costs) -> i128 {
   proved require in_order(buckets), total_weight(buckets) <= most_weight, plan.is_of_classes()
   claim result == total_cost(buckets, start, plan, costs)
-  claim result >= 0
+  claim 0 <= result <= 1 << 126
   claim never panics
 
   var buffer = Buffer { capacity: start }, total: i128 = 0
   for at, bucket in buckets {
-    invariant buffer.has_copied_little() and 0 <= total <= total_weight(buckets[..at]) * (1 << 87)
+    invariant buffer.has_grown_little() and 0 <= total <= total_weight(buckets[..at]) * (1 << 87)
     invariant buffer.continues(
       Buffer { capacity: start },
       plan,
@@ -85,7 +86,11 @@ pub spec fn total_cost(buckets: [Bucket], start: Length, plan: Plan, costs: Cost
 
 // The same for new buffers, which have to allocate that capacity.
 pub spec fn total_cost_if_new(buckets: [Bucket], start: Length, plan: Plan, costs: Costs) -> Int {
-  total_cost(buckets, start, plan, costs) + costs.to_start(start) * total_weight(buckets)
+  total_cost(buckets, start, plan, costs) + start_cost(start, costs, total_weight(buckets))
+}
+
+pub spec fn start_cost(start: Length, costs: Costs, weight: Int) -> Int {
+  if start == 0 { 0 } else { costs.allocation * weight }
 }
 
 // What charging for all of each buffer's final capacity adds to those, whatever the plan is.

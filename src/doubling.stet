@@ -1,7 +1,7 @@
 // Plain doubling in a closed form, for lengths that a ladder can count. As in the search, a cost
 // here charges for all of a buffer's final capacity.
 
-import ./costs { Costs, total_cost, used_cost }
+import ./costs { Costs, total_cost_if_new, used_cost }
 import ./histograms { Bucket }
 import ./plans { Plan, doubled_to }
 import ./proofs/rungs { longest }
@@ -53,6 +53,7 @@ pub spec fn total_by_doubling(buckets: [Bucket], start: Length, costs: Costs) ->
 proof fn doubling_reaches(from: Length, shift: Int, length: Length) {
   require from > 0, 0 <= shift < 64, length <= longest, from << shift < 2 * length
   claim doubled_to(from, length) == doubled_to(from << shift, length)
+  claim doublings(from, length) == shift + doublings(from << shift, length)
 
   if shift > 0 { doubling_reaches(from, shift - 1, length) }
 }
@@ -61,6 +62,7 @@ proof fn doubling_reaches(from: Length, shift: Int, length: Length) {
 pub proof fn class_doubles_the_same(start: Length, length: Length) {
   require is_class(start)
   claim doubled_to(start, length) == doubled_to(start, class_of(length))
+  claim doublings(start, length) == doublings(start, class_of(length))
   claim (length <= start) == (class_of(length) <= start)
   decreases max(length - start, 0)
 
@@ -77,7 +79,7 @@ pub proof fn doubling_is_plain(buckets: [Bucket], start: Length, costs: Costs) {
 
   plan = Plan { steps: [start] }
   claim total_by_doubling(buckets, start, costs)
-    == total_cost(buckets, start, plan, costs) + used_cost(buckets, costs)
+    == total_cost_if_new(buckets, start, plan, costs) + used_cost(buckets, costs)
 
   if buckets.last() is some(last) {
     rest = buckets[..buckets.size - 1]
@@ -90,6 +92,7 @@ proof fn buffer_doubles(plan: Plan, capacity: Length, length: Length) {
   require plan.doubles_from(capacity), length <= longest
   claim plan.final_capacity(capacity, length) == doubled_to(capacity, length)
   claim plan.copies(capacity, length) == copies(capacity, length)
+  claim plan.growths(capacity, length) == doublings(capacity, length)
   decreases max(length - capacity, 0)
 
   if capacity < length { buffer_doubles(plan, doubled(capacity), length) }

@@ -31,7 +31,7 @@ import ./proofs/reports {
 }
 import ./proofs/rungs {
   Rungs, choice_is_a_rung, choices_rise, cost_is_small, cost_limit, intercept_is, is_small, longest,
-  rung_is_small, rungs_are_few, rungs_rise, steps_are_the_same, weights_add_up,
+  rung_is_small, rungs_are_few, rungs_rise, steps_are_the_same, waiting_comes_first, weights_add_up,
 }
 import ./proofs/starts { cost_of_start, joining_step, start_costs_that }
 import ./size_classes { Length, class_is_smallest, class_of, classes_are_spread, doubled }
@@ -159,6 +159,7 @@ pub inline fn Ladder.weight_of_empties(self) -> Int {
   claim result == weight_of(@rungs.buckets, 0)
   claim never panics
 
+  proof empties_come_first(@rungs)
   if @class(0) == 0 { @blocks[0].weights[0] } else { 0 }
 }
 
@@ -334,6 +335,8 @@ pub inline fn Ladder.cost_if_new(self, costs: Costs) -> Int {
   claim 0 <= result <= 4 * cost_limit
   claim never panics
 
+  proof plan_starts_at_first(self)
+  proof rung_is_small(@rungs, @first, @weight)
   @cost_at(@first, @weight, costs) + costs.to_start(@first_step) * @weight
 }
 
@@ -569,7 +572,7 @@ fn Ladder.plan_again(edit self, top: Int, costs: Costs) {
     @place_floor(costs)
   } else {
     proof {
-      rate_is_found(@rate_limit, @rungs, @floor * lanes, @first)
+      if @floor > 0 { rate_is_found(@rate_limit, @rungs, @floor * lanes, @first) }
       first_is_best(@rungs, @floor * lanes, @first, @steady_until, @rate_limit)
     }
   }

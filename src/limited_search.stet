@@ -8,7 +8,7 @@
 
 part proofs/limited_search
 
-import ./costs { Costs, total_cost }
+import ./costs { Costs, start_cost, total_cost_if_new }
 import ./histograms { Bucket, Weight, are_buckets, most_weight, total_weight }
 import ./plans {
   GrowthLimit, Plan, are_rising_classes, growth_is_limited, is_sequence, may_follow,
@@ -55,8 +55,8 @@ pub spec fn is_cheapest_within(
 ) -> Bool {
   every other: Plan {
     if is_sequence(other.steps, limit) {
-      total_cost(buckets, plan.steps[0], plan, costs)
-        <= total_cost(buckets, other.steps[0], other, costs)
+      total_cost_if_new(buckets, plan.steps[0], plan, costs)
+        <= total_cost_if_new(buckets, other.steps[0], other, costs)
     }
   }
 }
@@ -71,8 +71,8 @@ pub spec fn wins_ties_within(
   every other: Plan {
     every turn in 0..min(plan.steps.size, other.steps.size) {
       if is_sequence(other.steps, limit) and turns_larger(other, plan, turn, buckets) {
-        total_cost(buckets, plan.steps[0], plan, costs)
-          < total_cost(buckets, other.steps[0], other, costs)
+        total_cost_if_new(buckets, plan.steps[0], plan, costs)
+          < total_cost_if_new(buckets, other.steps[0], other, costs)
       }
     }
   }
@@ -126,7 +126,7 @@ fn first_steps(
       onward_is_bounded(problem, class)
     }
 
-    prove 0 <= least <= 9 << 122
+    prove 0 <= least <= 10 << 122
     prove -most_load <= (costs.copied - costs.wasted) * weight <= most_load
 
     // The buffers that outgrow this step copy it, allocate again, and don't end in it.

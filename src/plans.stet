@@ -1,6 +1,9 @@
 // A plan is the sequence of capacities that a buffer grows through.
 
-import ./size_classes { Length, classes_are_spread, doubled, is_class }
+import ./size_classes {
+  Length, class_number, classes_are_few, classes_are_spread, doubled, is_class,
+  numbers_are_in_order,
+}
 
 // The sequence is these steps, smallest first, and then doubling from the last of them.
 pub data Plan { steps: List<Length> } where steps.size > 0
@@ -73,25 +76,33 @@ pub fn Buffer.new(capacity: Length) -> Buffer {
 
 // Fills a buffer to a length. Each time it's full, all of it is copied to the plan's next capacity.
 pub fn Buffer.fill_to(edit self, length: Length, plan: Plan) {
-  proved require plan.is_of_classes(), @has_copied_little()
+  proved require plan.is_of_classes(), @has_grown_little()
   claim @capacity >= length and @continues(old self, plan, length)
-  claim @has_copied_little()
+  claim @has_grown_little()
   claim never panics
 
   while @capacity < length {
-    invariant @has_copied_little()
+    invariant @has_grown_little()
 
     spec outgrown = @capacity
     @copied += @capacity
     @allocations += 1
     @capacity = plan.capacity_for(@capacity + 1)
-    proof if is_class(outgrown) { classes_are_spread(outgrown, @capacity) }
+    proof classes_are_few(@capacity)
+    proof if is_class(outgrown) {
+      classes_are_spread(outgrown, @capacity)
+      numbers_are_in_order(@capacity, outgrown)
+    }
   }
 }
 
 // A buffer may start with any capacity, but the classes below its own add up to at most 8 times it.
-pub spec fn Buffer.has_copied_little(self) -> Bool {
-  @copied == 0 or is_class(@capacity) and 0 <= @copied <= Int.max_value() + 8 * @capacity
+// It allocates each of them at most once.
+pub spec fn Buffer.has_grown_little(self) -> Bool {
+  (@copied == 0 and 0 <= @allocations <= 1)
+    or is_class(@capacity)
+      and 0 <= @copied <= Int.max_value() + 8 * @capacity
+      and 0 <= @allocations <= class_number(@capacity) + 2 <= 250
 }
 
 // What `capacity_for` returns.

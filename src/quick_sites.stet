@@ -4,13 +4,14 @@
 
 part proofs/quick_sites
 
-import ./costs { Costs, total_cost }
+import ./costs { Costs, total_cost, used_cost }
 import ./doubling {
   by_doubling, class_doubles_the_same, doubling_cost, doubling_is_plain, total_by_doubling,
   most_doublings,
 }
 import ./histograms {
   Bucket, Counts, Histogram, are_buckets, fading_halves, no_counts, report_weight, total_weight,
+  weight_of,
 }
 import ./ladders {
   Ladder, cost_from, cost_from_is_plain, ladder_is_sound, less_is_small, weight_limit,
@@ -19,7 +20,9 @@ import ./plans { Plan, holding }
 import ./proofs/reports { has_gained }
 import ./proofs/rungs { Rungs, cost_limit, is_small, longest, products_are_small }
 import ./savings { Elements, Savings }
-import ./sites { Settings, Site, breaks_limit, is_right_to_keep, plan_keeps_the_rules, steps_for }
+import ./sites {
+  Settings, Site, breaks_limit, is_cheap_to_keep, is_right_to_keep, plan_keeps_the_rules, steps_for,
+}
 import ./size_classes { Length, class_of, is_class }
 
 // A site whose lifetime totals are beyond these is left to the plain form, so they can't overflow
@@ -304,6 +307,8 @@ inline fn QuickSite.charge(edit self, length: Length, kept: Length?) {
 // Returns a buffer's capacity, copies and allocations by today's plan, as a Tally counts them.
 inline fn QuickSite.fill(self, length: Length, kept: Length?) -> (Length, Int, Int) {
   proved require @ladder.is_valid(), length <= longest
+  claim length <= result.0 <= max(@largest(), 2 * length)
+  claim 0 <= result.1 <= 9 * result.0 and 0 <= result.2 <= result.0
   claim never panics
 
   start = kept else return @ladder.climb(0, length)
@@ -337,7 +342,11 @@ fn QuickSite.is_cheap_start(self, capacity: Length, settings: Settings) -> Bool 
 // Returns the most that a buffer can cost, and still be worth keeping.
 inline fn QuickSite.cost_of_replacing(self, settings: Settings) -> i128 {
   proved require @is_valid(settings)
+  claim 0 <= @quarters_to_replace(settings) - 4 * result < 4
+  claim never panics
 
+  proof ladder_is_sound(@ladder)
+  proof histograms.empties_come_first(@counts().buckets)
   costs = settings.costs
   if costs.allocation == 0 { return @cost_by_doubling(settings) }
   unallocated = if @ladder.first_step == 0 { @ladder.weight_of_empties() } else { 0 }

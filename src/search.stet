@@ -7,15 +7,15 @@
 
 part proofs/search
 
-import ./costs { Costs, total_cost, used_cost }
+import ./costs { Costs, start_cost, total_cost, total_cost_if_new, used_cost }
 import ./envelopes { Envelope, Line }
 import ./histograms {
   Bucket, Weight, are_buckets, in_order, is_in_range, most_weight, total_weight,
 }
 import ./plans { Plan, are_rising_classes }
 import ./proofs/recurrence {
-  best_step, best_step_wins, choice, least_cost, least_cost_is_bounded, step_cost, step_intercept,
-  steps_from, weight_from, weight_is_total,
+  best_step, best_step_wins, choice, choice_cost, least_cost, least_cost_is_bounded, step_cost,
+  step_intercept, steps_from, weight_from, weight_is_total,
 }
 import ./size_classes { Length }
 
@@ -50,7 +50,8 @@ pub proof fn steps_are_best(plan: Plan, buckets: [Bucket], costs: Costs) {
 pub spec fn is_cheapest(plan: Plan, buckets: [Bucket], costs: Costs) -> Bool {
   every other: Plan {
     every start: Length {
-      total_cost(buckets, plan.steps[0], plan, costs) <= total_cost(buckets, start, other, costs)
+      total_cost_if_new(buckets, plan.steps[0], plan, costs)
+        <= total_cost_if_new(buckets, start, other, costs)
     }
   }
 }
@@ -61,8 +62,8 @@ pub spec fn wins_ties(plan: Plan, buckets: [Bucket], costs: Costs) -> Bool {
   every other: Plan {
     every turn in 0..min(plan.steps.size, other.steps.size) {
       if turns_larger(other, plan, turn, buckets) {
-        total_cost(buckets, plan.steps[0], plan, costs)
-          < total_cost(buckets, other.steps[0], other, costs)
+        total_cost_if_new(buckets, plan.steps[0], plan, costs)
+          < total_cost_if_new(buckets, other.steps[0], other, costs)
       }
     }
   }

@@ -3,9 +3,10 @@
 // This is the plain form, which defines the answers. It serves a site whose numbers are too large
 // for quick_sites.stet, or whose plan the growth limit changes. The tests compare the two forms.
 
-import ./costs { Costs, histogram_cost, total_cost }
+import ./costs { Costs, histogram_cost, total_cost, total_cost_if_new }
 import ./histograms {
   Bucket, HalfLife, Histogram, are_buckets, is_in_range, most_weight, no_counts, total_weight,
+  weight_of,
 }
 import ./limited_search {
   cheapest_plan_within, is_cheapest_within, limited_steps_are_best, wins_ties_within,
@@ -88,15 +89,29 @@ pub spec fn is_right_to_keep(
   buckets: [Bucket],
   settings: Settings,
 ) -> Bool {
-  (costs, start) = (settings.costs, class_of(settings.doubling_start))
   every plan: Plan {
     if plan.steps == steps_for(buckets, settings) {
       answer
         == (plan.holding(1) <= capacity <= settings.retention_limit
-          and total_cost(buckets, capacity, plan, costs)
-            <= total_cost(buckets, start, Plan { steps: [start] }, costs))
+          and is_cheap_to_keep(capacity, buckets, plan, settings))
     }
   }
+}
+
+pub spec fn is_cheap_to_keep(
+  capacity: Length,
+  buckets: [Bucket],
+  plan: Plan,
+  settings: Settings,
+) -> Bool {
+  (costs, start, first) = (settings.costs, class_of(settings.doubling_start), plan.steps[0])
+  kept = total_cost(buckets, capacity, plan, costs)
+  if costs.allocation == 0 {
+    return kept <= total_cost(buckets, start, Plan { steps: [start] }, costs)
+  }
+
+  allocating = total_weight(buckets) - if first == 0 { weight_of(buckets, 0) } else { 0 }
+  4 * kept <= 4 * total_cost_if_new(buckets, first, plan, costs) - 3 * costs.allocation * allocating
 }
 
 pub proof fn steps_are_known(buckets: [Bucket], settings: Settings) {
@@ -212,6 +227,7 @@ pub fn Site.should_keep(self, capacity: Length) -> Bool {
 fn Site.cost_of_replacing(self) -> i128 {
   costs = @settings.costs
   if costs.allocation == 0 { return @cost_if_new(@doubling) }
+  proof histograms.empties_come_first(@histogram.buckets)
   unallocated = if @plan.first() == 0 { @histogram.weight_of_empties() } else { 0 }
   @cost_if_new(@plan) - costs.shared_part(@histogram.weight() - unallocated)
 }

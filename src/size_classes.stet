@@ -106,6 +106,8 @@ pub proof fn classes_are_spread(small: Length, large: Length) {
   claim 9 * small <= 8 * large by bits
 }
 
+pub proof fn classes_are_few(length: Length) { claim class_number(length) <= 248 }
+
 // Numbers put lengths in the order of their classes.
 pub proof fn numbers_are_in_order(length: Length, class: Length) {
   require is_class(class)

@@ -49,9 +49,7 @@ proof fn nothing_is_further(rungs: Rungs, from: Int, later: Int) {
 }
 
 proof fn rung_offers(rungs: Rungs, from: Int, rung: Int, best: Int) {
-  require rungs.fit(),
-    0 <= from <= rung < rungs.count(),
-    is_best_so_far(best, rungs, from, rung + 1)
+  require rungs.fit(), 0 < from <= rung < rungs.count(), is_best_so_far(best, rungs, from, rung + 1)
 
   bid = bid_of(rungs.cost(rung, rungs.weight_from(from)), rung)
   claim is_best_so_far(min(best, bid), rungs, from, rung)
@@ -61,7 +59,7 @@ proof fn rung_offers(rungs: Rungs, from: Int, rung: Int, best: Int) {
 }
 
 proof fn block_offers(rungs: Rungs, from: Int, at: Int, best: Int, bid: Int) {
-  require rungs.fit(), 0 <= from <= at * lanes < rungs.count()
+  require rungs.fit(), 0 < from <= at * lanes < rungs.count()
   require is_best_so_far(best, rungs, from, at * lanes + lanes)
   require is_least_bid(bid, rungs, at * lanes, at * lanes + lanes, rungs.weight_from(from))
   claim is_best_so_far(min(best, bid), rungs, from, at * lanes)

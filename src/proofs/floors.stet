@@ -4,6 +4,7 @@
 // saves what all the buffers paid for it. But those that ended there now join the rest of the plan.
 // A least cost is concave in the weight, so that adds at most `held` times the floor's rate. The
 // step is useless if the saving is at least as large, and the difference is the rung's `slack`.
+// Dropping the step also saves some allocations, which only makes the case stronger.
 
 import ./rungs { Rungs, choice_wins, intercept_is, rungs_are_few, rungs_rise }
 
@@ -55,7 +56,7 @@ proof fn onward_is_least(rungs: Rungs, floor: Int, other: Int) {
   if other > floor {
     choice_wins(rungs, floor + 1, other)
   } else {
-    // Starting at the floor, which holds none of these buffers, only adds a copy.
+    // Starting at the floor, which holds none of these buffers, only adds a copy and an allocation.
     intercept_is(rungs, floor)
   }
 }
@@ -77,7 +78,7 @@ pub proof fn some_is_held(rungs: Rungs, at: Int) {
 
 // The best step from the floor up is the best of all, if no rung below the floor is short of slack.
 pub proof fn floor_is_safe(rungs: Rungs, floor: Int, first: Int, rate: Int) {
-  require rungs.fit(), 0 <= floor <= first < rungs.count()
+  require rungs.fit(), 0 <= floor <= first < rungs.count(), not rungs.waits()
   require every other in floor..rungs.count() { rungs.beats(first, other, rungs.total()) }
   require floor == 0 or is_rate(rate, rungs, floor, first) and is_margin(0, rungs, floor, rate)
   claim first == rungs.choice(0)

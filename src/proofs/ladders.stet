@@ -41,6 +41,7 @@ spec fn Ladder.is_planned(self) -> Bool { @is_solved_from(@floor * lanes) and @i
 
 spec fn Ladder.has_floor(self) -> Bool {
   0 <= @rate_limit <= 2 * @rungs.costs.wasted * @rungs.largest()
+    and (@floor == 0 or @rungs.class(0) > 0)
     and @margin <= @rungs.costs.copied * @weight
     and is_margin(@margin, @rungs, @floor * lanes, @rate_limit)
     and have_credits(@blocks, @rungs, @floor * lanes, @rate_limit)
@@ -288,9 +289,10 @@ proof fn plan_still_stands(ladder: Ladder, earlier: Ladder, at: Int) {
 proof fn first_is_best(rungs: Rungs, floor: Int, first: Int, until: Int, rate: Int) {
   require rungs.fit(), is_steady(rungs, floor, first, until)
   require floor == 0 or is_rate(rate, rungs, floor, first) and is_margin(0, rungs, floor, rate)
+  require floor == 0 or rungs.class(0) > 0
   claim first == rungs.choice(0)
 
-  floor_is_safe(rungs, floor, first, rate)
+  if rungs.waits() { waiting_comes_first(rungs) } else { floor_is_safe(rungs, floor, first, rate) }
 }
 
 proof fn floor_is_rated(rungs: Rungs, floor: Int, first: Int, rate: Int) {
@@ -401,6 +403,13 @@ pub proof fn ladder_is_sound(ladder: Ladder) {
   claim rungs.steps().size > 0 and ladder.first_step == rungs.steps()[0]
 
   rungs_are_few(rungs)
+}
+
+proof fn empties_come_first(rungs: Rungs) {
+  require rungs.fit()
+  claim weight_of(rungs.buckets, 0) == if rungs.class(0) == 0 { rungs.weight(0) } else { 0 }
+
+  histograms.empties_come_first(rungs.buckets)
 }
 
 proof fn rank_is_between(rungs: Rungs, length: Length, low: Int, high: Int) {

@@ -1,13 +1,16 @@
 // The recurrence that limited_search.stet solves, and the steps that it leads to. The costs here
-// charge for all of a buffer's final capacity.
+// charge for all of a buffer's final capacity, and for growing out of a step, but not for starting.
 //
 // The definitions are opaque, so that other proofs work from the lemmas here.
 
-import ../costs { Costs }
+import ../costs { Costs, start_cost }
 import ../histograms { Bucket, are_buckets, most_weight, total_weight }
 import ../plans { GrowthLimit, is_sequence }
 import ../search { first_above }
-import ../size_classes { Length, class_after, classes_are_spread, is_class }
+import ../size_classes {
+  Length, class_after, class_number, classes_are_few, classes_are_spread, is_class,
+  numbers_are_in_order,
+}
 import ./recurrence { weight_from }
 
 pub spec data Problem { buckets: List<Bucket>, costs: Costs, limit: GrowthLimit }
@@ -37,6 +40,11 @@ pub spec fn Problem.reach(self, step: Length) -> Int {
 // What some buffers cost if they start at a step, given their weight.
 pub spec fn Problem.cost(self, step: Length, weight: Int) -> Int {
   @intercept(step) + step * (@costs.wasted * weight)
+}
+
+// What all the buffers cost if they start at a step, and have to allocate it.
+pub spec fn Problem.cost_if_new(self, step: Length) -> Int {
+  @cost(step, @total()) + start_cost(step, @costs, @total())
 }
 
 pub spec fn Problem.intercept(self, step: Length) -> Int {
@@ -134,7 +142,9 @@ pub proof fn next_wins(problem: Problem, step: Length, other: Length) {
   (next, above, costs) = (problem.next(step), problem.weight_above(step), problem.costs)
   claim is_class(next) and next <= problem.reach(step) and class_after(step) <= problem.reach(step)
   claim problem.intercept(step)
-    == problem.onward(step) + (costs.copied - costs.wasted) * above * step
+    == problem.onward(step)
+      + (costs.copied - costs.wasted) * above * step
+      + costs.allocation * above
   claim if is_class(other) and step < other <= problem.reach(step) {
     problem.beats(next, other, above)
   }
@@ -142,15 +152,26 @@ pub proof fn next_wins(problem: Problem, step: Length, other: Length) {
   best_wins(problem, class_after(step), problem.reach(step), above, other)
 }
 
-// A step that's below the smallest bucket only adds a copy.
+// A step that's below the smallest bucket only adds a copy and an allocation.
 pub proof fn first_wins(problem: Problem, other: Length) {
   require problem.is_valid(), is_class(other), other <= problem.largest()
   claim is_class(problem.first()) and problem.smallest() <= problem.first() <= problem.largest()
-  claim problem.beats(problem.first(), other, problem.total())
+  claim problem.cost_if_new(problem.first()) + Int(problem.first() < other)
+    <= problem.cost_if_new(other)
+  claim if problem.costs.favor_waiting(problem.smallest()) { problem.first() == 0 }
   decreases problem.largest() - other
 
   best_wins(problem, problem.smallest(), problem.largest(), problem.total(), other)
-  if other < problem.smallest() {
+  if problem.costs.favor_waiting(problem.smallest()) {
+    if other > 0 {
+      (costs, above) = (problem.costs, problem.weight_above(0))
+      next_wins(problem, 0, other)
+      prove above < problem.total()
+      prove costs.allocation * above < costs.allocation * problem.total()
+      prove other * (costs.wasted * above) <= other * (costs.wasted * problem.total())
+    }
+  } else if other < problem.smallest() {
+    prove problem.weight_above(other) == problem.total()
     next_wins(problem, other, other)
     first_wins(problem, problem.next(other))
   }
@@ -188,19 +209,26 @@ pub proof fn steps_are_a_sequence(problem: Problem, step: Length) {
   }
 }
 
-// No weight times a price is more than this.
+// No weight times an element's price is more than this.
 pub const most_load = 1 << 59
+
+// The same for an allocation's price.
+const most_for_allocating: i128 = 1 << 69
 
 // Going through every class is allowed, and the classes add up to at most 9 times their span.
 pub proof fn onward_is_bounded(problem: Problem, step: Length) {
   require problem.is_valid(), total_weight(problem.buckets) <= most_weight
   require is_class(step), step < problem.largest()
-  claim 0 <= problem.onward(step) <= 9 * most_load * (problem.largest() - step)
+  claim 0
+    <= problem.onward(step)
+    <= 9 * most_load * (problem.largest() - step) + most_for_allocating * (248 - class_number(step))
   decreases problem.largest() - step
 
   (next, nearest) = (problem.next(step), class_after(step))
   next_wins(problem, step, nearest)
   classes_are_spread(step, nearest)
+  numbers_are_in_order(nearest, step)
+  classes_are_few(nearest)
 
   // The best step costs at least nothing, and at most what the nearest class does.
   step_adds_little(problem, step, next)
@@ -209,13 +237,13 @@ pub proof fn onward_is_bounded(problem: Problem, step: Length) {
   if nearest < problem.largest() { onward_is_bounded(problem, nearest) }
 }
 
-// Each buffer that gets to a step either ends in it or copies it.
+// Each buffer that gets to a step either ends in it, or copies it and allocates again.
 proof fn step_adds_little(problem: Problem, earlier: Length, step: Length) {
   require problem.is_valid(), total_weight(problem.buckets) <= most_weight, earlier <= step
 
   weight = problem.weight_above(earlier)
   onward = if step < problem.largest() { problem.onward(step) } else { 0 }
-  claim 0 <= problem.cost(step, weight) - onward <= most_load * step
+  claim 0 <= problem.cost(step, weight) - onward <= most_load * step + most_for_allocating
 
   (costs, above) =
     (problem.costs, if step < problem.largest() { problem.weight_above(step) } else { 0 })
@@ -223,5 +251,6 @@ proof fn step_adds_little(problem: Problem, earlier: Length, step: Length) {
   if step < problem.largest() { next_wins(problem, step, step) }
   load = costs.wasted * (weight - above) + costs.copied * above
   prove 0 <= load <= 1_000_000 * weight <= most_load
-  prove problem.cost(step, weight) - onward == load * step
+  prove 0 <= costs.allocation * above <= most_for_allocating
+  prove problem.cost(step, weight) - onward == load * step + costs.allocation * above
 }

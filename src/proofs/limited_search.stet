@@ -30,7 +30,8 @@ spec fn choice(classes: [Length], problem: Problem, from: Int) -> Length {
 spec fn reach(classes: [Length], problem: Problem, from: Int) -> Int {
   require 0 <= from < classes.size
 
-  if from == 0 { problem.largest() } else { problem.reach(classes[from - 1]) }
+  if from > 0 { return problem.reach(classes[from - 1]) }
+  if problem.costs.favor_waiting(problem.smallest()) { 0 } else { problem.largest() }
 }
 
 // The number of buckets that don't get that far.
@@ -167,8 +168,12 @@ proof fn larger_step_is_dearer(problem: Problem, best: [Length], plan: Plan, at:
   require best[turn] < plan.steps[turn] <= problem.largest()
 
   (buckets, from) = (problem.buckets, buckets_below(plan.steps, problem, at))
-  claim plan_cost(buckets, plan, problem.costs, from, plan.steps[at])
-    > problem.cost(best[at], weight_from(buckets, from))
+  cost = plan_cost(buckets, plan, problem.costs, from, plan.steps[at])
+  claim if at == 0 {
+    cost + start_cost(plan.steps[0], problem.costs, problem.total()) > problem.cost_if_new(best[0])
+  } else {
+    cost > problem.cost(best[at], weight_from(buckets, from))
+  }
 
   decreases turn - at
 
@@ -192,14 +197,15 @@ pub proof fn limited_steps_are_best(plan: Plan, problem: Problem) {
   claim is_cheapest_within(plan, buckets, costs, limit)
   claim wins_ties_within(plan, buckets, costs, limit)
 
+  weight_is_total(buckets, 0)
   first_wins(problem, problem.largest())
   steps_are_a_sequence(problem, problem.first())
   steps_cost_that(problem, plan, 0)
   used_space_is_constant(buckets, plan, costs, 0, plan.steps[0])
   prove every other: Plan {
     if is_sequence(other.steps, limit) {
-      total_cost(buckets, plan.steps[0], plan, costs)
-        <= total_cost(buckets, other.steps[0], other, costs)
+      total_cost_if_new(buckets, plan.steps[0], plan, costs)
+        <= total_cost_if_new(buckets, other.steps[0], other, costs)
     }
   } by {
     no_sequence_is_cheaper(problem, other, 0, other.steps[0])
@@ -210,8 +216,8 @@ pub proof fn limited_steps_are_best(plan: Plan, problem: Problem) {
   prove every other: Plan {
     every turn in 0..min(plan.steps.size, other.steps.size) {
       if is_sequence(other.steps, limit) and turns_larger(other, plan, turn, buckets) {
-        total_cost(buckets, plan.steps[0], plan, costs)
-          < total_cost(buckets, other.steps[0], other, costs)
+        total_cost_if_new(buckets, plan.steps[0], plan, costs)
+          < total_cost_if_new(buckets, other.steps[0], other, costs)
       }
     }
   } by {

@@ -46,10 +46,12 @@ spec fn Tally.is_within(self, most: Int) -> Bool {
   0 <= @buffers <= most
     and 0 <= @length <= @capacity <= most
     and @length <= @doubling_capacity <= most
-    and 0 <= @copied <= 8 * @capacity
+    and 0 <= @copied <= 9 * @capacity
     and 0 <= @doubling_copied <= @doubling_capacity
     and 0 <= @allocations <= @capacity
     and 0 <= @doubling_allocations <= most_doublings * @buffers
+    and 0 <= @kept <= @buffers
+    and 0 <= @kept_unused <= @kept * Int.max_value()
 }
 
 spec fn Tally.cost_by_doubling(self, costs: Costs) -> Int {
@@ -83,9 +85,12 @@ proof fn site_is_sound(site: QuickSite, settings: Settings) {
   claim recent.is_within(1 << 45)
   claim 0 <= costs.copied * recent.doubling_copied <= 1 << 45
   claim 0 <= costs.wasted * recent.doubling_capacity <= 1 << 45
+  claim 0 <= costs.allocation * recent.doubling_allocations <= 1 << 49
 
   (weight, largest) = (recent.buffers * report_weight, max(site.largest(), 1))
   products_are_small(site.final_weight(), site.largest(), costs, weight, largest)
+  prove costs.allocation * recent.doubling_allocations
+    <= costs.allocation * (most_doublings * recent.buffers)
 }
 
 // Buckets that are within the limit for their largest class fit in a ladder.
@@ -100,10 +105,21 @@ proof fn buckets_are_light(buckets: [Bucket], largest: Length, costs: Costs) {
   less_is_small(weight_limit(largest, costs), largest, costs, total_weight(buckets), largest)
 }
 
+// Four times the cost that a kept buffer has to match.
+spec fn QuickSite.quarters_to_replace(self, settings: Settings) -> Int {
+  (buckets, costs, first) = (@counts().buckets, settings.costs, @ladder.first_step)
+  if costs.allocation == 0 {
+    return 4 * total_by_doubling(buckets, @doubling_start, costs)
+  }
+
+  allocating = @ladder.weight - if first == 0 { weight_of(buckets, 0) } else { 0 }
+  4 * (cost_from(@ladder.rungs, first) + costs.to_start(first) * @ladder.weight)
+    - 3 * costs.allocation * allocating
+}
+
 spec fn QuickSite.starts_cheaply(self, capacity: Length, settings: Settings) -> Bool {
   capacity >= holding(@ladder.rungs.steps(), 1)
-    and cost_from(@ladder.rungs, capacity)
-      <= total_by_doubling(@counts().buckets, @doubling_start, settings.costs)
+    and 4 * cost_from(@ladder.rungs, capacity) <= @quarters_to_replace(settings)
 }
 
 // The shortcuts that `should_keep` takes give the plain form's answer.
@@ -116,18 +132,17 @@ proof fn keeping_is_plain(site: QuickSite, capacity: Length, settings: Settings)
   claim is_right_to_keep(answer, capacity, buckets, settings)
 
   start = class_of(settings.doubling_start)
-  doubling = Plan { steps: [start] }
   ladder_is_sound(site.ladder)
   doubling_is_plain(buckets, start, costs)
   prove every plan: Plan {
     if plan.steps == steps_for(buckets, settings) {
       answer
         == (plan.holding(1) <= capacity <= settings.retention_limit
-          and total_cost(buckets, capacity, plan, costs)
-            <= total_cost(buckets, start, doubling, costs))
+          and is_cheap_to_keep(capacity, buckets, plan, settings))
     }
   } by {
     cost_from_is_plain(site.ladder.rungs, plan, capacity)
+    cost_from_is_plain(site.ladder.rungs, plan, first)
     plan_keeps_the_rules(plan, buckets, settings)
   }
 }

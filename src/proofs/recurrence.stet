@@ -69,6 +69,13 @@ pub spec fn choice(buckets: [Bucket], costs: Costs, from: Int) -> Int {
   best_step(buckets, costs, from, costs.wasted * weight_from(buckets, from))
 }
 
+// What they cost if they start there. That's their least cost, unless the step is a wait at 0.
+pub spec fn choice_cost(buckets: [Bucket], costs: Costs, from: Int) -> Int {
+  require 0 <= from < buckets.size
+
+  step_cost(buckets, costs, choice(buckets, costs, from), costs.wasted * weight_from(buckets, from))
+}
+
 // The steps that the choices lead through.
 pub spec fn steps_from(buckets: [Bucket], costs: Costs, from: Int) -> [Length] {
   decreases max(buckets.size - from, 0)
@@ -122,7 +129,7 @@ pub proof fn least_cost_is_bounded(buckets: [Bucket], costs: Costs, from: Int) {
   decreases buckets.size - from
 
   best_step_wins(buckets, costs, from, buckets.size - 1, load)
-  step = choice(buckets, costs, from)
+  step = best_step(buckets, costs, from, load)
   class = buckets[step].class
   above = weight_from(buckets, step + 1)
   if step + 1 < buckets.size {

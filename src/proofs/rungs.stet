@@ -40,6 +40,10 @@ pub spec fn Rungs.class(self, at: Int) -> Length {
 
 pub spec fn Rungs.largest(self) -> Length { @class(@count() - 1) }
 
+// Whether the first step is 0 to spare the empty buffers an allocation, whatever the costs here
+// say.
+pub spec fn Rungs.waits(self) -> Bool { @costs.favor_waiting(@class(0)) and @class(1) > 0 }
+
 pub spec fn Rungs.weight(self, at: Int) -> Int {
   opaque
 
@@ -65,7 +69,7 @@ pub spec fn Rungs.least(self, from: Int) -> Int {
   recurrence.least_cost(@buckets, @costs, from)
 }
 
-// The step that has that cost.
+// The step that has that cost, unless it's the first and the rungs wait.
 pub spec fn Rungs.choice(self, from: Int) -> Int {
   opaque
 
@@ -124,10 +128,13 @@ pub proof fn products_are_small(total: Int, largest: Int, costs: Costs, weight: 
   require is_small(total, largest, costs), 0 <= weight <= total, 0 <= class <= max(largest, 1)
   claim 0 <= weight * class <= cost_limit
   claim 0 <= costs.copied * weight * class and 0 <= costs.wasted * weight * class
-  claim costs.copied * weight * class + costs.wasted * weight * class <= cost_limit
+  claim costs.copied * weight * class + costs.wasted * weight * class + costs.allocation * weight
+    <= cost_limit
+  claim costs.allocation * weight >= 0
   claim is_small(weight, min(class, largest), costs)
 
   prove 0 <= weight * class <= total * max(largest, 1)
+  prove 0 <= costs.allocation * weight <= costs.allocation * total
 }
 
 // The same for a rung's class, and for a class of 1.
@@ -139,6 +146,7 @@ pub proof fn rung_is_small(rungs: Rungs, at: Int, weight: Int) {
   claim 0 <= costs.copied * weight <= cost_limit and 0 <= costs.wasted * weight <= cost_limit
   claim 0 <= costs.copied * weight * class <= cost_limit
   claim 0 <= costs.wasted * weight * class <= cost_limit
+  claim 0 <= costs.allocation * weight <= cost_limit - costs.copied * weight * class
 
   products_are_small(rungs.total(), rungs.largest(), costs, weight, class)
 }
@@ -156,13 +164,15 @@ pub proof fn weights_add_up(rungs: Rungs, at: Int) {
   claim if at >= rungs.buckets.size { rungs.weight_from(at) == 0 and rungs.least(at) == 0 }
 }
 
-// The buffers that outgrow a rung copy it, and don't end in it.
+// The buffers that outgrow a rung copy it, allocate again, and don't end in it.
 pub proof fn intercept_is(rungs: Rungs, at: Int) {
   require rungs.fit(), 0 <= at < rungs.count()
 
   (costs, above) = (rungs.costs, rungs.weight_from(at + 1))
   claim rungs.intercept(at)
-    == rungs.least(at + 1) + (costs.copied - costs.wasted) * above * rungs.class(at)
+    == rungs.least(at + 1)
+      + (costs.copied - costs.wasted) * above * rungs.class(at)
+      + costs.allocation * above
   claim 0 <= rungs.least(at + 1) <= cost_limit and 0 <= rungs.intercept(at) <= 2 * cost_limit
 
   rung_is_small(rungs, at, above)
@@ -186,8 +196,13 @@ pub proof fn choice_is_a_rung(rungs: Rungs, from: Int) {
   claim rungs.choice(from) + 1 < rungs.buckets.size or rungs.choice(from) + 1 == rungs.count()
 }
 
+pub proof fn waiting_comes_first(rungs: Rungs) {
+  require rungs.fit(), rungs.waits()
+  claim rungs.choice(0) == 0
+}
+
 pub proof fn choice_wins(rungs: Rungs, from: Int, other: Int) {
-  require rungs.fit(), 0 <= from <= other < rungs.count()
+  require rungs.fit(), 0 <= from <= other < rungs.count(), from > 0 or not rungs.waits()
 
   (step, weight) = (rungs.choice(from), rungs.weight_from(from))
   claim from <= step < rungs.count() and rungs.cost(step, weight) == rungs.least(from)
@@ -202,7 +217,7 @@ pub proof fn choice_wins(rungs: Rungs, from: Int, other: Int) {
   }
 }
 
-proof fn cost_is_of_bucket(rungs: Rungs, at: Int, weight: Int) {
+pub proof fn cost_is_of_bucket(rungs: Rungs, at: Int, weight: Int) {
   require 0 <= at, rungs.buckets.size > 0
 
   (buckets, costs) = (rungs.buckets, rungs.costs)
@@ -224,7 +239,9 @@ pub proof fn choices_rise(rungs: Rungs, low: Int, high: Int) {
   claim rungs.choice(low) <= rungs.choice(high)
 
   (first, later) = (rungs.choice(low), rungs.choice(high))
-  if later < first {
+  if low == 0 and rungs.waits() {
+    waiting_comes_first(rungs)
+  } else if later < first {
     choice_wins(rungs, low, later)
     choice_wins(rungs, high, first)
     weight_favors_lower(rungs, later, first, rungs.weight_from(high), rungs.weight_from(low))

@@ -31,6 +31,7 @@ pub spec fn plan_cost(
   buckets[from].weight * (
     costs.copied * plan.copies(capacity, class)
       + costs.wasted * plan.final_capacity(capacity, class)
+      + costs.allocation * plan.growths(capacity, class)
   ) + plan_cost(buckets, plan, costs, from + 1, capacity)
 }
 
@@ -70,7 +71,7 @@ pub proof fn some_fit(
   if from < to { some_fit(buckets, plan, costs, from + 1, to, capacity) }
 }
 
-// The others copy it, and go on to the plan's next capacity.
+// The others copy it, and allocate the plan's next capacity.
 pub proof fn the_rest_grow(
   buckets: [Bucket],
   plan: Plan,
@@ -83,6 +84,7 @@ pub proof fn the_rest_grow(
   claim plan_cost(buckets, plan, costs, from, capacity)
     == plan_cost(buckets, plan, costs, from, plan.holding(capacity + 1))
       + costs.copied * capacity * weight_from(buckets, from)
+      + costs.allocation * weight_from(buckets, from)
   decreases buckets.size - from
 
   if from < buckets.size { the_rest_grow(buckets, plan, costs, from + 1, capacity) }
@@ -135,6 +137,36 @@ proof fn no_plan_is_cheaper(
   }
 }
 
+// What new buffers cost by the recurrence's steps.
+spec fn cost_of_choices(buckets: [Bucket], costs: Costs) -> Int {
+  require buckets.size > 0
+
+  first = buckets[choice(buckets, costs, 0)].class
+  choice_cost(buckets, costs, 0) + start_cost(first, costs, weight_from(buckets, 0))
+}
+
+// Any start but 0 costs the same. A start of 0 only puts that off, except for empty buffers.
+proof fn no_start_is_cheaper(buckets: [Bucket], plan: Plan, costs: Costs, start: Length) {
+  require are_buckets(buckets), buckets.size > 0
+
+  (weight, is_waiting) = (weight_from(buckets, 0), costs.favor_waiting(buckets[0].class))
+  claim plan_cost(buckets, plan, costs, 0, start) + start_cost(start, costs, weight)
+    >= cost_of_choices(buckets, costs) + Int(is_waiting and start > 0)
+
+  best_step_wins(buckets, costs, 0, 0, costs.wasted * weight)
+  if is_waiting {
+    some_fit(buckets, plan, costs, 0, 1, start)
+    if start == 0 { the_rest_grow(buckets, plan, costs, 1, 0) }
+    no_plan_is_cheaper(buckets, plan, costs, 1, if start == 0 { plan.holding(1) } else { start })
+    prove costs.allocation * weight > costs.allocation * weight_from(buckets, 1)
+  } else if start == 0 and buckets[0].class > 0 {
+    the_rest_grow(buckets, plan, costs, 0, 0)
+    no_plan_is_cheaper(buckets, plan, costs, 0, plan.holding(1))
+  } else {
+    no_plan_is_cheaper(buckets, plan, costs, 0, start)
+  }
+}
+
 pub proof fn choices_cost_the_least(
   buckets: [Bucket],
   plan: Plan,
@@ -146,17 +178,24 @@ pub proof fn choices_cost_the_least(
   require plan.steps == passed + steps_from(buckets, costs, from)
   require every step in passed { step < buckets[from].class }
   claim plan_cost(buckets, plan, costs, from, buckets[choice(buckets, costs, from)].class)
-    == least_cost(buckets, costs, from)
+    == choice_cost(buckets, costs, from)
   decreases buckets.size - from
 
   step = choice(buckets, costs, from)
   class = buckets[step].class
-  best_step_wins(buckets, costs, from, step, costs.wasted * weight_from(buckets, from))
   some_fit(buckets, plan, costs, from, step + 1, class)
   if step + 1 < buckets.size {
+    choice_is_least(buckets, costs, step + 1)
     the_rest_grow(buckets, plan, costs, step + 1, class)
     choices_cost_the_least(buckets, plan, costs, passed + [class], step + 1)
   }
+}
+
+proof fn choice_is_least(buckets: [Bucket], costs: Costs, from: Int) {
+  require 0 <= from < buckets.size, not costs.favor_waiting(buckets[from].class)
+  claim choice_cost(buckets, costs, from) == least_cost(buckets, costs, from)
+
+  best_step_wins(buckets, costs, from, from, costs.wasted * weight_from(buckets, from))
 }
 
 // What a plan costs once its buffers are at its step `at`, if that's the class of bucket `step`.
@@ -189,6 +228,7 @@ proof fn larger_capacity_is_dearer(
 ) {
   require are_buckets(buckets), 0 <= from < buckets.size, is_in_range(capacity, buckets)
   require capacity > buckets[choice(buckets, costs, from)].class
+  require not costs.favor_waiting(buckets[from].class)
   claim plan_cost(buckets, plan, costs, from, capacity) > least_cost(buckets, costs, from)
 
   above = first_above(buckets, from, capacity)
@@ -200,7 +240,8 @@ proof fn larger_capacity_is_dearer(
     the_rest_grow(buckets, plan, costs, above, capacity)
     no_plan_is_cheaper(buckets, plan, costs, above, plan.holding(capacity + 1))
 
-    // If both prices are 0, the best step is the last. Otherwise any spare capacity has a cost.
+    // If copies and waste are free, the best step is the last. Otherwise any spare capacity has a
+    // cost.
     best_step_wins(buckets, costs, from, buckets.size - 1, costs.wasted * weight)
     least_cost_is_bounded(buckets, costs, from)
     prove 0 < weight_above < weight
@@ -224,32 +265,36 @@ proof fn larger_step_is_dearer(
   require every i in at..turn { plan.steps[i] == steps_from(buckets, costs, from)[i - at] }
   require is_in_range(plan.steps[turn], buckets)
   require plan.steps[turn] > steps_from(buckets, costs, from)[turn - at]
+  require at < turn or not costs.favor_waiting(buckets[from].class)
   claim plan.steps[at] >= buckets[from].class
-  claim plan_cost(buckets, plan, costs, from, plan.steps[at]) > least_cost(buckets, costs, from)
+  claim plan_cost(buckets, plan, costs, from, plan.steps[at]) > choice_cost(buckets, costs, from)
   decreases turn - at
 
   if at < turn {
     step = choice(buckets, costs, from)
-    best_step_wins(buckets, costs, from, step, costs.wasted * weight_from(buckets, from))
+    choice_is_least(buckets, costs, step + 1)
     step_is_taken(buckets, plan, costs, at, from, step)
     larger_step_is_dearer(buckets, plan, costs, step + 1, at + 1, turn)
   } else {
+    choice_is_least(buckets, costs, from)
     larger_capacity_is_dearer(buckets, plan, costs, from, plan.steps[turn])
   }
 }
 
 proof fn choices_are_cheapest(buckets: [Bucket], plan: Plan, costs: Costs) {
-  require in_order(buckets), buckets.size > 0, plan.steps == steps_from(buckets, costs, 0)
+  require are_buckets(buckets), buckets.size > 0, plan.steps == steps_from(buckets, costs, 0)
   claim is_cheapest(plan, buckets, costs)
 
+  weight_is_total(buckets, 0)
   choices_cost_the_least(buckets, plan, costs, [], 0)
   used_space_is_constant(buckets, plan, costs, 0, plan.steps[0])
   prove every other: Plan {
     every start: Length {
-      total_cost(buckets, plan.steps[0], plan, costs) <= total_cost(buckets, start, other, costs)
+      total_cost_if_new(buckets, plan.steps[0], plan, costs)
+        <= total_cost_if_new(buckets, start, other, costs)
     }
   } by {
-    no_plan_is_cheaper(buckets, other, costs, 0, start)
+    no_start_is_cheaper(buckets, other, costs, start)
     used_space_is_constant(buckets, other, costs, 0, start)
   }
 }
@@ -258,17 +303,23 @@ proof fn choices_win_ties(buckets: [Bucket], plan: Plan, costs: Costs) {
   require are_buckets(buckets), buckets.size > 0, plan.steps == steps_from(buckets, costs, 0)
   claim wins_ties(plan, buckets, costs)
 
+  weight_is_total(buckets, 0)
   choices_cost_the_least(buckets, plan, costs, [], 0)
   used_space_is_constant(buckets, plan, costs, 0, plan.steps[0])
   prove every other: Plan {
     every turn in 0..min(plan.steps.size, other.steps.size) {
       if turns_larger(other, plan, turn, buckets) {
-        total_cost(buckets, plan.steps[0], plan, costs)
-          < total_cost(buckets, other.steps[0], other, costs)
+        total_cost_if_new(buckets, plan.steps[0], plan, costs)
+          < total_cost_if_new(buckets, other.steps[0], other, costs)
       }
     }
   } by {
-    larger_step_is_dearer(buckets, other, costs, 0, 0, turn)
+    if turn == 0 and costs.favor_waiting(buckets[0].class) {
+      no_start_is_cheaper(buckets, other, costs, other.steps[0])
+    } else {
+      larger_step_is_dearer(buckets, other, costs, 0, 0, turn)
+    }
+
     used_space_is_constant(buckets, other, costs, 0, other.steps[0])
   }
 }

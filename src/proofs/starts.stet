@@ -8,7 +8,7 @@ import ../search {
 }
 import ../size_classes { Length }
 import ./recurrence { choice, steps_from }
-import ./rungs { Rungs, choice_wins }
+import ./rungs { Rungs, cost_is_of_bucket }
 
 // The first step from `at` on that holds a capacity, or else the last step.
 pub spec fn joining_step(rungs: Rungs, at: Int, capacity: Int) -> Int {
@@ -27,6 +27,7 @@ pub spec fn cost_of_start(rungs: Rungs, capacity: Int, above: Int) -> Int {
   if rungs.class(at) < capacity { return capacity * (costs.wasted * rungs.total()) }
   outgrown = rungs.weight_from(above)
   capacity * (costs.wasted * (rungs.total() - outgrown) + costs.copied * outgrown)
+    + costs.allocation * outgrown
     + rungs.cost(at, outgrown)
 }
 
@@ -75,7 +76,7 @@ proof fn plan_is_joined(rungs: Rungs, plan: Plan, passed: [Length], from: Int, c
   if buckets[step].class < capacity and step + 1 < buckets.size {
     plan_is_joined(rungs, plan, passed + [buckets[step].class], step + 1, capacity)
   } else {
-    choice_wins(rungs, from, from)
+    cost_is_of_bucket(rungs, rung, rungs.weight_from(from))
     choices_cost_the_least(buckets, plan, costs, passed, from)
     some_fit(buckets, plan, costs, from, step + 1, class)
   }
