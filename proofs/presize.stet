@@ -38,12 +38,10 @@ proof fn advice_is_best(predictor: Predictor, site: Str, plan: Plan) {
   } by {
     // Doubling keeps to any limit, but only stays on the size classes if it starts at one.
     class = class_below(start)
-    prove is_sequence([class], limit)
     prove total_cost_if_new(buckets, first, plan, prices)
       <= total_cost_if_new(buckets, class, Plan { steps: [class] }, prices)
     costs_are_of_plans(predictor, site, plan, first, class)
     prove predictor.cost_if_new(site) <= predictor.cost_by_doubling(site, class)
-    prove is_class(1) and (class == 0) == (start == 0)
     prove every bucket in buckets {
       bucket.weight * fill_by_doubling(prices, class, bucket.class)
         <= bucket.weight * fill_by_doubling(prices, start, bucket.class)
@@ -81,8 +79,6 @@ proof fn keeping_is_by_cost(predictor: Predictor, site: Str, capacity: Length) {
 
   claim predictor.weight_that_allocates(site) >= 0
 
-  sequence_keeps_the_rules(predictor, site)
-  histograms.empties_come_first(buckets)
   keeping_is_by_plan(predictor, site, Plan { steps: predictor.steps(site) }, capacity)
 }
 
@@ -112,7 +108,6 @@ proof fn one_report_one_answer(predictor: Predictor, earlier: Counts, site: Str,
     }
   } by {
     sequence_keeps_the_rules(predictor, site)
-    sequence_keeps_the_rules(other, site)
     histograms.same_weights_same_buckets(predictor.counts(site).buckets, other.counts(site).buckets)
     same_counts_same_advice(predictor, other, site)
   }

@@ -76,7 +76,6 @@ pub fn Histogram.weight_of_empties(self) -> Int {
   claim result == weight_of(@buckets, 0)
   claim never panics
 
-  proof empties_come_first(@buckets)
   if @buckets.first() is some(smallest) and smallest.class == 0 { smallest.weight } else { 0 }
 }
 
@@ -194,8 +193,6 @@ pub proof fn empties_come_first(buckets: [Bucket]) {
   claim weight_of(buckets, 0)
     == if buckets.size > 0 and buckets[0].class == 0 { buckets[0].weight } else { 0 }
   claim 0 <= weight_of(buckets, 0) <= total_weight(buckets)
-
-  if buckets.size > 0 { prove weight_of(buckets[1..], 0) == 0 }
 }
 
 // The weights say all that there is to say about some buckets.
@@ -205,20 +202,11 @@ pub proof fn same_weights_same_buckets(buckets: [Bucket], others: [Bucket]) {
   claim buckets == others
   decreases buckets.size
 
-  if buckets.last() is some(last) {
-    largest_is_last(buckets, last.class)
-    largest_is_last(others, last.class)
-  }
+  if buckets.last() is some(last) { largest_is_last(buckets, last.class) }
 
   if others.last() is some(last) {
     largest_is_last(buckets, last.class)
-    largest_is_last(others, last.class)
     (rest, other_rest) = (buckets[..buckets.size - 1], others[..others.size - 1])
-    prove buckets.last() == last
-    prove buckets == rest + [last] and others == other_rest + [last]
-    prove every class: Length { weight_of(rest, class) == weight_of(other_rest, class) } by {
-      prove weight_of(buckets, class) == weight_of(others, class)
-    }
 
     same_weights_same_buckets(rest, other_rest)
   }

@@ -335,7 +335,6 @@ pub inline fn Ladder.cost_if_new(self, costs: Costs) -> Int {
   claim 0 <= result <= 4 * cost_limit
   claim never panics
 
-  proof plan_starts_at_first(self)
   proof rung_is_small(@rungs, @first, @weight)
   @cost_at(@first, @weight, costs) + costs.to_start(@first_step) * @weight
 }

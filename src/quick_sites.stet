@@ -346,7 +346,6 @@ inline fn QuickSite.cost_of_replacing(self, settings: Settings) -> i128 {
   claim never panics
 
   proof ladder_is_sound(@ladder)
-  proof histograms.empties_come_first(@counts().buckets)
   costs = settings.costs
   if costs.allocation == 0 { return @cost_by_doubling(settings) }
   unallocated = if @ladder.first_step == 0 { @ladder.weight_of_empties() } else { 0 }

@@ -227,7 +227,6 @@ pub fn Site.should_keep(self, capacity: Length) -> Bool {
 fn Site.cost_of_replacing(self) -> i128 {
   costs = @settings.costs
   if costs.allocation == 0 { return @cost_if_new(@doubling) }
-  proof histograms.empties_come_first(@histogram.buckets)
   unallocated = if @plan.first() == 0 { @histogram.weight_of_empties() } else { 0 }
   @cost_if_new(@plan) - costs.shared_part(@histogram.weight() - unallocated)
 }

@@ -166,12 +166,10 @@ pub proof fn first_wins(problem: Problem, other: Length) {
     if other > 0 {
       (costs, above) = (problem.costs, problem.weight_above(0))
       next_wins(problem, 0, other)
-      prove above < problem.total()
       prove costs.allocation * above < costs.allocation * problem.total()
       prove other * (costs.wasted * above) <= other * (costs.wasted * problem.total())
     }
   } else if other < problem.smallest() {
-    prove problem.weight_above(other) == problem.total()
     next_wins(problem, other, other)
     first_wins(problem, problem.next(other))
   }

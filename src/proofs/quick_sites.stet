@@ -89,8 +89,6 @@ proof fn site_is_sound(site: QuickSite, settings: Settings) {
 
   (weight, largest) = (recent.buffers * report_weight, max(site.largest(), 1))
   products_are_small(site.final_weight(), site.largest(), costs, weight, largest)
-  prove costs.allocation * recent.doubling_allocations
-    <= costs.allocation * (most_doublings * recent.buffers)
 }
 
 // Buckets that are within the limit for their largest class fit in a ladder.

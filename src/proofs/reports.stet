@@ -112,8 +112,6 @@ pub proof fn first_stays(
   require at <= first, rungs.total() <= until
   claim is_steady(rungs, floor, first, until)
 
-  prove rungs.waits() == earlier.waits()
-
   if floor == 0 and rungs.waits() { return }
   weight_gains(rungs, earlier, at, 0)
   solution_gains(rungs, earlier, at, first)

@@ -134,7 +134,6 @@ pub proof fn products_are_small(total: Int, largest: Int, costs: Costs, weight: 
   claim is_small(weight, min(class, largest), costs)
 
   prove 0 <= weight * class <= total * max(largest, 1)
-  prove 0 <= costs.allocation * weight <= costs.allocation * total
 }
 
 // The same for a rung's class, and for a class of 1.
@@ -240,6 +239,7 @@ pub proof fn choices_rise(rungs: Rungs, low: Int, high: Int) {
 
   (first, later) = (rungs.choice(low), rungs.choice(high))
   if low == 0 and rungs.waits() {
+    // A wait is the lowest step of all.
     waiting_comes_first(rungs)
   } else if later < first {
     choice_wins(rungs, low, later)

@@ -158,7 +158,6 @@ proof fn no_start_is_cheaper(buckets: [Bucket], plan: Plan, costs: Costs, start:
     some_fit(buckets, plan, costs, 0, 1, start)
     if start == 0 { the_rest_grow(buckets, plan, costs, 1, 0) }
     no_plan_is_cheaper(buckets, plan, costs, 1, if start == 0 { plan.holding(1) } else { start })
-    prove costs.allocation * weight > costs.allocation * weight_from(buckets, 1)
   } else if start == 0 and buckets[0].class > 0 {
     the_rest_grow(buckets, plan, costs, 0, 0)
     no_plan_is_cheaper(buckets, plan, costs, 0, plan.holding(1))
@@ -276,7 +275,6 @@ proof fn larger_step_is_dearer(
     step_is_taken(buckets, plan, costs, at, from, step)
     larger_step_is_dearer(buckets, plan, costs, step + 1, at + 1, turn)
   } else {
-    choice_is_least(buckets, costs, from)
     larger_capacity_is_dearer(buckets, plan, costs, from, plan.steps[turn])
   }
 }
