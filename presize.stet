@@ -102,6 +102,7 @@ pub fn Predictor.record_kept(edit self, site: Str, length: Length, started_with:
   proof one_report_one_answer(self, (old self).counts(site), site, length)
 }
 
+// If the buffer wasn't new, `kept` is the capacity that it started with.
 inline fn Predictor.report(edit self, site: Str, length: Length, kept: Length?) {
   claim @counts(site).follow((old self).counts(site), length, @settings().half_life)
   claim are_buckets(@counts(site).buckets)

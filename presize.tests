@@ -1,3 +1,4 @@
+import random
 import sim
 import tasks
 
@@ -382,6 +383,36 @@ test "a kept buffer with no capacity allocates nothing until its first element" 
   expect predictor.savings("row").recommended == Usage {}
   predictor.record_kept("row", 1, started_with: 0)
   expect predictor.savings("row").recommended == Usage { allocations: 1, cost: 500 }
+}
+
+// Returns what some jobs really cost at a price of 500, if `adviser` says which buffers to keep.
+fn cost_of_keeping(lengths: [Length], take adviser: Predictor) -> i128 {
+  var predictor = with_price(500), spare: Length = 0
+  for length in lengths {
+    var capacity = if spare > 0 { spare } else { predictor.initial_capacity("site") }
+    while capacity < length { capacity = predictor.next_capacity("site", capacity + 1) }
+    if spare > 0 {
+      predictor.record_kept("site", length, spare)
+    } else {
+      predictor.record("site", length)
+    }
+
+    adviser.record("site", length)
+    spare = if adviser.should_keep("site", capacity) { capacity } else { 0 }
+  }
+
+  predictor.savings("site").recommended.cost
+}
+
+test "keeping pays once allocations have a price, and the savings show when it doesn't" {
+  var rng = random.new(1)
+  lengths = List.filled_by(
+    5000,
+    _ => Length((1100.0 * (0.3 * rng.normal()).exp()).to_int_clamped(0, 100_000)),
+  )
+  never_keeping = cost_of_keeping(lengths, Predictor.new(Settings { ..usual, retention_limit: 0 }))
+  expect cost_of_keeping(lengths, with_price(500)) < never_keeping
+  expect cost_of_keeping(lengths, Predictor.new(usual)) > never_keeping
 }
 
 test "advice that turned out badly is reported as a loss" {
