@@ -7,14 +7,34 @@ Add it to your project with `stet add PATH/TO/THIS/FOLDER me/presize`. Then:
 import me/presize { Costs, Predictor, Settings }
 
 fn main() {
-  // Copying an element costs twice as much as leaving room for one unused.
-  var predictor = Predictor.new(Settings { costs: Costs { copied: 2, wasted: 1 } })
-  for n in 0..100 { predictor.record("reply", if n % 10 == 9 { 5000 } else { 100 }) }
+  // A copied element costs twice as much as an unused one, and an allocation 500 times as much.
+  costs = Costs { copied: 2, wasted: 1, allocation: 500 }
+  var predictor = Predictor.new(Settings { costs })
 
-  Console.print("start at {predictor.initial_capacity("reply")}")  // 112
-  Console.print("grow to {predictor.next_capacity("reply", 113)}")  // 5120
-  Console.print("keep it: {predictor.should_keep("reply", 5120)}")  // false
-  Console.print("saved {predictor.savings("reply").saved()}")
+  // The capacity of the buffer that was kept from the last job, or 0 if there's none.
+  var kept = 0
+  for n in 0..100 {
+    length = if n % 10 == 9 { 5000 } else { 100 }
+
+    // Start with the kept buffer or a new one, and grow it whenever it's full.
+    var capacity = if kept > 0 { kept } else { predictor.initial_capacity("reply") }
+    while capacity < length { capacity = predictor.next_capacity("reply", capacity + 1) }
+
+    // Report the job, and then ask whether to keep its buffer for the next one.
+    if kept > 0 {
+      predictor.record_kept("reply", length, started_with: kept)
+    } else {
+      predictor.record("reply", length)
+    }
+
+    kept = if predictor.should_keep("reply", capacity) { capacity } else { 0 }
+  }
+
+  savings = predictor.savings("reply")
+  Console.print("steps {predictor.steps("reply")}")  // [112, 5120]
+  Console.print("kept {savings.kept} of {savings.buffers}")  // 90 of 100
+  Console.print("allocations {savings.recommended.allocations}")  // 29
+  Console.print("saved {savings.saved()}")  // 464348
 }
 ```
 
@@ -22,17 +42,18 @@ The package only gives advice, so it suits any kind of buffer. demo/main.stet fo
 
 | Call | What it does |
 |-|-|
-| `record(site, length)` | Reports the length that a finished buffer reached. |
+| `record(site, length)` | Reports the length that a new buffer reached. |
+| `record_kept(site, length, started_with)` | The same for a kept buffer, with the capacity that it had before the job. That can be any capacity, whether or not keeping it was advised. Only the savings differ from `record`. |
 | `initial_capacity(site)` | The capacity for a new buffer. It can be 0, if some of the site's buffers stay empty. |
 | `next_capacity(site, needed)` | The capacity to grow to, when a buffer can't hold `needed` elements in all. |
 | `should_keep(site, capacity)` | Whether to clear a used buffer and keep it for the site's next job. |
-| `savings(site)` | An estimate of what the advice and plain doubling have each copied, wasted and cost so far, with `saved()` and `fraction()`. Its `expected_per_buffer` is what today's advice saves on the histogram. |
+| `savings(site)` | An estimate of what the advice and plain doubling have each `copied`, `wasted` and `cost` so far, and their `allocations`, with `saved()` and `fraction()`. It counts the site's `buffers`, and how many were `kept`. Its `expected_per_buffer` is what today's advice saves on the histogram, for new buffers. |
 | `steps(site)` | The recommended sequence of capacities. |
 | `site_names()`, `forget(site)` | Lists the sites, or drops one. A site is kept until it's dropped, so name sites in your code, and not from input. |
 
 | Setting | Default | What it is |
 |-|-|-|
-| `costs` | | The relative prices of a `copied` element and a `wasted` one, each from 0 to a million. |
+| `costs` | | The relative prices of a `copied` element and a `wasted` one, each from 0 to a million, and of an `allocation`, from 0 to a billion. That one is 0 if it's left out. |
 | `half_life` | 256 | The number of reports after which older ones count half as much, from 1 to a billion. |
 | `doubling_start` | 8 | Where plain doubling starts, rounded up to a size class. A site with no reports doubles from here. |
 | `retention_limit` | 65,536 | The largest capacity that can be worth keeping. |
@@ -40,28 +61,38 @@ The package only gives advice, so it suits any kind of buffer. demo/main.stet fo
 
 Lengths and capacities count elements, from 0 to the largest Int. A number outside its range panics, so test one from outside first, as in `presize.Length.of(n)`. A Predictor is a plain value, so give each task its own, or put it in a shared type.
 
+## Choosing the prices
+Only the ratios matter, so take `wasted` as the unit, and say how many unused elements you'd put up with to avoid each of the others.
+
+- **`wasted`** is for room for one element that's still unused when a job ends. Make it 1, or 10 or 100 if you need finer ratios.
+- **`copied`** is for moving one element when a buffer grows. Start at twice `wasted`. Raise it if time matters more than memory or elements are slow to move, and lower it if memory is tight.
+- **`allocation`** is for one call to the allocator and the later free, whatever the size. Time that, divide by the time to copy one element, and multiply by `copied`. If it takes 25 ns and a byte is copied in 0.1 ns, that's 250 copies, or 500 at `copied: 2`. Larger elements make it smaller.
+
+A dearer allocation gives fewer, larger steps, and lets a kept buffer be larger. At a site whose buffers all end at 1,024, the example's prices keep buffers of up to 1,149. **Set it if you keep buffers.** At 0, keeping is only compared with doubling, so that site keeps up to 3,056, which costs more than never keeping.
+
 ## How it decides
-- **Cost.** A buffer is filled one element at a time. Each time it outgrows a capacity, that many elements are copied. The capacity that's unused at the end is wasted. An allocation itself costs nothing. A buffer that's written in large pieces skips some of those copies, and doubling can then be much cheaper than the advice.
+- **Cost.** A buffer is filled one element at a time. Each time it outgrows a capacity, that many elements are copied. The capacity that's unused at the end is wasted. A new buffer makes an allocation for its initial capacity, unless that's 0, and any buffer makes one each time it grows. Doubling pays for its allocations too. A buffer that's written in large pieces skips some of those copies, and doubling can then be much cheaper than the advice.
 - **Size classes.** Each length up to 8 is a class, and then there are four to each doubling: 10, 12, 14, 16, 20, 24 and so on, up to the largest Int. The histogram counts a length as the smallest class that holds it, which is at most a quarter larger.
 - **Fading.** A report weighs 256. After every `half_life` reports at a site, the next one first halves the weights, rounding down. So a report on its own is gone within nine half-lives. Time plays no part.
 - **Steps.** Each report makes the site's sequence the cheapest one for its histogram that keeps to `growth_limit` and ends at the histogram's largest class. Any size class can be a step, the first included, even if no buffer ended in it. Beyond the last step it doubles.
-- **The limit.** Each step is at most `growth_limit` times the one before. So after a thousand buffers of 100 elements and one of a billion, at the prices above, a buffer that needs 113 grows to 4,096. A first allocation isn't limited: that's the first step, or the second if the first is 0. It can be as large as the histogram's largest class, as when a site's only report was huge, its other buffers all stayed empty, or waste is free.
-- **Keeping.** A used buffer is worth keeping if it's within `retention_limit`, it's at least as large as a new buffer's first allocation, and starting from it costs no more on the histogram than plain doubling does.
-- **Savings.** Each report is priced by its exact length, as a new buffer that was filled one element at a time, by the advice given before that report. So the figures don't show what kept buffers or large writes really cost. `saved()` can be negative, if a site's sizes change or a few are far larger than the rest, while `expected_per_buffer` never is.
+- **The limit.** Each step is at most `growth_limit` times the one before. So after a thousand buffers of 100 elements and one of a billion, with copies at 2, waste at 1 and free allocations, a buffer that needs 113 grows to 4,096. A first allocation isn't limited: that's the first step, or the second if the first is 0. It can be as large as the histogram's largest class, as when a site's only report was huge, its other buffers all stayed empty, or waste is free or far cheaper than allocating.
+- **Keeping.** A used buffer is worth keeping if it's within `retention_limit`, it's at least as large as a new buffer's first allocation, and starting from it costs no more on the histogram than a new buffer does. If allocations have a price, that new buffer follows the advice, and its first allocation is charged at exactly a quarter of the price, since it would be kept in its turn. If the first step is 0, only buffers that aren't empty make that allocation. If allocations are free, the new buffer doubles.
+- **Savings.** Each report is priced by its exact length, as a buffer that was filled one element at a time, by the advice given before that report. So the figures don't show what large writes really cost. The advice's buffer is new, unless it was reported by `record_kept`, and then it starts at that capacity with no allocation. Doubling's is always new. `saved()` can be negative, if a site's sizes change or a few are far larger than the rest, while `expected_per_buffer` never is.
 
 ## Speed
-At a busy service with 200 sites, all the calls for one buffer take about 60 ns together (bench/serializers.stet). A site takes about 500 bytes, and 28 more for each size class after its fourth.
+At a busy service with 200 sites, all the calls for one buffer take about 60 to 80 ns together (bench/serializers.stet). That's the same with an allocation price of 500 and most buffers kept. A site takes about 560 bytes, and 28 more for each size class after its fourth.
 
 | Call | Time |
 |-|-|
 | `initial_capacity`, `next_capacity` | 5 to 25 ns |
 | `should_keep` | 5 to 45 ns |
-| `record`, if the buffer fitted in its initial capacity | Usually about 15 ns |
+| `record`, if the buffer fitted in its initial capacity | Usually 15 to 20 ns |
 | `record`, if it had to grow | About 0.1 to 0.5 µs, depending on how widely the site's lengths are spread |
+| `record_kept` | About 4 ns more than `record` for the same length, whatever the capacity |
 
 The advice is always up to date. A site keeps its search between reports, and only redoes the part that a report could change. Names of 8 to 40 bytes are the quickest to look up. Without AVX-512, `record` takes up to about half as long again at a site whose lengths are spread very widely.
 
-That quick form is used while a site's lengths and `doubling_start` are at most 2^31, and the largest of those, its total weight and the sum of the prices multiply to at most 2^51. With the default half-life, lengths up to 16 million fit if the prices add up to 1,000. Any other site takes a plain form until its numbers fit again. It gives the same answers, but plans from scratch in each `record`, which takes up to about 7 µs, and `should_keep` takes up to about 4 µs.
+That quick form is used while a site's lengths and `doubling_start` are at most 2^31, and its costs are at most 2^51. That's the largest of those times the sum of the two element prices, plus the allocation price, all times the site's total weight. With the default half-life, lengths up to 16 million fit if the element prices add up to 1,000, at any allocation price. Any other site takes a plain form until its numbers fit again. It gives the same answers, but plans from scratch in each `record`, which takes up to about 7 µs, and `should_keep` takes up to about 4 µs.
 
 Those times are for sequences of up to about 20 steps. If waste is far dearer than copying, nearly every size class can be a step. Then `next_capacity` and `should_keep` take up to about 0.3 µs in the quick form, and `record` and `should_keep` up to about 20 µs in the plain form. bench/main.stet and bench/unusual.stet measure both forms.
 
@@ -76,19 +107,20 @@ All of that is for sites that the growth limit doesn't touch. While a site's che
 | The same, with a limit of 2^32 to 2^62 in place of 64 | About 40 to 90 µs |
 
 ## What's proved
-These are claims on the public calls in presize.stet. They hold for any settings, names and lengths, whichever form a site is in.
+These are claims on the public calls in presize.stet. They hold for any settings, names and lengths, whichever form a site is in. Their costs include allocations.
 
 - **Growth.** `next_capacity` holds the length requested, up to the largest Int, and never overflows.
 - **The limit.** The steps are rising size classes that keep to `growth_limit`, and end at the histogram's largest class. `next_capacity` is at most `growth_limit` times the length requested, unless it's the site's first allocation.
 - **The histogram.** A site's histogram is exactly what was reported to it. It starts empty, each report adds the same weight to the smallest size class that holds its length, and the weights are halved once in every half-life.
-- **Cost.** `initial_capacity` and `next_capacity` follow the sequence that `steps` returns. For the histogram's buffers taken together, no sequence of size classes that keeps to the limit is cheaper. At any limit, it never costs more than doubling from any start.
+- **Kept reports.** `record_kept` leaves the same histogram, and so the same advice, as `record` does for that length.
+- **Cost.** `initial_capacity` and `next_capacity` follow the sequence that `steps` returns. For the histogram's buffers taken together, each of them new, no sequence of size classes that keeps to the limit is cheaper. At any limit, it never costs more than doubling from any start.
 - **Ties.** If several such sequences end at the largest class and are equally cheap, the advice takes the larger step where they first differ.
 - **No needless limit.** If the sequence that would be best with no limit keeps to it, that's the one recommended, and no sequence of any capacities is cheaper. That's always so at a limit of the largest Int.
 - **Size.** A recommended capacity is less than twice the length requested, or is a size class up to the largest in the site's histogram, or is the starting size of a site whose histogram is empty.
-- **Keeping.** `should_keep` is false for any capacity above the retention limit. Within the limit, it's true for exactly the buffers that "Keeping" above describes.
+- **Keeping.** `should_keep` is false for any capacity above the retention limit. Within the limit, it's true for exactly the buffers that "Keeping" above describes. If allocations have a price, it's never true for a buffer that costs more on the histogram than a new one.
 - **Sites.** Reporting or forgetting one site changes no other site's advice or savings. A forgotten site gives the same advice and savings as it would in a new predictor.
-- **Panics.** `initial_capacity`, `next_capacity`, `should_keep`, `savings`, `steps` and `forget` never panic. `record` only panics if a site's count of reports overflows an Int, or one of its lifetime totals overflows an i128.
-- **Ending.** `record`, `next_capacity`, `should_keep`, `savings` and `steps` always end.
+- **Panics.** `initial_capacity`, `next_capacity`, `should_keep`, `savings`, `steps` and `forget` never panic. `record` and `record_kept` only panic if a site's count of reports or allocations overflows an Int, or one of its other lifetime totals overflows an i128.
+- **Ending.** `record`, `record_kept`, `next_capacity`, `should_keep`, `savings` and `steps` always end.
 
 Where the proofs stop:
 - Costs are for buffers that are filled one element at a time. Buffers that are written in large pieces can cost more than by doubling.
@@ -97,7 +129,7 @@ Where the proofs stop:
 - They assume that memory doesn't run out, and say nothing about speed.
 
 These are only tested:
-- **The figures in `savings`.** They're compared with a slow model (tests/model.tests), between the two forms after every report of generated runs (src/tracked_sites.tests), and with a checksum of 20 million buffers (test/serializers.sh).
+- **The figures in `savings`,** including the counts of allocations and kept buffers, and what a kept buffer is charged. They're compared with a slow model (tests/model.tests), between the two forms after every report of generated runs (src/tracked_sites.tests), and with checksums of 20 million buffers (test/serializers.sh). Those also check that free allocations and ordinary reports give the answers from before there was a price.
 - `site_names`, and that a site is in the quick form whenever its numbers fit and the limit doesn't touch it.
 
 The proofs' lemmas are in src/proofs and proofs/presize.stet. To read a file without them, run `stet doc FILE --code`.
