@@ -68,7 +68,7 @@ Only the ratios matter, so take `wasted` as the unit, and say how many unused el
 - **`copied`** is for moving one element when a buffer grows. Start at twice `wasted`. Raise it if time matters more than memory or elements are slow to move, and lower it if memory is tight.
 - **`allocation`** is for one call to the allocator and the later free, whatever the size. Time that, divide by the time to copy one element, and multiply by `copied`. If it takes 25 ns and a byte is copied in 0.1 ns, that's 250 copies, or 500 at `copied: 2`. Larger elements make it smaller.
 
-A dearer allocation gives fewer, larger steps, and lets a kept buffer be larger. At a site whose buffers all end at 1,024, the example's prices keep buffers of up to 1,149. **Set it if you keep buffers.** At 0, keeping is only compared with doubling, so that site keeps up to 3,056, which costs more than never keeping.
+A dearer allocation gives fewer, larger steps, and lets a kept buffer be larger. At a site whose buffers all end at 1,024, the example's prices keep buffers of up to 1,149. **Set it if you keep buffers.** At 0, keeping is only compared with doubling, so that site keeps one of 3,056 for ever, though a new one would be cheaper.
 
 ## How it decides
 - **Cost.** A buffer is filled one element at a time. Each time it outgrows a capacity, that many elements are copied. The capacity that's unused at the end is wasted. A new buffer makes an allocation for its initial capacity, unless that's 0, and any buffer makes one each time it grows. Doubling pays for its allocations too. A buffer that's written in large pieces skips some of those copies, and doubling can then be much cheaper than the advice.
@@ -92,7 +92,7 @@ At a busy service with 200 sites, all the calls for one buffer take about 60 to 
 
 The advice is always up to date. A site keeps its search between reports, and only redoes the part that a report could change. Names of 8 to 40 bytes are the quickest to look up. Without AVX-512, `record` takes up to about half as long again at a site whose lengths are spread very widely.
 
-That quick form is used while a site's lengths and `doubling_start` are at most 2^31, and its costs are at most 2^51. That's the largest of those times the sum of the two element prices, plus the allocation price, all times the site's total weight. With the default half-life, lengths up to 16 million fit if the element prices add up to 1,000, at any allocation price. Any other site takes a plain form until its numbers fit again. It gives the same answers, but plans from scratch in each `record`, which takes up to about 7 µs, and `should_keep` takes up to about 4 µs.
+That quick form is used while a site's lengths and `doubling_start` are at most 2^31, and its costs are at most 2^51. That's the largest of those times the sum of the two element prices, plus the allocation price, all times the site's total weight. With the default half-life, lengths up to 16 million fit if the element prices add up to 1,000, and an allocation is at most 400 million. Any other site takes a plain form until its numbers fit again. It gives the same answers, but plans from scratch in each `record`, which takes up to about 7 µs, and `should_keep` takes up to about 4 µs.
 
 Those times are for sequences of up to about 20 steps. If waste is far dearer than copying, nearly every size class can be a step. Then `next_capacity` and `should_keep` take up to about 0.3 µs in the quick form, and `record` and `should_keep` up to about 20 µs in the plain form. bench/main.stet and bench/unusual.stet measure both forms.
 
