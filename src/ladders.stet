@@ -365,6 +365,11 @@ pub fn Ladder.cost_by_doubling(self, start: u32, costs: Costs) -> Int {
       prove block.classes[k] == @rungs.class(rung) and block.weights[k] == @rungs.weight(rung)
       (capacity, copied, allocations) = by_doubling(start, block.classes[k])
       cost = costs.copied * copied + costs.wasted * capacity + costs.allocation * allocations
+
+      // Bounding each part by itself keeps the next step quick to prove.
+      prove 0 <= costs.copied * copied <= costs.copied * (2 * largest)
+      prove 0 <= costs.wasted * capacity <= costs.wasted * (2 * largest)
+      prove 0 <= costs.allocation * allocations <= costs.allocation * most_doublings
       prove 0
         <= cost
         <= (costs.copied + costs.wasted) * (2 * largest) + costs.allocation * most_doublings
