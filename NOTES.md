@@ -1,24 +1,29 @@
 # Notes
 
 ## Open questions
-1. The ticket for the allocation price adds a field to `Costs`, `Usage` and `Savings`, and also says that programs must build unchanged. Each new field has a default, so building and reading those records is as it was. But Stet refuses a pattern that leaves out a field, so one such as `Costs { copied, wasted } = costs` now needs a `..`. Is that acceptable? A field can't be added without it.
+1. The ticket for trimming says that a larger buffer "can be" trimmed to the first allocation, but not when it is. It's trimmed if a buffer of that size is worth keeping, and otherwise freed. Rules 3 and 8 require that where the first allocation is above the retention limit, or costs more than a new buffer. It also frees a few that those rules would let you trim, at sites whose first step is 0. Report 0, 0 and 100, at prices of 2, 1 and 500: a buffer of 112 isn't worth keeping, so one of 5,120 is freed too. Should it be trimmed anyway? The two calls would then disagree about a buffer of 112.
 
 ## Rules that must always hold
 1. A recommended capacity always holds the length that I asked for, and never overflows, even for the largest Int.
 2. On what a site has recorded, with buffers filled one element at a time and their allocations counted, no sequence of size classes that keeps to `growth_limit` is cheaper than the recommended one. At any limit, it never costs more than doubling from any start.
-3. I'm never told to keep a buffer that's above the retention limit.
+3. I'm never told to keep a buffer, trimmed or not, at a capacity that's above the retention limit.
 4. I'm never told to allocate more than twice what I asked for, unless that's a size class up to the largest in the site's histogram, or it's the starting size that I chose, rounded up to a size class.
 5. What I report for one site never changes the advice for another.
 6. Old reports fade, so the advice follows a site whose sizes change.
 7. I'm never told to grow to more than `growth_limit` times what I need, unless that's the site's first allocation.
-8. When an allocation has a price, I'm never told to keep a buffer that costs more on the site's histogram than a new one.
+8. When an allocation has a price, I'm never told to keep a buffer, trimmed or not, that costs more on the site's histogram than a new one.
 9. While an allocation's price is 0 and no buffer is reported as kept, allocations are counted, but change no advice and no cost.
+10. The capacity that I'm told to keep a buffer at is never larger than the one that I gave.
+11. A buffer that's worth keeping as it is never gets trimmed or freed.
 
 ## Other rules
 - An allocation's price is a whole number from 0 to a billion, and is 0 by default. Any other value is refused.
 - A new buffer makes an allocation for its initial capacity, unless that's 0, and one each time it grows. A kept buffer only makes one when it grows. Doubling pays for its allocations too.
 - When an allocation has a price, a used buffer is compared with a new one that follows the advice, and otherwise with doubling. That new buffer's first allocation is charged at exactly a quarter of the price. If the first step is 0, only buffers that aren't empty make it.
 - A buffer can be reported as kept from any capacity, from 0 to the largest Int, whether or not keeping it was advised. That only changes the savings: the advice is charged for a buffer that starts at that capacity, and doubling for a new one.
+- A buffer that isn't worth keeping as it is gets trimmed to the site's first allocation, if it's larger than that and a buffer of that size is worth keeping. Otherwise it's freed. It's never trimmed to any other size.
+- Trimming costs nothing, and isn't an allocation. The next job is reported as kept, from the trimmed capacity.
+- If a site's only step is 0, its first allocation is 1, where doubling goes next.
 - The expected saving per buffer is for new buffers, and includes their allocations.
 - `growth_limit` is a whole number from 2 to the largest Int, and is 64 by default. Any other value is refused.
 - Each step is at most `growth_limit` times the one before. A buffer's first allocation isn't limited: that's the first step, or the second if the first is 0.
