@@ -188,6 +188,17 @@ pub fn Predictor.should_keep(self, site: Str, capacity: Length) -> Bool {
   tracked.should_keep(capacity, @blank.settings)
 }
 
+// Returns the capacity to keep a used buffer at, or 0 if it should be freed. A buffer that's worth
+// keeping as it is gets its own capacity. A larger one than the site's first allocation is trimmed
+// to that size, if that makes it worth keeping. Report its next job with `record_kept`.
+pub fn Predictor.capacity_to_keep(self, site: Str, capacity: Length) -> Length {
+  if @should_keep(site, capacity) { return capacity }
+
+  // A first allocation can be above the retention limit, or be wasted on buffers that stay empty.
+  trimmed = @next_capacity(site, 1)
+  if trimmed < capacity and @should_keep(site, trimmed) { trimmed } else { 0 }
+}
+
 // Compares the site's advice with plain doubling, as if each buffer were filled one element at a
 // time. Doubling's buffers are all new, and so are the advice's unless they were reported as kept.
 pub fn Predictor.savings(self, site: Str) -> Savings {

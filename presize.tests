@@ -312,6 +312,83 @@ test "a site with no reports keeps the same at any price" {
   expect with_price(each(0, 1, 500, 1_000_000_000)).kept_range("new") == (8, 65_536)
 }
 
+fn Predictor.capacities_to_keep(self, site: Str, capacities: [Length]) -> List<Length> {
+  capacities.map(capacity => @capacity_to_keep(site, capacity))
+}
+
+test "a buffer that's too large to keep is trimmed to the first allocation" {
+  predictor = after_readme_example(with_price(500))
+  expect predictor.capacities_to_keep("reply", [0, 111, 112, 225]) == [0, 0, 112, 225]
+  expect predictor.capacities_to_keep("reply", [226, 5120, Int.max_value()]) == [112, 112, 112]
+  expect not predictor.should_keep("reply", 226) and not predictor.should_keep("reply", 5120)
+}
+
+test "buffers are trimmed when allocations are free too" {
+  predictor = after_readme_example(Predictor.new(usual))
+  expect predictor.capacities_to_keep("reply", [111, 226, 2068, 2069]) == [0, 226, 2068, 112]
+}
+
+test "a buffer is trimmed to the second step, if the first is 0" {
+  predictor = after_an_empty_buffer(with_price(500))
+  expect predictor.capacities_to_keep("errors", [0, 1, 111, 112, 177, 178])
+    == [0, 0, 0, 112, 177, 112]
+}
+
+test "a site with no reports only trims above the retention limit, and isn't created" {
+  predictor = with_price(500)
+  expect predictor.capacities_to_keep("new", [7, 8, 5000, 65_536, 65_537])
+    == [0, 8, 5000, 65_536, 8]
+  expect predictor.site_names() == []
+}
+
+test "a negative capacity can't be trimmed" {
+  capacity = each(-1, Int.min_value())
+  sim.allow_panics(1)
+  expect tasks.isolated(
+    () => with_price(500).capacity_to_keep("new", capacity)
+  ) fails tasks.StopReport { .. }
+}
+
+test "trimming follows the latest advice" {
+  var predictor = with_price(500)
+  predictor.record_many("reply", 100, 10)
+  expect predictor.capacity_to_keep("reply", 5120) == 112
+  predictor.record_many("reply", 1000, 90)
+  expect predictor.capacities_to_keep("reply", [5120, 112]) == [1024, 0]
+}
+
+test "a buffer is freed, if the first allocation is above the retention limit" {
+  (retention_limit, expected) = each((1024, 1024), (1023, 0), (0, 0))
+  var predictor = with_price(each(0, 500), Settings { ..usual, retention_limit })
+  predictor.record("page", 1024)
+  expect predictor.capacity_to_keep("page", each(1024, 1025, Int.max_value())) == expected
+}
+
+test "a buffer is freed, if it would cost more than a new one even when trimmed" {
+  // Keeping 1,024 would waste 9 * 1,024 to spare one allocation.
+  var predictor = with_price(each(0, 500))
+  predictor.record_many("errors", 0, 9)
+  predictor.record("errors", 1000)
+  expect predictor.steps("errors") == [0, 1024]
+  expect predictor.capacities_to_keep("errors", [1024, 1025, 5120]) == [0, 0, 0]
+}
+
+test "a trimmed buffer has to be worth keeping, as any other of its size does" {
+  // Keeping 112 wastes 2 * 112, which is a quarter of 896.
+  (price, expected) = each((500, 0), (895, 0), (896, 112))
+  var predictor = with_price(price)
+  predictor.record_many("errors", 0, 2)
+  predictor.record("errors", 100)
+  expect predictor.capacity_to_keep("errors", each(112, 5120)) == expected
+}
+
+test "where every buffer stays empty, the first allocation is 1" {
+  (price, expected) = each((0, 1), (500, 0))
+  var predictor = with_price(price)
+  predictor.record("errors", 0)
+  expect predictor.capacity_to_keep("errors", 5120) == expected
+}
+
 test "a site with no reports has saved nothing" {
   report = Predictor.new(even).savings("new")
   expect report.buffers == 0 and report.saved() == 0 and report.expected_per_buffer == 0.0
@@ -385,8 +462,9 @@ test "a kept buffer with no capacity allocates nothing until its first element" 
   expect predictor.savings("row").recommended == Usage { allocations: 1, cost: 500 }
 }
 
-// Returns what some jobs really cost at a price of 500, if `adviser` says which buffers to keep.
-fn cost_of_keeping(lengths: [Length], take adviser: Predictor) -> i128 {
+// Runs some jobs through one pooled buffer, at a price of 500. After each, `keep` is given the
+// job's length and the buffer's capacity, and returns the capacity to keep it at.
+fn pooled_savings(lengths: [Length], keep: fn(Predictor, Length, Length) -> Length) -> Savings {
   var predictor = with_price(500), spare: Length = 0
   for length in lengths {
     var capacity = if spare > 0 { spare } else { predictor.initial_capacity("site") }
@@ -397,22 +475,54 @@ fn cost_of_keeping(lengths: [Length], take adviser: Predictor) -> i128 {
       predictor.record("site", length)
     }
 
-    adviser.record("site", length)
-    spare = if adviser.should_keep("site", capacity) { capacity } else { 0 }
+    spare = keep(predictor, length, capacity)
   }
 
-  predictor.savings("site").recommended.cost
+  predictor.savings("site")
 }
 
-test "keeping pays once allocations have a price, and the savings show when it doesn't" {
+// Returns what they really use, if `adviser` says which buffers to keep and none is trimmed.
+fn usage_of_keeping(lengths: [Length], take adviser: Predictor) -> Usage {
+  report = pooled_savings(lengths, (_, length, capacity) => {
+    adviser.record("site", length)
+    if adviser.should_keep("site", capacity) { capacity } else { 0 }
+  })
+
+  report.recommended
+}
+
+fn savings_of_trimming(lengths: [Length]) -> Savings {
+  pooled_savings(lengths, (predictor, _, capacity) => predictor.capacity_to_keep("site", capacity))
+}
+
+fn lengths_around_1100() -> List<Length> {
   var rng = random.new(1)
-  lengths = List.filled_by(
+  List.filled_by(
     5000,
     _ => Length((1100.0 * (0.3 * rng.normal()).exp()).to_int_clamped(0, 100_000)),
   )
-  never_keeping = cost_of_keeping(lengths, Predictor.new(Settings { ..usual, retention_limit: 0 }))
-  expect cost_of_keeping(lengths, with_price(500)) < never_keeping
-  expect cost_of_keeping(lengths, Predictor.new(usual)) > never_keeping
+}
+
+test "keeping pays once allocations have a price, and the savings show when it doesn't" {
+  lengths = lengths_around_1100()
+  never_keeping = usage_of_keeping(lengths, Predictor.new(Settings { ..usual, retention_limit: 0 }))
+  expect usage_of_keeping(lengths, with_price(500)).cost < never_keeping.cost
+  expect usage_of_keeping(lengths, Predictor.new(usual)).cost > never_keeping.cost
+}
+
+test "one pooled buffer serves every job, if it's trimmed after the large ones" {
+  lengths = List.filled_by(100, n => Length(if n % 10 == 9 { 5000 } else { 100 }))
+  report = savings_of_trimming(lengths)
+  expect report.buffers == 100 and report.kept == 99
+  expect report.recommended.allocations == 20 and report.recommended.cost == 30_872
+  expect report.saved() == 468_848
+}
+
+test "trimming nearly halves the allocations, for lengths around 1,100" {
+  lengths = lengths_around_1100()
+  trimming = savings_of_trimming(lengths).recommended
+  freeing = usage_of_keeping(lengths, with_price(500))
+  expect 100 * trimming.allocations < 60 * freeing.allocations and trimming.cost < freeing.cost
 }
 
 test "advice that turned out badly is reported as a loss" {

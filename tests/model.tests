@@ -168,6 +168,12 @@ fn expect_agreement(settings: Settings, lengths: [Length], probes: [Length], kep
     if class > 0 or predictor.initial_capacity("site") > 0 { quarters -= 3 * price * weight }
   }
 
+  steps = predictor.steps("site")
+  first_allocation = if steps[0] > 0 { steps[0] } else { steps.get(1) else 1 }
+  first_cost = model.cost(:kept(first_allocation), n => predictor.next_capacity("site", n))
+  keeps_first = first_allocation <= settings.retention_limit
+    and if price == 0 { first_cost <= doubling_cost } else { 4 * first_cost <= quarters }
+
   for probe in probes {
     capacity = predictor.next_capacity("site", probe)
     expect capacity >= probe and capacity == size_class(capacity)
@@ -180,6 +186,10 @@ fn expect_agreement(settings: Settings, lengths: [Length], probes: [Length], kep
     is_cheap = if price == 0 { kept_cost <= doubling_cost } else { 4 * kept_cost <= quarters }
     expect predictor.should_keep("site", probe) == (is_allowed and is_cheap)
     expect price == 0 or kept_cost <= cost or not predictor.should_keep("site", probe)
+
+    trimmed = if probe > first_allocation and keeps_first { first_allocation } else { 0 }
+    expect predictor.capacity_to_keep("site", probe)
+      == if is_allowed and is_cheap { probe } else { trimmed }
   }
 }
 
