@@ -1,5 +1,5 @@
 // A program that uses the package. It builds a thousand each of three kinds of message, in buffers
-// that are sized and kept by the predictor's advice, and then prints what that saved.
+// that are sized, trimmed and kept by the predictor's advice, and then prints what that saved.
 
 import presize { Costs, Predictor, Settings }
 import random
@@ -10,6 +10,16 @@ data Buffer { bytes: List<u8> = [], capacity: Int = 0 }
 fn Buffer.grow(edit self, capacity: Int) {
   @bytes.reserve(capacity - @bytes.size)
   @capacity = capacity
+}
+
+// Empties the buffer, and trims it to a capacity. A capacity of 0 frees it.
+fn Buffer.reset(edit self, capacity: Int) {
+  @bytes.clear()
+  if capacity == @capacity { return }
+
+  // A List can't shrink in place, so this stands in for an allocator that can.
+  @bytes.shrink_to_fit()
+  @grow(capacity)
 }
 
 // Builds a message in `buffer`, and leaves it empty for the next one.
@@ -29,11 +39,7 @@ fn build_message(edit predictor: Predictor, site: Str, edit buffer: Buffer, line
     predictor.record_kept(site, buffer.bytes.size, started_with: kept_capacity)
   }
 
-  if predictor.should_keep(site, buffer.capacity) {
-    buffer.bytes.clear()
-  } else {
-    buffer = Buffer {}
-  }
+  buffer.reset(predictor.capacity_to_keep(site, buffer.capacity))
 }
 
 fn main() {

@@ -4,11 +4,11 @@ test "each kind of message gets steps of its own" {
   var stdout = FakeStdout.new()
   with Console = edit stdout { _ = main() }
   expect stdout.out.utf8_lossy().lines() == [
-    "export: steps [640, 4096, 10240], 59% cheaper than doubling",
-    "  686 of 1000 kept, 724 allocations in place of 6491",
+    "export: steps [640, 4096, 10240], 61% cheaper than doubling",
+    "  999 of 1000 kept, 411 allocations in place of 6491",
     "header: steps [96], 98% cheaper than doubling",
     "  999 of 1000 kept, 5 allocations in place of 5000",
-    "reply: steps [160, 8192], 97% cheaper than doubling",
-    "  946 of 1000 kept, 117 allocations in place of 6265",
+    "reply: steps [160, 8192], 98% cheaper than doubling",
+    "  999 of 1000 kept, 64 allocations in place of 6265",
   ]
 }
