@@ -32,7 +32,9 @@ fn time_site(title: Str, settings: Settings, lengths: [Length]) {
 
   next = time_calls("next_capacity", lengths, length => predictor.next_capacity("site", length))
   keep = time_calls("should_keep", lengths, length => Int(predictor.should_keep("site", length)))
-  Console.print("{title}: {record}, {kept}, {next}, {keep}")
+  trim =
+    time_calls("capacity_to_keep", lengths, length => predictor.capacity_to_keep("site", length))
+  Console.print("{title}: {record}, {kept}, {next}, {keep}, {trim}")
 }
 
 fn time_spread(doublings: Int, costs: Costs, growth_limit: GrowthLimit) {
