@@ -192,6 +192,30 @@ pub fn Predictor.should_keep(self, site: Str, capacity: Length) -> Bool {
 // keeping as it is gets its own capacity. A larger one than the site's first allocation is trimmed
 // to that size, if that makes it worth keeping. Report its next job with `record_kept`.
 pub fn Predictor.capacity_to_keep(self, site: Str, capacity: Length) -> Length {
+  spec first = @first_allocation(site)
+
+  claim result <= capacity
+  claim result
+    == if @is_worth_keeping(site, capacity) {
+      capacity
+    } else if capacity > first and @is_worth_keeping(site, first) {
+      first
+    } else {
+      0
+    }
+
+  // Trimming is no way around the retention limit, or the price of keeping.
+  claim result <= @settings().retention_limit
+  claim result == 0 or @should_keep(site, result)
+  claim if result > 0 and @settings().costs.allocation > 0 {
+    @cost_by_advice(site, result) <= @cost_if_new(site)
+  }
+
+  // A buffer isn't freed just for a new one to start no larger, and within the retention limit.
+  claim if 0 < @initial_capacity(site) <= min(capacity, @settings().retention_limit) { result > 0 }
+  claim never panics
+  claim terminates
+
   if @should_keep(site, capacity) { return capacity }
 
   // A first allocation can be above the retention limit, or be wasted on buffers that stay empty.
@@ -291,6 +315,7 @@ spec fn Predictor.advises_as(self, other: Predictor, site: Str) -> Bool {
     and every size: Length {
       @next_capacity(site, size) == other.next_capacity(site, size)
         and @should_keep(site, size) == other.should_keep(site, size)
+        and @capacity_to_keep(site, size) == other.capacity_to_keep(site, size)
     }
 }
 
@@ -304,6 +329,12 @@ spec fn Predictor.is_worth_keeping(self, site: Str, capacity: Length) -> Bool {
   }
 
   @next_capacity(site, 1) <= capacity <= @settings().retention_limit and is_cheap
+}
+
+// The first step, or the second if the first is 0. If 0 is the only step, doubling goes on to 1.
+spec fn Predictor.first_allocation(self, site: Str) -> Length {
+  steps = @steps(site)
+  if steps[0] > 0 { steps[0] } else { steps.get(1) else 1 }
 }
 
 // The weight of the new buffers that make a first allocation.
