@@ -20,21 +20,22 @@ fn main() {
     var capacity = if kept > 0 { kept } else { predictor.initial_capacity("reply") }
     while capacity < length { capacity = predictor.next_capacity("reply", capacity + 1) }
 
-    // Report the job, and then ask whether to keep its buffer for the next one.
+    // Report the job, and then ask how much of its buffer to keep for the next one.
     if kept > 0 {
       predictor.record_kept("reply", length, started_with: kept)
     } else {
       predictor.record("reply", length)
     }
 
-    kept = if predictor.should_keep("reply", capacity) { capacity } else { 0 }
+    // Trim the buffer to this capacity, or free it if that's 0.
+    kept = predictor.capacity_to_keep("reply", capacity)
   }
 
   savings = predictor.savings("reply")
   Console.print("steps {predictor.steps("reply")}")  // [112, 5120]
-  Console.print("kept {savings.kept} of {savings.buffers}")  // 90 of 100
-  Console.print("allocations {savings.recommended.allocations}")  // 29
-  Console.print("saved {savings.saved()}")  // 464348
+  Console.print("kept {savings.kept} of {savings.buffers}")  // 99 of 100
+  Console.print("allocations {savings.recommended.allocations}")  // 20
+  Console.print("saved {savings.saved()}")  // 468848
 }
 ```
 
@@ -43,10 +44,11 @@ The package only gives advice, so it suits any kind of buffer. demo/main.stet fo
 | Call | What it does |
 |-|-|
 | `record(site, length)` | Reports the length that a new buffer reached. |
-| `record_kept(site, length, started_with)` | The same for a kept buffer, with the capacity that it had before the job. That can be any capacity, whether or not keeping it was advised. Only the savings differ from `record`. |
+| `record_kept(site, length, started_with)` | The same for a kept buffer, with the capacity that it had before the job, after any trimming. That can be any capacity, whether or not keeping it was advised. Only the savings differ from `record`. |
 | `initial_capacity(site)` | The capacity for a new buffer. It can be 0, if some of the site's buffers stay empty. |
 | `next_capacity(site, needed)` | The capacity to grow to, when a buffer can't hold `needed` elements in all. |
-| `should_keep(site, capacity)` | Whether to clear a used buffer and keep it for the site's next job. |
+| `should_keep(site, capacity)` | Whether to clear a used buffer and keep it, as it is, for the site's next job. |
+| `capacity_to_keep(site, capacity)` | The capacity to keep a used buffer at: its own, a smaller one to trim it to, or 0 to free it. Use this if your allocator can shrink a block in place, and `should_keep` if it can't. |
 | `savings(site)` | An estimate of what the advice and plain doubling have each `copied`, `wasted` and `cost` so far, and their `allocations`, with `saved()` and `fraction()`. It counts the site's `buffers`, and how many were `kept`. Its `expected_per_buffer` is what today's advice saves on the histogram, for new buffers. |
 | `steps(site)` | The recommended sequence of capacities. |
 | `site_names()`, `forget(site)` | Lists the sites, or drops one. A site is kept until it's dropped, so name sites in your code, and not from input. |
@@ -77,6 +79,7 @@ A dearer allocation gives fewer, larger steps, and lets a kept buffer be larger.
 - **Steps.** Each report makes the site's sequence the cheapest one for its histogram that keeps to `growth_limit` and ends at the histogram's largest class. Any size class can be a step, the first included, even if no buffer ended in it. Beyond the last step it doubles.
 - **The limit.** Each step is at most `growth_limit` times the one before. So after a thousand buffers of 100 elements and one of a billion, with copies at 2, waste at 1 and free allocations, a buffer that needs 113 grows to 4,096. A first allocation isn't limited: that's the first step, or the second if the first is 0. It can be as large as the histogram's largest class, as when a site's only report was huge, its other buffers all stayed empty, or waste is free or far cheaper than allocating.
 - **Keeping.** A used buffer is worth keeping if it's within `retention_limit`, it's at least as large as a new buffer's first allocation, and starting from it costs no more on the histogram than a new buffer does. If allocations have a price, that new buffer follows the advice, and its first allocation is charged at exactly a quarter of the price, since it would be kept in its turn. If the first step is 0, only buffers that aren't empty make that allocation. If allocations are free, the new buffer doubles.
+- **Trimming.** A buffer that's worth keeping stays as it is. Any other is trimmed to the site's first allocation, if it's larger than that and a buffer of that size is worth keeping. Otherwise it's freed. So even a large buffer is freed if the first allocation is above `retention_limit`, or if the first step is 0 and too many buffers stay empty. If 0 is the only step, the first allocation is 1. Trimming costs nothing, and isn't an allocation.
 - **Savings.** Each report is priced by its exact length, as a buffer that was filled one element at a time, by the advice given before that report. So the figures don't show what large writes really cost. The advice's buffer is new, unless it was reported by `record_kept`, and then it starts at that capacity with no allocation. Doubling's is always new. `saved()` can be negative, if a site's sizes change or a few are far larger than the rest, while `expected_per_buffer` never is.
 
 ## Speed
@@ -86,6 +89,7 @@ At a busy service with 200 sites, all the calls for one buffer take about 60 to 
 |-|-|
 | `initial_capacity`, `next_capacity` | 5 to 25 ns |
 | `should_keep` | 5 to 45 ns |
+| `capacity_to_keep` | 15 to 100 ns. In any form, it's at most two calls of `should_keep` and one of `next_capacity` |
 | `record`, if the buffer fitted in its initial capacity | Usually 15 to 20 ns |
 | `record`, if it had to grow | About 0.1 to 0.5 µs, depending on how widely the site's lengths are spread |
 | `record_kept` | About 4 ns more than `record` for the same length, whatever the capacity |
@@ -118,9 +122,10 @@ These are claims on the public calls in presize.stet. They hold for any settings
 - **No needless limit.** If the sequence that would be best with no limit keeps to it, that's the one recommended, and no sequence of any capacities is cheaper. That's always so at a limit of the largest Int.
 - **Size.** A recommended capacity is less than twice the length requested, or is a size class up to the largest in the site's histogram, or is the starting size of a site whose histogram is empty.
 - **Keeping.** `should_keep` is false for any capacity above the retention limit. Within the limit, it's true for exactly the buffers that "Keeping" above describes. If allocations have a price, it's never true for a buffer that costs more on the histogram than a new one.
+- **Trimming.** `capacity_to_keep` gives exactly the answer that "Trimming" above describes. It's never larger than the capacity given, and a buffer that's worth keeping is never trimmed or freed. Any answer but 0 is itself worth keeping, so it's within the retention limit and, if allocations have a price, costs no more on the histogram than a new buffer. If the initial capacity is above 0 and within that limit, a buffer that's at least as large is never freed.
 - **Sites.** Reporting or forgetting one site changes no other site's advice or savings. A forgotten site gives the same advice and savings as it would in a new predictor.
-- **Panics.** `initial_capacity`, `next_capacity`, `should_keep`, `savings`, `steps` and `forget` never panic. `record` and `record_kept` only panic if a site's count of reports or allocations overflows an Int, or one of its other lifetime totals overflows an i128.
-- **Ending.** `record`, `record_kept`, `next_capacity`, `should_keep`, `savings` and `steps` always end.
+- **Panics.** `initial_capacity`, `next_capacity`, `should_keep`, `capacity_to_keep`, `savings`, `steps` and `forget` never panic. `record` and `record_kept` only panic if a site's count of reports or allocations overflows an Int, or one of its other lifetime totals overflows an i128.
+- **Ending.** `record`, `record_kept`, `next_capacity`, `should_keep`, `capacity_to_keep`, `savings` and `steps` always end.
 
 Where the proofs stop:
 - Costs are for buffers that are filled one element at a time. Buffers that are written in large pieces can cost more than by doubling.
