@@ -23,3 +23,26 @@ Each of these followed the spec, so the review left the code unchanged. The owne
 - README.md's example, a copied Predictor, and eight tasks reporting to a shared one.
 - A million sites, which take about 540 bytes each. Sites that are forgotten as they come don't build up.
 - `stet test --for 5m`, `--optimized` and `--js`, `stet release`, and `stet prove deps` in the importing program, which all pass. With `--wasm` nothing failed, but the test of every small histogram ran out of time.
+
+## 2027-01-07: second review, after the growth limit, the allocation price and trimming
+No bug was found in the package's answers. There's one small one in the demo.
+
+### Bug: the demo's real buffers get more room than was advised
+- **Input.** Run demo/main.stet as it is, and measure what each `Buffer.grow` takes from the heap, as `sim.bytes_allocated` does in a test.
+- **Right answer.** Each buffer has the capacity that was advised. README.md says that the demo "follows the advice with real ones", and it's the only example of that for a user to copy.
+- **What it did.** Told to grow from 256 to 320, a buffer got 512 bytes. From 5,120 to 8,192 it got 10,240, and from 8,192 to 10,240 it got 16,384. That affected 15 growths in the run, while `Buffer.capacity` and the printed savings went by the advised sizes. By itself, a full `Buffer` of 1,792 that's told to grow to 2,560 then holds 3,584. That's the advised step for lengths spread around 1,100.
+
+### For the owner to decide
+Each of these follows the tickets or README.md. A copy costs 2, waste 1 and an allocation 500, unless it says otherwise.
+
+1. **A site where some buffers stay empty may never keep one, though trimming would pay.** This is NOTES.md's open question, and it affects every job at such a site, not just a few. Run lengths of 0, 300 and 300 through one pooled buffer, a thousand times over. None is kept, which takes 2,010 allocations and costs 1,046,222. Keeping it at the first allocation would take 10 and cost 365,902. If one job in eight is empty and the rest are 1,100, the advice costs 2,390,870 in place of 1,279,590.
+2. **At the default allocation price of 0, an oversized buffer is kept for ever and never trimmed.** Run one job of 2,000 and then 5,000 of 1,024 through one pooled buffer. It stays at 2,048, and costs 5,124,128. Trimming it to 1,024, or freeing it, would cost 7,200. README.md says to set the price, and the ticket forbids trimming a buffer that's worth keeping.
+3. **One huge buffer among empty ones still makes the next one huge.** After 1,000 reports of 0 and one of a billion, a buffer that needs 1 element is told to allocate 1,073,741,824. A first allocation isn't limited.
+4. **`savings` is too high when jobs overlap.** It prices a job by the advice just before its report, and not by what the job was told. Eight tasks that each fill a buffer to 1,000 at a new site, and then report, have all doubled and made 64 allocations. `savings` says that they made 15, and saved 80%.
+
+### What was tried
+- An optimized program that added the package with `stet add`, against a new model in Python with unbounded integers. All 2.8 million comparisons agreed, in 5,000 runs: steps, growth, keeping, trimming, each figure of `savings`, and `site_names`. They had prices of 0 and the highest, growth limits from 2 to the largest Int, kept buffers of any capacity, many ties, empty buffers, lengths around 2^31 and the largest Int, forgotten sites, and capacities on both sides of where keeping stops.
+- Sixty of those runs under valgrind, with the same answers. Three runs of 100,000 reports at one site, and 150,000 sites with a third of them forgotten.
+- Each setting, a length and a capacity out of range, which all panic at the call. Eight tasks that share a predictor lose no reports.
+- bench/main.stet and bench/unusual.stet. Most times are within about twice README.md's. At a copy price of a million, `record` took up to 2.8 µs on widely spread lengths, where it says 0.5.
+- Each sentence that README.md calls proved, against its claims. None was false. It didn't say among the gaps that a kept buffer can cost far more than a new one at the default price (see 2).
