@@ -114,15 +114,16 @@ All of that is for sites that the growth limit doesn't touch. While a site's che
 These are claims on the public calls in presize.stet. They hold for any settings, names and lengths, whichever form a site is in. Their costs include allocations.
 
 - **Growth.** `next_capacity` holds the length requested, up to the largest Int, and never overflows.
-- **The limit.** The steps are rising size classes that keep to `growth_limit`, and end at the histogram's largest class. `next_capacity` is at most `growth_limit` times the length requested, unless it's the site's first allocation.
+- **The growth limit.** The steps are rising size classes that keep to `growth_limit`, and end at the histogram's largest class. `next_capacity` is at most `growth_limit` times the length requested, unless it's the site's first allocation.
 - **The histogram.** A site's histogram is exactly what was reported to it. It starts empty, each report adds the same weight to the smallest size class that holds its length, and the weights are halved once in every half-life.
 - **Kept reports.** `record_kept` leaves the same histogram, and so the same advice, as `record` does for that length.
-- **Cost.** `initial_capacity` and `next_capacity` follow the sequence that `steps` returns. For the histogram's buffers taken together, each of them new, no sequence of size classes that keeps to the limit is cheaper. At any limit, it never costs more than doubling from any start.
+- **Cost.** `initial_capacity` and `next_capacity` follow the sequence that `steps` returns. For new buffers with the histogram's lengths, no sequence of size classes that keeps to the growth limit is cheaper in total. Nor is doubling from any start, whatever that limit is.
 - **Ties.** If several such sequences end at the largest class and are equally cheap, the advice takes the larger step where they first differ.
-- **No needless limit.** If the sequence that would be best with no limit keeps to it, that's the one recommended, and no sequence of any capacities is cheaper. That's always so at a limit of the largest Int.
-- **Size.** A recommended capacity is less than twice the length requested, or is a size class up to the largest in the site's histogram, or is the starting size of a site whose histogram is empty.
-- **Keeping.** `should_keep` is false for any capacity above the retention limit. Within the limit, it's true for exactly the buffers that "Keeping" above describes. If allocations have a price, it's never true for a buffer that costs more on the histogram than a new one.
-- **Trimming.** `capacity_to_keep` gives exactly the answer that "Trimming" above describes. It's never larger than the capacity given, and a buffer that's worth keeping is never trimmed or freed. Any answer but 0 is itself worth keeping, so it's within the retention limit and, if allocations have a price, costs no more on the histogram than a new buffer. If the initial capacity is above 0 and within that limit, a buffer that's at least as large is never freed.
+- **No needless limit.** If the best sequence of all keeps to the growth limit, it's the one recommended, and no sequence of any capacities is cheaper. That's always so if `growth_limit` is the largest Int.
+- **Size.** `initial_capacity` is no larger than the histogram's largest class, or is the starting size if the site has no reports. The same goes for `next_capacity`, unless it's less than twice the length requested.
+- **Keeping.** `should_keep` follows the rule in "How it decides" exactly. A buffer above the retention limit is never worth keeping. If allocations have a price, nor is one that costs more on the histogram than a new one.
+- **Trimming.** `capacity_to_keep` follows the rule in "How it decides" exactly. Its answer is never larger than the capacity given, and is either 0 or a capacity that's worth keeping. A buffer that's worth keeping as it is never gets trimmed or freed.
+- **No needless freeing.** If the initial capacity is above 0 and within the retention limit, `capacity_to_keep` never frees a buffer of that size or larger.
 - **Sites.** Reporting or forgetting one site changes no other site's advice or savings. A forgotten site gives the same advice and savings as it would in a new predictor.
 - **Panics.** `initial_capacity`, `next_capacity`, `should_keep`, `capacity_to_keep`, `savings`, `steps` and `forget` never panic. `record` and `record_kept` only panic if a site's count of reports or allocations overflows an Int, or one of its other lifetime totals overflows an i128.
 - **Ending.** `record`, `record_kept`, `next_capacity`, `should_keep`, `capacity_to_keep`, `savings` and `steps` always end.
@@ -130,8 +131,10 @@ These are claims on the public calls in presize.stet. They hold for any settings
 Where the proofs stop:
 - Costs are for buffers that are filled one element at a time. Buffers that are written in large pieces can cost more than by doubling.
 - Costs are those of the histogram, which counts a length as its class. A single buffer can cost more than by doubling, and so can a site's future buffers, above all just after a huge one.
-- Arguments and settings are checked against their ranges at run time, and so are the lifetime totals. By a calculation that isn't proved, overflowing one takes over a trillion reports, even at the largest lengths and prices.
-- They assume that memory doesn't run out, and say nothing about speed.
+- If allocations are free, as they are by default, a kept or trimmed buffer is only proved to cost no more than doubling. It can cost far more than a new one that follows the advice.
+- An argument or a setting that's out of range still panics.
+- By a calculation that isn't proved, overflowing a lifetime total takes over a trillion reports, even at the largest lengths and prices.
+- The proofs assume that memory doesn't run out, and say nothing about speed.
 
 These are only tested:
 - **The figures in `savings`,** including the counts of allocations and kept buffers, and what a kept buffer is charged. They're compared with a slow model (tests/model.tests), between the two forms after every report of generated runs (src/tracked_sites.tests), and with checksums of 20 million buffers (test/serializers.sh). Those also check that free allocations and ordinary reports give the answers from before there was a price.
