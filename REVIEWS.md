@@ -46,3 +46,22 @@ Each of these follows the tickets or README.md. A copy costs 2, waste 1 and an a
 - Each setting, a length and a capacity out of range, which all panic at the call. Eight tasks that share a predictor lose no reports.
 - bench/main.stet and bench/unusual.stet. Most times are within about twice README.md's. At a copy price of a million, `record` took up to 2.8 µs on widely spread lengths, where it says 0.5.
 - Each sentence that README.md calls proved, against its claims. None was false. It didn't say among the gaps that a kept buffer can cost far more than a new one at the default price (see 2).
+
+## 2027-01-07: third review, of other builds, very long runs and pooled buffers
+No new bug was found. The code is as it was at the second review, so the bug in the demo is still there.
+
+### For the owner to decide
+Each of these follows the tickets or README.md. A copy costs 2, waste 1 and an allocation 500, and the jobs go through one pooled buffer, as in README.md's example.
+
+1. **An oversized buffer can be kept for ever even when allocations have a price.** Run one job of 128 and then 5,000 of 16. The buffer stays at 128, and costs 562,740. Trimming it to the first allocation would cost 3,300, with the same five allocations. A kept buffer may waste a quarter of the allocation price on every job, though trimming is free, and the ticket forbids trimming one that's worth keeping. The second review found this only at a price of 0. The demo's "header" does it too: it prints `steps [96]`, but its one buffer doubles to 128 in the first job and stays there.
+2. **A retention limit that isn't a size class can stop all keeping, though every job is below it.** With a limit of 1,000, run 1,000 jobs of 900. None is kept, which takes 1,007 allocations and costs 629,532. With a limit of 1,024 it takes 8 and costs 130,032. The first allocation is 1,024, so a buffer of 1,000 is too small to keep, and one of 1,024 too large. Jobs of 99,000 under a limit of 100,000 go the same way. README.md gives the rule, but doesn't say to choose a size class for the limit.
+3. **If a site's first job is huge, every new buffer is huge until the next report.** After one report of a billion, `initial_capacity` is 1,073,741,824, and a pooled buffer of 128 is freed. Each job that starts before another one ends gets that much. One report of 100 brings it back to 112. README.md names this gap, and it can follow any restart, since a new predictor has no reports.
+4. **Very few empty jobs can stop all keeping.** This adds to NOTES.md's open question. If one job in 200 is empty and the rest are 60,000, none of 5,000 buffers is kept, and they take 4,992 allocations. If that job has one element, 4,999 are kept and they take 39. The cost is only 3% higher.
+
+### What was tried
+- One importing program in seven builds: plain, development, release, `--min`, `--no-avx512`, JavaScript and Wasm. Each agreed with a new model in Python on all 381,739 lines of answers, in 1,200 runs. Those had lengths at the edge of the quick form and of the growth limit, predictors that were copied and swapped midway, pooled buffers, and names outside ASCII. It also builds for ARM, but wasn't run there. `stet test --js` and `--wasm` pass.
+- The longest half-life, with 2.1 to 4.4 billion reports at one site, including buffers kept from the largest Int. The counts, copies and waste match those worked out by hand. A run of the largest length at the highest prices takes 2.3 µs a report, so it was only taken to 20 million.
+- A search for slow cases, over 2,500 mixes of settings and of rising, falling and alternating lengths. The slowest `record` took 60 µs, and the slowest `capacity_to_keep` 73 µs. Both are within twice README.md's times. A site in the plain form takes about 300 to 400 bytes more than one in the quick form.
+- README.md's loop on 1,500 steady loads of 3,000 jobs. Trimming never cost more than `should_keep` alone, never keeping, or doubling. Bursts, and lengths that keep rising or falling, gave no surprise.
+- A predictor that's trained as a constant at build time, two names of 100 MB that differ only at the end, and four cores that share a predictor for 2 million jobs.
+- README.md's example prints what it says, and the demo's counts of allocations match its buffers' growths.
