@@ -1,7 +1,7 @@
 // Times a busy service, whose serializers build 20 million buffers at 200 sites. It prints a
 // checksum of all the advice, so that two builds can be compared, and logs the time that it took.
 // A first argument sets the growth limit, and a second the price of an allocation. If there's a
-// third, each serializer keeps its buffer whenever it's advised to.
+// third, each serializer keeps its buffer whenever it's advised to, and trims it if that's "trim".
 
 import presize { Costs, Length, Predictor, Settings }
 import random { Rng }
@@ -63,7 +63,13 @@ fn build(edit predictor: Predictor, site: Str, length: Length) -> Int {
 }
 
 // The same, for a serializer that has a spare buffer, unless its capacity is 0.
-fn build_and_keep(edit predictor: Predictor, site: Str, length: Length, edit spare: Length) -> Int {
+fn build_and_keep(
+  edit predictor: Predictor,
+  site: Str,
+  length: Length,
+  edit spare: Length,
+  can_trim: Bool,
+) -> Int {
   var capacity = if spare > 0 { spare } else { predictor.initial_capacity(site) }, copied = 0
   while capacity < length {
     copied += capacity
@@ -76,7 +82,14 @@ fn build_and_keep(edit predictor: Predictor, site: Str, length: Length, edit spa
     predictor.record(site, length)
   }
 
-  spare = if predictor.should_keep(site, capacity) { capacity } else { 0 }
+  spare = if can_trim {
+    predictor.capacity_to_keep(site, capacity)
+  } else if predictor.should_keep(site, capacity) {
+    capacity
+  } else {
+    0
+  }
+
   copied + capacity + spare
 }
 
@@ -92,6 +105,7 @@ fn main() {
   }
 
   is_keeping = args.size > 2
+  can_trim = is_keeping and args[2] == "trim"
 
   var rng = random.new(1)
   var serializers = List.filled_by(site_count, number => Serializer(number, edit rng))
@@ -107,7 +121,7 @@ fn main() {
     for job in jobs {
       site = serializers[job.serializer].name
       advice = if is_keeping {
-        build_and_keep(edit predictor, site, job.length, edit spares[job.serializer])
+        build_and_keep(edit predictor, site, job.length, edit spares[job.serializer], can_trim)
       } else {
         build(edit predictor, site, job.length)
       }
