@@ -316,22 +316,29 @@ fn Predictor.capacities_to_keep(self, site: Str, capacities: [Length]) -> List<L
   capacities.map(capacity => @capacity_to_keep(site, capacity))
 }
 
-test "a buffer that's too large to keep is trimmed to the first allocation" {
+test "a buffer is trimmed to the first allocation, even if it's worth keeping as it is" {
   predictor = after_readme_example(with_price(500))
-  expect predictor.capacities_to_keep("reply", [0, 111, 112, 225]) == [0, 0, 112, 225]
+  expect predictor.capacities_to_keep("reply", [0, 111, 112, 113, 225]) == [0, 0, 112, 112, 112]
+  expect predictor.should_keep("reply", 113) and predictor.should_keep("reply", 225)
   expect predictor.capacities_to_keep("reply", [226, 5120, Int.max_value()]) == [112, 112, 112]
   expect not predictor.should_keep("reply", 226) and not predictor.should_keep("reply", 5120)
 }
 
 test "buffers are trimmed when allocations are free too" {
   predictor = after_readme_example(Predictor.new(usual))
-  expect predictor.capacities_to_keep("reply", [111, 226, 2068, 2069]) == [0, 226, 2068, 112]
+  expect predictor.capacities_to_keep("reply", [111, 226, 2068, 2069]) == [0, 112, 112, 112]
+}
+
+test "a buffer that ties with the first allocation keeps its own capacity, within the limit" {
+  var predictor = with_price(each(0, 500), Settings { costs: Costs { copied: 2, wasted: 0 } })
+  predictor.record_many("row", 100, 10)
+  expect predictor.capacities_to_keep("row", [111, 5000, 65_536, 65_537]) == [0, 5000, 65_536, 112]
 }
 
 test "a buffer is trimmed to the second step, if the first is 0" {
   predictor = after_an_empty_buffer(with_price(500))
   expect predictor.capacities_to_keep("errors", [0, 1, 111, 112, 177, 178])
-    == [0, 0, 0, 112, 177, 112]
+    == [0, 0, 0, 112, 112, 112]
 }
 
 test "a site with no reports only trims above the retention limit, and isn't created" {
@@ -462,37 +469,44 @@ test "a kept buffer with no capacity allocates nothing until its first element" 
   expect predictor.savings("row").recommended == Usage { allocations: 1, cost: 500 }
 }
 
-// Runs some jobs through one pooled buffer, at a price of 500. After each, `keep` is given the
-// job's length and the buffer's capacity, and returns the capacity to keep it at.
-fn pooled_savings(lengths: [Length], keep: fn(Predictor, Length, Length) -> Length) -> Savings {
-  var predictor = with_price(500), spare: Length = 0
+// Runs some jobs through one pooled buffer, and returns the capacity that it ends at. After each,
+// `keep` is given the job's length and the buffer's capacity, and returns the capacity to keep it
+// at.
+fn Predictor.run_pooled(
+  edit self,
+  lengths: [Length],
+  keep: fn(Predictor, Length, Length) -> Length,
+) -> Length {
+  var spare: Length = 0
   for length in lengths {
-    var capacity = if spare > 0 { spare } else { predictor.initial_capacity("site") }
-    while capacity < length { capacity = predictor.next_capacity("site", capacity + 1) }
-    if spare > 0 {
-      predictor.record_kept("site", length, spare)
-    } else {
-      predictor.record("site", length)
-    }
-
-    spare = keep(predictor, length, capacity)
+    var capacity = if spare > 0 { spare } else { @initial_capacity("site") }
+    while capacity < length { capacity = @next_capacity("site", capacity + 1) }
+    if spare > 0 { @record_kept("site", length, spare) } else { @record("site", length) }
+    spare = keep(self, length, capacity)
   }
 
-  predictor.savings("site")
+  spare
 }
 
-// Returns what they really use, if `adviser` says which buffers to keep and none is trimmed.
+// Returns what they really use at a price of 500, if `adviser` says which buffers to keep and none
+// is trimmed.
 fn usage_of_keeping(lengths: [Length], take adviser: Predictor) -> Usage {
-  report = pooled_savings(lengths, (_, length, capacity) => {
+  var predictor = with_price(500)
+  _ = predictor.run_pooled(lengths, (_, length, capacity) => {
     adviser.record("site", length)
     if adviser.should_keep("site", capacity) { capacity } else { 0 }
   })
 
-  report.recommended
+  predictor.savings("site").recommended
 }
 
-fn savings_of_trimming(lengths: [Length]) -> Savings {
-  pooled_savings(lengths, (predictor, _, capacity) => predictor.capacity_to_keep("site", capacity))
+// Runs them as README.md's example does, and returns the buffer's last capacity and the savings.
+fn after_trimming(take predictor: Predictor, lengths: [Length]) -> (Length, Savings) {
+  spare = predictor.run_pooled(
+    lengths,
+    (latest, _, capacity) => latest.capacity_to_keep("site", capacity),
+  )
+  (spare, predictor.savings("site"))
 }
 
 fn lengths_around_1100() -> List<Length> {
@@ -512,15 +526,28 @@ test "keeping pays once allocations have a price, and the savings show when it d
 
 test "one pooled buffer serves every job, if it's trimmed after the large ones" {
   lengths = List.filled_by(100, n => Length(if n % 10 == 9 { 5000 } else { 100 }))
-  report = savings_of_trimming(lengths)
+  (_, report) = after_trimming(with_price(500), lengths)
   expect report.buffers == 100 and report.kept == 99
-  expect report.recommended.allocations == 20 and report.recommended.cost == 30_872
-  expect report.saved() == 468_848
+  expect report.recommended.allocations == 20 and report.recommended.cost == 30_712
+  expect report.saved() == 469_008
+}
+
+test "a buffer that grew for one large job doesn't stay large" {
+  (spare, report) = after_trimming(with_price(500), [Length(128)] + List.filled(5000, Length(16)))
+  expect spare == 16 and report.kept == 5000
+  expect report.recommended.allocations == 5 and report.recommended.cost == 3300
+}
+
+test "nor does it when allocations are free" {
+  lengths = [Length(2000)] + List.filled(5000, Length(1024))
+  (spare, report) = after_trimming(Predictor.new(usual), lengths)
+  expect spare == 1024
+  expect report.recommended.allocations == 9 and report.recommended.cost == 7200
 }
 
 test "trimming nearly halves the allocations, for lengths around 1,100" {
   lengths = lengths_around_1100()
-  trimming = savings_of_trimming(lengths).recommended
+  trimming = after_trimming(with_price(500), lengths).1.recommended
   freeing = usage_of_keeping(lengths, with_price(500))
   expect 100 * trimming.allocations < 60 * freeing.allocations and trimming.cost < freeing.cost
 }
