@@ -211,6 +211,16 @@ pub fn Predictor.capacity_to_keep(self, site: Str, capacity: Length) -> Length {
     @cost_by_advice(site, result) <= @cost_if_new(site)
   }
 
+  // No buffer is hoarded. Trimming it wouldn't be cheaper and, even if allocations are free, nor
+  // would a new one that starts with some room.
+  claim if result > 0 {
+    @cost_by_advice(site, result) <= @cost_by_advice(site, first)
+  }
+
+  claim if result > 0 and @initial_capacity(site) > 0 {
+    @cost_by_advice(site, result) <= @cost_if_new(site)
+  }
+
   // A buffer isn't freed just for a new one to start no larger, and within the retention limit.
   claim if 0 < @initial_capacity(site) <= min(capacity, @settings().retention_limit) { result > 0 }
   claim never panics

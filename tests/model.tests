@@ -189,7 +189,7 @@ fn expect_agreement(settings: Settings, lengths: [Length], probes: [Length], kep
 
     trimmed = if probe > first_allocation and keeps_first { first_allocation } else { 0 }
     expect predictor.capacity_to_keep("site", probe)
-      == if is_allowed and is_cheap { probe } else { trimmed }
+      == if is_allowed and is_cheap and kept_cost <= first_cost { probe } else { trimmed }
   }
 }
 
