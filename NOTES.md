@@ -14,14 +14,15 @@
 8. When an allocation has a price, I'm never told to keep a buffer, trimmed or not, that costs more on the site's histogram than a new one.
 9. While an allocation's price is 0 and no buffer is reported as kept, allocations are counted, but change no advice and no cost.
 10. The capacity that I'm told to keep a buffer at is never larger than the one that I gave.
-11. A buffer that's worth keeping as it is never gets trimmed or freed.
+11. A buffer that's worth keeping is never freed.
+12. I'm never told a capacity to keep a buffer at when trimming it to the first allocation would be cheaper on the histogram.
 
 ## Other rules
 - An allocation's price is a whole number from 0 to a billion, and is 0 by default. Any other value is refused.
 - A new buffer makes an allocation for its initial capacity, unless that's 0, and one each time it grows. A kept buffer only makes one when it grows. Doubling pays for its allocations too.
 - When an allocation has a price, a used buffer is compared with a new one that follows the advice, and otherwise with doubling. That new buffer's first allocation is charged at exactly a quarter of the price. If the first step is 0, only buffers that aren't empty make it.
 - A buffer can be reported as kept from any capacity, from 0 to the largest Int, whether or not keeping it was advised. That only changes the savings: the advice is charged for a buffer that starts at that capacity, and doubling for a new one.
-- A buffer that isn't worth keeping as it is gets trimmed to the site's first allocation, if it's larger than that and a buffer of that size is worth keeping. Otherwise it's freed. It's never trimmed to any other size.
+- A buffer is only ever trimmed to the site's first allocation. One that ties with that size keeps its own capacity only if it's worth keeping as it is, so one above the retention limit is still trimmed.
 - Trimming costs nothing, and isn't an allocation. The next job is reported as kept, from the trimmed capacity.
 - If a site's only step is 0, its first allocation is 1, where doubling goes next.
 - The expected saving per buffer is for new buffers, and includes their allocations.

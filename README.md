@@ -35,7 +35,7 @@ fn main() {
   Console.print("steps {predictor.steps("reply")}")  // [112, 5120]
   Console.print("kept {savings.kept} of {savings.buffers}")  // 99 of 100
   Console.print("allocations {savings.recommended.allocations}")  // 20
-  Console.print("saved {savings.saved()}")  // 468848
+  Console.print("saved {savings.saved()}")  // 469008
 }
 ```
 
@@ -70,7 +70,7 @@ Only the ratios matter, so take `wasted` as the unit, and say how many unused el
 - **`copied`** is for moving one element when a buffer grows. Start at twice `wasted`. Raise it if time matters more than memory or elements are slow to move, and lower it if memory is tight.
 - **`allocation`** is for one call to the allocator and the later free, whatever the size. Time that, divide by the time to copy one element, and multiply by `copied`. If it takes 25 ns and a byte is copied in 0.1 ns, that's 250 copies, or 500 at `copied: 2`. Larger elements make it smaller.
 
-A dearer allocation gives fewer, larger steps, and lets a kept buffer be larger. At a site whose buffers all end at 1,024, the example's prices keep buffers of up to 1,149. **Set it if you keep buffers.** At 0, keeping is only compared with doubling, so that site keeps one of 3,056 for ever, though a new one would be cheaper.
+A dearer allocation gives fewer, larger steps, and makes larger buffers worth keeping as they are. At a site whose buffers all end at 1,024, the example's prices make that so up to 1,149. **Set it if you keep buffers.** At 0, keeping is only compared with doubling, so `should_keep` has that site keep one of 3,056 for ever, though a new one would be cheaper. `capacity_to_keep` trims both to 1,024.
 
 ## How it decides
 - **Cost.** A buffer is filled one element at a time. Each time it outgrows a capacity, that many elements are copied. The capacity that's unused at the end is wasted. A new buffer makes an allocation for its initial capacity, unless that's 0, and any buffer makes one each time it grows. Doubling pays for its allocations too. A buffer that's written in large pieces skips some of those copies, and doubling can then be much cheaper than the advice.
@@ -79,7 +79,7 @@ A dearer allocation gives fewer, larger steps, and lets a kept buffer be larger.
 - **Steps.** Each report makes the site's sequence the cheapest one for its histogram that keeps to `growth_limit` and ends at the histogram's largest class. Any size class can be a step, the first included, even if no buffer ended in it. Beyond the last step it doubles.
 - **The limit.** Each step is at most `growth_limit` times the one before. So after a thousand buffers of 100 elements and one of a billion, with copies at 2, waste at 1 and free allocations, a buffer that needs 113 grows to 4,096. A first allocation isn't limited: that's the first step, or the second if the first is 0. It can be as large as the histogram's largest class, as when a site's only report was huge, its other buffers all stayed empty, or waste is free or far cheaper than allocating.
 - **Keeping.** A used buffer is worth keeping if it's within `retention_limit`, it's at least as large as a new buffer's first allocation, and starting from it costs no more on the histogram than a new buffer does. If allocations have a price, that new buffer follows the advice, and its first allocation is charged at exactly a quarter of the price, since it would be kept in its turn. If the first step is 0, only buffers that aren't empty make that allocation. If allocations are free, the new buffer doubles.
-- **Trimming.** A buffer that's worth keeping stays as it is. Any other is trimmed to the site's first allocation, if it's larger than that and a buffer of that size is worth keeping. Otherwise it's freed. So even a large buffer is freed if the first allocation is above `retention_limit`, or if the first step is 0 and too many buffers stay empty. If 0 is the only step, the first allocation is 1. Trimming costs nothing, and isn't an allocation.
+- **Trimming.** A buffer that's worth keeping is trimmed to the site's first allocation if starting from that size is cheaper on the histogram, at any prices. On a tie it stays as it is. Any other buffer is trimmed to the first allocation, if it's larger than that and a buffer of that size is worth keeping. Otherwise it's freed. So even a large buffer is freed if the first allocation is above `retention_limit`, or if the first step is 0 and too many buffers stay empty. If 0 is the only step, the first allocation is 1. Trimming costs nothing, and isn't an allocation. But it follows the histogram, so where lengths keep rising it can cost more than leaving the buffer as it is, since the next job has to grow it again.
 - **Savings.** Each report is priced by its exact length, as a buffer that was filled one element at a time, by the advice given before that report. So the figures don't show what large writes really cost. The advice's buffer is new, unless it was reported by `record_kept`, and then it starts at that capacity with no allocation. Doubling's is always new. `saved()` can be negative, if a site's sizes change or a few are far larger than the rest, while `expected_per_buffer` never is.
 
 ## Speed
@@ -122,7 +122,8 @@ These are claims on the public calls in presize.stet. They hold for any settings
 - **No needless limit.** If the best sequence of all keeps to the growth limit, it's the one recommended, and no sequence of any capacities is cheaper. That's always so if `growth_limit` is the largest Int.
 - **Size.** `initial_capacity` is no larger than the histogram's largest class, or is the starting size if the site has no reports. The same goes for `next_capacity`, unless it's less than twice the length requested.
 - **Keeping.** `should_keep` follows the rule in "How it decides" exactly. A buffer above the retention limit is never worth keeping. If allocations have a price, nor is one that costs more on the histogram than a new one.
-- **Trimming.** `capacity_to_keep` follows the rule in "How it decides" exactly. Its answer is never larger than the capacity given, and is either 0 or a capacity that's worth keeping. A buffer that's worth keeping as it is never gets trimmed or freed.
+- **Trimming.** `capacity_to_keep` follows the rule in "How it decides" exactly. Its answer is never larger than the capacity given, and is either 0 or a capacity that's worth keeping. A buffer that's worth keeping is never freed.
+- **No hoarding.** `capacity_to_keep` never keeps a buffer at a capacity that costs more on the histogram than the first allocation does. If allocations have a price, or the initial capacity is above 0, it also costs no more than a new buffer.
 - **No needless freeing.** If the initial capacity is above 0 and within the retention limit, `capacity_to_keep` never frees a buffer of that size or larger.
 - **Sites.** Reporting or forgetting one site changes no other site's advice or savings. A forgotten site gives the same advice and savings as it would in a new predictor.
 - **Panics.** `initial_capacity`, `next_capacity`, `should_keep`, `capacity_to_keep`, `savings`, `steps` and `forget` never panic. `record` and `record_kept` only panic if a site's count of reports or allocations overflows an Int, or one of its other lifetime totals overflows an i128.
@@ -131,7 +132,7 @@ These are claims on the public calls in presize.stet. They hold for any settings
 Where the proofs stop:
 - Costs are for buffers that are filled one element at a time. Buffers that are written in large pieces can cost more than by doubling.
 - Costs are those of the histogram, which counts a length as its class. A single buffer can cost more than by doubling, and so can a site's future buffers, above all just after a huge one.
-- If allocations are free, as they are by default, a kept or trimmed buffer is only proved to cost no more than doubling. It can cost far more than a new one that follows the advice.
+- If allocations are free, as they are by default, a buffer that `should_keep` keeps can cost far more than a new one that follows the advice, though no more than doubling. So can one that `capacity_to_keep` keeps, if the initial capacity is 0.
 - An argument or a setting that's out of range still panics.
 - By a calculation that isn't proved, overflowing a lifetime total takes over a trillion reports, even at the largest lengths and prices.
 - The proofs assume that memory doesn't run out, and say nothing about speed.

@@ -14,8 +14,8 @@ import ./src/proofs/recurrence { steps_from }
 import ./src/savings
 import ./src/search { is_cheapest, wins_ties }
 import ./src/sites {
-  Site, breaks_limit, is_cheap_to_keep, is_known_size, is_right_to_keep, plan_keeps_the_rules,
-  steps_are_known, steps_for,
+  Site, breaks_limit, is_cheap_to_keep, is_known_size, is_right_to_keep, is_right_to_trim,
+  plan_keeps_the_rules, steps_are_known, steps_for,
 }
 import ./src/size_classes { class_below, doubling_keeps_the_class, is_class, is_class_below }
 import ./src/tracked_sites { TrackedSite }
@@ -188,21 +188,23 @@ pub fn Predictor.should_keep(self, site: Str, capacity: Length) -> Bool {
   tracked.should_keep(capacity, @blank.settings)
 }
 
-// Returns the capacity to keep a used buffer at, or 0 if it should be freed. A buffer that's worth
-// keeping as it is gets its own capacity. A larger one than the site's first allocation is trimmed
-// to that size, if that makes it worth keeping. Report its next job with `record_kept`.
+// Returns the capacity to keep a used buffer at, or 0 if it should be freed. A buffer gets its own
+// capacity if it's worth keeping as it is, and the site's first allocation wouldn't be cheaper on
+// the histogram. Any other that's larger is trimmed to that size, if that's worth keeping. Report
+// its next job with `record_kept`.
 pub fn Predictor.capacity_to_keep(self, site: Str, capacity: Length) -> Length {
   spec first = @first_allocation(site)
 
   claim result <= capacity
   claim result
-    == if @is_worth_keeping(site, capacity) {
-      capacity
-    } else if capacity > first and @is_worth_keeping(site, first) {
-      first
-    } else {
-      0
-    }
+    == if @is_worth_keeping(site, capacity)
+        and @cost_by_advice(site, capacity) <= @cost_by_advice(site, first) {
+          capacity
+        } else if capacity > first and @is_worth_keeping(site, first) {
+          first
+        } else {
+          0
+        }
 
   // Trimming is no way around the retention limit, or the price of keeping.
   claim result <= @settings().retention_limit
@@ -221,16 +223,34 @@ pub fn Predictor.capacity_to_keep(self, site: Str, capacity: Length) -> Length {
     @cost_by_advice(site, result) <= @cost_if_new(site)
   }
 
-  // A buffer isn't freed just for a new one to start no larger, and within the retention limit.
+  // A buffer isn't freed if it's worth keeping, or just for a new one to start no larger, and
+  // within the retention limit.
+  claim if @should_keep(site, capacity) { result > 0 }
   claim if 0 < @initial_capacity(site) <= min(capacity, @settings().retention_limit) { result > 0 }
   claim never panics
   claim terminates
 
-  if @should_keep(site, capacity) { return capacity }
+  if @should_keep_untrimmed(site, capacity) { return capacity }
 
   // A first allocation can be above the retention limit, or be wasted on buffers that stay empty.
   trimmed = @next_capacity(site, 1)
   if trimmed < capacity and @should_keep(site, trimmed) { trimmed } else { 0 }
+}
+
+inline fn Predictor.should_keep_untrimmed(self, site: Str, capacity: Length) -> Bool {
+  claim result
+    == (@is_worth_keeping(site, capacity)
+      and @cost_by_advice(site, capacity) <= @cost_by_advice(site, @first_allocation(site)))
+  claim never panics
+  claim terminates
+
+  proof keeping_is_by_cost(self, site, capacity)
+  proof trimming_is_by_cost(self, site, capacity)
+
+  // Every capacity ties on an empty histogram.
+  tracked = @sites.get_latest(site) else return @blank.should_keep(capacity)
+  not tracked.is_cheaper_trimmed(capacity, @blank.settings)
+    and tracked.should_keep(capacity, @blank.settings)
 }
 
 // Compares the site's advice with plain doubling, as if each buffer were filled one element at a

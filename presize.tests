@@ -552,6 +552,12 @@ test "trimming nearly halves the allocations, for lengths around 1,100" {
   expect 100 * trimming.allocations < 60 * freeing.allocations and trimming.cost < freeing.cost
 }
 
+test "trimming can cost more than keeping, where lengths keep rising" {
+  lengths = List.filled_by(100, n => Length(100 + 10 * n))
+  trimming = after_trimming(with_price(500), lengths).1.recommended
+  expect trimming.cost > usage_of_keeping(lengths, with_price(500)).cost
+}
+
 test "advice that turned out badly is reported as a loss" {
   // With a limit of 64, buffers have to start at 16 to reach 1,024 in one step.
   (growth_limit, expected) = each((128, 504.0), (64, 496.0))

@@ -5,8 +5,8 @@ test "each kind of message gets steps of its own" {
   with Console = edit stdout { _ = main() }
   expect stdout.out.utf8_lossy().lines() == [
     "export: steps [640, 4096, 10240], 61% cheaper than doubling",
-    "  999 of 1000 kept, 411 allocations in place of 6491",
-    "header: steps [96], 98% cheaper than doubling",
+    "  999 of 1000 kept, 414 allocations in place of 6491",
+    "header: steps [96], 100% cheaper than doubling",
     "  999 of 1000 kept, 5 allocations in place of 5000",
     "reply: steps [160, 8192], 98% cheaper than doubling",
     "  999 of 1000 kept, 64 allocations in place of 6265",

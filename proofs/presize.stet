@@ -95,6 +95,24 @@ proof fn keeping_is_by_plan(predictor: Predictor, site: Str, plan: Plan, capacit
   costs_are_of_plans(predictor, site, plan, predictor.initial_capacity(site), start)
 }
 
+proof fn trimming_is_by_cost(predictor: Predictor, site: Str, capacity: Length) {
+  first = predictor.first_allocation(site)
+  is_cheaper = first < capacity
+    and predictor.cost_by_advice(site, first) < predictor.cost_by_advice(site, capacity)
+  claim first == predictor.next_capacity(site, 1)
+  claim not is_right_to_trim(
+    not is_cheaper,
+    capacity,
+    predictor.counts(site).buckets,
+    predictor.settings(),
+  )
+
+  plan = Plan { steps: predictor.steps(site) }
+  costs_are_of_plans(predictor, site, plan, capacity, 0)
+  costs_are_of_plans(predictor, site, plan, first, 0)
+  prove plan.holding(1) == first
+}
+
 // A report leads to just one histogram, and the advice depends on nothing else.
 proof fn one_report_one_answer(predictor: Predictor, earlier: Counts, site: Str, length: Length) {
   settings = predictor.settings()
@@ -120,7 +138,10 @@ proof fn same_counts_same_advice(predictor: Predictor, other: Predictor, site: S
   plan = Plan { steps: predictor.steps(site) }
   prove every size: Length {
     predictor.is_worth_keeping(site, size) == other.is_worth_keeping(site, size)
+      and predictor.cost_by_advice(site, size) == other.cost_by_advice(site, size)
   } by {
+    costs_are_of_plans(predictor, site, plan, size, 0)
+    costs_are_of_plans(other, site, plan, size, 0)
     keeping_is_by_plan(predictor, site, plan, size)
     keeping_is_by_plan(other, site, plan, size)
   }

@@ -21,7 +21,8 @@ import ./proofs/reports { has_gained }
 import ./proofs/rungs { Rungs, cost_limit, is_small, longest, products_are_small }
 import ./savings { Elements, Savings }
 import ./sites {
-  Settings, Site, breaks_limit, is_cheap_to_keep, is_right_to_keep, plan_keeps_the_rules, steps_for,
+  Settings, Site, breaks_limit, is_cheap_to_keep, is_right_to_keep, is_right_to_trim,
+  plan_keeps_the_rules, steps_for,
 }
 import ./size_classes { Length, class_of, is_class }
 
@@ -350,6 +351,16 @@ inline fn QuickSite.cost_of_replacing(self, settings: Settings) -> i128 {
   if costs.allocation == 0 { return @cost_by_doubling(settings) }
   unallocated = if @ladder.first_step == 0 { @ladder.weight_of_empties() } else { 0 }
   @ladder.cost_if_new(costs) - costs.shared_part(@ladder.weight - unallocated)
+}
+
+pub inline fn QuickSite.is_cheaper_trimmed(self, capacity: Length, settings: Settings) -> Bool {
+  proved require @can_advise(settings)
+  claim is_right_to_trim(result, capacity, @counts().buckets, settings)
+  claim never panics
+
+  proof trimming_is_plain(self, capacity, settings)
+  (first, costs) = (@ladder.capacity_for(1), settings.costs)
+  first < capacity and @ladder.cost_from(first, costs) < @ladder.cost_from(capacity, costs)
 }
 
 inline fn QuickSite.cost_by_doubling(self, settings: Settings) -> Int {

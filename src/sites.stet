@@ -114,6 +114,24 @@ pub spec fn is_cheap_to_keep(
   4 * kept <= 4 * total_cost_if_new(buckets, first, plan, costs) - 3 * costs.allocation * allocating
 }
 
+// The same for an answer about whether a buffer is cheaper once it's trimmed to the first
+// allocation.
+pub spec fn is_right_to_trim(
+  answer: Bool,
+  capacity: Length,
+  buckets: [Bucket],
+  settings: Settings,
+) -> Bool {
+  every plan: Plan {
+    if plan.steps == steps_for(buckets, settings) {
+      (costs, first) = (settings.costs, plan.holding(1))
+      answer
+        == (first < capacity
+          and total_cost(buckets, first, plan, costs) < total_cost(buckets, capacity, plan, costs))
+    }
+  }
+}
+
 pub proof fn steps_are_known(buckets: [Bucket], settings: Settings) {
   require are_buckets(buckets)
 
@@ -229,6 +247,14 @@ fn Site.cost_of_replacing(self) -> i128 {
   if costs.allocation == 0 { return @cost_if_new(@doubling) }
   unallocated = if @plan.first() == 0 { @histogram.weight_of_empties() } else { 0 }
   @cost_if_new(@plan) - costs.shared_part(@histogram.weight() - unallocated)
+}
+
+pub fn Site.is_cheaper_trimmed(self, capacity: Length) -> Bool {
+  claim is_right_to_trim(result, capacity, @histogram.buckets, @settings)
+  claim never panics
+
+  first = @plan.capacity_for(1)
+  first < capacity and @cost_from(first, @plan) < @cost_from(capacity, @plan)
 }
 
 pub fn Site.savings(self) -> Savings {

@@ -6,7 +6,7 @@ import ./ladders { ladder_is_sound }
 import ./plans { holding }
 import ./quick_sites { QuickSite }
 import ./savings { Savings, Usage }
-import ./sites { Settings, Site, is_right_to_keep, one_more, steps_for }
+import ./sites { Settings, Site, is_right_to_keep, is_right_to_trim, one_more, steps_for }
 import ./size_classes { Length }
 
 pub type TrackedSite = quick(QuickSite) | plain(Box<Site>)
@@ -113,6 +113,17 @@ pub inline fn TrackedSite.should_keep(self, capacity: Length, settings: Settings
   match self {
     :quick(site) => site.should_keep(capacity, settings)
     :plain(site) => site.should_keep(capacity)
+  }
+}
+
+pub inline fn TrackedSite.is_cheaper_trimmed(self, capacity: Length, settings: Settings) -> Bool {
+  proved require @is_valid(settings)
+  claim is_right_to_trim(result, capacity, @counts().buckets, settings)
+  claim never panics
+
+  match self {
+    :quick(site) => site.is_cheaper_trimmed(capacity, settings)
+    :plain(site) => site.is_cheaper_trimmed(capacity)
   }
 }
 

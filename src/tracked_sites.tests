@@ -28,6 +28,7 @@ fn expect_same_answers(settings: Settings, lengths: [Length], probes: [Length]) 
     for size in [length, plain.plan.capacity_for(length), probe] {
       expect tracked.next_capacity(size, proof_only(settings)) == plain.plan.capacity_for(size)
       expect tracked.should_keep(size, settings) == plain.should_keep(size)
+      expect tracked.is_cheaper_trimmed(size, settings) == plain.is_cheaper_trimmed(size)
     }
 
     kept = if rng.chance(0.5) { probe } else { none }

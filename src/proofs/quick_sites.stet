@@ -144,3 +144,26 @@ proof fn keeping_is_plain(site: QuickSite, capacity: Length, settings: Settings)
     plan_keeps_the_rules(plan, buckets, settings)
   }
 }
+
+// A ladder's costs include the space that's used, which is the same from any capacity.
+proof fn trimming_is_plain(site: QuickSite, capacity: Length, settings: Settings) {
+  require site.can_advise(settings)
+
+  (buckets, rungs) = (site.counts().buckets, site.ladder.rungs)
+  first = holding(rungs.steps(), 1)
+  answer = first < capacity and cost_from(rungs, first) < cost_from(rungs, capacity)
+  claim first >= site.ladder.first_step
+  claim is_right_to_trim(answer, capacity, buckets, settings)
+
+  ladder_is_sound(site.ladder)
+  prove every plan: Plan {
+    if plan.steps == rungs.steps() {
+      (cost_from(rungs, first) < cost_from(rungs, capacity))
+        == (total_cost(buckets, first, plan, settings.costs)
+          < total_cost(buckets, capacity, plan, settings.costs))
+    }
+  } by {
+    cost_from_is_plain(rungs, plan, capacity)
+    cost_from_is_plain(rungs, plan, first)
+  }
+}
