@@ -380,13 +380,36 @@ test "a buffer is freed, if it would cost more than a new one even when trimmed"
   expect predictor.capacities_to_keep("errors", [1024, 1025, 5120]) == [0, 0, 0]
 }
 
-test "a trimmed buffer has to be worth keeping, as any other of its size does" {
-  // Keeping 112 wastes 2 * 112, which is a quarter of 896.
-  (price, expected) = each((500, 0), (895, 0), (896, 112))
-  var predictor = with_price(price)
+fn after_two_empty_buffers(take predictor: Predictor) -> Predictor {
   predictor.record_many("errors", 0, 2)
   predictor.record("errors", 100)
-  expect predictor.capacity_to_keep("errors", each(112, 5120)) == expected
+  predictor
+}
+
+test "a buffer of the first allocation's size is compared with a new one at the full price" {
+  // Keeping 112 wastes 2 * 112 on the empty buffers, to spare the other one an allocation.
+  (price, retention_limit, is_kept) = each(
+    (500, 65_536, true),
+    (224, 65_536, true),
+    (223, 65_536, false),
+    (500, 112, true),
+    (500, 111, false),
+  )
+  predictor = after_two_empty_buffers(with_price(price, Settings { ..usual, retention_limit }))
+  expect predictor.steps("errors") == [0, 112]
+  for capacity in [Length(111), 112, 113, 5120] {
+    expect predictor.should_keep("errors", capacity) == (is_kept and capacity == 112)
+    expect predictor.capacity_to_keep("errors", capacity)
+      == if is_kept and capacity >= 112 { 112 } else { 0 }
+  }
+}
+
+test "any other size is still compared at a quarter of the price" {
+  // Keeping 113 wastes 2 * 113 + 1, which is a quarter of 908.
+  (price, most) = each((895, 112), (896, 112), (907, 112), (908, 113))
+  predictor = after_two_empty_buffers(with_price(price))
+  expect predictor.kept_range("errors") == (112, most)
+  expect predictor.capacities_to_keep("errors", [112, 113, 5120]) == [112, 112, 112]
 }
 
 test "where every buffer stays empty, the first allocation is 1" {
@@ -543,6 +566,19 @@ test "nor does it when allocations are free" {
   (spare, report) = after_trimming(Predictor.new(usual), lengths)
   expect spare == 1024
   expect report.recommended.allocations == 9 and report.recommended.cost == 7200
+}
+
+test "a pooled buffer is kept, though a third of its jobs are empty" {
+  lengths = List.filled_by(3000, n => Length(if n % 3 == 0 { 0 } else { 300 }))
+  (spare, report) = after_trimming(with_price(500), lengths)
+  expect spare == 320 and report.kept == 2998
+  expect report.recommended.allocations == 11 and report.recommended.cost == 366_402
+}
+
+test "one empty job in 200 doesn't stop a large buffer from being kept" {
+  lengths = List.filled_by(5000, n => Length(if n % 200 == 0 { 0 } else { 60_000 }))
+  (_, report) = after_trimming(with_price(500), lengths)
+  expect report.kept == 4788 and report.recommended.allocations == 228
 }
 
 test "trimming nearly halves the allocations, for lengths around 1,100" {
