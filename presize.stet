@@ -227,6 +227,13 @@ pub fn Predictor.capacity_to_keep(self, site: Str, capacity: Length) -> Length {
   // within the retention limit.
   claim if @should_keep(site, capacity) { result > 0 }
   claim if 0 < @initial_capacity(site) <= min(capacity, @settings().retention_limit) { result > 0 }
+
+  // If allocations have a price, a buffer that's large enough is only freed if the first allocation
+  // is above the retention limit, or dearer to keep than a new buffer.
+  claim if result == 0 and capacity >= first and @settings().costs.allocation > 0 {
+    first > @settings().retention_limit or @cost_by_advice(site, first) > @cost_if_new(site)
+  }
+
   claim never panics
   claim terminates
 

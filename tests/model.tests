@@ -172,9 +172,10 @@ fn expect_agreement(settings: Settings, lengths: [Length], probes: [Length], kep
   first_allocation = if steps[0] > 0 { steps[0] } else { steps.get(1) else 1 }
   first_cost = model.cost(:kept(first_allocation), n => predictor.next_capacity("site", n))
   keeps_first = first_allocation <= settings.retention_limit
-    and if price == 0 { first_cost <= doubling_cost } else { 4 * first_cost <= quarters }
+    and if price == 0 { first_cost <= doubling_cost } else { first_cost <= cost }
 
-  for probe in probes {
+  // Few probes would hit the first allocation, where the rules for keeping change.
+  for probe in probes + [first_allocation] {
     capacity = predictor.next_capacity("site", probe)
     expect capacity >= probe and capacity == size_class(capacity)
     expect capacity / 2 < probe or capacity <= if lengths.is_empty() { start } else { largest }
@@ -183,7 +184,14 @@ fn expect_agreement(settings: Settings, lengths: [Length], probes: [Length], kep
 
     is_allowed = predictor.next_capacity("site", 1) <= probe <= settings.retention_limit
     kept_cost = model.cost(:kept(probe), n => predictor.next_capacity("site", n))
-    is_cheap = if price == 0 { kept_cost <= doubling_cost } else { 4 * kept_cost <= quarters }
+    is_cheap = if price == 0 {
+      kept_cost <= doubling_cost
+    } else if probe == first_allocation {
+      kept_cost <= cost
+    } else {
+      4 * kept_cost <= quarters
+    }
+
     expect predictor.should_keep("site", probe) == (is_allowed and is_cheap)
     expect price == 0 or kept_cost <= cost or not predictor.should_keep("site", probe)
 
