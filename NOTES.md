@@ -1,7 +1,7 @@
 # Notes
 
 ## Open questions
-1. The ticket for trimming says that a larger buffer "can be" trimmed to the first allocation, but not when it is. It's trimmed if a buffer of that size is worth keeping, and otherwise freed. Rules 3 and 8 require that where the first allocation is above the retention limit, or costs more than a new buffer. It also frees a few that those rules would let you trim, at sites whose first step is 0. Report 0, 0 and 100, at prices of 2, 1 and 500: a buffer of 112 isn't worth keeping, so one of 5,120 is freed too. Should it be trimmed anyway? The two calls would then disagree about a buffer of 112.
+None.
 
 ## Rules that must always hold
 1. A recommended capacity always holds the length that I asked for, and never overflows, even for the largest Int.
@@ -16,11 +16,12 @@
 10. The capacity that I'm told to keep a buffer at is never larger than the one that I gave.
 11. A buffer that's worth keeping is never freed.
 12. I'm never told a capacity to keep a buffer at when trimming it to the first allocation would be cheaper on the histogram.
+13. When an allocation has a price, a buffer that's at least as large as the first allocation is only freed if that size is above the retention limit, or costs more on the histogram than a new buffer.
 
 ## Other rules
 - An allocation's price is a whole number from 0 to a billion, and is 0 by default. Any other value is refused.
 - A new buffer makes an allocation for its initial capacity, unless that's 0, and one each time it grows. A kept buffer only makes one when it grows. Doubling pays for its allocations too.
-- When an allocation has a price, a used buffer is compared with a new one that follows the advice, and otherwise with doubling. That new buffer's first allocation is charged at exactly a quarter of the price. If the first step is 0, only buffers that aren't empty make it.
+- When an allocation has a price, a used buffer is compared with a new one that follows the advice, and otherwise with doubling. That new buffer's first allocation is charged at the full price if the used buffer is exactly that size, and otherwise at exactly a quarter of it. If the first step is 0, only buffers that aren't empty make it.
 - A buffer can be reported as kept from any capacity, from 0 to the largest Int, whether or not keeping it was advised. That only changes the savings: the advice is charged for a buffer that starts at that capacity, and doubling for a new one.
 - A buffer is only ever trimmed to the site's first allocation. One that ties with that size keeps its own capacity only if it's worth keeping as it is, so one above the retention limit is still trimmed.
 - Trimming costs nothing, and isn't an allocation. The next job is reported as kept, from the trimmed capacity.

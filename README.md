@@ -78,8 +78,8 @@ A dearer allocation gives fewer, larger steps, and makes larger buffers worth ke
 - **Fading.** A report weighs 256. After every `half_life` reports at a site, the next one first halves the weights, rounding down. So a report on its own is gone within nine half-lives. Time plays no part.
 - **Steps.** Each report makes the site's sequence the cheapest one for its histogram that keeps to `growth_limit` and ends at the histogram's largest class. Any size class can be a step, the first included, even if no buffer ended in it. Beyond the last step it doubles.
 - **The limit.** Each step is at most `growth_limit` times the one before. So after a thousand buffers of 100 elements and one of a billion, with copies at 2, waste at 1 and free allocations, a buffer that needs 113 grows to 4,096. A first allocation isn't limited: that's the first step, or the second if the first is 0. It can be as large as the histogram's largest class, as when a site's only report was huge, its other buffers all stayed empty, or waste is free or far cheaper than allocating.
-- **Keeping.** A used buffer is worth keeping if it's within `retention_limit`, it's at least as large as a new buffer's first allocation, and starting from it costs no more on the histogram than a new buffer does. If allocations have a price, that new buffer follows the advice, and its first allocation is charged at exactly a quarter of the price, since it would be kept in its turn. If the first step is 0, only buffers that aren't empty make that allocation. If allocations are free, the new buffer doubles.
-- **Trimming.** A buffer that's worth keeping is trimmed to the site's first allocation if starting from that size is cheaper on the histogram, at any prices. On a tie it stays as it is. Any other buffer is trimmed to the first allocation, if it's larger than that and a buffer of that size is worth keeping. Otherwise it's freed. So even a large buffer is freed if the first allocation is above `retention_limit`, or if the first step is 0 and too many buffers stay empty. If 0 is the only step, the first allocation is 1. Trimming costs nothing, and isn't an allocation. But it follows the histogram, so where lengths keep rising it can cost more than leaving the buffer as it is, since the next job has to grow it again.
+- **Keeping.** A used buffer is worth keeping if it's within `retention_limit`, it's at least as large as a new buffer's first allocation, and starting from it costs no more on the histogram than a new buffer does. If allocations have a price, that new buffer follows the advice, and its first allocation is charged at exactly a quarter of the price, since it would be kept in its turn. But against a used buffer of exactly the first allocation's size, it's charged the full price. If the first step is 0, only buffers that aren't empty make that allocation. If allocations are free, the new buffer doubles.
+- **Trimming.** A buffer that's worth keeping is trimmed to the site's first allocation if starting from that size is cheaper on the histogram, at any prices. On a tie it stays as it is. Any other buffer is trimmed to the first allocation, if it's larger than that and a buffer of that size is worth keeping. Otherwise it's freed. So even a large buffer is freed if the first allocation is above `retention_limit`, or if the first step is 0 and so many buffers stay empty that keeping one would waste more than it saves. If 0 is the only step, the first allocation is 1. Trimming costs nothing, and isn't an allocation. But it follows the histogram, so where lengths keep rising it can cost more than leaving the buffer as it is, since the next job has to grow it again.
 - **Savings.** Each report is priced by its exact length, as a buffer that was filled one element at a time, by the advice given before that report. So the figures don't show what large writes really cost. The advice's buffer is new, unless it was reported by `record_kept`, and then it starts at that capacity with no allocation. Doubling's is always new. `saved()` can be negative, if a site's sizes change or a few are far larger than the rest, while `expected_per_buffer` never is.
 
 ## Speed
@@ -124,7 +124,7 @@ These are claims on the public calls in presize.stet. They hold for any settings
 - **Keeping.** `should_keep` follows the rule in "How it decides" exactly. A buffer above the retention limit is never worth keeping. If allocations have a price, nor is one that costs more on the histogram than a new one.
 - **Trimming.** `capacity_to_keep` follows the rule in "How it decides" exactly. Its answer is never larger than the capacity given, and is either 0 or a capacity that's worth keeping. A buffer that's worth keeping is never freed.
 - **No hoarding.** `capacity_to_keep` never keeps a buffer at a capacity that costs more on the histogram than the first allocation does. If allocations have a price, or the initial capacity is above 0, it also costs no more than a new buffer.
-- **No needless freeing.** If the initial capacity is above 0 and within the retention limit, `capacity_to_keep` never frees a buffer of that size or larger.
+- **No needless freeing.** If the initial capacity is above 0 and within the retention limit, `capacity_to_keep` never frees a buffer of that size or larger. If allocations have a price, then whatever the initial capacity is, it only frees a buffer that's at least as large as the first allocation if that size is above the retention limit, or costs more on the histogram than a new buffer.
 - **Sites.** Reporting or forgetting one site changes no other site's advice or savings. A forgotten site gives the same advice and savings as it would in a new predictor.
 - **Panics.** `initial_capacity`, `next_capacity`, `should_keep`, `capacity_to_keep`, `savings`, `steps` and `forget` never panic. `record` and `record_kept` only panic if a site's count of reports or allocations overflows an Int, or one of its other lifetime totals overflows an i128.
 - **Ending.** `record`, `record_kept`, `next_capacity`, `should_keep`, `capacity_to_keep`, `savings` and `steps` always end.

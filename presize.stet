@@ -170,7 +170,8 @@ pub fn Predictor.next_capacity(self, site: Str, needed: Length) -> Length {
 // Says whether to clear a used buffer and keep it for the site's next job. It's worth keeping if
 // it's within the retention limit, is at least as large as a new one's first allocation, and costs
 // no more to start from than a new one does. If allocations have a price, that new buffer follows
-// the advice, and pays a quarter of the price for its first allocation. If they don't, it doubles.
+// the advice, and pays a quarter of the price for its first allocation, or all of it if the used
+// buffer is exactly that size. If they don't, it doubles.
 pub fn Predictor.should_keep(self, site: Str, capacity: Length) -> Bool {
   claim if capacity > @settings().retention_limit { not result }
   claim result == @is_worth_keeping(site, capacity)
@@ -360,6 +361,8 @@ spec fn Predictor.is_worth_keeping(self, site: Str, capacity: Length) -> Bool {
   (price, kept) = (@settings().costs.allocation, @cost_by_advice(site, capacity))
   is_cheap = if price == 0 {
     kept <= @cost_by_doubling(site, size_classes.class_of(@settings().doubling_start))
+  } else if capacity == @next_capacity(site, 1) {
+    kept <= @cost_if_new(site)
   } else {
     // A new buffer is let off three quarters of its first allocation.
     4 * kept <= 4 * @cost_if_new(site) - 3 * price * @weight_that_allocates(site)

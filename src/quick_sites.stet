@@ -336,19 +336,22 @@ fn QuickSite.is_cheap_start(self, capacity: Length, settings: Settings) -> Bool 
   claim result == @starts_cheaply(capacity, settings)
   claim never panics
 
-  capacity >= @ladder.capacity_for(1)
-    and @ladder.cost_from(capacity, settings.costs) <= @cost_of_replacing(settings)
+  first = @ladder.capacity_for(1)
+  if capacity < first { return false }
+  @ladder.cost_from(capacity, settings.costs)
+    <= @cost_of_replacing(is_first_allocation: capacity == first, settings)
 }
 
 // Returns the most that a buffer can cost, and still be worth keeping.
-inline fn QuickSite.cost_of_replacing(self, settings: Settings) -> i128 {
+inline fn QuickSite.cost_of_replacing(self, is_first_allocation: Bool, settings: Settings) -> i128 {
   proved require @is_valid(settings)
-  claim 0 <= @quarters_to_replace(settings) - 4 * result < 4
+  claim 0 <= @quarters_to_replace(is_first_allocation, settings) - 4 * result < 4
   claim never panics
 
   proof ladder_is_sound(@ladder)
   costs = settings.costs
   if costs.allocation == 0 { return @cost_by_doubling(settings) }
+  if is_first_allocation { return @ladder.cost_if_new(costs) }
   unallocated = if @ladder.first_step == 0 { @ladder.weight_of_empties() } else { 0 }
   @ladder.cost_if_new(costs) - costs.shared_part(@ladder.weight - unallocated)
 }

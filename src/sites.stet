@@ -110,8 +110,10 @@ pub spec fn is_cheap_to_keep(
     return kept <= total_cost(buckets, start, Plan { steps: [start] }, costs)
   }
 
+  if_new = total_cost_if_new(buckets, first, plan, costs)
+  if capacity == plan.holding(1) { return kept <= if_new }
   allocating = total_weight(buckets) - if first == 0 { weight_of(buckets, 0) } else { 0 }
-  4 * kept <= 4 * total_cost_if_new(buckets, first, plan, costs) - 3 * costs.allocation * allocating
+  4 * kept <= 4 * if_new - 3 * costs.allocation * allocating
 }
 
 // The same for an answer about whether a buffer is cheaper once it's trimmed to the first
@@ -237,14 +239,16 @@ pub fn Site.should_keep(self, capacity: Length) -> Bool {
   if capacity > @settings.retention_limit { return false }
 
   // A buffer that's smaller than a new one's first allocation would only add a copy.
-  if capacity < @plan.capacity_for(1) { return false }
-  @cost_from(capacity, @plan) <= @cost_of_replacing()
+  first = @plan.capacity_for(1)
+  if capacity < first { return false }
+  @cost_from(capacity, @plan) <= @cost_of_replacing(is_first_allocation: capacity == first)
 }
 
 // Returns the most that a buffer can cost, and still be worth keeping.
-fn Site.cost_of_replacing(self) -> i128 {
+fn Site.cost_of_replacing(self, is_first_allocation: Bool) -> i128 {
   costs = @settings.costs
   if costs.allocation == 0 { return @cost_if_new(@doubling) }
+  if is_first_allocation { return @cost_if_new(@plan) }
   unallocated = if @plan.first() == 0 { @histogram.weight_of_empties() } else { 0 }
   @cost_if_new(@plan) - costs.shared_part(@histogram.weight() - unallocated)
 }

@@ -25,7 +25,7 @@ fn expect_same_answers(settings: Settings, lengths: [Length], probes: [Length]) 
     expect tracked.savings(settings) == plain.savings()
 
     probe = probes.get(at % max(probes.size, 1)) else 0
-    for size in [length, plain.plan.capacity_for(length), probe] {
+    for size in [length, plain.plan.capacity_for(length), plain.plan.capacity_for(1), probe] {
       expect tracked.next_capacity(size, proof_only(settings)) == plain.plan.capacity_for(size)
       expect tracked.should_keep(size, settings) == plain.should_keep(size)
       expect tracked.is_cheaper_trimmed(size, settings) == plain.is_cheaper_trimmed(size)

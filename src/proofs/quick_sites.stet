@@ -104,20 +104,22 @@ proof fn buckets_are_light(buckets: [Bucket], largest: Length, costs: Costs) {
 }
 
 // Four times the cost that a kept buffer has to match.
-spec fn QuickSite.quarters_to_replace(self, settings: Settings) -> Int {
+spec fn QuickSite.quarters_to_replace(self, is_first_allocation: Bool, settings: Settings) -> Int {
   (buckets, costs, first) = (@counts().buckets, settings.costs, @ladder.first_step)
   if costs.allocation == 0 {
     return 4 * total_by_doubling(buckets, @doubling_start, costs)
   }
 
+  if_new = cost_from(@ladder.rungs, first) + costs.to_start(first) * @ladder.weight
+  if is_first_allocation { return 4 * if_new }
   allocating = @ladder.weight - if first == 0 { weight_of(buckets, 0) } else { 0 }
-  4 * (cost_from(@ladder.rungs, first) + costs.to_start(first) * @ladder.weight)
-    - 3 * costs.allocation * allocating
+  4 * if_new - 3 * costs.allocation * allocating
 }
 
 spec fn QuickSite.starts_cheaply(self, capacity: Length, settings: Settings) -> Bool {
-  capacity >= holding(@ladder.rungs.steps(), 1)
-    and 4 * cost_from(@ladder.rungs, capacity) <= @quarters_to_replace(settings)
+  first = holding(@ladder.rungs.steps(), 1)
+  capacity >= first
+    and 4 * cost_from(@ladder.rungs, capacity) <= @quarters_to_replace(capacity == first, settings)
 }
 
 // The shortcuts that `should_keep` takes give the plain form's answer.
