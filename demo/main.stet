@@ -8,7 +8,8 @@ import random
 data Buffer { bytes: List<u8> = [], capacity: Int = 0 }
 
 fn Buffer.grow(edit self, capacity: Int) {
-  @bytes.reserve(capacity - @bytes.size)
+  // `reserve` would add spare room of its own, beyond the advice.
+  @bytes.reserve_exact(capacity - @bytes.size)
   @capacity = capacity
 }
 
