@@ -49,7 +49,7 @@ The package only gives advice, so it suits any kind of buffer. demo/main.stet fo
 | `next_capacity(site, needed)` | The capacity to grow to, when a buffer can't hold `needed` elements in all. |
 | `should_keep(site, capacity)` | Whether to clear a used buffer and keep it, as it is, for the site's next job. |
 | `capacity_to_keep(site, capacity)` | The capacity to keep a used buffer at: its own, a smaller one to trim it to, or 0 to free it. Use this if your allocator can shrink a block in place, and `should_keep` if it can't. |
-| `savings(site)` | An estimate of what the advice and plain doubling have each `copied`, `wasted` and `cost` so far, and their `allocations`, with `saved()` and `fraction()`. It counts the site's `buffers`, and how many were `kept`. Its `expected_per_buffer` is what today's advice saves on the histogram, for new buffers. |
+| `savings(site)` | An estimate of what the advice and plain doubling have each `copied`, `wasted` and `cost` so far, and their `allocations`, with `saved()` and `fraction()`. It counts the site's `buffers`, and how many were `kept`. Its `expected_per_buffer` is what today's advice saves on the histogram, for new buffers. The totals can be too high if a site's jobs overlap, as explained below. |
 | `steps(site)` | The recommended sequence of capacities. |
 | `site_names()`, `forget(site)` | Lists the sites, or drops one. A site is kept until it's dropped, so name sites in your code, and not from input. |
 
@@ -58,7 +58,7 @@ The package only gives advice, so it suits any kind of buffer. demo/main.stet fo
 | `costs` | | The relative prices of a `copied` element and a `wasted` one, each from 0 to a million, and of an `allocation`, from 0 to a billion. That one is 0 if it's left out. |
 | `half_life` | 256 | The number of reports after which older ones count half as much, from 1 to a billion. |
 | `doubling_start` | 8 | Where plain doubling starts, rounded up to a size class. A site with no reports doubles from here. |
-| `retention_limit` | 65,536 | The largest capacity that can be worth keeping. |
+| `retention_limit` | 65,536 | The largest capacity that can be worth keeping. **Choose a size class,** such as a power of two. Lengths are rounded up to a class, so any other limit can stop all keeping at a site whose jobs are just under it. The histogram can't tell 900 from 1,024, so jobs of 900 start at 1,024, and a limit of 1,000 keeps none of their buffers. |
 | `growth_limit` | 64 | How many times larger a step can be than the one before it, from 2 to the largest Int. A buffer's first allocation isn't limited. |
 
 Lengths and capacities count elements, from 0 to the largest Int. A number outside its range panics, so test one from outside first, as in `presize.Length.of(n)`. A Predictor is a plain value, so give each task its own, or put it in a shared type.
@@ -81,6 +81,7 @@ A dearer allocation gives fewer, larger steps, and makes larger buffers worth ke
 - **Keeping.** A used buffer is worth keeping if it's within `retention_limit`, it's at least as large as a new buffer's first allocation, and starting from it costs no more on the histogram than a new buffer does. If allocations have a price, that new buffer follows the advice, and its first allocation is charged at exactly a quarter of the price, since it would be kept in its turn. But against a used buffer of exactly the first allocation's size, it's charged the full price. If the first step is 0, only buffers that aren't empty make that allocation. If allocations are free, the new buffer doubles.
 - **Trimming.** A buffer that's worth keeping is trimmed to the site's first allocation if starting from that size is cheaper on the histogram, at any prices. On a tie it stays as it is. Any other buffer is trimmed to the first allocation, if it's larger than that and a buffer of that size is worth keeping. Otherwise it's freed. So even a large buffer is freed if the first allocation is above `retention_limit`, or if the first step is 0 and so many buffers stay empty that keeping one would waste more than it saves. If 0 is the only step, the first allocation is 1. Trimming costs nothing, and isn't an allocation. But it follows the histogram, so where lengths keep rising it can cost more than leaving the buffer as it is, since the next job has to grow it again.
 - **Savings.** Each report is priced by its exact length, as a buffer that was filled one element at a time, by the advice given before that report. So the figures don't show what large writes really cost. The advice's buffer is new, unless it was reported by `record_kept`, and then it starts at that capacity with no allocation. Doubling's is always new. `saved()` can be negative, if a site's sizes change or a few are far larger than the rest, while `expected_per_buffer` never is.
+- **Overlapping jobs.** A report doesn't say what its job was told, so it's priced by the latest advice, even if other reports changed that while the job ran. The savings can then be too high. If eight tasks each fill a new buffer to 1,000 at a new site, and only then report, they've all doubled, made 64 allocations and saved nothing. At the example's prices, `savings` says that they made 15, and saved 80%.
 
 ## Speed
 At a busy service with 200 sites, all the calls for one buffer take about 60 to 80 ns together (bench/serializers.stet). That's the same with an allocation price of 500 and most buffers kept. A site takes about 560 bytes, and 28 more for each size class after its fourth.

@@ -263,6 +263,8 @@ inline fn Predictor.should_keep_untrimmed(self, site: Str, capacity: Length) -> 
 
 // Compares the site's advice with plain doubling, as if each buffer were filled one element at a
 // time. Doubling's buffers are all new, and so are the advice's unless they were reported as kept.
+// Each is priced by the advice just before its report, so the savings can be too high if jobs
+// overlap.
 pub fn Predictor.savings(self, site: Str) -> Savings {
   claim never panics
   claim terminates

@@ -581,6 +581,15 @@ test "one empty job in 200 doesn't stop a large buffer from being kept" {
   expect report.kept == 4788 and report.recommended.allocations == 228
 }
 
+test "a retention limit that isn't a size class keeps nothing for jobs just under it" {
+  (retention_limit, kept, allocations, cost) =
+    each((1000, 0, 1007, 629_532), (1024, 999, 8, 130_032))
+  predictor = with_price(500, Settings { ..usual, retention_limit })
+  (_, report) = after_trimming(predictor, List.filled(1000, Length(900)))
+  expect report.kept == kept
+  expect report.recommended.allocations == allocations and report.recommended.cost == cost
+}
+
 test "trimming nearly halves the allocations, for lengths around 1,100" {
   lengths = lengths_around_1100()
   trimming = after_trimming(with_price(500), lengths).1.recommended
@@ -602,6 +611,23 @@ test "advice that turned out badly is reported as a loss" {
   predictor.record("row", 8)
   expect predictor.savings("row").saved() == -1016
   expect predictor.savings("row").expected_per_buffer == expected
+}
+
+test "jobs that overlap are priced by advice that they weren't given" {
+  var predictor = with_price(500), allocations = 0
+  for _ in 0..8 {
+    var capacity = predictor.initial_capacity("site")
+    allocations += 1
+    while capacity < 1000 {
+      capacity = predictor.next_capacity("site", capacity + 1)
+      allocations += 1
+    }
+  }
+
+  predictor.record_many("site", 1000, 8)
+  report = predictor.savings("site")
+  expect allocations == 64 and report.doubling.allocations == 64
+  expect report.recommended.allocations == 15 and report.fraction()?.to_fixed(2) == "0.80"
 }
 
 test "savings are exact beyond the range of an Int" {

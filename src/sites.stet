@@ -27,7 +27,8 @@ pub data Settings {
   // Where plain doubling starts, rounded up to a size class. A new site doubles from here.
   doubling_start: Length = 8,
 
-  // A buffer whose capacity is above this is never worth keeping.
+  // A buffer whose capacity is above this is never worth keeping. Choose a size class, such as a
+  // power of two, since jobs just under any other limit are given a capacity above it.
   retention_limit: Length = 65_536,
 
   // Each step is at most this many times the one before. A buffer's first allocation isn't limited.
