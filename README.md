@@ -84,13 +84,13 @@ A dearer allocation gives fewer, larger steps, and makes larger buffers worth ke
 - **Overlapping jobs.** A report doesn't say what its job was told, so it's priced by the latest advice, even if other reports changed that while the job ran. The savings can then be too high. If eight tasks each fill a new buffer to 1,000 at a new site, and only then report, they've all doubled, made 64 allocations and saved nothing. At the example's prices, `savings` says that they made 15, and saved 80%.
 
 ## Speed
-At a busy service with 200 sites, all the calls for one buffer take about 60 to 80 ns together (bench/serializers.stet). That's the same with an allocation price of 500 and most buffers kept. A site takes about 560 bytes, and 28 more for each size class after its fourth.
+At a busy service with 200 sites, all the calls for one buffer take about 60 to 80 ns together (bench/serializers.stet). That's the same with an allocation price of 500 and most buffers kept or trimmed. A site takes about 560 bytes, and 28 more for each size class after its fourth.
 
 | Call | Time |
 |-|-|
 | `initial_capacity`, `next_capacity` | 5 to 25 ns |
 | `should_keep` | 5 to 45 ns |
-| `capacity_to_keep` | 15 to 100 ns. In any form, it's at most two calls of `should_keep` and one of `next_capacity` |
+| `capacity_to_keep` | 15 to 100 ns. In any form, it's at most the work of three calls of `should_keep` and one of `next_capacity` |
 | `record`, if the buffer fitted in its initial capacity | Usually 15 to 20 ns |
 | `record`, if it had to grow | About 0.1 to 0.5 µs, depending on how widely the site's lengths are spread |
 | `record_kept` | About 4 ns more than `record` for the same length, whatever the capacity |

@@ -242,6 +242,9 @@ pub fn Site.should_keep(self, capacity: Length) -> Bool {
   // A buffer that's smaller than a new one's first allocation would only add a copy.
   first = @plan.capacity_for(1)
   if capacity < first { return false }
+
+  // Starting from the first step is following the plan, which is never dearer than replacing.
+  if capacity == @plan.first() { return true }
   @cost_from(capacity, @plan) <= @cost_of_replacing(is_first_allocation: capacity == first)
 }
 
