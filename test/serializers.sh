@@ -31,3 +31,9 @@ check "advice -1834327386710405856, saved 45676482988752, expected 753119303.776
 kept 17013711" 64 500 keep
 check "advice -6783254562718923198, saved 32404389612388, expected 604328502.7892442
 kept 18345517" 64 0 keep
+
+# They trim their buffers as well.
+check "advice 5166881325419388384, saved 45798038614696, expected 753119303.776165
+kept 19412661" 64 500 trim
+check "advice -3335003258827260992, saved 37284131997980, expected 604328502.7892442
+kept 19414701" 64 0 trim
