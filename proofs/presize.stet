@@ -110,7 +110,6 @@ proof fn trimming_is_by_cost(predictor: Predictor, site: Str, capacity: Length) 
   plan = Plan { steps: predictor.steps(site) }
   costs_are_of_plans(predictor, site, plan, capacity, 0)
   costs_are_of_plans(predictor, site, plan, first, 0)
-  prove plan.holding(1) == first
 }
 
 // A report leads to just one histogram, and the advice depends on nothing else.
