@@ -660,3 +660,99 @@ test "it answers as a Map of plain sites does" (steps: [(u8, u16)]) {
 
   expect predictor.site_names() == sites.keys().sorted()
 }
+
+test "sites are listed in the order of their names' bytes, and any name will do" {
+  var predictor = with_price(500)
+  predictor.record("row", 100)
+  predictor.record("", 300)
+  predictor.record("é", 1000)
+  predictor.record("Row", 5000)
+  names = predictor.site_names()
+  expect names == ["", "Row", "row", "é"]
+  expect names.map(name => predictor.initial_capacity(name)) == [320, 5120, 112, 1024]
+}
+
+test "a copy of a predictor learns and forgets by itself" {
+  var original = with_price(500)
+  original.record("row", 100)
+  var duplicate = copy original
+  duplicate.record("row", 5000)
+  expect original.steps("row") == [112] and original.savings("row").buffers == 1
+  expect duplicate.steps("row") == [112, 5120] and duplicate.savings("row").buffers == 2
+  original.forget("row")
+  expect duplicate.steps("row") == [112, 5120]
+}
+
+test "a forgotten site starts afresh, and forgetting an unknown one changes nothing" {
+  var predictor = with_price(500)
+  predictor.record("row", 100)
+  predictor.record_kept("row", 100, started_with: 112)
+  predictor.forget("unknown")
+  before = predictor.savings("row")
+  expect predictor.site_names() == ["row"]
+  expect before.buffers == 2 and before.kept == 1 and before.saved() == 2756
+
+  predictor.forget("row")
+  predictor.record("row", 1000)
+  after = predictor.savings("row")
+  expect predictor.steps("row") == [1024]
+  expect after.buffers == 1 and after.kept == 0
+  expect after.recommended.allocations == 8 and after.saved() == 0
+}
+
+test "if doubling starts at 0, a new site's first allocation is 1" {
+  var predictor = with_price(500, Settings { ..usual, doubling_start: 0 })
+  expect predictor.initial_capacity("new") == 0
+  expect [Length(0), 1, 5].map(needed => predictor.next_capacity("new", needed)) == [0, 1, 8]
+  expect predictor.capacities_to_keep("new", [0, 1, 65_536, 65_537]) == [0, 1, 65_536, 1]
+
+  predictor.record("new", 5)
+  report = predictor.savings("new")
+  expect report.recommended.allocations == 4 and report.recommended.cost == 2017
+  expect report.doubling.allocations == 4 and report.doubling.cost == 2017
+}
+
+test "if doubling starts above the retention limit, nothing is kept until there's a report" {
+  var predictor = with_price(500, Settings { ..usual, doubling_start: 100_000 })
+  expect predictor.initial_capacity("new") == 114_688
+  expect predictor.capacities_to_keep("new", [8, 65_536, 114_688, Int.max_value()]) == [0, 0, 0, 0]
+  predictor.record("new", 100)
+  expect predictor.capacity_to_keep("new", 114_688) == 112
+}
+
+test "if every price is 0, there's one step, nothing is saved, and every capacity ties" {
+  var predictor = Predictor.new(Settings { costs: Costs { copied: 0, wasted: 0 } })
+  predictor.record("row", 100)
+  predictor.record("row", 5000)
+  report = predictor.savings("row")
+  expect predictor.steps("row") == [5120]
+  expect report.recommended.allocations == 12 and report.doubling.allocations == 16
+  expect report.saved() == 0 and report.fraction() is none
+  expect predictor.capacities_to_keep("row", [112, 5120, 65_536, 65_537]) == [0, 5120, 65_536, 5120]
+}
+
+test "buffers are kept and trimmed by the steps that the growth limit leaves" {
+  var predictor = with_price(500)
+  predictor.record_many("export", 100, 1000)
+  predictor.record("export", 1_000_000_000)
+  expect predictor.steps("export") == [112, 4096, 262_144, 16_777_216, 1_073_741_824]
+
+  capacities: List<Length> = [111, 112, 113, 4096, 1_073_741_824]
+  expect capacities.filter(capacity => predictor.should_keep("export", capacity)) == [112, 113]
+  expect predictor.capacities_to_keep("export", capacities) == [0, 112, 112, 112, 112]
+}
+
+test "a pooled buffer and its savings outlast a huge job that fades" {
+  lengths = List.filled_by(30, n => Length(if n == 4 { 1 << 40 } else { 100 }))
+  var predictor = with_price(500, Settings { ..usual, half_life: 2 })
+  spare = predictor.run_pooled(
+    lengths,
+    (latest, _, capacity) => latest.capacity_to_keep("site", capacity),
+  )
+
+  report = predictor.savings("site")
+  expect predictor.steps("site") == [112] and spare == 112
+  expect report.buffers == 30 and report.kept == 29
+  expect report.recommended.allocations == 39 and report.recommended.cost == 4_672_924_437_928
+  expect report.doubling.allocations == 183 and report.doubling.cost == 2_199_023_354_808
+}
