@@ -9,7 +9,7 @@ import ./src/costs { buffer_cost, total_cost, total_cost_if_new }
 import ./src/histograms { Counts, are_buckets, has_class, no_counts, total_weight, weight_of }
 import ./src/limited_search { is_cheapest_within, wins_ties_within }
 import ./src/name_tables { NameTable }
-import ./src/plans { Plan, growth_is_limited, holding, is_sequence }
+import ./src/plans { Plan, first_allocation_of, growth_is_limited, holding, is_sequence }
 import ./src/proofs/recurrence { steps_from }
 import ./src/savings
 import ./src/search { is_cheapest, wins_ties }
@@ -143,7 +143,7 @@ pub fn Predictor.initial_capacity(self, site: Str) -> Length {
   claim never panics
 
   proof sequence_keeps_the_rules(self, site)
-  tracked = @sites.get(site) else return @blank.plan.first()
+  tracked = @sites.get(site) else return @blank.plan.first_step()
   tracked.initial_capacity(proof_only(@blank.settings))
 }
 
@@ -154,7 +154,8 @@ pub fn Predictor.next_capacity(self, site: Str, needed: Length) -> Length {
   claim result < 2 * needed or is_known_size(result, @counts(site).buckets, @settings())
 
   // Only a buffer's first allocation can be more than the growth limit times what it needs.
-  claim result <= @settings().growth_limit * needed or result == holding(@sequence(site), 1)
+  claim result <= @settings().growth_limit * needed
+    or result == first_allocation_of(@sequence(site))
   claim never panics
   claim terminates
 
@@ -194,15 +195,15 @@ pub fn Predictor.should_keep(self, site: Str, capacity: Length) -> Bool {
 // the histogram. Any other that's larger is trimmed to that size, if that's worth keeping. Report
 // its next job with `record_kept`.
 pub fn Predictor.capacity_to_keep(self, site: Str, capacity: Length) -> Length {
-  spec first = @first_allocation(site)
+  spec first_allocation = @first_allocation(site)
 
   claim result <= capacity
   claim result
     == if @is_worth_keeping(site, capacity)
-        and @cost_by_advice(site, capacity) <= @cost_by_advice(site, first) {
+        and @cost_by_advice(site, capacity) <= @cost_by_advice(site, first_allocation) {
           capacity
-        } else if capacity > first and @is_worth_keeping(site, first) {
-          first
+        } else if capacity > first_allocation and @is_worth_keeping(site, first_allocation) {
+          first_allocation
         } else {
           0
         }
@@ -217,7 +218,7 @@ pub fn Predictor.capacity_to_keep(self, site: Str, capacity: Length) -> Length {
   // No buffer is hoarded. Trimming it wouldn't be cheaper and, even if allocations are free, nor
   // would a new one that starts with some room.
   claim if result > 0 {
-    @cost_by_advice(site, result) <= @cost_by_advice(site, first)
+    @cost_by_advice(site, result) <= @cost_by_advice(site, first_allocation)
   }
 
   claim if result > 0 and @initial_capacity(site) > 0 {
@@ -231,8 +232,9 @@ pub fn Predictor.capacity_to_keep(self, site: Str, capacity: Length) -> Length {
 
   // If allocations have a price, a buffer that's large enough is only freed if the first allocation
   // is above the retention limit, or dearer to keep than a new buffer.
-  claim if result == 0 and capacity >= first and @settings().costs.allocation > 0 {
-    first > @settings().retention_limit or @cost_by_advice(site, first) > @cost_if_new(site)
+  claim if result == 0 and capacity >= first_allocation and @settings().costs.allocation > 0 {
+    first_allocation > @settings().retention_limit
+      or @cost_by_advice(site, first_allocation) > @cost_if_new(site)
   }
 
   claim never panics
@@ -363,18 +365,21 @@ spec fn Predictor.is_worth_keeping(self, site: Str, capacity: Length) -> Bool {
   (price, kept) = (@settings().costs.allocation, @cost_by_advice(site, capacity))
   is_cheap = if price == 0 {
     kept <= @cost_by_doubling(site, size_classes.class_of(@settings().doubling_start))
-  } else if capacity == @next_capacity(site, 1) {
+  } else if capacity == @first_allocation(site) {
     kept <= @cost_if_new(site)
   } else {
     // A new buffer is let off three quarters of its first allocation.
     4 * kept <= 4 * @cost_if_new(site) - 3 * price * @weight_that_allocates(site)
   }
 
-  @next_capacity(site, 1) <= capacity <= @settings().retention_limit and is_cheap
+  @first_allocation(site) <= capacity <= @settings().retention_limit and is_cheap
 }
 
 // The first step, or the second if the first is 0. If 0 is the only step, doubling goes on to 1.
 spec fn Predictor.first_allocation(self, site: Str) -> Length {
+  // It's what a buffer with no room is told for its first element.
+  claim result == @next_capacity(site, 1)
+
   steps = @steps(site)
   if steps[0] > 0 { steps[0] } else { steps.get(1) else 1 }
 }
@@ -387,8 +392,8 @@ spec fn Predictor.weight_that_allocates(self, site: Str) -> Int {
 
 // What a site's histogram costs, if its buffers are new and follow the advice.
 spec fn Predictor.cost_if_new(self, site: Str) -> Int {
-  first = @initial_capacity(site)
-  @cost_of_starting(site, first) + @cost_by_advice(site, first)
+  first_step = @initial_capacity(site)
+  @cost_of_starting(site, first_step) + @cost_by_advice(site, first_step)
 }
 
 // The same, if they already have a capacity.

@@ -18,7 +18,7 @@ proof fn advice_is_best(predictor: Predictor, site: Str, plan: Plan) {
   require plan.steps == predictor.sequence(site)
 
   (buckets, prices) = (predictor.counts(site).buckets, predictor.settings().costs)
-  first = predictor.initial_capacity(site)
+  first_step = predictor.initial_capacity(site)
   limit = predictor.settings().growth_limit
   claim is_cheapest_within(plan, buckets, prices, limit)
   claim wins_ties_within(plan, buckets, prices, limit)
@@ -38,9 +38,9 @@ proof fn advice_is_best(predictor: Predictor, site: Str, plan: Plan) {
   } by {
     // Doubling keeps to any limit, but only stays on the size classes if it starts at one.
     class = class_below(start)
-    prove total_cost_if_new(buckets, first, plan, prices)
+    prove total_cost_if_new(buckets, first_step, plan, prices)
       <= total_cost_if_new(buckets, class, Plan { steps: [class] }, prices)
-    costs_are_of_plans(predictor, site, plan, first, class)
+    costs_are_of_plans(predictor, site, plan, first_step, class)
     prove predictor.cost_if_new(site) <= predictor.cost_by_doubling(site, class)
     prove every bucket in buckets {
       bucket.weight * fill_by_doubling(prices, class, bucket.class)
@@ -87,7 +87,7 @@ proof fn keeping_is_by_plan(predictor: Predictor, site: Str, plan: Plan, capacit
 
   (buckets, settings) = (predictor.counts(site).buckets, predictor.settings())
   claim predictor.is_worth_keeping(site, capacity)
-    == (plan.holding(1) <= capacity <= settings.retention_limit
+    == (first_allocation_of(plan.steps) <= capacity <= settings.retention_limit
       and is_cheap_to_keep(capacity, buckets, plan, settings))
 
   start = size_classes.class_of(settings.doubling_start)
@@ -96,10 +96,10 @@ proof fn keeping_is_by_plan(predictor: Predictor, site: Str, plan: Plan, capacit
 }
 
 proof fn trimming_is_by_cost(predictor: Predictor, site: Str, capacity: Length) {
-  first = predictor.first_allocation(site)
-  is_cheaper = first < capacity
-    and predictor.cost_by_advice(site, first) < predictor.cost_by_advice(site, capacity)
-  claim first == predictor.next_capacity(site, 1)
+  first_allocation = predictor.first_allocation(site)
+  is_cheaper = first_allocation < capacity
+    and predictor.cost_by_advice(site, first_allocation) < predictor.cost_by_advice(site, capacity)
+  claim first_allocation == first_allocation_of(predictor.sequence(site))
   claim not is_right_to_trim(
     not is_cheaper,
     capacity,
@@ -109,7 +109,7 @@ proof fn trimming_is_by_cost(predictor: Predictor, site: Str, capacity: Length) 
 
   plan = Plan { steps: predictor.steps(site) }
   costs_are_of_plans(predictor, site, plan, capacity, 0)
-  costs_are_of_plans(predictor, site, plan, first, 0)
+  costs_are_of_plans(predictor, site, plan, first_allocation, 0)
 }
 
 // A report leads to just one histogram, and the advice depends on nothing else.
@@ -150,24 +150,24 @@ proof fn costs_are_of_plans(
   predictor: Predictor,
   site: Str,
   plan: Plan,
-  first: Length,
+  capacity: Length,
   start: Length,
 ) {
   require plan.steps == predictor.sequence(site)
 
   (buckets, prices) = (predictor.counts(site).buckets, predictor.settings().costs)
   doubling = Plan { steps: [start] }
-  claim predictor.cost_by_advice(site, first) == total_cost(buckets, first, plan, prices)
+  claim predictor.cost_by_advice(site, capacity) == total_cost(buckets, capacity, plan, prices)
   claim predictor.cost_by_doubling(site, start)
     == total_cost_if_new(buckets, start, doubling, prices)
 
   prove every bucket in buckets {
-    predictor.fill_by_advice(site, first, bucket.class)
-        == buffer_cost(bucket.class, first, plan, prices)
+    predictor.fill_by_advice(site, capacity, bucket.class)
+        == buffer_cost(bucket.class, capacity, plan, prices)
       and fill_by_doubling(prices, start, bucket.class)
         == buffer_cost(bucket.class, start, doubling, prices)
   } by {
-    advice_follows_plan(predictor, site, plan, first, bucket.class)
+    advice_follows_plan(predictor, site, plan, capacity, bucket.class)
     doubling_follows_plan(prices, doubling, start, bucket.class)
   }
 }

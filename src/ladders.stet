@@ -20,7 +20,7 @@ import ./histograms {
   Bucket, add_report, are_buckets, fading_halves, halved, have_one_more, most_weight, report_weight,
   total_weight, weight_of, with_weight,
 }
-import ./plans { GrowthLimit, Plan, holding, keep_to, may_follow }
+import ./plans { GrowthLimit, Plan, first_allocation_of, holding, keep_to, may_follow }
 import ./proofs/floors {
   floor_is_safe, held_by, is_margin, is_rate, rate_covers_first, rate_is_found, slack, some_is_held,
 }
@@ -289,6 +289,14 @@ pub inline fn Ladder.capacity_for(self, needed: Length) -> Length {
   }
 
   capacity
+}
+
+pub inline fn Ladder.first_allocation(self) -> Length {
+  proved require @is_valid()
+  claim result == first_allocation_of(@rungs.steps())
+  claim never panics
+
+  @capacity_for(1)
 }
 
 // The histogram's cost if its buffers already have `capacity`, which is at least the first step.

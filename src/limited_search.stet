@@ -11,8 +11,8 @@ part proofs/limited_search
 import ./costs { Costs, start_cost, total_cost_if_new }
 import ./histograms { Bucket, Weight, are_buckets, most_weight, total_weight }
 import ./plans {
-  GrowthLimit, Plan, are_rising_classes, growth_is_limited, is_sequence, may_follow,
-  next_step_holds,
+  GrowthLimit, Plan, are_rising_classes, first_allocation_of, growth_is_limited, is_sequence,
+  may_follow, next_step_holds,
 }
 import ./proofs/limited_recurrence {
   Problem, first_wins, most_load, next_wins, nexts_rise, onward_is_bounded, steps_are_a_sequence,

@@ -99,7 +99,7 @@ test "the heaviest histogram at the highest prices doesn't overflow" {
 
   limit = each(2, 64, 1 << 32)
   plan = cheapest_plan_within(buckets, costs, limit)
-  cost = cost_if_new(buckets, plan.first(), plan, costs)
+  cost = cost_if_new(buckets, plan.first_step(), plan, costs)
   expect plan.keeps_to(limit) and plan.steps.last() == Int.max_value()
   expect cost <= cost_if_new(buckets, 1, plain_doubling(1), costs)
   expect cost <= cost_if_new(buckets, Int.max_value(), plan, costs)

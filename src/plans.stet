@@ -10,7 +10,18 @@ pub data Plan { steps: List<Length> } where steps.size > 0
 
 pub fn plain_doubling(start: Length) -> Plan { Plan { steps: [start] } }
 
-pub fn Plan.first(self) -> Length { @steps[0] }
+// A new buffer's initial capacity, which can be 0.
+pub fn Plan.first_step(self) -> Length { @steps[0] }
+
+// Returns the first room that a new buffer is given. That's the first step, unless that's 0.
+pub inline fn Plan.first_allocation(self) -> Length {
+  claim result == first_allocation_of(@steps)
+  claim never panics
+
+  @capacity_for(1)
+}
+
+pub spec fn first_allocation_of(steps: [Length]) -> Length { holding(steps, 1) }
 
 // How many times larger a step can be than the one before it. Doubling keeps to any such limit.
 pub type GrowthLimit = Int where it >= 2
@@ -132,7 +143,7 @@ pub proof fn growth_is_limited(steps: [Length], limit: GrowthLimit, needed: Leng
 
   capacity = holding(steps, needed)
   claim is_class(capacity)
-  claim capacity <= limit * (needed - 1) or capacity == holding(steps, 1)
+  claim capacity <= limit * (needed - 1) or capacity == first_allocation_of(steps)
 
   last = steps[steps.size - 1]
   if last < needed { doubling_is_limited(last, needed) }

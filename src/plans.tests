@@ -1,6 +1,6 @@
 test "a plan goes through its steps, and then doubles" {
   plan = Plan { steps: [16, 112] }
-  expect plan.first() == 16
+  expect plan.first_step() == 16
   expect [0, 16, 17, 112, 113, 225].map(n => plan.capacity_for(n)) == [16, 16, 112, 112, 224, 448]
 }
 

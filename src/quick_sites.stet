@@ -16,7 +16,7 @@ import ./histograms {
 import ./ladders {
   Ladder, cost_from, cost_from_is_plain, ladder_is_sound, less_is_small, weight_limit,
 }
-import ./plans { Plan, holding }
+import ./plans { Plan, first_allocation_of }
 import ./proofs/reports { has_gained }
 import ./proofs/rungs { Rungs, cost_limit, is_small, longest, products_are_small }
 import ./savings { Elements, Savings }
@@ -115,13 +115,13 @@ pub fn QuickSite.of(site: Site) -> QuickSite? {
   if site.is_limited { return none }
   (buckets, costs) = (site.histogram.buckets, site.settings.costs)
   (recommended, doubling) = (site.recommended_usage.elements(), site.doubling_usage.elements())
-  largest = max((try buckets.last()).class, site.doubling.first())
+  largest = max((try buckets.last()).class, site.doubling.first_step())
   if site.histogram.weight() > weight_limit(largest, costs) { return none }
   if not has_room(site.reports, site.kept_reports, recommended, doubling) { return none }
 
   proof buckets_are_light(buckets, largest, costs)
   var quick = QuickSite {
-    doubling_start: u32(site.doubling.first()),
+    doubling_start: u32(site.doubling.first_step()),
     ladder: Ladder.of(buckets, costs),
     reports_since_fading: site.histogram.reports_since_fading,
     reports: site.reports,
@@ -336,10 +336,10 @@ fn QuickSite.is_cheap_start(self, capacity: Length, settings: Settings) -> Bool 
   claim result == @starts_cheaply(capacity, settings)
   claim never panics
 
-  first = @ladder.capacity_for(1)
-  if capacity < first { return false }
+  first_allocation = @ladder.first_allocation()
+  if capacity < first_allocation { return false }
   @ladder.cost_from(capacity, settings.costs)
-    <= @cost_of_replacing(is_first_allocation: capacity == first, settings)
+    <= @cost_of_replacing(is_first_allocation: capacity == first_allocation, settings)
 }
 
 // Returns the most that a buffer can cost, and still be worth keeping.
@@ -362,8 +362,9 @@ pub inline fn QuickSite.is_cheaper_trimmed(self, capacity: Length, settings: Set
   claim never panics
 
   proof trimming_is_plain(self, capacity, settings)
-  (first, costs) = (@ladder.capacity_for(1), settings.costs)
-  first < capacity and @ladder.cost_from(first, costs) < @ladder.cost_from(capacity, costs)
+  (first_allocation, costs) = (@ladder.first_allocation(), settings.costs)
+  first_allocation < capacity
+    and @ladder.cost_from(first_allocation, costs) < @ladder.cost_from(capacity, costs)
 }
 
 inline fn QuickSite.cost_by_doubling(self, settings: Settings) -> Int {

@@ -13,7 +13,12 @@ internal fn Usage.of(length: Length, kept: Length?, plan: Plan, costs: Costs) ->
   proved require plan.is_of_classes()
   claim never panics
 
-  var buffer = if kept is some(capacity) { Buffer { capacity } } else { Buffer.new(plan.first()) }
+  var buffer = if kept is some(capacity) {
+    Buffer { capacity }
+  } else {
+    Buffer.new(plan.first_step())
+  }
+
   buffer.fill_to(length, plan)
   wasted = buffer.capacity - length
   Elements { copied: buffer.copied, wasted, allocations: buffer.allocations }.priced(costs)

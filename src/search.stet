@@ -12,7 +12,7 @@ import ./envelopes { Envelope, Line }
 import ./histograms {
   Bucket, Weight, are_buckets, in_order, is_in_range, most_weight, total_weight,
 }
-import ./plans { Plan, are_rising_classes }
+import ./plans { Plan, are_rising_classes, first_allocation_of }
 import ./proofs/recurrence {
   best_step, best_step_wins, choice, choice_cost, least_cost, least_cost_is_bounded, step_cost,
   step_intercept, steps_from, weight_from, weight_is_total,

@@ -86,7 +86,7 @@ test "the heaviest histogram at the highest prices doesn't overflow" {
   }
 
   plan = cheapest_plan(buckets, costs)
-  cost = cost_if_new(buckets, plan.first(), plan, costs)
+  cost = cost_if_new(buckets, plan.first_step(), plan, costs)
   expect cost <= cost_if_new(buckets, 1, plain_doubling(1), costs)
   expect cost <= cost_if_new(buckets, 0, Plan { steps: classes }, costs)
   expect cost <= cost_if_new(buckets, Int.max_value(), plan, costs)

@@ -11,7 +11,7 @@ import ./histograms {
 import ./limited_search {
   cheapest_plan_within, is_cheapest_within, limited_steps_are_best, wins_ties_within,
 }
-import ./plans { GrowthLimit, Plan, is_sequence, keep_to, plain_doubling }
+import ./plans { GrowthLimit, Plan, first_allocation_of, is_sequence, keep_to, plain_doubling }
 import ./proofs/limited_recurrence { Problem, first_wins, steps_are_a_sequence }
 import ./proofs/recurrence { steps_from }
 import ./savings { Savings, Usage }
@@ -93,7 +93,7 @@ pub spec fn is_right_to_keep(
   every plan: Plan {
     if plan.steps == steps_for(buckets, settings) {
       answer
-        == (plan.holding(1) <= capacity <= settings.retention_limit
+        == (first_allocation_of(plan.steps) <= capacity <= settings.retention_limit
           and is_cheap_to_keep(capacity, buckets, plan, settings))
     }
   }
@@ -105,15 +105,15 @@ pub spec fn is_cheap_to_keep(
   plan: Plan,
   settings: Settings,
 ) -> Bool {
-  (costs, start, first) = (settings.costs, class_of(settings.doubling_start), plan.steps[0])
+  (costs, start, first_step) = (settings.costs, class_of(settings.doubling_start), plan.steps[0])
   kept = total_cost(buckets, capacity, plan, costs)
   if costs.allocation == 0 {
     return kept <= total_cost(buckets, start, Plan { steps: [start] }, costs)
   }
 
-  if_new = total_cost_if_new(buckets, first, plan, costs)
-  if capacity == plan.holding(1) { return kept <= if_new }
-  allocating = total_weight(buckets) - if first == 0 { weight_of(buckets, 0) } else { 0 }
+  if_new = total_cost_if_new(buckets, first_step, plan, costs)
+  if capacity == first_allocation_of(plan.steps) { return kept <= if_new }
+  allocating = total_weight(buckets) - if first_step == 0 { weight_of(buckets, 0) } else { 0 }
   4 * kept <= 4 * if_new - 3 * costs.allocation * allocating
 }
 
@@ -127,10 +127,11 @@ pub spec fn is_right_to_trim(
 ) -> Bool {
   every plan: Plan {
     if plan.steps == steps_for(buckets, settings) {
-      (costs, first) = (settings.costs, plan.holding(1))
+      (costs, first_allocation) = (settings.costs, first_allocation_of(plan.steps))
       answer
-        == (first < capacity
-          and total_cost(buckets, first, plan, costs) < total_cost(buckets, capacity, plan, costs))
+        == (first_allocation < capacity
+          and total_cost(buckets, first_allocation, plan, costs)
+            < total_cost(buckets, capacity, plan, costs))
     }
   }
 }
@@ -240,12 +241,13 @@ pub fn Site.should_keep(self, capacity: Length) -> Bool {
   if capacity > @settings.retention_limit { return false }
 
   // A buffer that's smaller than a new one's first allocation would only add a copy.
-  first = @plan.capacity_for(1)
-  if capacity < first { return false }
+  first_allocation = @plan.first_allocation()
+  if capacity < first_allocation { return false }
 
   // Starting from the first step is following the plan, which is never dearer than replacing.
-  if capacity == @plan.first() { return true }
-  @cost_from(capacity, @plan) <= @cost_of_replacing(is_first_allocation: capacity == first)
+  if capacity == @plan.first_step() { return true }
+  @cost_from(capacity, @plan)
+    <= @cost_of_replacing(is_first_allocation: capacity == first_allocation)
 }
 
 // Returns the most that a buffer can cost, and still be worth keeping.
@@ -253,7 +255,7 @@ fn Site.cost_of_replacing(self, is_first_allocation: Bool) -> i128 {
   costs = @settings.costs
   if costs.allocation == 0 { return @cost_if_new(@doubling) }
   if is_first_allocation { return @cost_if_new(@plan) }
-  unallocated = if @plan.first() == 0 { @histogram.weight_of_empties() } else { 0 }
+  unallocated = if @plan.first_step() == 0 { @histogram.weight_of_empties() } else { 0 }
   @cost_if_new(@plan) - costs.shared_part(@histogram.weight() - unallocated)
 }
 
@@ -261,8 +263,8 @@ pub fn Site.is_cheaper_trimmed(self, capacity: Length) -> Bool {
   claim is_right_to_trim(result, capacity, @histogram.buckets, @settings)
   claim never panics
 
-  first = @plan.capacity_for(1)
-  first < capacity and @cost_from(first, @plan) < @cost_from(capacity, @plan)
+  first_allocation = @plan.first_allocation()
+  first_allocation < capacity and @cost_from(first_allocation, @plan) < @cost_from(capacity, @plan)
 }
 
 pub fn Site.savings(self) -> Savings {
@@ -287,8 +289,8 @@ fn Site.histogram_saving(self) -> i128 {
 fn Site.cost_if_new(self, plan: Plan) -> i128 {
   proved require plan.is_of_classes()
 
-  @cost_from(plan.first(), plan)
-    + i128(@settings.costs.to_start(plan.first())) * @histogram.weight()
+  @cost_from(plan.first_step(), plan)
+    + i128(@settings.costs.to_start(plan.first_step())) * @histogram.weight()
 }
 
 fn Site.cost_from(self, start: Length, plan: Plan) -> i128 {

@@ -85,7 +85,7 @@ pub inline fn TrackedSite.initial_capacity(self, settings: ProofOnly<Settings>) 
   proof if self is :quick(site) { ladder_is_sound(site.ladder) }
   match self {
     :quick(site) => site.ladder.first_step
-    :plain(site) => site.plan.first()
+    :plain(site) => site.plan.first_step()
   }
 }
 

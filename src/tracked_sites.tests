@@ -21,11 +21,11 @@ fn expect_same_answers(settings: Settings, lengths: [Length], probes: [Length]) 
     if at > 0 { tracked.record(length, kept, settings) }
     quick_count += Int(tracked is :quick(_))
     expect tracked.steps(proof_only(settings)) == plain.plan.steps
-    expect tracked.initial_capacity(proof_only(settings)) == plain.plan.first()
+    expect tracked.initial_capacity(proof_only(settings)) == plain.plan.first_step()
     expect tracked.savings(settings) == plain.savings()
 
     probe = probes.get(at % max(probes.size, 1)) else 0
-    for size in [length, plain.plan.capacity_for(length), plain.plan.capacity_for(1), probe] {
+    for size in [length, plain.plan.capacity_for(length), plain.plan.first_allocation(), probe] {
       expect tracked.next_capacity(size, proof_only(settings)) == plain.plan.capacity_for(size)
       expect tracked.should_keep(size, settings) == plain.should_keep(size)
       expect tracked.is_cheaper_trimmed(size, settings) == plain.is_cheaper_trimmed(size)

@@ -128,7 +128,7 @@ proof fn no_sequence_is_cheaper(problem: Problem, plan: Plan, from: Int, capacit
   (buckets, largest) = (problem.buckets, problem.largest())
 
   require problem.is_valid(), is_sequence(plan.steps, problem.limit)
-  require is_class(capacity), capacity == 0 or capacity >= plan.holding(1)
+  require is_class(capacity), capacity == 0 or capacity >= first_allocation_of(plan.steps)
   require 0 <= from <= first_above(buckets, 0, capacity)
 
   weight = weight_from(buckets, from)

@@ -105,30 +105,31 @@ proof fn buckets_are_light(buckets: [Bucket], largest: Length, costs: Costs) {
 
 // Four times the cost that a kept buffer has to match.
 spec fn QuickSite.quarters_to_replace(self, is_first_allocation: Bool, settings: Settings) -> Int {
-  (buckets, costs, first) = (@counts().buckets, settings.costs, @ladder.first_step)
+  (buckets, costs, first_step) = (@counts().buckets, settings.costs, @ladder.first_step)
   if costs.allocation == 0 {
     return 4 * total_by_doubling(buckets, @doubling_start, costs)
   }
 
-  if_new = cost_from(@ladder.rungs, first) + costs.to_start(first) * @ladder.weight
+  if_new = cost_from(@ladder.rungs, first_step) + costs.to_start(first_step) * @ladder.weight
   if is_first_allocation { return 4 * if_new }
-  allocating = @ladder.weight - if first == 0 { weight_of(buckets, 0) } else { 0 }
+  allocating = @ladder.weight - if first_step == 0 { weight_of(buckets, 0) } else { 0 }
   4 * if_new - 3 * costs.allocation * allocating
 }
 
 spec fn QuickSite.starts_cheaply(self, capacity: Length, settings: Settings) -> Bool {
-  first = holding(@ladder.rungs.steps(), 1)
-  capacity >= first
-    and 4 * cost_from(@ladder.rungs, capacity) <= @quarters_to_replace(capacity == first, settings)
+  first_allocation = first_allocation_of(@ladder.rungs.steps())
+  capacity >= first_allocation
+    and 4 * cost_from(@ladder.rungs, capacity)
+      <= @quarters_to_replace(capacity == first_allocation, settings)
 }
 
 // The shortcuts that `should_keep` takes give the plain form's answer.
 proof fn keeping_is_plain(site: QuickSite, capacity: Length, settings: Settings) {
   require site.can_advise(settings)
 
-  (buckets, costs, first) = (site.counts().buckets, settings.costs, site.ladder.first_step)
-  is_allowed = max(first, 1) <= capacity <= settings.retention_limit
-  answer = is_allowed and (capacity == first or site.starts_cheaply(capacity, settings))
+  (buckets, costs, first_step) = (site.counts().buckets, settings.costs, site.ladder.first_step)
+  is_allowed = max(first_step, 1) <= capacity <= settings.retention_limit
+  answer = is_allowed and (capacity == first_step or site.starts_cheaply(capacity, settings))
   claim is_right_to_keep(answer, capacity, buckets, settings)
 
   start = class_of(settings.doubling_start)
@@ -137,12 +138,12 @@ proof fn keeping_is_plain(site: QuickSite, capacity: Length, settings: Settings)
   prove every plan: Plan {
     if plan.steps == steps_for(buckets, settings) {
       answer
-        == (plan.holding(1) <= capacity <= settings.retention_limit
+        == (first_allocation_of(plan.steps) <= capacity <= settings.retention_limit
           and is_cheap_to_keep(capacity, buckets, plan, settings))
     }
   } by {
     cost_from_is_plain(site.ladder.rungs, plan, capacity)
-    cost_from_is_plain(site.ladder.rungs, plan, first)
+    cost_from_is_plain(site.ladder.rungs, plan, first_step)
     plan_keeps_the_rules(plan, buckets, settings)
   }
 }
@@ -152,20 +153,21 @@ proof fn trimming_is_plain(site: QuickSite, capacity: Length, settings: Settings
   require site.can_advise(settings)
 
   (buckets, rungs) = (site.counts().buckets, site.ladder.rungs)
-  first = holding(rungs.steps(), 1)
-  answer = first < capacity and cost_from(rungs, first) < cost_from(rungs, capacity)
-  claim first >= site.ladder.first_step
+  first_allocation = first_allocation_of(rungs.steps())
+  answer =
+    first_allocation < capacity and cost_from(rungs, first_allocation) < cost_from(rungs, capacity)
+  claim first_allocation >= site.ladder.first_step
   claim is_right_to_trim(answer, capacity, buckets, settings)
 
   ladder_is_sound(site.ladder)
   prove every plan: Plan {
     if plan.steps == rungs.steps() {
-      (cost_from(rungs, first) < cost_from(rungs, capacity))
-        == (total_cost(buckets, first, plan, settings.costs)
+      (cost_from(rungs, first_allocation) < cost_from(rungs, capacity))
+        == (total_cost(buckets, first_allocation, plan, settings.costs)
           < total_cost(buckets, capacity, plan, settings.costs))
     }
   } by {
     cost_from_is_plain(rungs, plan, capacity)
-    cost_from_is_plain(rungs, plan, first)
+    cost_from_is_plain(rungs, plan, first_allocation)
   }
 }

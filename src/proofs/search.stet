@@ -157,10 +157,16 @@ proof fn no_start_is_cheaper(buckets: [Bucket], plan: Plan, costs: Costs, start:
   if is_waiting {
     some_fit(buckets, plan, costs, 0, 1, start)
     if start == 0 { the_rest_grow(buckets, plan, costs, 1, 0) }
-    no_plan_is_cheaper(buckets, plan, costs, 1, if start == 0 { plan.holding(1) } else { start })
+    no_plan_is_cheaper(
+      buckets,
+      plan,
+      costs,
+      1,
+      if start == 0 { first_allocation_of(plan.steps) } else { start },
+    )
   } else if start == 0 and buckets[0].class > 0 {
     the_rest_grow(buckets, plan, costs, 0, 0)
-    no_plan_is_cheaper(buckets, plan, costs, 0, plan.holding(1))
+    no_plan_is_cheaper(buckets, plan, costs, 0, first_allocation_of(plan.steps))
   } else {
     no_plan_is_cheaper(buckets, plan, costs, 0, start)
   }
