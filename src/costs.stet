@@ -35,15 +35,15 @@ internal fn Costs.favor_waiting(self, smallest: Length) -> Bool {
   smallest == 0 and @allocation > 0
 }
 
-// Returns how much less than some new buffers' cost a kept one's has to be, given the weight of
-// those that allocate at all. Their first allocations count for a quarter of the price, since
-// they'd be kept in their turn. Costs are whole numbers, so rounding up makes the comparison exact.
-internal inline fn Costs.shared_part(self, weight: Int) -> i128 {
-  proved require weight >= 0
-  claim 0 <= 4 * result - 3 * @allocation * weight < 4
+// Returns what some new buffers cost if their first allocations are charged at a quarter of the
+// price, given their full cost and the weight of those that allocate at all. This rounds down, so
+// comparing it with another cost, which is a whole number, is exact.
+internal inline fn Costs.at_quarter_price(self, full_cost: i128, allocating: Int) -> i128 {
+  proved require full_cost >= 0, allocating >= 0
+  claim 0 <= (4 * full_cost - 3 * @allocation * allocating) - 4 * result < 4
   claim never panics
 
-  (i128(3 * @allocation) * weight + 3) >> 2
+  full_cost - ((i128(3 * @allocation) * allocating + 3) >> 2)
 }
 
 // Returns the weighted cost of a histogram's buffers, if each already has the given capacity and

@@ -318,6 +318,7 @@ inline fn QuickSite.fill(self, length: Length, kept: Length?) -> (Length, Int, I
   (capacity, start + copied, allocations)
 }
 
+// The rule under "Keeping" in README.md.
 pub inline fn QuickSite.should_keep(self, capacity: Length, settings: Settings) -> Bool {
   proved require @can_advise(settings)
   claim if capacity > settings.retention_limit { not result }
@@ -327,33 +328,36 @@ pub inline fn QuickSite.should_keep(self, capacity: Length, settings: Settings) 
   proof keeping_is_plain(self, capacity, settings)
   if capacity > settings.retention_limit or capacity < max(@ladder.first_step, 1) { return false }
 
-  // Starting from the first step is following the plan, which is never dearer than replacing.
-  capacity == @ladder.first_step or @is_cheap_start(capacity, settings)
+  // Starting from the first step is following the plan, which is never dearer than a new buffer.
+  capacity == @ladder.first_step or @is_cheap_to_keep(capacity, settings)
 }
 
-fn QuickSite.is_cheap_start(self, capacity: Length, settings: Settings) -> Bool {
+// The rest of that rule, which is kept out of line since few calls get this far.
+fn QuickSite.is_cheap_to_keep(self, capacity: Length, settings: Settings) -> Bool {
   proved require @is_valid(settings), capacity >= @ladder.first_step
   claim result == @starts_cheaply(capacity, settings)
   claim never panics
 
-  first_allocation = @ladder.first_allocation()
+  proof ladder_is_sound(@ladder)
+  (first_allocation, costs) = (@ladder.first_allocation(), settings.costs)
   if capacity < first_allocation { return false }
-  @ladder.cost_from(capacity, settings.costs)
-    <= @cost_of_replacing(is_first_allocation: capacity == first_allocation, settings)
+
+  cost_if_kept = @ladder.cost_from(capacity, costs)
+  if costs.allocation == 0 {
+    cost_if_kept <= @cost_by_doubling(settings)
+  } else if capacity == first_allocation {
+    cost_if_kept <= @ladder.cost_if_new(costs)
+  } else {
+    cost_if_kept <= @cost_if_new_at_quarter_price(costs)
+  }
 }
 
-// Returns the most that a buffer can cost, and still be worth keeping.
-inline fn QuickSite.cost_of_replacing(self, is_first_allocation: Bool, settings: Settings) -> i128 {
-  proved require @is_valid(settings)
-  claim 0 <= @quarters_to_replace(is_first_allocation, settings) - 4 * result < 4
-  claim never panics
+inline fn QuickSite.cost_if_new_at_quarter_price(self, costs: Costs) -> i128 {
+  proved require @ladder.is_valid(), costs == @ladder.rungs.costs
 
   proof ladder_is_sound(@ladder)
-  costs = settings.costs
-  if costs.allocation == 0 { return @cost_by_doubling(settings) }
-  if is_first_allocation { return @ladder.cost_if_new(costs) }
   unallocated = if @ladder.first_step == 0 { @ladder.weight_of_empties() } else { 0 }
-  @ladder.cost_if_new(costs) - costs.shared_part(@ladder.weight - unallocated)
+  costs.at_quarter_price(@ladder.cost_if_new(costs), @ladder.weight - unallocated)
 }
 
 pub inline fn QuickSite.is_cheaper_trimmed(self, capacity: Length, settings: Settings) -> Bool {

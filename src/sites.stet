@@ -233,6 +233,7 @@ fn plan_for(buckets: [Bucket], settings: Settings) -> (Plan, Bool) {
 // Panics at a site's 2^63rd report.
 pub fn one_more(reports: Int) -> Int { reports + 1 }
 
+// The rule under "Keeping" in README.md.
 pub fn Site.should_keep(self, capacity: Length) -> Bool {
   claim if capacity > @settings.retention_limit { not result }
   claim is_right_to_keep(result, capacity, @histogram.buckets, @settings)
@@ -244,19 +245,23 @@ pub fn Site.should_keep(self, capacity: Length) -> Bool {
   first_allocation = @plan.first_allocation()
   if capacity < first_allocation { return false }
 
-  // Starting from the first step is following the plan, which is never dearer than replacing.
+  // Starting from the first step is following the plan, which is never dearer than a new buffer.
   if capacity == @plan.first_step() { return true }
-  @cost_from(capacity, @plan)
-    <= @cost_of_replacing(is_first_allocation: capacity == first_allocation)
+
+  cost_if_kept = @cost_from(capacity, @plan)
+  if @settings.costs.allocation == 0 {
+    cost_if_kept <= @cost_if_new(@doubling)
+  } else if capacity == first_allocation {
+    cost_if_kept <= @cost_if_new(@plan)
+  } else {
+    cost_if_kept <= @cost_if_new_at_quarter_price()
+  }
 }
 
-// Returns the most that a buffer can cost, and still be worth keeping.
-fn Site.cost_of_replacing(self, is_first_allocation: Bool) -> i128 {
-  costs = @settings.costs
-  if costs.allocation == 0 { return @cost_if_new(@doubling) }
-  if is_first_allocation { return @cost_if_new(@plan) }
+// A new buffer would be kept in its turn, so this charges it a quarter of its first allocation.
+fn Site.cost_if_new_at_quarter_price(self) -> i128 {
   unallocated = if @plan.first_step() == 0 { @histogram.weight_of_empties() } else { 0 }
-  @cost_if_new(@plan) - costs.shared_part(@histogram.weight() - unallocated)
+  @settings.costs.at_quarter_price(@cost_if_new(@plan), @histogram.weight() - unallocated)
 }
 
 pub fn Site.is_cheaper_trimmed(self, capacity: Length) -> Bool {

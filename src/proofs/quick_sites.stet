@@ -103,24 +103,21 @@ proof fn buckets_are_light(buckets: [Bucket], largest: Length, costs: Costs) {
   less_is_small(weight_limit(largest, costs), largest, costs, total_weight(buckets), largest)
 }
 
-// Four times the cost that a kept buffer has to match.
-spec fn QuickSite.quarters_to_replace(self, is_first_allocation: Bool, settings: Settings) -> Int {
+// Whether a buffer is large enough and cheap enough to keep, in terms of the ladder's costs.
+spec fn QuickSite.starts_cheaply(self, capacity: Length, settings: Settings) -> Bool {
   (buckets, costs, first_step) = (@counts().buckets, settings.costs, @ladder.first_step)
+  first_allocation = first_allocation_of(@ladder.rungs.steps())
+  if capacity < first_allocation { return false }
+
+  kept = cost_from(@ladder.rungs, capacity)
   if costs.allocation == 0 {
-    return 4 * total_by_doubling(buckets, @doubling_start, costs)
+    return kept <= total_by_doubling(buckets, @doubling_start, costs)
   }
 
   if_new = cost_from(@ladder.rungs, first_step) + costs.to_start(first_step) * @ladder.weight
-  if is_first_allocation { return 4 * if_new }
+  if capacity == first_allocation { return kept <= if_new }
   allocating = @ladder.weight - if first_step == 0 { weight_of(buckets, 0) } else { 0 }
-  4 * if_new - 3 * costs.allocation * allocating
-}
-
-spec fn QuickSite.starts_cheaply(self, capacity: Length, settings: Settings) -> Bool {
-  first_allocation = first_allocation_of(@ladder.rungs.steps())
-  capacity >= first_allocation
-    and 4 * cost_from(@ladder.rungs, capacity)
-      <= @quarters_to_replace(capacity == first_allocation, settings)
+  4 * kept <= 4 * if_new - 3 * costs.allocation * allocating
 }
 
 // The shortcuts that `should_keep` takes give the plain form's answer.
