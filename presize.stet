@@ -14,7 +14,7 @@ import ./src/proofs/recurrence { steps_from }
 import ./src/savings
 import ./src/search { is_cheapest, wins_ties }
 import ./src/sites {
-  Site, breaks_limit, is_cheap_to_keep, is_known_size, is_right_to_keep, is_right_to_trim,
+  Site, breaks_limit, is_known_size, is_right_to_keep, is_right_to_trim, is_worth_keeping,
   plan_keeps_the_rules, steps_are_known, steps_for,
 }
 import ./src/size_classes { class_below, doubling_keeps_the_class, is_class, is_class_below }
@@ -240,27 +240,9 @@ pub fn Predictor.capacity_to_keep(self, site: Str, capacity: Length) -> Length {
   claim never panics
   claim terminates
 
-  if @should_keep_untrimmed(site, capacity) { return capacity }
-
-  // A first allocation can be above the retention limit, or be wasted on buffers that stay empty.
-  trimmed = @next_capacity(site, 1)
-  if trimmed < capacity and @should_keep(site, trimmed) { trimmed } else { 0 }
-}
-
-inline fn Predictor.should_keep_untrimmed(self, site: Str, capacity: Length) -> Bool {
-  claim result
-    == (@is_worth_keeping(site, capacity)
-      and @cost_by_advice(site, capacity) <= @cost_by_advice(site, @first_allocation(site)))
-  claim never panics
-  claim terminates
-
-  proof keeping_is_by_cost(self, site, capacity)
   proof trimming_is_by_cost(self, site, capacity)
-
-  // Every capacity ties on an empty histogram.
-  tracked = @sites.get_latest(site) else return @blank.should_keep(capacity)
-  not tracked.is_cheaper_trimmed(capacity, @blank.settings)
-    and tracked.should_keep(capacity, @blank.settings)
+  tracked = @sites.get_latest(site) else return @blank.capacity_to_keep(capacity)
+  tracked.capacity_to_keep(capacity, @blank.settings)
 }
 
 // Compares the site's advice with plain doubling, as if each buffer were filled one element at a

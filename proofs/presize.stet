@@ -87,8 +87,7 @@ proof fn keeping_is_by_plan(predictor: Predictor, site: Str, plan: Plan, capacit
 
   (buckets, settings) = (predictor.counts(site).buckets, predictor.settings())
   claim predictor.is_worth_keeping(site, capacity)
-    == (first_allocation_of(plan.steps) <= capacity <= settings.retention_limit
-      and is_cheap_to_keep(capacity, buckets, plan, settings))
+    == is_worth_keeping(capacity, buckets, plan, settings)
 
   start = size_classes.class_of(settings.doubling_start)
   costs_are_of_plans(predictor, site, plan, capacity, start)
@@ -97,17 +96,18 @@ proof fn keeping_is_by_plan(predictor: Predictor, site: Str, plan: Plan, capacit
 
 proof fn trimming_is_by_cost(predictor: Predictor, site: Str, capacity: Length) {
   first_allocation = predictor.first_allocation(site)
-  is_cheaper = first_allocation < capacity
-    and predictor.cost_by_advice(site, first_allocation) < predictor.cost_by_advice(site, capacity)
-  claim first_allocation == first_allocation_of(predictor.sequence(site))
-  claim not is_right_to_trim(
-    not is_cheaper,
-    capacity,
-    predictor.counts(site).buckets,
-    predictor.settings(),
-  )
+  stays = predictor.is_worth_keeping(site, capacity)
+    and predictor.cost_by_advice(site, capacity) <= predictor.cost_by_advice(site, first_allocation)
+  is_trimmed = capacity > first_allocation and predictor.is_worth_keeping(site, first_allocation)
+  claim every answer: Length {
+    if is_right_to_trim(answer, capacity, predictor.counts(site).buckets, predictor.settings()) {
+      answer == if stays { capacity } else if is_trimmed { first_allocation } else { 0 }
+    }
+  }
 
   plan = Plan { steps: predictor.steps(site) }
+  keeping_is_by_plan(predictor, site, plan, capacity)
+  keeping_is_by_plan(predictor, site, plan, first_allocation)
   costs_are_of_plans(predictor, site, plan, capacity, 0)
   costs_are_of_plans(predictor, site, plan, first_allocation, 0)
 }

@@ -21,8 +21,8 @@ import ./proofs/reports { has_gained }
 import ./proofs/rungs { Rungs, cost_limit, is_small, longest, products_are_small }
 import ./savings { Elements, Savings }
 import ./sites {
-  Settings, Site, breaks_limit, is_cheap_to_keep, is_right_to_keep, is_right_to_trim,
-  plan_keeps_the_rules, steps_for,
+  Settings, Site, breaks_limit, is_cheaper_trimmed, is_right_to_keep, is_right_to_trim,
+  is_worth_keeping, plan_keeps_the_rules, steps_for,
 }
 import ./size_classes { Length, class_of, is_class }
 
@@ -360,9 +360,29 @@ inline fn QuickSite.cost_if_new_at_quarter_price(self, costs: Costs) -> i128 {
   costs.at_quarter_price(@ladder.cost_if_new(costs), @ladder.weight - unallocated)
 }
 
-pub inline fn QuickSite.is_cheaper_trimmed(self, capacity: Length, settings: Settings) -> Bool {
+// The rule under "Trimming" in README.md.
+pub inline fn QuickSite.capacity_to_keep(self, capacity: Length, settings: Settings) -> Length {
   proved require @can_advise(settings)
   claim is_right_to_trim(result, capacity, @counts().buckets, settings)
+  claim never panics
+
+  if not @is_cheaper_trimmed(capacity, settings) and @should_keep(capacity, settings) {
+    return capacity
+  }
+
+  first_allocation = @ladder.first_allocation()
+  can_trim = first_allocation < capacity and @should_keep(first_allocation, settings)
+  if can_trim { first_allocation } else { 0 }
+}
+
+pub inline fn QuickSite.is_cheaper_trimmed(self, capacity: Length, settings: Settings) -> Bool {
+  proved require @can_advise(settings)
+  claim every plan: Plan {
+    if plan.steps == @ladder.rungs.steps() {
+      result == is_cheaper_trimmed(capacity, @counts().buckets, plan, settings.costs)
+    }
+  }
+
   claim never panics
 
   proof trimming_is_plain(self, capacity, settings)

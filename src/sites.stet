@@ -92,19 +92,20 @@ pub spec fn is_right_to_keep(
 ) -> Bool {
   every plan: Plan {
     if plan.steps == steps_for(buckets, settings) {
-      answer
-        == (first_allocation_of(plan.steps) <= capacity <= settings.retention_limit
-          and is_cheap_to_keep(capacity, buckets, plan, settings))
+      answer == is_worth_keeping(capacity, buckets, plan, settings)
     }
   }
 }
 
-pub spec fn is_cheap_to_keep(
+pub spec fn is_worth_keeping(
   capacity: Length,
   buckets: [Bucket],
   plan: Plan,
   settings: Settings,
 ) -> Bool {
+  first_allocation = first_allocation_of(plan.steps)
+  if not (first_allocation <= capacity <= settings.retention_limit) { return false }
+
   (costs, start, first_step) = (settings.costs, class_of(settings.doubling_start), plan.steps[0])
   kept = total_cost(buckets, capacity, plan, costs)
   if costs.allocation == 0 {
@@ -112,28 +113,44 @@ pub spec fn is_cheap_to_keep(
   }
 
   if_new = total_cost_if_new(buckets, first_step, plan, costs)
-  if capacity == first_allocation_of(plan.steps) { return kept <= if_new }
+  if capacity == first_allocation { return kept <= if_new }
   allocating = total_weight(buckets) - if first_step == 0 { weight_of(buckets, 0) } else { 0 }
   4 * kept <= 4 * if_new - 3 * costs.allocation * allocating
 }
 
-// The same for an answer about whether a buffer is cheaper once it's trimmed to the first
-// allocation.
+// Whether an answer is the right capacity to keep a buffer at, for a histogram.
 pub spec fn is_right_to_trim(
-  answer: Bool,
+  answer: Length,
   capacity: Length,
   buckets: [Bucket],
   settings: Settings,
 ) -> Bool {
   every plan: Plan {
     if plan.steps == steps_for(buckets, settings) {
-      (costs, first_allocation) = (settings.costs, first_allocation_of(plan.steps))
-      answer
-        == (first_allocation < capacity
-          and total_cost(buckets, first_allocation, plan, costs)
-            < total_cost(buckets, capacity, plan, costs))
+      first_allocation = first_allocation_of(plan.steps)
+      if is_worth_keeping(capacity, buckets, plan, settings)
+          and not is_cheaper_trimmed(capacity, buckets, plan, settings.costs) {
+        answer == capacity
+      } else if first_allocation < capacity
+          and is_worth_keeping(first_allocation, buckets, plan, settings) {
+        answer == first_allocation
+      } else {
+        answer == 0
+      }
     }
   }
+}
+
+pub spec fn is_cheaper_trimmed(
+  capacity: Length,
+  buckets: [Bucket],
+  plan: Plan,
+  costs: Costs,
+) -> Bool {
+  first_allocation = first_allocation_of(plan.steps)
+  first_allocation < capacity
+    and total_cost(buckets, first_allocation, plan, costs)
+      < total_cost(buckets, capacity, plan, costs)
 }
 
 pub proof fn steps_are_known(buckets: [Bucket], settings: Settings) {
@@ -264,10 +281,24 @@ fn Site.cost_if_new_at_quarter_price(self) -> i128 {
   @settings.costs.at_quarter_price(@cost_if_new(@plan), @histogram.weight() - unallocated)
 }
 
-pub fn Site.is_cheaper_trimmed(self, capacity: Length) -> Bool {
+// The rule under "Trimming" in README.md.
+pub fn Site.capacity_to_keep(self, capacity: Length) -> Length {
   claim is_right_to_trim(result, capacity, @histogram.buckets, @settings)
   claim never panics
 
+  if not @is_cheaper_trimmed(capacity) and @should_keep(capacity) { return capacity }
+
+  // A first allocation can be above the retention limit, or be wasted on buffers that stay empty.
+  first_allocation = @plan.first_allocation()
+  if first_allocation < capacity and @should_keep(first_allocation) { first_allocation } else { 0 }
+}
+
+pub inline fn Site.is_cheaper_trimmed(self, capacity: Length) -> Bool {
+  claim result == is_cheaper_trimmed(capacity, @histogram.buckets, @plan, @settings.costs)
+  claim never panics
+
+  // Every capacity ties on an empty histogram.
+  if @histogram.buckets.is_empty() { return false }
   first_allocation = @plan.first_allocation()
   first_allocation < capacity and @cost_from(first_allocation, @plan) < @cost_from(capacity, @plan)
 }

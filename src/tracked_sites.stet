@@ -116,14 +116,14 @@ pub inline fn TrackedSite.should_keep(self, capacity: Length, settings: Settings
   }
 }
 
-pub inline fn TrackedSite.is_cheaper_trimmed(self, capacity: Length, settings: Settings) -> Bool {
+pub inline fn TrackedSite.capacity_to_keep(self, capacity: Length, settings: Settings) -> Length {
   proved require @is_valid(settings)
   claim is_right_to_trim(result, capacity, @counts().buckets, settings)
   claim never panics
 
   match self {
-    :quick(site) => site.is_cheaper_trimmed(capacity, settings)
-    :plain(site) => site.is_cheaper_trimmed(capacity)
+    :quick(site) => site.capacity_to_keep(capacity, settings)
+    :plain(site) => site.capacity_to_keep(capacity)
   }
 }
 

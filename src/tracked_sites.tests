@@ -10,6 +10,13 @@ fn TrackedSite.plain_form(self, settings: Settings) -> Site {
   }
 }
 
+fn TrackedSite.is_cheaper_trimmed(self, capacity: Length, settings: Settings) -> Bool {
+  match self {
+    :quick(site) => site.is_cheaper_trimmed(capacity, settings)
+    :plain(site) => site.is_cheaper_trimmed(capacity)
+  }
+}
+
 // Returns the number of reports after which the site was in the quick form. Each probe is asked
 // about in turn, and about half of them are also the capacity of a kept buffer.
 fn expect_same_answers(settings: Settings, lengths: [Length], probes: [Length]) -> Int {
@@ -29,6 +36,7 @@ fn expect_same_answers(settings: Settings, lengths: [Length], probes: [Length]) 
       expect tracked.next_capacity(size, proof_only(settings)) == plain.plan.capacity_for(size)
       expect tracked.should_keep(size, settings) == plain.should_keep(size)
       expect tracked.is_cheaper_trimmed(size, settings) == plain.is_cheaper_trimmed(size)
+      expect tracked.capacity_to_keep(size, settings) == plain.capacity_to_keep(size)
     }
 
     kept = if rng.chance(0.5) { probe } else { none }

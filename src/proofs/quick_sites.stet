@@ -134,9 +134,7 @@ proof fn keeping_is_plain(site: QuickSite, capacity: Length, settings: Settings)
   doubling_is_plain(buckets, start, costs)
   prove every plan: Plan {
     if plan.steps == steps_for(buckets, settings) {
-      answer
-        == (first_allocation_of(plan.steps) <= capacity <= settings.retention_limit
-          and is_cheap_to_keep(capacity, buckets, plan, settings))
+      answer == is_worth_keeping(capacity, buckets, plan, settings)
     }
   } by {
     cost_from_is_plain(site.ladder.rungs, plan, capacity)
@@ -154,17 +152,14 @@ proof fn trimming_is_plain(site: QuickSite, capacity: Length, settings: Settings
   answer =
     first_allocation < capacity and cost_from(rungs, first_allocation) < cost_from(rungs, capacity)
   claim first_allocation >= site.ladder.first_step
-  claim is_right_to_trim(answer, capacity, buckets, settings)
-
-  ladder_is_sound(site.ladder)
-  prove every plan: Plan {
+  claim every plan: Plan {
     if plan.steps == rungs.steps() {
-      (cost_from(rungs, first_allocation) < cost_from(rungs, capacity))
-        == (total_cost(buckets, first_allocation, plan, settings.costs)
-          < total_cost(buckets, capacity, plan, settings.costs))
+      answer == is_cheaper_trimmed(capacity, buckets, plan, settings.costs)
     }
   } by {
     cost_from_is_plain(rungs, plan, capacity)
     cost_from_is_plain(rungs, plan, first_allocation)
   }
+
+  ladder_is_sound(site.ladder)
 }
