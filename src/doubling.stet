@@ -3,30 +3,31 @@
 
 import ./costs { Costs, total_cost_if_new, used_cost }
 import ./histograms { Bucket }
-import ./plans { Plan, doubled_to }
+import ./plans { Buffer, Plan, doubled_to }
 import ./proofs/rungs { longest }
 import ./size_classes { Length, class_is_smallest, class_of, doubled, is_class }
 
 // The most allocations that it takes to reach such a length.
 pub const most_doublings = 33
 
-// Returns the capacity that holds `length`, doubling from `start`, the sum of those before it, and
-// the number of allocations that a new buffer makes to get there.
-pub inline fn by_doubling(start: u32, length: Length) -> (Int, Int, Int) {
+// Returns a new buffer that has doubled from `start` until it holds `length`.
+pub inline fn by_doubling(start: u32, length: Length) -> Buffer {
   require length <= longest
-  claim result.0 == doubled_to(start, length) and result.1 == copies(start, length)
-  claim length <= result.0 <= max(start, 2 * length) and 0 <= result.1 <= result.0
-  claim result.2 == Int(start > 0) + doublings(start, length) and 0 <= result.2 <= most_doublings
+  claim result.capacity == doubled_to(start, length) and result.copied == copies(start, length)
+  claim length <= result.capacity <= max(start, 2 * length)
+    and 0 <= result.copied <= result.capacity
+  claim result.allocations == Int(start > 0) + doublings(start, length)
+  claim 0 <= result.allocations <= most_doublings
   claim never panics
 
-  if length <= start { return (start, 0, Int(start > 0)) }
+  if length <= start { return Buffer.new(start) }
   from = max(Int(start), 1)
   shift = length.bit_width() - from.bit_width()
   close = from << shift
   prove from <= close < 2 * length and length <= 2 * close
   proof doubling_reaches(from, shift, length)
   capacity = if close < length { 2 * close } else { close }
-  (capacity, capacity - from, 1 + shift + Int(close < length))
+  Buffer { capacity, copied: capacity - from, allocations: 1 + shift + Int(close < length) }
 }
 
 spec fn copies(start: Length, length: Length) -> Int {

@@ -5,6 +5,5 @@ test "it ends where a buffer that doubles does" {
   length = each(0, 1, 2, 7, 8, 9, 224, 225, (1 << 31) - 1, 1 << 31)
   var buffer = Buffer.new(start)
   buffer.fill_to(length, plain_doubling(start))
-  expect by_doubling(u32(start), length)
-    == (buffer.capacity, Int(buffer.copied), buffer.allocations)
+  expect by_doubling(u32(start), length) == buffer
 }

@@ -20,7 +20,7 @@ import ./histograms {
   Bucket, add_report, are_buckets, fading_halves, halved, have_one_more, most_weight, report_weight,
   total_weight, weight_of, with_weight,
 }
-import ./plans { GrowthLimit, Plan, first_allocation_of, holding, keep_to, may_follow }
+import ./plans { Buffer, GrowthLimit, Plan, first_allocation_of, holding, keep_to, may_follow }
 import ./proofs/floors {
   floor_is_safe, held_by, is_margin, is_rate, rate_covers_first, rate_is_found, slack, some_is_held,
 }
@@ -239,13 +239,13 @@ inline fn Ladder.is_clear(self, at: Int, limit: GrowthLimit) -> Bool {
   @class(block.next[lanes - 1]) <= i128(limit) * block.classes[0]
 }
 
-// Returns the plan's first capacity that holds `needed` elements. A buffer that has outgrown
-// `start` skips the steps up to that. This also returns the sum of those that it outgrows on the
-// way, and the number that it allocates.
-pub inline fn Ladder.climb(self, start: Length, needed: Length) -> (Length, Int, Int) {
-  proved require @is_valid(), needed <= longest
-  claim needed <= result.0 <= max(@rungs.largest(), 2 * needed) and 0 <= result.1 <= 8 * result.0
-  claim 0 <= result.2 <= result.0
+// Returns a buffer that has grown from `start` by the plan, until it holds `needed` elements. It
+// skips the steps up to `start`, and a start of 0 gives a new buffer.
+pub inline fn Ladder.climb(self, start: Length, needed: Length) -> Buffer {
+  proved require @is_valid(), needed <= longest, start == 0 or start < needed
+  claim needed <= result.capacity <= max(@rungs.largest(), 2 * needed)
+  claim start <= result.copied <= start + 8 * result.capacity
+  claim 0 <= result.allocations <= result.capacity
   claim never panics
 
   proof plan_starts_at_first(self)
@@ -268,7 +268,7 @@ pub inline fn Ladder.climb(self, start: Length, needed: Length) -> (Length, Int,
     at = max(at, next)
   }
 
-  (capacity, copied, allocations)
+  Buffer { capacity, copied: start + copied, allocations }
 }
 
 pub inline fn Ladder.capacity_for(self, needed: Length) -> Length {
@@ -371,7 +371,8 @@ pub fn Ladder.cost_by_doubling(self, start: u32, costs: Costs) -> Int {
       proof rungs_rise(@rungs, rung, rung)
       proof weights_add_up(@rungs, rung)
       prove block.classes[k] == @rungs.class(rung) and block.weights[k] == @rungs.weight(rung)
-      (capacity, copied, allocations) = by_doubling(start, block.classes[k])
+      buffer = by_doubling(start, block.classes[k])
+      (capacity, copied, allocations) = (buffer.capacity, Int(buffer.copied), buffer.allocations)
       cost = costs.copied * copied + costs.wasted * capacity + costs.allocation * allocations
 
       // Bounding each part by itself keeps the next step quick to prove.

@@ -19,7 +19,7 @@ import ./ladders {
 import ./plans { Plan, first_allocation_of }
 import ./proofs/reports { has_gained }
 import ./proofs/rungs { Rungs, cost_limit, is_small, longest, products_are_small }
-import ./savings { Elements, Savings }
+import ./savings { Savings, Tally, Usage }
 import ./sites {
   Settings, Site, breaks_limit, is_cheaper_trimmed, is_right_to_keep, is_right_to_trim,
   is_worth_keeping, plan_keeps_the_rules, steps_for,
@@ -30,41 +30,35 @@ import ./size_classes { Length, class_of, is_class }
 // here.
 const most_reports = 1 << 61
 const most_elements: i128 = 1 << 100
+const most_cost: i128 = 1 << 121
 const most_allocations = 1 << 61
 
-// Some buffers' totals. They're small enough for Ints, as long as the ladder's costs are.
-data Tally {
+// The reports since a site's last review, their total length, and what their buffers used. That's
+// small enough for Ints, as long as the ladder's costs are.
+data Recent {
   buffers: Int = 0,
   length: Int = 0,
-  copied: Int = 0,
-  capacity: Int = 0,
-  allocations: Int = 0,
-  doubling_copied: Int = 0,
-  doubling_capacity: Int = 0,
-  doubling_allocations: Int = 0,
-
-  // A kept buffer can be of any size, so if it didn't grow, `capacity` only has the part it used.
-  kept: Int = 0,
-  kept_unused: i128 = 0,
+  recommended: Tally = Tally {},
+  doubling: Tally = Tally {},
 }
 
 // A site is reviewed when it gets a new class, when its weights fade, and before they get too
 // large.
 pub type QuickSite {
   doubling_start: u32,
+  recent: Recent = Recent {},
 
-  // The reports since the last review, and how many there can be before the next.
-  recent: Tally = Tally {},
+  // How many recent reports there can be before the next review.
   review_after: Int = 0,
+  kept_reports: Int = 0,
   pub readonly ladder: Ladder,
 
-  // These are as of the last review.
+  // These leave out what's in `recent`, until a review adds it.
   doubling_cost: Int = 0,
   reports_since_fading: Int,
   reports: Int,
-  kept_reports: Int = 0,
-  recommended: Elements,
-  doubling: Elements,
+  recommended: Usage,
+  doubling: Usage,
 }
 
 pub spec fn QuickSite.counts(self) -> Counts {
@@ -88,8 +82,9 @@ pub fn QuickSite.new(length: Length, settings: Settings) -> QuickSite? {
   proof buckets_are_light(buckets, max(class, start), settings.costs)
 
   // The advice for a site with no reports is to double.
-  (capacity, copied, allocations) = by_doubling(u32(start), length)
-  usage = Elements {}.plus(copied, capacity - length, allocations)
+  var tally = Tally {}
+  tally.add(by_doubling(u32(start), length), length)
+  usage = tally.priced(settings.costs)
   var quick = QuickSite {
     doubling_start: u32(start),
     ladder: Ladder.of(buckets, settings.costs),
@@ -114,7 +109,7 @@ pub fn QuickSite.of(site: Site) -> QuickSite? {
 
   if site.is_limited { return none }
   (buckets, costs) = (site.histogram.buckets, site.settings.costs)
-  (recommended, doubling) = (site.recommended_usage.elements(), site.doubling_usage.elements())
+  (recommended, doubling) = (site.recommended_usage, site.doubling_usage)
   largest = max((try buckets.last()).class, site.doubling.first_step())
   if site.histogram.weight() > weight_limit(largest, costs) { return none }
   if not has_room(site.reports, site.kept_reports, recommended, doubling) { return none }
@@ -135,10 +130,15 @@ pub fn QuickSite.of(site: Site) -> QuickSite? {
   quick
 }
 
-fn has_room(reports: Int, kept_reports: Int, recommended: Elements, doubling: Elements) -> Bool {
-  0 <= kept_reports <= reports <= most_reports
-    and recommended.are_within(most_elements, most_allocations)
-    and doubling.are_within(most_elements, most_allocations)
+fn has_room(reports: Int, kept_reports: Int, recommended: Usage, doubling: Usage) -> Bool {
+  0 <= kept_reports <= reports <= most_reports and is_modest(recommended) and is_modest(doubling)
+}
+
+fn is_modest(usage: Usage) -> Bool {
+  0 <= usage.copied <= most_elements
+    and 0 <= usage.wasted <= most_elements
+    and 0 <= usage.cost <= most_cost
+    and 0 <= usage.allocations <= most_allocations
 }
 
 pub fn QuickSite.plain(self, settings: Settings) -> Site {
@@ -174,7 +174,7 @@ pub inline fn QuickSite.record(
   proof site_is_sound(self, settings)
   if length > longest or @recent.buffers >= @review_after { return @review(length, kept, settings) }
   at = @ladder.find(length) else return @review(length, kept, settings)
-  @charge(length, kept)
+  @charge(length, kept, settings.costs)
   proof less_is_small(
     (old self).final_weight(),
     @largest(),
@@ -214,7 +214,10 @@ fn QuickSite.review(edit self, length: Length, kept: Length?, settings: Settings
 
   claim never panics
 
-  if not has_room(@reports, @kept_reports, @recommended, @doubling) { return :too_large }
+  if not has_room(@reports + @recent.buffers, @kept_reports, @recommended, @doubling) {
+    return :too_large
+  }
+
   spare = @spare_reports(class_of(length), settings.costs)
   if spare < 1 { return :too_large }
 
@@ -229,12 +232,12 @@ fn QuickSite.review(edit self, length: Length, kept: Length?, settings: Settings
   )
 
   is_fading = @reports_since_fading + @recent.buffers >= settings.half_life
-  @charge(length, kept)
+  @charge(length, kept, settings.costs)
   @reports_since_fading = if is_fading { 1 } else { @reports_since_fading + @recent.buffers }
   @reports += @recent.buffers
-  @kept_reports += @recent.kept
-  (@recommended, @doubling) = @usage()
-  @recent = Tally {}
+  @recommended.add(@recent.recommended.priced(settings.costs))
+  @doubling.add(@recent.doubling.priced(settings.costs))
+  @recent = Recent {}
 
   proof fading_halves(@ladder.rungs.buckets)
   @ladder.fade_and_add(is_fading, length, settings.costs)
@@ -243,7 +246,7 @@ fn QuickSite.review(edit self, length: Length, kept: Length?, settings: Settings
 }
 
 fn QuickSite.finish_review(edit self, settings: Settings) {
-  proved require @has_settings(settings), @has_totals(), @recent == Tally {}
+  proved require @has_settings(settings), @has_totals(), @recent == Recent {}
   proved require is_small(@ladder.weight, @largest(), settings.costs)
   claim @is_valid(settings)
   claim never panics
@@ -277,45 +280,32 @@ fn QuickSite.spare_reports(self, class: Length, costs: Costs) -> Int {
   spare
 }
 
-// Counts a buffer, with what it would have copied and ended with by today's plan and by doubling.
-inline fn QuickSite.charge(edit self, length: Length, kept: Length?) {
-  spec costs = (old @ladder).rungs.costs
-
+// Counts a buffer, with what it would have used by today's plan and by doubling.
+inline fn QuickSite.charge(edit self, length: Length, kept: Length?, costs: Costs) {
   proved require @ladder.is_valid(), length <= longest, @recent.is_within(1 << 45)
-  claim @recent.is_within(1 << 46) and @recent.buffers == old @recent.buffers + 1
+  proved require has_grown_little(@recommended, 1 << 32), 0 <= @kept_reports <= 2 * most_reports
+  claim @recent.is_within(1 << 46)
+  claim @recent.has_one_more(old @recent, 2 * max(@largest(), length))
   claim @recent.cost_by_doubling(costs)
     == (old @recent).cost_by_doubling(costs) + doubling_cost(length, @doubling_start, costs)
-  claim @recent.capacity <= old @recent.capacity + 2 * max(@largest(), length)
-  claim @recent.doubling_capacity <= old @recent.doubling_capacity + 2 * max(@largest(), length)
+  claim old @kept_reports <= @kept_reports <= old @kept_reports + 1
+  claim @recommended.copied == old @recommended.copied
+    and @recommended.allocations == old @recommended.allocations
+  claim 0 <= @recommended.wasted - old @recommended.wasted <= 1 << 63
+  claim 0 <= @recommended.cost - old @recommended.cost <= 1 << 83
   claim never panics
 
-  (capacity, copied, allocations) = @fill(length, kept)
-  (doubling_capacity, doubling_copied, doubling_allocations) = by_doubling(@doubling_start, length)
+  if kept is some(capacity) and capacity >= length {
+    // A kept buffer can be of any size, so a few of them could overflow the recent tally.
+    @recommended.add(Tally { wasted: capacity - length }.priced(costs))
+  } else {
+    @recent.recommended.add(@ladder.climb(kept else 0, length), length)
+  }
+
+  @recent.doubling.add(by_doubling(@doubling_start, length), length)
   @recent.buffers += 1
   @recent.length += length
-  @recent.copied += copied
-  @recent.capacity += capacity
-  @recent.allocations += allocations
-  @recent.doubling_copied += doubling_copied
-  @recent.doubling_capacity += doubling_capacity
-  @recent.doubling_allocations += doubling_allocations
-  if kept is some(start) {
-    @recent.kept += 1
-    @recent.kept_unused += max(start - length, 0)
-  }
-}
-
-// Returns a buffer's capacity, copies and allocations by today's plan, as a Tally counts them.
-inline fn QuickSite.fill(self, length: Length, kept: Length?) -> (Length, Int, Int) {
-  proved require @ladder.is_valid(), length <= longest
-  claim length <= result.0 <= max(@largest(), 2 * length)
-  claim 0 <= result.1 <= 9 * result.0 and 0 <= result.2 <= result.0
-  claim never panics
-
-  start = kept else return @ladder.climb(0, length)
-  if length <= start { return (length, 0, 0) }
-  (capacity, copied, allocations) = @ladder.climb(start, length)
-  (capacity, start + copied, allocations)
+  if kept is not none { @kept_reports += 1 }
 }
 
 // The rule under "Keeping" in README.md.
@@ -399,9 +389,9 @@ inline fn QuickSite.cost_by_doubling(self, settings: Settings) -> Int {
 
   proof site_is_sound(self, settings)
   costs = settings.costs
-  recent_cost = costs.copied * @recent.doubling_copied
-    + costs.wasted * @recent.doubling_capacity
-    + costs.allocation * @recent.doubling_allocations
+  recent_cost = costs.copied * @recent.doubling.copied
+    + costs.wasted * (@recent.doubling.wasted + @recent.length)
+    + costs.allocation * @recent.doubling.allocations
   @doubling_cost + report_weight * recent_cost
 }
 
@@ -409,29 +399,15 @@ pub fn QuickSite.savings(self, settings: Settings) -> Savings {
   proved require @is_valid(settings)
   claim never panics
 
-  (recommended, doubling) = @usage()
+  var recommended = @recommended, doubling = @doubling
+  recommended.add(@recent.recommended.priced(settings.costs))
+  doubling.add(@recent.doubling.priced(settings.costs))
   saving = @cost_by_doubling(settings) - @ladder.cost_if_new(settings.costs)
   Savings {
     buffers: @reports + @recent.buffers,
-    kept: @kept_reports + @recent.kept,
-    recommended: recommended.priced(settings.costs),
-    doubling: doubling.priced(settings.costs),
+    kept: @kept_reports,
+    recommended,
+    doubling,
     expected_per_buffer: F64(saving) / F64(@ladder.weight),
   }
-}
-
-// Returns the usage of every report, by the advice and by doubling.
-fn QuickSite.usage(self) -> (Elements, Elements) {
-  (
-    @recommended.plus(
-      @recent.copied,
-      @recent.kept_unused + (@recent.capacity - @recent.length),
-      @recent.allocations,
-    ),
-    @doubling.plus(
-      @recent.doubling_copied,
-      @recent.doubling_capacity - @recent.length,
-      @recent.doubling_allocations,
-    ),
-  )
 }

@@ -20,46 +20,37 @@ internal fn Usage.of(length: Length, kept: Length?, plan: Plan, costs: Costs) ->
   }
 
   buffer.fill_to(length, plan)
-  wasted = buffer.capacity - length
-  Elements { copied: buffer.copied, wasted, allocations: buffer.allocations }.priced(costs)
+  (copied, wasted, allocations) = (buffer.copied, buffer.capacity - length, buffer.allocations)
+  Usage { copied, wasted, cost: costs.of(copied, wasted, allocations), allocations }
 }
 
 // Panics if a total doesn't fit, which takes a trillion buffers of the largest length.
-internal fn Usage.add(edit self, other: Usage) {
+internal inline fn Usage.add(edit self, other: Usage) {
   @copied += other.copied
   @wasted += other.wasted
   @cost += other.cost
   @allocations += other.allocations
 }
 
-// A Usage that hasn't been priced.
-pub data Elements { copied: i128 = 0, wasted: i128 = 0, allocations: Int = 0 }
+// The usage of a few buffers, which hasn't been priced and fits in Ints. That makes it much quicker
+// to add a buffer to, so a quick site tallies its recent reports and prices them together.
+pub data Tally { copied: Int = 0, wasted: Int = 0, allocations: Int = 0 }
 
-pub fn Elements.plus(self, copied: Int, wasted: i128, allocations: Int) -> Elements {
-  Elements {
-    copied: @copied + copied,
-    wasted: @wasted + wasted,
-    allocations: @allocations + allocations,
-  }
+// Counts a buffer that has been filled to a length.
+pub inline fn Tally.add(edit self, buffer: Buffer, length: Length) {
+  @copied += Int(buffer.copied)
+  @wasted += buffer.capacity - length
+  @allocations += buffer.allocations
 }
 
-pub fn Elements.are_within(self, most: i128, most_allocations: Int) -> Bool {
-  0 <= @copied <= most and 0 <= @wasted <= most and 0 <= @allocations <= most_allocations
-}
+pub inline fn Tally.priced(self, costs: Costs) -> Usage {
+  claim never panics
 
-pub fn Elements.priced(self, costs: Costs) -> Usage {
-  proved require 0 <= @copied <= 1 << 105, 0 <= @wasted <= 1 << 105
-
-  Usage {
-    copied: @copied,
-    wasted: @wasted,
-    cost: costs.of(@copied, @wasted, @allocations),
-    allocations: @allocations,
-  }
-}
-
-internal fn Usage.elements(self) -> Elements {
-  Elements { copied: @copied, wasted: @wasted, allocations: @allocations }
+  // These products can't overflow, which makes them quicker than those in `Costs.of`.
+  cost = i128(@copied) * costs.copied
+    + i128(@wasted) * costs.wasted
+    + i128(@allocations) * costs.allocation
+  Usage { copied: @copied, wasted: @wasted, cost, allocations: @allocations }
 }
 
 pub data Savings {

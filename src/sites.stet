@@ -263,7 +263,8 @@ pub fn Site.should_keep(self, capacity: Length) -> Bool {
   if capacity < first_allocation { return false }
 
   // Starting from the first step is following the plan, which is never dearer than a new buffer.
-  if capacity == @plan.first_step() { return true }
+  // With no reports, every capacity ties.
+  if capacity == @plan.first_step() or @histogram.buckets.is_empty() { return true }
 
   cost_if_kept = @cost_from(capacity, @plan)
   if @settings.costs.allocation == 0 {
@@ -282,7 +283,7 @@ fn Site.cost_if_new_at_quarter_price(self) -> i128 {
 }
 
 // The rule under "Trimming" in README.md.
-pub fn Site.capacity_to_keep(self, capacity: Length) -> Length {
+pub inline fn Site.capacity_to_keep(self, capacity: Length) -> Length {
   claim is_right_to_trim(result, capacity, @histogram.buckets, @settings)
   claim never panics
 
@@ -297,7 +298,6 @@ pub inline fn Site.is_cheaper_trimmed(self, capacity: Length) -> Bool {
   claim result == is_cheaper_trimmed(capacity, @histogram.buckets, @plan, @settings.costs)
   claim never panics
 
-  // Every capacity ties on an empty histogram.
   if @histogram.buckets.is_empty() { return false }
   first_allocation = @plan.first_allocation()
   first_allocation < capacity and @cost_from(first_allocation, @plan) < @cost_from(capacity, @plan)

@@ -29,9 +29,18 @@ spec fn QuickSite.has_settings(self, settings: Settings) -> Bool {
 
 // A review only goes ahead if the totals have room, and adds far less than that again.
 spec fn QuickSite.has_totals(self) -> Bool {
-  0 <= @kept_reports <= @reports <= 2 * most_reports
-    and @recommended.are_within(2 * most_elements, 2 * most_allocations)
-    and @doubling.are_within(2 * most_elements, 2 * most_allocations)
+  0 <= @reports <= most_reports + 1
+    and 0 <= @kept_reports <= @reports + @recent.buffers
+    and has_grown_little(@recommended, 1 + @recent.buffers)
+    and has_grown_little(@doubling, 1)
+}
+
+// Whether a modest usage has had only a few additions. Each is a tally, or a kept buffer's waste.
+spec fn has_grown_little(usage: Usage, additions: Int) -> Bool {
+  0 <= usage.copied <= 2 * most_elements
+    and 0 <= usage.wasted <= most_elements + additions * (1 << 64)
+    and 0 <= usage.cost <= most_cost + additions * (1 << 85)
+    and 0 <= usage.allocations <= 2 * most_allocations
 }
 
 // The largest capacity that the ladder has, or that doubling starts with.
@@ -42,22 +51,32 @@ spec fn QuickSite.final_weight(self) -> Int {
   @ladder.weight + (@review_after - @recent.buffers) * report_weight
 }
 
-spec fn Tally.is_within(self, most: Int) -> Bool {
+spec fn Recent.is_within(self, most: Int) -> Bool {
   0 <= @buffers <= most
-    and 0 <= @length <= @capacity <= most
-    and @length <= @doubling_capacity <= most
-    and 0 <= @copied <= 9 * @capacity
-    and 0 <= @doubling_copied <= @doubling_capacity
-    and 0 <= @allocations <= @capacity
-    and 0 <= @doubling_allocations <= most_doublings * @buffers
-    and 0 <= @kept <= @buffers
-    and 0 <= @kept_unused <= @kept * Int.max_value()
+    and 0 <= @length <= @doubled_capacity() <= most
+    and 0 <= @doubling.copied <= @doubled_capacity()
+    and 0 <= @doubling.allocations <= most_doublings * @buffers
+    and 0 <= @recommended.copied <= 9 * most
+    and 0 <= @recommended.wasted <= most
+    and 0 <= @recommended.allocations <= most
 }
 
-spec fn Tally.cost_by_doubling(self, costs: Costs) -> Int {
-  costs.copied * @doubling_copied
-    + costs.wasted * @doubling_capacity
-    + costs.allocation * @doubling_allocations
+// Whether these are the earlier reports and one more, whose buffers grew to at most `capacity`.
+spec fn Recent.has_one_more(self, earlier: Recent, capacity: Int) -> Bool {
+  @buffers == earlier.buffers + 1
+    and @doubled_capacity() <= earlier.doubled_capacity() + capacity
+    and @recommended.copied <= earlier.recommended.copied + 9 * capacity
+    and @recommended.wasted <= earlier.recommended.wasted + capacity
+    and @recommended.allocations <= earlier.recommended.allocations + capacity
+}
+
+// The sum of the capacities that the buffers ended with, by doubling.
+spec fn Recent.doubled_capacity(self) -> Int { @doubling.wasted + @length }
+
+spec fn Recent.cost_by_doubling(self, costs: Costs) -> Int {
+  costs.copied * @doubling.copied
+    + costs.wasted * @doubled_capacity()
+    + costs.allocation * @doubling.allocations
 }
 
 proof fn report_doubles(
@@ -83,9 +102,9 @@ proof fn site_is_sound(site: QuickSite, settings: Settings) {
   claim ladder.rungs.fit() and ladder.is_laid_out() and are_buckets(ladder.rungs.buckets)
   claim ladder.weight == total_weight(ladder.rungs.buckets)
   claim recent.is_within(1 << 45)
-  claim 0 <= costs.copied * recent.doubling_copied <= 1 << 45
-  claim 0 <= costs.wasted * recent.doubling_capacity <= 1 << 45
-  claim 0 <= costs.allocation * recent.doubling_allocations <= 1 << 49
+  claim 0 <= costs.copied * recent.doubling.copied <= 1 << 45
+  claim 0 <= costs.wasted * recent.doubled_capacity() <= 1 << 45
+  claim 0 <= costs.allocation * recent.doubling.allocations <= 1 << 49
 
   (weight, largest) = (recent.buffers * report_weight, max(site.largest(), 1))
   products_are_small(site.final_weight(), site.largest(), costs, weight, largest)
