@@ -17,8 +17,9 @@ import ./proofs/rungs {
 
 pub const lanes = 4
 
-// What a cost of 1 adds to a bid.
-const bid_unit = 256
+// A bid's lowest byte is its position, so a cost of 1 adds `bid_unit` to it.
+const position_bits = 8
+const bid_unit = 1 << position_bits
 const last_byte = bid_unit - 1
 
 const no_bid = Int.max_value()
@@ -307,7 +308,7 @@ inline fn spare_weight(
     block = blocks[at / lanes]
     bid = block.bid(at % lanes, weight, costs, proof_only(at), rungs)
     proof cost_is_small(rungs, first, weight)
-    lead = (bid -% best) >> 8
+    lead = cost_of_bid(bid -% best)
     gain = costs.wasted * (Int(first_class) - block.classes[at % lanes])
     spec earlier = spare
     if gain > 0 { spare = min(spare, lead / gain) }
@@ -319,6 +320,8 @@ inline fn spare_weight(
 
   spare
 }
+
+pub inline fn cost_of_bid(bid: Int) -> Int { bid >> position_bits }
 
 inline fn position(bid: Int) -> u8 {
   claim if bid >= 0 { result == position_of(bid) }

@@ -10,8 +10,8 @@
 part proofs/ladders
 
 import ./blocks {
-  Block, Row, are_laid_out, are_solved, block_adds_up, have_credits_of, is_steady, lanes,
-  plan_blocks,
+  Block, Row, are_laid_out, are_solved, block_adds_up, cost_of_bid, have_credits_of, is_steady,
+  lanes, plan_blocks,
 }
 import ./class_sets { ClassSet, classes_of }
 import ./costs { Costs, total_cost, used_cost }
@@ -31,10 +31,15 @@ import ./proofs/reports {
 }
 import ./proofs/rungs {
   Rungs, choice_is_a_rung, choices_rise, cost_is_small, cost_limit, intercept_is, is_small, longest,
-  rung_is_small, rungs_are_few, rungs_rise, steps_are_the_same, waiting_comes_first, weights_add_up,
+  most_buckets, most_rungs, rung_is_small, rungs_are_few, rungs_rise, steps_are_the_same,
+  waiting_comes_first, weights_add_up,
 }
 import ./proofs/starts { cost_of_start, joining_step, start_costs_that }
 import ./size_classes { Length, class_is_smallest, class_of, classes_are_spread, doubled }
+
+// A rate of more than 2^22 for each element of the smallest class would give that class a credit
+// that doesn't fit in an i32, since a report weighs 2^8.
+const credit_rate_bits = 22
 
 pub type Ladder {
   // The histogram and the prices that the ladder stands for.
@@ -124,7 +129,7 @@ inline fn block_of(buckets: [Bucket], at: Int, rungs: ProofOnly<Rungs>) -> Block
 
 // Returns the buckets that have some weight.
 pub fn Ladder.buckets(self) -> List<Bucket> {
-  proved require @is_laid_out(), @rungs.buckets.size <= 121
+  proved require @is_laid_out(), @rungs.buckets.size <= most_buckets
   claim result == with_weight(@rungs.buckets)
   claim never panics
 
@@ -214,7 +219,7 @@ pub inline fn Ladder.keeps_to(self, limit: GrowthLimit) -> Bool {
   var at = @first
   while at < cleared * lanes and @next(at) > at {
     invariant if keep_to(@rungs.steps_at(at), limit) { keep_to(@rungs.steps(), limit) }
-    decreases 255 - Int(at)
+    decreases most_rungs - Int(at)
 
     if not may_follow(@class(at), @class(@next(at)), limit) { return false }
     at = @next(at)
@@ -256,7 +261,7 @@ pub inline fn Ladder.climb(self, start: Length, needed: Length) -> Buffer {
   var allocations = Int(@first_step > start)
   while capacity < needed {
     invariant 0 <= copied <= 8 * capacity and 0 <= allocations <= capacity
-    decreases (255 - Int(at), max(needed - capacity, 0))
+    decreases (most_rungs - Int(at), max(needed - capacity, 0))
 
     spec outgrown = capacity
     if capacity > start { copied += capacity }
@@ -281,7 +286,7 @@ pub inline fn Ladder.capacity_for(self, needed: Length) -> Length {
   while capacity < needed {
     invariant holding([capacity] + @rungs.steps_at(at)[1..], needed)
       == holding(@rungs.steps(), needed)
-    decreases (255 - Int(at), max(needed - capacity, 0))
+    decreases (most_rungs - Int(at), max(needed - capacity, 0))
 
     next = @next(at)
     capacity = if next > at { @class(next) } else { doubled(capacity) }
@@ -310,7 +315,7 @@ pub inline fn Ladder.cost_from(self, capacity: Length, costs: Costs) -> i128 {
   while @class(at) < capacity and @next(at) > at {
     invariant @is_step(at)
     invariant joining_step(@rungs, at, capacity) == joining_step(@rungs, @first, capacity)
-    decreases 255 - Int(at)
+    decreases most_rungs - Int(at)
 
     at = @next(at)
   }
@@ -404,7 +409,7 @@ inline fn Ladder.cost_at(self, at: u8, weight: Int, costs: Costs) -> Int {
     cost_is_small(@rungs, at, weight)
   }
 
-  intercept = @blocks[at / lanes].intercepts[at % lanes] >> 8
+  intercept = cost_of_bid(@blocks[at / lanes].intercepts[at % lanes])
   prove intercept == @rungs.intercept(at) and @class(at) == @rungs.class(at)
   intercept + costs.wasted * weight * @class(at)
 }
@@ -692,7 +697,7 @@ inline fn give_credits(
 // Returns what a report takes from the margin of a rung that holds it. That's no more for the rungs
 // above it.
 inline fn burden_of(class: u32, rate: Int, costs: Costs) -> Int {
-  proved require class > 0, costs.wasted * class <= rate <= class << 22
+  proved require class > 0, costs.wasted * class <= rate <= class << credit_rate_bits
   claim is_burden(result, class, rate, costs)
   claim never panics
 
@@ -729,8 +734,7 @@ fn Ladder.best_floor(self, costs: Costs) -> (u8, Int)? {
   // A step of 0 costs nothing to outgrow, so it's never ruled out.
   if @class(0) == 0 { return found }
 
-  // A higher rate than this would give the smallest class a credit that doesn't fit in an i32.
-  highest = min(highest, Int(@class(0)) << 22)
+  highest = min(highest, Int(@class(0)) << credit_rate_bits)
 
   spec cap = highest
   for below, block in @blocks[..@first / lanes] {

@@ -59,7 +59,7 @@ spec fn is_floor(rungs: Rungs, floor: Int, first: Int, rate: Int) -> Bool {
   0 <= rate <= 2 * rungs.costs.wasted * rungs.largest()
     and (floor == 0
       or rungs.class(0) > 0
-        and rate <= rungs.class(0) << 22
+        and rate <= rungs.class(0) << credit_rate_bits
         and is_rate(rate, rungs, floor, first)
         and is_margin(0, rungs, floor, rate))
 }
@@ -67,7 +67,7 @@ spec fn is_floor(rungs: Rungs, floor: Int, first: Int, rate: Int) -> Bool {
 // Whether a rate gives each rung below the floor a burden that's in range.
 spec fn can_rate(rate: Int, rungs: Rungs, floor: Int) -> Bool {
   0 <= rate <= 2 * rungs.costs.wasted * rungs.largest()
-    and (floor == 0 or rungs.class(0) > 0 and rate <= rungs.class(0) << 22)
+    and (floor == 0 or rungs.class(0) > 0 and rate <= rungs.class(0) << credit_rate_bits)
     and every at in 0..floor { rungs.costs.wasted * rungs.class(at) <= rate }
 }
 
@@ -354,7 +354,7 @@ spec fn Ladder.is_step(self, at: Int) -> Bool {
 proof fn plan_starts_at_first(ladder: Ladder) {
   require ladder.is_valid()
   claim ladder.is_step(ladder.first) and ladder.rungs.steps_at(ladder.first) == ladder.rungs.steps()
-  claim ladder.rungs.count() <= 124 and ladder.rungs.largest() <= longest
+  claim ladder.rungs.count() <= most_rungs and ladder.rungs.largest() <= longest
 
   rungs_are_few(ladder.rungs)
   steps_are_the_same(ladder.rungs, 0)
@@ -396,7 +396,7 @@ pub proof fn ladder_is_sound(ladder: Ladder) {
 
   rungs = ladder.rungs
   claim rungs.fit() and ladder.is_laid_out() and rungs.largest() <= longest
-  claim 0 < rungs.buckets.size <= 121 and are_buckets(rungs.buckets)
+  claim 0 < rungs.buckets.size <= most_buckets and are_buckets(rungs.buckets)
   claim none_above(rungs.buckets, rungs.largest())
   claim with_weight(rungs.buckets) == rungs.buckets
   claim ladder.weight == total_weight(rungs.buckets) and 0 < ladder.weight <= cost_limit

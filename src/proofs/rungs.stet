@@ -11,6 +11,12 @@ import ./recurrence
 // The longest buffer that a ladder can count.
 pub const longest = 1 << 31
 
+// There are this many size classes from 0 to `longest`, and a ladder has at most a bucket for each.
+pub const most_buckets = 121
+
+// That's rounded up to fill the last block. It leaves a rung's position small enough for a byte.
+pub const most_rungs = (most_buckets + 3) / 4 * 4
+
 // The most that a ladder's weight, its largest capacity and the sum of its prices can multiply to.
 // An allocation's price only counts once, and not for each element.
 pub const cost_limit = 1 << 51
@@ -107,7 +113,7 @@ pub spec fn Rungs.steps_at(self, at: Int) -> [Length] {
 
 pub proof fn rungs_are_few(rungs: Rungs) {
   require rungs.fit()
-  claim 0 < rungs.buckets.size <= 121 and 0 < rungs.total() <= cost_limit
+  claim 0 < rungs.buckets.size <= most_buckets and 0 < rungs.total() <= cost_limit
   claim rungs.largest() <= longest and rungs.weight(0) > 0
   claim rungs.total() == total_weight(rungs.buckets)
 
