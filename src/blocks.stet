@@ -1,7 +1,7 @@
 // The search's dynamic program, four buckets at a time, so that their work can go on at once. Each
 // bucket is a rung of a ladder, and a rung's position counts across the blocks.
 //
-// As in search.stet, a cost here charges for all of a buffer's final capacity.
+// As in ladders.stet, a cost here is gross, so it charges for all of a buffer's final capacity.
 //
 // A rung competes to be a step by a bid, which is its cost with its position in the lowest byte.
 // That counts down, so the least bid names the cheapest rung, and a tie goes to the larger step.

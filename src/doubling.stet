@@ -1,5 +1,5 @@
-// Plain doubling in a closed form, for lengths that a ladder can count. As in the search, a cost
-// here charges for all of a buffer's final capacity.
+// Plain doubling in a closed form, for lengths that a ladder can count. As in ladders.stet, a cost
+// here is gross, so it charges for all of a buffer's final capacity.
 
 import ./costs { Costs, total_cost_if_new, used_cost }
 import ./histograms { Bucket }

@@ -1,8 +1,11 @@
 // A histogram that keeps its cheapest plan up to date, with as little work as it can.
 //
 // It solves the same dynamic program as search.stet, but keeps each bucket's part of the solution.
-// That depends only on the buckets above it, so a report leaves most of them as they were. As in
-// the search, a cost here charges for all of a buffer's final capacity.
+// That depends only on the buckets above it, so a report leaves most of them as they were.
+//
+// As in the search, costs here are gross. They charge for all of a buffer's final capacity, where a
+// Site's only charge for the part that's unused. That adds the same amount to any plan and any
+// start, so two gross costs compare as the real ones do, but one can't be compared with a Site's.
 //
 // Most reports fit in the plan's first step, and can only make a lower first step more attractive.
 // The ladder knows how many of those it can take before that happens, and just counts them.
@@ -304,10 +307,11 @@ pub inline fn Ladder.first_allocation(self) -> Length {
   @capacity_for(1)
 }
 
-// The histogram's cost if its buffers already have `capacity`, which is at least the first step.
-pub inline fn Ladder.cost_from(self, capacity: Length, costs: Costs) -> i128 {
+// The histogram's gross cost if its buffers already have `capacity`, which is at least the first
+// step.
+pub inline fn Ladder.gross_cost_from(self, capacity: Length, costs: Costs) -> i128 {
   proved require @is_valid(), costs == @rungs.costs, capacity >= @first_step
-  claim result == cost_from(@rungs, capacity) and 0 <= result <= 1 << 115
+  claim result == gross_cost_from(@rungs, capacity) and 0 <= result <= 1 << 115
   claim never panics
 
   proof plan_starts_at_first(self)
@@ -322,7 +326,7 @@ pub inline fn Ladder.cost_from(self, capacity: Length, costs: Costs) -> i128 {
 
   prove at == joining_step(@rungs, @first, capacity)
   proof rung_is_small(@rungs, at, @weight)
-  if @class(at) == capacity { return @cost_at(at, @weight, costs) }
+  if @class(at) == capacity { return @gross_cost_at(at, @weight, costs) }
   if @class(at) < capacity { return i128(capacity) * (costs.wasted * @weight) }
 
   // The buffers that outgrow the capacity join the plan at this step.
@@ -338,22 +342,22 @@ pub inline fn Ladder.cost_from(self, capacity: Length, costs: Costs) -> i128 {
 
   i128(capacity) * (costs.wasted * (@weight - outgrown) + costs.copied * outgrown)
     + costs.allocation * outgrown
-    + @cost_at(at, outgrown, costs)
+    + @gross_cost_at(at, outgrown, costs)
 }
 
-// The histogram's cost by the plan, in new buffers.
-pub inline fn Ladder.cost_if_new(self, costs: Costs) -> Int {
+// The histogram's gross cost by the plan, in new buffers.
+pub inline fn Ladder.gross_cost_if_new(self, costs: Costs) -> Int {
   proved require @is_valid(), costs == @rungs.costs
-  claim result == cost_from(@rungs, @first_step) + costs.to_start(@first_step) * @weight
+  claim result == gross_cost_from(@rungs, @first_step) + costs.to_start(@first_step) * @weight
   claim 0 <= result <= 4 * cost_limit
   claim never panics
 
   proof rung_is_small(@rungs, @first, @weight)
-  @cost_at(@first, @weight, costs) + costs.to_start(@first_step) * @weight
+  @gross_cost_at(@first, @weight, costs) + costs.to_start(@first_step) * @weight
 }
 
-// The histogram's cost by plain doubling, in new buffers.
-pub fn Ladder.cost_by_doubling(self, start: u32, costs: Costs) -> Int {
+// The histogram's gross cost by plain doubling, in new buffers.
+pub fn Ladder.gross_cost_by_doubling(self, start: u32, costs: Costs) -> Int {
   spec largest = max(@rungs.largest(), start)
 
   proved require @is_valid(), is_small(@weight, largest, costs)
@@ -398,8 +402,8 @@ pub fn Ladder.cost_by_doubling(self, start: u32, costs: Costs) -> Int {
   total
 }
 
-// The cost of the buffers that start at a rung, given their weight.
-inline fn Ladder.cost_at(self, at: u8, weight: Int, costs: Costs) -> Int {
+// The gross cost of the buffers that start at a rung, given their weight.
+inline fn Ladder.gross_cost_at(self, at: u8, weight: Int, costs: Costs) -> Int {
   proved require @is_solved_from(at), costs == @rungs.costs, 0 <= weight <= @weight
   claim result == @rungs.cost(at, weight) and 0 <= result <= 3 * cost_limit
   claim never panics
@@ -623,8 +627,9 @@ inline fn Ladder.rate(self, block: u8, costs: Costs) -> (Int, Int) {
     intercept_is(@rungs, at)
   }
 
-  onward = @cost_at(at, above, costs) - costs.copied * above * @class(at) - costs.allocation * above
-  (@cost_at(@first, @weight, costs) - onward, @weight - above)
+  onward =
+    @gross_cost_at(at, above, costs) - costs.copied * above * @class(at) - costs.allocation * above
+  (@gross_cost_at(@first, @weight, costs) - onward, @weight - above)
 }
 
 // Puts the floor as high as is likely to last. The margin is then the least slack of any rung below

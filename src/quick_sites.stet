@@ -14,7 +14,7 @@ import ./histograms {
   weight_of,
 }
 import ./ladders {
-  Ladder, cost_from, cost_from_is_plain, ladder_is_sound, less_is_small, weight_limit,
+  Ladder, gross_cost_from, cost_from_is_plain, ladder_is_sound, less_is_small, weight_limit,
 }
 import ./plans { Plan, first_allocation_of }
 import ./proofs/reports { has_gained }
@@ -54,7 +54,7 @@ pub type QuickSite {
   pub readonly ladder: Ladder,
 
   // These leave out what's in `recent`, until a review adds it.
-  doubling_cost: Int = 0,
+  gross_doubling_cost: Int = 0,
   reports_since_fading: Int,
   reports: Int,
   recommended: Usage,
@@ -260,7 +260,7 @@ fn QuickSite.finish_review(edit self, settings: Settings) {
     @largest(),
   )
 
-  @doubling_cost = @ladder.cost_by_doubling(@doubling_start, settings.costs)
+  @gross_doubling_cost = @ladder.gross_cost_by_doubling(@doubling_start, settings.costs)
 }
 
 // Returns how many more reports the ladder can take, if one of them is of this class.
@@ -286,8 +286,8 @@ inline fn QuickSite.charge(edit self, length: Length, kept: Length?, costs: Cost
   proved require has_grown_little(@recommended, 1 << 32), 0 <= @kept_reports <= 2 * most_reports
   claim @recent.is_within(1 << 46)
   claim @recent.has_one_more(old @recent, 2 * max(@largest(), length))
-  claim @recent.cost_by_doubling(costs)
-    == (old @recent).cost_by_doubling(costs) + doubling_cost(length, @doubling_start, costs)
+  claim @recent.gross_cost_by_doubling(costs)
+    == (old @recent).gross_cost_by_doubling(costs) + doubling_cost(length, @doubling_start, costs)
   claim old @kept_reports <= @kept_reports <= old @kept_reports + 1
   claim @recommended.copied == old @recommended.copied
     and @recommended.allocations == old @recommended.allocations
@@ -332,22 +332,22 @@ fn QuickSite.is_cheap_to_keep(self, capacity: Length, settings: Settings) -> Boo
   (first_allocation, costs) = (@ladder.first_allocation(), settings.costs)
   if capacity < first_allocation { return false }
 
-  cost_if_kept = @ladder.cost_from(capacity, costs)
+  gross_cost_if_kept = @ladder.gross_cost_from(capacity, costs)
   if costs.allocation == 0 {
-    cost_if_kept <= @cost_by_doubling(settings)
+    gross_cost_if_kept <= @gross_cost_by_doubling(settings)
   } else if capacity == first_allocation {
-    cost_if_kept <= @ladder.cost_if_new(costs)
+    gross_cost_if_kept <= @ladder.gross_cost_if_new(costs)
   } else {
-    cost_if_kept <= @cost_if_new_at_quarter_price(costs)
+    gross_cost_if_kept <= @gross_cost_at_quarter_price(costs)
   }
 }
 
-inline fn QuickSite.cost_if_new_at_quarter_price(self, costs: Costs) -> i128 {
+inline fn QuickSite.gross_cost_at_quarter_price(self, costs: Costs) -> i128 {
   proved require @ladder.is_valid(), costs == @ladder.rungs.costs
 
   proof ladder_is_sound(@ladder)
   unallocated = if @ladder.first_step == 0 { @ladder.weight_of_empties() } else { 0 }
-  costs.at_quarter_price(@ladder.cost_if_new(costs), @ladder.weight - unallocated)
+  costs.at_quarter_price(@ladder.gross_cost_if_new(costs), @ladder.weight - unallocated)
 }
 
 // The rule under "Trimming" in README.md.
@@ -378,10 +378,10 @@ pub inline fn QuickSite.is_cheaper_trimmed(self, capacity: Length, settings: Set
   proof trimming_is_plain(self, capacity, settings)
   (first_allocation, costs) = (@ladder.first_allocation(), settings.costs)
   first_allocation < capacity
-    and @ladder.cost_from(first_allocation, costs) < @ladder.cost_from(capacity, costs)
+    and @ladder.gross_cost_from(first_allocation, costs) < @ladder.gross_cost_from(capacity, costs)
 }
 
-inline fn QuickSite.cost_by_doubling(self, settings: Settings) -> Int {
+inline fn QuickSite.gross_cost_by_doubling(self, settings: Settings) -> Int {
   proved require @is_valid(settings)
   claim result == total_by_doubling(@counts().buckets, @doubling_start, settings.costs)
   claim result >= 0
@@ -392,7 +392,7 @@ inline fn QuickSite.cost_by_doubling(self, settings: Settings) -> Int {
   recent_cost = costs.copied * @recent.doubling.copied
     + costs.wasted * (@recent.doubling.wasted + @recent.length)
     + costs.allocation * @recent.doubling.allocations
-  @doubling_cost + report_weight * recent_cost
+  @gross_doubling_cost + report_weight * recent_cost
 }
 
 pub fn QuickSite.savings(self, settings: Settings) -> Savings {
@@ -402,7 +402,7 @@ pub fn QuickSite.savings(self, settings: Settings) -> Savings {
   var recommended = @recommended, doubling = @doubling
   recommended.add(@recent.recommended.priced(settings.costs))
   doubling.add(@recent.doubling.priced(settings.costs))
-  saving = @cost_by_doubling(settings) - @ladder.cost_if_new(settings.costs)
+  saving = @gross_cost_by_doubling(settings) - @ladder.gross_cost_if_new(settings.costs)
   Savings {
     buffers: @reports + @recent.buffers,
     kept: @kept_reports,

@@ -421,7 +421,7 @@ proof fn rank_is_between(rungs: Rungs, length: Length, low: Int, high: Int) {
   rank_is_position(rungs, length)
 }
 
-pub spec fn cost_from(rungs: Rungs, capacity: Length) -> Int {
+pub spec fn gross_cost_from(rungs: Rungs, capacity: Length) -> Int {
   cost_of_start(rungs, capacity, classes_of(rungs.buckets).count(class => class < capacity + 1))
 }
 
@@ -431,7 +431,7 @@ pub proof fn cost_from_is_plain(rungs: Rungs, plan: Plan, capacity: Length) {
 
   require rungs.fit(), plan.steps == rungs.steps()
 
-  claim cost_from(rungs, capacity)
+  claim gross_cost_from(rungs, capacity)
     == total_cost(buckets, capacity, plan, costs) + used_cost(buckets, costs)
 
   smaller_come_first(buckets, capacity + 1)

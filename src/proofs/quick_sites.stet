@@ -5,8 +5,8 @@ part of quick_sites
 pub spec fn QuickSite.is_valid(self, settings: Settings) -> Bool {
   @has_settings(settings)
     and @has_totals()
-    and 0 <= @doubling_cost <= most_doublings * cost_limit
-    and @doubling_cost + report_weight * @recent.cost_by_doubling(settings.costs)
+    and 0 <= @gross_doubling_cost <= most_doublings * cost_limit
+    and @gross_doubling_cost + report_weight * @recent.gross_cost_by_doubling(settings.costs)
       == total_by_doubling(@ladder.rungs.buckets, @doubling_start, settings.costs)
     and @recent.buffers <= @review_after <= settings.half_life - @reports_since_fading
     and is_small(@final_weight(), @largest(), settings.costs)
@@ -73,7 +73,7 @@ spec fn Recent.has_one_more(self, earlier: Recent, capacity: Int) -> Bool {
 // The sum of the capacities that the buffers ended with, by doubling.
 spec fn Recent.doubled_capacity(self) -> Int { @doubling.wasted + @length }
 
-spec fn Recent.cost_by_doubling(self, costs: Costs) -> Int {
+spec fn Recent.gross_cost_by_doubling(self, costs: Costs) -> Int {
   costs.copied * @doubling.copied
     + costs.wasted * @doubled_capacity()
     + costs.allocation * @doubling.allocations
@@ -128,12 +128,12 @@ spec fn QuickSite.starts_cheaply(self, capacity: Length, settings: Settings) -> 
   first_allocation = first_allocation_of(@ladder.rungs.steps())
   if capacity < first_allocation { return false }
 
-  kept = cost_from(@ladder.rungs, capacity)
+  kept = gross_cost_from(@ladder.rungs, capacity)
   if costs.allocation == 0 {
     return kept <= total_by_doubling(buckets, @doubling_start, costs)
   }
 
-  if_new = cost_from(@ladder.rungs, first_step) + costs.to_start(first_step) * @ladder.weight
+  if_new = gross_cost_from(@ladder.rungs, first_step) + costs.to_start(first_step) * @ladder.weight
   if capacity == first_allocation { return kept <= if_new }
   allocating = @ladder.weight - if first_step == 0 { weight_of(buckets, 0) } else { 0 }
   4 * kept <= 4 * if_new - 3 * costs.allocation * allocating
@@ -162,14 +162,14 @@ proof fn keeping_is_plain(site: QuickSite, capacity: Length, settings: Settings)
   }
 }
 
-// A ladder's costs include the space that's used, which is the same from any capacity.
+// Gross costs include the space that's used, which is the same from any capacity.
 proof fn trimming_is_plain(site: QuickSite, capacity: Length, settings: Settings) {
   require site.can_advise(settings)
 
   (buckets, rungs) = (site.counts().buckets, site.ladder.rungs)
   first_allocation = first_allocation_of(rungs.steps())
-  answer =
-    first_allocation < capacity and cost_from(rungs, first_allocation) < cost_from(rungs, capacity)
+  answer = first_allocation < capacity
+    and gross_cost_from(rungs, first_allocation) < gross_cost_from(rungs, capacity)
   claim first_allocation >= site.ladder.first_step
   claim every plan: Plan {
     if plan.steps == rungs.steps() {
