@@ -32,7 +32,7 @@ pub data Block {
   // Where each rung's next step is, if it's a step. For the last rung, that's the rung itself.
   next: [u8; lanes] = [0; lanes],
 
-  // What a report at each rung adds to the ladder's margin.
+  // What a report at each rung adds to the ladder's margin, as ladders/floor.stet explains.
   credits: [i32; lanes] = [0; lanes],
   weights: Row,
 

@@ -10,7 +10,7 @@
 // Most reports fit in the plan's first step, and can only make a lower first step more attractive.
 // The ladder knows how many of those it can take before that happens, and just counts them.
 
-part proofs/ladders
+part ladders/floor, proofs/ladders
 
 import ./blocks {
   Block, Row, are_laid_out, are_solved, block_adds_up, cost_of_bid, have_credits_of, is_steady,
@@ -40,10 +40,6 @@ import ./proofs/rungs {
 import ./proofs/starts { cost_of_start, joining_step, start_costs_that }
 import ./size_classes { Length, class_is_smallest, class_of, classes_are_spread, doubled }
 
-// A rate of more than 2^22 for each element of the smallest class would give that class a credit
-// that doesn't fit in an i32, since a report weighs 2^8.
-const credit_rate_bits = 22
-
 pub type Ladder {
   // The histogram and the prices that the ladder stands for.
   pub readonly rungs: ProofOnly<Rungs>,
@@ -62,8 +58,7 @@ pub type Ladder {
   // between it and the floor a better one.
   steady_until: Int = 0,
 
-  // The blocks below the floor aren't planned for. They can't have steps as long as the margin
-  // isn't negative, and the floor's rate is within its limit. proofs/floors.stet says why.
+  // The blocks below the floor aren't planned for. ladders/floor.stet explains these three.
   floor: u8 = 0,
   margin: Int = 0,
   rate_limit: Int = 0,
@@ -609,192 +604,4 @@ simd fn Ladder.plan_from(edit self, top: Int, costs: Costs) {
   @first = choice.first
   @first_step = @class(choice.first)
   @steady_until = @weight + choice.spare_weight
-}
-
-// Returns what the buffers that a block's first rung holds add to the cost of those that it
-// doesn't, and their weight. The block's rate is the one over the other.
-inline fn Ladder.rate(self, block: u8, costs: Costs) -> (Int, Int) {
-  proved require @is_planned(), @floor <= block <= @first / lanes, costs == @rungs.costs
-  claim result.0 == @rungs.cost(@first, @weight) - @rungs.least(block * lanes + 1)
-  claim result.1 == held_by(@rungs, block * lanes) and 0 < result.1 <= @weight
-  claim -cost_limit <= result.0 <= 3 * cost_limit
-  claim never panics
-
-  at = block * lanes
-  above = @blocks[block].weight_from(1, proof_only(Int(block)), @rungs)
-  proof {
-    some_is_held(@rungs, at)
-    intercept_is(@rungs, at)
-  }
-
-  onward =
-    @gross_cost_at(at, above, costs) - costs.copied * above * @class(at) - costs.allocation * above
-  (@gross_cost_at(@first, @weight, costs) - onward, @weight - above)
-}
-
-// Puts the floor as high as is likely to last. The margin is then the least slack of any rung below
-// it, for each element of that rung's class.
-fn Ladder.place_floor(edit self, costs: Costs) {
-  proved require @is_planned(), costs == @rungs.costs
-  claim @is_valid()
-  claim never panics
-
-  (floor, rate_limit) = @lower_floor_until_found(costs)
-  proof first_is_best(@rungs, floor * lanes, @first, @steady_until, rate_limit)
-  proof floor_is_rated(@rungs, floor * lanes, @first, rate_limit)
-  (@floor, @rate_limit) = (floor, rate_limit)
-  @margin = give_credits(edit @blocks, floor, rate_limit, @weight, costs, @rungs)
-}
-
-// Works out each rung's credit, and returns the margin.
-inline fn give_credits(
-  edit blocks: [Block],
-  floor: Int,
-  rate: Int,
-  weight: Int,
-  costs: Costs,
-  rungs: ProofOnly<Rungs>,
-) -> Int {
-  proved require rungs.fit(), are_laid_out(blocks, rungs), costs == rungs.costs
-  proved require weight == rungs.total(),
-    0 <= floor < blocks.size,
-    can_rate(rate, rungs, floor * lanes)
-  claim differ_only_in_credits(blocks, old blocks)
-    and have_credits(blocks, rungs, floor * lanes, rate)
-  claim is_margin(result, rungs, floor * lanes, rate)
-    and -(1 << 60) <= result <= costs.copied * weight
-  claim never panics
-
-  proof rung_is_small(rungs, 0, weight)
-  var held = 0, most = 0
-  for at in 0..blocks.size {
-    invariant held == weight - rungs.weight_from(min(at, floor) * lanes)
-    invariant is_heaviest(most, rungs, min(at, floor) * lanes, rate)
-
-    (classes, weights) = (blocks[at].classes, blocks[at].weights)
-    var credits = [i32(report_weight * costs.copied); lanes]
-    if at < floor {
-      for k in 0..lanes {
-        invariant every j in 0..k {
-          is_credit(credits[j], rungs, at * lanes + j, floor * lanes, rate)
-        }
-
-        invariant held == weight - rungs.weight_from(at * lanes + k)
-
-        spec rung = at * lanes + k
-        prove classes[k] == rungs.class(rung) and weights[k] == rungs.weight(rung)
-        proof rungs_rise(rungs, 0, rung)
-        proof weights_add_up(rungs, rung)
-        burden = burden_of(classes[k], rate, costs)
-        proof burden_is_borne(most, burden, rungs, rung, rate)
-        credits[k] = i32(report_weight * costs.copied - burden)
-        held += weights[k]
-        most = max(most, held * burden)
-      }
-    }
-
-    blocks[at].credits = credits
-  }
-
-  costs.copied * weight - most.ceil_div(report_weight)
-}
-
-// Returns what a report takes from the margin of a rung that holds it. That's no more for the rungs
-// above it.
-inline fn burden_of(class: u32, rate: Int, costs: Costs) -> Int {
-  proved require class > 0, costs.wasted * class <= rate <= class << credit_rate_bits
-  claim is_burden(result, class, rate, costs)
-  claim never panics
-
-  share = (report_weight * rate).ceil_div(class)
-  share + report_weight * (costs.copied - costs.wasted)
-}
-
-// Plans for more and more blocks, until one of them can be the floor. The first block always can.
-fn Ladder.lower_floor_until_found(edit self, costs: Costs) -> (u8, Int) {
-  proved require @is_planned(), costs == @rungs.costs
-  claim @is_planned() and @can_be_floor(result.0, result.1)
-  claim never panics
-
-  loop {
-    decreases @floor
-
-    if @best_floor(costs) is some(found) { return found }
-    @floor -= 1
-    @plan_from(@floor + 1, costs)
-  }
-}
-
-// Returns the highest floor that has some room to spare, of the blocks that are planned for, and a
-// limit for its rate. The limit shares that room between the rate and the margin.
-fn Ladder.best_floor(self, costs: Costs) -> (u8, Int)? {
-  proved require @is_planned(), costs == @rungs.costs
-  claim if result is some((floor, limit)) { @can_be_floor(floor, limit) } else { @floor > 0 }
-  claim never panics
-
-  // No rate comes near this, so it leaves room for any.
-  var highest = 2 * costs.wasted * @largest(), held = 0
-  var found: (u8, Int)? = if @floor == 0 { (0, highest) } else { none }
-
-  // A step of 0 costs nothing to outgrow, so it's never ruled out.
-  if @class(0) == 0 { return found }
-
-  highest = min(highest, Int(@class(0)) << credit_rate_bits)
-
-  spec cap = highest
-  for below, block in @blocks[..@first / lanes] {
-    invariant if found is some((floor, limit)) { @can_be_floor(floor, limit) } else { @floor > 0 }
-    invariant held == @weight - @rungs.weight_from(below * lanes)
-    invariant -(1 << 52) <= highest <= cap and is_margin(0, @rungs, below * lanes, highest)
-
-    for k in 0..lanes {
-      invariant held == @weight - @rungs.weight_from(below * lanes + k)
-      invariant -(1 << 52) <= highest <= cap and is_margin(0, @rungs, below * lanes + k, highest)
-
-      spec rung = below * lanes + k
-      proof weights_add_up(@rungs, rung)
-      held += block.weights[k]
-      own = highest_rate(block.classes[k], held, @weight, costs, proof_only(rung), @rungs)
-      proof slack_reaches_further(@rungs, rung, highest, own)
-      highest = min(highest, own)
-    }
-
-    floor = u8(below + 1)
-    if floor < @floor { continue }
-    (added, weight) = @rate(floor, costs)
-    rate = added.ceil_div(weight)
-    proof {
-      rate_is_found(rate, @rungs, floor * lanes, @first)
-      rate_covers_first(rate, @rungs, floor * lanes, @first)
-    }
-
-    if rate + rate / 16 > highest { break }
-    limit = rate + (highest - rate) / 2
-    prove added <= rate * weight <= limit * weight
-    proof lower_rate_has_slack(@rungs, floor * lanes, highest, limit)
-    found = (floor, limit)
-  }
-
-  found
-}
-
-// Returns the highest rate at which a rung isn't short of slack.
-inline fn highest_rate(
-  class: u32,
-  held: Int,
-  weight: Int,
-  costs: Costs,
-  at: ProofOnly<Int>,
-  rungs: ProofOnly<Rungs>,
-) -> Int {
-  proved require rungs.fit(), costs == rungs.costs, weight == rungs.total(), 0 <= at < rungs.count()
-  proved require class == rungs.class(at), held == held_by(rungs, at)
-  claim slack(rungs, at, result) >= 0 and result >= -(1 << 52)
-  claim never panics
-
-  proof some_is_held(rungs, at)
-  proof rung_is_small(rungs, at, weight)
-  copying = costs.copied * weight * class
-  share = copying / held
-  share - Int(class) * (costs.copied - costs.wasted)
 }

@@ -1,4 +1,4 @@
-// Why a ladder needn't plan for the rungs below its floor.
+// Why a ladder needn't plan for the rungs below its floor. ladders/floor.stet explains the terms.
 //
 // Say that a plan starts at a rung below the floor, which holds a weight `held`. Dropping that step
 // saves what all the buffers paid for it. But those that ended there now join the rest of the plan.
