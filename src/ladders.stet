@@ -10,7 +10,8 @@
 // Most reports fit in the plan's first step, and can only make a lower first step more attractive.
 // The ladder knows how many of those it can take before that happens, and just counts them.
 
-part ladders/floor, proofs/ladders
+part ladders/floor, ladders/gross_costs, ladders/growth_limit, ladders/steps
+part proofs/ladders
 
 import ./blocks {
   Block, Row, are_laid_out, are_solved, block_adds_up, cost_of_bid, have_credits_of, is_steady,
@@ -172,245 +173,6 @@ inline fn Ladder.class(self, at: u8) -> u32 {
   claim never panics
 
   @blocks[at / lanes].classes[at % lanes]
-}
-
-// Returns the step that comes after one, or that one if it's the last.
-inline fn Ladder.next(self, at: u8) -> u8 {
-  proved require @is_solved_from(@first), @is_step(at)
-  claim result == @rungs.choice(at + 1) and result >= at and @is_step(result)
-  claim if result > at { @rungs.class(result) > @rungs.class(at) } else { at + 1 == @rungs.count() }
-  claim never panics
-
-  proof choice_is_a_rung(@rungs, at + 1)
-  @blocks[at / lanes].next[at % lanes]
-}
-
-pub fn Ladder.steps(self) -> List<Length> {
-  proved require @is_valid()
-  claim result == @rungs.steps()
-  claim never panics
-
-  proof plan_starts_at_first(self)
-  var at = @first, steps: List<Length> = [@first_step]
-  while @next(at) > at {
-    invariant steps + @rungs.steps_at(at)[1..] == @rungs.steps()
-
-    at = @next(at)
-    steps.push(@class(at))
-  }
-
-  steps
-}
-
-// Whether the plan keeps to a growth limit, which the ladder doesn't plan for.
-pub inline fn Ladder.keeps_to(self, limit: GrowthLimit) -> Bool {
-  proved require @is_valid()
-  claim if result { keep_to(@rungs.steps(), limit) }
-  claim never panics
-
-  proof plan_starts_at_first(self)
-
-  // Following a long plan is slow, so this first clears as many whole blocks as it can.
-  var cleared = @blocks.size
-  while cleared > @first / lanes and @is_clear(cleared - 1, limit) { cleared -= 1 }
-
-  var at = @first
-  while at < cleared * lanes and @next(at) > at {
-    invariant if keep_to(@rungs.steps_at(at), limit) { keep_to(@rungs.steps(), limit) }
-    decreases most_rungs - Int(at)
-
-    if not may_follow(@class(at), @class(@next(at)), limit) { return false }
-    at = @next(at)
-  }
-
-  proof if at >= cleared * lanes { clear_steps_keep_to(@rungs, cleared * lanes, at, limit) }
-  true
-}
-
-// Whether a block's furthest next step is in reach of its smallest class, and so of all of them.
-inline fn Ladder.is_clear(self, at: Int, limit: GrowthLimit) -> Bool {
-  proved require @is_valid(), @first / lanes <= at < @blocks.size
-  claim if result {
-    every rung in at * lanes..at * lanes + lanes { is_clear(@rungs, rung, limit) }
-  }
-
-  claim never panics
-
-  proof choice_is_a_rung(@rungs, at * lanes + lanes)
-  proof block_is_clear(@rungs, at * lanes, limit)
-  block = @blocks[at]
-  @class(block.next[lanes - 1]) <= i128(limit) * block.classes[0]
-}
-
-// Returns a buffer that has grown from `start` by the plan, until it holds `needed` elements. It
-// skips the steps up to `start`, and a start of 0 gives a new buffer.
-pub inline fn Ladder.climb(self, start: Length, needed: Length) -> Buffer {
-  proved require @is_valid(), needed <= longest, start == 0 or start < needed
-  claim needed <= result.capacity <= max(@rungs.largest(), 2 * needed)
-  claim start <= result.copied <= start + 8 * result.capacity
-  claim 0 <= result.allocations <= result.capacity
-  claim never panics
-
-  proof plan_starts_at_first(self)
-  proof rungs_rise(@rungs, @first, @first)
-  var at = @first
-  var capacity: Length = @first_step
-  var copied = 0
-  var allocations = Int(@first_step > start)
-  while capacity < needed {
-    invariant 0 <= copied <= 8 * capacity and 0 <= allocations <= capacity
-    decreases (most_rungs - Int(at), max(needed - capacity, 0))
-
-    spec outgrown = capacity
-    if capacity > start { copied += capacity }
-    next = @next(at)
-    proof rungs_rise(@rungs, next, next)
-    capacity = if next > at { @class(next) } else { doubled(capacity) }
-    proof classes_are_spread(outgrown, capacity)
-    allocations += Int(capacity > start)
-    at = max(at, next)
-  }
-
-  Buffer { capacity, copied: start + copied, allocations }
-}
-
-pub inline fn Ladder.capacity_for(self, needed: Length) -> Length {
-  proved require @is_valid()
-  claim result == holding(@rungs.steps(), needed)
-  claim never panics
-
-  proof plan_starts_at_first(self)
-  var at = @first, capacity: Length = @first_step
-  while capacity < needed {
-    invariant holding([capacity] + @rungs.steps_at(at)[1..], needed)
-      == holding(@rungs.steps(), needed)
-    decreases (most_rungs - Int(at), max(needed - capacity, 0))
-
-    next = @next(at)
-    capacity = if next > at { @class(next) } else { doubled(capacity) }
-    at = max(at, next)
-  }
-
-  capacity
-}
-
-pub inline fn Ladder.first_allocation(self) -> Length {
-  proved require @is_valid()
-  claim result == first_allocation_of(@rungs.steps())
-  claim never panics
-
-  @capacity_for(1)
-}
-
-// The histogram's gross cost if its buffers already have `capacity`, which is at least the first
-// step.
-pub inline fn Ladder.gross_cost_from(self, capacity: Length, costs: Costs) -> i128 {
-  proved require @is_valid(), costs == @rungs.costs, capacity >= @first_step
-  claim result == gross_cost_from(@rungs, capacity) and 0 <= result <= 1 << 115
-  claim never panics
-
-  proof plan_starts_at_first(self)
-  var at = @first
-  while @class(at) < capacity and @next(at) > at {
-    invariant @is_step(at)
-    invariant joining_step(@rungs, at, capacity) == joining_step(@rungs, @first, capacity)
-    decreases most_rungs - Int(at)
-
-    at = @next(at)
-  }
-
-  prove at == joining_step(@rungs, @first, capacity)
-  proof rung_is_small(@rungs, at, @weight)
-  if @class(at) == capacity { return @gross_cost_at(at, @weight, costs) }
-  if @class(at) < capacity { return i128(capacity) * (costs.wasted * @weight) }
-
-  // The buffers that outgrow the capacity join the plan at this step.
-  above = @classes.rank(capacity + 1)
-  proof rank_is_between(@rungs, capacity + 1, @first, at)
-  outgrown =
-    @blocks[above / lanes].weight_from(above % lanes, proof_only(Int(above) / lanes), @rungs)
-  proof {
-    rungs_rise(@rungs, above, above)
-    rung_is_small(@rungs, at, outgrown)
-    rung_is_small(@rungs, at, @weight - outgrown)
-  }
-
-  i128(capacity) * (costs.wasted * (@weight - outgrown) + costs.copied * outgrown)
-    + costs.allocation * outgrown
-    + @gross_cost_at(at, outgrown, costs)
-}
-
-// The histogram's gross cost by the plan, in new buffers.
-pub inline fn Ladder.gross_cost_if_new(self, costs: Costs) -> Int {
-  proved require @is_valid(), costs == @rungs.costs
-  claim result == gross_cost_from(@rungs, @first_step) + costs.to_start(@first_step) * @weight
-  claim 0 <= result <= 4 * cost_limit
-  claim never panics
-
-  proof rung_is_small(@rungs, @first, @weight)
-  @gross_cost_at(@first, @weight, costs) + costs.to_start(@first_step) * @weight
-}
-
-// The histogram's gross cost by plain doubling, in new buffers.
-pub fn Ladder.gross_cost_by_doubling(self, start: u32, costs: Costs) -> Int {
-  spec largest = max(@rungs.largest(), start)
-
-  proved require @is_valid(), is_small(@weight, largest, costs)
-  claim result == total_by_doubling(@rungs.buckets, start, costs)
-  claim 0 <= result <= most_doublings * cost_limit
-  claim never panics
-
-  spec dearest =
-    most_doublings * (max(largest, 1) * max(costs.copied + costs.wasted, 1) + costs.allocation)
-  var total = 0
-  for at, block in @blocks {
-    invariant total == total_by_doubling(buckets_before(@rungs, at * lanes), start, costs)
-    invariant 0 <= total <= (@weight - @rungs.weight_from(at * lanes)) * dearest
-
-    for k in 0..lanes {
-      invariant total == total_by_doubling(buckets_before(@rungs, at * lanes + k), start, costs)
-      invariant 0 <= total <= (@weight - @rungs.weight_from(at * lanes + k)) * dearest
-
-      spec rung = at * lanes + k
-      proof rungs_rise(@rungs, rung, rung)
-      proof weights_add_up(@rungs, rung)
-      prove block.classes[k] == @rungs.class(rung) and block.weights[k] == @rungs.weight(rung)
-      buffer = by_doubling(start, block.classes[k])
-      (capacity, copied, allocations) = (buffer.capacity, Int(buffer.copied), buffer.allocations)
-      cost = costs.copied * copied + costs.wasted * capacity + costs.allocation * allocations
-
-      // Bounding each part by itself keeps the next step quick to prove.
-      prove 0 <= costs.copied * copied <= costs.copied * (2 * largest)
-      prove 0 <= costs.wasted * capacity <= costs.wasted * (2 * largest)
-      prove 0 <= costs.allocation * allocations <= costs.allocation * most_doublings
-      prove 0
-        <= cost
-        <= (costs.copied + costs.wasted) * (2 * largest) + costs.allocation * most_doublings
-        <= dearest
-      prove 0 <= block.weights[k] * cost <= block.weights[k] * dearest
-      prove @rungs.weight_from(rung + 1) * dearest >= 0
-      proof one_more_doubles(@rungs, rung, start, costs)
-      total += block.weights[k] * cost
-    }
-  }
-
-  total
-}
-
-// The gross cost of the buffers that start at a rung, given their weight.
-inline fn Ladder.gross_cost_at(self, at: u8, weight: Int, costs: Costs) -> Int {
-  proved require @is_solved_from(at), costs == @rungs.costs, 0 <= weight <= @weight
-  claim result == @rungs.cost(at, weight) and 0 <= result <= 3 * cost_limit
-  claim never panics
-
-  proof {
-    rung_is_small(@rungs, at, weight)
-    cost_is_small(@rungs, at, weight)
-  }
-
-  intercept = cost_of_bid(@blocks[at / lanes].intercepts[at % lanes])
-  prove intercept == @rungs.intercept(at) and @class(at) == @rungs.class(at)
-  intercept + costs.wasted * weight * @class(at)
 }
 
 // Returns the rung that counts a length, if it has one.
