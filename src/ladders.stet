@@ -9,9 +9,11 @@
 //
 // Most reports fit in the plan's first step, and can only make a lower first step more attractive.
 // The ladder knows how many of those it can take before that happens, and just counts them.
+//
+// This file counts reports and plans. Each of the ladder's other jobs has a part in ladders/.
 
-part ladders/floor, ladders/gross_costs, ladders/growth_limit, ladders/steps
-part proofs/ladders
+part ladders/layout, ladders/steps, ladders/gross_costs, ladders/growth_limit
+part ladders/fading, ladders/floor, proofs/ladders
 
 import ./blocks {
   Block, Row, are_laid_out, are_solved, block_adds_up, cost_of_bid, have_credits_of, is_steady,
@@ -100,97 +102,6 @@ pub fn Ladder.of(buckets: [Bucket], costs: Costs) -> Ladder {
   ladder
 }
 
-fn Ladder.lay_out(edit self, buckets: [Bucket]) {
-  proved require @rungs.fit(), buckets == @rungs.buckets
-  claim @is_laid_out() and @is_topped()
-  claim never panics
-
-  proof rungs_are_few(@rungs)
-  @blocks = List.filled_by(buckets.size.ceil_div(lanes), at => block_of(buckets, at, @rungs))
-  @classes = ClassSet.of(buckets)
-}
-
-inline fn block_of(buckets: [Bucket], at: Int, rungs: ProofOnly<Rungs>) -> Block {
-  proved require rungs.fit(), buckets == rungs.buckets, 0 <= at * lanes < buckets.size
-  claim result.holds(at, rungs) and result.weight_above == 0
-  claim never panics
-
-  proof rungs_are_few(rungs)
-  var classes = [u32(0); lanes], weights = [0; lanes]
-  for k in 0..lanes {
-    bucket = buckets.get(at * lanes + k) else Bucket { ..buckets[buckets.size - 1], weight: 0 }
-    classes[k] = u32(bucket.class)
-    weights[k] = bucket.weight
-  }
-
-  Block { classes, weights }
-}
-
-// Returns the buckets that have some weight.
-pub fn Ladder.buckets(self) -> List<Bucket> {
-  proved require @is_laid_out(), @rungs.buckets.size <= most_buckets
-  claim result == with_weight(@rungs.buckets)
-  claim never panics
-
-  var buckets = List<Bucket>()
-  buckets.reserve(@blocks.size * lanes + 1)
-  for at, block in @blocks {
-    invariant buckets == weighty_before(@rungs, at * lanes) and buckets.size <= at * lanes
-
-    for k in 0..lanes {
-      invariant buckets == weighty_before(@rungs, at * lanes + k) and buckets.size <= at * lanes + k
-
-      proof rung_is_bucket(@rungs, at * lanes + k)
-      proof one_more_is_weighed(@rungs, at * lanes + k)
-      weight = block.weights[k]
-      if weight > 0 { buckets.push(Bucket { class: block.classes[k], weight }) }
-    }
-  }
-
-  buckets
-}
-
-pub fn Ladder.largest(self) -> Length {
-  proved require @is_laid_out()
-  claim result == @rungs.largest()
-  claim never panics
-
-  @blocks[@blocks.size - 1].classes[lanes - 1]
-}
-
-pub inline fn Ladder.weight_of_empties(self) -> Int {
-  proved require @is_valid()
-  claim result == weight_of(@rungs.buckets, 0)
-  claim never panics
-
-  proof empties_come_first(@rungs)
-  if @class(0) == 0 { @blocks[0].weights[0] } else { 0 }
-}
-
-inline fn Ladder.class(self, at: u8) -> u32 {
-  proved require @is_laid_out(), at < @rungs.count()
-  claim result == @rungs.class(at)
-  claim never panics
-
-  @blocks[at / lanes].classes[at % lanes]
-}
-
-// Returns the rung that counts a length, if it has one.
-pub inline fn Ladder.find(self, length: Length) -> u8? {
-  require length <= longest
-  proved require @rungs.fit(), @is_laid_out()
-  claim if result is some(at) {
-    at < @rungs.buckets.size and @rungs.buckets[at].class == class_of(length)
-  }
-
-  claim if result is not none { class_of(length) <= @rungs.largest() }
-  claim never panics
-
-  proof rank_is_position(@rungs, length)
-  proof buckets_are_rungs(@rungs)
-  if @classes.has_class_of(length) { @classes.rank(length) } else { none }
-}
-
 // Adds a report to a rung, and returns whether that may have changed the plan.
 pub inline fn Ladder.add(edit self, at: u8, costs: Costs) -> Bool {
   proved require @is_valid(), costs == @rungs.costs, at < @rungs.buckets.size
@@ -237,78 +148,6 @@ inline fn Ladder.count(edit self, at: u8) {
   proof report_fits(@rungs, old @rungs, at)
 }
 
-// Adds a report that may be the first of its class, after halving the weights if they're due to.
-pub fn Ladder.fade_and_add(edit self, is_fading: Bool, length: Length, costs: Costs) {
-  spec largest = max((old @rungs).largest(), class_of(length))
-  spec kept = if is_fading { with_weight(halved(old @rungs.buckets)) } else { old @rungs.buckets }
-
-  proved require @is_valid(), costs == @rungs.costs
-  proved require is_small(@weight + report_weight, largest, costs)
-  proved require total_weight(kept) + report_weight <= most_weight
-  claim @is_valid() and @rungs.costs == costs
-  claim have_one_more(@rungs.buckets, kept, class_of(length))
-  claim @weight <= old @weight + report_weight and @rungs.largest() <= largest
-  claim never panics
-
-  proof {
-    rungs_are_few(@rungs)
-    buckets_are_rungs(@rungs)
-    fading_halves(@rungs.buckets)
-    weights_add_up(@rungs, @rungs.count())
-  }
-
-  prove @is_topped()
-  var floor = Int(@floor)
-  has_lost_bucket = is_fading and @fade()
-  prove with_weight(@rungs.buckets) == kept and (has_lost_bucket or @rungs.buckets == kept)
-  prove are_buckets(kept) and total_weight(kept) <= old @weight and none_above(kept, largest)
-  proof if not has_lost_bucket { buckets_fit(@rungs, old @weight + report_weight, largest) }
-  if not has_lost_bucket and @find(length) is some(at) {
-    proof rungs_are_few(@rungs)
-    @count(at)
-  } else {
-    floor_class = @blocks[@floor].classes[0]
-    proof rung_is_small(old @rungs, @floor * lanes, 0)
-    var buckets = @buckets()
-    add_report(edit buckets, class_of(length))
-    @rungs = proof_only(Rungs { buckets, costs })
-    proof buckets_fit(@rungs, old @weight + report_weight, largest)
-    @lay_out(buckets)
-    floor = min(Int(@classes.rank(floor_class)) / lanes, @blocks.size - 1)
-  }
-
-  proof rungs_are_few(@rungs)
-  @plan_afresh(floor, costs)
-}
-
-// Halves the weights, and returns whether that left a bucket with none.
-fn Ladder.fade(edit self) -> Bool {
-  proved require @rungs.fit(), @is_laid_out()
-  claim @rungs == Rungs { ..old @rungs, buckets: halved(old @rungs.buckets) }
-  claim @is_laid_out() and differ_only_in_weights(@blocks, old @blocks)
-  claim result or with_weight(@rungs.buckets) == @rungs.buckets
-  claim never panics
-
-  var has_lost = false
-  for at in 0..@blocks.size { has_lost |= halve(edit @blocks[at].weights) }
-
-  @rungs = proof_only(Rungs { ..@rungs, buckets: halved(@rungs.buckets) })
-  proof blocks_are_halved(@blocks, old @blocks, @rungs, old @rungs, has_lost)
-  has_lost
-}
-
-inline fn halve(edit weights: Row) -> Bool {
-  claim is_halved(weights, old weights, result)
-
-  var lost = 0
-  for k in 0..lanes {
-    lost += Int(weights[k] == 1)
-    weights[k] >>= 1
-  }
-
-  lost > 0
-}
-
 // Plans from the last block down. `floor` is a guess at where the floor will be.
 fn Ladder.plan_afresh(edit self, floor: Int, costs: Costs) {
   proved require @rungs.fit(), @is_laid_out(), @is_topped(), costs == @rungs.costs
@@ -321,22 +160,6 @@ fn Ladder.plan_afresh(edit self, floor: Int, costs: Costs) {
   @floor = u8(floor)
   @plan_from(@blocks.size - 1, costs)
   @place_floor(costs)
-}
-
-fn Ladder.weigh(self) -> Int {
-  proved require @rungs.fit(), @is_laid_out()
-  claim result == @rungs.total()
-  claim never panics
-
-  var weight = 0
-  for at, block in @blocks {
-    invariant weight == @rungs.total() - @rungs.weight_from(at * lanes)
-
-    proof block_adds_up(@rungs, at)
-    weight += block.weights[0] + block.weights[1] + block.weights[2] + block.weights[3]
-  }
-
-  weight
 }
 
 fn Ladder.plan_again(edit self, top: Int, costs: Costs) {

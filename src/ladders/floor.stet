@@ -16,8 +16,8 @@
 //   this one number stands for all of those rungs.
 // - A rung's burden is what one report there takes from the margin, since that rung and those above
 //   it then hold more. Only the rungs below the floor have one.
-// - A rung's credit is what one report there adds to the margin in all. That's the price of the
-//   copy that a lower step would put its buffer to, less the rung's burden.
+// - A rung's credit is what one report there adds to the margin in all. Each buffer would have to
+//   copy a lower step, so that's the price of a copy times a report's weight, less the burden.
 //
 // So a report only has to add its rung's credit to the margin. The floor is placed again when the
 // margin turns negative, when the rate passes its limit, and when the ladder is planned afresh.
