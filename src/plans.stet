@@ -126,12 +126,6 @@ pub spec fn holding(steps: [Length], needed: Length) -> Length {
   steps.first_where(step => step >= needed) else doubled_to(steps.last() else 0, needed)
 }
 
-pub proof fn step_is_outgrown(step: Length, rest: [Length], needed: Length) {
-  require step < needed
-  claim holding([step] + rest, needed)
-    == holding(if rest.is_empty() { [doubled(step)] } else { rest }, needed)
-}
-
 pub proof fn next_step_holds(steps: [Length], at: Int) {
   require are_rising_classes(steps), 0 <= at < steps.size - 1
   claim holding(steps, steps[at] + 1) == steps[at + 1]
@@ -163,11 +157,6 @@ pub spec fn Plan.doubles_from(self, capacity: Length) -> Bool {
   every needed: Length {
     needed <= capacity or @holding(needed) == doubled_to(capacity, needed)
   }
-}
-
-pub proof fn doubling_goes_on(plan: Plan, capacity: Length) {
-  require plan.doubles_from(capacity), capacity < Int.max_value()
-  claim plan.holding(capacity + 1) == doubled(capacity) and plan.doubles_from(doubled(capacity))
 }
 
 pub spec fn doubled_to(capacity: Length, needed: Length) -> Length {

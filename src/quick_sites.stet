@@ -4,7 +4,7 @@
 
 part proofs/quick_sites
 
-import ./costs { Costs, total_cost, used_cost }
+import ./costs { Costs }
 import ./doubling {
   by_doubling, class_doubles_the_same, doubling_cost, doubling_is_plain, total_by_doubling,
   most_doublings,

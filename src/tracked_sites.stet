@@ -1,7 +1,7 @@
 // A site that has reports. It's in the quick form whenever its numbers are small enough, and
 // the growth limit doesn't change its plan.
 
-import ./histograms { Counts, are_buckets, no_counts }
+import ./histograms { Counts, no_counts }
 import ./ladders { ladder_is_sound }
 import ./plans { holding }
 import ./quick_sites { QuickSite }
@@ -23,11 +23,6 @@ pub spec fn TrackedSite.counts(self) -> Counts {
     :quick(site) => site.counts()
     :plain(site) => site.histogram.counts()
   }
-}
-
-pub proof fn site_has_buckets(site: TrackedSite, settings: Settings) {
-  require site.is_valid(settings)
-  claim are_buckets(site.counts().buckets)
 }
 
 // Returns a site that has had one report. If the buffer wasn't new, `kept` is the capacity that it

@@ -128,8 +128,3 @@ proof fn joining_adds_little(rungs: Rungs, floor: Int, first: Int, rate: Int, at
     prove excess * held_by(rungs, at) <= excess * held_by(rungs, floor)
   }
 }
-
-pub proof fn margin_leaves_slack(margin: Int, rungs: Rungs, floor: Int, rate: Int) {
-  require margin >= 0, is_margin(margin, rungs, floor, rate)
-  claim is_margin(0, rungs, floor, rate)
-}

@@ -1,8 +1,7 @@
 // What one more report at a rung does to the recurrence, and why a ladder can often just count it.
 
 import ../blocks { is_steady }
-import ../class_sets { classes_of }
-import ../histograms { Bucket, are_buckets, have_one_more, most_weight, report_weight }
+import ../histograms { Bucket, most_weight, report_weight }
 import ./floors { held_by, is_margin, is_rate, rate_covers_first, slack }
 import ./recurrence
 import ./rungs {
@@ -32,13 +31,6 @@ pub spec fn have_report_at(rungs: Rungs, earlier: Rungs, at: Int) -> Bool {
     and (every i in 0..rungs.count() {
       rungs.weight(i) == earlier.weight(i) + if i == at { report_weight } else { 0 }
     })
-}
-
-pub proof fn report_is_counted(buckets: [Bucket], at: Int) {
-  require are_buckets(buckets), 0 <= at < buckets.size
-  require buckets[at].weight + report_weight <= most_weight
-  claim have_one_more(with_report(buckets, at), buckets, buckets[at].class)
-  claim classes_of(with_report(buckets, at)) == classes_of(buckets)
 }
 
 pub proof fn report_fits(rungs: Rungs, earlier: Rungs, at: Int) {
