@@ -88,7 +88,8 @@ test "a growth limit of the largest Int allows any jump" {
   expect predictor.savings("export").recommended.cost == 19_669_990_372
 }
 
-fn after_readme_example(take predictor: Predictor) -> Predictor {
+// Reports a hundred new buffers at "reply". Every tenth is 5,000 long, and the rest are 100.
+fn after_two_sizes(take predictor: Predictor) -> Predictor {
   for n in 0..100 {
     predictor.record("reply", if n % 10 == 9 { 5000 } else { 100 })
   }
@@ -97,15 +98,15 @@ fn after_readme_example(take predictor: Predictor) -> Predictor {
 }
 
 test "a tighter growth limit takes more steps, and saves less" {
-  loose = after_readme_example(Predictor.new(usual))
+  loose = after_two_sizes(Predictor.new(usual))
   expect loose.steps("reply") == [112, 5120] and loose.savings("reply").saved() == 199_008
 
-  tight = after_readme_example(with_limit(8))
+  tight = after_two_sizes(with_limit(8))
   expect tight.steps("reply") == [112, 640, 5120] and tight.savings("reply").saved() == 187_488
   expect tight.savings("reply").expected_per_buffer == 2024.0
   expect tight.should_keep("reply", 640) and not tight.should_keep("reply", 5120)
 
-  tightest = after_readme_example(with_limit(2))
+  tightest = after_two_sizes(with_limit(2))
   expect tightest.steps("reply") == [112, 160, 320, 640, 1280, 2560, 5120]
   expect tightest.savings("reply").saved() == 109_728
 }
@@ -122,7 +123,7 @@ test "the initial capacity can be a class that no buffer ended in" {
   expect predictor.steps("site") == [128, 1024] and predictor.initial_capacity("site") == 128
 }
 
-test "the steps on the way are as small as they can be, unless copies are free" {
+test "the steps that the growth limit adds are as small as they can be, unless copies are free" {
   (copied, wasted) = each((2, 1), (0, 1), (0, 0))
   expected: List<Length> = match (copied, wasted) {
     (2, 1) => [112, 256, 16_384, 1_048_576]
@@ -164,8 +165,8 @@ fn with_price(allocation: AllocationPrice, settings: Settings = usual) -> Predic
   Predictor.new(Settings { ..settings, costs: Costs { ..settings.costs, allocation } })
 }
 
-test "each side's cost includes its allocations" {
-  predictor = after_readme_example(with_price(500))
+test "the costs of the advice and of doubling both include their allocations" {
+  predictor = after_two_sizes(with_price(500))
   report = predictor.savings("reply")
   expect predictor.steps("reply") == [112, 5120]
   expect report.recommended.allocations == 119 and report.recommended.cost == 80_212
@@ -283,7 +284,7 @@ fn Predictor.kept_range(self, site: Str) -> (Int, Int)? {
   if kept.size == high - low + 1 { (low, high) } else { none }
 }
 
-test "with a price, a buffer is kept until it wastes more than a quarter of an allocation" {
+test "a buffer is kept until it wastes more than a quarter of an allocation's price" {
   (price, retention_limit, most) =
     each((500, 65_536, 1149), (500, 1100, 1100), (1, 65_536, 1024), (0, 65_536, 3056))
   var predictor = with_price(price, Settings { ..usual, retention_limit })
@@ -292,15 +293,15 @@ test "with a price, a buffer is kept until it wastes more than a quarter of an a
 }
 
 test "a kept buffer pays for growing, as a new one does" {
-  expect after_readme_example(with_price(500)).kept_range("reply") == (112, 225)
-  expect after_readme_example(Predictor.new(usual)).kept_range("reply") == (112, 2068)
+  expect after_two_sizes(with_price(500)).kept_range("reply") == (112, 225)
+  expect after_two_sizes(Predictor.new(usual)).kept_range("reply") == (112, 2068)
 }
 
 test "keeping spares an empty buffer nothing, if a new one would wait for its first element" {
   expect after_an_empty_buffer(with_price(500)).kept_range("errors") == (112, 177)
 }
 
-test "a quarter of the price isn't rounded" {
+test "the quarter of an allocation's price that a kept buffer may waste isn't rounded" {
   // The site ends up with a weight of 511, and a capacity of 4 wastes 1 for each.
   (price, is_kept) = each((3, false), (4, true), (7, true))
   var predictor = with_price(price, Settings { ..usual, half_life: 1 })
@@ -308,7 +309,7 @@ test "a quarter of the price isn't rounded" {
   expect predictor.should_keep("row", 4) == is_kept and not predictor.should_keep("row", 5)
 }
 
-test "a site with no reports keeps the same at any price" {
+test "a site with no reports keeps the same buffers at any allocation price" {
   expect with_price(each(0, 1, 500, 1_000_000_000)).kept_range("new") == (8, 65_536)
 }
 
@@ -317,15 +318,15 @@ fn Predictor.capacities_to_keep(self, site: Str, capacities: [Length]) -> List<L
 }
 
 test "a buffer is trimmed to the first allocation, even if it's worth keeping as it is" {
-  predictor = after_readme_example(with_price(500))
+  predictor = after_two_sizes(with_price(500))
   expect predictor.capacities_to_keep("reply", [0, 111, 112, 113, 225]) == [0, 0, 112, 112, 112]
   expect predictor.should_keep("reply", 113) and predictor.should_keep("reply", 225)
   expect predictor.capacities_to_keep("reply", [226, 5120, Int.max_value()]) == [112, 112, 112]
   expect not predictor.should_keep("reply", 226) and not predictor.should_keep("reply", 5120)
 }
 
-test "buffers are trimmed when allocations are free too" {
-  predictor = after_readme_example(Predictor.new(usual))
+test "a buffer is trimmed even when allocations are free" {
+  predictor = after_two_sizes(Predictor.new(usual))
   expect predictor.capacities_to_keep("reply", [111, 226, 2068, 2069]) == [0, 112, 112, 112]
 }
 
@@ -404,7 +405,7 @@ test "a buffer of the first allocation's size is compared with a new one at the 
   }
 }
 
-test "any other size is still compared at a quarter of the price" {
+test "a buffer above the first allocation is compared with a new one at a quarter of the price" {
   // Keeping 113 wastes 2 * 113 + 1, which is a quarter of 908.
   (price, most) = each((895, 112), (896, 112), (907, 112), (908, 113))
   predictor = after_two_empty_buffers(with_price(price))
@@ -439,7 +440,7 @@ test "savings count exact lengths, and the first buffer had to double" {
 }
 
 test "allocations are counted even when they're free" {
-  predictor = after_readme_example(Predictor.new(usual))
+  predictor = after_two_sizes(Predictor.new(usual))
   report = predictor.savings("reply")
   expect report.recommended.allocations == 119 and report.doubling.allocations == 560
   expect report.saved() == 199_008
@@ -561,7 +562,7 @@ test "a buffer that grew for one large job doesn't stay large" {
   expect report.recommended.allocations == 5 and report.recommended.cost == 3300
 }
 
-test "nor does it when allocations are free" {
+test "a buffer that grew for one large job doesn't stay large, even when allocations are free" {
   lengths = [Length(2000)] + List.filled(5000, Length(1024))
   (spare, report) = after_trimming(Predictor.new(usual), lengths)
   expect spare == 1024
@@ -636,7 +637,7 @@ test "savings are exact beyond the range of an Int" {
   expect predictor.savings("huge").saved() == (i128(Int.max_value()) - 7) * 3_000_000
 }
 
-test "it answers as a Map of plain sites does" (steps: [(u8, u16)]) {
+test "a predictor answers as a Map of plain sites does" (steps: [(u8, u16)]) {
   // The names are short, long and in between, and some differ in only one byte.
   names = List.filled_by(12, n => "{"x".repeat(n / 2 * 5)}{n % 2}{"y".repeat(n / 2 * 5)}")
   var predictor = Predictor.new(even), sites = Map<Text, Site>()

@@ -1,4 +1,4 @@
-test "it finds each length among some classes" (shifts: [(u8, u8)]) {
+test "a set of classes finds where each length goes among them" (shifts: [(u8, u8)]) {
   lengths = shifts.map(((bits, shift)) => Length(Int(bits) << (shift % 24)))
   var classes = lengths.map(length => class_of(length)).sorted()
   classes.dedup()

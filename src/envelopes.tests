@@ -1,4 +1,4 @@
-test "it finds the lowest line, and the first of any that tie" (steps: [(i8, u8)]) {
+test "an envelope finds the lowest line, and the first of any that tie" (steps: [(i8, u8)]) {
   var envelope = Envelope.new(0), lines = List<Line>(), x = 0
   for id, (intercept, advance) in steps {
     line = Line { id, slope: 3 * (steps.size - id), intercept }

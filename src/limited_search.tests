@@ -9,7 +9,9 @@ fn steps_for(pairs: [(Int, Int)], limit: Int) -> List<Int> {
   cheapest_plan_within(buckets, usual, limit).steps.map(step => Int(step))
 }
 
-test "one size of buffer gets one step" { expect steps_for([(112, 5)], 2) == [112] }
+test "one size of buffer gets one step, even at the tightest limit" {
+  expect steps_for([(112, 5)], 2) == [112]
+}
 
 test "a jump that's too large is broken up, by the smallest steps that reach" {
   expect steps_for([(112, 99), (1024, 1)], 4) == [112, 256, 1024]
@@ -36,7 +38,11 @@ type Small = Int where 0 <= it <= 9
 // Where a class is that has some buffers, and how many it has.
 type Choice { at: Small, weight: Small }
 
-test "it's the best of all sequences" (choices: [Choice; 3], prices: [Small; 3], extra: Small) {
+test "the limited search finds the best of all sequences that keep to the limit" (
+  choices: [Choice; 3],
+  prices: [Small; 3],
+  extra: Small,
+) {
   costs = Costs { copied: prices[0] % 4, wasted: prices[1], allocation: prices[2] }
   limit = 2 + extra % 3
   all = List.filled_by(small_classes.size, at => Bucket {
@@ -61,7 +67,7 @@ test "it's the best of all sequences" (choices: [Choice; 3], prices: [Small; 3],
   expect cheapest_plan_within(buckets, costs, limit).steps == best
 }
 
-test "it agrees with the search without a limit, wherever that keeps to it" (
+test "the limited search agrees with the unlimited one, wherever that keeps to the limit" (
   reports: [(u16, Small)],
   prices: [Small; 3],
   extra: u8,
@@ -82,7 +88,7 @@ fn cost_if_new(buckets: [Bucket], start: Length, plan: Plan, costs: Costs) -> i1
   histogram_cost(buckets, start, plan, costs) + i128(costs.to_start(start)) * weight
 }
 
-test "the heaviest histogram at the highest prices doesn't overflow" {
+test "the heaviest histogram at the highest prices doesn't overflow the limited search" {
   // Nearly all the weight that there can be is in one bucket, and the others have a little.
   classes: List<Length> = [1, 1 << 30, 7 << 60, Int.max_value()]
   heavy = each(0..4)

@@ -6,7 +6,7 @@ fn increase(edit table: NameTable<Int>, name: Str, amount: Int) {
   }
 }
 
-test "it agrees with a Map" (names: [Text], steps: [(u8, Bool)]) {
+test "a name table agrees with a Map" (names: [Text], steps: [(u8, Bool)]) {
   if names.is_empty() { return }
   var table = NameTable<Int>.new(), model = Map<Text, Int>()
   for (choice, is_removal) in steps {

@@ -47,7 +47,10 @@ fn plain_cost(buckets: [Bucket], capacities: [Int], costs: Costs) -> Int {
 
 type Small = Int where 0 <= it <= 9
 
-test "no sequence of capacities is cheaper" (weights: [Small; 8], prices: [Small; 3]) {
+test "no sequence of capacities is cheaper than the search's" (
+  weights: [Small; 8],
+  prices: [Small; 3],
+) {
   costs = Costs { copied: prices[0], wasted: prices[1], allocation: prices[2] }
   all = List.filled_by(8, class => Bucket { class, weight: weights[class] })
   buckets = all.filter(bucket => bucket.weight > 0)

@@ -66,11 +66,19 @@ fn log_normal(edit rng: Rng, count: Size, middle: F64, spread: F64) -> List<Leng
   })
 }
 
-test "any settings and lengths" (settings: Settings, lengths: [Length], probes: [Length]) {
+test "the two forms agree for any settings and lengths" (
+  settings: Settings,
+  lengths: [Length],
+  probes: [Length],
+) {
   _ = expect_same_answers(settings, lengths, probes)
 }
 
-test "small numbers, which often tie" (choices: [u8; 6], lengths: [u8], probes: [u8]) {
+test "the two forms agree on small numbers, which often tie" (
+  choices: [u8; 6],
+  lengths: [u8],
+  probes: [u8],
+) {
   settings = Settings {
     costs: Costs {
       copied: choices[0] % 4,
@@ -86,7 +94,7 @@ test "small numbers, which often tie" (choices: [u8; 6], lengths: [u8], probes: 
   expect_quick_unless_limited(settings, small, probes.map(n => Length(n % 50)))
 }
 
-test "a serializer's lengths, which shift tenfold and back" {
+test "the two forms agree on a serializer's lengths, which shift tenfold and back" {
   var rng = random.new(1)
   spread = each(0.01, 0.3, 0.6, 1.2, 1.8)
   lengths = [2000.0, 20_000.0, 2000.0].flat_map(middle => log_normal(edit rng, 900, middle, spread))
@@ -95,7 +103,7 @@ test "a serializer's lengths, which shift tenfold and back" {
   expect_quick_unless_limited(settings, lengths, probes)
 }
 
-test "generated runs of a few clusters, at any prices" (seed: u64) {
+test "the two forms agree on generated runs of a few clusters, at any prices" (seed: u64) {
   var rng = random.new(seed), lengths = List<Length>()
   settings = Settings {
     costs: Costs { copied: rng.below(2 << rng.below(12)), wasted: rng.below(2 << rng.below(8)) },
@@ -116,7 +124,7 @@ test "generated runs of a few clusters, at any prices" (seed: u64) {
   }
 }
 
-test "every class that the quick form holds" {
+test "the two forms agree on every class that the quick form holds" {
   var lengths: List<Length> = [0]
   while lengths[lengths.size - 1] < 1 << 31 {
     lengths.push(size_classes.class_of(lengths[lengths.size - 1] + 1))
@@ -162,7 +170,7 @@ test "a site turns plain before its allocations make a cost too large" {
   expect 8700 < expect_same_answers(settings, lengths, [70_000]) < 8800
 }
 
-test "a class that was too rare to start at takes over, a report at a time" {
+test "the two forms agree while a class that was too rare to start at takes over" {
   small = each(1, 7, 100, 700)
   settings = Settings {
     costs: Costs { copied: each(1, 2, 9), wasted: each(1, 4) },
@@ -173,7 +181,7 @@ test "a class that was too rare to start at takes over, a report at a time" {
   expect_quick_unless_limited(settings, lengths, [small, 1000])
 }
 
-test "a few tiny buffers among very large ones" {
+test "the two forms agree on a few tiny buffers among very large ones" {
   costs = Costs { copied: each(3, 1000), wasted: 1 }
   settings = Settings { costs, half_life: 1000, retention_limit: Int.max_value() }
   tiny: List<Length> = [1, 2, 3, 4]

@@ -201,15 +201,23 @@ fn expect_agreement(settings: Settings, lengths: [Length], probes: [Length], kep
   }
 }
 
-test "any settings and lengths" (settings: Settings, lengths: [Length], probes: [Length]) {
+test "the model agrees for any settings and lengths" (
+  settings: Settings,
+  lengths: [Length],
+  probes: [Length],
+) {
   expect_agreement(settings, lengths, probes)
 }
 
-test "any kept buffers" (settings: Settings, jobs: [(Length, Length?)], probes: [Length]) {
+test "the model agrees for any kept buffers" (
+  settings: Settings,
+  jobs: [(Length, Length?)],
+  probes: [Length],
+) {
   expect_agreement(settings, jobs.map(job => job.0), probes, jobs.map(job => job.1))
 }
 
-test "every small histogram, where many sequences tie" {
+test "the model agrees on every small histogram, where many sequences tie" {
   costs = Costs { copied: each(0..3), wasted: each(0..3), allocation: each(0, 2) }
 
   // One huge report puts the site in its plain form.
@@ -218,14 +226,14 @@ test "every small histogram, where many sequences tie" {
   expect_agreement(Settings { costs, growth_limit: Int.max_value() }, lengths, [])
 }
 
-test "every small histogram, with a tight growth limit" {
+test "the model agrees on every small histogram, with a tight growth limit" {
   costs = Costs { copied: each(0..3), wasted: each(0..3), allocation: each(0, 3) }
   var lengths = List<Length>()
   for class in [0, 1, 3, 7, 20] { lengths += List.filled(each(0..3), Length(class)) }
   expect_agreement(Settings { costs, growth_limit: each(2, 3) }, lengths, [3, 9])
 }
 
-test "long runs of lengths that are spread over many classes" {
+test "the model agrees on long runs of lengths that are spread over many classes" {
   var rng = random.new(each(0..40))
   settings = Settings {
     costs: Costs { copied: rng.below(20), wasted: rng.below(20) },
