@@ -1,11 +1,9 @@
 import random
 import sim
 import tasks
-
-const even = Settings { costs: Costs { copied: 1, wasted: 1 } }
-
-fn Predictor.record_many(edit self, site: Str, length: Length, times: Int) {
-  for _ in 0..times { @record(site, length) }
+import ./tests/helpers {
+  after_an_empty_buffer, after_two_empty_buffers, after_two_sizes, capacities_to_keep, even,
+  kept_range, record_many, steps_after, usual, with_price,
 }
 
 test "a site with no reports doubles" {
@@ -29,8 +27,8 @@ test "one report is enough to change the advice" {
 
 test "a site with two sizes starts small, and then jumps" {
   var predictor = Predictor.new(even)
-  predictor.record_many("reply", 100, 90)
-  predictor.record_many("reply", 5000, 10)
+  record_many(edit predictor, "reply", 100, 90)
+  record_many(edit predictor, "reply", 5000, 10)
   expect predictor.steps("reply") == [112, 5120]
   expect predictor.next_capacity("reply", 113) == 5120
   expect predictor.next_capacity("reply", 5121) == 10_240
@@ -39,37 +37,28 @@ test "a site with two sizes starts small, and then jumps" {
 test "the advice follows a site whose sizes change" {
   (before, after) = each((5120, 112), (112, 5120))
   var predictor = Predictor.new(even)
-  predictor.record_many("reply", before, 1000)
+  record_many(edit predictor, "reply", before, 1000)
   expect predictor.steps("reply") == [before]
-  predictor.record_many("reply", after, 18 * 256)
+  record_many(edit predictor, "reply", after, 18 * 256)
   expect predictor.steps("reply") == [after]
 }
 
 test "the largest length can be reported and asked for" {
   costs = Costs { copied: 1_000_000, wasted: 1_000_000 }
   var predictor = Predictor.new(Settings { costs, growth_limit: Int.max_value() })
-  predictor.record_many("huge", 1, 2)
+  record_many(edit predictor, "huge", 1, 2)
   expect predictor.next_capacity("huge", Int.max_value()) == Int.max_value()
   predictor.record("huge", Int.max_value())
   expect predictor.steps("huge") == [1, Int.max_value()]
 }
 
-const usual = Settings { costs: Costs { copied: 2, wasted: 1 } }
-
 fn with_limit(growth_limit: GrowthLimit) -> Predictor {
   Predictor.new(Settings { ..usual, growth_limit })
 }
 
-// Returns the steps after nine reports of one length, and one of another.
-fn steps_after(take predictor: Predictor, common: Length, rare: Length) -> List<Length> {
-  predictor.record_many("site", common, 9)
-  predictor.record("site", rare)
-  predictor.steps("site")
-}
-
 test "one huge buffer doesn't make an ordinary one huge" {
   var predictor = Predictor.new(usual)
-  predictor.record_many("export", 100, 1000)
+  record_many(edit predictor, "export", 100, 1000)
   predictor.record("export", 1_000_000_000)
   expect predictor.steps("export") == [112, 4096, 262_144, 16_777_216, 1_073_741_824]
   expect predictor.next_capacity("export", 113) == 4096
@@ -81,20 +70,11 @@ test "one huge buffer doesn't make an ordinary one huge" {
 
 test "a growth limit of the largest Int allows any jump" {
   var predictor = with_limit(Int.max_value())
-  predictor.record_many("export", 100, 1000)
+  record_many(edit predictor, "export", 100, 1000)
   predictor.record("export", 1_000_000_000)
   expect predictor.steps("export") == [112, 1_073_741_824]
   for length in 100..1100 { predictor.record("export", length) }
   expect predictor.savings("export").recommended.cost == 19_669_990_372
-}
-
-// Reports a hundred new buffers at "reply". Every tenth is 5,000 long, and the rest are 100.
-fn after_two_sizes(take predictor: Predictor) -> Predictor {
-  for n in 0..100 {
-    predictor.record("reply", if n % 10 == 9 { 5000 } else { 100 })
-  }
-
-  predictor
 }
 
 test "a tighter growth limit takes more steps, and saves less" {
@@ -137,14 +117,14 @@ test "the steps that the growth limit adds are as small as they can be, unless c
 
 test "a first allocation isn't limited, even after a step of 0" {
   var predictor = with_limit(2)
-  predictor.record_many("errors", 0, 9)
+  record_many(edit predictor, "errors", 0, 9)
   predictor.record("errors", 1000)
   expect predictor.steps("errors") == [0, 1024] and predictor.next_capacity("errors", 1) == 1024
 }
 
 test "limited steps go all the way to the largest Int" {
   var predictor = Predictor.new(usual)
-  predictor.record_many("huge", 100, 9)
+  record_many(edit predictor, "huge", 100, 9)
   predictor.record("huge", Int.max_value())
   powers = List.filled_by(9, n => Length(1 << (9 + 6 * n)))
   expect predictor.steps("huge") == [Length(112)] + powers + [Length(Int.max_value())]
@@ -161,10 +141,6 @@ test "a growth limit below 2 is refused" {
   }
 }
 
-fn with_price(allocation: AllocationPrice, settings: Settings = usual) -> Predictor {
-  Predictor.new(Settings { ..settings, costs: Costs { ..settings.costs, allocation } })
-}
-
 test "the costs of the advice and of doubling both include their allocations" {
   predictor = after_two_sizes(with_price(500))
   report = predictor.savings("reply")
@@ -177,12 +153,6 @@ test "the costs of the advice and of doubling both include their allocations" {
 test "a step is dropped once its allocations cost as much as it saves" {
   expect steps_after(with_price(735), 64, 160) == [64, 160]
   expect steps_after(with_price(736), 64, 160) == [160]
-}
-
-fn after_an_empty_buffer(take predictor: Predictor) -> Predictor {
-  predictor.record("errors", 0)
-  predictor.record_many("errors", 100, 3)
-  predictor
 }
 
 test "a first step of 0 isn't an allocation" {
@@ -227,7 +197,7 @@ test "the largest length can be reported at the highest prices" {
 test "each site learns by itself, and can be forgotten" {
   var predictor = Predictor.new(Settings { ..even, half_life: 1 })
   predictor.record("rows", 100)
-  predictor.record_many("pages", 5000, 100)
+  record_many(edit predictor, "pages", 5000, 100)
   expect predictor.site_names() == ["pages", "rows"]
   expect predictor.steps("rows") == [112]
   predictor.forget("rows")
@@ -252,7 +222,7 @@ test "dearer copies make larger buffers worth keeping" {
 
 test "a buffer that grew for one large job isn't kept" {
   var predictor = Predictor.new(even)
-  predictor.record_many("reply", 100, 99)
+  record_many(edit predictor, "reply", 100, 99)
   predictor.record("reply", 50_000)
   expect not predictor.should_keep("reply", predictor.next_capacity("reply", 50_000))
 }
@@ -277,74 +247,63 @@ test "a buffer with no capacity isn't kept, even where buffers stay empty" {
   expect not predictor.should_keep("errors", 0)
 }
 
-// Returns the smallest and largest capacities that are worth keeping, if all between them are too.
-fn Predictor.kept_range(self, site: Str) -> (Int, Int)? {
-  kept = List.filled_by(70_000, n => n).filter(capacity => @should_keep(site, capacity))
-  (low, high) = (try kept.first(), try kept.last())
-  if kept.size == high - low + 1 { (low, high) } else { none }
-}
-
 test "a buffer is kept until it wastes more than a quarter of an allocation's price" {
   (price, retention_limit, most) =
     each((500, 65_536, 1149), (500, 1100, 1100), (1, 65_536, 1024), (0, 65_536, 3056))
   var predictor = with_price(price, Settings { ..usual, retention_limit })
-  predictor.record_many("page", 1024, 10)
-  expect predictor.kept_range("page") == (1024, most)
+  record_many(edit predictor, "page", 1024, 10)
+  expect kept_range(predictor, "page") == (1024, most)
 }
 
 test "a kept buffer pays for growing, as a new one does" {
-  expect after_two_sizes(with_price(500)).kept_range("reply") == (112, 225)
-  expect after_two_sizes(Predictor.new(usual)).kept_range("reply") == (112, 2068)
+  expect kept_range(after_two_sizes(with_price(500)), "reply") == (112, 225)
+  expect kept_range(after_two_sizes(Predictor.new(usual)), "reply") == (112, 2068)
 }
 
 test "keeping spares an empty buffer nothing, if a new one would wait for its first element" {
-  expect after_an_empty_buffer(with_price(500)).kept_range("errors") == (112, 177)
+  expect kept_range(after_an_empty_buffer(with_price(500)), "errors") == (112, 177)
 }
 
 test "the quarter of an allocation's price that a kept buffer may waste isn't rounded" {
   // The site ends up with a weight of 511, and a capacity of 4 wastes 1 for each.
   (price, is_kept) = each((3, false), (4, true), (7, true))
   var predictor = with_price(price, Settings { ..usual, half_life: 1 })
-  predictor.record_many("row", 3, 20)
+  record_many(edit predictor, "row", 3, 20)
   expect predictor.should_keep("row", 4) == is_kept and not predictor.should_keep("row", 5)
 }
 
 test "a site with no reports keeps the same buffers at any allocation price" {
-  expect with_price(each(0, 1, 500, 1_000_000_000)).kept_range("new") == (8, 65_536)
-}
-
-fn Predictor.capacities_to_keep(self, site: Str, capacities: [Length]) -> List<Length> {
-  capacities.map(capacity => @capacity_to_keep(site, capacity))
+  expect kept_range(with_price(each(0, 1, 500, 1_000_000_000)), "new") == (8, 65_536)
 }
 
 test "a buffer is trimmed to the first allocation, even if it's worth keeping as it is" {
   predictor = after_two_sizes(with_price(500))
-  expect predictor.capacities_to_keep("reply", [0, 111, 112, 113, 225]) == [0, 0, 112, 112, 112]
+  expect capacities_to_keep(predictor, "reply", [0, 111, 112, 113, 225]) == [0, 0, 112, 112, 112]
   expect predictor.should_keep("reply", 113) and predictor.should_keep("reply", 225)
-  expect predictor.capacities_to_keep("reply", [226, 5120, Int.max_value()]) == [112, 112, 112]
+  expect capacities_to_keep(predictor, "reply", [226, 5120, Int.max_value()]) == [112, 112, 112]
   expect not predictor.should_keep("reply", 226) and not predictor.should_keep("reply", 5120)
 }
 
 test "a buffer is trimmed even when allocations are free" {
   predictor = after_two_sizes(Predictor.new(usual))
-  expect predictor.capacities_to_keep("reply", [111, 226, 2068, 2069]) == [0, 112, 112, 112]
+  expect capacities_to_keep(predictor, "reply", [111, 226, 2068, 2069]) == [0, 112, 112, 112]
 }
 
 test "a buffer that ties with the first allocation keeps its own capacity, within the limit" {
   var predictor = with_price(each(0, 500), Settings { costs: Costs { copied: 2, wasted: 0 } })
-  predictor.record_many("row", 100, 10)
-  expect predictor.capacities_to_keep("row", [111, 5000, 65_536, 65_537]) == [0, 5000, 65_536, 112]
+  record_many(edit predictor, "row", 100, 10)
+  expect capacities_to_keep(predictor, "row", [111, 5000, 65_536, 65_537]) == [0, 5000, 65_536, 112]
 }
 
 test "a buffer is trimmed to the second step, if the first is 0" {
   predictor = after_an_empty_buffer(with_price(500))
-  expect predictor.capacities_to_keep("errors", [0, 1, 111, 112, 177, 178])
+  expect capacities_to_keep(predictor, "errors", [0, 1, 111, 112, 177, 178])
     == [0, 0, 0, 112, 112, 112]
 }
 
 test "a site with no reports only trims above the retention limit, and isn't created" {
   predictor = with_price(500)
-  expect predictor.capacities_to_keep("new", [7, 8, 5000, 65_536, 65_537])
+  expect capacities_to_keep(predictor, "new", [7, 8, 5000, 65_536, 65_537])
     == [0, 8, 5000, 65_536, 8]
   expect predictor.site_names() == []
 }
@@ -359,10 +318,10 @@ test "a negative capacity can't be trimmed" {
 
 test "trimming follows the latest advice" {
   var predictor = with_price(500)
-  predictor.record_many("reply", 100, 10)
+  record_many(edit predictor, "reply", 100, 10)
   expect predictor.capacity_to_keep("reply", 5120) == 112
-  predictor.record_many("reply", 1000, 90)
-  expect predictor.capacities_to_keep("reply", [5120, 112]) == [1024, 0]
+  record_many(edit predictor, "reply", 1000, 90)
+  expect capacities_to_keep(predictor, "reply", [5120, 112]) == [1024, 0]
 }
 
 test "a buffer is freed, if the first allocation is above the retention limit" {
@@ -375,16 +334,10 @@ test "a buffer is freed, if the first allocation is above the retention limit" {
 test "a buffer is freed, if it would cost more than a new one even when trimmed" {
   // Keeping 1,024 would waste 9 * 1,024 to spare one allocation.
   var predictor = with_price(each(0, 500))
-  predictor.record_many("errors", 0, 9)
+  record_many(edit predictor, "errors", 0, 9)
   predictor.record("errors", 1000)
   expect predictor.steps("errors") == [0, 1024]
-  expect predictor.capacities_to_keep("errors", [1024, 1025, 5120]) == [0, 0, 0]
-}
-
-fn after_two_empty_buffers(take predictor: Predictor) -> Predictor {
-  predictor.record_many("errors", 0, 2)
-  predictor.record("errors", 100)
-  predictor
+  expect capacities_to_keep(predictor, "errors", [1024, 1025, 5120]) == [0, 0, 0]
 }
 
 test "a buffer of the first allocation's size is compared with a new one at the full price" {
@@ -409,8 +362,8 @@ test "a buffer above the first allocation is compared with a new one at a quarte
   // Keeping 113 wastes 2 * 113 + 1, which is a quarter of 908.
   (price, most) = each((895, 112), (896, 112), (907, 112), (908, 113))
   predictor = after_two_empty_buffers(with_price(price))
-  expect predictor.kept_range("errors") == (112, most)
-  expect predictor.capacities_to_keep("errors", [112, 113, 5120]) == [112, 112, 112]
+  expect kept_range(predictor, "errors") == (112, most)
+  expect capacities_to_keep(predictor, "errors", [112, 113, 5120]) == [112, 112, 112]
 }
 
 test "where every buffer stays empty, the first allocation is 1" {
@@ -428,7 +381,7 @@ test "a site with no reports has saved nothing" {
 
 test "savings count exact lengths, and the first buffer had to double" {
   var predictor = Predictor.new(Settings { costs: Costs { copied: 2, wasted: 5 } })
-  predictor.record_many("row", 100, 3)
+  record_many(edit predictor, "row", 100, 3)
   report = predictor.savings("row")
   expect report.buffers == 3
   expect report.doubling
@@ -496,17 +449,22 @@ test "a kept buffer with no capacity allocates nothing until its first element" 
 // Runs some jobs through one pooled buffer, and returns the capacity that it ends at. After each,
 // `keep` is given the job's length and the buffer's capacity, and returns the capacity to keep it
 // at.
-fn Predictor.run_pooled(
-  edit self,
+fn run_pooled(
+  edit predictor: Predictor,
   lengths: [Length],
   keep: fn(Predictor, Length, Length) -> Length,
 ) -> Length {
   var spare: Length = 0
   for length in lengths {
-    var capacity = if spare > 0 { spare } else { @initial_capacity("site") }
-    while capacity < length { capacity = @next_capacity("site", capacity + 1) }
-    if spare > 0 { @record_kept("site", length, spare) } else { @record("site", length) }
-    spare = keep(self, length, capacity)
+    var capacity = if spare > 0 { spare } else { predictor.initial_capacity("site") }
+    while capacity < length { capacity = predictor.next_capacity("site", capacity + 1) }
+    if spare > 0 {
+      predictor.record_kept("site", length, spare)
+    } else {
+      predictor.record("site", length)
+    }
+
+    spare = keep(predictor, length, capacity)
   }
 
   spare
@@ -516,7 +474,7 @@ fn Predictor.run_pooled(
 // is trimmed.
 fn usage_of_keeping(lengths: [Length], take adviser: Predictor) -> Usage {
   var predictor = with_price(500)
-  _ = predictor.run_pooled(lengths, (_, length, capacity) => {
+  _ = run_pooled(edit predictor, lengths, (_, length, capacity) => {
     adviser.record("site", length)
     if adviser.should_keep("site", capacity) { capacity } else { 0 }
   })
@@ -526,7 +484,8 @@ fn usage_of_keeping(lengths: [Length], take adviser: Predictor) -> Usage {
 
 // Runs them as README.md's example does, and returns the buffer's last capacity and the savings.
 fn after_trimming(take predictor: Predictor, lengths: [Length]) -> (Length, Savings) {
-  spare = predictor.run_pooled(
+  spare = run_pooled(
+    edit predictor,
     lengths,
     (latest, _, capacity) => latest.capacity_to_keep("site", capacity),
   )
@@ -625,7 +584,7 @@ test "jobs that overlap are priced by advice that they weren't given" {
     }
   }
 
-  predictor.record_many("site", 1000, 8)
+  record_many(edit predictor, "site", 1000, 8)
   report = predictor.savings("site")
   expect allocations == 64 and report.doubling.allocations == 64
   expect report.recommended.allocations == 15 and report.fraction()?.to_fixed(2) == "0.80"
@@ -633,7 +592,7 @@ test "jobs that overlap are priced by advice that they weren't given" {
 
 test "savings are exact beyond the range of an Int" {
   var predictor = Predictor.new(Settings { costs: Costs { copied: 1_000_000, wasted: 1 } })
-  predictor.record_many("huge", Int.max_value(), 4)
+  record_many(edit predictor, "huge", Int.max_value(), 4)
   expect predictor.savings("huge").saved() == (i128(Int.max_value()) - 7) * 3_000_000
 }
 
@@ -705,7 +664,7 @@ test "if doubling starts at 0, a new site's first allocation is 1" {
   var predictor = with_price(500, Settings { ..usual, doubling_start: 0 })
   expect predictor.initial_capacity("new") == 0
   expect [Length(0), 1, 5].map(needed => predictor.next_capacity("new", needed)) == [0, 1, 8]
-  expect predictor.capacities_to_keep("new", [0, 1, 65_536, 65_537]) == [0, 1, 65_536, 1]
+  expect capacities_to_keep(predictor, "new", [0, 1, 65_536, 65_537]) == [0, 1, 65_536, 1]
 
   predictor.record("new", 5)
   report = predictor.savings("new")
@@ -716,7 +675,7 @@ test "if doubling starts at 0, a new site's first allocation is 1" {
 test "if doubling starts above the retention limit, nothing is kept until there's a report" {
   var predictor = with_price(500, Settings { ..usual, doubling_start: 100_000 })
   expect predictor.initial_capacity("new") == 114_688
-  expect predictor.capacities_to_keep("new", [8, 65_536, 114_688, Int.max_value()]) == [0, 0, 0, 0]
+  expect capacities_to_keep(predictor, "new", [8, 65_536, 114_688, Int.max_value()]) == [0, 0, 0, 0]
   predictor.record("new", 100)
   expect predictor.capacity_to_keep("new", 114_688) == 112
 }
@@ -729,24 +688,26 @@ test "if every price is 0, there's one step, nothing is saved, and every capacit
   expect predictor.steps("row") == [5120]
   expect report.recommended.allocations == 12 and report.doubling.allocations == 16
   expect report.saved() == 0 and report.fraction() is none
-  expect predictor.capacities_to_keep("row", [112, 5120, 65_536, 65_537]) == [0, 5120, 65_536, 5120]
+  expect capacities_to_keep(predictor, "row", [112, 5120, 65_536, 65_537])
+    == [0, 5120, 65_536, 5120]
 }
 
 test "buffers are kept and trimmed by the steps that the growth limit leaves" {
   var predictor = with_price(500)
-  predictor.record_many("export", 100, 1000)
+  record_many(edit predictor, "export", 100, 1000)
   predictor.record("export", 1_000_000_000)
   expect predictor.steps("export") == [112, 4096, 262_144, 16_777_216, 1_073_741_824]
 
   capacities: List<Length> = [111, 112, 113, 4096, 1_073_741_824]
   expect capacities.filter(capacity => predictor.should_keep("export", capacity)) == [112, 113]
-  expect predictor.capacities_to_keep("export", capacities) == [0, 112, 112, 112, 112]
+  expect capacities_to_keep(predictor, "export", capacities) == [0, 112, 112, 112, 112]
 }
 
 test "a pooled buffer and its savings outlast a huge job that fades" {
   lengths = List.filled_by(30, n => Length(if n == 4 { 1 << 40 } else { 100 }))
   var predictor = with_price(500, Settings { ..usual, half_life: 2 })
-  spare = predictor.run_pooled(
+  spare = run_pooled(
+    edit predictor,
     lengths,
     (latest, _, capacity) => latest.capacity_to_keep("site", capacity),
   )
