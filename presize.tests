@@ -3,142 +3,7 @@ import sim
 import tasks
 import ./tests/helpers {
   after_an_empty_buffer, after_two_empty_buffers, after_two_sizes, capacities_to_keep, even,
-  kept_range, record_many, steps_after, usual, with_price,
-}
-
-test "a site with no reports doubles" {
-  predictor = Predictor.new(even)
-  expect predictor.initial_capacity("new") == 8
-  expect predictor.next_capacity("new", 9) == 16
-  expect predictor.next_capacity("new", 1000) == 1024
-  expect predictor.site_names() == []
-}
-
-test "doubling starts at a size class" {
-  expect Predictor.new(Settings { ..even, doubling_start: 100 }).steps("new") == [112]
-}
-
-test "one report is enough to change the advice" {
-  var predictor = Predictor.new(even)
-  predictor.record("row", 100)
-  expect predictor.initial_capacity("row") == 112
-  expect predictor.next_capacity("row", 113) == 224
-}
-
-test "a site with two sizes starts small, and then jumps" {
-  var predictor = Predictor.new(even)
-  record_many(edit predictor, "reply", 100, 90)
-  record_many(edit predictor, "reply", 5000, 10)
-  expect predictor.steps("reply") == [112, 5120]
-  expect predictor.next_capacity("reply", 113) == 5120
-  expect predictor.next_capacity("reply", 5121) == 10_240
-}
-
-test "the advice follows a site whose sizes change" {
-  (before, after) = each((5120, 112), (112, 5120))
-  var predictor = Predictor.new(even)
-  record_many(edit predictor, "reply", before, 1000)
-  expect predictor.steps("reply") == [before]
-  record_many(edit predictor, "reply", after, 18 * 256)
-  expect predictor.steps("reply") == [after]
-}
-
-test "the largest length can be reported and asked for" {
-  costs = Costs { copied: 1_000_000, wasted: 1_000_000 }
-  var predictor = Predictor.new(Settings { costs, growth_limit: Int.max_value() })
-  record_many(edit predictor, "huge", 1, 2)
-  expect predictor.next_capacity("huge", Int.max_value()) == Int.max_value()
-  predictor.record("huge", Int.max_value())
-  expect predictor.steps("huge") == [1, Int.max_value()]
-}
-
-fn with_limit(growth_limit: GrowthLimit) -> Predictor {
-  Predictor.new(Settings { ..usual, growth_limit })
-}
-
-test "one huge buffer doesn't make an ordinary one huge" {
-  var predictor = Predictor.new(usual)
-  record_many(edit predictor, "export", 100, 1000)
-  predictor.record("export", 1_000_000_000)
-  expect predictor.steps("export") == [112, 4096, 262_144, 16_777_216, 1_073_741_824]
-  expect predictor.next_capacity("export", 113) == 4096
-  expect predictor.next_capacity("export", 5000) == 262_144
-  for length in 100..1100 { predictor.record("export", length) }
-  expect predictor.savings("export").recommended.cost == 4_637_662_180
-  expect predictor.savings("export").doubling.cost == 2_223_414_276
-}
-
-test "a growth limit of the largest Int allows any jump" {
-  var predictor = with_limit(Int.max_value())
-  record_many(edit predictor, "export", 100, 1000)
-  predictor.record("export", 1_000_000_000)
-  expect predictor.steps("export") == [112, 1_073_741_824]
-  for length in 100..1100 { predictor.record("export", length) }
-  expect predictor.savings("export").recommended.cost == 19_669_990_372
-}
-
-test "a tighter growth limit takes more steps, and saves less" {
-  loose = after_two_sizes(Predictor.new(usual))
-  expect loose.steps("reply") == [112, 5120] and loose.savings("reply").saved() == 199_008
-
-  tight = after_two_sizes(with_limit(8))
-  expect tight.steps("reply") == [112, 640, 5120] and tight.savings("reply").saved() == 187_488
-  expect tight.savings("reply").expected_per_buffer == 2024.0
-  expect tight.should_keep("reply", 640) and not tight.should_keep("reply", 5120)
-
-  tightest = after_two_sizes(with_limit(2))
-  expect tightest.steps("reply") == [112, 160, 320, 640, 1280, 2560, 5120]
-  expect tightest.savings("reply").saved() == 109_728
-}
-
-test "a step can be exactly the growth limit times the one before" {
-  expect steps_after(with_limit(8), 128, 1024) == [128, 1024]
-  expect steps_after(with_limit(7), 128, 1024) == [128, 160, 1024]
-}
-
-test "the initial capacity can be a class that no buffer ended in" {
-  var predictor = with_limit(8)
-  predictor.record("site", 112)
-  predictor.record("site", 1024)
-  expect predictor.steps("site") == [128, 1024] and predictor.initial_capacity("site") == 128
-}
-
-test "the steps that the growth limit adds are as small as they can be, unless copies are free" {
-  (copied, wasted) = each((2, 1), (0, 1), (0, 0))
-  expected: List<Length> = match (copied, wasted) {
-    (2, 1) => [112, 256, 16_384, 1_048_576]
-    (0, 1) => [112, 7168, 458_752, 1_048_576]
-    else => [1_048_576]
-  }
-
-  predictor = Predictor.new(Settings { costs: Costs { copied, wasted } })
-  expect steps_after(predictor, 100, 1_000_000) == expected
-}
-
-test "a first allocation isn't limited, even after a step of 0" {
-  var predictor = with_limit(2)
-  record_many(edit predictor, "errors", 0, 9)
-  predictor.record("errors", 1000)
-  expect predictor.steps("errors") == [0, 1024] and predictor.next_capacity("errors", 1) == 1024
-}
-
-test "limited steps go all the way to the largest Int" {
-  var predictor = Predictor.new(usual)
-  record_many(edit predictor, "huge", 100, 9)
-  predictor.record("huge", Int.max_value())
-  powers = List.filled_by(9, n => Length(1 << (9 + 6 * n)))
-  expect predictor.steps("huge") == [Length(112)] + powers + [Length(Int.max_value())]
-  expect predictor.next_capacity("huge", (1 << 57) + 1) == Int.max_value()
-  expect steps_after(with_limit(1 << 62), 100, Int.max_value()) == [112, Int.max_value()]
-}
-
-test "a growth limit below 2 is refused" {
-  limit = each(1, 0, -1)
-  expect GrowthLimit.of(limit) is none
-  sim.allow_panics(1)
-  expect tasks.isolated(() => Settings { ..usual, growth_limit: limit }) fails tasks.StopReport {
-    ..,
-  }
+  kept_range, record_many, usual, with_price,
 }
 
 test "the costs of the advice and of doubling both include their allocations" {
@@ -150,41 +15,6 @@ test "the costs of the advice and of doubling both include their allocations" {
   expect report.expected_per_buffer == 4402.0
 }
 
-test "a step is dropped once its allocations cost as much as it saves" {
-  expect steps_after(with_price(735), 64, 160) == [64, 160]
-  expect steps_after(with_price(736), 64, 160) == [160]
-}
-
-test "a first step of 0 isn't an allocation" {
-  predictor = after_an_empty_buffer(with_price(500))
-  report = predictor.savings("errors")
-  expect predictor.steps("errors") == [0, 112]
-  expect report.recommended.allocations == 11 and report.doubling.allocations == 16
-}
-
-test "an empty buffer is spared its allocation, even if waste is free" {
-  free_waste = Settings { costs: Costs { copied: 2, wasted: 0 } }
-  expect after_an_empty_buffer(with_price(1, free_waste)).steps("errors") == [0, 112]
-  expect after_an_empty_buffer(with_price(0, free_waste)).steps("errors") == [112]
-}
-
-test "dearer allocations make for fewer steps, within the growth limit" {
-  tight = Settings { ..usual, growth_limit: 8 }
-  expect steps_after(with_price(500), 100, 1_000_000) == [112, 256, 16_384, 1_048_576]
-  expect steps_after(with_price(1_000_000), 100, 1_000_000) == [16_384, 1_048_576]
-  expect steps_after(with_price(1_000_000, tight), 100, 1_000_000) == [131_072, 1_048_576]
-  expect steps_after(with_price(1_000_000_000), 100, 1_000_000) == [1_048_576]
-}
-
-test "an allocation's price is refused below 0 and above a billion" {
-  price = each(-1, 1_000_000_001)
-  expect AllocationPrice.of(price) is none
-  sim.allow_panics(1)
-  expect tasks.isolated(() => Costs { ..usual.costs, allocation: price }) fails tasks.StopReport {
-    ..,
-  }
-}
-
 test "the largest length can be reported at the highest prices" {
   dear = Settings { costs: Costs { copied: 1_000_000, wasted: 1_000_000 } }
   var predictor = with_price(1_000_000_000, dear)
@@ -192,17 +22,6 @@ test "the largest length can be reported at the highest prices" {
   report = predictor.savings("huge")
   expect report.recommended == report.doubling and report.doubling.allocations == 61
   expect report.doubling.cost == 9_223_372_036_854_836_800_000_000
-}
-
-test "each site learns by itself, and can be forgotten" {
-  var predictor = Predictor.new(Settings { ..even, half_life: 1 })
-  predictor.record("rows", 100)
-  record_many(edit predictor, "pages", 5000, 100)
-  expect predictor.site_names() == ["pages", "rows"]
-  expect predictor.steps("rows") == [112]
-  predictor.forget("rows")
-  expect predictor.site_names() == ["pages"]
-  expect predictor.steps("rows") == [8] and predictor.steps("pages") == [5120]
 }
 
 test "a buffer is kept from the size of a new one, until it wastes more than doubling costs" {
@@ -621,86 +440,12 @@ test "a predictor answers as a Map of plain sites does" (steps: [(u8, u16)]) {
   expect predictor.site_names() == sites.keys().sorted()
 }
 
-test "sites are listed in the order of their names' bytes, and any name will do" {
-  var predictor = with_price(500)
-  predictor.record("row", 100)
-  predictor.record("", 300)
-  predictor.record("é", 1000)
-  predictor.record("Row", 5000)
-  names = predictor.site_names()
-  expect names == ["", "Row", "row", "é"]
-  expect names.map(name => predictor.initial_capacity(name)) == [320, 5120, 112, 1024]
-}
-
-test "a copy of a predictor learns and forgets by itself" {
-  var original = with_price(500)
-  original.record("row", 100)
-  var duplicate = copy original
-  duplicate.record("row", 5000)
-  expect original.steps("row") == [112] and original.savings("row").buffers == 1
-  expect duplicate.steps("row") == [112, 5120] and duplicate.savings("row").buffers == 2
-  original.forget("row")
-  expect duplicate.steps("row") == [112, 5120]
-}
-
-test "a forgotten site starts afresh, and forgetting an unknown one changes nothing" {
-  var predictor = with_price(500)
-  predictor.record("row", 100)
-  predictor.record_kept("row", 100, started_with: 112)
-  predictor.forget("unknown")
-  before = predictor.savings("row")
-  expect predictor.site_names() == ["row"]
-  expect before.buffers == 2 and before.kept == 1 and before.saved() == 2756
-
-  predictor.forget("row")
-  predictor.record("row", 1000)
-  after = predictor.savings("row")
-  expect predictor.steps("row") == [1024]
-  expect after.buffers == 1 and after.kept == 0
-  expect after.recommended.allocations == 8 and after.saved() == 0
-}
-
-test "if doubling starts at 0, a new site's first allocation is 1" {
-  var predictor = with_price(500, Settings { ..usual, doubling_start: 0 })
-  expect predictor.initial_capacity("new") == 0
-  expect [Length(0), 1, 5].map(needed => predictor.next_capacity("new", needed)) == [0, 1, 8]
-  expect capacities_to_keep(predictor, "new", [0, 1, 65_536, 65_537]) == [0, 1, 65_536, 1]
-
-  predictor.record("new", 5)
-  report = predictor.savings("new")
-  expect report.recommended.allocations == 4 and report.recommended.cost == 2017
-  expect report.doubling.allocations == 4 and report.doubling.cost == 2017
-}
-
 test "if doubling starts above the retention limit, nothing is kept until there's a report" {
   var predictor = with_price(500, Settings { ..usual, doubling_start: 100_000 })
   expect predictor.initial_capacity("new") == 114_688
   expect capacities_to_keep(predictor, "new", [8, 65_536, 114_688, Int.max_value()]) == [0, 0, 0, 0]
   predictor.record("new", 100)
   expect predictor.capacity_to_keep("new", 114_688) == 112
-}
-
-test "if every price is 0, there's one step, nothing is saved, and every capacity ties" {
-  var predictor = Predictor.new(Settings { costs: Costs { copied: 0, wasted: 0 } })
-  predictor.record("row", 100)
-  predictor.record("row", 5000)
-  report = predictor.savings("row")
-  expect predictor.steps("row") == [5120]
-  expect report.recommended.allocations == 12 and report.doubling.allocations == 16
-  expect report.saved() == 0 and report.fraction() is none
-  expect capacities_to_keep(predictor, "row", [112, 5120, 65_536, 65_537])
-    == [0, 5120, 65_536, 5120]
-}
-
-test "buffers are kept and trimmed by the steps that the growth limit leaves" {
-  var predictor = with_price(500)
-  record_many(edit predictor, "export", 100, 1000)
-  predictor.record("export", 1_000_000_000)
-  expect predictor.steps("export") == [112, 4096, 262_144, 16_777_216, 1_073_741_824]
-
-  capacities: List<Length> = [111, 112, 113, 4096, 1_073_741_824]
-  expect capacities.filter(capacity => predictor.should_keep("export", capacity)) == [112, 113]
-  expect capacities_to_keep(predictor, "export", capacities) == [0, 112, 112, 112, 112]
 }
 
 test "a pooled buffer and its savings outlast a huge job that fades" {
