@@ -1,6 +1,6 @@
-import ./costs { histogram_cost }
 import ./plans { plain_doubling }
 import ./search { cheapest_plan }
+import ./search_helpers { Small, cost_if_new, plain_cost }
 
 const usual = Costs { copied: 2, wasted: 1 }
 
@@ -20,20 +20,6 @@ test "a jump that's too large is broken up, by the smallest steps that reach" {
 test "a first allocation isn't limited" { expect steps_for([(0, 99), (1024, 1)], 2) == [0, 1024] }
 
 const small_classes: List<Length> = [0, 1, 2, 3, 4, 5, 6, 7, 8, 10, 12]
-
-// The cost as the README gives it. The last of the capacities has to hold every bucket.
-fn plain_cost(buckets: [Bucket], capacities: [Length], costs: Costs) -> Int {
-  buckets.sum(bucket => {
-    copied = capacities.filter(capacity => capacity < bucket.class).sum(capacity => Int(capacity))
-    last = capacities.first_where(capacity => capacity >= bucket.class) else panic("too small")
-    allocations = capacities.count(capacity => 0 < capacity <= last)
-    bucket.weight * (
-      costs.copied * copied + costs.wasted * (last - bucket.class) + costs.allocation * allocations
-    )
-  })
-}
-
-type Small = Int where 0 <= it <= 9
 
 // Where a class is that has some buffers, and how many it has.
 type Choice { at: Small, weight: Small }
@@ -81,11 +67,6 @@ test "the limited search agrees with the unlimited one, wherever that keeps to t
     plan = cheapest_plan_within(histogram.buckets, costs, limit)
     expect plan.keeps_to(limit) and (plan == unlimited) == unlimited.keeps_to(limit)
   }
-}
-
-fn cost_if_new(buckets: [Bucket], start: Length, plan: Plan, costs: Costs) -> i128 {
-  weight = buckets.sum(bucket => Int(bucket.weight))
-  histogram_cost(buckets, start, plan, costs) + i128(costs.to_start(start)) * weight
 }
 
 test "the heaviest histogram at the highest prices doesn't overflow the limited search" {

@@ -1,5 +1,5 @@
-import ./costs { histogram_cost }
 import ./plans { plain_doubling }
+import ./search_helpers { Small, cost_if_new, plain_cost }
 import ./size_classes { class_of }
 
 fn buckets_of(pairs: [(Int, Int)]) -> List<Bucket> {
@@ -33,20 +33,6 @@ test "if some buffers stay empty, nothing is allocated until it's needed" {
   expect steps_for([(0, 1), (1024, 99)], 1, 1) == [0, 1024]
 }
 
-// The cost as the README gives it. The last of the capacities has to hold every bucket.
-fn plain_cost(buckets: [Bucket], capacities: [Int], costs: Costs) -> Int {
-  buckets.sum(bucket => {
-    copied = capacities.filter(capacity => capacity < bucket.class).sum()
-    last = capacities.first_where(capacity => capacity >= bucket.class) else panic("too small")
-    allocations = capacities.count(capacity => 0 < capacity <= last)
-    bucket.weight * (
-      costs.copied * copied + costs.wasted * (last - bucket.class) + costs.allocation * allocations
-    )
-  })
-}
-
-type Small = Int where 0 <= it <= 9
-
 test "no sequence of capacities is cheaper than the search's" (
   weights: [Small; 8],
   prices: [Small; 3],
@@ -56,17 +42,13 @@ test "no sequence of capacities is cheaper than the search's" (
   buckets = all.filter(bucket => bucket.weight > 0)
   top = buckets.last()?.class else return
 
-  sequences =
-    List.filled_by(1 << 9, mask => List.filled_by(9, n => n).filter(n => (mask >> n) % 2 == 1))
+  sequences = List.filled_by(
+    1 << 9,
+    mask => List.filled_by(9, n => Length(n)).filter(n => (mask >> n) % 2 == 1),
+  )
   large_enough = sequences.filter(sequence => sequence.any(capacity => capacity >= top))
   least = large_enough.map(sequence => plain_cost(buckets, sequence, costs)).min()
-  steps = cheapest_plan(buckets, costs).steps.map(step => Int(step))
-  expect plain_cost(buckets, steps, costs) == least
-}
-
-fn cost_if_new(buckets: [Bucket], start: Length, plan: Plan, costs: Costs) -> i128 {
-  weight = buckets.sum(bucket => Int(bucket.weight))
-  histogram_cost(buckets, start, plan, costs) + i128(costs.to_start(start)) * weight
+  expect plain_cost(buckets, cheapest_plan(buckets, costs).steps, costs) == least
 }
 
 test "the heaviest histogram at the highest prices doesn't overflow" {
