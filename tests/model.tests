@@ -3,8 +3,9 @@
 import presize { Costs, Length, Predictor, Settings, Usage }
 import random
 
-// The model keeps every report, and works all else out when it's asked.
-data Model { settings: Settings, lengths: List<Int> = [] }
+// The model keeps every report and the weight of each class, and works all else out when it's
+// asked.
+data Model { settings: Settings, lengths: List<Length>, weights: Map<Int, Int> }
 
 fn size_class(length: Int) -> Int {
   var spacing = 1
@@ -12,10 +13,10 @@ fn size_class(length: Int) -> Int {
   length.ceil_div(spacing).checked_mul(spacing) else Int.max_value()
 }
 
-fn Model.weights(self) -> Map<Int, Int> {
+fn Model.new(settings: Settings, lengths: [Length]) -> Model {
   var weights = Map<Int, Int>()
-  for at, length in @lengths {
-    if at % @settings.half_life == 0 {
+  for at, length in lengths {
+    if at % settings.half_life == 0 {
       for class in weights.keys() { weights[class] = weights[class] / 2 }
     }
 
@@ -23,8 +24,10 @@ fn Model.weights(self) -> Map<Int, Int> {
   }
 
   weights.retain((_, weight) => weight > 0)
-  weights
+  Model { settings, lengths, weights }
 }
+
+fn Model.largest_class(self) -> Int { @weights.keys().max() else 0 }
 
 type Start = new(Int) | kept(Int)
 
@@ -59,11 +62,15 @@ fn sum(a: Usage, b: Usage) -> Usage {
 
 fn Model.cost(self, start: Start, grow: fn(Int) -> Int) -> i128 {
   var total: i128 = 0
-  for class, weight in @weights() { total += @usage(class, start, grow).cost * weight }
+  for class, weight in @weights { total += @usage(class, start, grow).cost * weight }
   total
 }
 
 fn double(needed: Int) -> Int { max(1, (needed - 1).checked_mul(2) else Int.max_value()) }
+
+fn Model.doubling_start(self) -> Int { size_class(@settings.doubling_start) }
+
+fn Model.cost_by_doubling(self) -> i128 { @cost(:new(@doubling_start()), double) }
 
 data Sequence { cost: i128 = 0, steps: List<Length> = [] }
 
@@ -84,10 +91,10 @@ fn is_allowed_step(previous: Int, step: Int, limit: Int) -> Bool {
 // Tries each of `classes` as the next step from every point, with none of the real search's
 // shortcuts. A tie goes to the larger step.
 fn Model.cheapest(self, classes: [Int], limit: Int) -> Sequence {
-  weights = @weights().entry_list()
+  entries = @weights.entry_list()
   var best = List.filled(classes.size + 1, Sequence {})
   for from in reverse 0..classes.size {
-    waiting = weights.filter(entry => entry.key >= classes[from])
+    waiting = entries.filter(entry => entry.key >= classes[from])
     var least = i128.max_value(), choice = from
     for step in from..classes.size {
       if from > 0 and not is_allowed_step(classes[from - 1], classes[step], limit) { break }
@@ -111,93 +118,133 @@ fn Model.cheapest(self, classes: [Int], limit: Int) -> Sequence {
   best[0]
 }
 
-// `kept` has the capacity that each of the first few buffers started with, if it wasn't new.
-fn expect_agreement(settings: Settings, lengths: [Length], probes: [Length], kept: [Length?] = []) {
-  var predictor = Predictor.new(settings), model = Model { settings }
-  var recommended = Usage {}, doubling = Usage {}
-  start = size_class(settings.doubling_start)
-  for at, length in lengths {
-    started_with = kept.get(at) else none
-    initial: Start = if started_with is some(capacity) {
-      :kept(capacity)
-    } else {
-      :new(predictor.initial_capacity("site"))
-    }
+// A predictor that's given the model's reports, one at a time.
+data Run {
+  predictor: Predictor,
+  model: Model,
 
-    recommended =
-      sum(recommended, model.usage(length, initial, n => predictor.next_capacity("site", n)))
-    doubling = sum(doubling, model.usage(length, :new(start), double))
-    if started_with is some(capacity) {
-      predictor.record_kept("site", length, capacity)
-    } else {
-      predictor.record("site", length)
-    }
+  // What the model says that those buffers used, and how many of them were kept.
+  recommended: Usage = Usage {},
+  doubling: Usage = Usage {},
+  kept: Int = 0,
+}
 
-    predictor.record("another site", length / 3)
-    model.lengths.push(length)
+// If the buffer wasn't new, `kept` is the capacity that it started with.
+fn Run.report(edit self, length: Length, kept: Length?) {
+  start: Start = if kept is some(capacity) { :kept(capacity) } else { :new(@initial_capacity()) }
+  @recommended = sum(@recommended, @model.usage(length, start, n => @next_capacity(n)))
+  @doubling = sum(@doubling, @model.usage(length, :new(@model.doubling_start()), double))
+  if kept is some(capacity) {
+    @predictor.record_kept("site", length, capacity)
+    @kept += 1
+  } else {
+    @predictor.record("site", length)
   }
 
-  cost =
-    model.cost(:new(predictor.initial_capacity("site")), n => predictor.next_capacity("site", n))
-  doubling_cost = model.cost(:new(start), double)
-  (largest, limit) = (model.weights().keys().max() else 0, settings.growth_limit)
-  cheapest = model.cheapest(classes_up_to(largest), limit)
-  expect cost == cheapest.cost and cost <= doubling_cost
-  expect predictor.steps("site")
-    == if lengths.is_empty() { [Length(start)] } else { cheapest.steps }
+  @predictor.record("another site", length / 3)
+}
 
-  // The limit leaves the cheapest sequence of the histogram's own classes alone, if it can.
-  free = model.cheapest(model.weights().keys().sorted(), Int.max_value()).steps
-  if every at in 1..free.size { is_allowed_step(free[at - 1], free[at], limit) } {
-    expect lengths.is_empty() or predictor.steps("site") == free
-  }
+fn Run.initial_capacity(self) -> Length { @predictor.initial_capacity("site") }
 
-  report = predictor.savings("site")
-  expect report.buffers == lengths.size
-  expect report.kept == kept.first_items(lengths.size).count(capacity => capacity is not none)
-  expect report.recommended == recommended and report.doubling == doubling
-  if not lengths.is_empty() {
-    expect report.expected_per_buffer
-      == F64(doubling_cost - cost) / F64(model.weights().values().sum())
-  }
+fn Run.next_capacity(self, needed: Length) -> Length { @predictor.next_capacity("site", needed) }
+
+fn Run.first_allocation(self) -> Length {
+  steps = @predictor.steps("site")
+  if steps[0] > 0 { steps[0] } else { steps.get(1) else 1 }
+}
+
+// What the histogram costs, if its buffers follow the advice.
+fn Run.cost_if_new(self) -> i128 {
+  @model.cost(:new(@initial_capacity()), n => @next_capacity(n))
+}
+
+fn Run.cost_if_kept(self, capacity: Length) -> i128 {
+  @model.cost(:kept(capacity), n => @next_capacity(n))
+}
+
+fn Run.is_worth_keeping(self, capacity: Length) -> Bool {
+  (settings, first_allocation) = (@model.settings, @first_allocation())
+  if capacity < first_allocation or capacity > settings.retention_limit { return false }
+
+  (price, kept_cost) = (settings.costs.allocation, @cost_if_kept(capacity))
+  if price == 0 { return kept_cost <= @model.cost_by_doubling() }
+  if capacity == first_allocation { return kept_cost <= @cost_if_new() }
 
   // A new buffer's cost in quarters, with only one of those for its first allocation.
-  price = settings.costs.allocation
-  var quarters = 4 * cost
-  for class, weight in model.weights() {
-    if class > 0 or predictor.initial_capacity("site") > 0 { quarters -= 3 * price * weight }
+  var quarters = 4 * @cost_if_new()
+  for class, weight in @model.weights {
+    if class > 0 or @initial_capacity() > 0 { quarters -= 3 * price * weight }
   }
 
-  steps = predictor.steps("site")
-  first_allocation = if steps[0] > 0 { steps[0] } else { steps.get(1) else 1 }
-  first_cost = model.cost(:kept(first_allocation), n => predictor.next_capacity("site", n))
-  keeps_first = first_allocation <= settings.retention_limit
-    and if price == 0 { first_cost <= doubling_cost } else { first_cost <= cost }
+  4 * kept_cost <= quarters
+}
+
+fn Run.expect_cheapest_steps(self) {
+  (steps, cost, limit) = (@predictor.steps("site"), @cost_if_new(), @model.settings.growth_limit)
+  cheapest = @model.cheapest(classes_up_to(@model.largest_class()), limit)
+  expect cost == cheapest.cost and cost <= @model.cost_by_doubling()
+  expect steps
+    == if @model.lengths.is_empty() { [Length(@model.doubling_start())] } else { cheapest.steps }
+
+  // The limit leaves the cheapest sequence of the histogram's own classes alone, if it can.
+  free = @model.cheapest(@model.weights.keys().sorted(), Int.max_value()).steps
+  if every at in 1..free.size { is_allowed_step(free[at - 1], free[at], limit) } {
+    expect @model.lengths.is_empty() or steps == free
+  }
+}
+
+fn Run.expect_no_dearer_than_doubling(self, start: Length) {
+  expect @cost_if_new() <= @model.cost(:new(start), double)
+}
+
+fn Run.expect_savings(self) {
+  report = @predictor.savings("site")
+  expect report.buffers == @model.lengths.size and report.kept == @kept
+  expect report.recommended == @recommended and report.doubling == @doubling
+  if not @model.lengths.is_empty() {
+    expect report.expected_per_buffer
+      == F64(@model.cost_by_doubling() - @cost_if_new()) / F64(@model.weights.values().sum())
+  }
+}
+
+fn Run.expect_growth(self, needed: Length) {
+  capacity = @next_capacity(needed)
+  largest = if @model.lengths.is_empty() { @model.doubling_start() } else { @model.largest_class() }
+  expect capacity >= needed and capacity == size_class(capacity)
+  expect capacity / 2 < needed or capacity <= largest
+  expect capacity <= i128(@model.settings.growth_limit) * needed or capacity == @first_allocation()
+}
+
+fn Run.expect_keeping(self, capacity: Length) {
+  is_kept = @predictor.should_keep("site", capacity)
+  expect is_kept == @is_worth_keeping(capacity)
+  if is_kept and @model.settings.costs.allocation > 0 {
+    expect @cost_if_kept(capacity) <= @cost_if_new()
+  }
+}
+
+fn Run.expect_trimming(self, capacity: Length) {
+  first_allocation = @first_allocation()
+  stays = @is_worth_keeping(capacity) and @cost_if_kept(capacity) <= @cost_if_kept(first_allocation)
+  is_trimmed = capacity > first_allocation and @is_worth_keeping(first_allocation)
+  expect @predictor.capacity_to_keep("site", capacity)
+    == if stays { capacity } else if is_trimmed { first_allocation } else { 0 }
+}
+
+// `kept` has the capacity that each of the first few buffers started with, if it wasn't new.
+fn expect_agreement(settings: Settings, lengths: [Length], probes: [Length], kept: [Length?] = []) {
+  var run = Run { predictor: Predictor.new(settings), model: Model.new(settings, lengths) }
+  for at, length in lengths { run.report(length, kept.get(at) else none) }
+  run.expect_cheapest_steps()
+  run.expect_savings()
+  expect run.next_capacity(1) == run.first_allocation()
 
   // Few probes would hit the first allocation, where the rules for keeping change.
-  for probe in probes + [first_allocation] {
-    capacity = predictor.next_capacity("site", probe)
-    expect capacity >= probe and capacity == size_class(capacity)
-    expect capacity / 2 < probe or capacity <= if lengths.is_empty() { start } else { largest }
-    expect capacity <= i128(limit) * probe or capacity == predictor.next_capacity("site", 1)
-    expect cost <= model.cost(:new(probe), double)
-
-    is_allowed = predictor.next_capacity("site", 1) <= probe <= settings.retention_limit
-    kept_cost = model.cost(:kept(probe), n => predictor.next_capacity("site", n))
-    is_cheap = if price == 0 {
-      kept_cost <= doubling_cost
-    } else if probe == first_allocation {
-      kept_cost <= cost
-    } else {
-      4 * kept_cost <= quarters
-    }
-
-    expect predictor.should_keep("site", probe) == (is_allowed and is_cheap)
-    expect price == 0 or kept_cost <= cost or not predictor.should_keep("site", probe)
-
-    trimmed = if probe > first_allocation and keeps_first { first_allocation } else { 0 }
-    expect predictor.capacity_to_keep("site", probe)
-      == if is_allowed and is_cheap and kept_cost <= first_cost { probe } else { trimmed }
+  for probe in probes + [run.first_allocation()] {
+    run.expect_no_dearer_than_doubling(probe)
+    run.expect_growth(probe)
+    run.expect_keeping(probe)
+    run.expect_trimming(probe)
   }
 }
 
